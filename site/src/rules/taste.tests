@@ -1,0 +1,27 @@
+fn after_seeing(colors: [Color]) -> Taste {
+  var taste = Taste.new()
+  for color in colors { taste.see(color) }
+  taste
+}
+
+test "his favorite is the color that he has seen least" {
+  expect after_seeing([]).favorite() == :blue
+  expect after_seeing(Color.all.filter(color => color != :orange)).favorite() == :orange
+}
+
+test "a flood cheapens a color, until other sights have pushed it out of his mind" {
+  var taste = after_seeing(List.filled(memory_span, Color.blue))
+  expect taste.worth(:blue) * 40 < taste.worth(:red)
+
+  for _ in 1..memory_span { taste.see(:red) }
+  expect taste.times_seen(:blue) == 1
+  taste.see(:red)
+  expect taste.worth(:blue) == Taste.new().worth(:blue)
+}
+
+test "seeing a color that fills his whole memory leaves its worth as it was" {
+  var taste = after_seeing(List.filled(memory_span, Color.pink))
+  before = taste.worth(:pink)
+  taste.see(:pink)
+  expect taste.worth(:pink) == before
+}
