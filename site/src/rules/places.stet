@@ -1,0 +1,36 @@
+// Everywhere that a trinket can be, and whose it is there.
+import ./trinkets { Color, color_count }
+
+pub const bird_count = 240
+pub const patch_count = 2000
+
+// A male and his court have the same number.
+pub type BirdId = Int where 0 <= it < bird_count
+
+// The open ground is cut into patches, so that a bird needn't look through all of it.
+pub type PatchId = Int where 0 <= it < patch_count
+
+// The tin is the viewer's, and has a compartment for each color.
+pub type Place = tin(Color) | ground(PatchId) | beak(BirdId) | court(BirdId)
+
+pub type Owner = viewer | nobody | bird(BirdId)
+
+pub fn Place.owner(self) -> Owner {
+  match self {
+    :tin(_) => :viewer
+    :ground(_) => :nobody
+    :beak(bird) | :court(bird) => :bird(bird)
+  }
+}
+
+pub const place_count = color_count + patch_count + 2 * bird_count
+
+// Gives each place a number of its own, from 0 up to place_count.
+pub fn Place.index(self) -> Size {
+  match self {
+    :tin(color) => Int(color)
+    :ground(patch) => color_count + patch
+    :beak(bird) => color_count + patch_count + bird
+    :court(bird) => color_count + patch_count + bird_count + bird
+  }
+}
