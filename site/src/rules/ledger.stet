@@ -52,6 +52,10 @@ pub fn Ledger.new() -> Ledger {
 
 pub fn Ledger.place_of(self, id: TrinketId) -> Place { @entries[id].place }
 
+pub fn Ledger.owner_of(self, id: TrinketId) -> Owner { @place_of(id).owner() }
+
+pub fn Ledger.count(self, place: Place) -> Size { @piles[place.index()].size }
+
 pub fn Ledger.contents(self, place: Place) -> read Set<TrinketId> {
   claim every id: TrinketId { result.has(id) == (@place_of(id) == place) }
 

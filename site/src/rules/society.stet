@@ -1,0 +1,162 @@
+// What birds and people may do with trinkets. Other modules can read a Society's ledger, but they
+// can move a trinket only by `Society.make`, so its rules hold however the birds behave.
+import ./ledger { Ledger, Occasion }
+import ./places { BirdId, PatchId, Place, bird_count }
+import ./taste { Taste }
+import ./trinkets { TrinketId, color_of }
+
+pub const court_capacity = 36
+
+// `sightings` has what he last saw in each court that he has looked into. It may have gone since.
+pub data Mind { taste: Taste, sightings: Map<BirdId, Set<TrinketId>> }
+
+pub type Move =
+  | scatter(PatchId)
+  | sweep_up
+  | pick_up(BirdId)
+  | steal(BirdId)
+  | display(BirdId)
+  | lift(BirdId)
+  | drop(BirdId, PatchId)
+
+pub type Society {
+  pub readonly ledger: Ledger,
+  pub readonly minds: List<Mind>,
+  pub readonly is_guarded: List<Bool>,
+} where minds.size == bird_count and is_guarded.size == bird_count
+
+pub fn Society.new() -> Society {
+  claim every bird: BirdId { result.minds[bird].sightings.is_empty() }
+
+  Society {
+    ledger: Ledger.new(),
+    minds: List.filled(bird_count, Mind { taste: Taste.new(), sightings: Map() }),
+    is_guarded: List.filled(bird_count, true),
+  }
+}
+
+pub fn Society.set_guarded(edit self, court: BirdId, is_guarded: Bool) {
+  claim @is_guarded[court] == is_guarded
+  claim every other: BirdId {
+    other == court or @is_guarded[other] == (old @is_guarded)[other]
+  }
+
+  @is_guarded[court] = is_guarded
+}
+
+// ## Seeing
+
+pub fn Society.worth(self, bird: BirdId, id: TrinketId) -> Int {
+  @minds[bird].taste.worth(color_of(id))
+}
+
+// The bird sees one trinket, which he won't remember except by its color.
+pub fn Society.glimpse(edit self, bird: BirdId, id: TrinketId) {
+  claim @worth(bird, id) <= (old self).worth(bird, id)
+  claim every any_bird: BirdId {
+    @minds[any_bird].sightings == (old @minds)[any_bird].sightings
+  }
+
+  @minds[bird].taste.see(color_of(id))
+}
+
+// The bird sees all that's in a court, which replaces what he remembered of it.
+pub fn Society.look_into(edit self, bird: BirdId, court: BirdId) {
+  claim every id: TrinketId {
+    @has_seen(bird, id, court) == (@ledger.place_of(id) == :court(court))
+  }
+
+  claim every other: BirdId {
+    other == court or @minds[bird].sightings.get(other) == (old @minds)[bird].sightings.get(other)
+  }
+
+  claim every other: BirdId {
+    other == bird or identical(@minds[other], (old @minds)[other])
+  }
+
+  on_show = @ledger.contents(:court(court))
+  @minds[bird].sightings[court] = on_show
+  see_all(edit @minds[bird].taste, on_show)
+}
+
+fn see_all(edit taste: Taste, trinkets: Set<TrinketId>) {
+  for id in trinkets { taste.see(color_of(id)) }
+}
+
+pub fn Society.has_seen(self, bird: BirdId, id: TrinketId, court: BirdId) -> Bool {
+  @minds[bird].sightings.get(court) is some(seen) and seen.has(id)
+}
+
+// The trinket that a thief most wants from a court. He goes by his memory, and not by what's there.
+pub fn Society.coveted(self, thief: BirdId, court: BirdId) -> TrinketId? {
+  claim if result is some(id) { @has_seen(thief, id, court) }
+  claim every id: TrinketId {
+    if @has_seen(thief, id, court) {
+      result is some(best) and @worth(thief, best) >= @worth(thief, id)
+    }
+  }
+
+  seen = try @minds[thief].sightings.get(court)
+  seen.keys().max_by(id => @worth(thief, id))
+}
+
+// ## Moving trinkets
+
+fn Society.is_beak_free(self, bird: BirdId) -> Bool { @ledger.count(:beak(bird)) == 0 }
+
+fn Society.has_room(self, court: BirdId) -> Bool { @ledger.count(:court(court)) < court_capacity }
+
+fn Society.can_steal(self, thief: BirdId, loot: TrinketId, court: BirdId) -> Bool {
+  thief != court and not @is_guarded[court] and @has_seen(thief, loot, court)
+}
+
+// Where a move would take a trinket, or none if the move isn't allowed.
+pub fn Society.destination(self, trinket: TrinketId, move: Move) -> Place? {
+  match (@ledger.place_of(trinket), move) {
+    (:tin(_), :scatter(patch)) => :ground(patch)
+    (:ground(_), :sweep_up) => :tin(color_of(trinket))
+    (:ground(_), :pick_up(bird)) if @is_beak_free(bird) => :beak(bird)
+    (:court(court), :steal(bird)) if @is_beak_free(bird) and @can_steal(bird, trinket, court) =>
+      :beak(bird)
+    (:court(court), :lift(bird)) if court == bird and @is_beak_free(bird) => :beak(bird)
+    (:beak(holder), :display(bird)) if holder == bird and @has_room(bird) => :court(bird)
+    (:beak(holder), :drop(bird, patch)) if holder == bird => :ground(patch)
+    else => none
+  }
+}
+
+// Makes the move if it's allowed, and returns whether it was.
+pub fn Society.make(edit self, trinket: TrinketId, move: Move, occasion: Occasion) -> Bool {
+  spec was = old @ledger.place_of(trinket)
+
+  claim if result {
+    (old self).destination(trinket, move) == @ledger.place_of(trinket)
+  }
+
+  claim if not result {
+    (old self).destination(trinket, move) is none and identical(self, old self)
+  }
+
+  claim every other: TrinketId {
+    other == trinket or @ledger.entries[other] == (old @ledger).entries[other]
+  }
+
+  claim identical(@minds, old @minds) and @is_guarded == old @is_guarded
+
+  // An owner loses nothing from his court while he guards it, or to a bird who hasn't seen it
+  // there.
+  claim if was is :court(court) and @ledger.owner_of(trinket) != :bird(court) {
+    not @is_guarded[court]
+      and @ledger.place_of(trinket) is :beak(thief)
+      and @has_seen(thief, trinket, court)
+  }
+
+  // Nothing is snatched from a beak.
+  claim if was is :beak(holder) and @ledger.owner_of(trinket) != :bird(holder) {
+    move is :drop(bird, _) and bird == holder
+  }
+
+  place = @destination(trinket, move) else return false
+  @ledger.transfer(trinket, place, occasion)
+  true
+}

@@ -1,0 +1,76 @@
+import ./places { Owner }
+
+const noon = Occasion { second: 60, x: 100, y: 200 }
+
+// These trinkets' colors are their names.
+const blue = 0
+const red = 3
+const other_red = 11
+
+const owner = 5
+const thief = 6
+
+fn give(edit society: Society, bird: BirdId, trinket: TrinketId) -> Bool {
+  society.make(trinket, :scatter(0), noon)
+    and society.make(trinket, :pick_up(bird), noon)
+    and society.make(trinket, :display(bird), noon)
+}
+
+// The owner has left a court with three trinkets in it.
+fn with_open_court() -> Society {
+  var society = Society.new()
+  for trinket in [red, blue, other_red] { expect give(edit society, owner, trinket) }
+  society.set_guarded(owner, false)
+  society
+}
+
+test "a thief takes the rarest thing that he has seen, once the owner has left" {
+  var society = with_open_court()
+  society.look_into(thief, owner)
+  expect society.coveted(thief, owner) == blue
+
+  society.set_guarded(owner, true)
+  expect not society.make(blue, :steal(thief), noon)
+  society.set_guarded(owner, false)
+  expect society.make(blue, :steal(thief), noon)
+  expect society.ledger.entries[blue].history.last()?.to == Owner.bird(thief)
+}
+
+test "he neither wants nor can take what arrived after he looked" {
+  var society = with_open_court()
+  expect society.coveted(thief, owner) is none
+  society.look_into(thief, owner)
+  expect give(edit society, owner, 1)
+  expect society.coveted(thief, owner) == blue
+  expect not society.make(1, :steal(thief), noon)
+}
+
+test "of two thieves who want the same thing, the second finds it gone" {
+  var society = with_open_court()
+  society.look_into(thief, owner)
+  society.look_into(7, owner)
+  expect society.make(blue, :steal(7), noon)
+  expect society.coveted(thief, owner) == blue
+  expect not society.make(blue, :steal(thief), noon)
+
+  // Having seen it in one court doesn't tell him that it's in another.
+  expect society.make(blue, :display(7), noon)
+  society.set_guarded(7, false)
+  expect not society.make(blue, :steal(thief), noon)
+}
+
+test "a beak holds one trinket, and a court holds 36" {
+  var society = Society.new()
+  for trinket in 0..36 { expect give(edit society, owner, trinket) }
+  expect not give(edit society, owner, 36)
+  expect society.ledger.place_of(36) == :beak(owner)
+  expect not society.make(0, :lift(owner), noon)
+}
+
+test "the viewer can't sweep up what a bird owns, and a neighbor can't lift it" {
+  var society = with_open_court()
+  expect not society.make(blue, :sweep_up, noon) and not society.make(blue, :lift(thief), noon)
+  expect society.make(blue, :lift(owner), noon) and society.make(blue, :drop(owner, 9), noon)
+  expect society.make(blue, :sweep_up, noon)
+  expect society.ledger.place_of(blue) == :tin(:blue)
+}
