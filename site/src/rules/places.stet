@@ -2,7 +2,7 @@
 import ./trinkets { Color, color_count }
 
 pub const bird_count = 240
-pub const patch_count = 2000
+pub const patch_count = 59 * 31
 
 // A male and his court have the same number.
 pub type BirdId = Int where 0 <= it < bird_count

@@ -1,0 +1,48 @@
+// Draws the forest, from the ground up.
+import browser
+import gpu { Buffer }
+import graphics { Frame, RenderPass }
+import shading { Vec2, black }
+import ../life/land
+import ./bowers { Stick }
+import ./brush { Lens }
+import ./ferns { Frond }
+import ./floor { Leaf }
+import ./stamps { stamp }
+
+// The things that never move, which stay on the GPU.
+pub type Scenery {
+  leaves: Buffer<Leaf>,
+  fronds: Buffer<Frond>,
+  courts: Buffer<Vec2>,
+  sticks: Buffer<Stick>,
+}
+
+pub fn Scenery.new() -> Scenery {
+  Scenery {
+    leaves: Buffer.of(floor.leaves()),
+    fronds: Buffer.of(ferns.fronds()),
+    courts: Buffer.of(land.courts),
+    sticks: Buffer.of(bowers.sticks()),
+  }
+}
+
+pub fn draw(canvas: HTMLCanvasElement, scenery: Scenery, lens: Lens) {
+  Frame.new(canvas).render_to_screen(black, (edit pass) => {
+    pass.camera = lens.view
+    scenery.draw_undergrowth(edit pass, lens)
+    scenery.draw_courts(edit pass, lens)
+  })
+}
+
+fn Scenery.draw_undergrowth(self, edit pass: RenderPass, lens: Lens) {
+  pass.fill(pixel => floor.color_at(pixel.position_2d(), lens))
+  stamp(edit pass, @leaves, leaf => leaf.quad(), (leaf, uv) => leaf.color_at(uv, lens))
+  stamp(edit pass, @fronds, frond => frond.shadow_quad(lens), (frond, uv) => frond.shadow_at(uv))
+  stamp(edit pass, @fronds, frond => frond.quad(lens), (frond, uv) => frond.color_at(uv, lens))
+}
+
+fn Scenery.draw_courts(self, edit pass: RenderPass, lens: Lens) {
+  stamp(edit pass, @courts, at => bowers.court_quad(at), (at, uv) => bowers.court_color(at, uv))
+  stamp(edit pass, @sticks, stick => stick.quad(lens), (stick, uv) => stick.color_at(uv, lens))
+}

@@ -1,0 +1,33 @@
+// Draws many shapes, each cut from a quad of its own.
+import gpu { Buffer }
+import graphics { RenderPass }
+import shading { Quad, Rgba, Vec2, vec2 }
+
+// This does what `RenderPass.draw_quads` does, but as one long list of triangles. That makes each
+// quad an instance, and some GPUs are very slow to draw 100,000 instances.
+pub inline fn stamp<Item: Plain>(
+  edit pass: RenderPass,
+  items: Buffer<Item>,
+  place: pure fn(Item) -> Quad,
+  color: pure fn(Item, Vec2) -> Rgba,
+) {
+  camera = pass.camera
+  pass.draw(
+    :triangles,
+    items.size * 6,
+    1,
+    :premultiplied,
+    (vertex, _) => {
+      (index, uv) = (vertex / 6, corner(vertex % 6))
+      quad = place(try items.items().get(index))
+      at = quad.center + quad.across * (uv.x * 2 - 1) + quad.down * (uv.y * 2 - 1)
+      (camera.project(at), (uv, index))
+    },
+    (_, (uv, index), _) => color(try items.items().get(index), uv),
+  )
+}
+
+// The six corners of a square's two triangles.
+fn corner(number: Int) -> Vec2 {
+  vec2(F32(number % 2), if number == 2 or number >= 4 { 1 } else { 0 })
+}

@@ -1,0 +1,79 @@
+// The lie of the land: where each court is, and which patch of ground a point is in.
+// x runs right and y runs down. A bird is about two units long.
+import shading { Vec2, random, vec2 }
+import ../rules/places { BirdId, PatchId, bird_count, patch_count }
+
+pub const size = vec2(236, 124)
+pub const court_radius: F32 = 3.1
+
+const columns = 20
+const spacing = vec2(11, 9.5)
+const first_court = vec2(10.75, 10.5)
+
+const patch_size: F32 = 4
+const patch_columns = 59
+const patch_rows = patch_count / patch_columns
+
+// The courts stand in a honeycomb, each a little out of line.
+pub const courts: List<Vec2> = List.filled_by(bird_count, bird => {
+  (column, row) = (bird % columns, bird / columns)
+  nudge = vec2(random(bird * 2) - 0.5, random(bird * 2 + 1) - 0.5) * vec2(2.8, 1.8)
+  first_court + vec2(F32(column) + F32(row % 2) * 0.5, F32(row)) * spacing + nudge
+})
+
+// The middle of the avenue's floor, which is at the back of the court.
+pub fn bower(court: BirdId) -> Vec2 { courts[court] - vec2(0, 2.9) }
+
+// Only the courts in the nearest two rows and three columns need to be compared.
+pub fn nearest_court(at: Vec2) -> BirdId {
+  cell = (at - first_court) / spacing
+  top = cell.y.to_int_clamped(0, bird_count / columns - 2)
+  left = (cell.x - 0.75).to_int_clamped(0, columns - 3)
+  var nearest = top * columns + left
+  for row in top..top + 2 {
+    for column in left..left + 3 {
+      court = row * columns + column
+      if (courts[court] - at).length_squared() < (courts[nearest] - at).length_squared() {
+        nearest = court
+      }
+    }
+  }
+
+  nearest
+}
+
+// How far a point is from the rim of the nearest court, which is negative inside it.
+pub fn clearance(at: Vec2) -> F32 { (courts[nearest_court(at)] - at).length() - court_radius }
+
+// The nearest point that's in the forest, and isn't in a court or under a bower.
+pub fn open_ground(near: Vec2) -> Vec2 {
+  at = near.max(vec2(1, 1)).min(size - 1)
+  court = courts[nearest_court(at)]
+  outward = (at - court).normalize() else vec2(0, 1)
+  rim = court_radius + if outward.y < -0.9 { 2.1 } else { 0.6 }
+  depth = rim - (at - court).length()
+
+  // What falls deep inside rolls a little farther, so that it doesn't all lie in one ring.
+  if depth > 0 { court + outward * (rim + depth * 0.2) } else { at }
+}
+
+fn patch_cell(at: Vec2) -> (Int, Int) {
+  cell = at / patch_size
+  (cell.x.to_int_clamped(0, patch_columns - 1), cell.y.to_int_clamped(0, patch_rows - 1))
+}
+
+pub fn patch_at(at: Vec2) -> PatchId {
+  (column, row) = patch_cell(at)
+  row * patch_columns + column
+}
+
+// Every patch that has a point within `reach`, and maybe a few more.
+pub fn patches_near(at: Vec2, reach: F32) -> List<PatchId> {
+  ((left, top), (right, bottom)) = (patch_cell(at - reach), patch_cell(at + reach))
+  var patches = List<PatchId>()
+  for row in top..=bottom {
+    for column in left..=right { patches.push(row * patch_columns + column) }
+  }
+
+  patches
+}

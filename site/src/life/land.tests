@@ -1,0 +1,33 @@
+// A point in the forest, or a little beyond its edge.
+fn point(seed: Int) -> Vec2 { vec2(random(seed), random(seed + 99_999)) * (size + 10) - 5 }
+
+test "no two courts touch" {
+  for one in 0..bird_count {
+    for other in 0..one {
+      expect (courts[one] - courts[other]).length() > court_radius * 2 + 2
+    }
+  }
+}
+
+test "the nearest court is the one that a search of them all finds" {
+  for seed in 0..3000 {
+    at = point(seed)
+    nearest = courts.min_by(court => (court - at).length()) else panic("there are no courts")
+    if (nearest - at).length() < 6 { expect courts[nearest_court(at)] == nearest }
+  }
+}
+
+test "open ground is in the forest and outside every court" {
+  for at in courts + List.filled_by(3000, point) {
+    ground = open_ground(at)
+    expect 0 < ground.x < size.x and 0 < ground.y < size.y
+    expect courts.all(court => (court - ground).length() > court_radius)
+  }
+}
+
+test "the patches near a point include those of all that's in reach" {
+  for seed in 0..500 {
+    offset = vec2(random(seed + 7) - 0.5, random(seed + 8) - 0.5) * 6
+    expect patches_near(point(seed), 3).has(patch_at(point(seed) + offset))
+  }
+}
