@@ -10,12 +10,12 @@ pub data Deed { from: Owner, to: Owner, occasion: Occasion }
 
 pub data Entry { place: Place, history: List<Deed> }
 
-// Every trinket starts in the viewer's tin. Each deed takes it from whoever the one before gave it
+// Every trinket starts in the tin. Each deed takes it from whoever the one before gave it
 // to, and the last leaves it with whoever has it now.
 pub spec fn is_unbroken(entry: Entry) -> Bool {
   deeds = entry.history
-  if deeds.is_empty() { return entry.place.owner() == :viewer }
-  deeds[0].from == :viewer
+  if deeds.is_empty() { return entry.place.owner() == :people }
+  deeds[0].from == :people
     and (every k in 1..deeds.size { deeds[k].from == deeds[k - 1].to })
     and deeds[deeds.size - 1].to == entry.place.owner()
 }

@@ -10,14 +10,14 @@ pub type BirdId = Int where 0 <= it < bird_count
 // The open ground is cut into patches, so that a bird needn't look through all of it.
 pub type PatchId = Int where 0 <= it < patch_count
 
-// The tin is the viewer's, and has a compartment for each color.
+// The tin holds what people have, and has a compartment for each color.
 pub type Place = tin(Color) | ground(PatchId) | beak(BirdId) | court(BirdId)
 
-pub type Owner = viewer | nobody | bird(BirdId)
+pub type Owner = people | nobody | bird(BirdId)
 
 pub fn Place.owner(self) -> Owner {
   match self {
-    :tin(_) => :viewer
+    :tin(_) => :people
     :ground(_) => :nobody
     :beak(bird) | :court(bird) => :bird(bird)
   }

@@ -5,7 +5,7 @@ import ./places { BirdId, PatchId, Place, bird_count }
 import ./taste { Taste }
 import ./trinkets { TrinketId, color_of }
 
-pub const court_capacity = 36
+pub const court_capacity = 32
 
 // `sightings` has what he last saw in each court that he has looked into. It may have gone since.
 pub data Mind { taste: Taste, sightings: Map<BirdId, Set<TrinketId>> }

@@ -59,11 +59,11 @@ test "of two thieves who want the same thing, the second finds it gone" {
   expect not society.make(blue, :steal(thief), noon)
 }
 
-test "a beak holds one trinket, and a court holds 36" {
+test "a beak holds one trinket, and a court holds 32" {
   var society = Society.new()
-  for trinket in 0..36 { expect give(edit society, owner, trinket) }
-  expect not give(edit society, owner, 36)
-  expect society.ledger.place_of(36) == :beak(owner)
+  for trinket in 0..32 { expect give(edit society, owner, trinket) }
+  expect not give(edit society, owner, 32)
+  expect society.ledger.place_of(32) == :beak(owner)
   expect not society.make(0, :lift(owner), noon)
 }
 

@@ -1,0 +1,159 @@
+// The trinkets as things that lie in the forest. The Society decides whether each may be moved, and
+// this keeps track of just where it came to rest.
+import random { Rng }
+import shading { Vec2, direction, saturate, vec2 }
+import ../rules/ledger { Occasion }
+import ../rules/places { BirdId, Place }
+import ../rules/society { Move, Society, court_capacity }
+import ../rules/trinkets { Color, Kind, TrinketId, kind_of, supply }
+import ./designs { Slot, slot_position }
+import ./land
+
+const toss_seconds = 0.6
+
+// A trinket rests `at` a point, and was tossed there `from` another when it was last moved. `slot`
+// matters only while it's in a court.
+pub data Piece { at: Vec2, from: Vec2, moved: F64, slot: Slot = 0 }
+
+// From 0 as it's tossed to 1 once it has landed.
+pub fn Piece.progress(self, now: F64) -> F32 { saturate(F32((now - @moved) / toss_seconds)) }
+
+// `now` is in seconds since the forest began.
+pub type Grounds {
+  pub society: Society,
+  pub readonly pieces: List<Piece>,
+  pub now: F64 = 0.0,
+  pub rng: Rng,
+}
+
+pub fn Grounds.new(seed: Int) -> Grounds {
+  unused = Piece { at: Vec2.zero(), from: Vec2.zero(), moved: -toss_seconds }
+  Grounds { society: Society.new(), pieces: List.filled(supply, unused), rng: random.new(seed) }
+}
+
+pub fn Grounds.between(edit self, low: F32, high: F32) -> F32 {
+  low + F32(@rng.float()) * (high - low)
+}
+
+// Any point of the disc is as likely as any other.
+pub fn Grounds.somewhere_near(edit self, center: Vec2, radius: F32) -> Vec2 {
+  center + direction(@between(0, 6.283)) * (@between(0, 1).sqrt() * radius)
+}
+
+// ## Finding trinkets
+
+pub fn Grounds.place_of(self, id: TrinketId) -> Place { @society.ledger.place_of(id) }
+
+pub fn Grounds.in_beak(self, bird: BirdId) -> TrinketId? {
+  @society.ledger.contents(:beak(bird)).keys().first()
+}
+
+pub fn Grounds.in_court(self, court: BirdId) -> List<TrinketId> {
+  @society.ledger.contents(:court(court)).keys()
+}
+
+pub fn Grounds.loose_near(self, at: Vec2, reach: F32) -> List<TrinketId> {
+  var found = List<TrinketId>()
+  for patch in land.patches_near(at, reach) {
+    for id in @society.ledger.contents(:ground(patch)) {
+      if (@pieces[id].at - at).length() <= reach { found.push(id) }
+    }
+  }
+
+  found
+}
+
+fn Grounds.in_tin(edit self, color: Color, kind: Kind?) -> TrinketId? {
+  wanted = kind else Kind.all[@rng.below(Kind.all.size)]
+  spares = @society.ledger.contents(:tin(color))
+  for id in spares {
+    if kind_of(id) == wanted { return id }
+  }
+
+  if kind is none and not spares.is_empty() { spares.key_at(0) } else { none }
+}
+
+// The first slot of a court that has nothing in it.
+pub fn Grounds.free_slot(self, court: BirdId) -> Slot? {
+  var is_used = [false; court_capacity]
+  for id in @society.ledger.contents(:court(court)) { is_used[@pieces[id].slot] = true }
+  try is_used.find(false)
+}
+
+// ## Moving them. Each of these returns whether it was allowed.
+
+// The trinket is tossed from one point, and comes to rest at another.
+fn Grounds.make(
+  edit self,
+  id: TrinketId,
+  move: Move,
+  from: Vec2,
+  to: Vec2,
+  by_viewer: Bool = false,
+) -> Bool {
+  occasion = Occasion {
+    second: @now.to_int_clamped(),
+    x: (to.x * 100).to_int_clamped(),
+    y: (to.y * 100).to_int_clamped(),
+    is_viewers_doing: by_viewer,
+  }
+
+  if not @society.make(id, move, occasion) { return false }
+  @pieces[id] = Piece { at: to, from, moved: @now }
+  true
+}
+
+pub fn spot_of(occasion: Occasion) -> Vec2 { vec2(F32(occasion.x), F32(occasion.y)) / 100 }
+
+// Throws a trinket from the tin, of any kind if none is given. It lands on open ground.
+pub fn Grounds.scatter(
+  edit self,
+  color: Color,
+  kind: Kind?,
+  from: Vec2,
+  near: Vec2,
+  by_viewer: Bool,
+) -> ignorable TrinketId? {
+  (id, to) = (try @in_tin(color, kind), land.open_ground(near))
+  if @make(id, :scatter(land.patch_at(to)), from, to, by_viewer) { id } else { none }
+}
+
+pub fn Grounds.sweep_up(edit self, id: TrinketId, by_viewer: Bool) -> ignorable Bool {
+  @make_in_place(id, :sweep_up, by_viewer)
+}
+
+// For a move that takes a trinket up from where it lies.
+pub fn Grounds.make_in_place(
+  edit self,
+  id: TrinketId,
+  move: Move,
+  by_viewer: Bool = false,
+) -> ignorable Bool {
+  at = @pieces[id].at
+  @make(id, move, at, at, by_viewer)
+}
+
+pub fn Grounds.drop(edit self, bird: BirdId, from: Vec2, near: Vec2) -> ignorable Bool {
+  id = @in_beak(bird) else return false
+  to = land.open_ground(near)
+  @make(id, :drop(bird, land.patch_at(to)), from, to)
+}
+
+// Sets what he's carrying in a slot of his court. Anything that was there is flicked to a free one.
+pub fn Grounds.display(edit self, bird: BirdId, from: Vec2, slot: Slot) -> ignorable Bool {
+  id = @in_beak(bird) else return false
+  free = @free_slot(bird) else return false
+  in_the_way = @in_court(bird).first_where(other => @pieces[other].slot == slot)
+  if not @make(id, :display(bird), from, slot_position(bird, slot)) { return false }
+  @pieces[id].slot = slot
+  if in_the_way is some(other) {
+    @pieces[other] = Piece {
+      at: slot_position(bird, free),
+      from: @pieces[other].at,
+      moved: @now,
+      slot: free,
+    }
+  }
+
+  true
+}

@@ -1,0 +1,39 @@
+import ../rules/trinkets { supply_of_each_color }
+
+fn give(edit grounds: Grounds, bird: BirdId, slot: Slot) -> TrinketId {
+  at = land.courts[bird]
+  id = grounds.scatter(:red, none, at, at, true) else panic("the tin is empty")
+  expect grounds.make_in_place(id, :pick_up(bird)) and grounds.display(bird, at, slot)
+  id
+}
+
+test "what's scattered on a court rolls out of it, and can be found where it lies" {
+  var grounds = Grounds.new(1)
+  id = grounds.scatter(:pink, :petal, land.courts[7], land.courts[7], true) else panic("no petal")
+  expect kind_of(id) == :petal and trinkets.color_of(id) == :pink
+  expect grounds.loose_near(land.courts[7], land.court_radius).is_empty()
+  expect grounds.loose_near(grounds.pieces[id].at, 0.1) == [id]
+}
+
+test "the tin runs out of one kind, and then of them all" {
+  var grounds = Grounds.new(1)
+  at = vec2(5, 5)
+  for _ in 0..supply_of_each_color / 3 {
+    expect grounds.scatter(:red, :glass, at, at, true) is not none
+  }
+
+  expect grounds.scatter(:red, :glass, at, at, true) is none
+  for _ in 0..supply_of_each_color / 3 * 2 {
+    expect grounds.scatter(:red, none, at, at, true) is not none
+  }
+
+  expect grounds.scatter(:red, none, at, at, true) is none
+}
+
+test "setting a trinket in a slot that's taken moves the other to the first free one" {
+  var grounds = Grounds.new(1)
+  (first, second, third) =
+    (give(edit grounds, 4, 0), give(edit grounds, 4, 2), give(edit grounds, 4, 0))
+  expect [first, second, third].map(id => grounds.pieces[id].slot) == [1, 2, 0]
+  expect grounds.pieces[first].at == slot_position(4, 1)
+}
