@@ -5,6 +5,7 @@ import graphics
 import shading { Camera2d, vec2 }
 import ./art/brush { Lens }
 import ./art/scene { Scenery }
+import ./life/forest { Forest }
 import ./life/land
 
 var screen: HTMLCanvasElement? = none
@@ -26,14 +27,14 @@ task find_gpu {
 task play {
   run while @has_gpu == true and @screen is some(canvas)
 
-  scenery = Scenery.new()
+  (scenery, forest) = (Scenery.new(), Forest.new(1))
   loop {
     now = await Window.next_frame()
     graphics.resize_to_display(canvas)
     pixel = 24 / F32(max(canvas.height, 1))
     size = vec2(F32(canvas.width), F32(canvas.height)) * pixel
     view = Camera2d { top_left: land.courts[130] - size / 2, size }
-    scene.draw(canvas, scenery, Lens { view, pixel, time: F32(now / 1000.0) })
+    scene.draw(canvas, scenery, forest, Lens { view, pixel, time: F32(now / 1000.0) })
   }
 }
 

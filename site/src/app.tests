@@ -1,20 +1,49 @@
+import shading { Vec2, vec3 }
 import test_tabs { BrowserTab, TestColor, css, open_blank_tab, wait }
+import ./rules/trinkets { Color, color_of }
 
 with test_tabs
 
 fn open_forest() -> BrowserTab {
   tab = open_blank_tab()
   tab.add_gpu()
-  tab.resize(480, 300)
+  tab.resize(640, 400)
   tab.set_frame_rate(10)
   tab.visit("/")
   wait(200ms)
   tab
 }
 
+// The color that's drawn at a point of the forest.
+fn color_at(tab: BrowserTab, at: Vec2) -> TestColor {
+  on_screen = (at - land.courts[130]) * (400 / 24.0) + vec2(320, 200)
+  tab.color_at(css("canvas"), F64(on_screen.x), F64(on_screen.y))
+}
+
 test "a court is dark earth, with a pale bower behind it" {
   tab = open_forest()
-  court = tab.color_at(css("canvas"), 240.0, 150.0)
+  court = color_at(tab, land.courts[130] + vec2(0, 2.8))
   expect 70 > court.r > court.g > court.b > 10
-  expect tab.color_at(css("canvas"), 254.0, 100.0).r > 100
+  expect color_at(tab, land.bower(130) + vec2(1.15, -1)).r > 100
+}
+
+test "each trinket of a court is drawn where it lies, in its own color" {
+  (tab, forest) = (open_forest(), Forest.new(1))
+  for id in forest.grounds.in_court(130) {
+    expect trinket_color_at(tab, forest.grounds.pieces[id].at) == color_of(id)
+  }
+}
+
+// This looks a little off the middle, where a blossom is pale and a button has holes.
+fn trinket_color_at(tab: BrowserTab, at: Vec2) -> Color { nearest_color(color_at(tab, at + 0.1)) }
+
+// The trinket color that's most like this one, however brightly it's lit.
+fn nearest_color(seen: TestColor) -> Color {
+  hue = vec3(F32(seen.r), F32(seen.g), F32(seen.b)).normalize_or_zero()
+  nearest = Color.all.max_by(color => {
+    pure = vec3(F32(color.hex >> 16), F32((color.hex >> 8) & 255), F32(color.hex & 255))
+    pure.normalize_or_zero().dot(hue)
+  })
+
+  nearest else panic("there are no colors")
 }

@@ -3,12 +3,14 @@ import browser
 import gpu { Buffer }
 import graphics { Frame, RenderPass }
 import shading { Vec2, black }
+import ../life/forest { Forest }
 import ../life/land
 import ./bowers { Stick }
 import ./brush { Lens }
 import ./ferns { Frond }
 import ./floor { Leaf }
 import ./stamps { stamp }
+import ./treasures { Treasure }
 
 // The things that never move, which stay on the GPU.
 pub type Scenery {
@@ -27,11 +29,12 @@ pub fn Scenery.new() -> Scenery {
   }
 }
 
-pub fn draw(canvas: HTMLCanvasElement, scenery: Scenery, lens: Lens) {
+pub fn draw(canvas: HTMLCanvasElement, scenery: Scenery, forest: Forest, lens: Lens) {
   Frame.new(canvas).render_to_screen(black, (edit pass) => {
     pass.camera = lens.view
     scenery.draw_undergrowth(edit pass, lens)
     scenery.draw_courts(edit pass, lens)
+    draw_treasures(edit pass, treasures.lying_in_view(forest.grounds, lens), lens)
   })
 }
 
@@ -45,4 +48,8 @@ fn Scenery.draw_undergrowth(self, edit pass: RenderPass, lens: Lens) {
 fn Scenery.draw_courts(self, edit pass: RenderPass, lens: Lens) {
   stamp(edit pass, @courts, at => bowers.court_quad(at), (at, uv) => bowers.court_color(at, uv))
   stamp(edit pass, @sticks, stick => stick.quad(lens), (stick, uv) => stick.color_at(uv, lens))
+}
+
+fn draw_treasures(edit pass: RenderPass, shown: [Treasure], lens: Lens) {
+  stamp(edit pass, Buffer.of(shown), one => one.quad(lens), (one, uv) => one.color_at(uv, lens))
 }
