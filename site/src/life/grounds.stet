@@ -99,7 +99,7 @@ fn Grounds.make(
   }
 
   if not @society.make(id, move, occasion) { return false }
-  @pieces[id] = Piece { at: to, from, moved: @now }
+  @pieces[id] = Piece { ..@pieces[id], at: to, from, moved: @now }
   true
 }
 

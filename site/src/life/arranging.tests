@@ -1,0 +1,47 @@
+import ./land
+
+const bird = 4
+
+fn court_of(colors: [Color]) -> Grounds {
+  var grounds = Grounds.new(1)
+  at = land.courts[bird]
+  for slot, color in colors.first_items(court_capacity - 1) {
+    id = grounds.scatter(color, none, at, at, true) else panic("the tin is empty")
+    expect grounds.make_in_place(id, :pick_up(bird)) and grounds.display(bird, at, slot)
+  }
+
+  grounds
+}
+
+// Follows his plans until he's content, and returns the colors from the middle outward.
+fn arranged(edit grounds: Grounds) -> List<Color> {
+  var moves = 0
+  while Plan.of(grounds, bird).misplaced() is some(id) {
+    expect grounds.make_in_place(id, :lift(bird))
+    slot = Plan.of(grounds, bird).slot_for(color_of(id)) else panic("it has no slot")
+    expect grounds.display(bird, land.courts[bird], slot)
+    moves += 1
+    expect moves < 60
+  }
+
+  grounds.in_court(bird).sorted_by(id => grounds.pieces[id].slot).map(color_of)
+}
+
+test "his favorite goes in the middle, and the other colors keep their order" {
+  var grounds = court_of([:red, :white, :red, :blue, :white, :white, :blue])
+  expect arranged(edit grounds) == [:blue, :blue, :red, :red, :white, :white, :white]
+}
+
+test "any court ends up with each color in one band" (colors: List<Color>) {
+  var grounds = court_of(colors)
+  order = arranged(edit grounds)
+  for k in 1..order.size {
+    expect order[k] == order[k - 1] or not order[..k].has(order[k])
+  }
+}
+
+test "he parts first with the color that he has seen most, from the outside in" {
+  var grounds = court_of([:red, :red, :white])
+  grounds.society.glimpse(bird, Int(Color.red))
+  expect least_loved(grounds, bird).map(id => grounds.pieces[id].slot) == 1
+}
