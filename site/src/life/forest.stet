@@ -1,12 +1,24 @@
 // Everything that lives in the forest, or lies about in it.
+import ../rules/places { bird_count }
 import ./founding
 import ./grounds { Grounds }
+import ./male { Male }
 
-pub type Forest { pub grounds: Grounds }
+pub type Forest { pub grounds: Grounds, pub readonly males: List<Male> }
 
 pub fn Forest.new(seed: Int) -> Forest {
   var grounds = Grounds.new(seed)
   founding.furnish_courts(edit grounds)
-  grounds.now += 1.0
-  Forest { grounds }
+  males = List.filled_by(bird_count, id => Male.new(id, edit grounds))
+  Forest { grounds, males }
+}
+
+pub fn Forest.step(edit self, seconds: F32) {
+  @grounds.now += seconds
+  for edit male in @males { male.step(edit @grounds, seconds) }
+}
+
+// Passes time in long steps, which is quicker, and would only look jerky if anyone were watching.
+pub fn Forest.skip(edit self, seconds: Int) {
+  for _ in 0..seconds * 4 { @step(0.25) }
 }

@@ -77,3 +77,13 @@ pub fn patches_near(at: Vec2, reach: F32) -> List<PatchId> {
 
   patches
 }
+
+// The courts that are a short flight from each.
+pub const neighbors: List<List<BirdId>> = List.filled_by(bird_count, court => {
+  var near = List<BirdId>()
+  for other in 0..bird_count {
+    if other != court and (courts[other] - courts[court]).length() < 19 { near.push(other) }
+  }
+
+  near
+})

@@ -1,0 +1,130 @@
+// The small jobs that a male's day is made of. When he has gone to the place and spent a moment
+// there, `finish` does the job, and says which one follows from it.
+import shading { Vec2 }
+import ../rules/places { BirdId }
+import ../rules/society { Move }
+import ../rules/trinkets { TrinketId, color_of }
+import ./arranging { Plan, least_loved }
+import ./body { Body }
+import ./designs { Slot, full_court }
+import ./grounds { Grounds }
+import ./land
+
+const search_range: F32 = 12
+const eyesight: F32 = 5
+const most_seen_at_a_glance = 20
+
+// `tries` is how many more places he'll look in if this one disappoints him, and `moves` is how
+// many more trinkets he'll rearrange.
+pub type Errand =
+  | keep_watch(seconds: F32)
+  | scout(spot: Vec2, tries: Int)
+  | fetch(TrinketId)
+  | spy(court: BirdId, tries: Int)
+  | snatch(TrinketId, court: BirdId)
+  | rearrange(TrinketId, moves: Int)
+  | set_down(Slot, moves: Int)
+  | weed(TrinketId)
+  | throw_out(spot: Vec2)
+
+// Returns none if he's free to choose what to do next.
+pub fn Errand.finish(self, bird: BirdId, body: Body, edit grounds: Grounds) -> Errand? {
+  match self {
+    :keep_watch(_) => none
+    :scout(_, tries) => look_around(bird, body.at, tries, edit grounds)
+    :spy(court, tries) => look_into(bird, court, tries, edit grounds)
+    :fetch(id) => {
+      if not grab(id, :pick_up(bird), body, edit grounds) { return search(bird, 0, edit grounds) }
+      carry_home(bird, id, 2, grounds)
+    }
+    :snatch(id, _) => {
+      if not grab(id, :steal(bird), body, edit grounds) { return none }
+      carry_home(bird, id, 2, grounds)
+    }
+    :rearrange(id, moves) => {
+      if not grab(id, :lift(bird), body, edit grounds) { return none }
+      carry_home(bird, id, moves - 1, grounds)
+    }
+    :set_down(slot, moves) => {
+      grounds.display(bird, body.reach(), slot)
+      tidy(bird, moves, grounds)
+    }
+    :weed(id) => {
+      if not grab(id, :lift(bird), body, edit grounds) { return none }
+      outward = (body.reach() - land.courts[bird]).normalize_or_zero()
+      :throw_out(land.courts[bird] + outward * 2.7)
+    }
+    :throw_out(spot) => {
+      beyond = grounds.somewhere_near(spot + (spot - land.courts[bird]) * 0.8, 1)
+      grounds.drop(bird, body.reach(), beyond)
+      tidy(bird, 3, grounds)
+    }
+  }
+}
+
+// The trinket may have been moved since he set off for it.
+fn grab(id: TrinketId, move: Move, body: Body, edit grounds: Grounds) -> Bool {
+  (grounds.pieces[id].at - body.reach()).length() < 0.3 and grounds.make_in_place(id, move)
+}
+
+// Whether a trinket is worth at least `percent` of the one that it would replace.
+fn is_wanted(bird: BirdId, id: TrinketId, percent: Int, grounds: Grounds) -> Bool {
+  worst = least_loved(grounds, bird) else return true
+  grounds.society.worth(bird, id) * 100 >= grounds.society.worth(bird, worst) * percent
+}
+
+// ## Searching
+
+pub fn search(bird: BirdId, tries: Int, edit grounds: Grounds) -> Errand {
+  :scout(land.open_ground(grounds.somewhere_near(land.courts[bird], search_range)), tries)
+}
+
+fn look_around(bird: BirdId, at: Vec2, tries: Int, edit grounds: Grounds) -> Errand? {
+  in_sight = grounds.loose_near(at, eyesight)
+  noticed = grounds.rng.sample(in_sight, min(in_sight.size, most_seen_at_a_glance))
+  for id in noticed { grounds.society.glimpse(bird, id) }
+
+  has_gap = grounds.society.ledger.count(:court(bird)) < full_court
+  best = noticed.max_by(id => grounds.society.worth(bird, id))
+  if best is some(id) and (has_gap or is_wanted(bird, id, 125, grounds)) { return :fetch(id) }
+  if tries > 0 { search(bird, tries - 1, edit grounds) } else { none }
+}
+
+// ## Stealing
+
+// He's drawn to the courts where he remembers something precious, and to those he has never seen.
+pub fn raid(bird: BirdId, tries: Int, edit grounds: Grounds) -> Errand {
+  nearby = land.neighbors[bird]
+  lures = nearby.map(court => {
+    F64(grounds.society.coveted(bird, court).map(id => grounds.society.worth(bird, id)) else 9000)
+  })
+
+  :spy(nearby[grounds.rng.weighted(lures) else panic("he has no neighbors")], tries)
+}
+
+fn look_into(bird: BirdId, court: BirdId, tries: Int, edit grounds: Grounds) -> Errand? {
+  grounds.society.look_into(bird, court)
+  if not grounds.society.is_guarded[court]
+      and grounds.society.coveted(bird, court) is some(id)
+      and is_wanted(bird, id, 140, grounds) {
+    return :snatch(id, court)
+  }
+
+  if tries > 0 { raid(bird, tries - 1, edit grounds) } else { none }
+}
+
+// ## Arranging
+
+fn carry_home(bird: BirdId, id: TrinketId, moves: Int, grounds: Grounds) -> Errand {
+  :set_down(Plan.of(grounds, bird).slot_for(color_of(id)) else panic("his court is full"), moves)
+}
+
+// Throwing out comes first, so that there's always a slot free for the next thing he brings.
+pub fn tidy(bird: BirdId, moves: Int, grounds: Grounds) -> Errand? {
+  if grounds.society.ledger.count(:court(bird)) > full_court {
+    return :weed(try least_loved(grounds, bird))
+  }
+
+  if moves <= 0 { return none }
+  :rearrange(try Plan.of(grounds, bird).misplaced(), moves)
+}

@@ -1,0 +1,98 @@
+// A male, who divides his time among four pursuits.
+import shading { Vec2, vec2 }
+import ../rules/places { BirdId }
+import ../rules/trinkets { color_of }
+import ./body { Body }
+import ./designs { slot_position }
+import ./errands { Errand }
+import ./grounds { Grounds }
+import ./land
+
+// A court is guarded while its owner is this near its middle.
+pub const guard_radius: F32 = 4
+
+pub type Pursuit = searching | guarding | arranging | stealing
+
+// `leanings` is his character, as a weight for each pursuit, and `time_spent` has seconds for each.
+pub type Male {
+  pub readonly id: BirdId,
+  pub readonly body: Body,
+  pub readonly errand: Errand = :keep_watch(0),
+  pub readonly pursuit: Pursuit = :guarding,
+  leanings: [F64; 4],
+  pub readonly time_spent: [F64; 4] = [0.0; 4],
+}
+
+pub fn Male.new(id: BirdId, edit grounds: Grounds) -> Male {
+  var leanings = [0.0; 4]
+  for edit leaning in leanings { leaning = 0.4 + grounds.rng.float() }
+  Male { id, body: Body.new(land.courts[id]), leanings }
+}
+
+pub fn Male.step(edit self, edit grounds: Grounds, seconds: F32) {
+  @time_spent[Int(@pursuit)] += seconds
+  @body.step(seconds)
+  grounds.society.set_guarded(@id, @is_home())
+  if @errand is :snatch(_, court) and grounds.society.is_guarded[court] {
+    @begin(:keep_watch(1), edit grounds)
+  } else if @body.is_done() {
+    next = @errand.finish(@id, @body, edit grounds) else @choose(edit grounds)
+    @begin(next, edit grounds)
+  }
+}
+
+pub fn Male.is_home(self) -> Bool { (@body.at - land.courts[@id]).length() <= guard_radius }
+
+// The more of his favorite color he has, the more he stays at home with it.
+fn Male.choose(edit self, edit grounds: Grounds) -> Errand {
+  favorite = grounds.society.minds[@id].taste.favorite()
+  treasures = grounds.in_court(@id).count(id => color_of(id) == favorite)
+  chore = errands.tidy(@id, 6, grounds)
+
+  var urges = copy @leanings
+  urges[Int(Pursuit.guarding)] *= 0.6 + F64(treasures) * 0.2
+  urges[Int(Pursuit.arranging)] *= if chore is none { 0.0 } else { 2.0 }
+  match Pursuit.all[grounds.rng.weighted(urges) else panic("he has no urges")] {
+    :searching => errands.search(@id, 2, edit grounds)
+    :stealing => errands.raid(@id, 1, edit grounds)
+    :guarding => :keep_watch(grounds.between(3, 7))
+    :arranging => chore else panic("there's nothing to arrange")
+  }
+}
+
+fn Male.begin(edit self, errand: Errand, edit grounds: Grounds) {
+  @errand = errand
+  @pursuit = @pursuit_of(errand)
+  home = land.courts[@id]
+  match errand {
+    :keep_watch(seconds) => @body.go(@post(edit grounds), home, :upright, seconds)
+    :scout(spot, _) => @body.go(spot, spot * 2 - @body.at, :peering, 0.7)
+    :spy(court, _) => @body.go(@lookout(court), land.courts[court], :peering, 0.9)
+    :snatch(id, _) => @body.go_and_peck(grounds.pieces[id].at, stay: 0.6)
+    :fetch(id) | :rearrange(id, _) | :weed(id) => @body.go_and_peck(grounds.pieces[id].at)
+    :set_down(slot, _) => @body.go_and_peck(slot_position(@id, slot))
+    :throw_out(spot) => @body.go(home.mix(spot, 0.8), spot, :peering, 0.2)
+  }
+}
+
+// Carrying something home is part of whichever pursuit got it for him.
+fn Male.pursuit_of(self, errand: Errand) -> Pursuit {
+  match errand {
+    :keep_watch(_) => :guarding
+    :scout(_, _) | :fetch(_) => :searching
+    :spy(_, _) | :snatch(_, _) => :stealing
+    :rearrange(_, _) | :weed(_) | :throw_out(_) => :arranging
+    :set_down(_, _) => @pursuit
+  }
+}
+
+// He keeps watch from one side of his bower or the other.
+fn Male.post(self, edit grounds: Grounds) -> Vec2 {
+  side: F32 = if grounds.rng.chance(0.5) { 1 } else { -1 }
+  land.courts[@id] + vec2(side * grounds.between(2.5, 2.9), grounds.between(-2, -1))
+}
+
+// He spies from just outside the near edge of a court.
+fn Male.lookout(self, court: BirdId) -> Vec2 {
+  land.courts[court] + (@body.at - land.courts[court]).normalize_or_zero() * (land.court_radius + 1)
+}
