@@ -27,7 +27,9 @@ task find_gpu {
 task play {
   run while @has_gpu == true and @screen is some(canvas)
 
-  (scenery, forest) = (Scenery.new(), Forest.new(1))
+  scenery = Scenery.new()
+  var forest = Forest.new(1)
+  forest.skip(60)
   loop {
     now = await Window.next_frame()
     graphics.resize_to_display(canvas)

@@ -1,5 +1,6 @@
 import shading { Vec2, vec3 }
 import test_tabs { BrowserTab, TestColor, css, open_blank_tab, wait }
+import ./life/grounds { Piece }
 import ./rules/trinkets { Color, color_of }
 
 with test_tabs
@@ -28,10 +29,38 @@ test "a court is dark earth, with a pale bower behind it" {
 }
 
 test "each trinket of a court is drawn where it lies, in its own color" {
-  (tab, forest) = (open_forest(), Forest.new(1))
+  (tab, forest) = (open_forest(), first_forest())
   for id in forest.grounds.in_court(130) {
-    expect trinket_color_at(tab, forest.grounds.pieces[id].at) == color_of(id)
+    piece = forest.grounds.pieces[id]
+    if is_in_plain_sight(forest, piece) { expect trinket_color_at(tab, piece.at) == color_of(id) }
   }
+}
+
+test "a male is drawn in dark blue where he stands" {
+  (tab, forest) = (open_forest(), first_forest())
+  standing = forest.males.filter(male => male.body.height < 0.01 and is_in_view(male.body.at))
+  expect standing.size > 2
+  for male in standing {
+    breast = color_at(tab, male.body.at - vec2(0, 0.55))
+    expect breast.b > breast.r + 25 and breast.b > breast.g + 25 and breast.g < 90
+  }
+}
+
+fn first_forest() -> Forest {
+  var forest = Forest.new(1)
+  forest.skip(60)
+  forest
+}
+
+fn is_in_view(at: Vec2) -> Bool {
+  ((at - land.courts[130]) / vec2(18, 11)).max_abs_component() < 1
+}
+
+fn is_in_plain_sight(forest: Forest, piece: Piece) -> Bool {
+  piece.progress(forest.grounds.now) == 1
+    and forest.males.all(
+      male => (male.body.at - vec2(0, 0.7 + male.body.height) - piece.at).length() > 1.6
+    )
 }
 
 // This looks a little off the middle, where a blossom is pale and a button has holes.

@@ -5,6 +5,7 @@ import graphics { Frame, RenderPass }
 import shading { Vec2, black }
 import ../life/forest { Forest }
 import ../life/land
+import ./birds { Bird }
 import ./bowers { Stick }
 import ./brush { Lens }
 import ./ferns { Frond }
@@ -35,6 +36,7 @@ pub fn draw(canvas: HTMLCanvasElement, scenery: Scenery, forest: Forest, lens: L
     scenery.draw_undergrowth(edit pass, lens)
     scenery.draw_courts(edit pass, lens)
     draw_treasures(edit pass, treasures.lying_in_view(forest.grounds, lens), lens)
+    draw_birds(edit pass, forest, lens)
   })
 }
 
@@ -52,4 +54,21 @@ fn Scenery.draw_courts(self, edit pass: RenderPass, lens: Lens) {
 
 fn draw_treasures(edit pass: RenderPass, shown: [Treasure], lens: Lens) {
   stamp(edit pass, Buffer.of(shown), one => one.quad(lens), (one, uv) => one.color_at(uv, lens))
+}
+
+fn draw_birds(edit pass: RenderPass, forest: Forest, lens: Lens) {
+  var flock = List<Bird>(), carried = List<Treasure>()
+  for male in forest.males {
+    if not lens.shows(male.body.at, 5) { continue }
+    bird = Bird.of(male.body, male.id, lens.time)
+    flock.push(bird)
+    if forest.grounds.in_beak(male.id) is some(id) { carried.push(Treasure.of(id, bird.beak())) }
+  }
+
+  // Nearer birds hide farther ones, and those in the air hide those on the ground.
+  flock.sort_by(bird => bird.at.y + bird.height * 3)
+  shown = Buffer.of(flock)
+  stamp(edit pass, shown, bird => bird.shadow_quad(), (bird, uv) => bird.shadow_at(uv))
+  stamp(edit pass, shown, bird => bird.quad(), (bird, uv) => bird.color_at(uv, lens))
+  draw_treasures(edit pass, carried, lens)
 }

@@ -1,5 +1,4 @@
 import ../rules/places { BirdId, Place }
-import ../rules/trinkets { TrinketId }
 import ./land
 import ./male { Pursuit }
 
