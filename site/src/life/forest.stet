@@ -3,18 +3,20 @@ import ../rules/places { bird_count }
 import ./founding
 import ./grounds { Grounds }
 import ./male { Male }
+import ./passers_by { PassersBy }
 
-pub type Forest { pub grounds: Grounds, pub readonly males: List<Male> }
+pub type Forest { pub grounds: Grounds, pub readonly males: List<Male>, passers_by: PassersBy }
 
 pub fn Forest.new(seed: Int) -> Forest {
   var grounds = Grounds.new(seed)
   founding.furnish_courts(edit grounds)
   males = List.filled_by(bird_count, id => Male.new(id, edit grounds))
-  Forest { grounds, males }
+  Forest { grounds, males, passers_by: PassersBy.new() }
 }
 
 pub fn Forest.step(edit self, seconds: F32) {
   @grounds.now += seconds
+  @passers_by.step(edit @grounds, seconds)
   for edit male in @males { male.step(edit @grounds, seconds) }
 }
 

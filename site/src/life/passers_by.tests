@@ -1,0 +1,39 @@
+fn wait(edit grounds: Grounds, seconds: Int) {
+  var people = PassersBy.new()
+  for _ in 0..seconds {
+    grounds.now += 1.0
+    people.step(edit grounds, 1.0)
+  }
+}
+
+fn ever_lost(grounds: Grounds, color: Color) -> Int {
+  var count = 0
+  for id, entry in grounds.society.ledger.entries {
+    if trinkets.color_of(id) == color and not entry.history.is_empty() { count += 1 }
+  }
+
+  count
+}
+
+test "over a round of the seasons, people lose every color, but hardly any blue" {
+  var grounds = Grounds.new(1)
+  wait(edit grounds, 570)
+  expect ever_lost(grounds, :blue) > 0
+  for color in Color.all {
+    expect color == :blue or ever_lost(grounds, color) > ever_lost(grounds, :blue) * 4
+  }
+}
+
+test "what lies unwanted is tidied away within three minutes, and what's in a court isn't" {
+  var grounds = Grounds.new(1)
+  at = land.courts[0]
+  loose = grounds.scatter(:red, none, at, at, true) else panic("the tin is empty")
+  kept = grounds.scatter(:red, none, at, at, true) else panic("the tin is empty")
+  expect grounds.make_in_place(kept, :pick_up(0)) and grounds.display(0, at, 0)
+
+  wait(edit grounds, 150)
+  expect grounds.society.ledger.entries[loose].history.size == 1
+  wait(edit grounds, 31)
+  expect grounds.society.ledger.entries[loose].history[1].to == :people
+  expect grounds.place_of(kept) == :court(0)
+}
