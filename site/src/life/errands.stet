@@ -11,8 +11,7 @@ import ./grounds { Grounds }
 import ./land
 
 const search_range: F32 = 12
-const eyesight: F32 = 5
-const most_seen_at_a_glance = 20
+const eyesight: F32 = 7
 
 // `tries` is how many more places he'll look in if this one disappoints him, and `moves` is how
 // many more trinkets he'll rearrange.
@@ -27,6 +26,11 @@ pub type Errand =
   | weed(TrinketId)
   | throw_out(spot: Vec2)
 
+// He won't leave off while he's after something, or has something in his beak or to throw out.
+pub fn Errand.can_wait(self) -> Bool {
+  self is :keep_watch(_) | :scout(_, _) | :spy(_, _) | :rearrange(_, _)
+}
+
 // Returns none if he's free to choose what to do next.
 pub fn Errand.finish(self, bird: BirdId, body: Body, edit grounds: Grounds) -> Errand? {
   match self {
@@ -34,7 +38,10 @@ pub fn Errand.finish(self, bird: BirdId, body: Body, edit grounds: Grounds) -> E
     :scout(_, tries) => look_around(bird, body.at, tries, edit grounds)
     :spy(court, tries) => look_into(bird, court, tries, edit grounds)
     :fetch(id) => {
-      if not grab(id, :pick_up(bird), body, edit grounds) { return search(bird, 0, edit grounds) }
+      if not grab(id, :pick_up(bird), body, edit grounds) {
+        return look_around(bird, body.at, 0, edit grounds)
+      }
+
       carry_home(bird, id, 2, grounds)
     }
     :snatch(id, _) => {
@@ -79,15 +86,25 @@ pub fn search(bird: BirdId, tries: Int, edit grounds: Grounds) -> Errand {
   :scout(land.open_ground(grounds.somewhere_near(land.courts[bird], search_range)), tries)
 }
 
-fn look_around(bird: BirdId, at: Vec2, tries: Int, edit grounds: Grounds) -> Errand? {
+// He sees up to `most` of the loose trinkets around him, and this returns the one he likes best.
+fn best_in_sight(bird: BirdId, at: Vec2, most: Int, edit grounds: Grounds) -> TrinketId? {
   in_sight = grounds.loose_near(at, eyesight)
-  noticed = grounds.rng.sample(in_sight, min(in_sight.size, most_seen_at_a_glance))
-  for id in noticed { grounds.society.glimpse(bird, id) }
+  noticed = grounds.rng.sample(in_sight, min(in_sight.size, most))
+  for id in noticed { grounds.notice(bird, id) }
+  noticed.max_by(id => grounds.society.worth(bird, id))
+}
 
+fn look_around(bird: BirdId, at: Vec2, tries: Int, edit grounds: Grounds) -> Errand? {
   has_gap = grounds.society.ledger.count(:court(bird)) < full_court
-  best = noticed.max_by(id => grounds.society.worth(bird, id))
-  if best is some(id) and (has_gap or is_wanted(bird, id, 125, grounds)) { return :fetch(id) }
+  best = best_in_sight(bird, at, 20, edit grounds)
+  if best is some(id) and (has_gap or is_wanted(bird, id, 130, grounds)) { return :fetch(id) }
   if tries > 0 { search(bird, tries - 1, edit grounds) } else { none }
+}
+
+// He glances about whatever he's doing. This returns anything that's worth changing his plans for.
+pub fn glance(bird: BirdId, at: Vec2, edit grounds: Grounds) -> TrinketId? {
+  id = try best_in_sight(bird, at, 5, edit grounds)
+  if is_wanted(bird, id, 300, grounds) { id } else { none }
 }
 
 // ## Stealing

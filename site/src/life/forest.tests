@@ -1,4 +1,6 @@
+import shading
 import ../rules/places { BirdId, Place }
+import ../rules/trinkets { Color, color_of }
 import ./land
 import ./male { Pursuit }
 
@@ -45,4 +47,35 @@ test "no two trinkets of a court ever share a slot" {
       expect Set.of(slots).size == slots.size
     }
   }
+}
+
+fn prizing(forest: Forest, color: Color) -> Int {
+  forest.grounds.society.minds.count(mind => mind.taste.favorite() == color)
+}
+
+fn scatter_blue(edit forest: Forest, count: Int, center: shading.Vec2, radius: F32) -> List<Int> {
+  List.filled_by(count, _ => {
+    at = forest.grounds.somewhere_near(center, radius)
+    forest.grounds.scatter(:blue, none, at, at, true) else panic("the tin is empty")
+  })
+}
+
+test "a handful of the prize color is snapped up in seconds" {
+  var forest = Forest.new(5)
+  forest.skip(90)
+  handful = scatter_blue(edit forest, 6, land.courts[130] + 5, 2)
+  forest.skip(15)
+  expect handful.count(id => forest.grounds.society.ledger.owner_of(id) is :bird(_)) >= 4
+}
+
+test "a flood ends a fashion within a minute, and it comes back once the flood has gone" {
+  var forest = Forest.new(6)
+  forest.skip(90)
+  expect prizing(forest, :blue) > 80
+
+  for court in land.courts { _ = scatter_blue(edit forest, 7, court, 7) }
+  forest.skip(60)
+  expect prizing(forest, :blue) < 5
+  forest.skip(300)
+  expect prizing(forest, :blue) > 50
 }

@@ -3,7 +3,7 @@
 import random { Rng }
 import shading { Vec2, direction, saturate, vec2 }
 import ../rules/ledger { Occasion }
-import ../rules/places { BirdId, Place }
+import ../rules/places { BirdId, Place, bird_count }
 import ../rules/society { Move, Society, court_capacity }
 import ../rules/trinkets { Color, Kind, TrinketId, kind_of, supply }
 import ./designs { Slot, slot_position }
@@ -18,10 +18,11 @@ pub data Piece { at: Vec2, from: Vec2, moved: F64, slot: Slot = 0 }
 // From 0 as it's tossed to 1 once it has landed.
 pub fn Piece.progress(self, now: F64) -> F32 { saturate(F32((now - @moved) / toss_seconds)) }
 
-// `now` is in seconds since the forest began.
+// `now` is in seconds since the forest began. `just_noticed` has a list for each bird.
 pub type Grounds {
   pub society: Society,
   pub readonly pieces: List<Piece>,
+  just_noticed: List<List<TrinketId>> = List.filled(bird_count, []),
   pub now: F64 = 0.0,
   pub rng: Rng,
 }
@@ -61,6 +62,16 @@ pub fn Grounds.loose_near(self, at: Vec2, reach: F32) -> List<TrinketId> {
   }
 
   found
+}
+
+// A bird knows the last few loose trinkets that he saw. Otherwise he'd count the same ones at every
+// glance, and one handful would seem like a flood.
+pub fn Grounds.notice(edit self, bird: BirdId, id: TrinketId) {
+  edit known = @just_noticed[bird]
+  if known.has(id) { return }
+  if known.size == 20 { _ = known.remove(0) }
+  known.push(id)
+  @society.glimpse(bird, id)
 }
 
 fn Grounds.in_tin(edit self, color: Color, kind: Kind?) -> TrinketId? {

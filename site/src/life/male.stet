@@ -20,6 +20,7 @@ pub type Male {
   pub readonly errand: Errand = :keep_watch(0),
   pub readonly pursuit: Pursuit = :guarding,
   leanings: [F64; 4],
+  until_glance: F32 = 0,
   pub readonly time_spent: [F64; 4] = [0.0; 4],
 }
 
@@ -39,6 +40,15 @@ pub fn Male.step(edit self, edit grounds: Grounds, seconds: F32) {
     next = @errand.finish(@id, @body, edit grounds) else @choose(edit grounds)
     @begin(next, edit grounds)
   }
+
+  @until_glance -= seconds
+  if @until_glance <= 0 { @glance(edit grounds) }
+}
+
+fn Male.glance(edit self, edit grounds: Grounds) {
+  @until_glance = grounds.between(0.5, 1.1)
+  prize = errands.glance(@id, @body.at, edit grounds)
+  if prize is some(id) and @errand.can_wait() { @begin(:fetch(id), edit grounds) }
 }
 
 pub fn Male.is_home(self) -> Bool { (@body.at - land.courts[@id]).length() <= guard_radius }
