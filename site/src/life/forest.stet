@@ -14,6 +14,13 @@ pub fn Forest.new(seed: Int) -> Forest {
   Forest { grounds, males, passers_by: PassersBy.new() }
 }
 
+// The forest that the viewer finds has been going for a while, so its trinkets have stories.
+pub fn Forest.settled() -> Forest {
+  var forest = Forest.new(1)
+  forest.skip(160)
+  forest
+}
+
 pub fn Forest.step(edit self, seconds: F32) {
   @grounds.now += seconds
   @passers_by.step(edit @grounds, seconds)

@@ -1,0 +1,65 @@
+// Helpers for the tests that look at the page. It opens paused, so a test can build the same forest
+// for itself, and know where everything ought to be.
+import shading { Vec2, vec2, vec3 }
+import test_tabs { BrowserTab, TestColor, css, open_blank_tab, wait }
+import ./life/forest { Forest }
+import ./life/grounds { Piece }
+import ./page/camera { Camera }
+import ./rules/trinkets { Color }
+
+pub const window = vec2(900, 600)
+pub const canvas = css("canvas")
+
+pub fn open_forest() -> BrowserTab {
+  tab = open_blank_tab()
+  tab.add_gpu()
+  tab.set_gpu_drawing(false)
+  tab.resize(900, 600)
+  tab.set_reduced_motion(true)
+  tab.set_frame_rate(10)
+  tab.visit("/")
+  wait(500ms)
+  tab
+}
+
+// Drawing is slow in a test, so it's done only when there's something to look for.
+pub fn draw(tab: BrowserTab) {
+  tab.set_gpu_drawing(true)
+  wait(100ms)
+}
+
+// Where a point of the forest is, until the camera is moved.
+pub fn in_window(at: Vec2) -> Vec2 { Camera.new(window).to_window(at) }
+
+pub fn is_in_view(at: Vec2) -> Bool {
+  ((in_window(at) - window / 2) / window).max_abs_component() < 0.44
+}
+
+pub fn color_at(tab: BrowserTab, at: Vec2) -> TestColor {
+  tab.color_at(canvas, F64(in_window(at).x), F64(in_window(at).y))
+}
+
+// This looks a little off the middle, where a blossom is pale and a button has holes.
+pub fn trinket_color_at(tab: BrowserTab, at: Vec2) -> Color {
+  nearest_color(color_at(tab, at + 0.1))
+}
+
+// The trinket color that's most like this one, however brightly it's lit.
+fn nearest_color(seen: TestColor) -> Color {
+  hue = vec3(F32(seen.r), F32(seen.g), F32(seen.b)).normalize_or_zero()
+  nearest = Color.all.max_by(color => {
+    pure = vec3(F32(color.hex >> 16), F32((color.hex >> 8) & 255), F32(color.hex & 255))
+    pure.normalize_or_zero().dot(hue)
+  })
+
+  nearest else panic("there are no colors")
+}
+
+// Whether a trinket has landed, and no bird is in front of it.
+pub fn is_in_plain_sight(forest: Forest, piece: Piece) -> Bool {
+  is_in_view(piece.at)
+    and piece.progress(forest.grounds.now) == 1
+    and forest.males.all(
+      male => (male.body.at - vec2(0, 0.7 + male.body.height) - piece.at).length() > 1.6
+    )
+}

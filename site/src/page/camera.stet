@@ -1,0 +1,74 @@
+// The part of the forest that the window shows. Places in the window are in CSS pixels.
+import shading { Camera2d, Vec2, clamp, vec2 }
+import extra/gestures { Motion }
+import ../art/brush { Lens }
+import ../life/land
+
+// A scale is in pixels for each of the forest's units.
+const closest: F32 = 130
+
+// The view can go this far past the forest's edge, so that no court is stuck behind a panel.
+const margin: F32 = 12
+
+pub const first_court = 130
+
+pub type Camera { pub readonly center: Vec2, pub readonly scale: F32, pub readonly window: Vec2 }
+
+// It starts with a few courts in view, whatever the window's size.
+pub fn Camera.new(window: Vec2) -> Camera {
+  scale = (window.x * window.y).sqrt() / 29
+  Camera { center: land.courts[first_court] - vec2(0, 0.5), scale, window }.in_bounds()
+}
+
+pub fn Camera.resized(self, window: Vec2) -> Camera { Camera { ..self, window }.in_bounds() }
+
+fn Camera.farthest(self) -> F32 {
+  fit = @window / (land.size + margin)
+  min(fit.x, fit.y)
+}
+
+pub fn Camera.can_zoom_in(self) -> Bool { @scale < closest }
+
+pub fn Camera.can_zoom_out(self) -> Bool { @scale > @farthest() }
+
+fn Camera.in_bounds(self) -> Camera {
+  scale = clamp(@scale, @farthest(), max(closest, @farthest()))
+  slack = (land.size / 2 + margin - @window / (scale * 2)).max(Vec2.zero())
+  Camera { ..self, scale, center: @center.max(land.size / 2 - slack).min(land.size / 2 + slack) }
+}
+
+pub fn Camera.to_forest(self, in_window: Vec2) -> Vec2 {
+  @center + (in_window - @window / 2) / @scale
+}
+
+pub fn Camera.to_window(self, in_forest: Vec2) -> Vec2 {
+  (in_forest - @center) * @scale + @window / 2
+}
+
+// What was under a drag or a pinch stays under it, until an edge stops it.
+pub fn Camera.after(self, motion: Motion) -> Camera {
+  (pointer, moved) = (vec2(F32(motion.x), F32(motion.y)), vec2(F32(motion.dx), F32(motion.dy)))
+  held = @to_forest(pointer - moved)
+  scale = Camera { ..self, scale: @scale * F32(motion.scale) }.in_bounds().scale
+  Camera { ..self, scale, center: held - (pointer - @window / 2) / scale }.in_bounds()
+}
+
+// A factor of 0 goes all the way out.
+pub fn Camera.zoomed(self, factor: F32) -> Camera {
+  Camera { ..self, scale: @scale * factor }.in_bounds()
+}
+
+// One frame of a smooth move toward another view.
+pub fn Camera.gliding_to(self, goal: Camera, seconds: F32) -> Camera {
+  share = 1 - (seconds * -4).exp()
+
+  // It's the view's width that changes evenly, so that things slide across it in straight lines.
+  scale = 1 / (1 / @scale + (1 / goal.scale - 1 / @scale) * share)
+  Camera { ..self, scale, center: @center.mix(goal.center, share) }.in_bounds()
+}
+
+// `canvas_width` is in the screen's own pixels.
+pub fn Camera.lens(self, canvas_width: Int, time: F32) -> Lens {
+  view = Camera2d { top_left: @to_forest(Vec2.zero()), size: @window / @scale }
+  Lens { view, pixel: view.size.x / F32(max(canvas_width, 1)), time }
+}

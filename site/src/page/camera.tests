@@ -1,0 +1,28 @@
+const laptop = vec2(1280, 800)
+
+test "what's under the pointer stays there through a drag and a zoom" {
+  before = Camera.new(laptop)
+  held = before.to_forest(vec2(900, 200))
+  after = before.after(Motion { x: 850.0, y: 230.0, dx: -50.0, dy: 30.0, scale: 1.7 })
+  expect (after.to_window(held) - vec2(850, 230)).length() < 0.1
+  expect after.scale > before.scale * 1.69
+}
+
+test "all the way out shows the whole forest" {
+  window = each(laptop, vec2(390, 800))
+  camera = Camera.new(window).zoomed(0)
+  (top_left, bottom_right) = (camera.to_window(Vec2.zero()), camera.to_window(land.size))
+  expect top_left.min(window - bottom_right).min(Vec2.zero()) == Vec2.zero()
+  expect not camera.can_zoom_out() and camera.can_zoom_in()
+}
+
+test "no gesture loses the forest" (moves: List<(i16, i16, u8)>) {
+  var camera = Camera.new(laptop)
+  for (dx, dy, zoom) in moves {
+    camera =
+      camera.after(Motion { x: 9.0, y: 9.0, dx: F64(dx), dy: F64(dy), scale: F64(zoom) / 50.0 })
+    expect ((camera.center - land.size / 2).abs() - land.size / 2).max(Vec2.zero()).length()
+      < margin * 1.5
+    expect 5 < camera.scale <= closest
+  }
+}

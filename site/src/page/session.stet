@@ -1,0 +1,70 @@
+// Runs the forest, and draws it on each frame.
+import browser
+import gpu
+import graphics
+import shading { vec2 }
+import ../art/scene { Scenery }
+import ../life/forest { Forest }
+import ./viewpoint
+
+pub table Pace | label: Str | rate: Int {
+  paused       | "Pause"    | 0
+  normal       | "Play"     | 1
+  fast         | "Hurry"    | 5
+}
+
+// For someone who has asked for less motion, the forest starts as a still life.
+pub var pace = if Window.matches_media("(prefers-reduced-motion: reduce)") {
+  Pace.paused
+} else {
+  Pace.normal
+}
+
+pub var has_gpu: Bool? = none
+var screen: HTMLCanvasElement? = none
+
+pub fn set_pace(pace: Pace) { @pace = pace }
+
+pub fn draw_on(canvas: HTMLCanvasElement) { @screen = canvas }
+
+// A browser may take its GPU away, as after a long sleep, and then have none for a while.
+task find_gpu {
+  loop {
+    @has_gpu = await gpu.start()
+    if @has_gpu == true {
+      await gpu.lost()
+      @has_gpu = none
+    }
+
+    await sleep(2s)
+  }
+}
+
+// The forest is large and changes on every frame, so it's kept here and not in a var. It outlasts
+// the GPU, which holds only the scenery.
+task play {
+  run while @screen is some(canvas)
+
+  var forest = Forest.settled(), scenery: Scenery? = none
+  var last_frame = await Window.next_frame()
+  loop {
+    now = await Window.next_frame()
+
+    // A hidden tab gets no frames, so the gap is limited.
+    seconds = F32((now - last_frame).clamp(0.0, 100.0) / 1000.0)
+    last_frame = now
+    if @has_gpu != true {
+      scenery = none
+      continue
+    }
+
+    if scenery is none { scenery = Scenery.new() }
+    viewpoint.fit_to(vec2(F32(max(canvas.client_width, 1)), F32(max(canvas.client_height, 1))))
+    viewpoint.glide(seconds)
+    for _ in 0..@pace.rate { forest.step(seconds) }
+
+    graphics.resize_to_display(canvas)
+    lens = viewpoint.camera.lens(canvas.width, F32(forest.grounds.now % 3600.0))
+    if scenery is some(ready) { scene.draw(canvas, ready, forest, lens) }
+  }
+}

@@ -1,0 +1,21 @@
+// Where the viewer is looking. The camera follows gestures at once, and glides anywhere else.
+import shading { Vec2, vec2 }
+import extra/gestures { Motion }
+import ./camera { Camera }
+
+pub var camera = Camera.new(vec2(1280, 800))
+var goal: Camera? = none
+var has_window = false
+
+pub fn fit_to(window: Vec2) {
+  @camera = if @has_window { @camera.resized(window) } else { Camera.new(window) }
+  @has_window = true
+}
+
+pub fn follow(motion: Motion) { (@camera, @goal) = (@camera.after(motion), none) }
+
+pub fn zoom(factor: F64) { @goal = (@goal else @camera).zoomed(F32(factor)) }
+
+pub fn glide(seconds: F32) {
+  if @goal is some(goal) { @camera = @camera.gliding_to(goal, seconds) }
+}
