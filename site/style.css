@@ -12,8 +12,49 @@ main { color: #f3ecdc; background: none; }
 canvas { position: fixed; inset: 0; width: 100%; height: 100%; max-width: none; touch-action: none; cursor: pointer; }
 canvas:focus-visible { outline-offset: -3px; }
 
-.masthead { position: fixed; top: var(--edge); left: var(--edge); }
+.panel {
+  padding: 12px 16px;
+  border: 1px solid #ffffff1f;
+  border-radius: 14px;
+  background: #17150ff0;
+  box-shadow: 0 6px 24px #0007;
+}
+.panel p { margin: 4px 0 0; font-size: 0.85rem; line-height: 1.4; }
+.panel small, .panel .hint { color: #bfb59e; }
+
+.masthead { position: fixed; top: var(--edge); left: var(--edge); width: 300px; }
 h1 { margin: 0; font-size: 1.5rem; font-weight: 500; }
 h1 em { color: #7fb0ff; }
 
-.corner { position: fixed; right: var(--edge); bottom: var(--edge); width: 260px; }
+.tray {
+  position: fixed;
+  bottom: var(--edge);
+  left: 50%;
+  translate: -50%;
+  display: grid;
+  grid-template-columns: auto auto;
+  gap: 8px 16px;
+  align-items: center;
+  width: max-content;
+}
+.tray .deeds { order: 1; display: flex; gap: 6px; }
+.tray .deeds button { flex: 1; }
+.tray .stock { order: 2; text-align: center; }
+.swatches { display: flex; gap: 8px; justify-content: space-between; }
+
+/* A swatch is a button with four holes. */
+.swatch {
+  width: 28px;
+  height: 28px;
+  min-height: 0;
+  border-radius: 50%;
+  background: radial-gradient(#000a 1.3px, transparent 2px) center / 7px 7px space content-box, currentColor;
+  padding: 7px;
+  box-shadow: inset 0 0 0 3px #0002;
+}
+.swatch[aria-pressed=true] { box-shadow: inset 0 0 0 3px #0002, 0 0 0 2px #17150f, 0 0 0 4px #f3ecdc; }
+
+.corner { position: fixed; right: var(--edge); bottom: var(--edge); display: grid; gap: 2px; justify-items: end; }
+
+/* The zoom buttons place themselves a little way inside this box. */
+.zooming { position: relative; width: 130px; height: 40px; margin: 0 -8px -8px; }

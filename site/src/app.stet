@@ -3,24 +3,32 @@ import icons { Icon }
 import extra/zoomable/buttons
 import ./page/session { Pace }
 import ./page/stage { Stage }
+import ./page/tray { Tray }
 import ./page/viewpoint
 
 view Page() {
   <main class="dark">
     <Stage/>
-    <header class="masthead">
+    <header class="masthead panel">
       <h1>"Borrowed " <em>"Blue"</em> " Things"</h1>
+      <p>
+        "Each bowerbird prizes the color he has seen least, and will steal it from a neighbor who's out."
+      </p>
+      <p class="hint">"Touch the ground to scatter, or hold to pour. Drag to wander."</p>
       if session.has_gpu == false {
         <p role="alert">"This page needs a browser that has WebGPU."</p>
       }
     </header>
+    <Tray/>
     <div class="corner">
       <Paces/>
-      <buttons.Buttons
-        can_zoom_in={viewpoint.camera.can_zoom_in()}
-        can_zoom_out={viewpoint.camera.can_zoom_out()}
-        on.zoom={viewpoint.zoom(value)}
-      />
+      <div class="zooming">
+        <buttons.Buttons
+          can_zoom_in={viewpoint.camera.can_zoom_in()}
+          can_zoom_out={viewpoint.camera.can_zoom_out()}
+          on.zoom={viewpoint.zoom(value)}
+        />
+      </div>
     </div>
   </main>
 }

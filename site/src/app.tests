@@ -1,9 +1,11 @@
 import shading { vec2 }
-import test_tabs { css, wait }
+import test_tabs { BrowserTab, css, wait }
 import ./life/forest { Forest }
 import ./life/land
+import ./life/sowing { Choice }
 import ./looking {
-  canvas, color_at, draw, is_in_plain_sight, is_in_view, open_forest, trinket_color_at,
+  bare_ground, canvas, color_at, draw, touch, is_in_plain_sight, is_in_view, open_forest,
+  trinket_color_at,
 }
 import ./page/camera { first_court }
 import ./rules/trinkets { color_of }
@@ -63,4 +65,49 @@ test "the forest is drawn again after the GPU has been lost" {
   draw(tab)
   expect tab.count(css("[role=alert]", showing: "WebGPU")) == 0
   expect color_at(tab, land.bower(first_court) + vec2(1.15, -1)).r > 90
+}
+
+fn left_in_tin(tab: BrowserTab) -> Int {
+  tab.texts(css(".stock"))[0].cut(' ').0.replace(",", "").to_int() else panic("no number")
+}
+
+test "touching the ground scatters a handful of the chosen color there" {
+  set_time_limit(2m)
+  tab = open_forest()
+  var forest = Forest.settled()
+  at = bare_ground(forest)
+  tab.click("Pink")
+  tab.click("Glass")
+  before = left_in_tin(tab)
+  expect before == forest.grounds.society.ledger.count(:tin(:pink))
+
+  touch(tab, at)
+  wait(100ms)
+  forest.scatter(Choice { color: :pink, kind: :glass }, at, 9)
+  handful = forest.grounds.loose_near(at, 4)
+    .filter(id => forest.grounds.pieces[id].moved == forest.grounds.now)
+  wait(600ms)
+  tab.click("Pause")
+  draw(tab)
+  expect handful.size == 9 and left_in_tin(tab) <= before - 9
+  expect handful.count(id => trinket_color_at(tab, forest.grounds.pieces[id].at) == :pink) >= 6
+}
+
+test "holding pours, a flood takes most of the tin, and sweeping brings it back" {
+  set_time_limit(2m)
+  tab = open_forest()
+  full = left_in_tin(tab)
+  tab.point_at(canvas, 450.0, 300.0)
+  tab.pointer_down()
+  wait(1500ms)
+  tab.pointer_up()
+  wait(200ms)
+  expect 30 < full - left_in_tin(tab) < 50
+
+  tab.click("Flood with blue")
+  wait(4500ms)
+  expect 1620 < full - left_in_tin(tab) < 1660
+  tab.click("Sweep up blue")
+  wait(200ms)
+  expect full - left_in_tin(tab) < 300
 }

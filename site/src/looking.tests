@@ -1,10 +1,11 @@
 // Helpers for the tests that look at the page. It opens paused, so a test can build the same forest
 // for itself, and know where everything ought to be.
-import shading { Vec2, vec2, vec3 }
+import shading { Vec2, direction, vec2, vec3 }
 import test_tabs { BrowserTab, TestColor, css, open_blank_tab, wait }
 import ./life/forest { Forest }
 import ./life/grounds { Piece }
-import ./page/camera { Camera }
+import ./life/land
+import ./page/camera { Camera, first_court }
 import ./rules/trinkets { Color }
 
 pub const window = vec2(900, 600)
@@ -62,4 +63,21 @@ pub fn is_in_plain_sight(forest: Forest, piece: Piece) -> Bool {
     and forest.males.all(
       male => (male.body.at - vec2(0, 0.7 + male.body.height) - piece.at).length() > 1.6
     )
+}
+
+pub fn touch(tab: BrowserTab, at: Vec2) {
+  tab.point_at(canvas, F64(in_window(at).x), F64(in_window(at).y))
+  tab.pointer_down()
+  tab.pointer_up()
+}
+
+// A point near the middle of the window with nothing on it.
+pub fn bare_ground(forest: Forest) -> Vec2 {
+  for k in 0..60 {
+    at = land.courts[first_court] + direction(F32(k)) * 5.6
+    is_empty = land.clearance(at) > 1.5 and forest.grounds.loose_near(at, 1).is_empty()
+    if is_empty and forest.males.all(male => (male.body.at - at).length() > 4) { return at }
+  }
+
+  panic("the ground is crowded")
 }

@@ -1,11 +1,19 @@
 // Everything that lives in the forest, or lies about in it.
+import shading { Vec2 }
 import ../rules/places { bird_count }
+import ../rules/trinkets { Color }
 import ./founding
 import ./grounds { Grounds }
 import ./male { Male }
 import ./passers_by { PassersBy }
+import ./sowing { Choice, Flood }
 
-pub type Forest { pub grounds: Grounds, pub readonly males: List<Male>, passers_by: PassersBy }
+pub type Forest {
+  pub grounds: Grounds,
+  pub readonly males: List<Male>,
+  passers_by: PassersBy,
+  floods: List<Flood> = [],
+}
 
 pub fn Forest.new(seed: Int) -> Forest {
   var grounds = Grounds.new(seed)
@@ -24,10 +32,25 @@ pub fn Forest.settled() -> Forest {
 pub fn Forest.step(edit self, seconds: F32) {
   @grounds.now += seconds
   @passers_by.step(edit @grounds, seconds)
+  for edit flood in @floods { flood.step(edit @grounds, seconds) }
+  @floods.retain(flood => not flood.is_over())
   for edit male in @males { male.step(edit @grounds, seconds) }
 }
 
 // Passes time in long steps, which is quicker, and would only look jerky if anyone were watching.
 pub fn Forest.skip(edit self, seconds: Int) {
   for _ in 0..seconds * 4 { @step(0.25) }
+}
+
+// The patter brings nearby males to look.
+pub fn Forest.scatter(edit self, choice: Choice, at: Vec2, count: Int) {
+  sowing.throw(edit @grounds, choice, at, count)
+  for edit male in @males { male.hear_patter(at, edit @grounds) }
+}
+
+pub fn Forest.flood(edit self, choice: Choice) { @floods.push(Flood.of(choice)) }
+
+pub fn Forest.sweep(edit self, color: Color) {
+  @floods.retain(flood => flood.choice.color != color)
+  sowing.sweep(edit @grounds, color)
 }

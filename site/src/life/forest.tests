@@ -1,4 +1,3 @@
-import shading
 import ../rules/places { BirdId, Place }
 import ../rules/trinkets { Color, color_of }
 import ./land
@@ -53,19 +52,35 @@ fn prizing(forest: Forest, color: Color) -> Int {
   forest.grounds.society.minds.count(mind => mind.taste.favorite() == color)
 }
 
-fn scatter_blue(edit forest: Forest, count: Int, center: shading.Vec2, radius: F32) -> List<Int> {
-  List.filled_by(count, _ => {
-    at = forest.grounds.somewhere_near(center, radius)
-    forest.grounds.scatter(:blue, none, at, at, true) else panic("the tin is empty")
-  })
+const blue = Choice { color: :blue, kind: none }
+
+fn loose_blue(forest: Forest, at: Vec2, reach: F32) -> List<Int> {
+  forest.grounds.loose_near(at, reach).filter(id => color_of(id) == :blue)
 }
 
 test "a handful of the prize color is snapped up in seconds" {
-  var forest = Forest.new(5)
+  var forest = Forest.new(each(1..6))
   forest.skip(90)
-  handful = scatter_blue(edit forest, 6, land.courts[130] + 5, 2)
+  forest.scatter(blue, land.courts[130] + 5, 6)
+  handful = loose_blue(forest, land.courts[130] + 5, 5)
   forest.skip(15)
   expect handful.count(id => forest.grounds.society.ledger.owner_of(id) is :bird(_)) >= 4
+}
+
+test "sweeping up a color stops its flood, and leaves the other colors and the courts alone" {
+  var forest = Forest.new(7)
+  forest.skip(20)
+  forest.flood(blue)
+  forest.skip(2)
+  expect 700 < loose_blue(forest, land.size / 2, 200).size < 850
+
+  in_courts = forest.males.map(male => forest.grounds.in_court(male.id))
+  forest.sweep(:blue)
+  expect loose_blue(forest, land.size / 2, 200).is_empty()
+  expect forest.grounds.loose_near(land.size / 2, 200).size > 100
+  expect forest.males.map(male => forest.grounds.in_court(male.id)) == in_courts
+  forest.skip(2)
+  expect loose_blue(forest, land.size / 2, 200).size < 10
 }
 
 test "a flood ends a fashion within a minute, and it comes back once the flood has gone" {
@@ -73,7 +88,7 @@ test "a flood ends a fashion within a minute, and it comes back once the flood h
   forest.skip(90)
   expect prizing(forest, :blue) > 80
 
-  for court in land.courts { _ = scatter_blue(edit forest, 7, court, 7) }
+  forest.flood(blue)
   forest.skip(60)
   expect prizing(forest, :blue) < 5
   forest.skip(300)

@@ -11,6 +11,8 @@ import ./land
 // A court is guarded while its owner is this near its middle.
 pub const guard_radius: F32 = 4
 
+const earshot: F32 = 18
+
 pub type Pursuit = searching | guarding | arranging | stealing
 
 // `leanings` is his character, as a weight for each pursuit, and `time_spent` has seconds for each.
@@ -49,6 +51,13 @@ fn Male.glance(edit self, edit grounds: Grounds) {
   @until_glance = grounds.between(0.5, 1.1)
   prize = errands.glance(@id, @body.at, edit grounds)
   if prize is some(id) and @errand.can_wait() { @begin(:fetch(id), edit grounds) }
+}
+
+pub fn Male.hear_patter(edit self, at: Vec2, edit grounds: Grounds) {
+  is_on_his_way = @errand is :scout(spot, _) and (spot - at).length() < 6
+  if (@body.at - at).length() < earshot and @errand.can_wait() and not is_on_his_way {
+    @begin(:scout(land.open_ground(grounds.somewhere_near(at, 3)), 0), edit grounds)
+  }
 }
 
 pub fn Male.is_home(self) -> Bool { (@body.at - land.courts[@id]).length() <= guard_radius }

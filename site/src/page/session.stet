@@ -2,9 +2,11 @@
 import browser
 import gpu
 import graphics
-import shading { vec2 }
+import shading { Vec2, vec2 }
 import ../art/scene { Scenery }
 import ../life/forest { Forest }
+import ../life/sowing { Choice }
+import ../rules/trinkets { Color }
 import ./viewpoint
 
 pub table Pace | label: Str | rate: Int {
@@ -22,6 +24,26 @@ pub var pace = if Window.matches_media("(prefers-reduced-motion: reduce)") {
 
 pub var has_gpu: Bool? = none
 var screen: HTMLCanvasElement? = none
+
+// What the viewer has asked for since the last frame.
+pub type Request = scatter(Choice, at: Vec2, count: Int) | flood(Choice) | sweep(Color)
+var requests: List<Request> = []
+
+pub var in_tin: List<Int> = Color.all.map(_ => 0)
+
+pub fn ask(request: Request) {
+  if @has_gpu == true { @requests.push(request) }
+}
+
+// Each of these would hang in the air if the forest stayed paused.
+fn carry_out(request: Request, edit forest: Forest) {
+  if @pace == :paused { @pace = :normal }
+  match request {
+    :scatter(choice, at, count) => forest.scatter(choice, at, count)
+    :flood(choice) => forest.flood(choice)
+    :sweep(color) => forest.sweep(color)
+  }
+}
 
 pub fn set_pace(pace: Pace) { @pace = pace }
 
@@ -61,7 +83,9 @@ task play {
     if scenery is none { scenery = Scenery.new() }
     viewpoint.fit_to(vec2(F32(max(canvas.client_width, 1)), F32(max(canvas.client_height, 1))))
     viewpoint.glide(seconds)
+    for request in replace(edit @requests, []) { carry_out(request, edit forest) }
     for _ in 0..@pace.rate { forest.step(seconds) }
+    @in_tin = Color.all.map(color => forest.grounds.society.ledger.count(:tin(color)))
 
     graphics.resize_to_display(canvas)
     lens = viewpoint.camera.lens(canvas.width, F32(forest.grounds.now % 3600.0))
