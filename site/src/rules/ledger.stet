@@ -8,6 +8,8 @@ pub data Occasion { second: Int, x: Int, y: Int, is_viewers_doing: Bool = false 
 // A change of owner.
 pub data Deed { from: Owner, to: Owner, occasion: Occasion }
 
+pub fn Deed.is_theft(self) -> Bool { @from is :bird(_) and @to is :bird(_) }
+
 pub data Entry { place: Place, history: List<Deed> }
 
 // Every trinket starts in the tin. Each deed takes it from whoever the one before gave it

@@ -1,0 +1,30 @@
+import shading { vec2 }
+import ./designs { slot_position }
+import ./land
+
+test "a story has every owner in order, and stops where each of them kept it" {
+  var grounds = Grounds.new(1)
+  id = grounds.scatter(:blue, :glass, vec2(3, 3), vec2(3, 3), true) else panic("the tin is empty")
+  expect grounds.make_in_place(id, :pick_up(0)) and grounds.display(0, land.courts[0], 4)
+  grounds.now = 70.0
+  grounds.society.set_guarded(0, false)
+  grounds.society.look_into(1, 0)
+  expect grounds.make_in_place(id, :steal(1))
+  expect Story.of(id, vec2(9, 9), grounds).whereabouts == "In Otto Mossbank's beak"
+  expect most_stolen(grounds) == id
+
+  expect grounds.drop(1, vec2(2, 8), vec2(2, 8)) and grounds.sweep_up(id, by_viewer: false)
+  grounds.now = 125.0
+  story = Story.of(id, vec2(2, 8), grounds)
+  expect story.title == "Blue piece of glass" and story.whereabouts == "Back in your tin"
+  expect story.chapters.map(chapter => "{chapter.words}, {chapter.ago}") == [
+    "Scattered by you, 2 min ago",
+    "Found by Jasper Fernside, 2 min ago",
+    "Stolen by Otto Mossbank from Jasper Fernside, 55 s ago",
+    "Thrown out by Otto Mossbank, 55 s ago",
+    "Tidied away by a passer-by, 55 s ago",
+  ]
+  expected = [vec2(3, 3), slot_position(0, 4), vec2(2, 8), vec2(2, 8)]
+  expect story.stops().size == 4
+  for k, stop in story.stops() { expect (stop - expected[k]).length() < 0.02 }
+}
