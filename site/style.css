@@ -22,9 +22,33 @@ canvas:focus-visible { outline-offset: -3px; }
 .panel p { margin: 4px 0 0; font-size: 0.85rem; line-height: 1.4; }
 .panel small, .panel .hint { color: #bfb59e; }
 
-.masthead { position: fixed; top: var(--edge); left: var(--edge); width: 300px; }
+.column {
+  position: fixed;
+  top: var(--edge);
+  left: var(--edge);
+  display: flex;
+  flex-direction: column;
+  gap: 8px;
+  width: 310px;
+  max-height: calc(100dvh - 140px);
+}
 h1 { margin: 0; font-size: 1.5rem; font-weight: 500; }
 h1 em { color: #7fb0ff; }
+
+h2 { margin: 0; font-family: var(--font-heading); font-size: 1.15rem; font-weight: 500; }
+
+.card-of { display: flex; flex-direction: column; gap: 8px; min-height: 0; }
+.card-of > header { display: flex; justify-content: space-between; align-items: start; }
+.card-of hgroup p { margin: 0; }
+
+.chapters { margin: 0; padding: 0; min-height: 0; overflow-y: auto; list-style: none; }
+.chapters li { display: grid; grid-template-columns: auto 1fr auto; gap: 8px; align-items: start; margin: 0; padding: 4px 0; font-size: 0.85rem; line-height: 20px; }
+.chapters .theft span { color: #ffd9a0; }
+.chapters small { white-space: nowrap; font-variant-numeric: tabular-nums; }
+.numeral { min-width: 20px; padding: 0 4px; border-radius: 10px; color: #0d0b07; font-size: 12px; line-height: 20px; text-align: center; }
+
+.pins { position: fixed; inset: 0; overflow: hidden; pointer-events: none; }
+.pins .numeral { position: absolute; translate: -50% -32px; box-shadow: 0 0 0 1.5px #fff, 0 2px 6px 2px #000; }
 
 .tray {
   position: fixed;

@@ -1,24 +1,21 @@
 // The page: the forest fills the window, and a few panels lie over it.
 import icons { Icon }
 import extra/zoomable/buttons
+import ./page/attention
 import ./page/session { Pace }
 import ./page/stage { Stage }
+import ./page/story_card { Pins, StoryCard }
 import ./page/tray { Tray }
 import ./page/viewpoint
 
 view Page() {
-  <main class="dark">
+  <main class="dark" on.keydown.escape={attention.look_away()}>
     <Stage/>
-    <header class="masthead panel">
-      <h1>"Borrowed " <em>"Blue"</em> " Things"</h1>
-      <p>
-        "Each bowerbird prizes the color he has seen least, and will steal it from a neighbor who's out."
-      </p>
-      <p class="hint">"Touch the ground to scatter, or hold to pour. Drag to wander."</p>
-      if session.has_gpu == false {
-        <p role="alert">"This page needs a browser that has WebGPU."</p>
-      }
-    </header>
+    if attention.story is some(story) { <Pins story={story}/> }
+    <div class="column">
+      <Masthead/>
+      if attention.story is some(story) { <StoryCard story={story}/> }
+    </div>
     <Tray/>
     <div class="corner">
       <Paces/>
@@ -31,6 +28,23 @@ view Page() {
       </div>
     </div>
   </main>
+}
+
+view Masthead() {
+  <header class="masthead panel">
+    <h1>"Borrowed " <em>"Blue"</em> " Things"</h1>
+    if session.has_gpu == false {
+      <p role="alert">"This page needs a browser that has WebGPU."</p>
+    }
+    if attention.subject is none {
+      <p class="premise">
+        "Each bowerbird prizes the color he has seen least, and will steal it from a neighbor who's out."
+      </p>
+      <p class="hint">
+        "Touch a trinket to see where it has been. Touch the ground to scatter more, or hold to pour. Drag to wander."
+      </p>
+    }
+  </header>
 }
 
 view Paces() {

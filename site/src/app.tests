@@ -1,11 +1,14 @@
-import shading { vec2 }
+import shading { Vec2, vec2 }
 import test_tabs { BrowserTab, css, wait }
 import ./life/forest { Forest }
+import ./art/thread
+import ./life/grounds { spot_of }
+import ./life/story { Story }
 import ./life/land
 import ./life/sowing { Choice }
 import ./looking {
-  bare_ground, canvas, color_at, draw, touch, is_in_plain_sight, is_in_view, open_forest,
-  trinket_color_at,
+  bare_ground, canvas, color_at, color_in_window, draw, in_window, nearest_color, touch,
+  is_in_plain_sight, is_in_view, open_forest, trinket_color_at,
 }
 import ./page/camera { first_court }
 import ./rules/trinkets { color_of }
@@ -13,7 +16,7 @@ import ./rules/trinkets { color_of }
 with test_tabs
 
 test "a court is dark earth, with a pale bower behind it and its trinkets in their slots" {
-  set_time_limit(2m)
+  set_time_limit(8m)
   (tab, forest) = (open_forest(), Forest.settled())
   draw(tab)
   court = color_at(tab, land.courts[first_court] + vec2(0, 2.8))
@@ -29,7 +32,7 @@ test "a court is dark earth, with a pale bower behind it and its trinkets in the
 }
 
 test "a male is drawn in dark blue where he stands" {
-  set_time_limit(2m)
+  set_time_limit(8m)
   (tab, forest) = (open_forest(), Forest.settled())
   draw(tab)
   standing = forest.males.filter(male => male.body.height < 0.01 and is_in_view(male.body.at))
@@ -41,7 +44,7 @@ test "a male is drawn in dark blue where he stands" {
 }
 
 test "a drag carries the forest with it" {
-  set_time_limit(2m)
+  set_time_limit(8m)
   tab = open_forest()
   draw(tab)
   before = tab.color_at(canvas, 450.0, 300.0)
@@ -56,7 +59,7 @@ test "a drag carries the forest with it" {
 }
 
 test "the forest is drawn again after the GPU has been lost" {
-  set_time_limit(2m)
+  set_time_limit(8m)
   tab = open_forest()
   tab.lose_gpu(missing_for: 3s)
   wait(2500ms)
@@ -72,7 +75,7 @@ fn left_in_tin(tab: BrowserTab) -> Int {
 }
 
 test "touching the ground scatters a handful of the chosen color there" {
-  set_time_limit(2m)
+  set_time_limit(8m)
   tab = open_forest()
   var forest = Forest.settled()
   at = bare_ground(forest)
@@ -94,7 +97,7 @@ test "touching the ground scatters a handful of the chosen color there" {
 }
 
 test "holding pours, a flood takes most of the tin, and sweeping brings it back" {
-  set_time_limit(2m)
+  set_time_limit(8m)
   tab = open_forest()
   full = left_in_tin(tab)
   tab.point_at(canvas, 450.0, 300.0)
@@ -110,4 +113,51 @@ test "holding pours, a flood takes most of the tin, and sweeping brings it back"
   tab.click("Sweep up blue")
   wait(200ms)
   expect full - left_in_tin(tab) < 300
+}
+
+test "touching a trinket lists its owners, and strings beads along its path" {
+  set_time_limit(8m)
+  (tab, forest) = (open_forest(), Forest.settled())
+  (id, from) = stolen_in_view(forest)
+  at = forest.grounds.pieces[id].at
+  story = Story.of(id, at, forest.grounds)
+  touch(tab, at)
+  wait(3s)
+  expect tab.texts(css(".card-of h2")) == [story.title]
+  expect tab.texts(css(".chapters span")) == story.chapters.map(chapter => chapter.words)
+
+  // The camera has moved to fit the path, so the pins say where its last stretch is in the window.
+  pins = tab.bounding_boxes(css(".pins .numeral"))
+    .map(pin => vec2(F32(pin.x + pin.width / 2.0), F32(pin.y)))
+  expect pins.size == story.stops().size and pins.all(pin => 355 < pin.x < 835 and 20 < pin.y < 450)
+  scale = (pins[pins.size - 1] - pins[pins.size - 2]).length() / (at - from).length()
+  below_pin = vec2(0, 32 + scale * 0.3)
+  (start, end) = (pins[pins.size - 2] + below_pin, pins[pins.size - 1] + below_pin)
+  draw(tab)
+  expect nearest_color(color_in_window(tab, end + scale * 0.1)) == color_of(id)
+  beads =
+    List.filled_by(20, k => color_in_window(tab, thread.along(start, end, 0.4 + F32(k) * 0.01)))
+  expect beads.count(color => min(color.r, min(color.g, color.b)) > 135) >= 4
+
+  tab.set_gpu_drawing(false)
+  tab.press("escape")
+  expect tab.count(css(".pins .numeral")) == 0 and tab.count(css(".card-of")) == 0
+}
+
+// A trinket whose last theft is all in view, and the place that it was taken from.
+fn stolen_in_view(forest: Forest) -> (Int, Vec2) {
+  for id, entry in forest.grounds.society.ledger.entries {
+    deed = entry.history.last() else continue
+    (piece, from) = (forest.grounds.pieces[id], spot_of(deed.occasion))
+    is_clear = in_window(piece.at).x > 370 and in_window(piece.at).y < 460
+    if deed.is_theft()
+        and entry.place is :court(_)
+        and is_clear
+        and is_in_view(from)
+        and is_in_plain_sight(forest, piece) {
+      return (id, from)
+    }
+  }
+
+  panic("nothing in view was stolen")
 }

@@ -36,9 +36,11 @@ pub fn is_in_view(at: Vec2) -> Bool {
   ((in_window(at) - window / 2) / window).max_abs_component() < 0.44
 }
 
-pub fn color_at(tab: BrowserTab, at: Vec2) -> TestColor {
-  tab.color_at(canvas, F64(in_window(at).x), F64(in_window(at).y))
+pub fn color_in_window(tab: BrowserTab, at: Vec2) -> TestColor {
+  tab.color_at(canvas, F64(at.x), F64(at.y))
 }
+
+pub fn color_at(tab: BrowserTab, at: Vec2) -> TestColor { color_in_window(tab, in_window(at)) }
 
 // This looks a little off the middle, where a blossom is pale and a button has holes.
 pub fn trinket_color_at(tab: BrowserTab, at: Vec2) -> Color {
@@ -46,7 +48,7 @@ pub fn trinket_color_at(tab: BrowserTab, at: Vec2) -> Color {
 }
 
 // The trinket color that's most like this one, however brightly it's lit.
-fn nearest_color(seen: TestColor) -> Color {
+pub fn nearest_color(seen: TestColor) -> Color {
   hue = vec3(F32(seen.r), F32(seen.g), F32(seen.b)).normalize_or_zero()
   nearest = Color.all.max_by(color => {
     pure = vec3(F32(color.hex >> 16), F32((color.hex >> 8) & 255), F32(color.hex & 255))

@@ -26,8 +26,8 @@ const reach: F32 = 1.45
 // of a stroke and negative at the bottom.
 pub data Bird { at: Vec2, height: F32, facing: F32, pitch: F32, open: F32, beat: F32, tuck: F32 }
 
-pub fn Bird.of(body: Body, seed: Int, time: F32) -> Bird {
-  own_time = time + random(seed) * 50
+pub fn Bird.of(body: Body, seed: Int, now: F64) -> Bird {
+  own_time = F32(now % 3600.0) + random(seed) * 50
   flight = if body.is_flying() { smoothstep(0, 0.25, body.height) } else { 0 }
   fidget = sin(own_time * 1.7) * 0.04 + smoothstep(0.8, 0.9, sin(own_time * 0.8)) * 0.2
   prance = body.flourish * sin(own_time * 9)

@@ -2,8 +2,9 @@
 // inside it, and colors are premultiplied, so that one can be laid over another.
 import shading { Camera2d, Rgb, Rgba, Vec2, black, random, saturate, vec2 }
 
-// `pixel` is the width of one pixel, in the forest's units.
-pub data Lens { view: Camera2d, pixel: F32, time: F32 }
+// `pixel` is the width of one of the screen's pixels in the forest's units, and `point` is that of
+// a CSS pixel.
+pub data Lens { view: Camera2d, pixel: F32, point: F32, time: F32 }
 
 pub fn Lens.shows(self, at: Vec2, margin: F32) -> Bool {
   offset = (at - @view.top_left - @view.size / 2).abs() - @view.size / 2

@@ -2,15 +2,18 @@
 import browser
 import gpu { Buffer }
 import graphics { Frame, RenderPass }
-import shading { Vec2, black }
+import shading { Vec2, black, gray, mix, smoothstep }
 import ../life/forest { Forest }
 import ../life/land
+import ../life/story { Story }
 import ./birds { Bird }
 import ./bowers { Stick }
 import ./brush { Lens }
 import ./ferns { Frond }
 import ./floor { Leaf }
+import ./sparks { Spark }
 import ./stamps { stamp }
+import ./thread
 import ./treasures { Treasure }
 
 // The things that never move, which stay on the GPU.
@@ -30,13 +33,20 @@ pub fn Scenery.new() -> Scenery {
   }
 }
 
-pub fn draw(canvas: HTMLCanvasElement, scenery: Scenery, forest: Forest, lens: Lens) {
+pub fn draw(
+  canvas: HTMLCanvasElement,
+  scenery: Scenery,
+  forest: Forest,
+  story: Story?,
+  lens: Lens,
+) {
   Frame.new(canvas).render_to_screen(black, (edit pass) => {
     pass.camera = lens.view
     scenery.draw_undergrowth(edit pass, lens)
     scenery.draw_courts(edit pass, lens)
     draw_treasures(edit pass, treasures.lying_in_view(forest.grounds, lens), lens)
     draw_birds(edit pass, forest, lens)
+    if story is some(told) { draw_story(edit pass, told, lens) }
   })
 }
 
@@ -52,6 +62,20 @@ fn Scenery.draw_courts(self, edit pass: RenderPass, lens: Lens) {
   stamp(edit pass, @sticks, stick => stick.quad(lens), (stick, uv) => stick.color_at(uv, lens))
 }
 
+// The forest dims, except around the trinket, so that its thread stands out.
+fn draw_story(edit pass: RenderPass, story: Story, lens: Lens) {
+  here = story.stops().last() else return
+  pass.fill_with_alpha(:multiply, pixel => {
+    gray(mix(0.4, 1, smoothstep(3.5, 0.6, (pixel.position_2d() - here).length()))).opaque()
+  })
+
+  draw_sparks(edit pass, thread.sparks_for(story, lens), lens)
+}
+
+fn draw_sparks(edit pass: RenderPass, shown: [Spark], lens: Lens) {
+  stamp(edit pass, Buffer.of(shown), one => one.quad(lens), (one, uv) => one.color_at(uv, lens))
+}
+
 fn draw_treasures(edit pass: RenderPass, shown: [Treasure], lens: Lens) {
   stamp(edit pass, Buffer.of(shown), one => one.quad(lens), (one, uv) => one.color_at(uv, lens))
 }
@@ -60,7 +84,7 @@ fn draw_birds(edit pass: RenderPass, forest: Forest, lens: Lens) {
   var flock = List<Bird>(), carried = List<Treasure>()
   for male in forest.males {
     if not lens.shows(male.body.at, 5) { continue }
-    bird = Bird.of(male.body, male.id, lens.time)
+    bird = Bird.of(male.body, male.id, forest.grounds.now)
     flock.push(bird)
     if forest.grounds.in_beak(male.id) is some(id) { carried.push(Treasure.of(id, bird.beak())) }
   }

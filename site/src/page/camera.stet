@@ -7,8 +7,12 @@ import ../life/land
 // A scale is in pixels for each of the forest's units.
 const closest: F32 = 130
 
-// The view can go this far past the forest's edge, so that no court is stuck behind a panel.
+// The view can go this far past the forest's edge, so that a court can be moved from behind a
+// panel.
 const margin: F32 = 12
+
+// Below this width, style.css stacks the panels at the top and the bottom.
+const narrow_window: F32 = 860
 
 pub const first_court = 130
 
@@ -58,6 +62,29 @@ pub fn Camera.zoomed(self, factor: F32) -> Camera {
   Camera { ..self, scale: @scale * factor }.in_bounds()
 }
 
+// The part of the window that the panels leave clear, as its top left and bottom right corners.
+fn Camera.clearing(self) -> (Vec2, Vec2) {
+  if @window.x < narrow_window {
+    return (vec2(0.1, 0.45) * @window, vec2(0.9, 0.72) * @window)
+  }
+
+  (vec2(360, @window.y * 0.12), vec2(@window.x - 70, @window.y * 0.78))
+}
+
+// Moves and zooms out no more than it has to, to have all of these points clear of the panels.
+pub fn Camera.including(self, points: [Vec2]) -> Camera {
+  first = points.first() else return self
+  var low = first, high = first
+  for point in points { (low, high) = (low.min(point), high.max(point)) }
+
+  (top_left, bottom_right) = @clearing()
+  fit = (bottom_right - top_left) / (high - low + 0.01)
+  scale = min(@scale, min(fit.x, fit.y))
+  center = @center.max(high - (bottom_right - @window / 2) / scale)
+    .min(low - (top_left - @window / 2) / scale)
+  Camera { ..self, scale, center }.in_bounds()
+}
+
 // One frame of a smooth move toward another view.
 pub fn Camera.gliding_to(self, goal: Camera, seconds: F32) -> Camera {
   share = 1 - (seconds * -4).exp()
@@ -68,7 +95,12 @@ pub fn Camera.gliding_to(self, goal: Camera, seconds: F32) -> Camera {
 }
 
 // `canvas_width` is in the screen's own pixels.
-pub fn Camera.lens(self, canvas_width: Int, time: F32) -> Lens {
+pub fn Camera.lens(self, canvas_width: Int, now: F64) -> Lens {
   view = Camera2d { top_left: @to_forest(Vec2.zero()), size: @window / @scale }
-  Lens { view, pixel: view.size.x / F32(max(canvas_width, 1)), time }
+  Lens {
+    view,
+    pixel: view.size.x / F32(max(canvas_width, 1)),
+    point: 1 / @scale,
+    time: F32(now % 3600.0),
+  }
 }

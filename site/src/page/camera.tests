@@ -26,3 +26,14 @@ test "no gesture loses the forest" (moves: List<(i16, i16, u8)>) {
     expect 5 < camera.scale <= closest
   }
 }
+
+test "the camera takes in a path beside the panels, and stays put if it's there already" {
+  camera = Camera.new(laptop)
+  expect camera.including([camera.center]) == camera
+
+  path = [vec2(60, 40), vec2(130, 70), vec2(90, 30)]
+  for point in path {
+    at = camera.including(path).to_window(point)
+    expect 359 < at.x < 1211 and 95 < at.y < 625
+  }
+}

@@ -5,8 +5,10 @@ import graphics
 import shading { Vec2, vec2 }
 import ../art/scene { Scenery }
 import ../life/forest { Forest }
-import ../life/sowing { Choice }
+import ../life/sowing { Choice, handful_size }
 import ../rules/trinkets { Color }
+import ./attention
+import ./touching
 import ./viewpoint
 
 pub table Pace | label: Str | rate: Int {
@@ -25,24 +27,34 @@ pub var pace = if Window.matches_media("(prefers-reduced-motion: reduce)") {
 pub var has_gpu: Bool? = none
 var screen: HTMLCanvasElement? = none
 
-// What the viewer has asked for since the last frame.
-pub type Request = scatter(Choice, at: Vec2, count: Int) | flood(Choice) | sweep(Color)
-var requests: List<Request> = []
-
 pub var in_tin: List<Int> = Color.all.map(_ => 0)
+
+pub type Request = touch(at: Vec2, Choice) | pour(at: Vec2, Choice) | flood(Choice) | sweep(Color)
+
+// What the viewer has asked for since the last frame.
+var requests: List<Request> = []
 
 pub fn ask(request: Request) {
   if @has_gpu == true { @requests.push(request) }
 }
 
-// Each of these would hang in the air if the forest stayed paused.
 fn carry_out(request: Request, edit forest: Forest) {
-  if @pace == :paused { @pace = :normal }
   match request {
-    :scatter(choice, at, count) => forest.scatter(choice, at, count)
+    :touch(at, choice) => {
+      if touching.trinket_at(at, forest, viewpoint.camera.scale) is some(id) {
+        return attention.watch(:trinket(id))
+      }
+
+      if attention.subject is not none { return attention.look_away() }
+      forest.scatter(choice, at, handful_size)
+    }
+    :pour(at, choice) => forest.scatter(choice, at, 2)
     :flood(choice) => forest.flood(choice)
     :sweep(color) => forest.sweep(color)
   }
+
+  // Trinkets have been thrown, and would hang in the air if the forest stayed paused.
+  if @pace == :paused { @pace = :normal }
 }
 
 pub fn set_pace(pace: Pace) { @pace = pace }
@@ -85,10 +97,11 @@ task play {
     viewpoint.glide(seconds)
     for request in replace(edit @requests, []) { carry_out(request, edit forest) }
     for _ in 0..@pace.rate { forest.step(seconds) }
+    attention.refresh(forest)
     @in_tin = Color.all.map(color => forest.grounds.society.ledger.count(:tin(color)))
 
     graphics.resize_to_display(canvas)
-    lens = viewpoint.camera.lens(canvas.width, F32(forest.grounds.now % 3600.0))
-    if scenery is some(ready) { scene.draw(canvas, ready, forest, lens) }
+    lens = viewpoint.camera.lens(canvas.width, forest.grounds.now)
+    if scenery is some(ready) { scene.draw(canvas, ready, forest, attention.story, lens) }
   }
 }

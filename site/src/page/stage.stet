@@ -2,7 +2,7 @@
 import browser
 import shading { Vec2, vec2 }
 import extra/gestures { Pointers }
-import ../life/sowing { handful_size }
+import ./attention
 import ./session
 import ./tray
 import ./viewpoint
@@ -16,17 +16,18 @@ var pointer = Vec2.zero()
 type Grip = free | pressed | pouring
 var grip = Grip.free
 
-fn scatter(in_window: Vec2, count: Int) {
-  session.ask(:scatter(tray.choice, viewpoint.camera.to_forest(in_window), count))
+fn touch(in_window: Vec2) {
+  session.ask(:touch(viewpoint.camera.to_forest(in_window), tray.choice))
 }
 
 task pour {
   run while @grip != :free
 
-  await sleep(350ms)
+  await sleep(450ms)
   @grip = :pouring
+  attention.look_away()
   loop {
-    scatter(@pointer, 2)
+    session.ask(:pour(viewpoint.camera.to_forest(@pointer), tray.choice))
     await sleep(60ms)
   }
 }
@@ -47,13 +48,13 @@ fn move(event: PointerEvent) {
 }
 
 fn lift(event: PointerEvent) {
-  if @pointers.lift(event) and @grip == :pressed { scatter(@pointer, handful_size) }
+  if @pointers.lift(event) and @grip == :pressed { touch(@pointer) }
   @grip = :free
 }
 
 fn press_key(event: KeyEvent) {
   window = viewpoint.camera.window
-  if event.key == "Enter" { scatter(window / 2, handful_size) }
+  if event.key == "Enter" { touch(window / 2) }
   if gestures.key(event, F64(window.x), F64(window.y)) is some(motion) {
     event.prevent_default()
     viewpoint.follow(motion)
@@ -63,7 +64,7 @@ fn press_key(event: KeyEvent) {
 pub view Stage() {
   <canvas
     role="img"
-    aria-label="A forest of bowerbirds' courts. Arrow keys move, + and - zoom, and Enter scatters."
+    aria-label="A forest of bowerbirds' courts. Arrow keys move, + and - zoom, and Enter touches the middle."
     tabindex="0"
     on.mount={session.draw_on(element)}
     on.keydown={press_key(event)}

@@ -7,14 +7,27 @@ pub var camera = Camera.new(vec2(1280, 800))
 var goal: Camera? = none
 var has_window = false
 
+// The camera keeps up with what's being watched, until the viewer moves it.
+var is_tracking = false
+
 pub fn fit_to(window: Vec2) {
   @camera = if @has_window { @camera.resized(window) } else { Camera.new(window) }
   @has_window = true
 }
 
-pub fn follow(motion: Motion) { (@camera, @goal) = (@camera.after(motion), none) }
+pub fn follow(motion: Motion) {
+  (@camera, @goal, @is_tracking) = (@camera.after(motion), none, false)
+}
 
-pub fn zoom(factor: F64) { @goal = (@goal else @camera).zoomed(F32(factor)) }
+pub fn zoom(factor: F64) {
+  (@goal, @is_tracking) = ((@goal else @camera).zoomed(F32(factor)), false)
+}
+
+pub fn start_tracking() { (@goal, @is_tracking) = (none, true) }
+
+pub fn track(points: [Vec2]) {
+  if @is_tracking { @goal = @camera.including(points) }
+}
 
 pub fn glide(seconds: F32) {
   if @goal is some(goal) { @camera = @camera.gliding_to(goal, seconds) }
