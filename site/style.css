@@ -50,6 +50,11 @@ h2 { margin: 0; font-family: var(--font-heading); font-size: 1.15rem; font-weigh
 .pins { position: fixed; inset: 0; overflow: hidden; pointer-events: none; }
 .pins .numeral { position: absolute; translate: -50% -32px; box-shadow: 0 0 0 1.5px #fff, 0 2px 6px 2px #000; }
 
+.fashion { position: fixed; top: var(--edge); right: var(--edge); width: 230px; }
+.fashion:not(:has(h2)) { display: none; }
+.fashion svg { display: block; width: 100%; height: 56px; margin-top: 6px; border-radius: 6px; }
+.offers { display: grid; gap: 6px; margin-top: 8px; }
+
 .tray {
   position: fixed;
   bottom: var(--edge);

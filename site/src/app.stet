@@ -2,6 +2,7 @@
 import icons { Icon }
 import extra/zoomable/buttons
 import ./page/attention
+import ./page/fashion_panel { FashionPanel }
 import ./page/session { Pace }
 import ./page/stage { Stage }
 import ./page/story_card { Pins, StoryCard }
@@ -16,6 +17,7 @@ view Page() {
       <Masthead/>
       if attention.story is some(story) { <StoryCard story={story}/> }
     </div>
+    <FashionPanel/>
     <Tray/>
     <div class="corner">
       <Paces/>

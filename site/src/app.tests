@@ -129,7 +129,7 @@ test "touching a trinket lists its owners, and strings beads along its path" {
   // The camera has moved to fit the path, so the pins say where its last stretch is in the window.
   pins = tab.bounding_boxes(css(".pins .numeral"))
     .map(pin => vec2(F32(pin.x + pin.width / 2.0), F32(pin.y)))
-  expect pins.size == story.stops().size and pins.all(pin => 355 < pin.x < 835 and 20 < pin.y < 450)
+  expect pins.size == story.stops().size and pins.all(pin => 355 < pin.x < 635 and 20 < pin.y < 450)
   scale = (pins[pins.size - 1] - pins[pins.size - 2]).length() / (at - from).length()
   below_pin = vec2(0, 32 + scale * 0.3)
   (start, end) = (pins[pins.size - 2] + below_pin, pins[pins.size - 1] + below_pin)
@@ -160,4 +160,25 @@ fn stolen_in_view(forest: Forest) -> (Int, Vec2) {
   }
 
   panic("nothing in view was stolen")
+}
+
+test "the panel names the prize color, and a flood of yesterday's ends its reign" {
+  set_time_limit(8m)
+  (tab, forest) = (open_forest(), Forest.settled())
+  votes = forest.fashion.polls.last()?.votes else panic("there's no poll")
+  expect tab.texts(css(".fashion h2")) == ["Day 2: blue is prized"]
+  expect tab.texts(css(".fashion p")) == ["{votes[0]} of 240 males like it best."]
+
+  tab.click("Find the most stolen thing")
+  wait(200ms)
+  thefts =
+    forest.grounds.society.ledger.entries.map(entry => entry.history.count(deed => deed.is_theft()))
+  expect tab.count(css(".chapters .theft")) == thefts.max()
+
+  tab.click("Flood with yesterday's blue")
+  wait(200ms)
+  tab.click("Hurry")
+  wait(8s)
+  heading = tab.texts(css(".fashion h2"))[0]
+  expect heading.starts_with("Day 2: ") and not heading.contains("blue")
 }

@@ -2,6 +2,7 @@
 import shading { Vec2 }
 import ../rules/places { bird_count }
 import ../rules/trinkets { Color }
+import ./fashion { Fashion, day_seconds }
 import ./founding
 import ./grounds { Grounds }
 import ./male { Male }
@@ -11,6 +12,7 @@ import ./sowing { Choice, Flood }
 pub type Forest {
   pub grounds: Grounds,
   pub readonly males: List<Male>,
+  pub readonly fashion: Fashion,
   passers_by: PassersBy,
   floods: List<Flood> = [],
 }
@@ -19,13 +21,13 @@ pub fn Forest.new(seed: Int) -> Forest {
   var grounds = Grounds.new(seed)
   founding.furnish_courts(edit grounds)
   males = List.filled_by(bird_count, id => Male.new(id, edit grounds))
-  Forest { grounds, males, passers_by: PassersBy.new() }
+  Forest { grounds, males, fashion: Fashion.new(), passers_by: PassersBy.new() }
 }
 
-// The forest that the viewer finds has been going for a while, so its trinkets have stories.
+// The forest that the viewer finds has been going since yesterday, so its trinkets have stories.
 pub fn Forest.settled() -> Forest {
   var forest = Forest.new(1)
-  forest.skip(160)
+  forest.skip(day_seconds + 25)
   forest
 }
 
@@ -35,6 +37,7 @@ pub fn Forest.step(edit self, seconds: F32) {
   for edit flood in @floods { flood.step(edit @grounds, seconds) }
   @floods.retain(flood => not flood.is_over())
   for edit male in @males { male.step(edit @grounds, seconds) }
+  @fashion.step(@grounds.society, @grounds.now)
 }
 
 // Passes time in long steps, which is quicker, and would only look jerky if anyone were watching.

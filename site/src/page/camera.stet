@@ -68,7 +68,7 @@ fn Camera.clearing(self) -> (Vec2, Vec2) {
     return (vec2(0.1, 0.45) * @window, vec2(0.9, 0.72) * @window)
   }
 
-  (vec2(360, @window.y * 0.12), vec2(@window.x - 70, @window.y * 0.78))
+  (vec2(360, @window.y * 0.12), vec2(@window.x - 270, @window.y * 0.78))
 }
 
 // Moves and zooms out no more than it has to, to have all of these points clear of the panels.

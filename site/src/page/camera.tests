@@ -34,6 +34,6 @@ test "the camera takes in a path beside the panels, and stays put if it's there 
   path = [vec2(60, 40), vec2(130, 70), vec2(90, 30)]
   for point in path {
     at = camera.including(path).to_window(point)
-    expect 359 < at.x < 1211 and 95 < at.y < 625
+    expect 359 < at.x < 1011 and 95 < at.y < 625
   }
 }

@@ -4,8 +4,10 @@ import gpu
 import graphics
 import shading { Vec2, vec2 }
 import ../art/scene { Scenery }
+import ../life/fashion { Fashion }
 import ../life/forest { Forest }
 import ../life/sowing { Choice, handful_size }
+import ../life/story
 import ../rules/trinkets { Color }
 import ./attention
 import ./touching
@@ -27,9 +29,16 @@ pub var pace = if Window.matches_media("(prefers-reduced-motion: reduce)") {
 pub var has_gpu: Bool? = none
 var screen: HTMLCanvasElement? = none
 
+// The panels show these copies of parts of the forest.
+pub var fashion = Fashion.new()
 pub var in_tin: List<Int> = Color.all.map(_ => 0)
 
-pub type Request = touch(at: Vec2, Choice) | pour(at: Vec2, Choice) | flood(Choice) | sweep(Color)
+pub type Request =
+  | touch(at: Vec2, Choice)
+  | pour(at: Vec2, Choice)
+  | flood(Choice)
+  | sweep(Color)
+  | show_most_stolen
 
 // What the viewer has asked for since the last frame.
 var requests: List<Request> = []
@@ -51,10 +60,17 @@ fn carry_out(request: Request, edit forest: Forest) {
     :pour(at, choice) => forest.scatter(choice, at, 2)
     :flood(choice) => forest.flood(choice)
     :sweep(color) => forest.sweep(color)
+    :show_most_stolen => return attention.watch(:trinket(story.most_stolen(forest.grounds)))
   }
 
   // Trinkets have been thrown, and would hang in the air if the forest stayed paused.
   if @pace == :paused { @pace = :normal }
+}
+
+fn publish(forest: Forest) {
+  attention.refresh(forest)
+  @in_tin = Color.all.map(color => forest.grounds.society.ledger.count(:tin(color)))
+  if @fashion != forest.fashion { @fashion = forest.fashion }
 }
 
 pub fn set_pace(pace: Pace) { @pace = pace }
@@ -97,8 +113,7 @@ task play {
     viewpoint.glide(seconds)
     for request in replace(edit @requests, []) { carry_out(request, edit forest) }
     for _ in 0..@pace.rate { forest.step(seconds) }
-    attention.refresh(forest)
-    @in_tin = Color.all.map(color => forest.grounds.society.ledger.count(:tin(color)))
+    publish(forest)
 
     graphics.resize_to_display(canvas)
     lens = viewpoint.camera.lens(canvas.width, forest.grounds.now)

@@ -5,6 +5,11 @@ import ./session
 
 pub var choice = Choice { color: :blue, kind: none }
 
+pub fn flood_with(color: Color) {
+  @choice.color = color
+  session.ask(:flood(@choice))
+}
+
 pub view Tray() {
   live left = session.in_tin[Int(@choice.color)]
 
@@ -32,7 +37,7 @@ pub view Tray() {
       }
     </div>
     <div class="deeds">
-      <button class="small" disabled={@left == 0} on.click={session.ask(:flood(@choice))}>
+      <button class="small" disabled={@left == 0} on.click={flood_with(@choice.color)}>
         "Flood with {@choice.color.name}"
       </button>
       <button class="small" on.click={session.ask(:sweep(@choice.color))}>
