@@ -6,9 +6,10 @@ import shading { Camera2d, Rgb, Rgba, Vec2, black, random, saturate, vec2 }
 // a CSS pixel.
 pub data Lens { view: Camera2d, pixel: F32, point: F32, time: F32 }
 
+// This is asked of every trinket on every frame, so it makes no vectors.
 pub fn Lens.shows(self, at: Vec2, margin: F32) -> Bool {
-  offset = (at - @view.top_left - @view.size / 2).abs() - @view.size / 2
-  max(offset.x, offset.y) < margin
+  -margin < at.x - @view.top_left.x < @view.size.x + margin
+    and -margin < at.y - @view.top_left.y < @view.size.y + margin
 }
 
 // The sun is at the top left, so shadows fall this way.

@@ -18,7 +18,7 @@ pub inline fn stamp<Item: Plain>(
     1,
     :premultiplied,
     (vertex, _) => {
-      (index, uv) = (vertex / 6, corner(vertex % 6))
+      (index, uv) = (u32.wrap(vertex) / 6, corner(u32.wrap(vertex) % 6))
       quad = place(try items.items().get(index))
       at = quad.center + quad.across * (uv.x * 2 - 1) + quad.down * (uv.y * 2 - 1)
       (camera.project(at), (uv, index))
@@ -28,6 +28,6 @@ pub inline fn stamp<Item: Plain>(
 }
 
 // The six corners of a square's two triangles.
-fn corner(number: Int) -> Vec2 {
+fn corner(number: u32) -> Vec2 {
   vec2(F32(number % 2), if number == 2 or number >= 4 { 1 } else { 0 })
 }

@@ -35,14 +35,21 @@ pub fn lying_in_view(grounds: Grounds, lens: Lens) -> List<Treasure> {
     place = grounds.place_of(id)
     if place is :beak(_) or (place is :tin(_) and progress == 1) { continue }
 
-    arc = sin(progress * pi) * min((piece.at - piece.from).length() * 0.4, 1)
-    var treasure = Treasure.of(id, piece.from.mix(piece.at, progress) - vec2(0, arc))
-    treasure.spin = (1 - progress) * 4
-    treasure.size *= if place is :tin(_) { 1 - progress } else { 1 + arc * 0.5 }
+    var treasure = Treasure.of(id, piece.at)
+    if progress < 1 { treasure.toss(piece.from, progress) }
+    if place is :tin(_) { treasure.size *= 1 - progress }
     shown.push(treasure)
   }
 
   shown
+}
+
+// Puts it partway through a toss, which ends where it is now.
+fn Treasure.toss(edit self, from: Vec2, progress: F32) {
+  arc = sin(progress * pi) * min((@at - from).length() * 0.4, 1)
+  @at = from.mix(@at, progress) - vec2(0, arc)
+  @spin = (1 - progress) * 4
+  @size *= 1 + arc * 0.5
 }
 
 // From far away, a trinket is drawn larger than life so that its color still shows.

@@ -76,8 +76,9 @@ fn grab(id: TrinketId, move: Move, body: Body, edit grounds: Grounds) -> Bool {
 
 // Whether a trinket is worth at least `percent` of the one that it would replace.
 fn is_wanted(bird: BirdId, id: TrinketId, percent: Int, grounds: Grounds) -> Bool {
-  worst = least_loved(grounds, bird) else return true
-  grounds.society.worth(bird, id) * 100 >= grounds.society.worth(bird, worst) * percent
+  worth = grounds.society.worth(bird, id) * 100
+  on_show = grounds.society.ledger.contents(:court(bird))
+  on_show.is_empty() or on_show.any(own => worth >= grounds.society.worth(bird, own) * percent)
 }
 
 // ## Searching

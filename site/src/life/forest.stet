@@ -17,17 +17,19 @@ pub type Forest {
   floods: List<Flood> = [],
 }
 
-pub fn Forest.new(seed: Int) -> Forest {
+pub fn Forest.new(seed: Int, start: F64 = 0.0) -> Forest {
   var grounds = Grounds.new(seed)
+  grounds.now = start
   founding.furnish_courts(edit grounds)
   males = List.filled_by(bird_count, id => Male.new(id, edit grounds))
   Forest { grounds, males, fashion: Fashion.new(), passers_by: PassersBy.new() }
 }
 
 // The forest that the viewer finds has been going since yesterday, so its trinkets have stories.
+// The page waits for this, so it starts late in that day.
 pub fn Forest.settled() -> Forest {
-  var forest = Forest.new(1)
-  forest.skip(day_seconds + 25)
+  var forest = Forest.new(1, start: F64(day_seconds - 70))
+  forest.skip(95)
   forest
 }
 

@@ -57,7 +57,8 @@ pub fn Grounds.loose_near(self, at: Vec2, reach: F32) -> List<TrinketId> {
   var found = List<TrinketId>()
   for patch in land.patches_near(at, reach) {
     for id in @society.ledger.contents(:ground(patch)) {
-      if (@pieces[id].at - at).length() <= reach { found.push(id) }
+      (across, down) = (@pieces[id].at.x - at.x, @pieces[id].at.y - at.y)
+      if across * across + down * down <= reach * reach { found.push(id) }
     }
   }
 

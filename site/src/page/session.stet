@@ -95,6 +95,8 @@ task find_gpu {
 task play {
   run while @screen is some(canvas)
 
+  // The title is shown first, since the forest takes a moment to settle.
+  _ = await Window.next_frame()
   var forest = Forest.settled(), scenery: Scenery? = none
   var last_frame = await Window.next_frame()
   loop {
