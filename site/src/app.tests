@@ -31,7 +31,7 @@ test "a court is dark earth, with a pale bower behind it and its trinkets in the
   }
 }
 
-test "a male is drawn in dark blue where he stands" {
+test "a male is drawn in dark blue where he stands, and a female in olive and cream" {
   set_time_limit(8m)
   (tab, forest) = (open_forest(), Forest.settled())
   draw(tab)
@@ -41,6 +41,11 @@ test "a male is drawn in dark blue where he stands" {
     breast = color_at(tab, male.body.at - vec2(0, 0.55))
     expect breast.b > breast.r + 20 and breast.b > breast.g + 20 and breast.g < 90
   }
+
+  visitor = forest.visitors.first_where(one => one.body.height < 0.01 and is_in_view(one.body.at))
+    else panic("no female is in view")
+  head = color_at(tab, visitor.body.at + vec2(0.38, -1.1))
+  expect head.g > head.r > head.b and head.g > 110
 }
 
 test "a drag carries the forest with it" {

@@ -2,6 +2,7 @@
 // for itself, and know where everything ought to be.
 import shading { Vec2, direction, vec2, vec3 }
 import test_tabs { BrowserTab, TestColor, css, open_blank_tab, wait }
+import ./life/body { Body }
 import ./life/forest { Forest }
 import ./life/grounds { Piece }
 import ./life/land
@@ -62,9 +63,12 @@ pub fn nearest_color(seen: TestColor) -> Color {
 pub fn is_in_plain_sight(forest: Forest, piece: Piece) -> Bool {
   is_in_view(piece.at)
     and piece.progress(forest.grounds.now) == 1
-    and forest.males.all(
-      male => (male.body.at - vec2(0, 0.7 + male.body.height) - piece.at).length() > 1.6
-    )
+    and forest.visitors.all(visitor => is_clear_of(visitor.body, piece.at))
+    and forest.males.all(male => is_clear_of(male.body, piece.at))
+}
+
+fn is_clear_of(body: Body, at: Vec2) -> Bool {
+  (body.at - vec2(0, 0.7 + body.height) - at).length() > 1.6
 }
 
 pub fn touch(tab: BrowserTab, at: Vec2) {

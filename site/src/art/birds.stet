@@ -1,7 +1,7 @@
 // Satin bowerbirds, seen from the side. Each is drawn facing right with its feet at (0, 0), and its
 // quad mirrors it to face left.
 import shading {
-  Quad, Rgb, Rgba, Vec2, abs, cos, direction, mix, random, saturate, sin, smoothstep, srgb,
+  Quad, Rgb, Rgba, Vec2, abs, floor, fract, direction, mix, random, saturate, sin, smoothstep, srgb,
   transparent, vec2, white,
 }
 import ../life/body { Body }
@@ -9,6 +9,10 @@ import ./brush { Lens, coverage, over, paint, shadow, shadow_direction }
 
 const satin_black = srgb(0x0b0e2c)
 const satin_sheen = srgb(0x4a5ce0)
+const olive_dark = srgb(0x4f5a2a)
+const olive_light = srgb(0xa9c078)
+const cream = srgb(0xf0e2a8)
+const russet = srgb(0xc08a48)
 const horn = srgb(0xe9e2b0)
 const iris = srgb(0xb48cff)
 
@@ -24,9 +28,18 @@ const reach: F32 = 1.45
 
 // `at` is the ground beneath the bird. The wings are `open` from 0 to 1, and `beat` is 1 at the top
 // of a stroke and negative at the bottom.
-pub data Bird { at: Vec2, height: F32, facing: F32, pitch: F32, open: F32, beat: F32, tuck: F32 }
+pub data Bird {
+  at: Vec2,
+  height: F32,
+  facing: F32,
+  pitch: F32,
+  open: F32,
+  beat: F32,
+  tuck: F32,
+  is_female: Bool,
+}
 
-pub fn Bird.of(body: Body, seed: Int, now: F64) -> Bird {
+pub fn Bird.of(body: Body, seed: Int, now: F64, is_female: Bool = false) -> Bird {
   own_time = F32(now % 3600.0) + random(seed) * 50
   flight = if body.is_flying() { smoothstep(0, 0.25, body.height) } else { 0 }
   fidget = sin(own_time * 1.7) * 0.04 + smoothstep(0.8, 0.9, sin(own_time * 0.8)) * 0.2
@@ -39,6 +52,7 @@ pub fn Bird.of(body: Body, seed: Int, now: F64) -> Bird {
     open: max(flight, body.flourish),
     beat: mix(0.85 + prance * 0.15, 0.15 + sin(own_time * 24) * 0.85, flight),
     tuck: flight,
+    is_female,
   }
 }
 
@@ -112,7 +126,26 @@ fn Bird.trunk(self, at: Vec2, pixel: F32) -> Rgba {
   // If a small step upward leads out of the body, this part faces the sky.
   skyward = saturate((trunk_outline(at + vec2(0.04, -0.14)) - outline) / 0.29 + 0.5)
   gloss = skyward.powi(2) * (0.35 + smoothstep(-0.3, -0.05, outline) * 0.65)
-  with_rim(satin_black.mix(satin_sheen, gloss), outline, pixel)
+  if not @is_female {
+    return with_rim(satin_black.mix(satin_sheen, gloss), outline, pixel)
+  }
+
+  breast = cream * (0.85 - scallops(at) * 0.6)
+  back = olive_dark.mix(olive_light, 0.25 + gloss * 0.7)
+  paint(
+    breast.mix(back, smoothstep(-0.02, -0.24, at.y + at.x * 0.2 + max(-at.x, 0) * -0.6)),
+    coverage(outline, pixel),
+  )
+}
+
+// The dark crescents on a female's breast.
+fn scallops(at: Vec2) -> F32 {
+  row = floor(at.y * 10)
+  smoothstep(
+    0.42,
+    0.6,
+    vec2(fract(at.x * 8 + row / 2) - 0.5, fract(at.y * 10) - 0.2).length() * 0.8,
+  )
 }
 
 // A line of light round a dark bird keeps him from vanishing against his dark court.
@@ -125,6 +158,7 @@ fn with_rim(color: Rgb, outline: F32, pixel: F32) -> Rgba {
 fn Bird.wing(self, at: Vec2, pixel: F32, is_near: Bool) -> Rgba {
   if not is_near and @open < 0.05 { return transparent }
   (lean, light): (F32, F32) = if is_near { (0, 1) } else { (0.5, 0.5) }
+  (dull, bright) = if @is_female { (olive_dark, russet) } else { (satin_black, satin_sheen) }
   var color = transparent
   for k in 0..6 {
     order = F32(k) / 5
@@ -134,8 +168,7 @@ fn Bird.wing(self, at: Vec2, pixel: F32, is_near: Bool) -> Rgba {
     feather = taper(at, shoulder, tip, 0.16, mix(0.045, 0.085, @open))
     gloss = (0.12 + order * 0.3) * light
     edge = smoothstep(-0.05, 0, feather) * smoothstep(0.15, 0.6, (at - shoulder).length())
-    color =
-      over(paint(satin_black.mix(satin_sheen, gloss + edge * 0.5), coverage(feather, pixel)), color)
+    color = over(paint(dull.mix(bright, gloss + edge * 0.5), coverage(feather, pixel)), color)
   }
 
   color

@@ -89,6 +89,12 @@ fn draw_birds(edit pass: RenderPass, forest: Forest, lens: Lens) {
     if forest.grounds.in_beak(male.id) is some(id) { carried.push(Treasure.of(id, bird.beak())) }
   }
 
+  for k, visitor in forest.visitors {
+    if lens.shows(visitor.body.at, 5) {
+      flock.push(Bird.of(visitor.body, k, forest.grounds.now, is_female: true))
+    }
+  }
+
   // Nearer birds hide farther ones, and those in the air hide those on the ground.
   flock.sort_by(bird => bird.at.y + bird.height * 3)
   shown = Buffer.of(flock)

@@ -17,6 +17,8 @@ const eyesight: F32 = 7
 // many more trinkets he'll rearrange.
 pub type Errand =
   | keep_watch(seconds: F32)
+  | scold(toward: Vec2)
+  | dance
   | scout(spot: Vec2, tries: Int)
   | fetch(TrinketId)
   | spy(court: BirdId, tries: Int)
@@ -34,7 +36,7 @@ pub fn Errand.can_wait(self) -> Bool {
 // Returns none if he's free to choose what to do next.
 pub fn Errand.finish(self, bird: BirdId, body: Body, edit grounds: Grounds) -> Errand? {
   match self {
-    :keep_watch(_) => none
+    :keep_watch(_) | :scold(_) | :dance => none
     :scout(_, tries) => look_around(bird, body.at, tries, edit grounds)
     :spy(court, tries) => look_into(bird, court, tries, edit grounds)
     :fetch(id) => {

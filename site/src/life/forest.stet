@@ -8,10 +8,12 @@ import ./grounds { Grounds }
 import ./male { Male }
 import ./passers_by { PassersBy }
 import ./sowing { Choice, Flood }
+import ./visitor { Visitor, visitor_count }
 
 pub type Forest {
   pub grounds: Grounds,
   pub readonly males: List<Male>,
+  pub readonly visitors: List<Visitor>,
   pub readonly fashion: Fashion,
   passers_by: PassersBy,
   floods: List<Flood> = [],
@@ -22,7 +24,8 @@ pub fn Forest.new(seed: Int, start: F64 = 0.0) -> Forest {
   grounds.now = start
   founding.furnish_courts(edit grounds)
   males = List.filled_by(bird_count, id => Male.new(id, edit grounds))
-  Forest { grounds, males, fashion: Fashion.new(), passers_by: PassersBy.new() }
+  visitors = List.filled_by(visitor_count, k => Visitor.new(k * bird_count / visitor_count))
+  Forest { grounds, males, visitors, fashion: Fashion.new(), passers_by: PassersBy.new() }
 }
 
 // The forest that the viewer finds has been going since yesterday, so its trinkets have stories.
@@ -38,7 +41,17 @@ pub fn Forest.step(edit self, seconds: F32) {
   @passers_by.step(edit @grounds, seconds)
   for edit flood in @floods { flood.step(edit @grounds, seconds) }
   @floods.retain(flood => not flood.is_over())
-  for edit male in @males { male.step(edit @grounds, seconds) }
+  for id in 0..bird_count {
+    @males[id].step(edit @grounds, seconds)
+    if @males[id].trespass() is some(court) {
+      @males[court].scold(copy @males[id].body.at, edit @grounds)
+    }
+  }
+
+  for edit visitor in @visitors {
+    visitor.step(edit @males[visitor.court], edit @grounds, seconds)
+  }
+
   @fashion.step(@grounds.society, @grounds.now)
 }
 

@@ -94,3 +94,13 @@ test "a flood ends a fashion within a minute, and it comes back once the flood h
   forest.skip(300)
   expect prizing(forest, :blue) > 50
 }
+
+test "snoopers are scolded, and visitors are won over" {
+  var forest = Forest.new(9), scoldings = 0
+  for _ in 0..60 {
+    forest.skip(1)
+    scoldings += forest.males.count(male => male.errand is :scold(_))
+  }
+
+  expect scoldings > 50 and forest.males.sum(male => male.admirers) > 20
+}

@@ -23,6 +23,8 @@ pub type Male {
   pub readonly pursuit: Pursuit = :guarding,
   leanings: [F64; 4],
   until_glance: F32 = 0,
+  curious_about: Vec2? = none,
+  pub readonly admirers: Int = 0,
   pub readonly time_spent: [F64; 4] = [0.0; 4],
 }
 
@@ -53,17 +55,44 @@ fn Male.glance(edit self, edit grounds: Grounds) {
   if prize is some(id) and @errand.can_wait() { @begin(:fetch(id), edit grounds) }
 }
 
+// If he's busy, he'll go and look as soon as he's free.
 pub fn Male.hear_patter(edit self, at: Vec2, edit grounds: Grounds) {
   is_on_his_way = @errand is :scout(spot, _) and (spot - at).length() < 6
-  if (@body.at - at).length() < earshot and @errand.can_wait() and not is_on_his_way {
-    @begin(:scout(land.open_ground(grounds.somewhere_near(at, 3)), 0), edit grounds)
+  if (@body.at - at).length() >= earshot or is_on_his_way { return }
+  @curious_about = land.open_ground(grounds.somewhere_near(at, 3))
+  if @errand.can_wait() { @begin(@choose(edit grounds), edit grounds) }
+}
+
+// The court that he's snooping in or robbing.
+pub fn Male.trespass(self) -> BirdId? {
+  match @errand {
+    :spy(court, _) if @body.has_arrived() => court
+    :snatch(_, court) => court
+    else => none
   }
 }
 
+fn Male.is_idle_at_home(self) -> Bool {
+  @is_home() and @errand is :keep_watch(_) | :rearrange(_, _)
+}
+
+pub fn Male.scold(edit self, intruder: Vec2, edit grounds: Grounds) {
+  if @is_idle_at_home() { @begin(:scold(intruder), edit grounds) }
+}
+
+// For a visitor, he'll even put off a trip that he has only just begun.
+pub fn Male.dance(edit self, edit grounds: Grounds) {
+  if @is_home() and @errand.can_wait() { @begin(:dance, edit grounds) }
+}
+
+pub fn Male.win_admirer(edit self) { @admirers += 1 }
+
 pub fn Male.is_home(self) -> Bool { (@body.at - land.courts[@id]).length() <= guard_radius }
 
-// The more of his favorite color he has, the more he stays at home with it.
 fn Male.choose(edit self, edit grounds: Grounds) -> Errand {
+  if @curious_about.take() is some(spot) { return :scout(spot, 0) }
+
+  // The more of his favorite color he has, the more he stays at home with it.
   favorite = grounds.society.minds[@id].taste.favorite()
   treasures = grounds.in_court(@id).count(id => color_of(id) == favorite)
   chore = errands.tidy(@id, 6, grounds)
@@ -85,6 +114,9 @@ fn Male.begin(edit self, errand: Errand, edit grounds: Grounds) {
   home = land.courts[@id]
   match errand {
     :keep_watch(seconds) => @body.go(@post(edit grounds), home, :upright, seconds)
+    :scold(toward) =>
+      @body.go(home + (toward - home).normalize_or_zero() * 2.2, toward, :scolding, 0.9)
+    :dance => @body.go(home + vec2(2.3, -2.1), home - vec2(9, 0), :dancing, 5.5)
     :scout(spot, _) => @body.go(spot, spot * 2 - @body.at, :peering, 0.7)
     :spy(court, _) => @body.go(@lookout(court), land.courts[court], :peering, 0.9)
     :snatch(id, _) => @body.go_and_peck(grounds.pieces[id].at, stay: 0.6)
@@ -97,7 +129,7 @@ fn Male.begin(edit self, errand: Errand, edit grounds: Grounds) {
 // Carrying something home is part of whichever pursuit got it for him.
 fn Male.pursuit_of(self, errand: Errand) -> Pursuit {
   match errand {
-    :keep_watch(_) => :guarding
+    :keep_watch(_) | :scold(_) | :dance => :guarding
     :scout(_, _) | :fetch(_) => :searching
     :spy(_, _) | :snatch(_, _) => :stealing
     :rearrange(_, _) | :weed(_) | :throw_out(_) => :arranging

@@ -14,7 +14,8 @@ const margin: F32 = 12
 // Below this width, style.css stacks the panels at the top and the bottom.
 const narrow_window: F32 = 860
 
-pub const first_court = 130
+// The view opens on a court that has blue in it, and a visitor.
+pub const first_court = 190
 
 pub type Camera { pub readonly center: Vec2, pub readonly scale: F32, pub readonly window: Vec2 }
 
