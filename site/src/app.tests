@@ -21,7 +21,7 @@ test "a court is dark earth, with a pale bower behind it and its trinkets in the
   draw(tab)
   court = color_at(tab, land.courts[first_court] + vec2(0, 2.8))
   expect 70 > court.r > court.g > court.b > 5
-  expect color_at(tab, land.bower(first_court) + vec2(1.15, -1)).r > 90
+  expect shows_bower(tab)
 
   shown = forest.grounds.in_court(first_court)
     .filter(id => is_in_plain_sight(forest, forest.grounds.pieces[id]))
@@ -72,7 +72,7 @@ test "the forest is drawn again after the GPU has been lost" {
   wait(4s)
   draw(tab)
   expect tab.count(css("[role=alert]", showing: "WebGPU")) == 0
-  expect color_at(tab, land.bower(first_court) + vec2(1.15, -1)).r > 90
+  expect shows_bower(tab)
 }
 
 fn left_in_tin(tab: BrowserTab) -> Int {
@@ -186,4 +186,11 @@ test "the panel names the prize color, and a flood of yesterday's ends its reign
   wait(8s)
   heading = tab.texts(css(".fashion h2"))[0]
   expect heading.starts_with("Day 2: ") and not heading.contains("blue")
+}
+
+// A wall is thin sticks with gaps between them, so this looks all the way across one.
+fn shows_bower(tab: BrowserTab) -> Bool {
+  across =
+    List.filled_by(10, k => color_at(tab, land.bower(first_court) + vec2(-0.8 - F32(k) * 0.07, -1)))
+  across.count(color => color.r > 100 and color.r > color.g > color.b) >= 4
 }

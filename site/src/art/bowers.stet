@@ -4,7 +4,7 @@ import ../life/land { court_radius }
 import ../rules/places { bird_count }
 import ./brush { Dice, Lens, coverage, over, paint, shadow }
 
-const swept_earth = srgb(0x33261f)
+const swept_earth = srgb(0x3b2c24)
 const dark_stick = srgb(0x6b4a2a)
 const pale_stick = srgb(0xe0bf80)
 
@@ -22,17 +22,27 @@ pub fn court_color(center: Vec2, uv: Vec2) -> Rgba {
 // A stick bows out from the line between its ends by `bend`. It's darker at `from` by `gloom`.
 pub data Stick { from: Vec2, to: Vec2, bend: F32, radius: F32, color: Rgb, gloom: F32 = 0 }
 
-pub fn sticks() -> List<Stick> {
+// The sticks that lie flat, which trinkets rest on.
+pub fn woven_sticks() -> List<Stick> {
   var dice = Dice.new(3), woven = List<Stick>()
   for court in 0..bird_count {
     add_rim(edit woven, land.courts[court], edit dice)
     add_avenue_floor(edit woven, land.bower(court), edit dice)
-    height = dice.between(2.1, 2.6)
-    add_wall(edit woven, land.bower(court), -1, height, edit dice)
-    add_wall(edit woven, land.bower(court), 1, height, edit dice)
   }
 
   woven
+}
+
+// The sticks that stand up, and hide what lies behind them.
+pub fn standing_sticks() -> List<Stick> {
+  var dice = Dice.new(4), standing = List<Stick>()
+  for court in 0..bird_count {
+    height = dice.between(2.1, 2.6)
+    add_wall(edit standing, land.bower(court), -1, height, edit dice)
+    add_wall(edit standing, land.bower(court), 1, height, edit dice)
+  }
+
+  standing
 }
 
 fn add_rim(edit woven: List<Stick>, center: Vec2, edit dice: Dice) {
@@ -58,12 +68,12 @@ fn add_avenue_floor(edit woven: List<Stick>, bower: Vec2, edit dice: Dice) {
 }
 
 // A wall is built from back to front. Its sticks bow outward, and lean in over the avenue.
-fn add_wall(edit woven: List<Stick>, bower: Vec2, side: F32, height: F32, edit dice: Dice) {
+fn add_wall(edit standing: List<Stick>, bower: Vec2, side: F32, height: F32, edit dice: Dice) {
   for k in 0..42 {
     (nearness, outness) = (F32(k) / 42, dice.between(0, 1))
     foot = bower + vec2(side * (0.55 + outness * 0.75), nearness * 0.7 - 0.45)
     lean = side * (outness * dice.between(0, 0.75) - 0.27)
-    woven.push(Stick {
+    standing.push(Stick {
       from: foot,
       to: foot + vec2(lean, -height * dice.between(0.75, 1.1) * (1 - outness * 0.25)),
       bend: side * dice.between(0.2, 0.38),

@@ -6,8 +6,8 @@ import shading {
 import ../life/land
 import ./brush { Dice, Lens, coverage, paint, shadow, shadow_direction }
 
-const old_growth = srgb(0x2c5c3a)
-const new_growth = srgb(0x6c9440)
+const old_growth = srgb(0x356c45)
+const new_growth = srgb(0x86ad4e)
 const border: F32 = 14
 
 // `span` reaches from the root to the tip.

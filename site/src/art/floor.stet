@@ -4,9 +4,9 @@ import shading { Quad, Rgb, Rgba, Vec2, abs, direction, fract, noise, smoothstep
 import ../life/land
 import ./brush { Dice, Lens, coverage, over, paint, shadow }
 
-const earth = srgb(0x4a3d28)
-const deep_moss = srgb(0x2c4229)
-const bright_moss = srgb(0x5a6e36)
+const earth = srgb(0x584932)
+const deep_moss = srgb(0x354f31)
+const bright_moss = srgb(0x6f8442)
 const leaf_colors = [srgb(0x6d5632), srgb(0x7a6a3c), srgb(0x66452b), srgb(0x58613a)]
 
 // From 0 on bare earth to 1 on thick moss.
@@ -33,12 +33,12 @@ pub fn leaves() -> List<Leaf> {
   var dice = Dice.new(1), fallen = List<Leaf>()
   for k in 0..42_000 {
     at = dice.point(land.size)
-    if dice.between(0, 1.2) < mossiness(at) or land.clearance(at) < 0.2 { continue }
+    if dice.between(0, 1.4) < mossiness(at) or land.clearance(at) < 0.2 { continue }
     fallen.push(Leaf {
       at,
       half: direction(dice.between(0, tau)) * dice.between(0.35, 0.8),
       curl: dice.between(-0.22, 0.22),
-      color: leaf_colors[k % leaf_colors.size] * dice.between(0.45, 1.0),
+      color: leaf_colors[k % leaf_colors.size] * dice.between(0.6, 1.35),
     })
   }
 

@@ -9,8 +9,10 @@ import ../life/story { Story }
 import ./birds { Bird }
 import ./bowers { Stick }
 import ./brush { Lens }
+import ./daylight { Daylight }
 import ./ferns { Frond }
 import ./floor { Leaf }
+import ./signs
 import ./sparks { Spark }
 import ./stamps { stamp }
 import ./thread
@@ -21,7 +23,8 @@ pub type Scenery {
   leaves: Buffer<Leaf>,
   fronds: Buffer<Frond>,
   courts: Buffer<Vec2>,
-  sticks: Buffer<Stick>,
+  rims: Buffer<Stick>,
+  walls: Buffer<Stick>,
 }
 
 pub fn Scenery.new() -> Scenery {
@@ -29,7 +32,8 @@ pub fn Scenery.new() -> Scenery {
     leaves: Buffer.of(floor.leaves()),
     fronds: Buffer.of(ferns.fronds()),
     courts: Buffer.of(land.courts),
-    sticks: Buffer.of(bowers.sticks()),
+    rims: Buffer.of(bowers.woven_sticks()),
+    walls: Buffer.of(bowers.standing_sticks()),
   }
 }
 
@@ -40,12 +44,17 @@ pub fn draw(
   story: Story?,
   lens: Lens,
 ) {
+  light = Daylight.at(forest.grounds.now)
   Frame.new(canvas).render_to_screen(black, (edit pass) => {
     pass.camera = lens.view
     scenery.draw_undergrowth(edit pass, lens)
     scenery.draw_courts(edit pass, lens)
+    pass.fill_with_alpha(:multiply, pixel => light.dapple(pixel.position_2d(), lens).opaque())
     draw_treasures(edit pass, treasures.lying_in_view(forest.grounds, lens), lens)
+    draw_sticks(edit pass, scenery.walls, lens)
     draw_birds(edit pass, forest, lens)
+    pass.fill_with_alpha(:multiply, _ => light.sun.opaque())
+    draw_sparks(edit pass, signs.in_view(forest, light.night, lens), lens)
     if story is some(told) { draw_story(edit pass, told, lens) }
   })
 }
@@ -59,7 +68,11 @@ fn Scenery.draw_undergrowth(self, edit pass: RenderPass, lens: Lens) {
 
 fn Scenery.draw_courts(self, edit pass: RenderPass, lens: Lens) {
   stamp(edit pass, @courts, at => bowers.court_quad(at), (at, uv) => bowers.court_color(at, uv))
-  stamp(edit pass, @sticks, stick => stick.quad(lens), (stick, uv) => stick.color_at(uv, lens))
+  draw_sticks(edit pass, @rims, lens)
+}
+
+fn draw_sticks(edit pass: RenderPass, sticks: Buffer<Stick>, lens: Lens) {
+  stamp(edit pass, sticks, stick => stick.quad(lens), (stick, uv) => stick.color_at(uv, lens))
 }
 
 // The forest dims, except around the trinket, so that its thread stands out.

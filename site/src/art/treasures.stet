@@ -133,6 +133,6 @@ fn Treasure.glass_color(self, at: Vec2, outline: F32, time: F32) -> Rgb {
   edge = smoothstep(-0.22, -0.04, outline)
   glint = smoothstep(0.24, 0.08, (at + shadow_direction * 0.42).length())
   twinkle = saturate(sin(time * 0.7 + @quirk * 500)).powi(60)
-  body = @color * (0.35 + gathered * 0.85 + edge * 0.3)
-  body + (gathered.powi(4) * 0.08 + edge * 0.05 + glint * 0.8 + twinkle * 0.35)
+  body = @color * (0.35 + gathered * 0.85 + edge * 0.3 + twinkle * 0.6)
+  body + (gathered.powi(4) * 0.08 + edge * 0.05 + glint * (0.8 + twinkle))
 }
