@@ -1,16 +1,17 @@
-import shading { Vec2, vec2 }
+import shading { Rgb, Vec2, direction, gray, random, rgb, vec2 }
 import test_tabs { BrowserTab, css, wait }
 import ./life/forest { Forest }
+import ./art/birds { Bird }
 import ./art/thread
 import ./life/grounds { spot_of }
 import ./life/story { Story }
 import ./life/land
 import ./life/sowing { Choice }
 import ./looking {
-  bare_ground, canvas, color_at, color_in_window, draw, in_window, nearest_color, touch,
+  bare_ground, canvas, color_at, color_in_window, draw, in_window, window, nearest_color, touch,
   is_in_plain_sight, is_in_view, open_forest, trinket_color_at,
 }
-import ./page/camera { first_court }
+import ./page/camera { Camera, first_court }
 import ./rules/trinkets { color_of }
 
 with test_tabs
@@ -44,8 +45,13 @@ test "a male is drawn in dark blue where he stands, and a female in olive and cr
 
   visitor = forest.visitors.first_where(one => one.body.height < 0.01 and is_in_view(one.body.at))
     else panic("no female is in view")
-  head = color_at(tab, visitor.body.at + vec2(0.38, -1.1))
-  expect head.g > head.r > head.b and head.g > 110
+
+  // She bobs her head, so this looks at several points from her neck up.
+  neck = List.filled_by(
+    6,
+    k => color_at(tab, visitor.body.at + vec2(0.3 + F32(k) * 0.03, -0.8 - F32(k) * 0.05)),
+  )
+  expect neck.count(color => color.g > color.r > color.b and color.g > 110) >= 3
 }
 
 test "a drag carries the forest with it" {
@@ -193,4 +199,66 @@ fn shows_bower(tab: BrowserTab) -> Bool {
   across =
     List.filled_by(10, k => color_at(tab, land.bower(first_court) + vec2(-0.8 - F32(k) * 0.07, -1)))
   across.count(color => color.r > 100 and color.r > color.g > color.b) >= 4
+}
+
+// Drags the forest until this far-off point is in the middle of the window.
+fn center_on(tab: BrowserTab, at: Vec2) {
+  pull = (window / 2 - in_window(at)) / 20
+  for _ in 0..20 {
+    tab.point_at(canvas, 450.0, 300.0)
+    tab.pointer_down()
+    tab.point_at(canvas, F64(450 + pull.x), F64(300 + pull.y))
+    tab.pointer_up()
+  }
+}
+
+test "a thief carries his loot in his beak, and a ring spreads from where it lay" {
+  set_time_limit(8m)
+  (tab, forest) = (open_forest(), Forest.settled())
+  (thief, loot) = fresh_theft(forest)
+  (piece, camera) = (forest.grounds.pieces[loot], Camera.new(window))
+  center_on(tab, piece.at)
+  draw(tab)
+
+  beak = Bird.of(forest.males[thief].body, thief, forest.grounds.now).beak()
+  expect nearest_color(color_in_window(tab, window / 2 + (beak + 0.1 - piece.at) * camera.scale))
+    == color_of(loot)
+  radius = (0.3 + F32(forest.grounds.now - piece.moved) * 1.1) * camera.scale
+  ring =
+    List.filled_by(12, k => color_in_window(tab, window / 2 + direction(F32(k) * 0.52) * radius))
+  expect ring.count(color => max(color.r, max(color.g, color.b)) > 170) == 12
+}
+
+// The latest theft that's well away from the forest's edge, where the camera can't center on it.
+fn fresh_theft(forest: Forest) -> (Int, Int) {
+  thefts = forest.males.filter_map(male => {
+    loot = try forest.grounds.in_beak(male.id)
+    is_inland = ((male.body.at - land.size / 2) / land.size).max_abs_component() < 0.4
+    if male.pursuit == :stealing and is_inland { (male.id, loot) } else { none }
+  })
+
+  thefts.max_by(((_, loot)) => forest.grounds.pieces[loot].moved) else panic("nobody is stealing")
+}
+
+test "night is darker and bluer than day" {
+  set_time_limit(8m)
+  tab = open_forest()
+  draw(tab)
+  day = overall_color(tab)
+  tab.set_gpu_drawing(false)
+  tab.click("Hurry")
+  wait(23s)
+  draw(tab)
+  night = overall_color(tab)
+  expect day.g > day.b * 1.2 and night.g < day.g * 0.8 and night.b > night.r
+}
+
+fn overall_color(tab: BrowserTab) -> Rgb {
+  var sum = gray(0)
+  for k in 0..40 {
+    seen = color_in_window(tab, vec2(random(k), random(k + 99)) * window)
+    sum += rgb(F32(seen.r), F32(seen.g), F32(seen.b))
+  }
+
+  sum
 }

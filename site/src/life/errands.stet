@@ -126,7 +126,7 @@ fn look_into(bird: BirdId, court: BirdId, tries: Int, edit grounds: Grounds) -> 
   grounds.society.look_into(bird, court)
   if not grounds.society.is_guarded[court]
       and grounds.society.coveted(bird, court) is some(id)
-      and is_wanted(bird, id, 140, grounds) {
+      and is_wanted(bird, id, 130, grounds) {
     return :snatch(id, court)
   }
 

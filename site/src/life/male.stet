@@ -98,11 +98,12 @@ fn Male.choose(edit self, edit grounds: Grounds) -> Errand {
   chore = errands.tidy(@id, 6, grounds)
 
   var urges = copy @leanings
-  urges[Int(Pursuit.guarding)] *= 0.6 + F64(treasures) * 0.2
+  urges[Int(Pursuit.guarding)] *= 0.3 + F64(treasures) * 0.15
+  urges[Int(Pursuit.stealing)] *= 1.4
   urges[Int(Pursuit.arranging)] *= if chore is none { 0.0 } else { 2.0 }
   match Pursuit.all[grounds.rng.weighted(urges) else panic("he has no urges")] {
     :searching => errands.search(@id, 2, edit grounds)
-    :stealing => errands.raid(@id, 1, edit grounds)
+    :stealing => errands.raid(@id, 2, edit grounds)
     :guarding => :keep_watch(grounds.between(3, 7))
     :arranging => chore else panic("there's nothing to arrange")
   }
@@ -116,7 +117,7 @@ fn Male.begin(edit self, errand: Errand, edit grounds: Grounds) {
     :keep_watch(seconds) => @body.go(@post(edit grounds), home, :upright, seconds)
     :scold(toward) =>
       @body.go(home + (toward - home).normalize_or_zero() * 2.2, toward, :scolding, 0.9)
-    :dance => @body.go(home + vec2(2.3, -2.1), home - vec2(9, 0), :dancing, 5.5)
+    :dance => @body.go(home + vec2(2.3, -2.1), home - vec2(9, 0), :dancing, 4)
     :scout(spot, _) => @body.go(spot, spot * 2 - @body.at, :peering, 0.7)
     :spy(court, _) => @body.go(@lookout(court), land.courts[court], :peering, 0.9)
     :snatch(id, _) => @body.go_and_peck(grounds.pieces[id].at, stay: 0.6)

@@ -8,7 +8,7 @@ import ./grounds { Grounds }
 import ./land
 import ./male { Male }
 
-pub const visitor_count = 80
+pub const visitor_count = 60
 const watching_seconds: F32 = 3.5
 
 pub type Mood = arriving | watching | delighted
