@@ -47,6 +47,12 @@ h2 { margin: 0; font-family: var(--font-heading); font-size: 1.15rem; font-weigh
 .chapters small { white-space: nowrap; font-variant-numeric: tabular-nums; }
 .numeral { min-width: 20px; padding: 0 4px; border-radius: 10px; color: #0d0b07; font-size: 12px; line-height: 20px; text-align: center; }
 
+.worths { display: flex; flex: none; gap: 6px; align-items: end; height: 56px; }
+.worths div { flex: 1; border-radius: 4px 4px 1px 1px; transition: height 0.3s; }
+.pursuits { display: flex; justify-content: space-between; margin: 0; text-align: center; }
+.pursuits dt { color: #bfb59e; font-size: 0.8rem; font-weight: 400; }
+.pursuits dd { margin: 0; font-variant-numeric: tabular-nums; }
+
 .pins { position: fixed; inset: 0; overflow: hidden; pointer-events: none; }
 .pins .numeral { position: absolute; translate: -50% -32px; box-shadow: 0 0 0 1.5px #fff, 0 2px 6px 2px #000; }
 

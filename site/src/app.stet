@@ -3,6 +3,7 @@ import icons { Icon }
 import extra/zoomable/buttons
 import ./page/attention
 import ./page/fashion_panel { FashionPanel }
+import ./page/portrait_card { PortraitCard }
 import ./page/session { Pace }
 import ./page/stage { Stage }
 import ./page/story_card { Pins, StoryCard }
@@ -16,6 +17,7 @@ view Page() {
     <div class="column">
       <Masthead/>
       if attention.story is some(story) { <StoryCard story={story}/> }
+      if attention.portrait is some(portrait) { <PortraitCard portrait={portrait}/> }
     </div>
     <FashionPanel/>
     <Tray/>
@@ -43,7 +45,7 @@ view Masthead() {
         "Each bowerbird prizes the color he has seen least, and will steal it from a neighbor who's out."
       </p>
       <p class="hint">
-        "Touch a trinket to see where it has been. Touch the ground to scatter more, or hold to pour. Drag to wander."
+        "Touch a trinket to see where it has been, or a bird to meet him. Touch the ground to scatter more, or hold to pour. Drag to wander."
       </p>
     }
   </header>

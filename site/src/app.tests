@@ -6,6 +6,7 @@ import ./art/thread
 import ./life/grounds { spot_of }
 import ./life/story { Story }
 import ./life/land
+import ./life/portrait { Portrait }
 import ./life/sowing { Choice }
 import ./looking {
   bare_ground, canvas, color_at, color_in_window, draw, in_window, window, nearest_color, touch,
@@ -261,4 +262,20 @@ fn overall_color(tab: BrowserTab) -> Rgb {
   }
 
   sum
+}
+
+test "touching a bower introduces its owner, and rings his court" {
+  set_time_limit(8m)
+  (tab, forest) = (open_forest(), Forest.settled())
+  portrait = Portrait.of(forest.males[first_court], forest.grounds)
+  touch(tab, land.bower(first_court) - vec2(1, 1))
+  wait(200ms)
+  expect tab.texts(css(".card-of hgroup > *")) == [portrait.name, "Dancing for a visitor"]
+  expect tab.texts(css(".pursuits dd")) == portrait.day.map(share => "{share}%")
+  expect tab.has_text(css(".summary"), "He prizes {portrait.favorite.name}")
+  expect tab.has_text(css(".summary"), "His court is guarded.")
+
+  draw(tab)
+  ring = color_at(tab, land.courts[first_court] + vec2(0, 4))
+  expect ring.r > 220 and ring.g > 190 and ring.b < 170
 }

@@ -67,9 +67,7 @@ pub fn is_in_plain_sight(forest: Forest, piece: Piece) -> Bool {
     and forest.males.all(male => is_clear_of(male.body, piece.at))
 }
 
-fn is_clear_of(body: Body, at: Vec2) -> Bool {
-  (body.at - vec2(0, 0.7 + body.height) - at).length() > 1.6
-}
+fn is_clear_of(body: Body, at: Vec2) -> Bool { (body.middle() - at).length() > 1.6 }
 
 pub fn touch(tab: BrowserTab, at: Vec2) {
   tab.point_at(canvas, F64(in_window(at).x), F64(in_window(at).y))

@@ -6,6 +6,7 @@ import shading { Vec2, black, gray, mix, smoothstep }
 import ../life/forest { Forest }
 import ../life/land
 import ../life/story { Story }
+import ../rules/places { BirdId }
 import ./birds { Bird }
 import ./bowers { Stick }
 import ./brush { Lens }
@@ -42,6 +43,7 @@ pub fn draw(
   scenery: Scenery,
   forest: Forest,
   story: Story?,
+  watched_male: BirdId?,
   lens: Lens,
 ) {
   light = Daylight.at(forest.grounds.now)
@@ -55,6 +57,10 @@ pub fn draw(
     draw_birds(edit pass, forest, lens)
     pass.fill_with_alpha(:multiply, _ => light.sun.opaque())
     draw_sparks(edit pass, signs.in_view(forest, light.night, lens), lens)
+    if watched_male is some(id) {
+      draw_sparks(edit pass, signs.around(forest.males[id], lens), lens)
+    }
+
     if story is some(told) { draw_story(edit pass, told, lens) }
   })
 }

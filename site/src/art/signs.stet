@@ -4,6 +4,7 @@ import shading { Vec2, direction, fract, random, saturate, sin, srgb, vec2, whit
 import ../life/forest { Forest }
 import ../life/grounds { Piece }
 import ../life/land
+import ../life/male { Male, guard_radius }
 import ../rules/trinkets { TrinketId, color_of }
 import ./birds { Bird }
 import ./brush { Lens }
@@ -11,6 +12,7 @@ import ./sparks { Spark }
 import ./treasures
 
 const gold = srgb(0xffe08a)
+const alarm_red = srgb(0xff6a55)
 const firefly_green = srgb(0xe4ff8a)
 const firefly_count = 900
 
@@ -38,6 +40,16 @@ pub fn in_view(forest: Forest, night: F32, lens: Lens) -> List<Spark> {
 
   if night > 0 { add_fireflies(edit sparks, night, lens) }
   sparks
+}
+
+// One ring follows a male, and another shows how near he has to be to guard his court.
+pub fn around(male: Male, lens: Lens) -> List<Spark> {
+  thickness = lens.point * 1.3
+  color = if male.is_home() { gold } else { alarm_red }
+  [
+    Spark { at: land.courts[male.id], radius: guard_radius, thickness, color },
+    Spark { at: male.body.middle(), radius: 1.35, thickness, color: white, opacity: 0.8 },
+  ]
 }
 
 // A ring spreads from the gap that the loot has left, and a fading trail leads to the thief's beak.

@@ -45,6 +45,9 @@ fn side_of(offset: Vec2) -> F32 {
   if offset.x < 0 { -1 } else { 1 }
 }
 
+// Where its breast is in the picture.
+pub fn Body.middle(self) -> Vec2 { @at - vec2(0, 0.7 + @height) }
+
 // Where its beak would touch the ground.
 pub fn Body.reach(self) -> Vec2 { @at + vec2(@side * beak_reach, 0) }
 

@@ -50,8 +50,8 @@ pub fn ask(request: Request) {
 fn carry_out(request: Request, edit forest: Forest) {
   match request {
     :touch(at, choice) => {
-      if touching.trinket_at(at, forest, viewpoint.camera.scale) is some(id) {
-        return attention.watch(:trinket(id))
+      if touching.subject_at(at, forest, viewpoint.camera.scale) is some(subject) {
+        return attention.watch(subject)
       }
 
       if attention.subject is not none { return attention.look_away() }
@@ -119,6 +119,8 @@ task play {
 
     graphics.resize_to_display(canvas)
     lens = viewpoint.camera.lens(canvas.width, forest.grounds.now)
-    if scenery is some(ready) { scene.draw(canvas, ready, forest, attention.story, lens) }
+    if scenery is some(ready) {
+      scene.draw(canvas, ready, forest, attention.story, attention.portrait?.id, lens)
+    }
   }
 }

@@ -1,21 +1,8 @@
 // A trinket's story as a list, and as numbered pins in the forest.
-import icons { Icon }
 import ../life/story { Story }
 import ../rules/trinkets { color_of }
-import ./attention
+import ./card { Card }
 import ./viewpoint
-
-pub view Card(title: Str, subtitle: Str, children: view()) {
-  <section class="card-of panel" aria-label={title}>
-    <header>
-      <hgroup><h2>{title}</h2><p class="hint" role="status">{subtitle}</p></hgroup>
-      <button class="icon ghost small" aria-label="Close" on.click={attention.look_away()}>
-        <Icon name={icons.x}/>
-      </button>
-    </header>
-    children()
-  </section>
-}
 
 pub view StoryCard(story: Story) {
   <Card title={story.title} subtitle={story.whereabouts}>

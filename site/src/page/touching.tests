@@ -1,4 +1,3 @@
-import shading { vec2 }
 import ../rules/trinkets { supply }
 
 test "every trinket in the forest can be touched, whether it's loose, on show or being carried" {

@@ -1,0 +1,56 @@
+// What there is to know about one male.
+import ../rules/places { BirdId }
+import ../rules/trinkets { Color, TrinketId, color_of, kind_of }
+import ./errands { Errand }
+import ./grounds { Grounds }
+import ./male { Male }
+import ./names { name_of }
+
+// `worths` has each color's worth as a percentage of his favorite's, and `day` has the percentage
+// of his time that each pursuit has taken.
+pub data Portrait {
+  id: BirdId,
+  name: Text,
+  doing: Text,
+  favorite: Color,
+  worths: List<Int>,
+  day: List<Int>,
+  is_guarding: Bool,
+  admirers: Int,
+}
+
+pub fn Portrait.of(male: Male, grounds: Grounds) -> Portrait {
+  taste = grounds.society.minds[male.id].taste
+  (favorite, lifetime) = (taste.favorite(), max(male.time_spent.sum(), 1.0))
+  Portrait {
+    id: male.id,
+    name: name_of(male.id),
+    doing: describe(male.errand, grounds.in_beak(male.id).map(noun) else "something"),
+    favorite,
+    worths: Color.all.map(color => taste.worth(color) * 100 / taste.worth(favorite)),
+    day: male.time_spent.map(seconds => (seconds * 100.0 / lifetime).round().to_int_clamped()),
+    is_guarding: grounds.society.is_guarded[male.id],
+    admirers: male.admirers,
+  }
+}
+
+fn noun(id: TrinketId) -> Text {
+  color = color_of(id)
+  "{if color == :orange { "an" } else { "a" }} {color.name} {kind_of(id).noun}"
+}
+
+fn describe(errand: Errand, carried: Str) -> Text {
+  match errand {
+    :keep_watch(_) => "Keeping watch"
+    :scold(_) => "Scolding an intruder"
+    :dance => "Dancing for a visitor"
+    :scout(_, _) => "Searching the ground"
+    :fetch(id) => "Going after {noun(id)}"
+    :spy(court, _) => "Spying on {name_of(court)}"
+    :snatch(id, _) => "Making for {noun(id)} that isn't his"
+    :rearrange(_, _) => "Rearranging his court"
+    :set_down(_, _) => "Finding a place for {carried}"
+    :weed(id) => "Tiring of {noun(id)}"
+    :throw_out(_) => "Throwing out {carried}"
+  }
+}

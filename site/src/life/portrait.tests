@@ -1,0 +1,15 @@
+test "a portrait weighs each color against his favorite, and each pursuit against his life" {
+  var grounds = Grounds.new(1)
+  var male = Male.new(2, edit grounds)
+  for _ in 0..6 { grounds.society.glimpse(2, Int(Color.blue)) }
+  for _ in 0..18 { grounds.society.glimpse(2, Int(Color.red)) }
+  male.dance(edit grounds)
+  male.step(edit grounds, 2)
+
+  portrait = Portrait.of(male, grounds)
+  expect portrait.name == "Felix Wattle" and portrait.doing == "Dancing for a visitor"
+  expect portrait.favorite == :violet and portrait.worths == [50, 100, 100, 24, 100, 100, 100, 100]
+  expect portrait.day == [0, 100, 0, 0] and portrait.is_guarding
+}
+
+expect describe(:fetch(Int(Color.orange)), "") == "Going after an orange button"

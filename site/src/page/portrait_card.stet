@@ -1,0 +1,24 @@
+// One male's taste, and how he spends his time.
+import ../life/male { Pursuit }
+import ../life/portrait { Portrait }
+import ../rules/trinkets { Color }
+import ./card { Card }
+
+pub view PortraitCard(portrait: Portrait) {
+  <Card title={portrait.name} subtitle={portrait.doing}>
+    <div class="worths" role="img" aria-label="What each color is worth to him">
+      for color in Color.all {
+        <div style.height="{portrait.worths[Int(color)]}%" style.background-color={color.css}></div>
+      }
+    </div>
+    <p class="summary">
+      "He prizes {portrait.favorite.name}, and has won {portrait.admirers.with_noun("admirer", "admirers")}. "
+      if portrait.is_guarding { "His court is guarded." } else { "His court lies open to thieves." }
+    </p>
+    <dl class="pursuits">
+      for pursuit in Pursuit.all {
+        <div><dt>{pursuit.name}</dt><dd>"{portrait.day[Int(pursuit)]}%"</dd></div>
+      }
+    </dl>
+  </Card>
+}
