@@ -93,3 +93,28 @@ h2 { margin: 0; font-family: var(--font-heading); font-size: 1.15rem; font-weigh
 
 /* The zoom buttons place themselves a little way inside this box. */
 .zooming { position: relative; width: 130px; height: 40px; margin: 0 -8px -8px; }
+
+/* On a phone the panels stack at the top and the bottom. page/camera.stet knows this width. */
+@media (width < 860px) {
+  :root { --edge: 8px; }
+  .panel { padding: 8px 12px; }
+  h1 { font-size: 1.2rem; }
+  h2 { font-size: 1rem; }
+  .column { width: min(100vw - 16px, 420px); max-height: 40dvh; gap: 6px; }
+  .premise, .column:has(.card-of) :is(.masthead, .fashion) { display: none; }
+  .fashion { position: static; width: auto; display: grid; grid-template-columns: auto 1fr; gap: 0 12px; align-items: center; }
+  .fashion svg { height: 24px; margin: 0; }
+  .fashion .hint { display: none; }
+  .offers { grid-column: 1 / -1; grid-auto-flow: column; margin-top: 6px; }
+  .offers button { padding-inline: 4px; }
+  .tray { grid-template-columns: 1fr; gap: 6px; width: min(100vw - 16px, 420px); }
+  .tray .segmented { width: 100%; }
+  .tray .segmented button { flex: 1; }
+  .corner { bottom: 164px; }
+}
+
+@media (height < 480px) {
+  .masthead p:not([role=alert]), .fashion svg, .tray .segmented, .tray .stock { display: none; }
+  .tray { grid-template-columns: 1fr; }
+  .corner { bottom: var(--edge); }
+}

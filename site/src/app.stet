@@ -18,8 +18,8 @@ view Page() {
       <Masthead/>
       if attention.story is some(story) { <StoryCard story={story}/> }
       if attention.portrait is some(portrait) { <PortraitCard portrait={portrait}/> }
+      <FashionPanel/>
     </div>
-    <FashionPanel/>
     <Tray/>
     <div class="corner">
       <Paces/>

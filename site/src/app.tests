@@ -279,3 +279,19 @@ test "touching a bower introduces its owner, and rings his court" {
   ring = color_at(tab, land.courts[first_court] + vec2(0, 4))
   expect ring.r > 220 and ring.g > 190 and ring.b < 170
 }
+
+test "on a phone the panels fit, and leave the middle of the forest clear" {
+  set_time_limit(8m)
+  tab = open_forest()
+  tab.resize(390, 800)
+  wait(200ms)
+  for box in tab.bounding_boxes(css(".panel")) {
+    expect box.x >= 0.0 and box.x + box.width <= 390.0
+    expect box.y + box.height < 260.0 or box.y > 600.0
+  }
+
+  expect not tab.bounding_box(css(".corner")).overlaps(tab.bounding_box(css(".tray")))
+  tab.click("Show all")
+  wait(4s)
+  expect tab.is_disabled("Zoom out")
+}

@@ -95,6 +95,12 @@ pub fn Camera.gliding_to(self, goal: Camera, seconds: F32) -> Camera {
   Camera { ..self, scale, center: @center.mix(goal.center, share) }.in_bounds()
 }
 
+// Whether the two views differ by too little to see.
+pub fn Camera.is_almost(self, other: Camera) -> Bool {
+  other.to_window(@to_forest(Vec2.zero())).length() < 0.5
+    and (other.center - @center).length() * @scale < 0.5
+}
+
 // `canvas_width` is in the screen's own pixels.
 pub fn Camera.lens(self, canvas_width: Int, now: F64) -> Lens {
   view = Camera2d { top_left: @to_forest(Vec2.zero()), size: @window / @scale }

@@ -30,5 +30,7 @@ pub fn track(points: [Vec2]) {
 }
 
 pub fn glide(seconds: F32) {
-  if @goal is some(goal) { @camera = @camera.gliding_to(goal, seconds) }
+  goal_now = @goal?.resized(@camera.window) else return
+  @camera = @camera.gliding_to(goal_now, seconds)
+  if @camera.is_almost(goal_now) { (@camera, @goal) = (goal_now, none) }
 }
