@@ -6,9 +6,9 @@ import ../life/land
 
 // A scale is in pixels for each of the forest's units.
 const closest: F32 = 130
+const comfortable: F32 = 20
 
-// The view can go this far past the forest's edge, so that a court can be moved from behind a
-// panel.
+// The view can always go this far past the forest's edge.
 const margin: F32 = 12
 
 // Below this width, style.css stacks the panels at the top and the bottom.
@@ -38,7 +38,11 @@ pub fn Camera.can_zoom_out(self) -> Bool { @scale > @farthest() }
 
 fn Camera.in_bounds(self) -> Camera {
   scale = clamp(@scale, @farthest(), max(closest, @farthest()))
-  slack = (land.size / 2 + margin - @window / (scale * 2)).max(Vec2.zero())
+
+  // The closer the view, the farther it may hang over the edge, so that any court can be brought
+  // out from behind a panel.
+  overhang = @window / scale * min(scale / @farthest() - 1, 0.4)
+  slack = (land.size / 2 + margin + overhang - @window / (scale * 2)).max(Vec2.zero())
   Camera { ..self, scale, center: @center.max(land.size / 2 - slack).min(land.size / 2 + slack) }
 }
 
@@ -66,13 +70,13 @@ pub fn Camera.zoomed(self, factor: F32) -> Camera {
 // The part of the window that the panels leave clear, as its top left and bottom right corners.
 fn Camera.clearing(self) -> (Vec2, Vec2) {
   if @window.x < narrow_window {
-    return (vec2(0.1, 0.45) * @window, vec2(0.9, 0.72) * @window)
+    return (vec2(0.1, 0.45) * @window, vec2(0.9, 0.67) * @window)
   }
 
   (vec2(360, @window.y * 0.12), vec2(@window.x - 270, @window.y * 0.78))
 }
 
-// Moves and zooms out no more than it has to, to have all of these points clear of the panels.
+// Moves and zooms no more than it has to, to have these points easy to see and clear of the panels.
 pub fn Camera.including(self, points: [Vec2]) -> Camera {
   first = points.first() else return self
   var low = first, high = first
@@ -80,7 +84,7 @@ pub fn Camera.including(self, points: [Vec2]) -> Camera {
 
   (top_left, bottom_right) = @clearing()
   fit = (bottom_right - top_left) / (high - low + 0.01)
-  scale = min(@scale, min(fit.x, fit.y))
+  scale = min(max(@scale, comfortable), min(fit.x, fit.y))
   center = @center.max(high - (bottom_right - @window / 2) / scale)
     .min(low - (top_left - @window / 2) / scale)
   Camera { ..self, scale, center }.in_bounds()

@@ -37,3 +37,13 @@ test "the camera takes in a path beside the panels, and stays put if it's there 
     expect 359 < at.x < 1011 and 95 < at.y < 625
   }
 }
+
+test "from far away, the camera closes in on a path in the corner, and brings it clear of the card" {
+  path = [vec2(10, 10), vec2(each(20, 60), 30)]
+  var camera = Camera.new(laptop).zoomed(0)
+  for _ in 0..120 {
+    camera = camera.gliding_to(camera.including(path), 1.0 / 60.0)
+  }
+
+  expect camera.scale > 12 and path.all(point => 355 < camera.to_window(point).x < 1015)
+}
