@@ -1,5 +1,8 @@
+import random
+import shading
 import ../rules/places { BirdId, Place }
 import ../rules/trinkets { Color, color_of }
+import ./designs { slot_position }
 import ./land
 import ./male { Pursuit }
 
@@ -103,4 +106,30 @@ test "snoopers are scolded, and visitors are won over" {
   }
 
   expect scoldings > 50 and forest.males.sum(male => male.admirers) > 20
+}
+
+// The points go beyond the forest on every side, and the steps are as uneven as a browser's frames.
+test "whatever the viewer does, each trinket lies where the ledger says that it is" {
+  var forest = Forest.new(each(1..4)), rng = random.new(7)
+  for _ in 0..150 {
+    choice = Choice { color: Color.all[rng.below(3)], kind: none }
+    at = shading.vec2(F32(rng.between(-60, 300)), F32(rng.between(-60, 180)))
+    match rng.below(12) {
+      0 => forest.flood(choice)
+      1 => forest.sweep(choice.color)
+      else => forest.scatter(choice, at, 9)
+    }
+
+    for _ in 0..20 { forest.step(F32(rng.below(7)) / 60) }
+    expect forest.males.all(male => forest.grounds.society.ledger.count(:beak(male.id)) <= 1)
+  }
+
+  for id, piece in forest.grounds.pieces {
+    match forest.grounds.place_of(id) {
+      :ground(patch) => expect land.patch_at(piece.at) == patch and land.clearance(piece.at) > 0
+      :court(court) => expect piece.at == slot_position(court, piece.slot)
+      :tin(color) => expect color == color_of(id)
+      :beak(bird) => expect forest.males[bird].errand is :set_down(_, _) | :throw_out(_)
+    }
+  }
 }

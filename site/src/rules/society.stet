@@ -36,6 +36,7 @@ pub fn Society.new() -> Society {
 }
 
 pub fn Society.set_guarded(edit self, court: BirdId, is_guarded: Bool) {
+  claim identical(self, Society { ..old self, is_guarded: @is_guarded })
   claim @is_guarded[court] == is_guarded
   claim every other: BirdId {
     other == court or @is_guarded[other] == (old @is_guarded)[other]
@@ -52,6 +53,7 @@ pub fn Society.worth(self, bird: BirdId, id: TrinketId) -> Int {
 
 // The bird sees one trinket, which he won't remember except by its color.
 pub fn Society.glimpse(edit self, bird: BirdId, id: TrinketId) {
+  claim identical(self, Society { ..old self, minds: @minds })
   claim @worth(bird, id) <= (old self).worth(bird, id)
   claim every any_bird: BirdId {
     @minds[any_bird].sightings == (old @minds)[any_bird].sightings
@@ -62,6 +64,7 @@ pub fn Society.glimpse(edit self, bird: BirdId, id: TrinketId) {
 
 // The bird sees all that's in a court, which replaces what he remembered of it.
 pub fn Society.look_into(edit self, bird: BirdId, court: BirdId) {
+  claim identical(self, Society { ..old self, minds: @minds })
   claim every id: TrinketId {
     @has_seen(bird, id, court) == (@ledger.place_of(id) == :court(court))
   }
@@ -150,6 +153,17 @@ pub fn Society.make(edit self, trinket: TrinketId, move: Move, occasion: Occasio
       and @ledger.place_of(trinket) is :beak(thief)
       and @has_seen(thief, trinket, court)
   }
+
+  // A theft that meets those conditions does succeed, if the thief's beak is empty.
+  claim if was is :court(court) and move is :steal(thief) and thief != court {
+    result
+      == (not @is_guarded[court]
+        and @has_seen(thief, trinket, court)
+        and old @ledger.count(:beak(thief)) == 0)
+  }
+
+  // No move rewrites a trinket's past.
+  claim @ledger.entries[trinket].history.starts_with((old @ledger).entries[trinket].history)
 
   // Nothing is snatched from a beak.
   claim if was is :beak(holder) and @ledger.owner_of(trinket) != :bird(holder) {
