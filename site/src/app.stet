@@ -1,6 +1,7 @@
 // The page: the forest fills the window, and a few panels lie over it.
 import icons { Icon }
 import extra/zoomable/buttons
+import widgets/tooltips
 import ./page/attention
 import ./page/fashion_panel { FashionPanel }
 import ./page/portrait_card { PortraitCard }
@@ -21,6 +22,7 @@ view Page() {
       <FashionPanel/>
     </div>
     <Tray/>
+    <tooltips.Tooltips/>
     <div class="corner">
       <Paces/>
       <div class="zooming">
@@ -57,7 +59,7 @@ view Paces() {
       <button
         class="icon"
         aria-label={pace.label}
-        title={pace.label}
+        data-tip={pace.label}
         aria-pressed={session.pace == pace}
         on.click={session.set_pace(pace)}
       >

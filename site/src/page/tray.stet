@@ -20,7 +20,7 @@ pub view Tray() {
           class="swatch plain"
           style.color={color.css}
           aria-label={color.label}
-          title={color.label}
+          data-tip={color.label}
           aria-pressed={@choice.color == color}
           on.click={@choice.color = color}
         ></button>
