@@ -13,7 +13,7 @@ import ./looking {
   is_in_plain_sight, is_in_view, open_forest, trinket_color_at,
 }
 import ./page/camera { Camera, first_court }
-import ./rules/trinkets { color_of }
+import ./rules/trinkets { color_of, kind_of }
 
 with test_tabs
 
@@ -93,8 +93,10 @@ test "touching the ground scatters a handful of the chosen color there" {
   at = bare_ground(forest)
   tab.click("Pink")
   tab.click("Glass")
+  wait(100ms)
   before = left_in_tin(tab)
-  expect before == forest.grounds.society.ledger.count(:tin(:pink))
+  expect before
+    == forest.grounds.society.ledger.contents(:tin(:pink)).count(id => kind_of(id) == :glass)
 
   touch(tab, at)
   wait(100ms)

@@ -1,6 +1,6 @@
 // What the viewer does with the tin.
 import shading { Vec2, vec2 }
-import ../rules/trinkets { Color, Kind, color_of, supply }
+import ../rules/trinkets { Color, Kind, color_of, kind_of, supply }
 import ./grounds { Grounds }
 import ./land
 
@@ -10,6 +10,12 @@ const flood_per_second = 400.0
 
 // With no kind, it's a mixture.
 pub data Choice { color: Color, kind: Kind? }
+
+// How many the tin has that would do.
+pub fn stock(grounds: Grounds, choice: Choice) -> Int {
+  grounds.society.ledger.contents(:tin(choice.color))
+    .count(id => choice.kind is none or choice.kind == kind_of(id))
+}
 
 pub fn throw(edit grounds: Grounds, choice: Choice, at: Vec2, count: Int) {
   for _ in 0..count {

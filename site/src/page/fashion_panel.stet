@@ -28,11 +28,7 @@ pub view FashionPanel() {
     }
     <div class="offers">
       if session.fashion.yesterdays_prize is some(prize) {
-        <button
-          class="small"
-          disabled={session.in_tin[Int(prize)] == 0}
-          on.click={tray.flood_with(prize)}
-        >
+        <button class="small" on.click={tray.flood_with(prize)}>
           "Flood with yesterday's {prize.name}"
         </button>
       }

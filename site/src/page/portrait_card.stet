@@ -6,7 +6,8 @@ import ./card { Card }
 
 pub view PortraitCard(portrait: Portrait) {
   <Card title={portrait.name} subtitle={portrait.doing}>
-    <div class="worths" role="img" aria-label="What each color is worth to him">
+    <small>"What each color is worth to him"</small>
+    <div class="worths" aria-hidden="true">
       for color in Color.all {
         <div style.height="{portrait.worths[Int(color)]}%" style.background-color={color.css}></div>
       }

@@ -11,6 +11,7 @@ import ../life/story
 import ../rules/trinkets { Color }
 import ./attention
 import ./touching
+import ./tray
 import ./viewpoint
 
 pub table Pace | label: Str | rate: Int {
@@ -31,7 +32,7 @@ var screen: HTMLCanvasElement? = none
 
 // The panels show these copies of parts of the forest.
 pub var fashion = Fashion.new()
-pub var in_tin: List<Int> = Color.all.map(_ => 0)
+pub var stock = 0
 
 pub type Request =
   | touch(at: Vec2, Choice)
@@ -69,7 +70,7 @@ fn carry_out(request: Request, edit forest: Forest) {
 
 fn publish(forest: Forest) {
   attention.refresh(forest)
-  @in_tin = Color.all.map(color => forest.grounds.society.ledger.count(:tin(color)))
+  @stock = sowing.stock(forest.grounds, tray.choice)
   if @fashion != forest.fashion { @fashion = forest.fashion }
 }
 

@@ -6,13 +6,11 @@ import ./session
 pub var choice = Choice { color: :blue, kind: none }
 
 pub fn flood_with(color: Color) {
-  @choice.color = color
+  @choice = Choice { color, kind: none }
   session.ask(:flood(@choice))
 }
 
 pub view Tray() {
-  live left = session.in_tin[Int(@choice.color)]
-
   <section class="tray panel" aria-label="Your tin">
     <div class="swatches" role="group" aria-label="Color">
       for color in Color.all {
@@ -37,13 +35,13 @@ pub view Tray() {
       }
     </div>
     <div class="deeds">
-      <button class="small" disabled={@left == 0} on.click={flood_with(@choice.color)}>
+      <button class="small" disabled={session.stock == 0} on.click={session.ask(:flood(@choice))}>
         "Flood with {@choice.color.name}"
       </button>
       <button class="small" on.click={session.ask(:sweep(@choice.color))}>
         "Sweep up {@choice.color.name}"
       </button>
     </div>
-    <small class="stock">"{@left.with_commas()} left in your tin"</small>
+    <small class="stock">"{session.stock.with_commas()} left in your tin"</small>
   </section>
 }
