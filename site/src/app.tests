@@ -42,6 +42,13 @@ test "a male is drawn in dark blue where he stands, and a female in olive and cr
   for male in standing {
     breast = color_at(tab, male.body.at - vec2(0, 0.55))
     expect breast.b > breast.r + 20 and breast.b > breast.g + 20 and breast.g < 90
+
+    // His head is on the side that he's facing.
+    head = color_at(
+      tab,
+      male.body.middle().mix(Bird.of(male.body, male.id, forest.grounds.now).beak(), 0.4),
+    )
+    expect head.b > head.r + 20 and head.b > head.g + 20
   }
 
   visitor = forest.visitors.first_where(one => one.body.height < 0.01 and is_in_view(one.body.at))
