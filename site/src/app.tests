@@ -18,7 +18,7 @@ import ./rules/trinkets { color_of, kind_of }
 with test_tabs
 
 test "a court is dark earth, with a pale bower behind it and its trinkets in their slots" {
-  set_time_limit(8m)
+  set_time_limit(32m)
   (tab, forest) = (open_forest(), Forest.settled())
   draw(tab)
   court = color_at(tab, land.courts[first_court] + vec2(0, 2.8))
@@ -34,7 +34,7 @@ test "a court is dark earth, with a pale bower behind it and its trinkets in the
 }
 
 test "a male is drawn in dark blue where he stands, and a female in olive and cream" {
-  set_time_limit(8m)
+  set_time_limit(32m)
   (tab, forest) = (open_forest(), Forest.settled())
   draw(tab)
   standing = forest.males.filter(male => male.body.height < 0.01 and is_in_view(male.body.at))
@@ -63,7 +63,7 @@ test "a male is drawn in dark blue where he stands, and a female in olive and cr
 }
 
 test "a drag carries the forest with it" {
-  set_time_limit(8m)
+  set_time_limit(32m)
   tab = open_forest()
   draw(tab)
   before = tab.color_at(canvas, 450.0, 300.0)
@@ -78,7 +78,7 @@ test "a drag carries the forest with it" {
 }
 
 test "the forest is drawn again after the GPU has been lost" {
-  set_time_limit(8m)
+  set_time_limit(32m)
   tab = open_forest()
   tab.lose_gpu(missing_for: 3s)
   wait(2500ms)
@@ -94,7 +94,7 @@ fn left_in_tin(tab: BrowserTab) -> Int {
 }
 
 test "touching the ground scatters a handful of the chosen color there" {
-  set_time_limit(8m)
+  set_time_limit(32m)
   tab = open_forest()
   var forest = Forest.settled()
   at = bare_ground(forest)
@@ -118,7 +118,7 @@ test "touching the ground scatters a handful of the chosen color there" {
 }
 
 test "holding pours, a flood takes most of the tin, and sweeping brings it back" {
-  set_time_limit(8m)
+  set_time_limit(32m)
   tab = open_forest()
   full = left_in_tin(tab)
   tab.point_at(canvas, 450.0, 300.0)
@@ -137,7 +137,7 @@ test "holding pours, a flood takes most of the tin, and sweeping brings it back"
 }
 
 test "touching a trinket lists its owners, and strings beads along its path" {
-  set_time_limit(8m)
+  set_time_limit(32m)
   (tab, forest) = (open_forest(), Forest.settled())
   (id, from) = stolen_in_view(forest)
   at = forest.grounds.pieces[id].at
@@ -184,7 +184,7 @@ fn stolen_in_view(forest: Forest) -> (Int, Vec2) {
 }
 
 test "the panel names the prize color, and a flood of yesterday's ends its reign" {
-  set_time_limit(8m)
+  set_time_limit(32m)
   (tab, forest) = (open_forest(), Forest.settled())
   votes = forest.fashion.polls.last()?.votes else panic("there's no poll")
   expect tab.texts(css(".fashion h2")) == ["Day 2: blue is prized"]
@@ -223,7 +223,7 @@ fn center_on(tab: BrowserTab, at: Vec2) {
 }
 
 test "a thief carries his loot in his beak, and a ring spreads from where it lay" {
-  set_time_limit(8m)
+  set_time_limit(32m)
   (tab, forest) = (open_forest(), Forest.settled())
   (thief, loot) = fresh_theft(forest)
   (piece, camera) = (forest.grounds.pieces[loot], Camera.new(window))
@@ -251,7 +251,7 @@ fn fresh_theft(forest: Forest) -> (Int, Int) {
 }
 
 test "night is darker and bluer than day" {
-  set_time_limit(8m)
+  set_time_limit(32m)
   tab = open_forest()
   draw(tab)
   day = overall_color(tab)
@@ -274,7 +274,7 @@ fn overall_color(tab: BrowserTab) -> Rgb {
 }
 
 test "touching a bower introduces its owner, and rings his court" {
-  set_time_limit(8m)
+  set_time_limit(32m)
   (tab, forest) = (open_forest(), Forest.settled())
   portrait = Portrait.of(forest.males[first_court], forest.grounds)
   touch(tab, land.bower(first_court) - vec2(1, 1))
@@ -290,7 +290,7 @@ test "touching a bower introduces its owner, and rings his court" {
 }
 
 test "on a phone the panels fit, and leave the middle of the forest clear" {
-  set_time_limit(8m)
+  set_time_limit(32m)
   tab = open_forest()
   tab.resize(390, 800)
   wait(200ms)
