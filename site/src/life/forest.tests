@@ -1,10 +1,13 @@
 import random
 import shading
 import ../rules/places { BirdId, Place }
-import ../rules/trinkets { Color, color_of }
+import ../rules/taste { Taste }
+import ../rules/trinkets { Color, TrinketId, color_of }
 import ./designs { slot_position }
+import ./grounds { counted_by }
 import ./land
-import ./male { Pursuit }
+import ./male { Pursuit, lone_sight }
+import ./visitor { taste_of }
 
 // This judges the birds by where their bodies are, and not by what the Society has been told.
 test "every theft is from a court that the thief has visited, while its owner is away" {
@@ -96,6 +99,47 @@ test "a flood ends a fashion within a minute, and it comes back once the flood h
   expect prizing(forest, :blue) < 5
   forest.skip(300)
   expect prizing(forest, :blue) > 50
+}
+
+fn is_any_dearer(seen: [TrinketId], before: Taste, after: Taste) -> Bool {
+  seen.map(color_of).any(color => after.worth(color) > before.worth(color))
+}
+
+// Passes time as `skip` does, and checks the birds' sights. Returns how many had anything in them.
+fn watch_sights(edit forest: Forest, seconds: Int) -> Int {
+  var sights = 0
+  for _ in 0..seconds * 4 {
+    (males, visitors) = (copy forest.males, copy forest.visitors)
+    tastes = forest.grounds.society.minds.map(mind => mind.taste)
+    known = males.map(male => counted_by(forest.grounds, male.id))
+    forest.step(0.25)
+
+    for id, was in males {
+      seen = lone_sight(was, known[id], 0.25, forest.grounds) else continue
+      expect not is_any_dearer(seen, tastes[id], forest.grounds.society.minds[id].taste)
+      if not seen.is_empty() { sights += 1 }
+    }
+
+    for k, was in visitors {
+      if was.mood != :watching or forest.visitors[k].mood == :watching { continue }
+      seen = forest.grounds.in_court(was.court)
+      expect not is_any_dearer(seen, taste_of(was), taste_of(forest.visitors[k]))
+      sights += 1
+    }
+  }
+
+  sights
+}
+
+test "through a flood of the opening forest, fashion moves and no sight makes its colors dearer" {
+  set_time_limit(2m)
+  var forest = Forest.settled()
+  expect watch_sights(edit forest, 60) > 3000
+  forest.flood(blue)
+  expect watch_sights(edit forest, 60) > 3000
+  expect prizing(forest, :blue) < 10
+  expect watch_sights(edit forest, 240) > 12_000
+  expect prizing(forest, :blue) > 40
 }
 
 test "snoopers are scolded, and visitors are won over" {

@@ -1,5 +1,8 @@
 import ../rules/trinkets { supply_of_each_color }
 
+// The loose trinkets that a bird has only just counted.
+pub fn counted_by(grounds: Grounds, bird: BirdId) -> List<TrinketId> { grounds.just_noticed[bird] }
+
 fn give(edit grounds: Grounds, bird: BirdId, slot: Slot) -> TrinketId {
   at = land.courts[bird]
   id = grounds.scatter(:red, none, at, at, true) else panic("the tin is empty")

@@ -1,8 +1,10 @@
 import ../rules/trinkets { Color }
 
-fn furnish(edit grounds: Grounds, court: BirdId, color: Color) {
+pub fn taste_of(visitor: Visitor) -> Taste { visitor.taste }
+
+fn furnish(edit grounds: Grounds, court: BirdId, colors: [Color]) {
   at = land.courts[court]
-  for slot in 0..20 {
+  for slot, color in colors {
     id = grounds.scatter(color, none, at, at, true) else panic("the tin is empty")
     expect grounds.make_in_place(id, :pick_up(court)) and grounds.display(court, at, slot)
   }
@@ -10,8 +12,8 @@ fn furnish(edit grounds: Grounds, court: BirdId, color: Color) {
 
 test "she's bored by a color that she keeps seeing, and impressed by a new one" {
   var grounds = Grounds.new(1), visitor = Visitor.new(0)
-  furnish(edit grounds, 0, :red)
-  furnish(edit grounds, 1, :green)
+  furnish(edit grounds, 0, List.filled(20, Color.red))
+  furnish(edit grounds, 1, List.filled(20, Color.green))
   for _ in 0..4 { _ = visitor.judge(grounds) }
   expect not visitor.judge(grounds)
   visitor.court = 1
@@ -21,7 +23,7 @@ test "she's bored by a color that she keeps seeing, and impressed by a new one" 
 test "a fine court wins her only if its owner is there to dance" {
   is_home = each(true, false)
   var grounds = Grounds.new(1), visitor = Visitor.new(0)
-  furnish(edit grounds, 0, :green)
+  furnish(edit grounds, 0, List.filled(20, Color.green))
   var host = Male.new(if is_home { 0 } else { 1 }, edit grounds)
   if not is_home {
     host.hear_patter(land.courts[1] + 9, edit grounds)
@@ -32,4 +34,18 @@ test "a fine court wins her only if its owner is there to dance" {
   for _ in 0..11 { visitor.step(edit host, edit grounds, 0.1) }
   expect host.admirers == (if is_home { 1 } else { 0 })
   expect visitor.mood == (if is_home { :delighted } else { :arriving })
+}
+
+test "one violet thing in a yellow court doesn't make violet dearer to her" {
+  var grounds = Grounds.new(1), visitor = Visitor.new(0)
+  for color in List.filled(13, Color.violet) + List.filled(227, Color.white) {
+    visitor.taste.see(color)
+  }
+
+  var court = List.filled(30, Color.yellow)
+  court.insert(each(0, 15, 30), :violet)
+  furnish(edit grounds, 0, court)
+  expect visitor.taste.worth(:violet) == 5263
+  _ = visitor.judge(grounds)
+  expect visitor.taste.worth(:violet) <= 5263 and visitor.taste.times_seen(:yellow) == 30
 }

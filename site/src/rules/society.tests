@@ -1,4 +1,5 @@
 import ./places { Owner }
+import ./trinkets { Color, color_count }
 
 const noon = Occasion { second: 60, x: 100, y: 200 }
 
@@ -73,4 +74,45 @@ test "the viewer can't sweep up what a bird owns, and a neighbor can't lift it" 
   expect society.make(blue, :lift(owner), noon) and society.make(blue, :drop(owner, 9), noon)
   expect society.make(blue, :sweep_up, noon)
   expect society.ledger.place_of(blue) == :tin(:blue)
+}
+
+// Shows a bird so many things of each color, one at a time.
+pub fn show(edit society: Society, bird: BirdId, past: [(Color, Int)]) {
+  for (color, count) in past {
+    for _ in 0..count { society.glimpse(bird, Int(color)) }
+  }
+}
+
+// The thief's taste before and after he looks into a court whose owner set these down in order.
+fn look_after(past: [(Color, Int)], court: [Color]) -> (Taste, Taste) {
+  var society = Society.new()
+  show(edit society, thief, past)
+  for k, color in court {
+    expect give(edit society, owner, k * color_count + Int(color))
+  }
+
+  before = society.minds[thief].taste
+  society.look_into(thief, owner)
+  (before, society.minds[thief].taste)
+}
+
+const violet_long_ago: List<(Color, Int)> = [(:violet, 13), (:white, 227)]
+
+test "one violet thing in a yellow court doesn't make violet dearer, wherever it comes" {
+  var court = List.filled(30, Color.yellow)
+  court.insert(each(0, 15, 30), :violet)
+  (before, after) = look_after(violet_long_ago, court)
+  expect before.worth(:violet) == 5263 and after.worth(:violet) <= 5263
+  expect after.worth(:yellow) < before.worth(:yellow)
+}
+
+test "a court with no violet in it lets violet regain its worth" {
+  (before, after) = look_after(violet_long_ago, List.filled(31, Color.yellow))
+  expect after.worth(:violet) > before.worth(:violet)
+  expect after.worth(:yellow) < before.worth(:yellow)
+}
+
+test "with a full memory, a court of every color or of none changes no color's worth" {
+  (before, after) = look_after(violet_long_ago, if each(true, false) { Color.all } else { [] })
+  for color in Color.all { expect after.worth(color) == before.worth(color) }
 }
