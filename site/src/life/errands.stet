@@ -7,7 +7,7 @@ import ../rules/trinkets { TrinketId, color_of }
 import ./arranging { Plan, least_loved }
 import ./body { Body }
 import ./designs { Slot, full_court }
-import ./grounds { Grounds }
+import ./grounds { Grounds, is_fair_notice }
 import ./land
 
 const search_range: F32 = 12
@@ -98,6 +98,8 @@ fn best_in_sight(bird: BirdId, at: Vec2, most: Int, edit grounds: Grounds) -> Tr
 }
 
 fn look_around(bird: BirdId, at: Vec2, tries: Int, edit grounds: Grounds) -> Errand? {
+  claim is_fair_notice(old grounds, bird, grounds)
+
   has_gap = grounds.society.ledger.count(:court(bird)) < full_court
   best = best_in_sight(bird, at, 20, edit grounds)
   if best is some(id) and (has_gap or is_wanted(bird, id, 130, grounds)) { return :fetch(id) }
@@ -106,6 +108,8 @@ fn look_around(bird: BirdId, at: Vec2, tries: Int, edit grounds: Grounds) -> Err
 
 // He glances about whatever he's doing. This returns anything that's worth changing his plans for.
 pub fn glance(bird: BirdId, at: Vec2, edit grounds: Grounds) -> TrinketId? {
+  claim is_fair_notice(old grounds, bird, grounds)
+
   id = try best_in_sight(bird, at, 5, edit grounds)
   if is_wanted(bird, id, 300, grounds) { id } else { none }
 }

@@ -5,7 +5,8 @@ import shading { Vec2, direction, saturate, vec2 }
 import ../rules/ledger { Occasion }
 import ../rules/places { BirdId, Place, bird_count }
 import ../rules/society { Move, Society, court_capacity }
-import ../rules/trinkets { Color, Kind, TrinketId, kind_of, supply }
+import ../rules/taste { is_fair_sight }
+import ../rules/trinkets { Color, Kind, TrinketId, color_of, kind_of, supply }
 import ./designs { Slot, slot_position }
 import ./land
 
@@ -25,7 +26,7 @@ pub type Grounds {
   just_noticed: List<List<TrinketId>> = List.filled(bird_count, []),
   pub now: F64 = 0.0,
   pub rng: Rng,
-}
+} where just_noticed.size == bird_count
 
 pub fn Grounds.new(seed: Int) -> Grounds {
   unused = Piece { at: Vec2.zero(), from: Vec2.zero(), moved: -toss_seconds }
@@ -73,6 +74,16 @@ pub fn Grounds.notice(edit self, bird: BirdId, id: TrinketId) {
   if known.size == 20 { _ = known.remove(0) }
   known.push(id)
   @society.glimpse(bird, id)
+}
+
+// Whether a bird had a fair sight of the loose trinkets that he knows now and didn't before.
+pub spec fn is_fair_notice(before: Grounds, bird: BirdId, after: Grounds) -> Bool {
+  fresh = after.just_noticed[bird].filter(id => not before.just_noticed[bird].has(id))
+  is_fair_sight(
+    before.society.minds[bird].taste,
+    fresh.map(color_of),
+    after.society.minds[bird].taste,
+  )
 }
 
 fn Grounds.in_tin(edit self, color: Color, kind: Kind?) -> TrinketId? {

@@ -1,7 +1,7 @@
 // A female, who goes from court to court. She has her own taste, which is formed as a male's is.
 import shading { vec2 }
 import ../rules/places { BirdId }
-import ../rules/taste { Taste }
+import ../rules/taste { Taste, is_fair_sight }
 import ../rules/trinkets { color_of }
 import ./body { Body }
 import ./grounds { Grounds }
@@ -57,6 +57,8 @@ fn Visitor.stay(edit self, mood: Mood, seconds: F32) {
 
 // Returns whether the court is better than she's used to.
 fn Visitor.judge(edit self, grounds: Grounds) -> Bool {
+  claim is_fair_sight(old @taste, grounds.in_court(@court).map(color_of), @taste)
+
   colors = grounds.in_court(@court).map(color_of)
   appeal = colors.sum(color => @taste.worth(color))
   for color in colors { @taste.see(color) }

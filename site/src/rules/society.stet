@@ -2,7 +2,7 @@
 // can move a trinket only by `Society.make`, so its rules hold however the birds behave.
 import ./ledger { Ledger, Occasion }
 import ./places { BirdId, PatchId, Place, bird_count }
-import ./taste { Taste }
+import ./taste { Taste, is_fair_sight }
 import ./trinkets { TrinketId, color_of }
 
 pub const court_capacity = 32
@@ -76,6 +76,12 @@ pub fn Society.look_into(edit self, bird: BirdId, court: BirdId) {
   claim every other: BirdId {
     other == bird or identical(@minds[other], (old @minds)[other])
   }
+
+  claim is_fair_sight(
+    (old @minds)[bird].taste,
+    @ledger.contents(:court(court)).keys().map(color_of),
+    @minds[bird].taste,
+  )
 
   on_show = @ledger.contents(:court(court))
   @minds[bird].sightings[court] = on_show

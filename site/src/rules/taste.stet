@@ -20,6 +20,18 @@ pub fn Taste.times_seen(self, color: Color) -> Size {
 // The 6 keeps one sighting of a new color from halving its worth.
 pub fn Taste.worth(self, color: Color) -> Int { 100_000 / (@times_seen(color) + 6) }
 
+// A sight is all that a bird takes in at one moment. No color that's in it gains worth by it, and
+// no other color loses any.
+pub spec fn is_fair_sight(before: Taste, sight: [Color], after: Taste) -> Bool {
+  every color: Color {
+    if sight.has(color) {
+      after.worth(color) <= before.worth(color)
+    } else {
+      after.worth(color) >= before.worth(color)
+    }
+  }
+}
+
 pub fn Taste.see(edit self, color: Color) {
   spec forgotten = if old @recent.size == memory_span { 1 } else { 0 }
 
