@@ -93,7 +93,7 @@ pub fn search(bird: BirdId, tries: Int, edit grounds: Grounds) -> Errand {
 fn best_in_sight(bird: BirdId, at: Vec2, most: Int, edit grounds: Grounds) -> TrinketId? {
   in_sight = grounds.loose_near(at, eyesight)
   noticed = grounds.rng.sample(in_sight, min(in_sight.size, most))
-  for id in noticed { grounds.notice(bird, id) }
+  grounds.notice(bird, noticed)
   noticed.max_by(id => grounds.society.worth(bird, id))
 }
 

@@ -2,7 +2,7 @@
 fn make_rare(edit society: Society, rare: Color, birds: Int) {
   for bird in 0..birds {
     for id in 0..480 {
-      if id % color_count != Int(rare) { society.glimpse(bird, id) }
+      if id % color_count != Int(rare) { society.glimpse(bird, [id]) }
     }
   }
 }

@@ -11,6 +11,7 @@ import ./designs { Slot, slot_position }
 import ./land
 
 const toss_seconds = 0.6
+const trinkets_known = 20
 
 // A trinket rests `at` a point, and was tossed there `from` another when it was last moved. `slot`
 // matters only while it's in a court.
@@ -67,13 +68,19 @@ pub fn Grounds.loose_near(self, at: Vec2, reach: F32) -> List<TrinketId> {
 }
 
 // A bird knows the last few loose trinkets that he saw. Otherwise he'd count the same ones at every
-// glance, and one handful would seem like a flood.
-pub fn Grounds.notice(edit self, bird: BirdId, id: TrinketId) {
+// glance, and one handful would seem like a flood. The rest of what he notices is one sight.
+pub fn Grounds.notice(edit self, bird: BirdId, noticed: [TrinketId]) {
+  require noticed.size <= trinkets_known
+  claim is_fair_notice(old self, bird, self)
+
   edit known = @just_noticed[bird]
-  if known.has(id) { return }
-  if known.size == 20 { _ = known.remove(0) }
-  known.push(id)
-  @society.glimpse(bird, id)
+  sight = noticed.filter(id => not known.has(id))
+  known.extend(sight)
+  if known.size > trinkets_known { known.remove_range(0, known.size - trinkets_known) }
+  prove known.ends_with(sight)
+  prove every id in sight { known.has(id) }
+  prove every id in known { (old @just_noticed)[bird].has(id) or sight.has(id) }
+  @society.glimpse(bird, sight)
 }
 
 // Whether a bird had a fair sight of the loose trinkets that he knows now and didn't before.

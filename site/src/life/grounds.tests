@@ -40,3 +40,18 @@ test "setting a trinket in a slot that's taken moves the other to the first free
   expect [first, second, third].map(id => grounds.pieces[id].slot) == [1, 2, 0]
   expect grounds.pieces[first].at == slot_position(4, 1)
 }
+
+fn times_seen(grounds: Grounds) -> Int {
+  Color.all.sum(color => grounds.society.minds[0].taste.times_seen(color))
+}
+
+test "the last 20 loose trinkets that he counted aren't seen again, wherever they come in a sight" {
+  var grounds = Grounds.new(1)
+  grounds.notice(0, List.filled_by(20, id => id))
+  grounds.notice(0, if each(true, false) { [0, 20] } else { [20, 0] })
+  expect times_seen(grounds) == 21
+  grounds.notice(0, [1, 20])
+  expect times_seen(grounds) == 21
+  grounds.notice(0, [0])
+  expect times_seen(grounds) == 22
+}

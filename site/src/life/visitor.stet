@@ -61,7 +61,7 @@ fn Visitor.judge(edit self, grounds: Grounds) -> Bool {
 
   colors = grounds.in_court(@court).map(color_of)
   appeal = colors.sum(color => @taste.worth(color))
-  for color in colors { @taste.see(color) }
+  @taste.see(colors)
 
   is_impressive = appeal > @standard
   @standard = (@standard + appeal) / 2

@@ -38,9 +38,7 @@ test "a fine court wins her only if its owner is there to dance" {
 
 test "one violet thing in a yellow court doesn't make violet dearer to her" {
   var grounds = Grounds.new(1), visitor = Visitor.new(0)
-  for color in List.filled(13, Color.violet) + List.filled(227, Color.white) {
-    visitor.taste.see(color)
-  }
+  visitor.taste.see(List.filled(13, Color.violet) + List.filled(227, Color.white))
 
   var court = List.filled(30, Color.yellow)
   court.insert(each(0, 15, 30), :violet)

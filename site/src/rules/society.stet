@@ -51,15 +51,15 @@ pub fn Society.worth(self, bird: BirdId, id: TrinketId) -> Int {
   @minds[bird].taste.worth(color_of(id))
 }
 
-// The bird sees one trinket, which he won't remember except by its color.
-pub fn Society.glimpse(edit self, bird: BirdId, id: TrinketId) {
+// The bird sees some trinkets together, which he won't remember except by their colors.
+pub fn Society.glimpse(edit self, bird: BirdId, sight: [TrinketId]) {
   claim identical(self, Society { ..old self, minds: @minds })
-  claim @worth(bird, id) <= (old self).worth(bird, id)
+  claim is_fair_sight((old @minds)[bird].taste, sight.map(color_of), @minds[bird].taste)
   claim every any_bird: BirdId {
     @minds[any_bird].sightings == (old @minds)[any_bird].sightings
   }
 
-  @minds[bird].taste.see(color_of(id))
+  @minds[bird].taste.see(sight.map(color_of))
 }
 
 // The bird sees all that's in a court, which replaces what he remembered of it.
@@ -85,11 +85,7 @@ pub fn Society.look_into(edit self, bird: BirdId, court: BirdId) {
 
   on_show = @ledger.contents(:court(court))
   @minds[bird].sightings[court] = on_show
-  see_all(edit @minds[bird].taste, on_show)
-}
-
-fn see_all(edit taste: Taste, trinkets: Set<TrinketId>) {
-  for id in trinkets { taste.see(color_of(id)) }
+  @minds[bird].taste.see(on_show.keys().map(color_of))
 }
 
 pub fn Society.has_seen(self, bird: BirdId, id: TrinketId, court: BirdId) -> Bool {

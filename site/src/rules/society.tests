@@ -76,11 +76,9 @@ test "the viewer can't sweep up what a bird owns, and a neighbor can't lift it" 
   expect society.ledger.place_of(blue) == :tin(:blue)
 }
 
-// Shows a bird so many things of each color, one at a time.
+// Shows a bird so many things of each color, in turn.
 pub fn show(edit society: Society, bird: BirdId, past: [(Color, Int)]) {
-  for (color, count) in past {
-    for _ in 0..count { society.glimpse(bird, Int(color)) }
-  }
+  for (color, count) in past { society.glimpse(bird, List.filled(count, Int(color))) }
 }
 
 // The thief's taste before and after he looks into a court whose owner set these down in order.

@@ -1,4 +1,4 @@
-// What each color is worth to one bird. He remembers the colors of the last trinkets that he saw,
+// What each color is worth to one bird. He remembers the colors of trinkets that he saw lately,
 // and the fewer of them were a color, the more he values it.
 import ./trinkets { Color, color_count }
 
@@ -32,22 +32,48 @@ pub spec fn is_fair_sight(before: Taste, sight: [Color], after: Taste) -> Bool {
   }
 }
 
-pub fn Taste.see(edit self, color: Color) {
-  spec forgotten = if old @recent.size == memory_span { 1 } else { 0 }
+// What he remembers of the colors that are in a sight, and of those that aren't.
+spec fn Taste.like(self, sight: [Color]) -> [Color] { @recent.filter(seen => sight.has(seen)) }
 
-  claim @recent == (old @recent)[forgotten..] + [color]
+spec fn Taste.unlike(self, sight: [Color]) -> [Color] {
+  @recent.filter(seen => not sight.has(seen))
+}
 
-  // Seeing more of a color never raises its value to him, and never lowers another's.
-  claim @worth(color) <= (old self).worth(color)
-  claim every other: Color { other == color or @worth(other) >= (old self).worth(other) }
+// He makes room only by forgetting colors that aren't in the sight, oldest first. Once he has none
+// of those left, he takes in no more of it.
+pub fn Taste.see(edit self, sight: [Color]) {
+  spec room = memory_span - (old self).like(sight).size
 
-  if @recent.size == memory_span {
-    oldest = @recent.remove(0)
-    @tally[Int(oldest)] -= 1
+  claim is_fair_sight(old self, sight, self)
+  claim @like(sight) == (old self).like(sight) + sight[..min(sight.size, room)]
+  claim (old self).unlike(sight).ends_with(@unlike(sight))
+  claim @recent.size == min(old @recent.size + sight.size, memory_span)
+
+  for at, color in sight {
+    invariant is_fair_sight(old self, sight, self)
+    invariant @like(sight) == (old self).like(sight) + sight[..at]
+    invariant (old self).unlike(sight).ends_with(@unlike(sight))
+    invariant @recent.size == min(old @recent.size + at, memory_span)
+
+    if @recent.size == memory_span and not @forget_one_unlike(sight) { return }
+    @recent.push(color)
+    @tally[Int(color)] += 1
   }
+}
 
-  @recent.push(color)
-  @tally[Int(color)] += 1
+// Returns false if all that he remembers is of the sight's colors.
+fn Taste.forget_one_unlike(edit self, sight: [Color]) -> Bool {
+  claim is_fair_sight(old self, sight, self)
+  claim @like(sight) == (old self).like(sight)
+  claim @recent.size == old @recent.size - Int(result)
+  claim if result { @unlike(sight) == (old self).unlike(sight)[1..] }
+  claim if not result { identical(self, old self) and @like(sight) == @recent }
+
+  oldest = @recent.find_where(seen => not sight.has(seen)) else return false
+  prove @recent[..oldest].filter(seen => not sight.has(seen)).is_empty()
+  forgotten = @recent.remove(oldest)
+  @tally[Int(forgotten)] -= 1
+  true
 }
 
 // A tie goes to the earlier color, so a bird who has seen nothing likes blue.
