@@ -39,7 +39,6 @@ pub fn Ledger.new() -> Ledger {
   entries = List.filled_by(supply, id => Entry { place: :tin(color_of(id)), history: [] })
   var piles = List.filled(place_count, Set<TrinketId>())
   for id in 0..supply {
-    invariant piles.size == place_count
     invariant every place: Place {
       every other: TrinketId {
         piles[place.index()].has(other) == (other < id and entries[other].place == place)
