@@ -26,7 +26,7 @@ The rules are in site/src/rules. The birds and the viewer can move a trinket onl
 
 **Seeing more of a color never raises its value to him.** A *sight* is all that a bird takes in together: a look into a court, a look around, a glance, or a female's look at a court. It's proved of each that afterward no color that was in it is worth more, whatever else was in it and in whatever order, and that no other color is worth less. It's also proved that of two colors, the one that he remembers less is worth more.
 
-A bird remembers the colors of 240 trinkets at most. It's proved that he makes room for a sight only by forgetting colors that aren't in it, oldest first, and that he takes in as much of it as that makes room for. So a color regains its worth only while he's looking at others, and once his memory is full, a sight of all eight changes nothing. Which loose trinkets catch his eye isn't proved. The last 20 that he counted aren't seen again, so they're no part of a sight. That's only tested, and so is that fashions move: a flood ends one within a minute, and blue comes back some minutes after its flood.
+A bird remembers the colors of 240 trinkets at most. It's proved that he makes room for a sight only by forgetting colors that aren't in it, oldest first, and that he takes in as much of it as that makes room for. So a color regains its worth only while he's looking at others, and once his memory is full, a sight of all eight changes nothing. Which loose trinkets catch his eye isn't proved. The last 20 that he counted aren't seen again, so they're no part of a sight. That's only tested, as is that each look does reach his memory, and that fashions move: a flood ends one within a minute, and blue comes back some minutes after its flood.
 
 Nothing else is proved. Tests cover the males' habits, arranging, the visitors, floods, the camera and the panels. Those in site/src/app.tests open the page with a GPU, and look in the picture for courts, bowers, trinkets, males, females, loot, a trinket's path and nightfall. They don't look for ferns, leaves, fireflies or a visitor's sparkles. The page has only been run on Chromium's software GPU, so its frame rate on a real one is unmeasured.
 
