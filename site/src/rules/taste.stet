@@ -49,31 +49,45 @@ pub fn Taste.see(edit self, sight: [Color]) {
   claim (old self).unlike(sight).ends_with(@unlike(sight))
   claim @recent.size == min(old @recent.size + sight.size, memory_span)
 
-  for at, color in sight {
+  @make_room_for(sight)
+  spec cleared = self
+  for at, color in sight[..min(sight.size, memory_span - @recent.size)] {
     invariant is_fair_sight(old self, sight, self)
-    invariant @like(sight) == (old self).like(sight) + sight[..at]
-    invariant (old self).unlike(sight).ends_with(@unlike(sight))
-    invariant @recent.size == min(old @recent.size + at, memory_span)
+    invariant @like(sight) == cleared.like(sight) + sight[..at]
+    invariant @unlike(sight) == cleared.unlike(sight)
+    invariant @recent.size == cleared.recent.size + at
 
-    if @recent.size == memory_span and not @forget_one_unlike(sight) { return }
     @recent.push(color)
     @tally[Int(color)] += 1
   }
 }
 
-// Returns false if all that he remembers is of the sight's colors.
-fn Taste.forget_one_unlike(edit self, sight: [Color]) -> Bool {
+fn Taste.make_room_for(edit self, sight: [Color]) {
   claim is_fair_sight(old self, sight, self)
   claim @like(sight) == (old self).like(sight)
-  claim @recent.size == old @recent.size - Int(result)
-  claim if result { @unlike(sight) == (old self).unlike(sight)[1..] }
-  claim if not result { identical(self, old self) and @like(sight) == @recent }
+  claim (old self).unlike(sight).ends_with(@unlike(sight))
+  claim @recent.size == max(min(old @recent.size, memory_span - sight.size), @like(sight).size)
 
-  oldest = @recent.find_where(seen => not sight.has(seen)) else return false
-  prove @recent[..oldest].filter(seen => not sight.has(seen)).is_empty()
-  forgotten = @recent.remove(oldest)
-  @tally[Int(forgotten)] -= 1
-  true
+  var at = 0
+  while at < @recent.size and @recent.size + sight.size > memory_span {
+    invariant is_fair_sight(old self, sight, self)
+    invariant @like(sight) == (old self).like(sight)
+    invariant (old self).unlike(sight).ends_with(@unlike(sight))
+    invariant min(old @recent.size, memory_span - sight.size) <= @recent.size <= old @recent.size
+    invariant 0 <= at <= @recent.size and @recent[..at].all(seen => sight.has(seen))
+
+    if sight.has(@recent[at]) {
+      at += 1
+      continue
+    }
+
+    spec before = self
+    prove @recent[..at].filter(seen => not sight.has(seen)).is_empty()
+    forgotten = @recent.remove(at)
+    @tally[Int(forgotten)] -= 1
+    prove @like(sight) == before.like(sight)
+    prove @unlike(sight) == before.unlike(sight)[1..]
+  }
 }
 
 // A tie goes to the earlier color, so a bird who has seen nothing likes blue.
