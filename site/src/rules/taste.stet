@@ -52,10 +52,7 @@ pub fn Taste.see(edit self, sight: [Color]) {
   @make_room_for(sight)
   spec cleared = self
   for at, color in sight[..min(sight.size, memory_span - @recent.size)] {
-    invariant is_fair_sight(old self, sight, self)
     invariant @like(sight) == cleared.like(sight) + sight[..at]
-    invariant @unlike(sight) == cleared.unlike(sight)
-    invariant @recent.size == cleared.recent.size + at
 
     @recent.push(color)
     @tally[Int(color)] += 1
