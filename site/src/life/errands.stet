@@ -7,7 +7,7 @@ import ../rules/trinkets { TrinketId, color_of }
 import ./arranging { Plan, least_loved }
 import ./body { Body }
 import ./designs { Slot, full_court }
-import ./grounds { Grounds, is_fair_notice }
+import ./grounds { Grounds, is_fair_notice, newly_known }
 import ./land
 
 const search_range: F32 = 12
@@ -89,6 +89,16 @@ pub fn search(bird: BirdId, tries: Int, edit grounds: Grounds) -> Errand {
   :scout(land.open_ground(grounds.somewhere_near(land.courts[bird], search_range)), tries)
 }
 
+// Whether he saw only what lies within his eyesight, and saw something if anything there was new.
+// It allows that all that caught his eye was what he had only just counted.
+spec fn has_used_his_eyes(before: Grounds, bird: BirdId, at: Vec2, after: Grounds) -> Bool {
+  (in_sight, sight) = (before.loose_near(at, eyesight), newly_known(before, bird, after))
+  (every id in sight { in_sight.has(id) })
+    and (in_sight.is_empty()
+      or not sight.is_empty()
+      or any id in in_sight { before.knows(bird, id) })
+}
+
 // He sees up to `most` of the loose trinkets around him, and this returns the one he likes best.
 fn best_in_sight(bird: BirdId, at: Vec2, most: Int, edit grounds: Grounds) -> TrinketId? {
   in_sight = grounds.loose_near(at, eyesight)
@@ -99,6 +109,7 @@ fn best_in_sight(bird: BirdId, at: Vec2, most: Int, edit grounds: Grounds) -> Tr
 
 fn look_around(bird: BirdId, at: Vec2, tries: Int, edit grounds: Grounds) -> Errand? {
   claim is_fair_notice(old grounds, bird, grounds)
+  claim has_used_his_eyes(old grounds, bird, at, grounds)
 
   has_gap = grounds.society.ledger.count(:court(bird)) < full_court
   best = best_in_sight(bird, at, 20, edit grounds)
@@ -109,6 +120,7 @@ fn look_around(bird: BirdId, at: Vec2, tries: Int, edit grounds: Grounds) -> Err
 // He glances about whatever he's doing. This returns anything that's worth changing his plans for.
 pub fn glance(bird: BirdId, at: Vec2, edit grounds: Grounds) -> TrinketId? {
   claim is_fair_notice(old grounds, bird, grounds)
+  claim has_used_his_eyes(old grounds, bird, at, grounds)
 
   id = try best_in_sight(bird, at, 5, edit grounds)
   if is_wanted(bird, id, 300, grounds) { id } else { none }

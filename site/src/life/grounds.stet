@@ -4,8 +4,8 @@ import random { Rng }
 import shading { Vec2, direction, saturate, vec2 }
 import ../rules/ledger { Occasion }
 import ../rules/places { BirdId, Place, bird_count }
-import ../rules/society { Move, Society, court_capacity }
-import ../rules/taste { is_fair_sight }
+import ../rules/society { Move, Society, are_others_unmoved, court_capacity }
+import ../rules/taste { is_fair_sight, is_taken_in }
 import ../rules/trinkets { Color, Kind, TrinketId, color_of, kind_of, supply }
 import ./designs { Slot, slot_position }
 import ./land
@@ -72,25 +72,35 @@ pub fn Grounds.loose_near(self, at: Vec2, reach: F32) -> List<TrinketId> {
 pub fn Grounds.notice(edit self, bird: BirdId, noticed: [TrinketId]) {
   require noticed.size <= trinkets_known
   claim is_fair_notice(old self, bird, self)
+  claim newly_known(old self, bird, self) == noticed.filter(id => not (old self).knows(bird, id))
 
   edit known = @just_noticed[bird]
   sight = noticed.filter(id => not known.has(id))
   known.extend(sight)
   if known.size > trinkets_known { known.remove_range(0, known.size - trinkets_known) }
-  prove known.ends_with(sight)
-  prove every id in sight { known.has(id) }
-  prove every id in known { (old @just_noticed)[bird].has(id) or sight.has(id) }
+  spec knew = (old @just_noticed)[bird]
+  spec kept = knew[knew.size + sight.size - known.size..]
+  prove known == kept + sight
+  prove kept.filter(id => not knew.has(id)).is_empty()
+  prove sight.filter(id => not knew.has(id)) == sight
+  prove known.filter(id => not knew.has(id)) == sight
   @society.glimpse(bird, sight)
+  prove newly_known(old self, bird, self) == sight
 }
 
-// Whether a bird had a fair sight of the loose trinkets that he knows now and didn't before.
+pub spec fn Grounds.knows(self, bird: BirdId, id: TrinketId) -> Bool { @just_noticed[bird].has(id) }
+
+pub spec fn newly_known(before: Grounds, bird: BirdId, after: Grounds) -> [TrinketId] {
+  after.just_noticed[bird].filter(id => not before.knows(bird, id))
+}
+
+// Whether a bird, and no other, took in a fair sight of the loose trinkets that are new to him.
 pub spec fn is_fair_notice(before: Grounds, bird: BirdId, after: Grounds) -> Bool {
-  fresh = after.just_noticed[bird].filter(id => not before.just_noticed[bird].has(id))
-  is_fair_sight(
-    before.society.minds[bird].taste,
-    fresh.map(color_of),
-    after.society.minds[bird].taste,
-  )
+  sight = newly_known(before, bird, after).map(color_of)
+  (was, now) = (before.society.minds[bird].taste, after.society.minds[bird].taste)
+  is_fair_sight(was, sight, now)
+    and is_taken_in(was, sight, now)
+    and are_others_unmoved(before.society, bird, after.society)
 }
 
 fn Grounds.in_tin(edit self, color: Color, kind: Kind?) -> TrinketId? {

@@ -1,7 +1,7 @@
 // A female, who goes from court to court. She has her own taste, which is formed as a male's is.
 import shading { vec2 }
 import ../rules/places { BirdId }
-import ../rules/taste { Taste, is_fair_sight }
+import ../rules/taste { Taste, is_fair_sight, is_taken_in }
 import ../rules/trinkets { color_of }
 import ./body { Body }
 import ./grounds { Grounds }
@@ -21,6 +21,8 @@ pub type Visitor {
   taste: Taste,
   standard: Int = 0,
 }
+  // Her taste changes only when she judges a court.
+  claim every method except [step, judge] { identical(@taste, old @taste) }
 
 pub fn Visitor.new(court: BirdId) -> Visitor {
   Visitor { body: Body.new(land.bower(court)), court, taste: Taste.new() }
@@ -28,6 +30,15 @@ pub fn Visitor.new(court: BirdId) -> Visitor {
 
 // `host` owns the court that she's visiting.
 pub fn Visitor.step(edit self, edit host: Male, edit grounds: Grounds, seconds: F32) {
+  spec sight = (old grounds).in_court(old @court).map(color_of)
+
+  // She takes in the court that she has been watching as she leaves off, and at no other time.
+  claim if old @mood == :watching and @mood != :watching {
+    is_fair_sight(old @taste, sight, @taste) and is_taken_in(old @taste, sight, @taste)
+  } else {
+    identical(@taste, old @taste)
+  }
+
   @body.step(seconds)
   if @mood == :watching and not @body.is_done() { host.dance(edit grounds) }
   if not @body.is_done() { return }
@@ -58,6 +69,7 @@ fn Visitor.stay(edit self, mood: Mood, seconds: F32) {
 // Returns whether the court is better than she's used to.
 fn Visitor.judge(edit self, grounds: Grounds) -> Bool {
   claim is_fair_sight(old @taste, grounds.in_court(@court).map(color_of), @taste)
+  claim is_taken_in(old @taste, grounds.in_court(@court).map(color_of), @taste)
 
   colors = grounds.in_court(@court).map(color_of)
   appeal = colors.sum(color => @taste.worth(color))

@@ -2,7 +2,7 @@
 // can move a trinket only by `Society.make`, so its rules hold however the birds behave.
 import ./ledger { Ledger, Occasion }
 import ./places { BirdId, PatchId, Place, bird_count }
-import ./taste { Taste, is_fair_sight }
+import ./taste { Taste, is_fair_sight, is_taken_in }
 import ./trinkets { TrinketId, color_of }
 
 pub const court_capacity = 32
@@ -24,6 +24,8 @@ pub type Society {
   pub readonly minds: List<Mind>,
   pub readonly is_guarded: List<Bool>,
 } where minds.size == bird_count and is_guarded.size == bird_count
+  // Nothing but a sight changes what a bird knows or likes.
+  claim every method except [glimpse, look_into] { identical(@minds, old @minds) }
 
 pub fn Society.new() -> Society {
   claim every bird: BirdId { result.minds[bird].sightings.is_empty() }
@@ -51,10 +53,19 @@ pub fn Society.worth(self, bird: BirdId, id: TrinketId) -> Int {
   @minds[bird].taste.worth(color_of(id))
 }
 
+// Whether every bird but this one knows and likes just what he did before.
+pub spec fn are_others_unmoved(before: Society, bird: BirdId, after: Society) -> Bool {
+  every other: BirdId {
+    other == bird or identical(after.minds[other], before.minds[other])
+  }
+}
+
 // The bird sees some trinkets together, which he won't remember except by their colors.
 pub fn Society.glimpse(edit self, bird: BirdId, sight: [TrinketId]) {
   claim identical(self, Society { ..old self, minds: @minds })
   claim is_fair_sight((old @minds)[bird].taste, sight.map(color_of), @minds[bird].taste)
+  claim is_taken_in((old @minds)[bird].taste, sight.map(color_of), @minds[bird].taste)
+  claim are_others_unmoved(old self, bird, self)
   claim every any_bird: BirdId {
     @minds[any_bird].sightings == (old @minds)[any_bird].sightings
   }
@@ -64,6 +75,8 @@ pub fn Society.glimpse(edit self, bird: BirdId, sight: [TrinketId]) {
 
 // The bird sees all that's in a court, which replaces what he remembered of it.
 pub fn Society.look_into(edit self, bird: BirdId, court: BirdId) {
+  spec sight = old @ledger.contents(:court(court)).keys().map(color_of)
+
   claim identical(self, Society { ..old self, minds: @minds })
   claim every id: TrinketId {
     @has_seen(bird, id, court) == (@ledger.place_of(id) == :court(court))
@@ -73,15 +86,9 @@ pub fn Society.look_into(edit self, bird: BirdId, court: BirdId) {
     other == court or @minds[bird].sightings.get(other) == (old @minds)[bird].sightings.get(other)
   }
 
-  claim every other: BirdId {
-    other == bird or identical(@minds[other], (old @minds)[other])
-  }
-
-  claim is_fair_sight(
-    (old @minds)[bird].taste,
-    @ledger.contents(:court(court)).keys().map(color_of),
-    @minds[bird].taste,
-  )
+  claim is_fair_sight((old @minds)[bird].taste, sight, @minds[bird].taste)
+  claim is_taken_in((old @minds)[bird].taste, sight, @minds[bird].taste)
+  claim are_others_unmoved(old self, bird, self)
 
   on_show = @ledger.contents(:court(court))
   @minds[bird].sightings[court] = on_show

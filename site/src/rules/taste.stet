@@ -39,15 +39,19 @@ spec fn Taste.unlike(self, sight: [Color]) -> [Color] {
   @recent.filter(seen => not sight.has(seen))
 }
 
-// He makes room only by forgetting colors that aren't in the sight, oldest first. Once he has none
-// of those left, he takes in no more of it.
-pub fn Taste.see(edit self, sight: [Color]) {
-  spec room = memory_span - (old self).like(sight).size
+// Whether a sight reached his memory, which being fair doesn't say. He makes room only by
+// forgetting colors that aren't in it, oldest first. Once he has none of those left, he takes in no
+// more of it.
+pub spec fn is_taken_in(before: Taste, sight: [Color], after: Taste) -> Bool {
+  room = memory_span - before.like(sight).size
+  after.like(sight) == before.like(sight) + sight[..min(sight.size, room)]
+    and before.unlike(sight).ends_with(after.unlike(sight))
+    and after.recent.size == min(before.recent.size + sight.size, memory_span)
+}
 
+pub fn Taste.see(edit self, sight: [Color]) {
   claim is_fair_sight(old self, sight, self)
-  claim @like(sight) == (old self).like(sight) + sight[..min(sight.size, room)]
-  claim (old self).unlike(sight).ends_with(@unlike(sight))
-  claim @recent.size == min(old @recent.size + sight.size, memory_span)
+  claim is_taken_in(old self, sight, self)
 
   @make_room_for(sight)
   spec cleared = self
@@ -98,4 +102,20 @@ pub fn Taste.favorite(self) -> Color {
 pub proof fn rarer_is_dearer(one: Taste, color: Color, another: Taste, other_color: Color) {
   claim (one.times_seen(color) < another.times_seen(other_color))
     == (one.worth(color) > another.worth(other_color))
+}
+
+// Unless the colors of a sight already fill his memory, the first thing in it gets cheaper.
+pub proof fn a_sight_leaves_its_mark(before: Taste, sight: [Color], after: Taste) {
+  require is_taken_in(before, sight, after)
+  require not sight.is_empty() and before.like(sight).size < memory_span
+
+  claim after.worth(sight[0]) < before.worth(sight[0])
+
+  color = sight[0]
+  prove before.times_seen(color) == before.like(sight).count(seen => seen == color)
+  prove after.times_seen(color) == after.like(sight).count(seen => seen == color)
+  taken = sight[..min(sight.size, memory_span - before.like(sight).size)]
+  prove taken[0] == color and taken.count(seen => seen == color) > 0
+  prove after.times_seen(color) > before.times_seen(color)
+  rarer_is_dearer(before, color, after, color)
 }
