@@ -1,6 +1,6 @@
 import shading { Camera2d }
 
-const everything = Lens {
+pub const everything = Lens {
   view: Camera2d { top_left: Vec2.zero(), size: land.size },
   pixel: 0.1,
   point: 0.1,

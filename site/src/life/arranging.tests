@@ -1,3 +1,4 @@
+import ./grounds { show }
 import ./land
 
 const bird = 4
@@ -42,6 +43,6 @@ test "any court ends up with each color in one band" (colors: List<Color>) {
 
 test "he parts first with the color that he has seen most, from the outside in" {
   var grounds = court_of([:red, :red, :white])
-  grounds.society.glimpse(bird, [Int(Color.red)])
+  show(edit grounds, bird, [(:red, 1)])
   expect least_loved(grounds, bird).map(id => grounds.pieces[id].slot) == 1
 }

@@ -73,6 +73,8 @@ pub fn Errand.finish(self, bird: BirdId, body: Body, edit grounds: Grounds) -> E
 
 // The trinket may have been moved since he set off for it.
 fn grab(id: TrinketId, move: Move, body: Body, edit grounds: Grounds) -> Bool {
+  proved require move is :pick_up(_) | :steal(_) | :lift(_)
+
   (grounds.pieces[id].at - body.reach()).length() < 0.3 and grounds.make_in_place(id, move)
 }
 
@@ -139,7 +141,7 @@ pub fn raid(bird: BirdId, tries: Int, edit grounds: Grounds) -> Errand {
 }
 
 fn look_into(bird: BirdId, court: BirdId, tries: Int, edit grounds: Grounds) -> Errand? {
-  grounds.society.look_into(bird, court)
+  grounds.look_into(bird, court)
   if not grounds.society.is_guarded[court]
       and grounds.society.coveted(bird, court) is some(id)
       and is_wanted(bird, id, 130, grounds) {

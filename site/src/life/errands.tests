@@ -1,6 +1,6 @@
 import shading { vec2 }
-import ../rules/society { show }
 import ../rules/trinkets { Color }
+import ./grounds { show }
 
 const bird = 3
 const spot = vec2(5, 5)
@@ -13,7 +13,7 @@ fn lose(edit grounds: Grounds, colors: [Color]) {
 
 test "one blue thing among red ones doesn't make blue dearer, in a glance or a look around" {
   var grounds = Grounds.new(each(1..6))
-  show(edit grounds.society, bird, [(:blue, 5), (:white, 235)])
+  show(edit grounds, bird, [(:blue, 5), (:white, 235)])
   lose(edit grounds, [:blue, :red, :red, :red, :red])
   expect grounds.society.minds[bird].taste.worth(:blue) == 9090
 

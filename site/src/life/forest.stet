@@ -11,7 +11,7 @@ import ./sowing { Choice, Flood }
 import ./visitor { Visitor, visitor_count }
 
 pub type Forest {
-  pub grounds: Grounds,
+  pub readonly grounds: Grounds,
   pub readonly males: List<Male>,
   pub readonly visitors: List<Visitor>,
   pub readonly fashion: Fashion,
@@ -21,7 +21,7 @@ pub type Forest {
 
 pub fn Forest.new(seed: Int, start: F64 = 0.0) -> Forest {
   var grounds = Grounds.new(seed)
-  grounds.now = start
+  grounds.pass_time(start)
   founding.furnish_courts(edit grounds)
   males = List.filled_by(bird_count, id => Male.new(id, edit grounds))
   visitors = List.filled_by(visitor_count, k => Visitor.new(k * bird_count / visitor_count))
@@ -37,7 +37,7 @@ pub fn Forest.settled() -> Forest {
 }
 
 pub fn Forest.step(edit self, seconds: F32) {
-  @grounds.now += seconds
+  @grounds.pass_time(seconds)
   @passers_by.step(edit @grounds, seconds)
   for edit flood in @floods { flood.step(edit @grounds, seconds) }
   @floods.retain(flood => not flood.is_over())

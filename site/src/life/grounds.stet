@@ -20,18 +20,36 @@ pub data Piece { at: Vec2, from: Vec2, moved: F64, slot: Slot = 0 }
 // From 0 as it's tossed to 1 once it has landed.
 pub fn Piece.progress(self, now: F64) -> F32 { saturate(F32((now - @moved) / toss_seconds)) }
 
-// `now` is in seconds since the forest began. `just_noticed` has a list for each bird.
+// Whether a piece rests in the place that the ledger gives. One that's in the tin or in a beak
+// doesn't rest anywhere.
+pub spec fn Piece.rests_in(self, place: Place) -> Bool {
+  match place {
+    :ground(patch) => land.patch_at(@at) == patch
+    :court(court) => identical(@at, slot_position(court, @slot))
+    :tin(_) | :beak(_) => true
+  }
+}
+
+// `now` is in seconds since the forest began. `just_noticed` has a list for each bird. Only this
+// module can change the Society, so no trinket can be moved without its piece.
 pub type Grounds {
-  pub society: Society,
+  pub readonly society: Society,
   pub readonly pieces: List<Piece>,
   just_noticed: List<List<TrinketId>> = List.filled(bird_count, []),
-  pub now: F64 = 0.0,
+  pub readonly now: F64 = 0.0,
   pub rng: Rng,
-} where just_noticed.size == bird_count
+} where just_noticed.size == bird_count and pieces.size == supply
+  claim every id: TrinketId { @pieces[id].rests_in(@society.ledger.place_of(id)) }
 
 pub fn Grounds.new(seed: Int) -> Grounds {
   unused = Piece { at: Vec2.zero(), from: Vec2.zero(), moved: -toss_seconds }
   Grounds { society: Society.new(), pieces: List.filled(supply, unused), rng: random.new(seed) }
+}
+
+pub fn Grounds.pass_time(edit self, seconds: F64) { @now += seconds }
+
+pub fn Grounds.set_guarded(edit self, court: BirdId, is_guarded: Bool) {
+  @society.set_guarded(court, is_guarded)
 }
 
 pub fn Grounds.between(edit self, low: F32, high: F32) -> F32 {
@@ -66,6 +84,8 @@ pub fn Grounds.loose_near(self, at: Vec2, reach: F32) -> List<TrinketId> {
 
   found
 }
+
+pub fn Grounds.look_into(edit self, bird: BirdId, court: BirdId) { @society.look_into(bird, court) }
 
 // A bird knows the last few loose trinkets that he saw. Otherwise he'd count the same ones at every
 // glance, and one handful would seem like a flood. The rest of what he notices is one sight.
@@ -130,7 +150,14 @@ fn Grounds.make(
   from: Vec2,
   to: Vec2,
   by_viewer: Bool = false,
+  slot: Slot? = none,
 ) -> Bool {
+  proved require match move {
+    :scatter(patch) | :drop(_, patch) => land.patch_at(to) == patch
+    :display(court) => slot is some(chosen) and identical(to, slot_position(court, chosen))
+    else => true
+  }
+
   occasion = Occasion {
     second: @now.to_int_clamped(),
     x: (to.x * 100).to_int_clamped(),
@@ -139,7 +166,7 @@ fn Grounds.make(
   }
 
   if not @society.make(id, move, occasion) { return false }
-  @pieces[id] = Piece { ..@pieces[id], at: to, from, moved: @now }
+  @pieces[id] = Piece { at: to, from, moved: @now, slot: slot else @pieces[id].slot }
   true
 }
 
@@ -169,6 +196,8 @@ pub fn Grounds.make_in_place(
   move: Move,
   by_viewer: Bool = false,
 ) -> ignorable Bool {
+  proved require move is :sweep_up | :pick_up(_) | :steal(_) | :lift(_)
+
   at = @pieces[id].at
   @make(id, move, at, at, by_viewer)
 }
@@ -184,8 +213,7 @@ pub fn Grounds.display(edit self, bird: BirdId, from: Vec2, slot: Slot) -> ignor
   id = @in_beak(bird) else return false
   free = @free_slot(bird) else return false
   in_the_way = @in_court(bird).first_where(other => @pieces[other].slot == slot)
-  if not @make(id, :display(bird), from, slot_position(bird, slot)) { return false }
-  @pieces[id].slot = slot
+  if not @make(id, :display(bird), from, slot_position(bird, slot), slot: slot) { return false }
   if in_the_way is some(other) {
     @pieces[other] = Piece {
       at: slot_position(bird, free),

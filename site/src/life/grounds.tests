@@ -3,6 +3,11 @@ import ../rules/trinkets { supply_of_each_color }
 // The loose trinkets that a bird has only just counted.
 pub fn counted_by(grounds: Grounds, bird: BirdId) -> List<TrinketId> { grounds.just_noticed[bird] }
 
+// Shows a bird so many things of each color, in turn.
+pub fn show(edit grounds: Grounds, bird: BirdId, past: [(Color, Int)]) {
+  society.show(edit grounds.society, bird, past)
+}
+
 fn give(edit grounds: Grounds, bird: BirdId, slot: Slot) -> TrinketId {
   at = land.courts[bird]
   id = grounds.scatter(:red, none, at, at, true) else panic("the tin is empty")

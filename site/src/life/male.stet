@@ -37,7 +37,7 @@ pub fn Male.new(id: BirdId, edit grounds: Grounds) -> Male {
 pub fn Male.step(edit self, edit grounds: Grounds, seconds: F32) {
   @time_spent[Int(@pursuit)] += seconds
   @body.step(seconds)
-  grounds.society.set_guarded(@id, @is_home())
+  grounds.set_guarded(@id, @is_home())
   if @errand is :snatch(_, court) and grounds.society.is_guarded[court] {
     @begin(:keep_watch(1), edit grounds)
   } else if @body.is_done() {

@@ -1,7 +1,7 @@
 fn wait(edit grounds: Grounds, seconds: Int) {
   var people = PassersBy.new()
   for _ in 0..seconds {
-    grounds.now += 1.0
+    grounds.pass_time(1.0)
     people.step(edit grounds, 1.0)
   }
 }

@@ -1,8 +1,9 @@
+import ./grounds { show }
+
 test "a portrait weighs each color against his favorite, and each pursuit against his life" {
   var grounds = Grounds.new(1)
   var male = Male.new(2, edit grounds)
-  for _ in 0..6 { grounds.society.glimpse(2, [Int(Color.blue)]) }
-  for _ in 0..18 { grounds.society.glimpse(2, [Int(Color.red)]) }
+  show(edit grounds, 2, [(:blue, 6), (:red, 18)])
   male.dance(edit grounds)
   male.step(edit grounds, 2)
 

@@ -6,15 +6,15 @@ test "a story has every owner in order, and stops where each of them kept it" {
   var grounds = Grounds.new(1)
   id = grounds.scatter(:blue, :glass, vec2(3, 3), vec2(3, 3), true) else panic("the tin is empty")
   expect grounds.make_in_place(id, :pick_up(0)) and grounds.display(0, land.courts[0], 4)
-  grounds.now = 70.0
-  grounds.society.set_guarded(0, false)
-  grounds.society.look_into(1, 0)
+  grounds.pass_time(70.0)
+  grounds.set_guarded(0, false)
+  grounds.look_into(1, 0)
   expect grounds.make_in_place(id, :steal(1))
   expect Story.of(id, vec2(9, 9), grounds).whereabouts == "In Otto Mossbank's beak"
   expect most_stolen(grounds) == id
 
   expect grounds.drop(1, vec2(2, 8), vec2(2, 8)) and grounds.sweep_up(id, by_viewer: false)
-  grounds.now = 125.0
+  grounds.pass_time(55.0)
   story = Story.of(id, vec2(2, 8), grounds)
   expect story.title == "Blue piece of glass" and story.whereabouts == "Back in your tin"
   expect story.chapters.map(chapter => "{chapter.words}, {chapter.ago}") == [

@@ -26,9 +26,17 @@ pub type Society {
 } where minds.size == bird_count and is_guarded.size == bird_count
   // Nothing but a sight changes what a bird knows or likes.
   claim every method except [glimpse, look_into] { identical(@minds, old @minds) }
+  // A beak holds one trinket at most, so nothing that's carried is hidden behind another.
+  claim every one: TrinketId {
+    every other: TrinketId {
+      place = @ledger.place_of(one)
+      one == other or place is not :beak(_) or @ledger.place_of(other) != place
+    }
+  }
 
 pub fn Society.new() -> Society {
   claim every bird: BirdId { result.minds[bird].sightings.is_empty() }
+  claim every id: TrinketId { result.ledger.place_of(id) is :tin(_) }
 
   Society {
     ledger: Ledger.new(),
