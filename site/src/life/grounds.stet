@@ -2,7 +2,7 @@
 // this keeps track of just where it came to rest.
 import random { Rng }
 import shading { Vec2, direction, saturate, vec2 }
-import ../rules/ledger { Occasion }
+import ../rules/ledger { Entry, Occasion }
 import ../rules/places { BirdId, Place, bird_count }
 import ../rules/society { Move, Society, are_others_unmoved, court_capacity }
 import ../rules/taste { is_fair_sight, is_taken_in }
@@ -30,6 +30,21 @@ pub spec fn Piece.rests_in(self, place: Place) -> Bool {
   }
 }
 
+// Whether an occasion has this point, to a hundredth.
+pub spec fn is_at(occasion: Occasion, point: Vec2) -> Bool {
+  occasion.x == (point.x * 100).to_int_clamped() and occasion.y == (point.y * 100).to_int_clamped()
+}
+
+// Whether a trinket has one more deed if it has changed hands, and none if it hasn't. The deed has
+// the time, and if the trinket was lying anywhere, the point where it lay.
+spec fn is_recorded(was: Entry, lay: Vec2, entry: Entry, now: F64) -> Bool {
+  if entry.place.owner() == was.place.owner() { return entry.history == was.history }
+  entry.history.last() is some(deed)
+    and entry.history == was.history + [deed]
+    and deed.occasion.second == now.to_int_clamped()
+    and (was.place is :tin(_) | :beak(_) or is_at(deed.occasion, lay))
+}
+
 // `now` is in seconds since the forest began. `just_noticed` has a list for each bird. Only this
 // module can change the Society, so no trinket can be moved without its piece.
 pub type Grounds {
@@ -40,6 +55,12 @@ pub type Grounds {
   pub rng: Rng,
 } where just_noticed.size == bird_count and pieces.size == supply
   claim every id: TrinketId { @pieces[id].rests_in(@society.ledger.place_of(id)) }
+  claim every pub method {
+    every id: TrinketId {
+      was = (old @society).ledger.entries[id]
+      is_recorded(was, (old @pieces)[id].at, @society.ledger.entries[id], @now)
+    }
+  }
 
 pub fn Grounds.new(seed: Int) -> Grounds {
   unused = Piece { at: Vec2.zero(), from: Vec2.zero(), moved: -toss_seconds }
@@ -142,7 +163,8 @@ pub fn Grounds.free_slot(self, court: BirdId) -> Slot? {
 
 // ## Moving them. Each of these returns whether it was allowed.
 
-// The trinket is tossed from one point, and comes to rest at another.
+// The trinket is tossed from one point, which is where it changes hands, and comes to rest at
+// another.
 fn Grounds.make(
   edit self,
   id: TrinketId,
@@ -160,8 +182,8 @@ fn Grounds.make(
 
   occasion = Occasion {
     second: @now.to_int_clamped(),
-    x: (to.x * 100).to_int_clamped(),
-    y: (to.y * 100).to_int_clamped(),
+    x: (from.x * 100).to_int_clamped(),
+    y: (from.y * 100).to_int_clamped(),
     is_viewers_doing: by_viewer,
   }
 
@@ -171,6 +193,14 @@ fn Grounds.make(
 }
 
 pub fn spot_of(occasion: Occasion) -> Vec2 { vec2(F32(occasion.x), F32(occasion.y)) / 100 }
+
+// The forest is well within these bounds.
+pub proof fn a_spot_reads_back(occasion: Occasion, point: Vec2) {
+  require is_at(occasion, point), point.x.abs() <= 1000, point.y.abs() <= 1000
+
+  claim (spot_of(occasion).x - point.x).abs() <= 0.011
+  claim (spot_of(occasion).y - point.y).abs() <= 0.011
+}
 
 // Throws a trinket from the tin, of any kind if none is given. It lands on open ground.
 pub fn Grounds.scatter(
@@ -203,6 +233,13 @@ pub fn Grounds.make_in_place(
 }
 
 pub fn Grounds.drop(edit self, bird: BirdId, from: Vec2, near: Vec2) -> ignorable Bool {
+  // It leaves him at his beak, wherever it lands.
+  claim every id: TrinketId {
+    if @place_of(id) != old @place_of(id) {
+      @society.ledger.entries[id].history.last() is some(deed) and is_at(deed.occasion, from)
+    }
+  }
+
   id = @in_beak(bird) else return false
   to = land.open_ground(near)
   @make(id, :drop(bird, land.patch_at(to)), from, to)

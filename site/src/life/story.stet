@@ -13,6 +13,19 @@ pub data Story { trinket: TrinketId, title: Text, whereabouts: Text, chapters: L
 
 // `at` is where the trinket is now.
 pub fn Story.of(trinket: TrinketId, at: Vec2, grounds: Grounds) -> Story {
+  spec deeds = grounds.society.ledger.entries[trinket].history
+
+  // No owner is left out. The path calls where each one parted with it, and ends where it is now.
+  claim result.chapters.size == deeds.size
+  claim every k, chapter in result.chapters {
+    if deeds[k].to == :people {
+      chapter.stop is none
+    } else {
+      chapter.stop is some(stop)
+        and identical(stop, if k + 1 < deeds.size { spot_of(deeds[k + 1].occasion) } else { at })
+    }
+  }
+
   history = grounds.society.ledger.entries[trinket].history
   chapters = List.filled_by(history.size, k => {
     deed = history[k]

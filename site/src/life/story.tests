@@ -1,5 +1,6 @@
 import shading { vec2 }
 import ./designs { slot_position }
+import ./forest { Forest }
 import ./land
 
 test "a story has every owner in order, and stops where each of them kept it" {
@@ -13,7 +14,7 @@ test "a story has every owner in order, and stops where each of them kept it" {
   expect Story.of(id, vec2(9, 9), grounds).whereabouts == "In Otto Mossbank's beak"
   expect most_stolen(grounds) == id
 
-  expect grounds.drop(1, vec2(2, 8), vec2(2, 8)) and grounds.sweep_up(id, by_viewer: false)
+  expect grounds.drop(1, vec2(4, 7), vec2(2, 8)) and grounds.sweep_up(id, by_viewer: false)
   grounds.pass_time(55.0)
   story = Story.of(id, vec2(2, 8), grounds)
   expect story.title == "Blue piece of glass" and story.whereabouts == "Back in your tin"
@@ -24,7 +25,23 @@ test "a story has every owner in order, and stops where each of them kept it" {
     "Thrown out by Otto Mossbank, 55 s ago",
     "Tidied away by a passer-by, 55 s ago",
   ]
-  expected = [vec2(3, 3), slot_position(0, 4), vec2(2, 8), vec2(2, 8)]
+  expected = [vec2(3, 3), slot_position(0, 4), vec2(4, 7), vec2(2, 8)]
   expect story.stops().size == 4
   for k, stop in story.stops() { expect (stop - expected[k]).length() < 0.02 }
+}
+
+test "a path calls at the court of each bird who has had the trinket, however he parted with it" {
+  var forest = Forest.new(5), stolen = 0, thrown_out = 0
+  forest.skip(60)
+  for id, entry in forest.grounds.society.ledger.entries {
+    story = Story.of(id, forest.grounds.pieces[id].at, forest.grounds)
+    for k in 1..entry.history.size {
+      :bird(owner) = entry.history[k].from else continue
+      stop = story.chapters[k - 1].stop else panic("an owner has no stop")
+      expect (stop - land.courts[owner]).length() < 3.2
+      if entry.history[k].is_theft() { stolen += 1 } else { thrown_out += 1 }
+    }
+  }
+
+  expect stolen > 100 and thrown_out > 100
 }

@@ -2,7 +2,7 @@
 import ./places { Owner, Place, place_count }
 import ./trinkets { TrinketId, color_of, supply }
 
-// When and where a trinket was moved. `x` and `y` are hundredths of the forest's units.
+// When and where a trinket left its owner. `x` and `y` are hundredths of the forest's units.
 pub data Occasion { second: Int, x: Int, y: Int, is_viewers_doing: Bool = false }
 
 // A change of owner.

@@ -1,6 +1,6 @@
 // What birds and people may do with trinkets. Other modules can read a Society's ledger, but they
 // can move a trinket only by `Society.make`, so its rules hold however the birds behave.
-import ./ledger { Ledger, Occasion }
+import ./ledger { Deed, Ledger, Occasion }
 import ./places { BirdId, PatchId, Place, bird_count }
 import ./taste { Taste, is_fair_sight, is_taken_in }
 import ./trinkets { TrinketId, color_of }
@@ -148,6 +148,7 @@ pub fn Society.destination(self, trinket: TrinketId, move: Move) -> Place? {
 // Makes the move if it's allowed, and returns whether it was.
 pub fn Society.make(edit self, trinket: TrinketId, move: Move, occasion: Occasion) -> Bool {
   spec was = old @ledger.place_of(trinket)
+  spec past = (old @ledger).entries[trinket].history
 
   claim if result {
     (old self).destination(trinket, move) == @ledger.place_of(trinket)
@@ -180,7 +181,15 @@ pub fn Society.make(edit self, trinket: TrinketId, move: Move, occasion: Occasio
   }
 
   // No move rewrites a trinket's past.
-  claim @ledger.entries[trinket].history.starts_with((old @ledger).entries[trinket].history)
+  claim @ledger.entries[trinket].history.starts_with(past)
+
+  // A change of owner gets one deed, for this occasion, and any other move gets none.
+  claim if @ledger.owner_of(trinket) == was.owner() {
+    @ledger.entries[trinket].history == past
+  } else {
+    @ledger.entries[trinket].history
+      == past + [Deed { from: was.owner(), to: @ledger.owner_of(trinket), occasion }]
+  }
 
   // Nothing is snatched from a beak.
   claim if was is :beak(holder) and @ledger.owner_of(trinket) != :bird(holder) {
