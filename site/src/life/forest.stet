@@ -1,7 +1,9 @@
 // Everything that lives in the forest, or lies about in it.
 import shading { Vec2 }
-import ../rules/places { bird_count }
+import ../rules/places { BirdId, bird_count }
+import ../rules/society { are_birds_left_alone }
 import ../rules/trinkets { Color }
+import ./conduct { is_inside_ring }
 import ./fashion { Fashion, day_seconds }
 import ./founding
 import ./grounds { Grounds }
@@ -17,13 +19,32 @@ pub type Forest {
   pub readonly fashion: Fashion,
   passers_by: PassersBy,
   floods: List<Flood> = [],
-}
+} where males.size == bird_count
+  claim every id: BirdId { @males[id].id == id }
+  // A court is marked as guarded when its owner's body is inside its ring, and only then.
+  claim every id: BirdId {
+    @grounds.society.is_guarded[id] == is_inside_ring(@males[id].body.at, id)
+  }
+  // Outside the males' turns, nothing changes what any of them knows, likes or owns.
+  claim every method except [step, skip, take_turn] {
+    are_birds_left_alone((old @grounds).society, @grounds.society)
+  }
 
 pub fn Forest.new(seed: Int, start: F64 = 0.0) -> Forest {
   var grounds = Grounds.new(seed)
   grounds.pass_time(start)
   founding.furnish_courts(edit grounds)
-  males = List.filled_by(bird_count, id => Male.new(id, edit grounds))
+  var males = List<Male>()
+  for id in 0..bird_count {
+    invariant males.size == id
+    invariant every k in 0..id {
+      males[k].id == k and grounds.society.is_guarded[k] == is_inside_ring(males[k].body.at, k)
+    }
+
+    males.push(Male.new(id, edit grounds))
+    grounds.set_guarded(id, males[id].is_home())
+  }
+
   visitors = List.filled_by(visitor_count, k => Visitor.new(k * bird_count / visitor_count))
   Forest { grounds, males, visitors, fashion: Fashion.new(), passers_by: PassersBy.new() }
 }
@@ -38,21 +59,37 @@ pub fn Forest.settled() -> Forest {
 
 pub fn Forest.step(edit self, seconds: F32) {
   @grounds.pass_time(seconds)
+  @step_people(seconds)
+  for id in 0..bird_count { @take_turn(id, seconds) }
+  @step_visitors(seconds)
+  @fashion.step(@grounds.society, @grounds.now)
+}
+
+fn Forest.step_people(edit self, seconds: F32) {
   @passers_by.step(edit @grounds, seconds)
-  for edit flood in @floods { flood.step(edit @grounds, seconds) }
-  @floods.retain(flood => not flood.is_over())
-  for id in 0..bird_count {
-    @males[id].step(edit @grounds, seconds)
-    if @males[id].trespass() is some(court) {
-      @males[court].scold(copy @males[id].body.at, edit @grounds)
-    }
+  for edit flood in @floods {
+    invariant are_birds_left_alone((old @grounds).society, @grounds.society)
+
+    flood.step(edit @grounds, seconds)
   }
 
+  @floods.retain(flood => not flood.is_over())
+}
+
+fn Forest.take_turn(edit self, id: BirdId, seconds: F32) {
+  @males[id].step(edit @grounds, seconds)
+  @catch_trespasser(id)
+}
+
+fn Forest.catch_trespasser(edit self, id: BirdId) {
+  court = @males[id].trespass() else return
+  @males[court].scold(copy @males[id].body.at, edit @grounds)
+}
+
+fn Forest.step_visitors(edit self, seconds: F32) {
   for edit visitor in @visitors {
     visitor.step(edit @males[visitor.court], edit @grounds, seconds)
   }
-
-  @fashion.step(@grounds.society, @grounds.now)
 }
 
 // Passes time in long steps, which is quicker, and would only look jerky if anyone were watching.

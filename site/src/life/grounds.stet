@@ -4,7 +4,7 @@ import random { Rng }
 import shading { Vec2, direction, saturate, vec2 }
 import ../rules/ledger { Entry, Occasion }
 import ../rules/places { BirdId, Place, bird_count }
-import ../rules/society { Move, Society, are_others_unmoved, court_capacity }
+import ../rules/society { Move, Society, are_birds_left_alone, are_others_unmoved, court_capacity }
 import ../rules/taste { is_fair_sight, is_taken_in }
 import ../rules/trinkets { Color, Kind, TrinketId, color_of, kind_of, supply }
 import ./designs { Slot, slot_position }
@@ -211,11 +211,15 @@ pub fn Grounds.scatter(
   near: Vec2,
   by_viewer: Bool,
 ) -> ignorable TrinketId? {
+  claim are_birds_left_alone(old @society, @society)
+
   (id, to) = (try @in_tin(color, kind), land.open_ground(near))
   if @make(id, :scatter(land.patch_at(to)), from, to, by_viewer) { id } else { none }
 }
 
 pub fn Grounds.sweep_up(edit self, id: TrinketId, by_viewer: Bool) -> ignorable Bool {
+  claim are_birds_left_alone(old @society, @society)
+
   @make_in_place(id, :sweep_up, by_viewer)
 }
 

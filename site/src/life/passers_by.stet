@@ -1,6 +1,7 @@
 // People who walk through the forest. They lose things, and pick up what has long lain unwanted, so
 // the forest goes on changing when the viewer leaves it alone, and recovers from a flood.
 import shading { Vec2, noise, vec2 }
+import ../rules/society { are_birds_left_alone }
 import ../rules/trinkets { Color, TrinketId, supply, supply_of_each_color }
 import ./grounds { Grounds }
 import ./land
@@ -19,14 +20,20 @@ pub type PassersBy { spills_due: F64 = 0.0, checks_due: F64 = 0.0, next_to_check
 pub fn PassersBy.new() -> PassersBy { PassersBy {} }
 
 pub fn PassersBy.step(edit self, edit grounds: Grounds, seconds: F64) {
+  claim are_birds_left_alone((old grounds).society, grounds.society)
+
   @spills_due += seconds * spills_per_second
   while @spills_due >= 1.0 {
+    invariant are_birds_left_alone((old grounds).society, grounds.society)
+
     @spills_due -= 1.0
     spill(edit grounds)
   }
 
   @checks_due += seconds / seconds_per_round * F64(supply)
   while @checks_due >= 1.0 {
+    invariant are_birds_left_alone((old grounds).society, grounds.society)
+
     @checks_due -= 1.0
     tidy(edit grounds, @next_to_check)
     @next_to_check = (@next_to_check + 1) % supply
@@ -34,11 +41,15 @@ pub fn PassersBy.step(edit self, edit grounds: Grounds, seconds: F64) {
 }
 
 fn spill(edit grounds: Grounds) {
+  claim are_birds_left_alone((old grounds).society, grounds.society)
+
   at = vec2(grounds.between(0, land.size.x), grounds.between(0, land.size.y))
   odds = Color.all.map(color => commonness(color, at, grounds.now))
   color = Color.all[grounds.rng.weighted(odds) else panic("no color is ever lost")]
   if grounds.society.ledger.count(:tin(color)) <= viewers_share { return }
   for _ in 0..grounds.rng.between(1, 6) {
+    invariant are_birds_left_alone((old grounds).society, grounds.society)
+
     near = grounds.somewhere_near(at, 2)
     grounds.scatter(color, none, near - vec2(0, 1.5), near, by_viewer: false)
   }

@@ -1,5 +1,6 @@
 // What the viewer does with the tin.
 import shading { Vec2, vec2 }
+import ../rules/society { are_birds_left_alone }
 import ../rules/trinkets { Color, Kind, color_of, kind_of, supply }
 import ./grounds { Grounds }
 import ./land
@@ -26,7 +27,11 @@ pub fn throw(edit grounds: Grounds, choice: Choice, at: Vec2, count: Int) {
 
 // Takes back all of a color that no bird has claimed.
 pub fn sweep(edit grounds: Grounds, color: Color) {
+  claim are_birds_left_alone((old grounds).society, grounds.society)
+
   for id in 0..supply {
+    invariant are_birds_left_alone((old grounds).society, grounds.society)
+
     if color_of(id) == color and grounds.place_of(id) is :ground(_) {
       grounds.sweep_up(id, by_viewer: true)
     }
@@ -41,8 +46,12 @@ pub fn Flood.of(choice: Choice) -> Flood { Flood { choice } }
 pub fn Flood.is_over(self) -> Bool { @fallen == flood_size }
 
 pub fn Flood.step(edit self, edit grounds: Grounds, seconds: F64) {
+  claim are_birds_left_alone((old grounds).society, grounds.society)
+
   @seconds += seconds
   while not @is_over() and F64(@fallen) < @seconds * flood_per_second {
+    invariant are_birds_left_alone((old grounds).society, grounds.society)
+
     @fallen += 1
     near = vec2(grounds.between(0, land.size.x), grounds.between(0, land.size.y))
     grounds.scatter(@choice.color, @choice.kind, near - vec2(0.8, 3), near, by_viewer: true)

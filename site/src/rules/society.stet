@@ -145,6 +145,17 @@ pub fn Society.destination(self, trinket: TrinketId, move: Move) -> Place? {
   }
 }
 
+// Whether the birds know, like, guard and own just what they did before.
+pub spec fn are_birds_left_alone(before: Society, after: Society) -> Bool {
+  identical(after.minds, before.minds)
+    and after.is_guarded == before.is_guarded
+    and every id: TrinketId {
+      if before.ledger.owner_of(id) is :bird(_) or after.ledger.owner_of(id) is :bird(_) {
+        after.ledger.entries[id] == before.ledger.entries[id]
+      }
+    }
+}
+
 // Makes the move if it's allowed, and returns whether it was.
 pub fn Society.make(edit self, trinket: TrinketId, move: Move, occasion: Occasion) -> Bool {
   spec was = old @ledger.place_of(trinket)
@@ -190,6 +201,9 @@ pub fn Society.make(edit self, trinket: TrinketId, move: Move, occasion: Occasio
     @ledger.entries[trinket].history
       == past + [Deed { from: was.owner(), to: @ledger.owner_of(trinket), occasion }]
   }
+
+  // People move only what no bird owns.
+  claim if move is :scatter(_) | :sweep_up { are_birds_left_alone(old self, self) }
 
   // Nothing is snatched from a beak.
   claim if was is :beak(holder) and @ledger.owner_of(trinket) != :bird(holder) {
