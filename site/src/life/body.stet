@@ -27,6 +27,7 @@ pub type Body {
   pub readonly bow: F32 = 0,
   pub readonly flourish: F32 = 0,
 }
+  claim @side == 1 or @side == -1
 
 pub fn Body.new(at: Vec2) -> Body { Body { at, from: at, to: at } }
 
@@ -49,7 +50,11 @@ fn side_of(offset: Vec2) -> F32 {
 pub fn Body.middle(self) -> Vec2 { @at - vec2(0, 0.7 + @height) }
 
 // Where its beak would touch the ground.
-pub fn Body.reach(self) -> Vec2 { @at + vec2(@side * beak_reach, 0) }
+pub fn Body.reach(self) -> Vec2 {
+  claim identical(result, @at + vec2(1, 0)) or identical(result, @at + vec2(-1, 0))
+
+  @at + vec2(@side * beak_reach, 0)
+}
 
 fn Body.distance(self) -> F32 { (@to - @from).length() }
 

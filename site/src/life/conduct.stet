@@ -1,9 +1,82 @@
 // What a male may do in one turn, going by where the birds' bodies are. Only claims use these. They
 // give their own distances, so that a slip in the code's can't change them too.
-import shading { Vec2 }
+import shading { Vec2, vec2 }
 import ../rules/places { BirdId }
+import ../rules/society { Society, are_others_unmoved }
+import ../rules/trinkets { TrinketId }
+import ./grounds { Grounds, is_at, is_recorded }
 import ./land
 
 pub spec fn is_inside_ring(at: Vec2, court: BirdId) -> Bool {
   (at - land.courts[court]).length() <= 4
+}
+
+pub spec fn is_beside(at: Vec2, court: BirdId) -> Bool { (at - land.courts[court]).length() <= 4.2 }
+
+// Whether a bird who's `at` a point has learned nothing about any court that he isn't beside.
+pub spec fn has_looked_only_nearby(
+  before: Society,
+  bird: BirdId,
+  at: Vec2,
+  after: Society,
+) -> Bool {
+  every court: BirdId {
+    is_beside(at, court)
+      or after.minds[bird].sightings.get(court) == before.minds[bird].sightings.get(court)
+  }
+}
+
+// Whether a trinket has kept its owner, or else this bird has just taken it up from under his beak
+// or let it go, and its deed says when and where.
+pub spec fn is_kept_or_handled(
+  before: Grounds,
+  id: TrinketId,
+  bird: BirdId,
+  beak: Vec2,
+  after: Grounds,
+) -> Bool {
+  (was, entry) = (before.society.ledger.entries[id], after.society.ledger.entries[id])
+  lay = before.pieces[id].at
+  if not is_recorded(was, lay, entry, before.now) { return false }
+  if entry.place == was.place { return true }
+  match was.place {
+    :tin(_) => false
+    :ground(_) | :court(_) => entry.place == :beak(bird) and (lay - beak).length() < 0.3
+    :beak(holder) => holder == bird and match entry.place {
+      :ground(_) => entry.history.last() is some(deed) and is_at(deed.occasion, beak)
+      else => entry.place == :court(bird)
+    }
+  }
+}
+
+// Whether a bird who's `at` a point has moved no trinket but by his beak, on one side or the other.
+spec fn has_used_only_his_beak(before: Grounds, bird: BirdId, at: Vec2, after: Grounds) -> Bool {
+  every id: TrinketId {
+    is_kept_or_handled(before, id, bird, at + vec2(1, 0), after)
+      or is_kept_or_handled(before, id, bird, at + vec2(-1, 0), after)
+  }
+}
+
+// Whether he has taken from his neighbors' courts only what he had seen there, and only if they
+// were marked as unguarded.
+pub spec fn has_stolen_only_fairly(before: Society, bird: BirdId, after: Society) -> Bool {
+  every id: TrinketId {
+    if before.ledger.place_of(id) is :court(court)
+        and court != bird
+        and after.ledger.place_of(id) != :court(court) {
+      before.has_seen(bird, id, court) and not before.is_guarded[court]
+    }
+  }
+}
+
+// `at` is where his body has got to.
+pub spec fn is_fair_turn(before: Grounds, bird: BirdId, at: Vec2, after: Grounds) -> Bool {
+  after.society.is_guarded[bird] == is_inside_ring(at, bird)
+    and (every other: BirdId {
+      other == bird or after.society.is_guarded[other] == before.society.is_guarded[other]
+    })
+    and are_others_unmoved(before.society, bird, after.society)
+    and has_looked_only_nearby(before.society, bird, at, after.society)
+    and has_used_only_his_beak(before, bird, at, after)
+    and has_stolen_only_fairly(before.society, bird, after.society)
 }

@@ -2,10 +2,11 @@
 // there, `finish` does the job, and says which one follows from it.
 import shading { Vec2 }
 import ../rules/places { BirdId }
-import ../rules/society { Move }
+import ../rules/society { Move, are_others_unmoved }
 import ../rules/trinkets { TrinketId, color_of }
 import ./arranging { Plan, least_loved }
 import ./body { Body }
+import ./conduct { has_looked_only_nearby, has_stolen_only_fairly, is_kept_or_handled }
 import ./designs { Slot, full_court }
 import ./grounds { Grounds, is_fair_notice, newly_known }
 import ./land
@@ -35,10 +36,19 @@ pub fn Errand.can_wait(self) -> Bool {
 
 // Returns none if he's free to choose what to do next.
 pub fn Errand.finish(self, bird: BirdId, body: Body, edit grounds: Grounds) -> Errand? {
+  claim are_others_unmoved((old grounds).society, bird, grounds.society)
+  claim has_stolen_only_fairly((old grounds).society, bird, grounds.society)
+  claim has_looked_only_nearby((old grounds).society, bird, body.at, grounds.society)
+  claim every id: TrinketId {
+    is_kept_or_handled(old grounds, id, bird, body.reach(), grounds)
+  }
+
+  claim if result is some(:snatch(id, court)) { grounds.society.has_seen(bird, id, court) }
+
   match self {
     :keep_watch(_) | :scold(_) | :dance => none
     :scout(_, tries) => look_around(bird, body.at, tries, edit grounds)
-    :spy(court, tries) => look_into(bird, court, tries, edit grounds)
+    :spy(court, tries) => look_into(bird, body.at, court, tries, edit grounds)
     :fetch(id) => {
       if not grab(id, :pick_up(bird), body, edit grounds) {
         return look_around(bird, body.at, 0, edit grounds)
@@ -140,8 +150,8 @@ pub fn raid(bird: BirdId, tries: Int, edit grounds: Grounds) -> Errand {
   :spy(nearby[grounds.rng.weighted(lures) else panic("he has no neighbors")], tries)
 }
 
-fn look_into(bird: BirdId, court: BirdId, tries: Int, edit grounds: Grounds) -> Errand? {
-  grounds.look_into(bird, court)
+fn look_into(bird: BirdId, at: Vec2, court: BirdId, tries: Int, edit grounds: Grounds) -> Errand? {
+  if not grounds.look_into(bird, at, court) { return none }
   if not grounds.society.is_guarded[court]
       and grounds.society.coveted(bird, court) is some(id)
       and is_wanted(bird, id, 130, grounds) {

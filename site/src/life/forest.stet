@@ -1,9 +1,9 @@
 // Everything that lives in the forest, or lies about in it.
 import shading { Vec2 }
 import ../rules/places { BirdId, bird_count }
-import ../rules/society { are_birds_left_alone }
-import ../rules/trinkets { Color }
-import ./conduct { is_inside_ring }
+import ../rules/society { Society, are_birds_left_alone }
+import ../rules/trinkets { Color, TrinketId }
+import ./conduct { is_fair_turn, is_inside_ring }
 import ./fashion { Fashion, day_seconds }
 import ./founding
 import ./grounds { Grounds }
@@ -25,6 +25,8 @@ pub type Forest {
   claim every id: BirdId {
     @grounds.society.is_guarded[id] == is_inside_ring(@males[id].body.at, id)
   }
+  // A thief only ever makes for something that he has seen in that court.
+  claim every id: BirdId { @males[id].has_seen_his_loot(@grounds.society) }
   // Outside the males' turns, nothing changes what any of them knows, likes or owns.
   claim every method except [step, skip, take_turn] {
     are_birds_left_alone((old @grounds).society, @grounds.society)
@@ -58,9 +60,36 @@ pub fn Forest.settled() -> Forest {
 }
 
 pub fn Forest.step(edit self, seconds: F32) {
+  // A male who stays at home loses nothing from his court.
+  claim every id: TrinketId {
+    if old @grounds.place_of(id) is :court(owner)
+        and is_inside_ring((old @males)[owner].body.at, owner)
+        and is_inside_ring(@males[owner].body.at, owner) {
+      @grounds.society.ledger.owner_of(id) == :bird(owner)
+    }
+  }
+
+  claim never uses Society.make except [Forest.step_people, Forest.take_turn]
+
   @grounds.pass_time(seconds)
   @step_people(seconds)
-  for id in 0..bird_count { @take_turn(id, seconds) }
+  for id in 0..bird_count {
+    invariant every later in id..bird_count {
+      identical(@males[later].body.at, (old @males)[later].body.at)
+    }
+
+    invariant every kept: TrinketId {
+      if old @grounds.place_of(kept) is :court(owner)
+          and is_inside_ring((old @males)[owner].body.at, owner)
+          and is_inside_ring(@males[owner].body.at, owner) {
+        @grounds.place_of(kept) == :court(owner)
+          or (owner < id and @grounds.place_of(kept) == :beak(owner))
+      }
+    }
+
+    @take_turn(id, seconds)
+  }
+
   @step_visitors(seconds)
   @fashion.step(@grounds.society, @grounds.now)
 }
@@ -77,6 +106,23 @@ fn Forest.step_people(edit self, seconds: F32) {
 }
 
 fn Forest.take_turn(edit self, id: BirdId, seconds: F32) {
+  spec before = old @grounds
+
+  claim every other: BirdId {
+    other == id or identical(@males[other].body.at, (old @males)[other].body.at)
+  }
+
+  claim is_fair_turn(before, id, @males[id].body.at, @grounds)
+
+  // He takes from a neighbor's court only what he had seen there, while its owner is away.
+  claim every loot: TrinketId {
+    if before.place_of(loot) is :court(court)
+        and court != id
+        and @grounds.place_of(loot) != :court(court) {
+      before.society.has_seen(id, loot, court) and not is_inside_ring(@males[court].body.at, court)
+    }
+  }
+
   @males[id].step(edit @grounds, seconds)
   @catch_trespasser(id)
 }

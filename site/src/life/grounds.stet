@@ -12,6 +12,7 @@ import ./land
 
 const toss_seconds = 0.6
 const trinkets_known = 20
+const spying_range: F32 = 4.2
 
 // A trinket rests `at` a point, and was tossed there `from` another when it was last moved. `slot`
 // matters only while it's in a court.
@@ -37,7 +38,7 @@ pub spec fn is_at(occasion: Occasion, point: Vec2) -> Bool {
 
 // Whether a trinket has one more deed if it has changed hands, and none if it hasn't. The deed has
 // the time, and if the trinket was lying anywhere, the point where it lay.
-spec fn is_recorded(was: Entry, lay: Vec2, entry: Entry, now: F64) -> Bool {
+pub spec fn is_recorded(was: Entry, lay: Vec2, entry: Entry, now: F64) -> Bool {
   if entry.place.owner() == was.place.owner() { return entry.history == was.history }
   entry.history.last() is some(deed)
     and entry.history == was.history + [deed]
@@ -106,7 +107,12 @@ pub fn Grounds.loose_near(self, at: Vec2, reach: F32) -> List<TrinketId> {
   found
 }
 
-pub fn Grounds.look_into(edit self, bird: BirdId, court: BirdId) { @society.look_into(bird, court) }
+// Returns false if he's too far from the court to see into it.
+pub fn Grounds.look_into(edit self, bird: BirdId, at: Vec2, court: BirdId) -> Bool {
+  if not ((at - land.courts[court]).length() <= spying_range) { return false }
+  @society.look_into(bird, court)
+  true
+}
 
 // A bird knows the last few loose trinkets that he saw. Otherwise he'd count the same ones at every
 // glance, and one handful would seem like a flood. The rest of what he notices is one sight.

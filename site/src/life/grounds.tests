@@ -60,3 +60,12 @@ test "the last 20 loose trinkets that he counted aren't seen again, wherever the
   grounds.notice(0, [0])
   expect times_seen(grounds) == 22
 }
+
+test "a bird can see into a court from just outside its rim, and from no farther" {
+  var grounds = Grounds.new(1)
+  id = give(edit grounds, 4, 0)
+  expect not grounds.look_into(0, land.courts[4] + vec2(0, 4.3), 4)
+  expect not grounds.society.has_seen(0, id, 4) and times_seen(grounds) == 0
+  expect grounds.look_into(0, land.courts[4] + vec2(0, 4.1), 4)
+  expect grounds.society.has_seen(0, id, 4) and times_seen(grounds) == 1
+}

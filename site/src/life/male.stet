@@ -1,8 +1,10 @@
 // A male, who divides his time among four pursuits.
 import shading { Vec2, vec2 }
 import ../rules/places { BirdId }
+import ../rules/society { Society }
 import ../rules/trinkets { color_of }
 import ./body { Body }
+import ./conduct { is_fair_turn }
 import ./designs { slot_position }
 import ./errands { Errand }
 import ./grounds { Grounds }
@@ -34,7 +36,27 @@ pub fn Male.new(id: BirdId, edit grounds: Grounds) -> Male {
   Male { id, body: Body.new(land.courts[id]), leanings }
 }
 
+// Whether he has seen what he's making for, if he's out to steal.
+pub spec fn Male.has_seen_his_loot(self, society: Society) -> Bool {
+  if @errand is :snatch(loot, court) { society.has_seen(@id, loot, court) } else { true }
+}
+
 pub fn Male.step(edit self, edit grounds: Grounds, seconds: F32) {
+  claim is_fair_turn(old grounds, @id, @body.at, grounds)
+  claim if (old self).has_seen_his_loot((old grounds).society) {
+    @has_seen_his_loot(grounds.society)
+  }
+
+  @act(edit grounds, seconds)
+  @glance_if_due(edit grounds, seconds)
+}
+
+fn Male.act(edit self, edit grounds: Grounds, seconds: F32) {
+  claim is_fair_turn(old grounds, @id, @body.at, grounds)
+  claim if (old self).has_seen_his_loot((old grounds).society) {
+    @has_seen_his_loot(grounds.society)
+  }
+
   @time_spent[Int(@pursuit)] += seconds
   @body.step(seconds)
   grounds.set_guarded(@id, @is_home())
@@ -44,7 +66,9 @@ pub fn Male.step(edit self, edit grounds: Grounds, seconds: F32) {
     next = @errand.finish(@id, @body, edit grounds) else @choose(edit grounds)
     @begin(next, edit grounds)
   }
+}
 
+fn Male.glance_if_due(edit self, edit grounds: Grounds, seconds: F32) {
   @until_glance -= seconds
   if @until_glance <= 0 { @glance(edit grounds) }
 }

@@ -9,7 +9,7 @@ test "a story has every owner in order, and stops where each of them kept it" {
   expect grounds.make_in_place(id, :pick_up(0)) and grounds.display(0, land.courts[0], 4)
   grounds.pass_time(70.0)
   grounds.set_guarded(0, false)
-  grounds.look_into(1, 0)
+  expect grounds.look_into(1, land.courts[0], 0)
   expect grounds.make_in_place(id, :steal(1))
   expect Story.of(id, vec2(9, 9), grounds).whereabouts == "In Otto Mossbank's beak"
   expect most_stolen(grounds) == id
