@@ -2,6 +2,8 @@
 import icons { Icon }
 import extra/zoomable/buttons
 import widgets/tooltips
+import ./life/male { Male }
+import ./life/visitor { Visitor }
 import ./page/attention
 import ./page/fashion_panel { FashionPanel }
 import ./page/portrait_card { PortraitCard }
@@ -10,6 +12,10 @@ import ./page/stage { Stage }
 import ./page/story_card { Pins, StoryCard }
 import ./page/tray { Tray }
 import ./page/viewpoint
+import ./rules/taste { Taste }
+
+// Every sight in the forest comes by way of one of these, and each claims what it may be.
+claim never uses Taste.see except [Male.act, Male.glance_if_due, Visitor.judge]
 
 view Page() {
   <main class="dark" on.keydown.escape={attention.look_away()}>

@@ -3,8 +3,9 @@
 import shading { Vec2, vec2 }
 import ../rules/places { BirdId }
 import ../rules/society { Society, are_others_unmoved }
-import ../rules/trinkets { TrinketId }
-import ./grounds { Grounds, is_at, is_recorded }
+import ../rules/taste { is_fair_sight, is_taken_in }
+import ../rules/trinkets { TrinketId, color_of }
+import ./grounds { Grounds, is_at, is_fair_notice, is_recorded, newly_known }
 import ./land
 
 pub spec fn is_inside_ring(at: Vec2, court: BirdId) -> Bool {
@@ -12,6 +13,19 @@ pub spec fn is_inside_ring(at: Vec2, court: BirdId) -> Bool {
 }
 
 pub spec fn is_beside(at: Vec2, court: BirdId) -> Bool { (at - land.courts[court]).length() <= 4.2 }
+
+// Whether a bird took in a fair sight of all that's in a court.
+pub spec fn has_looked_into(before: Society, bird: BirdId, court: BirdId, after: Society) -> Bool {
+  sight = before.ledger.contents(:court(court)).keys().map(color_of)
+  (was, now) = (before.minds[bird].taste, after.minds[bird].taste)
+  is_fair_sight(was, sight, now) and is_taken_in(was, sight, now)
+}
+
+// Whether a bird who's `at` a point took in a fair sight of loose trinkets that lie near him.
+pub spec fn has_looked_around(before: Grounds, bird: BirdId, at: Vec2, after: Grounds) -> Bool {
+  is_fair_notice(before, bird, after)
+    and every id in newly_known(before, bird, after) { before.lies_near(id, at, 7) }
+}
 
 // Whether a bird who's `at` a point has learned nothing about any court that he isn't beside.
 pub spec fn has_looked_only_nearby(

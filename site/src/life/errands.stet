@@ -6,9 +6,12 @@ import ../rules/society { Move, are_others_unmoved }
 import ../rules/trinkets { TrinketId, color_of }
 import ./arranging { Plan, least_loved }
 import ./body { Body }
-import ./conduct { has_looked_only_nearby, has_stolen_only_fairly, is_kept_or_handled }
+import ./conduct {
+  has_looked_around, has_looked_into, is_beside, has_looked_only_nearby, has_stolen_only_fairly,
+  is_kept_or_handled,
+}
 import ./designs { Slot, full_court }
-import ./grounds { Grounds, is_fair_notice, newly_known }
+import ./grounds { Grounds, newly_known }
 import ./land
 
 const search_range: F32 = 12
@@ -44,6 +47,16 @@ pub fn Errand.finish(self, bird: BirdId, body: Body, edit grounds: Grounds) -> E
   }
 
   claim if result is some(:snatch(id, court)) { grounds.society.has_seen(bird, id, court) }
+
+  // He has one sight at most.
+  claim match self {
+    :spy(court, _) if is_beside(body.at, court) =>
+      has_looked_into((old grounds).society, bird, court, grounds.society)
+    :scout(_, _) => has_looked_around(old grounds, bird, body.at, grounds)
+    :fetch(_) if not identical(grounds.society.minds, (old grounds).society.minds) =>
+      has_looked_around(old grounds, bird, body.at, grounds)
+    else => identical(grounds.society.minds, (old grounds).society.minds)
+  }
 
   match self {
     :keep_watch(_) | :scold(_) | :dance => none
@@ -101,14 +114,13 @@ pub fn search(bird: BirdId, tries: Int, edit grounds: Grounds) -> Errand {
   :scout(land.open_ground(grounds.somewhere_near(land.courts[bird], search_range)), tries)
 }
 
-// Whether he saw only what lies within his eyesight, and saw something if anything there was new.
-// It allows that all that caught his eye was what he had only just counted.
-spec fn has_used_his_eyes(before: Grounds, bird: BirdId, at: Vec2, after: Grounds) -> Bool {
-  (in_sight, sight) = (before.loose_near(at, eyesight), newly_known(before, bird, after))
-  (every id in sight { in_sight.has(id) })
-    and (in_sight.is_empty()
-      or not sight.is_empty()
-      or any id in in_sight { before.knows(bird, id) })
+// Whether he saw something if there was anything to see, unless what caught his eye may have been
+// something that he had only just counted.
+spec fn has_kept_his_eyes_open(before: Grounds, bird: BirdId, at: Vec2, after: Grounds) -> Bool {
+  in_sight = before.loose_near(at, eyesight)
+  in_sight.is_empty()
+    or not newly_known(before, bird, after).is_empty()
+    or any id in in_sight { before.knows(bird, id) }
 }
 
 // He sees up to `most` of the loose trinkets around him, and this returns the one he likes best.
@@ -120,8 +132,8 @@ fn best_in_sight(bird: BirdId, at: Vec2, most: Int, edit grounds: Grounds) -> Tr
 }
 
 fn look_around(bird: BirdId, at: Vec2, tries: Int, edit grounds: Grounds) -> Errand? {
-  claim is_fair_notice(old grounds, bird, grounds)
-  claim has_used_his_eyes(old grounds, bird, at, grounds)
+  claim has_looked_around(old grounds, bird, at, grounds)
+  claim has_kept_his_eyes_open(old grounds, bird, at, grounds)
 
   has_gap = grounds.society.ledger.count(:court(bird)) < full_court
   best = best_in_sight(bird, at, 20, edit grounds)
@@ -131,8 +143,8 @@ fn look_around(bird: BirdId, at: Vec2, tries: Int, edit grounds: Grounds) -> Err
 
 // He glances about whatever he's doing. This returns anything that's worth changing his plans for.
 pub fn glance(bird: BirdId, at: Vec2, edit grounds: Grounds) -> TrinketId? {
-  claim is_fair_notice(old grounds, bird, grounds)
-  claim has_used_his_eyes(old grounds, bird, at, grounds)
+  claim has_looked_around(old grounds, bird, at, grounds)
+  claim has_kept_his_eyes_open(old grounds, bird, at, grounds)
 
   id = try best_in_sight(bird, at, 5, edit grounds)
   if is_wanted(bird, id, 300, grounds) { id } else { none }

@@ -95,7 +95,14 @@ pub fn Grounds.in_court(self, court: BirdId) -> List<TrinketId> {
   @society.ledger.contents(:court(court)).keys()
 }
 
+pub spec fn Grounds.lies_near(self, id: TrinketId, at: Vec2, reach: F32) -> Bool {
+  (across, down) = (@pieces[id].at.x - at.x, @pieces[id].at.y - at.y)
+  @place_of(id) is :ground(_) and across * across + down * down <= reach * reach
+}
+
 pub fn Grounds.loose_near(self, at: Vec2, reach: F32) -> List<TrinketId> {
+  claim every id in result { @lies_near(id, at, reach) }
+
   var found = List<TrinketId>()
   for patch in land.patches_near(at, reach) {
     for id in @society.ledger.contents(:ground(patch)) {

@@ -4,7 +4,7 @@ import ../rules/places { BirdId }
 import ../rules/society { Society }
 import ../rules/trinkets { color_of }
 import ./body { Body }
-import ./conduct { is_fair_turn }
+import ./conduct { has_looked_around, has_looked_into, is_beside, is_fair_turn }
 import ./designs { slot_position }
 import ./errands { Errand }
 import ./grounds { Grounds }
@@ -57,6 +57,14 @@ fn Male.act(edit self, edit grounds: Grounds, seconds: F32) {
     @has_seen_his_loot(grounds.society)
   }
 
+  // His taste changes only by one sight of his own, of what's around him or of a court that he's
+  // at.
+  claim identical(grounds.society.minds, (old grounds).society.minds)
+    or has_looked_around(old grounds, @id, @body.at, grounds)
+    or (old @errand is :spy(court, _)
+      and is_beside(@body.at, court)
+      and has_looked_into((old grounds).society, @id, court, grounds.society))
+
   @time_spent[Int(@pursuit)] += seconds
   @body.step(seconds)
   grounds.set_guarded(@id, @is_home())
@@ -69,6 +77,12 @@ fn Male.act(edit self, edit grounds: Grounds, seconds: F32) {
 }
 
 fn Male.glance_if_due(edit self, edit grounds: Grounds, seconds: F32) {
+  claim if old @until_glance - seconds <= 0 {
+    has_looked_around(old grounds, @id, @body.at, grounds)
+  } else {
+    identical(grounds.society, (old grounds).society)
+  }
+
   @until_glance -= seconds
   if @until_glance <= 0 { @glance(edit grounds) }
 }
