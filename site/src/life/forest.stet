@@ -69,10 +69,11 @@ pub fn Forest.step(edit self, seconds: F32) {
     }
   }
 
-  claim never uses Society.make except [Forest.step_people, Forest.take_turn]
+  claim never uses Society.make except [PassersBy.step, Forest.step_floods, Forest.take_turn]
 
   @grounds.pass_time(seconds)
-  @step_people(seconds)
+  @passers_by.step(edit @grounds, seconds)
+  @step_floods(seconds)
   for id in 0..bird_count {
     invariant every later in id..bird_count {
       identical(@males[later].body.at, (old @males)[later].body.at)
@@ -94,8 +95,7 @@ pub fn Forest.step(edit self, seconds: F32) {
   @fashion.step(@grounds.society, @grounds.now)
 }
 
-fn Forest.step_people(edit self, seconds: F32) {
-  @passers_by.step(edit @grounds, seconds)
+fn Forest.step_floods(edit self, seconds: F32) {
   for edit flood in @floods {
     invariant are_birds_left_alone((old @grounds).society, @grounds.society)
 

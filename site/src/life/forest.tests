@@ -1,13 +1,12 @@
 import random
 import shading
 import ../rules/places { BirdId, Place }
-import ../rules/taste { Taste }
 import ../rules/trinkets { Color, TrinketId, color_of }
 import ./designs { slot_position }
 import ./grounds { counted_by }
 import ./land
-import ./male { Pursuit, lone_sight }
-import ./visitor { taste_of }
+import ./male { Pursuit, act, glance_if_due, is_glance_due }
+import ./witness { Outset, Witness }
 
 // This judges the birds by where their bodies are, and not by what the Society has been told.
 test "every theft is from a court that the thief has visited, while its owner is away" {
@@ -101,34 +100,50 @@ test "a flood ends a fashion within a minute, and it comes back once the flood h
   expect prizing(forest, :blue) > 50
 }
 
-fn is_any_dearer(seen: [TrinketId], before: Taste, after: Taste) -> Bool {
-  seen.map(color_of).any(color => after.worth(color) > before.worth(color))
+// Takes a step a part at a time, so that the witness sees each thing as it happens. The tests that
+// use this also check that `step` would have led to the very same forest.
+fn step_before(edit witness: Witness, edit forest: Forest, seconds: F32) {
+  forest.grounds.pass_time(seconds)
+  forest.passers_by.step(edit forest.grounds, seconds)
+  forest.step_floods(seconds)
+  for id in 0..bird_count {
+    outset = Outset.of(forest.males[id], forest.grounds, seconds)
+    act(edit forest.males[id], edit forest.grounds, seconds)
+    witness.check_act(outset, forest, seconds)
+
+    (will_glance, knew) = (is_glance_due(forest.males[id], seconds), counted_by(forest.grounds, id))
+    glance_if_due(edit forest.males[id], edit forest.grounds, seconds)
+    if will_glance {
+      witness.check_loose_sight(id, forest.males[id].body.at, knew, 5, forest.grounds)
+    }
+
+    forest.catch_trespasser(id)
+  }
+
+  visitors = copy forest.visitors
+  forest.step_visitors(seconds)
+  witness.check_visitors(visitors, forest)
+  forest.fashion.step(forest.grounds.society, forest.grounds.now)
 }
 
 // Passes time as `skip` does, and checks the birds' sights. Returns how many had anything in them.
 fn watch_sights(edit forest: Forest, seconds: Int) -> Int {
-  var sights = 0
-  for _ in 0..seconds * 4 {
-    (males, visitors) = (copy forest.males, copy forest.visitors)
-    tastes = forest.grounds.society.minds.map(mind => mind.taste)
-    known = males.map(male => counted_by(forest.grounds, male.id))
-    forest.step(0.25)
+  var witness = Witness.of(forest), unwatched = copy forest
+  for _ in 0..seconds * 4 { step_before(edit witness, edit forest, 0.25) }
+  witness.check_notes(forest)
+  expect witness.looks_with_a_glance > seconds * 2
 
-    for id, was in males {
-      seen = lone_sight(was, known[id], 0.25, forest.grounds) else continue
-      expect not is_any_dearer(seen, tastes[id], forest.grounds.society.minds[id].taste)
-      if not seen.is_empty() { sights += 1 }
-    }
+  unwatched.skip(seconds)
+  expect is_same(forest, unwatched)
+  witness.sights
+}
 
-    for k, was in visitors {
-      if was.mood != :watching or forest.visitors[k].mood == :watching { continue }
-      seen = forest.grounds.in_court(was.court)
-      expect not is_any_dearer(seen, taste_of(was), taste_of(forest.visitors[k]))
-      sights += 1
-    }
-  }
-
-  sights
+fn is_same(one: Forest, other: Forest) -> Bool {
+  one.grounds.society == other.grounds.society
+    and one.grounds.pieces == other.grounds.pieces
+    and one.males == other.males
+    and one.visitors == other.visitors
+    and one.fashion == other.fashion
 }
 
 test "through a flood of the opening forest, fashion moves and no sight makes its colors dearer" {

@@ -1,21 +1,9 @@
-import ../rules/trinkets { TrinketId }
-import ./grounds { counted_by }
+// These are the two halves of `Male.step`, so that a test can read his taste between them.
 
-// What a male saw in one step, given how he was and which loose trinkets he knew before it. It's
-// none if he both looked and glanced, since his taste between those two sights can't be read.
-pub fn lone_sight(
-  was: Male,
-  knew: [TrinketId],
-  seconds: F32,
-  grounds: Grounds,
-) -> List<TrinketId>? {
-  var body = was.body
-  body.step(seconds)
-  has_looked = body.is_done() and was.errand is :spy(_, _) | :scout(_, _) | :fetch(_)
-  if has_looked and was.until_glance <= seconds { return none }
-  if has_looked and was.errand is :spy(court, _) {
-    return grounds.society.minds[was.id].sightings.get(court)?.keys()
-  }
+pub fn act(edit male: Male, edit grounds: Grounds, seconds: F32) { male.act(edit grounds, seconds) }
 
-  counted_by(grounds, was.id).filter(id => not knew.has(id))
+pub fn glance_if_due(edit male: Male, edit grounds: Grounds, seconds: F32) {
+  male.glance_if_due(edit grounds, seconds)
 }
+
+pub fn is_glance_due(male: Male, seconds: F32) -> Bool { male.until_glance <= seconds }

@@ -1,3 +1,5 @@
+pub fn memory_of(taste: Taste) -> List<Color> { taste.recent }
+
 fn after_seeing(colors: [Color]) -> Taste {
   var taste = Taste.new()
   for color in colors { taste.see([color]) }
