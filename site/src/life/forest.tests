@@ -104,8 +104,11 @@ test "a flood ends a fashion within a minute, and it comes back once the flood h
 // use this also check that `step` would have led to the very same forest.
 fn step_before(edit witness: Witness, edit forest: Forest, seconds: F32) {
   forest.grounds.pass_time(seconds)
+  witness.diary.pass_time(seconds)
   forest.passers_by.step(edit forest.grounds, seconds)
+  witness.diary.watch_people(forest.grounds, by_viewer: false)
   forest.step_floods(seconds)
+  witness.diary.watch_people(forest.grounds, by_viewer: true)
   for id in 0..bird_count {
     outset = Outset.of(forest.males[id], forest.grounds, seconds)
     act(edit forest.males[id], edit forest.grounds, seconds)
@@ -155,6 +158,48 @@ test "through a flood of the opening forest, fashion moves and no sight makes it
   expect prizing(forest, :blue) < 10
   expect watch_sights(edit forest, 240) > 12_000
   expect prizing(forest, :blue) > 40
+}
+
+const step_lengths: List<F32> = [0, 0.008, 0.016, 0.033, 0.1, 0.1, 0.1, 0.25, 0.25, 3]
+
+type Whim = scatter(Choice, shading.Vec2) | flood(Choice) | sweep(Color)
+
+fn indulge(edit forest: Forest, whim: Whim) {
+  match whim {
+    :scatter(choice, at) => forest.scatter(choice, at, 9)
+    :flood(choice) => forest.flood(choice)
+    :sweep(color) => forest.sweep(color)
+  }
+}
+
+// A step lasts from no time at all to several seconds, in which a bird can fly a whole trip.
+test "whatever the viewer does, and however long a step is, a witness sees every rule kept" {
+  set_time_limit(2m)
+  seed = each(1..4)
+  var forest = Forest.new(seed), unwatched = Forest.new(seed), rng = random.new(seed)
+  var witness = Witness.of(forest)
+  for _ in 0..60 {
+    choice = Choice { color: Color.all[rng.below(3)], kind: none }
+    at = shading.vec2(F32(rng.between(-20, 260)), F32(rng.between(-20, 140)))
+    whim = match rng.below(12) {
+      0 => Whim.flood(choice)
+      1 | 2 => Whim.sweep(choice.color)
+      else => Whim.scatter(choice, at)
+    }
+
+    indulge(edit forest, whim)
+    indulge(edit unwatched, whim)
+    witness.diary.watch_people(forest.grounds, by_viewer: true)
+    for _ in 0..10 {
+      seconds = step_lengths[rng.below(step_lengths.size)]
+      step_before(edit witness, edit forest, seconds)
+      unwatched.step(seconds)
+    }
+  }
+
+  witness.check_notes(forest)
+  expect is_same(forest, unwatched)
+  expect witness.diary.thefts > 200 and witness.sights > 10_000
 }
 
 test "snoopers are scolded, and visitors are won over" {

@@ -5,6 +5,7 @@ import ../rules/places { BirdId, bird_count }
 import ../rules/taste { Taste, memory_of }
 import ../rules/trinkets { Color, TrinketId, color_of }
 import ./body { Body }
+import ./diary { Diary }
 import ./forest { Forest }
 import ./grounds { Grounds, counted_by }
 import ./land
@@ -39,6 +40,7 @@ fn Memory.check_sight(edit self, sight: [TrinketId], taste: Taste) {
 pub type Witness {
   males: List<Memory>,
   females: List<Memory>,
+  pub diary: Diary,
   pub readonly sights: Int = 0,
   pub readonly looks_with_a_glance: Int = 0,
 }
@@ -47,21 +49,24 @@ pub fn Witness.of(forest: Forest) -> Witness {
   Witness {
     males: forest.grounds.society.minds.map(mind => Memory.of(mind.taste)),
     females: forest.visitors.map(visitor => Memory.of(taste_of(visitor))),
+    diary: Diary.of(forest.grounds),
   }
 }
 
 // What he notes just before a male acts. `body` is where the male's is about to be.
-pub type Outset { male: Male, body: Body, knew: List<TrinketId> }
+pub data Outset { male: Male, body: Body, held: TrinketId?, knew: List<TrinketId> }
 
 pub fn Outset.of(male: Male, grounds: Grounds, seconds: F32) -> Outset {
   var body = male.body
   body.step(seconds)
-  Outset { male, body, knew: counted_by(grounds, male.id) }
+  Outset { male, body, held: grounds.in_beak(male.id), knew: counted_by(grounds, male.id) }
 }
 
 pub fn Witness.check_act(edit self, outset: Outset, forest: Forest, seconds: F32) {
   (bird, at) = (outset.male.id, outset.body.at)
   expect forest.males[bird].body.at == at
+  expect forest.grounds.society.is_guarded[bird] == ((at - land.courts[bird]).length() <= 4)
+  @diary.watch_male(outset, forest)
   if not outset.body.is_done() { return }
   match outset.male.errand {
     :spy(court, _) => {
@@ -106,8 +111,9 @@ pub fn Witness.check_visitors(edit self, before: [Visitor], forest: Forest) {
   }
 }
 
-// No taste has changed but by the sights that he saw.
+// No taste has changed, and no trinket has changed hands, except as he saw.
 pub fn Witness.check_notes(self, forest: Forest) {
+  @diary.check_stories(forest.grounds)
   expect @males == forest.grounds.society.minds.map(mind => Memory.of(mind.taste))
   expect @females == forest.visitors.map(visitor => Memory.of(taste_of(visitor)))
 }
