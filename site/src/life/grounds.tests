@@ -69,3 +69,17 @@ test "a bird can see into a court from just outside its rim, and from no farther
   expect grounds.look_into(0, land.courts[4] + vec2(0, 4.1), 4)
   expect grounds.society.has_seen(0, id, 4) and times_seen(grounds) == 1
 }
+
+test "the search for loose trinkets finds all that are in reach, even at the forest's edge" {
+  var grounds = Grounds.new(1), loose = List<TrinketId>()
+  for _ in 0..2000 {
+    at = grounds.somewhere_near(land.size / 2, 140)
+    loose.push(grounds.scatter(:red, none, at, at, true) else panic("the tin is empty"))
+  }
+
+  for _ in 0..300 {
+    (at, reach) = (grounds.somewhere_near(land.size / 2, 140), grounds.between(0.3, 9))
+    in_reach = loose.filter(id => (grounds.pieces[id].at - at).length_squared() <= reach * reach)
+    expect grounds.loose_near(at, reach).sorted() == in_reach.sorted()
+  }
+}
