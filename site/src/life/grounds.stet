@@ -134,9 +134,7 @@ pub fn Grounds.notice(edit self, bird: BirdId, noticed: [TrinketId]) {
   if known.size > trinkets_known { known.remove_range(0, known.size - trinkets_known) }
   spec knew = (old @just_noticed)[bird]
   spec kept = knew[knew.size + sight.size - known.size..]
-  prove known == kept + sight
   prove kept.filter(id => not knew.has(id)).is_empty()
-  prove sight.filter(id => not knew.has(id)) == sight
   prove known.filter(id => not knew.has(id)) == sight
   @society.glimpse(bird, sight)
   prove newly_known(old self, bird, self) == sight

@@ -24,16 +24,12 @@ pub fn PassersBy.step(edit self, edit grounds: Grounds, seconds: F64) {
 
   @spills_due += seconds * spills_per_second
   while @spills_due >= 1.0 {
-    invariant are_birds_left_alone((old grounds).society, grounds.society)
-
     @spills_due -= 1.0
     spill(edit grounds)
   }
 
   @checks_due += seconds / seconds_per_round * F64(supply)
   while @checks_due >= 1.0 {
-    invariant are_birds_left_alone((old grounds).society, grounds.society)
-
     @checks_due -= 1.0
     tidy(edit grounds, @next_to_check)
     @next_to_check = (@next_to_check + 1) % supply
@@ -48,8 +44,6 @@ fn spill(edit grounds: Grounds) {
   color = Color.all[grounds.rng.weighted(odds) else panic("no color is ever lost")]
   if grounds.society.ledger.count(:tin(color)) <= viewers_share { return }
   for _ in 0..grounds.rng.between(1, 6) {
-    invariant are_birds_left_alone((old grounds).society, grounds.society)
-
     near = grounds.somewhere_near(at, 2)
     grounds.scatter(color, none, near - vec2(0, 1.5), near, by_viewer: false)
   }

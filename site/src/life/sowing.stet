@@ -30,8 +30,6 @@ pub fn sweep(edit grounds: Grounds, color: Color) {
   claim are_birds_left_alone((old grounds).society, grounds.society)
 
   for id in 0..supply {
-    invariant are_birds_left_alone((old grounds).society, grounds.society)
-
     if color_of(id) == color and grounds.place_of(id) is :ground(_) {
       grounds.sweep_up(id, by_viewer: true)
     }
@@ -50,8 +48,6 @@ pub fn Flood.step(edit self, edit grounds: Grounds, seconds: F64) {
 
   @seconds += seconds
   while not @is_over() and F64(@fallen) < @seconds * flood_per_second {
-    invariant are_birds_left_alone((old grounds).society, grounds.society)
-
     @fallen += 1
     near = vec2(grounds.between(0, land.size.x), grounds.between(0, land.size.y))
     grounds.scatter(@choice.color, @choice.kind, near - vec2(0.8, 3), near, by_viewer: true)

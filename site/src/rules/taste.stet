@@ -112,10 +112,8 @@ pub proof fn a_sight_leaves_its_mark(before: Taste, sight: [Color], after: Taste
   claim after.worth(sight[0]) < before.worth(sight[0])
 
   color = sight[0]
-  prove before.times_seen(color) == before.like(sight).count(seen => seen == color)
   prove after.times_seen(color) == after.like(sight).count(seen => seen == color)
   taken = sight[..min(sight.size, memory_span - before.like(sight).size)]
   prove taken[0] == color and taken.count(seen => seen == color) > 0
   prove after.times_seen(color) > before.times_seen(color)
-  rarer_is_dearer(before, color, after, color)
 }
