@@ -14,24 +14,31 @@ A forest of 240 bowerbirds, drawn in the browser by WebGPU. Each male lays out b
 A day lasts two and a half minutes. If your device asks for less motion, the forest starts paused.
 
 ## The rules
-The rules are in site/src/rules. The birds and the viewer can move a trinket only through `Society.make`, so what's proved there holds however they behave.
+The rules about owning and seeing are in site/src/rules. The birds and the viewer can move a trinket only through `Society.make`, so what's proved there holds however they behave. The claims on `Grounds` and `Forest` tie those rules to where the trinkets and the birds' bodies really are. They hold for any length of step, and whatever the viewer does. In a step each male has one *turn*, and site/src/life/conduct.stet says what he may do in it.
 
-**Every trinket has exactly one location.** It's proved that each of the 19,200 is in one place (the tin, a patch of ground, a beak or a court) and is listed in no other, and that moving one moves no other. That it's drawn in that place is only tested.
+**Every trinket has exactly one location.** It's proved that each of the 19,200 is in one place (the tin, a patch of ground, a beak or a court) and is listed in no other, that moving one puts no other in a new place, and that a beak holds one at most. It's also proved that one on the ground rests in its patch, and that one in a court rests at a slot of that court. It's only tested that the slots are inside the court, that no two trinkets share one, and that each is drawn where it rests.
 
-**Every trinket has an unbroken history of owners.** It's proved that its history starts with the tin, that each change of owner takes it from whoever had it last, that the last leaves it with whoever has it now, and that no move rewrites what came before. The words, times and path that the page shows for it are only tested.
+**Every trinket has an unbroken history of owners.** It's proved that its history starts with the tin, that each change of owner takes it from whoever had it last, that the last leaves it with whoever has it now, and that no move rewrites what came before.
 
-**A thief chooses only among objects that he has seen.** It's proved that looking into a court records just what's there, that he covets the most valuable thing that he remembers there, and that nothing leaves a court with a bird who didn't see it in that court. That he has to fly to a court to look into it is only tested.
+Each change of owner gets one *deed*. It's proved that a deed has the second on the forest's clock, and the point where the trinket lay, or where a bird's beak let it go. It's proved too that a story has a stop for each owner but the tin, within about a hundredth of a unit of where he parted with it, or else at the point that the page gives for where it is now. That point is only tested, as are the clock, the point that something is scattered from, the story's words and times, and the thread and pins that show it.
 
-**A thief never steals from a guarded court.** It's proved that a court that's marked as guarded loses nothing to anyone but its owner, that nothing is snatched from a beak, and that a thief with an empty beak does get what he saw in a neighbor's unguarded court, if it's still there. That a court is marked whenever its owner is within its ring is only tested.
+**A thief chooses only among objects that he has seen.** It's proved that looking into a court records just what's there, that he covets the most valuable thing that he remembers there, that he only ever makes for something that he has seen in that court, and that nothing leaves a court with a neighbor who didn't see it there.
 
-**Seeing more of a color never raises its value to him.** A *sight* is all that a bird takes in together: a look into a court, a look around, a glance, or a female's look at a court. It's proved of each that afterward no color that was in it is worth more, whatever else was in it and in whatever order, and that no other color is worth less. It's also proved that of two colors, the one that he remembers less is worth more.
+It's proved that he learns nothing of a court unless his body is within 4.2 units of its middle (a bird is two long), and that he takes nothing that isn't under his beak. Those hold because the distance is checked at each look and each grab, which is refused if he's too far off. That he does get near enough is only tested.
 
-A bird remembers the colors of 240 trinkets at most. It's proved that he makes room for a sight only by forgetting colors that aren't in it, oldest first, and that he takes in as much of it as that makes room for. So a color regains its worth only while he's looking at others, and once his memory is full, a sight of all eight changes nothing. Which loose trinkets catch his eye isn't proved. The last 20 that he counted aren't seen again, so they're no part of a sight. That's only tested, as is that each look does reach his memory, and that fashions move: a flood ends one within a minute, and blue comes back some minutes after its flood.
+**A thief never steals from a guarded court.** It's proved that a court is marked as guarded exactly when its owner's body is within its ring, and that nothing is stolen from it then. So a male who's at home before and after a step still owns all that was in his court. It's also proved that nothing is snatched from a beak, that the viewer, the passers-by and the females move nothing that a male owns, and that `Society.make` does give a thief with an empty beak what he saw in a neighbor's unguarded court, if it's still there. That thefts go on happening is only tested.
 
-Nothing else is proved. Tests cover the males' habits, arranging, the visitors, floods, the camera and the panels. Those in site/src/app.tests open the page with a GPU, and look in the picture for courts, bowers, trinkets, males, females, loot, a trinket's path and nightfall. They don't look for ferns, leaves, fireflies or a visitor's sparkles. The page has only been run on Chromium's software GPU, so its frame rate on a real one is unmeasured.
+**Seeing more of a color never raises its value to him.** A *sight* is all that a bird takes in together: a look into a court, a look around, a glance, or a female's look at a court. It's proved of each that afterward no color that was in it is worth more, whatever else was in it and in whatever order, and that no other color is worth less. It's also proved that of two colors, the one that he remembers less is worth more, and that a bird's taste changes only by a sight of its own. For a male, that's of a court that he's beside, or of loose trinkets within 7 units of him. For a female, it's of the court that she's visiting, and it's only tested that she's there.
+
+A bird remembers the colors of 240 trinkets at most. It's proved of each kind of sight that it reaches his memory: he makes room for it only by forgetting colors that aren't in it, oldest first, and takes in as much of it as that makes room for. So a color regains its worth only while he's looking at others, and once his memory is full, a sight of all eight changes nothing. The last 20 loose trinkets that he counted aren't seen again, so they're no part of a sight. It's proved that a glance or a look around takes in something, unless it finds nothing near him, or finds one of those. It's only tested that it finds all that's near him, how many of those catch his eye, how often he looks, and that fashions move: a flood ends one within a minute, and blue comes back some minutes after its flood.
+
+Besides the proofs, a witness (site/src/life/witness.tests and diary.tests) watches the whole forest with its visitors, scolding, floods and an unruly viewer, at steps from no time at all to three seconds. He keeps his own record of every sight, theft and change of owner, and holds each bird's memory and each trinket's deeds and path against it.
+
+The proofs say nothing of a step that panics, or of what the GPU draws. Tests cover the males' habits, arranging, the visitors, floods, the camera and the panels. Those in site/src/app.tests open the page with a GPU, and look in the picture for courts, bowers, trinkets, males, females, loot, a trinket's path and nightfall. They don't look for ferns, leaves, fireflies or a visitor's sparkles. The page has only been run on Chromium's software GPU, so its frame rate on a real one is unmeasured.
 
 ## Where the brief was silent
 - A court is guarded whenever its owner is at home, even if he's busy arranging or dancing.
+- A path marks each owner at the point where he parted with the trinket. So a male who threw it out is marked in his court, and the next stop is where it landed.
 - Trinkets are never made or destroyed. You share one tin with the passers-by, who put back whatever has lain unwanted for about three minutes. So something that you scatter may already have a past.
 - Histories are never trimmed, so memory grows slowly for as long as the page is open.
 - Every visit starts from the same forest, and nothing is saved.
@@ -40,7 +47,7 @@ Nothing else is proved. Tests cover the males' habits, arranging, the visitors, 
 | Folder of site/src | What's there |
 |-|-|
 | rules | The ledger, taste and theft, in whole numbers, with their claims |
-| life | The land, the birds and their errands, the passers-by, and the stories |
+| life | The land, the birds and their errands, the passers-by, and the stories, with the claims about bodies and places |
 | art | The shaders. There are no images, since each shape is cut from a quad |
 | page | The frame loop, the camera, the pointer and the panels |
 
