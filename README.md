@@ -30,11 +30,11 @@ It's proved that he learns nothing of a court unless his body is within 4.2 unit
 
 **Seeing more of a color never raises its value to him.** A *sight* is all that a bird takes in together: a look into a court, a look around, a glance, or a female's look at a court. It's proved of each that afterward no color that was in it is worth more, whatever else was in it and in whatever order, and that no other color is worth less. It's also proved that of two colors, the one that he remembers less is worth more, and that a bird's taste changes only by a sight of its own. For a male, that's of a court that he's beside, or of loose trinkets within 7 units of him. For a female, it's of the court that she's visiting, and it's only tested that she's there.
 
-A bird remembers the colors of 240 trinkets at most. It's proved of each kind of sight that it reaches his memory: he makes room for it only by forgetting colors that aren't in it, oldest first, and takes in as much of it as that makes room for. So a color regains its worth only while he's looking at others, and once his memory is full, a sight of all eight changes nothing. The last 20 loose trinkets that he counted aren't seen again, so they're no part of a sight. It's proved that a glance or a look around takes in something, unless it finds nothing near him, or finds one of those. It's only tested that it finds all that's near him, how many of those catch his eye, how often he looks, and that fashions move: a flood ends one within a minute, and blue comes back some minutes after its flood.
+A bird remembers the colors of 240 trinkets at most. It's proved of each kind of sight that it reaches his memory: he makes room for it only by forgetting colors that aren't in it, oldest first, and takes in as much of it as that makes room for. So a color regains its worth only while he's looking at others, and once his memory is full, a sight of all eight changes nothing. The last 20 loose trinkets that he counted aren't seen again, so they're no part of a sight. It's proved that a glance or a look around has something in its sight, unless it finds nothing near him, or finds one of those. It's only tested that it finds all that's near him, how many of those catch his eye, how often he looks, and that fashions move: a flood ends one within a minute, and blue comes back some minutes after its flood.
 
 Besides the proofs, a witness (site/src/life/witness.tests and diary.tests) watches the whole forest with its visitors, scolding, floods and an unruly viewer, at steps from no time at all to three seconds. He keeps his own record of every sight, theft and change of owner, and holds each bird's memory and each trinket's deeds and path against it.
 
-The proofs say nothing of a step that panics, or of what the GPU draws. Tests cover the males' habits, arranging, the visitors, floods, the camera and the panels. Those in site/src/app.tests open the page with a GPU, and look in the picture for courts, bowers, trinkets, males, females, loot, a trinket's path and nightfall. They don't look for ferns, leaves, fireflies or a visitor's sparkles. The page has only been run on Chromium's software GPU, so its frame rate on a real one is unmeasured.
+Nothing else is proved, and the proofs say nothing of a step that panics. Tests cover the males' habits, arranging, the visitors, floods, the camera and the panels. Those in site/src/app.tests open the page with a GPU, and look in the picture for courts, bowers, trinkets, males, females, loot, a trinket's path and nightfall. They don't look for ferns, leaves, fireflies or a visitor's sparkles. The page has only been run on Chromium's software GPU, so its frame rate on a real one is unmeasured.
 
 ## Where the brief was silent
 - A court is guarded whenever its owner is at home, even if he's busy arranging or dancing.
