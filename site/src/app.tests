@@ -89,6 +89,17 @@ test "the forest is drawn again after the GPU has been lost" {
   expect shows_bower(tab)
 }
 
+test "the forest is still there if the GPU came and went while the tab was hidden" {
+  set_time_limit(32m)
+  tab = open_forest()
+  tab.hide()
+  tab.lose_gpu(missing_for: 1s)
+  wait(10s)
+  tab.show()
+  draw(tab)
+  expect shows_bower(tab)
+}
+
 fn left_in_tin(tab: BrowserTab) -> Int {
   tab.texts(css(".stock"))[0].cut(' ').0.replace(",", "").to_int() else panic("no number")
 }
