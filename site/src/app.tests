@@ -100,6 +100,29 @@ test "the forest is still there if the GPU came and went while the tab was hidde
   expect shows_bower(tab)
 }
 
+// The tab is hidden for some of the seconds after each loss. The page has a GPU again by the third.
+test "the same forest is drawn after any losses of the GPU, whichever frames the page has missed" {
+  set_time_limit(32m)
+  tab = open_forest()
+  tab.click("Sweep up blue")
+  wait(200ms)
+  tab.click("Pause")
+  wait(200ms)
+  stock = left_in_tin(tab)
+  for (hidden_from, hidden_until) in [(0, 1), (1, 2), (1, 4), (0, 4)] {
+    for second in 0..4 {
+      if second == hidden_from { tab.hide() }
+      if second == 0 { tab.lose_gpu(missing_for: 1s) }
+      wait(1s)
+      if second + 1 == hidden_until { tab.show() }
+    }
+
+    draw(tab)
+    expect shows_bower(tab) and left_in_tin(tab) == stock
+    tab.set_gpu_drawing(false)
+  }
+}
+
 fn left_in_tin(tab: BrowserTab) -> Int {
   tab.texts(css(".stock"))[0].cut(' ').0.replace(",", "").to_int() else panic("no number")
 }
