@@ -30,6 +30,9 @@ pub var pace = if Window.matches_media("(prefers-reduced-motion: reduce)") {
 pub var has_gpu: Bool? = none
 var screen: HTMLCanvasElement? = none
 
+// This is held by the GPU, so it's made when one is found and dropped when that's lost.
+var scenery: Scenery? = none
+
 // The panels show these copies of parts of the forest.
 pub var fashion = Fashion.new()
 pub var stock = 0
@@ -83,8 +86,9 @@ task find_gpu {
   loop {
     @has_gpu = await gpu.start()
     if @has_gpu == true {
+      @scenery = Scenery.new()
       await gpu.lost()
-      @has_gpu = none
+      (@has_gpu, @scenery) = (none, none)
     }
 
     await sleep(2s)
@@ -98,7 +102,7 @@ task play {
 
   // The title is shown first, since the forest takes a moment to settle.
   _ = await Window.next_frame()
-  var forest = Forest.settled(), scenery: Scenery? = none
+  var forest = Forest.settled()
   var last_frame = await Window.next_frame()
   loop {
     now = await Window.next_frame()
@@ -106,12 +110,8 @@ task play {
     // A hidden tab gets no frames, so the gap is limited.
     seconds = F32((now - last_frame).clamp(0.0, 100.0) / 1000.0)
     last_frame = now
-    if @has_gpu != true {
-      scenery = none
-      continue
-    }
+    if @scenery is none { continue }
 
-    if scenery is none { scenery = Scenery.new() }
     viewpoint.fit_to(vec2(F32(max(canvas.client_width, 1)), F32(max(canvas.client_height, 1))))
     viewpoint.glide(seconds)
     for request in replace(edit @requests, []) { carry_out(request, edit forest) }
@@ -120,7 +120,7 @@ task play {
 
     graphics.resize_to_display(canvas)
     lens = viewpoint.camera.lens(canvas.width, forest.grounds.now)
-    if scenery is some(ready) {
+    if @scenery is some(ready) {
       scene.draw(canvas, ready, forest, attention.story, attention.portrait?.id, lens)
     }
   }
