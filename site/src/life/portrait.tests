@@ -13,4 +13,13 @@ test "a portrait weighs each color against his favorite, and each pursuit agains
   expect portrait.day == [0, 100, 0, 0] and portrait.is_guarding
 }
 
+test "a look at something red beside something of his favorite color doesn't raise red's bar" {
+  var grounds = Grounds.new(1)
+  male = Male.new(2, edit grounds)
+  show(edit grounds, 2, Color.all.filter(color => color != :blue).map(color => (color, 20)))
+  before = Portrait.of(male, grounds).worths[Int(Color.red)]
+  grounds.notice(2, [Int(Color.blue), Int(Color.red)])
+  expect Portrait.of(male, grounds).worths[Int(Color.red)] <= before
+}
+
 expect describe(:fetch(Int(Color.orange)), "") == "Going after an orange button"
