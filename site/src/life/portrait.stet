@@ -1,5 +1,6 @@
 // What there is to know about one male.
 import ../rules/places { BirdId }
+import ../rules/taste { is_fair_sight }
 import ../rules/trinkets { Color, TrinketId, color_of, kind_of }
 import ./errands { Errand }
 import ./grounds { Grounds }
@@ -32,6 +33,26 @@ pub fn Portrait.of(male: Male, grounds: Grounds) -> Portrait {
     is_guarding: grounds.society.is_guarded[male.id],
     admirers: male.admirers,
   }
+}
+
+// The rule about seeing holds of the worths that the viewer is shown, too.
+pub proof fn a_portrait_follows_a_sight(
+  male: Male,
+  before: Grounds,
+  sight: [Color],
+  after: Grounds,
+  color: Color,
+) {
+  require is_fair_sight(
+    before.society.minds[male.id].taste,
+    sight,
+    after.society.minds[male.id].taste,
+  )
+
+  spec was = Portrait.of(male, before).worths[Int(color)]
+  spec now = Portrait.of(male, after).worths[Int(color)]
+
+  claim if sight.has(color) { now <= was } else { now >= was }
 }
 
 fn noun(id: TrinketId) -> Text {
