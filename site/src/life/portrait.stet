@@ -1,14 +1,14 @@
 // What there is to know about one male.
 import ../rules/places { BirdId }
-import ../rules/taste { is_fair_sight }
+import ../rules/taste { highest_worth, is_fair_sight }
 import ../rules/trinkets { Color, TrinketId, color_of, kind_of }
 import ./errands { Errand }
 import ./grounds { Grounds }
 import ./male { Male }
 import ./names { name_of }
 
-// `worths` has each color's worth as a percentage of his favorite's, and `day` has the percentage
-// of his time that each pursuit has taken.
+// `worths` has each color's worth as a percentage of the most that any can have, and `day` has the
+// percentage of his time that each pursuit has taken.
 pub data Portrait {
   id: BirdId,
   name: Text,
@@ -22,13 +22,13 @@ pub data Portrait {
 
 pub fn Portrait.of(male: Male, grounds: Grounds) -> Portrait {
   taste = grounds.society.minds[male.id].taste
-  (favorite, lifetime) = (taste.favorite(), max(male.time_spent.sum(), 1.0))
+  lifetime = max(male.time_spent.sum(), 1.0)
   Portrait {
     id: male.id,
     name: name_of(male.id),
     doing: describe(male.errand, grounds.in_beak(male.id).map(noun) else "something"),
-    favorite,
-    worths: Color.all.map(color => taste.worth(color) * 100 / taste.worth(favorite)),
+    favorite: taste.favorite(),
+    worths: Color.all.map(color => taste.worth(color) * 100 / highest_worth),
     day: male.time_spent.map(seconds => (seconds * 100.0 / lifetime).round().to_int_clamped()),
     is_guarding: grounds.society.is_guarded[male.id],
     admirers: male.admirers,

@@ -1,6 +1,6 @@
 import ./grounds { show }
 
-test "a portrait weighs each color against his favorite, and each pursuit against his life" {
+test "a portrait weighs each color against an unseen one, and each pursuit against his life" {
   var grounds = Grounds.new(1)
   var male = Male.new(2, edit grounds)
   show(edit grounds, 2, [(:blue, 6), (:red, 18)])
@@ -20,6 +20,7 @@ test "a look at something red beside something of his favorite color doesn't rai
   before = Portrait.of(male, grounds).worths[Int(Color.red)]
   grounds.notice(2, [Int(Color.blue), Int(Color.red)])
   expect Portrait.of(male, grounds).worths[Int(Color.red)] <= before
+  expect Portrait.of(male, grounds).worths[Int(Color.blue)] == 85
 }
 
 expect describe(:fetch(Int(Color.orange)), "") == "Going after an orange button"

@@ -20,6 +20,9 @@ pub fn Taste.times_seen(self, color: Color) -> Size {
 // The 6 keeps one sighting of a new color from halving its worth.
 pub fn Taste.worth(self, color: Color) -> Int { 100_000 / (@times_seen(color) + 6) }
 
+// The worth of a color that he doesn't remember at all.
+pub const highest_worth = Taste.new().worth(:blue)
+
 // A sight is all that a bird takes in at one moment. No color that's in it gains worth by it, and
 // no other color loses any.
 pub spec fn is_fair_sight(before: Taste, sight: [Color], after: Taste) -> Bool {
