@@ -1,5 +1,6 @@
-import shading { Camera2d }
+import shading { Camera2d, Quad, random }
 import ../art/brush { Lens }
+import ../art/treasures { Treasure }
 import ../life/sowing { Choice }
 import ../rules/trinkets { supply }
 
@@ -48,4 +49,70 @@ test "a touch on a male's breast finds him, and not a trinket that he hides" {
   for male in forest.males {
     expect subject_at(male.body.middle(), forest, 35) == Subject.male(male.id)
   }
+}
+
+type Shape = treasure(Treasure) | male(BirdId, Bird)
+
+// The trinkets and males that are drawn around a point, from back to front.
+fn picture_around(at: Vec2, forest: Forest) -> List<Shape> {
+  close_up = Lens { ..lens, view: Camera2d { top_left: at - 9, size: vec2(18, 18) } }
+  flock = forest.males
+    .filter(male => close_up.shows(male.body.at, 5))
+    .map(male => (male.id, Bird.of(male.body, male.id, forest.grounds.now)))
+    .sorted_by(((_, bird)) => bird.at.y + bird.height * 3)
+
+  var shapes = treasures.lying_in_view(forest.grounds, close_up).map(one => Shape.treasure(one))
+  for (id, bird) in flock { shapes.push(:male(id, bird)) }
+  for (id, bird) in flock.sorted_by(((id, _)) => id) {
+    if forest.grounds.in_beak(id) is some(held) {
+      shapes.push(:treasure(Treasure.of(held, bird.beak())))
+    }
+  }
+
+  shapes
+}
+
+fn uv_in(quad: Quad, at: Vec2) -> Vec2? {
+  offset = (at - quad.center) / vec2(quad.across.x, quad.down.y)
+  if offset.max_abs_component() < 1 { (offset + 1) / 2 } else { none }
+}
+
+// This asks its shader. A trinket's shadow is never so dark as to count.
+fn Shape.is_solid_at(self, at: Vec2) -> Bool {
+  match self {
+    :treasure(one) => uv_in(one.quad(lens), at) is some(uv) and one.color_at(uv, lens).a > 0.8
+    :male(_, bird) => uv_in(bird.quad(), at) is some(uv) and bird.color_at(uv, lens).a > 0.5
+  }
+}
+
+test "wherever a trinket or a male shows in the picture, that's what a touch there finds" {
+  var forest = Forest.new(8), trinkets = 0, males = 0
+  forest.skip(30)
+  for court in 0..240 by 10 {
+    // Heaps are poured, and some are swept up again, so that things are in the air and fading.
+    center = land.courts[court] + vec2(3, 0)
+    forest.scatter(Choice { color: :red, kind: none }, center + vec2(2, 0), 60)
+    forest.step(F32(court % 70) / 100)
+    if court % 30 == 0 { forest.sweep(:red) }
+    forest.step(0.1)
+
+    picture = picture_around(center, forest)
+    for k in 0..600 {
+      at = center + (vec2(random(k), random(k + 999)) - 0.5) * 9
+      match picture.last_where(shape => shape.is_solid_at(at)) {
+        some(:treasure(top)) => {
+          expect subject_at(at, forest, 35) is some(:trinket(id))
+            and Treasure.of(id, at).quirk == top.quirk
+          trinkets += 1
+        }
+        some(:male(id, _)) => {
+          expect subject_at(at, forest, 35) == Subject.male(id)
+          males += 1
+        }
+        none => {}
+      }
+    }
+  }
+
+  expect trinkets > 1000 and males > 100
 }
