@@ -79,18 +79,29 @@ pub fn Bird.shadow_at(self, uv: Vec2) -> Rgba {
   shadow(smoothstep(0.5, 0.1, (uv - 0.5).length()) * 0.6 / (1 + @height * 0.4))
 }
 
+// Nearer birds hide farther ones, and those in the air hide those on the ground.
+pub fn Bird.nearness(self) -> F32 { @at.y + @height * 3 }
+
+pub fn Bird.covers(self, point: Vec2) -> Bool {
+  upright = (point - @at + vec2(0, @height)) / vec2(@facing, 1)
+  (upright - middle).max_abs_component() < reach and @plumage(upright, 0.0001).a > 0.5
+}
+
 pub fn Bird.color_at(self, uv: Vec2, lens: Lens) -> Rgba {
-  upright = (uv * 2 - 1) * reach + middle
+  @plumage((uv * 2 - 1) * reach + middle, lens.pixel)
+}
+
+fn Bird.plumage(self, upright: Vec2, pixel: F32) -> Rgba {
   at = (upright - hip).rotate(direction(-@pitch))
   legs = min(leg(upright, -0.1, @tuck), leg(upright, 0.14, @tuck))
   beak = taper(at, head + vec2(0.2, 0.03), beak_tip, 0.085, 0.012)
 
-  var color = @wing(at, lens.pixel, is_near: false)
-  color = over(paint(horn * 0.55, coverage(legs, lens.pixel) * (1 - @tuck)), color)
-  color = over(paint(horn, coverage(beak, lens.pixel)), color)
-  color = over(@trunk(at, lens.pixel), color)
-  color = over(@wing(at, lens.pixel, is_near: true), color)
-  over(eye(at - head - vec2(0.07, -0.04), lens.pixel), color)
+  var color = @wing(at, pixel, is_near: false)
+  color = over(paint(horn * 0.55, coverage(legs, pixel) * (1 - @tuck)), color)
+  color = over(paint(horn, coverage(beak, pixel)), color)
+  color = over(@trunk(at, pixel), color)
+  color = over(@wing(at, pixel, is_near: true), color)
+  over(eye(at - head - vec2(0.07, -0.04), pixel), color)
 }
 
 // The distance to a line whose radius changes evenly from one end to the other.

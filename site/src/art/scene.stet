@@ -114,8 +114,7 @@ fn draw_birds(edit pass: RenderPass, forest: Forest, lens: Lens) {
     }
   }
 
-  // Nearer birds hide farther ones, and those in the air hide those on the ground.
-  flock.sort_by(bird => bird.at.y + bird.height * 3)
+  flock.sort_by(bird => bird.nearness())
   shown = Buffer.of(flock)
   stamp(edit pass, shown, bird => bird.shadow_quad(), (bird, uv) => bird.shadow_at(uv))
   stamp(edit pass, shown, bird => bird.quad(), (bird, uv) => bird.color_at(uv, lens))

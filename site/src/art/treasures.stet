@@ -26,19 +26,23 @@ pub fn Treasure.of(id: TrinketId, at: Vec2) -> Treasure {
   Treasure { at, size: radius * (0.9 + fract(quirk * 53) * 0.2), color, kind: kind_of(id), quirk }
 }
 
-// The trinkets in view that are in a court or on the ground, or on their way there.
+// A trinket that's in a court or on the ground, on its way there, or fading back into the tin.
+pub fn lying(id: TrinketId, grounds: Grounds) -> Treasure? {
+  (piece, place) = (grounds.pieces[id], grounds.place_of(id))
+  progress = piece.progress(grounds.now)
+  if place is :beak(_) or (place is :tin(_) and progress == 1) { return none }
+
+  var treasure = Treasure.of(id, piece.at)
+  if progress < 1 { treasure.toss(piece.from, progress) }
+  if place is :tin(_) { treasure.size *= 1 - progress }
+  treasure
+}
+
+// They're in the order of their numbers, so a higher one is drawn over a lower.
 pub fn lying_in_view(grounds: Grounds, lens: Lens) -> List<Treasure> {
   var shown = List<Treasure>()
   for id, piece in grounds.pieces {
-    if not lens.shows(piece.at, 3) { continue }
-    progress = piece.progress(grounds.now)
-    place = grounds.place_of(id)
-    if place is :beak(_) or (place is :tin(_) and progress == 1) { continue }
-
-    var treasure = Treasure.of(id, piece.at)
-    if progress < 1 { treasure.toss(piece.from, progress) }
-    if place is :tin(_) { treasure.size *= 1 - progress }
-    shown.push(treasure)
+    if lens.shows(piece.at, 3) and lying(id, grounds) is some(treasure) { shown.push(treasure) }
   }
 
   shown
@@ -57,9 +61,16 @@ fn Treasure.shown_size(self, lens: Lens) -> F32 { @size * (1 + min(lens.pixel * 
 
 pub fn Treasure.quad(self, lens: Lens) -> Quad { Quad.square(@at, @shown_size(lens) * reach) }
 
+fn Treasure.turn(self) -> Vec2 { direction(@quirk * 90 + @spin) }
+
+pub fn Treasure.covers(self, point: Vec2) -> Bool {
+  at = (point - @at) / @size
+  at.length() < reach and @outline(at.rotate(@turn())) < 0
+}
+
 pub fn Treasure.color_at(self, uv: Vec2, lens: Lens) -> Rgba {
   at = (uv * 2 - 1) * reach
-  turn = direction(@quirk * 90 + @spin)
+  turn = @turn()
   pixel = lens.pixel / max(@shown_size(lens), 0.001)
   outline = @outline(at.rotate(turn))
   color = match @kind {

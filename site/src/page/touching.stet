@@ -1,20 +1,34 @@
 // Finds what the viewer has touched, going by where things are drawn.
 import shading { Vec2, vec2 }
 import ../art/birds { Bird }
-import ../art/treasures
+import ../art/treasures { Treasure }
 import ../life/forest { Forest }
 import ../life/land
 import ../rules/places { BirdId }
 import ../rules/trinkets { TrinketId }
 
-// A touch can miss by this many CSS pixels.
+// A touch can miss by this many CSS pixels, up to so many of the forest's units.
 const slack: F32 = 7
+const max_slack: F32 = 0.4
 
 pub type Subject = trinket(TrinketId) | male(BirdId)
 
-// Touching a male's court or his bower is as good as touching him. `scale` is the camera's.
+// It's whatever is drawn at that very point, or else what's near. Touching a male's court or his
+// bower is as good as touching him. `scale` is the camera's.
 pub fn subject_at(at: Vec2, forest: Forest, scale: F32) -> Subject? {
-  if trinket_at(at, forest, scale) is some(id) { return :trinket(id) }
+  carried = forest.males.filter_map(male => forest.grounds.in_beak(male.id))
+  if topmost(carried, at, forest) is some(id) { return :trinket(id) }
+  if male_covering(at, forest) is some(id) { return :male(id) }
+  lying = lying_near(at, forest)
+  if topmost(lying, at, forest) is some(id) { return :trinket(id) }
+
+  // From far away the slack is limited, or there would be no bare ground left to touch.
+  reach = treasures.radius + min(slack / scale, max_slack)
+  nearest = (carried + lying).min_by(id => (position_of(id, forest) - at).length())
+  if nearest is some(id) and (position_of(id, forest) - at).length() <= reach {
+    return :trinket(id)
+  }
+
   touched = forest.males.first_where(male => (male.body.middle() - at).length() < 0.9)
   if touched is some(male) { return :male(male.id) }
   court = land.nearest_court(at)
@@ -22,19 +36,43 @@ pub fn subject_at(at: Vec2, forest: Forest, scale: F32) -> Subject? {
   if is_on_bower or land.clearance(at) < 0 { :male(court) } else { none }
 }
 
+// Where a trinket is drawn, or where it last lay if it's in the tin.
 pub fn position_of(id: TrinketId, forest: Forest) -> Vec2 {
-  if forest.grounds.place_of(id) is :beak(bird) {
-    return Bird.of(forest.males[bird].body, bird, forest.grounds.now).beak()
-  }
-
-  forest.grounds.pieces[id].at
+  drawn(id, forest)?.at else forest.grounds.pieces[id].at
 }
 
-fn trinket_at(at: Vec2, forest: Forest, scale: F32) -> TrinketId? {
-  // From far away the slack is limited, or there would be no bare ground left to touch.
-  reach = treasures.radius + min(slack / scale, 0.4)
-  carried = forest.males.filter_map(male => forest.grounds.in_beak(male.id))
-  lying = forest.grounds.loose_near(at, reach) + forest.grounds.in_court(land.nearest_court(at))
-  nearest = try (carried + lying).min_by(id => (position_of(id, forest) - at).length())
-  if (position_of(nearest, forest) - at).length() <= reach { nearest } else { none }
+fn drawn(id: TrinketId, forest: Forest) -> Treasure? {
+  if forest.grounds.place_of(id) is :beak(bird) {
+    return Treasure.of(id, bird_of(bird, forest).beak())
+  }
+
+  treasures.lying(id, forest.grounds)
+}
+
+fn bird_of(id: BirdId, forest: Forest) -> Bird {
+  Bird.of(forest.males[id].body, id, forest.grounds.now)
+}
+
+// `trinkets` are in the order that they're drawn.
+fn topmost(trinkets: [TrinketId], at: Vec2, forest: Forest) -> TrinketId? {
+  trinkets.last_where(id => drawn(id, forest) is some(treasure) and treasure.covers(at))
+}
+
+fn male_covering(at: Vec2, forest: Forest) -> BirdId? {
+  touched = forest.males.map(male => male.id).filter(id => bird_of(id, forest).covers(at))
+  touched.sorted_by(id => bird_of(id, forest).nearness()).last()
+}
+
+// Those that rest within a touch's reach, and all that are on the move, wherever they'll land.
+fn lying_near(at: Vec2, forest: Forest) -> List<TrinketId> {
+  var near = List<TrinketId>()
+  for id, piece in forest.grounds.pieces {
+    is_near = (piece.at - at).length() <= treasures.radius + max_slack
+    if (is_near or piece.progress(forest.grounds.now) < 1)
+        and treasures.lying(id, forest.grounds) is not none {
+      near.push(id)
+    }
+  }
+
+  near
 }

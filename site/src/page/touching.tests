@@ -1,6 +1,5 @@
 import shading { Camera2d, Quad, random }
 import ../art/brush { Lens }
-import ../art/treasures { Treasure }
 import ../life/sowing { Choice }
 import ../rules/trinkets { supply }
 
@@ -12,19 +11,25 @@ const lens = Lens {
   time: 0,
 }
 
-test "every trinket in the forest can be touched, whether it's loose, on show or being carried" {
+test "every trinket that isn't hidden can be touched, whether it's loose, on show or being carried" {
   var forest = Forest.new(8)
   forest.skip(40)
   for id in 0..supply {
     if forest.grounds.place_of(id) is :tin(_) { continue }
     at = position_of(id, forest)
 
-    // Two that were dropped in the very same spot can't be told apart.
-    touched = trinket_at(at, forest, 35) else panic("nothing was touched")
-    expect position_of(touched, forest) == at
+    touched = subject_at(at, forest, 35)
+    if touched == Subject.trinket(id) { continue }
+
+    // Something else has to be in front of it.
+    match picture_around(at, forest).last_where(shape => shape.is_solid_at(at)) {
+      some(:treasure(top)) => expect top != drawn(id, forest) and is_trinket(touched, top)
+      some(:male(male, _)) => expect touched == Subject.male(male)
+      none => panic("it isn't drawn")
+    }
   }
 
-  expect trinket_at(vec2(-3, -3), forest, 35) is none
+  expect subject_at(vec2(-3, -3), forest, 35) is none
 }
 
 test "a trinket that's in the air is touched where it's drawn" {
@@ -85,6 +90,10 @@ fn Shape.is_solid_at(self, at: Vec2) -> Bool {
   }
 }
 
+fn is_trinket(subject: Subject?, shown: Treasure) -> Bool {
+  subject is some(:trinket(id)) and Treasure.of(id, shown.at).quirk == shown.quirk
+}
+
 test "wherever a trinket or a male shows in the picture, that's what a touch there finds" {
   var forest = Forest.new(8), trinkets = 0, males = 0
   forest.skip(30)
@@ -101,8 +110,7 @@ test "wherever a trinket or a male shows in the picture, that's what a touch the
       at = center + (vec2(random(k), random(k + 999)) - 0.5) * 9
       match picture.last_where(shape => shape.is_solid_at(at)) {
         some(:treasure(top)) => {
-          expect subject_at(at, forest, 35) is some(:trinket(id))
-            and Treasure.of(id, at).quirk == top.quirk
+          expect is_trinket(subject_at(at, forest, 35), top)
           trinkets += 1
         }
         some(:male(id, _)) => {
