@@ -170,6 +170,21 @@ test "holding pours, a flood takes most of the tin, and sweeping brings it back"
   expect full - left_in_tin(tab) < 300
 }
 
+test "a pour doesn't go on while the tab is hidden" {
+  set_time_limit(32m)
+  tab = open_forest()
+  tab.point_at(canvas, 450.0, 300.0)
+  tab.pointer_down()
+  wait(1s)
+  before = left_in_tin(tab)
+  tab.hide()
+  wait(60s)
+  tab.show()
+  tab.pointer_up()
+  wait(300ms)
+  expect before - left_in_tin(tab) < 10
+}
+
 test "touching a trinket lists its owners, and strings beads along its path" {
   set_time_limit(32m)
   (tab, forest) = (open_forest(), Forest.settled())
