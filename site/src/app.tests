@@ -185,6 +185,40 @@ test "a pour doesn't go on while the tab is hidden" {
   expect before - left_in_tin(tab) < 10
 }
 
+type Interruption = incoming_call | second_finger | another_tab
+
+test "a press that's interrupted scatters no more, and the next touch still works" {
+  set_time_limit(32m)
+  tab = open_forest()
+  at = in_window(bare_ground(Forest.settled()))
+  for interruption in Interruption.all {
+    for held in [200ms, 700ms] {
+      tab.finger_down(canvas, F64(at.x), F64(at.y))
+      wait(held)
+      match interruption {
+        :incoming_call => tab.cancel_touch()
+        :second_finger => tab.finger_down(canvas, 500.0, 250.0, finger: 2)
+        :another_tab => {
+          tab.hide()
+          tab.show()
+        }
+      }
+
+      wait(200ms)
+      before = left_in_tin(tab)
+      wait(1s)
+      if interruption == :second_finger { tab.finger_up(2) }
+      if interruption != :incoming_call { tab.finger_up() }
+      wait(200ms)
+      expect left_in_tin(tab) == before and tab.count(css(".card-of")) == 0
+    }
+  }
+
+  touch(tab, land.courts[first_court])
+  wait(200ms)
+  expect tab.count(css(".card-of")) == 1
+}
+
 test "touching a trinket lists its owners, and strings beads along its path" {
   set_time_limit(32m)
   (tab, forest) = (open_forest(), Forest.settled())
