@@ -32,6 +32,14 @@ task pour {
   }
 }
 
+// Once the viewer has gone to another tab or window, the page may never hear him let go.
+task let_go {
+  loop {
+    await Window.wait_for(["visibilitychange", "blur"])
+    (@pointers, @grip) = (Pointers.new(), :free)
+  }
+}
+
 fn press(event: PointerEvent) {
   if event.button != 0 { return }
   @pointers.press(event)
