@@ -25,6 +25,10 @@ test "open ground is in the forest and outside every court" {
   }
 }
 
+test "what rolls out past court 55's bower doesn't come to rest in the court behind it" {
+  expect (open_ground(vec2(176.82, 28.45)) - courts[35]).length() > court_radius
+}
+
 test "the patches near a point include those of all that's in reach" {
   for seed in 0..500 {
     offset = vec2(random(seed + 7) - 0.5, random(seed + 8) - 0.5) * 6
