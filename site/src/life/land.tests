@@ -1,3 +1,5 @@
+import shading { direction }
+
 // A point in the forest, or a little beyond its edge.
 fn point(seed: Int) -> Vec2 { vec2(random(seed), random(seed + 99_999)) * (size + 10) - 5 }
 
@@ -22,6 +24,20 @@ test "open ground is in the forest and outside every court" {
     ground = open_ground(at)
     expect 0 < ground.x < size.x and 0 < ground.y < size.y
     expect courts.all(court => (court - ground).length() > court_radius)
+  }
+}
+
+// 0.35 is the radius of the largest trinket.
+test "whatever falls on or around any court ends up wholly outside all of them" {
+  for court in 0..bird_count {
+    nearby = (neighbors[court] + [court]).map(other => courts[other])
+    for turn in 0..200 {
+      for step in 0..15 {
+        ground =
+          open_ground(courts[court] + direction(F32(turn) * 0.0315) * (F32(step) * 0.4 + 0.01))
+        expect nearby.all(middle => (middle - ground).length() > court_radius + 0.35)
+      }
+    }
   }
 }
 
