@@ -45,16 +45,22 @@ pub fn nearest_court(at: Vec2) -> BirdId {
 // How far a point is from the rim of the nearest court, which is negative inside it.
 pub fn clearance(at: Vec2) -> F32 { (courts[nearest_court(at)] - at).length() - court_radius }
 
-// The nearest point that's in the forest, and isn't in a court or under a bower.
+// A nearby point that's in the forest, and isn't in a court or under a bower.
 pub fn open_ground(near: Vec2) -> Vec2 {
   at = near.max(vec2(1, 1)).min(size - 1)
   court = courts[nearest_court(at)]
   outward = (at - court).normalize() else vec2(0, 1)
   rim = court_radius + if outward.y < -0.9 { 2.1 } else { 0.6 }
   depth = rim - (at - court).length()
+  if depth <= 0 { return at }
 
   // What falls deep inside rolls a little farther, so that it doesn't all lie in one ring.
-  if depth > 0 { court + outward * (rim + depth * 0.2) } else { at }
+  rolled = court + outward * (rim + depth * 0.2)
+  if clearance(rolled) > 0.35 { return rolled }
+
+  // Another court is close behind the bower, so it rolls off to the side.
+  side: F32 = if outward.x < 0 { -1 } else { 1 }
+  court + vec2(side * (court_radius + 0.6), depth * -0.2)
 }
 
 fn patch_cell(at: Vec2) -> (Int, Int) {
