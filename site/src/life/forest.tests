@@ -72,6 +72,13 @@ test "a handful of the prize color is snapped up in seconds" {
   expect handful.count(id => forest.grounds.society.ledger.owner_of(id) is :bird(_)) >= 4
 }
 
+test "a touch with an empty tin calls no male from his court" {
+  var forest = Forest.new(1)
+  sowing.throw(edit forest.grounds, blue, shading.vec2(5, 5), 2400)
+  forest.scatter(blue, land.courts[130] + 5, 9)
+  expect forest.males.all(male => male.errand is :keep_watch(_))
+}
+
 test "sweeping up a color stops its flood, and leaves the other colors and the courts alone" {
   var forest = Forest.new(7)
   forest.skip(20)
