@@ -1,7 +1,7 @@
 import random
 import shading
 import ../rules/places { BirdId, Place }
-import ../rules/trinkets { Color, TrinketId, color_of }
+import ../rules/trinkets { Color, Kind, TrinketId, color_of }
 import ./designs { slot_position }
 import ./grounds { counted_by }
 import ./land
@@ -77,6 +77,19 @@ test "a touch with an empty tin calls no male from his court" {
   sowing.throw(edit forest.grounds, blue, shading.vec2(5, 5), 2400)
   forest.scatter(blue, land.courts[130] + 5, 9)
   expect forest.males.all(male => male.errand is :keep_watch(_))
+}
+
+test "males come to look just when something has fallen, however little of a kind is left" {
+  choice = Choice { color: :red, kind: each(none, Kind.button, Kind.petal, Kind.glass) }
+  (left, count) = (each(0, 1, 20), each(2, 9))
+  var forest = Forest.new(1)
+  surplus = sowing.stock(forest.grounds, choice) - left
+  sowing.throw(edit forest.grounds, choice, shading.vec2(5, 5), surplus)
+
+  at = land.courts[130] + 5
+  forest.scatter(choice, at, count)
+  expect forest.grounds.loose_near(at, 9).size == min(left, count)
+  expect forest.males.any(male => male.errand is :scout(_, _)) == (left > 0)
 }
 
 test "sweeping up a color stops its flood, and leaves the other colors and the courts alone" {
