@@ -145,7 +145,7 @@ pub fn Forest.skip(edit self, seconds: Int) {
 
 // The patter brings nearby males to look.
 pub fn Forest.scatter(edit self, choice: Choice, at: Vec2, count: Int) {
-  sowing.throw(edit @grounds, choice, at, count)
+  if not sowing.throw(edit @grounds, choice, at, count) { return }
   for edit male in @males { male.hear_patter(at, edit @grounds) }
 }
 

@@ -18,11 +18,16 @@ pub fn stock(grounds: Grounds, choice: Choice) -> Int {
     .count(id => choice.kind is none or choice.kind == kind_of(id))
 }
 
-pub fn throw(edit grounds: Grounds, choice: Choice, at: Vec2, count: Int) {
+// Returns whether the tin had anything to throw.
+pub fn throw(edit grounds: Grounds, choice: Choice, at: Vec2, count: Int) -> ignorable Bool {
+  var has_thrown = false
   for _ in 0..count {
     near = grounds.somewhere_near(at, 2)
-    grounds.scatter(choice.color, choice.kind, at.mix(near, 0.3), near, by_viewer: true)
+    thrown = grounds.scatter(choice.color, choice.kind, at.mix(near, 0.3), near, by_viewer: true)
+    if thrown is not none { has_thrown = true }
   }
+
+  has_thrown
 }
 
 // Takes back all of a color that no bird has claimed.
