@@ -1,5 +1,5 @@
 import shading { Rgb, Vec2, direction, gray, random, rgb, vec2 }
-import test_tabs { BrowserTab, css, wait }
+import test_tabs { BoundingBox, BrowserTab, css, wait }
 import ./life/forest { Forest }
 import ./art/birds { Bird }
 import ./art/thread
@@ -386,4 +386,18 @@ test "on a phone the panels fit, and leave the middle of the forest clear" {
   tab.click("Show all")
   wait(4s)
   expect tab.is_disabled("Zoom out")
+}
+
+fn is_within(inner: BoundingBox, outer: BoundingBox) -> Bool {
+  outer.x <= inner.x <= inner.x + inner.width <= outer.x + outer.width
+    and outer.y <= inner.y <= inner.y + inner.height <= outer.y + outer.height
+}
+
+test "on a phone that's turned sideways, a male's card holds all of its figures" {
+  set_time_limit(32m)
+  tab = open_forest()
+  touch(tab, land.bower(first_court) - vec2(1, 1))
+  wait(200ms)
+  tab.resize(844, 390)
+  expect is_within(tab.bounding_box(css(".pursuits")), tab.bounding_box(css(".card-of")))
 }
