@@ -401,3 +401,47 @@ test "on a phone that's turned sideways, a male's card holds all of its figures"
   tab.resize(844, 390)
   expect is_within(tab.bounding_box(css(".pursuits")), tab.bounding_box(css(".card-of")))
 }
+
+const window_sizes = [
+  (320, 568),
+  (360, 640),
+  (390, 800),
+  (568, 320),
+  (667, 375),
+  (740, 500),
+  (844, 390),
+  (860, 480),
+  (932, 430),
+  (1280, 800),
+]
+
+// Leaves out the rows of a story, which scroll.
+fn check_layouts(tab: BrowserTab) {
+  for (width, height) in window_sizes {
+    tab.resize(width, height)
+    whole = BoundingBox { x: 0.0, y: 0.0, width: F64(width), height: F64(height) }
+    panels = tab.bounding_boxes(css(".panel, .corner"))
+    for k, panel in panels {
+      expect is_within(panel, whole) and not panels[..k].any(other => other.overlaps(panel))
+    }
+
+    for part in tab.bounding_boxes(css(".panel :is(h1, h2, p, button, dl, ol)")) {
+      expect panels.any(panel => is_within(part, panel))
+    }
+  }
+
+  tab.resize(900, 600)
+}
+
+test "in any window, with either card or none, the panels are apart and hold all their parts" {
+  set_time_limit(32m)
+  tab = open_forest()
+  touch(tab, land.bower(first_court) - vec2(1, 1))
+  wait(200ms)
+  check_layouts(tab)
+  tab.click("Find the most stolen thing")
+  wait(200ms)
+  check_layouts(tab)
+  tab.click("Close")
+  check_layouts(tab)
+}
