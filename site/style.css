@@ -37,7 +37,10 @@ h1 em { color: #7fb0ff; }
 
 h2 { margin: 0; font-family: var(--font-heading); font-size: 1.15rem; font-weight: 500; }
 
-.card-of { display: flex; flex-direction: column; gap: 8px; min-height: 0; }
+.card-of { display: flex; flex-direction: column; gap: 8px; }
+
+/* A story scrolls, so its card is the only one that can be squeezed. */
+.card-of:has(.chapters) { min-height: 0; }
 .card-of > header { display: flex; justify-content: space-between; align-items: start; }
 .card-of hgroup p { margin: 0; }
 
@@ -106,7 +109,7 @@ h2 { margin: 0; font-family: var(--font-heading); font-size: 1.15rem; font-weigh
   .fashion svg { height: 24px; margin: 0; }
   .fashion .hint { display: none; }
   .offers { grid-column: 1 / -1; grid-auto-flow: column; margin-top: 6px; }
-  .offers button { padding-inline: 4px; }
+  .offers button { padding-inline: 4px; white-space: normal; }
   .tray { grid-template-columns: 1fr; gap: 6px; width: min(100vw - 16px, 420px); }
   .tray .segmented { width: 100%; }
   .tray .segmented button { flex: 1; }
@@ -117,4 +120,12 @@ h2 { margin: 0; font-family: var(--font-heading); font-size: 1.15rem; font-weigh
   .masthead p:not([role=alert]), .fashion svg, .tray .segmented, .tray .stock { display: none; }
   .tray { grid-template-columns: 1fr; }
   .corner { bottom: var(--edge); }
+  .card-of { gap: 4px; }
+  .worths { height: 32px; }
+}
+
+/* On a phone that's turned sideways, the tray makes room for the buttons in the corner. */
+@media (height < 480px) and (width < 860px) {
+  .tray { left: var(--edge); translate: none; width: min(100vw - 140px, 420px); }
+  .swatches { flex-wrap: wrap; }
 }
