@@ -248,6 +248,37 @@ test "touching a trinket lists its owners, and strings beads along its path" {
   expect tab.count(css(".pins .numeral")) == 0 and tab.count(css(".card-of")) == 0
 }
 
+// The page opens on the middle of a court, and these lie farthest out in each direction.
+test "the keys alone can bring a mark onto any trinket, and touch it" {
+  set_time_limit(32m)
+  (tab, forest) = (open_forest(), Forest.settled())
+  way = direction(F32(each(0..4)) * 1.57 + 0.5)
+  id = forest.grounds.in_court(first_court)
+      .filter(one => is_in_plain_sight(forest, forest.grounds.pieces[one]))
+      .max_by(one => forest.grounds.pieces[one].at.dot(way))
+    else panic("the court is hidden")
+
+  at = forest.grounds.pieces[id].at
+  steps = (in_window(at) - window / 2) / 8
+  tab.press("tab")
+  for _ in 0..steps.x.abs().round().to_int_clamped() {
+    tab.press(if steps.x < 0 { "shift+left" } else { "shift+right" })
+  }
+
+  for _ in 0..steps.y.abs().round().to_int_clamped() {
+    tab.press(if steps.y < 0 { "shift+up" } else { "shift+down" })
+  }
+
+  tab.press("enter")
+  wait(100ms)
+  story = Story.of(id, at, forest.grounds)
+  expect tab.texts(css(".card-of h2")) == [story.title]
+  expect tab.texts(css(".chapters span")) == story.chapters.map(chapter => chapter.words)
+
+  aim = tab.bounding_box(css(".aim"))
+  expect (aim.x + aim.width / 2.0, aim.y + aim.height / 2.0) == (450.0, 300.0)
+}
+
 // A trinket whose last theft is all in view, and the place that it was taken from.
 fn stolen_in_view(forest: Forest) -> (Int, Vec2) {
   for id, entry in forest.grounds.society.ledger.entries {
