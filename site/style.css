@@ -12,6 +12,10 @@ main { color: #f3ecdc; background: none; }
 canvas { position: fixed; inset: 0; width: 100%; height: 100%; max-width: none; touch-action: none; cursor: pointer; }
 canvas:focus-visible { outline-offset: -3px; }
 
+/* This marks the point that Enter touches. */
+.aim { display: none; position: fixed; inset: 0; margin: auto; width: 18px; height: 18px; border: 2px solid #fff; border-radius: 3px; box-shadow: 0 0 0 1.5px #000; pointer-events: none; }
+canvas:focus-visible + .aim { display: block; }
+
 .panel {
   padding: 12px 16px;
   border: 1px solid #ffffff1f;

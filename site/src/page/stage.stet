@@ -1,11 +1,14 @@
 // The canvas, and what the pointer and the keys do on it.
 import browser
 import shading { Vec2, vec2 }
-import extra/gestures { Pointers }
+import extra/gestures { Motion, Pointers }
 import ./attention
 import ./session
 import ./tray
 import ./viewpoint
+
+// With Shift, an arrow moves this many CSS pixels, which is too few to step over a trinket.
+const nudge = 8.0
 
 var pointers = Pointers.new()
 
@@ -65,14 +68,18 @@ fn press_key(event: KeyEvent) {
   if event.key == "Enter" { touch(window / 2) }
   if gestures.key(event, F64(window.x), F64(window.y)) is some(motion) {
     event.prevent_default()
-    viewpoint.follow(motion)
+    viewpoint.follow(if event.shift { as_nudge(motion) } else { motion })
   }
+}
+
+fn as_nudge(motion: Motion) -> Motion {
+  Motion { ..motion, dx: motion.dx.clamp(-nudge, nudge), dy: motion.dy.clamp(-nudge, nudge) }
 }
 
 pub view Stage() {
   <canvas
     role="img"
-    aria-label="A forest of bowerbirds' courts. Arrow keys move, + and - zoom, and Enter touches the middle."
+    aria-label="A forest of bowerbirds' courts. Arrow keys move, finely with Shift, + and - zoom, and Enter touches the middle."
     tabindex="0"
     on.mount={session.draw_on(element)}
     on.keydown={press_key(event)}
@@ -88,4 +95,5 @@ pub view Stage() {
       viewpoint.follow(gestures.wheel(event, always_zooms: true))
     }
   ></canvas>
+  <div class="aim"></div>
 }
