@@ -26,3 +26,21 @@ test "one blue thing among red ones doesn't make blue dearer, in a glance or a l
   taste = grounds.society.minds[bird].taste
   expect taste.worth(:blue) <= 9090 and taste.times_seen(:red) == 4
 }
+
+// The courts that he sets off for, when this neighbor has got a thing that he hasn't seen.
+fn raids_after(neighbor: BirdId, color: Color, is_guarded: Bool) -> List<Errand> {
+  var grounds = Grounds.new(1)
+  known = land.neighbors[bird][0]
+  expect grounds.look_into(bird, land.courts[known], known)
+  show(edit grounds, bird, [(:red, 100)])
+
+  id = grounds.scatter(color, :glass, spot, spot, true) else panic("the tin is empty")
+  expect grounds.make_in_place(id, :pick_up(neighbor)) and grounds.display(neighbor, spot, 0)
+  grounds.set_guarded(neighbor, is_guarded)
+  List.filled_by(100, _ => raid(bird, 0, edit grounds))
+}
+
+test "what he hasn't seen has no part in which court he raids" {
+  neighbor = each(land.neighbors[bird])
+  expect raids_after(neighbor, :blue, false) == raids_after(neighbor, :red, true)
+}
