@@ -4,19 +4,25 @@ A forest of 240 bowerbirds, drawn in the browser by WebGPU. Each male lays out b
 
     stet run    # serves it at http://127.0.0.1:8080, for a browser that has WebGPU
 
+## Questions for the owner
+- **Should a full memory ever ignore what he sees?** It does now, since he can't forget a color that he's looking at without making it dearer. In about one look into a court in eight, some color that's in it gets no cheaper, and in one in forty that's his favorite. The alternative is a memory that can overflow for a while.
+- **Should a male tire of what's in his own court?** He never counts it, so he can go on prizing a color that he stands among all day. Counting it would make hoards turn over by themselves.
+- **Which color should win a tie?** The earlier one in the tray does, so blue wins any that it's in. About a quarter of the males have a tie at any time, and the fashion panel counts them that way. Each could have his own order instead.
+- **Should old history be dropped?** None is, so the page grows by roughly 15 MB for each hour of the forest's time, from 15 MB at the start. Trimming would break the unbroken history.
+
 ## What you can do
 - **Touch a trinket** to see everyone who has owned it, and its path through the forest. The story goes on while you watch.
-- **Touch a male or his court** to see his taste, how he spends his time, and whether he's on guard.
-- **Touch the ground** to scatter a handful from your tin, or hold to pour. The males nearby leave their courts to look.
+- **Touch a male or his court** to see his taste, how he spends his time, and whether he's on guard. A full bar is a color that he doesn't remember at all.
+- **Touch the ground** to scatter a handful from your tin, or hold to pour. If anything falls, the males nearby leave their courts to look. While a card is open, a touch on the ground only closes it.
 - **Flood** the forest with yesterday's prize, and watch its fashion collapse. **Sweep up** whatever nobody has claimed, to make it rare again.
-- Drag, pinch or scroll to look around, and pause or hurry time. With the forest focused, the arrow keys move, + and - zoom, and Enter touches the middle of the window.
+- Drag, pinch or scroll to look around, and pause or hurry time. With the forest focused, the arrow keys move (finely, with Shift), + and - zoom, and Enter touches the mark in the middle of the window.
 
-A day lasts two and a half minutes. If your device asks for less motion, the forest starts paused.
+A day lasts two and a half minutes. If your device asks for less motion, the forest starts paused. Scattering, flooding or sweeping sets it going.
 
 ## The rules
 The rules about owning and seeing are in site/src/rules. The birds and the viewer can move a trinket only through `Society.make`, so what's proved there holds however they behave. The claims on `Grounds` and `Forest` tie those rules to where the trinkets and the birds' bodies really are. They hold for any length of step, and whatever the viewer does. In a step each male has one *turn*, and site/src/life/conduct.stet says what he may do in it.
 
-**Every trinket has exactly one location.** It's proved that each of the 19,200 is in one place (the tin, a patch of ground, a beak or a court) and is listed in no other, that moving one puts no other in a new place, and that a beak holds one at most. It's also proved that one on the ground rests in its patch, and that one in a court rests at a slot of that court. It's only tested that the slots are inside the court, that no two trinkets share one, and that each is drawn where it rests.
+**Every trinket has exactly one location.** It's proved that each of the 19,200 is in one place (the tin, a patch of ground, a beak or a court) and is listed in no other, that moving one puts no other in a new place, and that a beak holds one at most. It's also proved that one on the ground rests in its patch, and that one in a court rests at a slot of that court. It's only tested that the slots are inside the court (but for a spare one on its rim), that no two trinkets share one, that a male is at his court when he sets one down, that a loose one lies outside every court, and that each is drawn where it rests.
 
 **Every trinket has an unbroken history of owners.** It's proved that its history starts with the tin, that each change of owner takes it from whoever had it last, that the last leaves it with whoever has it now, and that no move rewrites what came before.
 
@@ -24,23 +30,23 @@ Each change of owner gets one *deed*. It's proved that a deed has the second on 
 
 **A thief chooses only among objects that he has seen.** It's proved that looking into a court records just what's there, that he covets the most valuable thing that he remembers there, that he only ever makes for something that he has seen in that court, and that nothing leaves a court with a neighbor who didn't see it there.
 
-It's proved that he learns nothing of a court unless his body is within 4.2 units of its middle (a bird is two long), and that he takes nothing that isn't under his beak. Those hold because the distance is checked at each look and each grab, which is refused if he's too far off. That he does get near enough is only tested.
+It's proved that his memory of a court doesn't change unless his body is within 4.2 units of its middle (a bird is two long), and that he takes nothing that isn't under his beak. Those hold because the distance is checked at each look and each grab, which is refused if he's too far off. It's only tested that he does get near enough, and that he goes by that memory alone in picking a court to raid.
 
 **A thief never steals from a guarded court.** It's proved that a court is marked as guarded exactly when its owner's body is within its ring, and that nothing is stolen from it then. So a male who's at home before and after a step still owns all that was in his court. It's also proved that nothing is snatched from a beak, that the viewer, the passers-by and the females move nothing that a male owns, and that `Society.make` does give a thief with an empty beak what he saw in a neighbor's unguarded court, if it's still there. That thefts go on happening is only tested.
 
-**Seeing more of a color never raises its value to him.** A *sight* is all that a bird takes in together: a look into a court, a look around, a glance, or a female's look at a court. It's proved of each that afterward no color that was in it is worth more, whatever else was in it and in whatever order, and that no other color is worth less. It's also proved that of two colors, the one that he remembers less is worth more, and that a bird's taste changes only by a sight of its own. For a male, that's of a court that he's beside, or of loose trinkets within 7 units of him. For a female, it's of the court that she's visiting, and it's only tested that she's there.
+**Seeing more of a color never raises its value to him.** A *sight* is all that a bird takes in together: a look into a court, a look around, a glance, or a female's look at a court. It's proved of each that afterward no color that was in it is worth more, whatever else was in it and in whatever order, and that no other color is worth less. The same is proved of the percentages behind the bars on a male's card. It's also proved that of two colors, the one that he remembers less is worth more, and that a bird's taste changes only by a sight of its own. For a male, that's of a court that he's beside, or of loose trinkets within 7 units of him. For a female, it's of the court that she's visiting, and it's only tested that she's there.
 
 A bird remembers the colors of 240 trinkets at most. It's proved of each kind of sight that it reaches his memory: he makes room for it only by forgetting colors that aren't in it, oldest first, and takes in as much of it as that makes room for. So a color regains its worth only while he's looking at others, and once his memory is full, a sight of all eight changes nothing. The last 20 loose trinkets that he counted aren't seen again, so they're no part of a sight. It's proved that a glance or a look around has something in its sight, unless it finds nothing near him, or finds one of those. It's only tested that it finds all that's near him, how many of those catch his eye, how often he looks, and that fashions move: a flood ends one within a minute, and blue comes back some minutes after its flood.
 
 Besides the proofs, a witness (site/src/life/witness.tests and diary.tests) watches the whole forest with its visitors, scolding, floods and an unruly viewer, at steps from no time at all to three seconds. He keeps his own record of every sight, theft and change of owner, and holds each bird's memory and each trinket's deeds and path against it.
 
-Nothing else is proved, and the proofs say nothing of a step that panics. Tests cover the males' habits, arranging, the visitors, floods, the camera and the panels. Those in site/src/app.tests open the page with a GPU, and look in the picture for courts, bowers, trinkets, males, females, loot, a trinket's path and nightfall. They don't look for ferns, leaves, fireflies or a visitor's sparkles. The page has only been run on Chromium's software GPU, so its frame rate on a real one is unmeasured.
+Nothing else is proved, and the proofs say nothing of a step that panics. Tests cover the males' habits, arranging, the visitors, floods, the camera, what a touch finds, the keys, a lost GPU, and the panels in ten sizes of window. Those in site/src/app.tests open the page with a GPU, and look in the picture for courts, bowers, trinkets, males, females, loot, a trinket's path and nightfall. They don't look for ferns, leaves, fireflies or a visitor's sparkles. The page has only been run on Chromium's software GPU, so its frame rate on a real one is unmeasured.
 
 ## Where the brief was silent
 - A court is guarded whenever its owner is at home, even if he's busy arranging or dancing.
 - A path marks each owner at the point where he parted with the trinket. So a male who threw it out is marked in his court, and the next stop is where it landed.
 - Trinkets are never made or destroyed. You share one tin with the passers-by, who put back whatever has lain unwanted for about three minutes. So something that you scatter may already have a past.
-- Histories are never trimmed, so memory grows slowly for as long as the page is open.
+- A touch finds the trinket or male that's drawn in front, or else the nearest. So a trinket that's wholly hidden, as in a heap, can't be touched until it's uncovered. A touch passes through females and sticks.
 - Every visit starts from the same forest, and nothing is saved.
 
 ## The code
