@@ -1,3 +1,6 @@
+import ../rules/places { bird_count }
+import ../rules/society { show }
+
 // Shows these birds every color but one.
 fn make_rare(edit society: Society, rare: Color, birds: Int) {
   for bird in 0..birds {
@@ -20,4 +23,39 @@ test "yesterday's prize is the color that led through the day, and not just at i
 
   for second in 151..=400 { fashion.step(society, F64(second)) }
   expect fashion.yesterdays_prize == :green and fashion.polls.size == polls_kept
+}
+
+// What the panel counts when each male has seen one trinket of every color but these.
+fn poll_with_unseen(unseen: [Color]) -> Poll {
+  var society = Society.new(), fashion = Fashion.new()
+  seen = Color.all.filter(color => not unseen.has(color)).map(color => (color, 1))
+  for bird in 0..bird_count { show(edit society, bird, seen) }
+  fashion.step(society, 0.0)
+  fashion.polls[0]
+}
+
+test "when no male has seen anything, each color is the favorite of 30" {
+  expect poll_with_unseen(Color.all).votes == [30; 8]
+}
+
+test "a tie between blue and green is shared between them" {
+  [blue, 0, 0, 0, 0, 0, green, 0] =
+    poll_with_unseen([:blue, :green]).votes else panic("a color that was seen is prized")
+
+  expect 100 <= blue <= 140 and 100 <= green <= 140 and blue + green == 240
+}
+
+test "a tie between violet, pink and yellow is shared among them" {
+  [0, violet, pink, 0, 0, yellow, 0, 0] =
+    poll_with_unseen([:violet, :pink, :yellow]).votes else panic("a color that was seen is prized")
+
+  expect [violet, pink, yellow].all(males => 54 <= males <= 106)
+}
+
+test "the one color that nobody has seen is everyone's favorite" {
+  expect poll_with_unseen([:white]).votes == [0, 0, 0, 0, 0, 0, 0, 240]
+}
+
+test "of two colors with as many males, the panel names the earlier" {
+  expect Poll { votes: [20, 0, 0, 110, 0, 0, 110, 0] }.leader() == :red
 }
