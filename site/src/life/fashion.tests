@@ -59,3 +59,21 @@ test "the one color that nobody has seen is everyone's favorite" {
 test "of two colors with as many males, the panel names the earlier" {
   expect Poll { votes: [20, 0, 0, 110, 0, 0, 110, 0] }.leader() == :red
 }
+
+// There are only 255 ways for colors to tie as a male's dearest, so this tries them all.
+test "whichever colors are tied, each wins its share of the males, and no other wins any" {
+  set_time_limit(2m)
+  for bits in 1..256 {
+    tied = Color.all.filter(color => (bits >> Int(color)) & 1 == 1)
+    share = 240 / F64(tied.size)
+    leeway = match tied.size {
+      1 | 8 => 0.0
+      2 => 20.0
+      else => share / 3
+    }
+
+    votes = poll_with_unseen(tied).votes
+    expect tied.all(color => (F64(votes[Int(color)]) - share).abs() <= leeway)
+    expect tied.sum(color => votes[Int(color)]) == 240 and votes.sum() == 240
+  }
+}
