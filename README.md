@@ -7,7 +7,6 @@ A forest of 240 bowerbirds, drawn in the browser by WebGPU. Each male lays out b
 ## Questions for the owner
 - **Should a full memory ever ignore what he sees?** It does now, since he can't forget a color that he's looking at without making it dearer. In about one look into a court in eight, some color that's in it gets no cheaper, and in one in forty that's his favorite. The alternative is a memory that can overflow for a while.
 - **Should a male tire of what's in his own court?** He never counts it, so he can go on prizing a color that he stands among all day. Counting it would make hoards turn over by themselves.
-- **Which color should win a tie?** The earlier one in the tray does, so blue wins any that it's in. About a quarter of the males have a tie at any time, and the fashion panel counts them that way. Each could have his own order instead.
 - **Should old history be dropped?** None is, so the page grows by roughly 15 MB for each hour of the forest's time, from 15 MB at the start. Trimming would break the unbroken history.
 
 ## What you can do
@@ -37,6 +36,10 @@ It's proved that his memory of a court doesn't change unless his body is within 
 **Seeing more of a color never raises its value to him.** A *sight* is all that a bird takes in together: a look into a court, a look around, a glance, or a female's look at a court. It's proved of each that afterward no color that was in it is worth more, whatever else was in it and in whatever order, and that no other color is worth less. The same is proved of the percentages behind the bars on a male's card. It's also proved that of two colors, the one that he remembers less is worth more, and that a bird's taste changes only by a sight of its own. For a male, that's of a court that he's beside, or of loose trinkets within 7 units of him. For a female, it's of the court that she's visiting, and it's only tested that she's there.
 
 A bird remembers the colors of 240 trinkets at most. It's proved of each kind of sight that it reaches his memory: he makes room for it only by forgetting colors that aren't in it, oldest first, and takes in as much of it as that makes room for. So a color regains its worth only while he's looking at others, and once his memory is full, a sight of all eight changes nothing. The last 20 loose trinkets that he counted aren't seen again, so they're no part of a sight. It's proved that a glance or a look around has something in its sight, unless it finds nothing near him, or finds one of those. It's only tested that it finds all that's near him, how many of those catch his eye, how often he looks, and that fashions move: a flood ends one within a minute, and blue comes back some minutes after its flood.
+
+**No color wins ties because of its place in the tray.** Each male has his own order of the eight colors, which never changes and is the same on every visit. It's proved that no color is worth more to him than his *favorite*, and that of several that are tied, it's the first in his order. It's only tested that this favorite is the one that's on his card, is counted on the panel, gets the middle of his court and keeps him at home.
+
+A test tries every possible tie on all 240 males. With all eight colors tied, each wins for exactly 30. With two, each wins for 100 to 140, and with three to seven, for an equal share, give or take a third of it. Where two colors have as many males, the panel names the earlier one.
 
 Besides the proofs, a witness (site/src/life/witness.tests and diary.tests) watches the whole forest with its visitors, scolding, floods and an unruly viewer, at steps from no time at all to three seconds. He keeps his own record of every sight, theft and change of owner, and holds each bird's memory and each trinket's deeds and path against it.
 

@@ -185,6 +185,13 @@ test "a pour doesn't go on while the tab is hidden" {
   expect before - left_in_tin(tab) < 10
 }
 
+// Passers-by share the tin, so this stops them before it counts, without using the pointer or the
+// focus. Any scattering or pouring still takes from the tin, and sets the forest going again.
+fn pause_and_count(tab: BrowserTab) -> Int {
+  tab.fire_event("Pause", "click")
+  left_in_tin(tab)
+}
+
 type Interruption = incoming_call | second_finger | another_tab
 
 test "a press that's interrupted scatters no more, and the next touch still works" {
@@ -205,7 +212,7 @@ test "a press that's interrupted scatters no more, and the next touch still work
       }
 
       wait(200ms)
-      before = left_in_tin(tab)
+      before = pause_and_count(tab)
       wait(1s)
       if interruption == :second_finger { tab.finger_up(2) }
       if interruption != :incoming_call { tab.finger_up() }
@@ -393,7 +400,7 @@ test "touching a bower introduces its owner, and rings his court" {
   portrait = Portrait.of(forest.males[first_court], forest.grounds)
   touch(tab, land.bower(first_court) - vec2(1, 1))
   wait(200ms)
-  expect tab.texts(css(".card-of hgroup > *")) == [portrait.name, "Dancing for a visitor"]
+  expect tab.texts(css(".card-of hgroup > *")) == [portrait.name, "Rearranging his court"]
   expect tab.texts(css(".pursuits dd")) == portrait.day.map(share => "{share}%")
   expect tab.has_text(css(".summary"), "He prizes {portrait.favorite.name}")
   expect tab.has_text(css(".summary"), "His court is guarded.")

@@ -23,7 +23,7 @@ pub fn Plan.of(grounds: Grounds, bird: BirdId) -> Plan {
     }
   }
 
-  favorite = grounds.society.minds[bird].taste.favorite()
+  favorite = grounds.society.favorite(bird)
   bands = Color.all.sorted_by(color => {
     if color == favorite { -1 } else { slot_sums[Int(color)] * 100 / max(counts[Int(color)], 1) }
   })

@@ -1,7 +1,8 @@
-import ./grounds { show }
+import ../rules/orders { male_who_puts }
+import ./grounds { show, show_all_but }
 import ./land
 
-const bird = 4
+const bird = male_who_puts(:yellow, before: :red)
 
 fn court_of(colors: [Color]) -> Grounds {
   var grounds = Grounds.new(1)
@@ -30,7 +31,17 @@ fn arranged(edit grounds: Grounds) -> List<Color> {
 
 test "his favorite goes in the middle, and the other colors keep their order" {
   var grounds = court_of([:red, :white, :red, :blue, :white, :white, :blue])
+  show_all_but(edit grounds, bird, [:blue])
   expect arranged(edit grounds) == [:blue, :blue, :red, :red, :white, :white, :white]
+}
+
+test "of two colors that are tied, the first in his order goes in the middle" {
+  var grounds = court_of([:red, :red, :red, :yellow, :yellow])
+  show_all_but(edit grounds, bird, [:red, :yellow])
+  expect arranged(edit grounds) == [:yellow, :yellow, :red, :red, :red]
+
+  show(edit grounds, bird, [(:yellow, 1)])
+  expect arranged(edit grounds) == [:red, :red, :red, :yellow, :yellow]
 }
 
 test "any court ends up with each color in one band" (colors: List<Color>) {

@@ -1,4 +1,5 @@
 // The forest's calendar, and a record of which colors the males have prized.
+import ../rules/places { bird_count }
 import ../rules/society { Society }
 import ../rules/trinkets { Color, color_count }
 
@@ -9,7 +10,7 @@ pub const polls_kept = 100
 // The first day is number 1.
 pub fn day_at(now: F64) -> Int { now.to_int_clamped() / day_seconds + 1 }
 
-// For each color, how many males value it above the others.
+// For each color, how many males have it as their favorite.
 pub data Poll { votes: [Int; color_count] }
 
 pub fn Poll.leader(self) -> Color {
@@ -36,7 +37,7 @@ pub fn Fashion.step(edit self, society: Society, now: F64) {
   if now < @next_poll { return }
   @next_poll = now + F64(poll_seconds)
   var poll = Poll { votes: [0; color_count] }
-  for mind in society.minds { poll.votes[Int(mind.taste.favorite())] += 1 }
+  for bird in 0..bird_count { poll.votes[Int(society.favorite(bird))] += 1 }
   for k, count in poll.votes { @today.votes[k] += count }
   if @polls.size == polls_kept { _ = @polls.remove(0) }
   @polls.push(poll)

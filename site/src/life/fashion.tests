@@ -1,5 +1,4 @@
-import ../rules/places { bird_count }
-import ../rules/society { show }
+import ../rules/society { show_all_but }
 
 // Shows these birds every color but one.
 fn make_rare(edit society: Society, rare: Color, birds: Int) {
@@ -15,7 +14,7 @@ test "yesterday's prize is the color that led through the day, and not just at i
   make_rare(edit society, :red, 200)
   for second in 0..120 { fashion.step(society, F64(second)) }
   expect fashion.yesterdays_prize is none
-  expect fashion.polls.last()?.votes == [40, 0, 0, 200, 0, 0, 0, 0]
+  expect fashion.polls.last()?.votes == [5, 5, 5, 205, 5, 5, 5, 5]
 
   make_rare(edit society, :green, 240)
   for second in 120..=150 { fashion.step(society, F64(second)) }
@@ -28,8 +27,7 @@ test "yesterday's prize is the color that led through the day, and not just at i
 // What the panel counts when each male has seen one trinket of every color but these.
 fn poll_with_unseen(unseen: [Color]) -> Poll {
   var society = Society.new(), fashion = Fashion.new()
-  seen = Color.all.filter(color => not unseen.has(color)).map(color => (color, 1))
-  for bird in 0..bird_count { show(edit society, bird, seen) }
+  for bird in 0..bird_count { show_all_but(edit society, bird, unseen) }
   fashion.step(society, 0.0)
   fashion.polls[0]
 }

@@ -54,7 +54,7 @@ test "no two trinkets of a court ever share a slot" {
 }
 
 fn prizing(forest: Forest, color: Color) -> Int {
-  forest.grounds.society.minds.count(mind => mind.taste.favorite() == color)
+  forest.males.count(male => forest.grounds.society.favorite(male.id) == color)
 }
 
 const blue = Choice { color: :blue, kind: none }

@@ -8,6 +8,10 @@ pub fn show(edit grounds: Grounds, bird: BirdId, past: [(Color, Int)]) {
   society.show(edit grounds.society, bird, past)
 }
 
+pub fn show_all_but(edit grounds: Grounds, bird: BirdId, unseen: [Color]) {
+  society.show_all_but(edit grounds.society, bird, unseen)
+}
+
 fn give(edit grounds: Grounds, bird: BirdId, slot: Slot) -> TrinketId {
   at = land.courts[bird]
   id = grounds.scatter(:red, none, at, at, true) else panic("the tin is empty")

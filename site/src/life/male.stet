@@ -131,7 +131,7 @@ fn Male.choose(edit self, edit grounds: Grounds) -> Errand {
   if @curious_about.take() is some(spot) { return :scout(spot, 0) }
 
   // The more of his favorite color he has, the more he stays at home with it.
-  favorite = grounds.society.minds[@id].taste.favorite()
+  favorite = grounds.society.favorite(@id)
   treasures = grounds.in_court(@id).count(id => color_of(id) == favorite)
   chore = errands.tidy(@id, 6, grounds)
 

@@ -1,3 +1,7 @@
+import ../rules/orders { male_who_puts }
+import ../rules/trinkets { Color }
+import ./grounds { show_all_but }
+
 // These are the two halves of `Male.step`, so that a test can read his taste between them.
 
 pub fn act(edit male: Male, edit grounds: Grounds, seconds: F32) { male.act(edit grounds, seconds) }
@@ -7,3 +11,24 @@ pub fn glance_if_due(edit male: Male, edit grounds: Grounds, seconds: F32) {
 }
 
 pub fn is_glance_due(male: Male, seconds: F32) -> Bool { male.until_glance <= seconds }
+
+// How often in 1,000 choices he stays to guard a court of one color, with red and yellow tied.
+fn stays_home(bird: BirdId, color: Color) -> Int {
+  var grounds = Grounds.new(1)
+  var male = Male.new(bird, edit grounds)
+  show_all_but(edit grounds, bird, [:red, :yellow])
+  at = land.courts[bird]
+  for slot in 0..20 {
+    id = grounds.scatter(color, none, at, at, true) else panic("the tin is empty")
+    expect grounds.make_in_place(id, :pick_up(bird)) and grounds.display(bird, at, slot)
+  }
+
+  List.filled_by(1000, _ => male.choose(edit grounds)).count(errand => errand is :keep_watch(_))
+}
+
+test "of two colors that are tied, only the first in his order keeps him at home" {
+  (first, second) = each((Color.yellow, Color.red), (Color.red, Color.yellow))
+  bird = male_who_puts(first, before: second)
+  expect stays_home(bird, first) > stays_home(bird, second) * 3
+  expect stays_home(bird, second) == stays_home(bird, :white)
+}

@@ -27,7 +27,7 @@ pub fn Portrait.of(male: Male, grounds: Grounds) -> Portrait {
     id: male.id,
     name: name_of(male.id),
     doing: describe(male.errand, grounds.in_beak(male.id).map(noun) else "something"),
-    favorite: taste.favorite(),
+    favorite: grounds.society.favorite(male.id),
     worths: Color.all.map(color => taste.worth(color) * 100 / highest_worth),
     day: male.time_spent.map(seconds => (seconds * 100.0 / lifetime).round().to_int_clamped()),
     is_guarding: grounds.society.is_guarded[male.id],

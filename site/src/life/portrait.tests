@@ -1,4 +1,5 @@
-import ./grounds { show }
+import ../rules/orders { male_who_puts }
+import ./grounds { show, show_all_but }
 
 test "a portrait weighs each color against an unseen one, and each pursuit against his life" {
   var grounds = Grounds.new(1)
@@ -9,7 +10,7 @@ test "a portrait weighs each color against an unseen one, and each pursuit again
 
   portrait = Portrait.of(male, grounds)
   expect portrait.name == "Felix Wattle" and portrait.doing == "Dancing for a visitor"
-  expect portrait.favorite == :violet and portrait.worths == [50, 100, 100, 24, 100, 100, 100, 100]
+  expect portrait.favorite == :white and portrait.worths == [50, 100, 100, 24, 100, 100, 100, 100]
   expect portrait.day == [0, 100, 0, 0] and portrait.is_guarding
 }
 
@@ -21,6 +22,19 @@ test "a look at something red beside something of his favorite color doesn't rai
   grounds.notice(2, [Int(Color.blue), Int(Color.red)])
   expect Portrait.of(male, grounds).worths[Int(Color.red)] <= before
   expect Portrait.of(male, grounds).worths[Int(Color.blue)] == 85
+}
+
+test "a male's card names the first of his tied colors, until he sees one of that color" {
+  var grounds = Grounds.new(1)
+  male = Male.new(male_who_puts(:yellow, before: :red), edit grounds)
+  show_all_but(edit grounds, male.id, [:red, :yellow])
+  portrait = Portrait.of(male, grounds)
+  expect portrait.favorite == :yellow and portrait.worths == [85, 85, 85, 100, 85, 100, 85, 85]
+
+  show(edit grounds, male.id, [(:green, 1)])
+  expect Portrait.of(male, grounds).favorite == :yellow
+  show(edit grounds, male.id, [(:yellow, 1)])
+  expect Portrait.of(male, grounds).favorite == :red
 }
 
 expect describe(:fetch(Int(Color.orange)), "") == "Going after an orange button"

@@ -1,9 +1,10 @@
 // What birds and people may do with trinkets. Other modules can read a Society's ledger, but they
 // can move a trinket only by `Society.make`, so its rules hold however the birds behave.
 import ./ledger { Deed, Ledger, Occasion }
+import ./orders { order_of }
 import ./places { BirdId, PatchId, Place, bird_count }
 import ./taste { Taste, is_fair_sight, is_taken_in }
-import ./trinkets { TrinketId, color_of }
+import ./trinkets { Color, TrinketId, color_of }
 
 pub const court_capacity = 32
 
@@ -59,6 +60,22 @@ pub fn Society.set_guarded(edit self, court: BirdId, is_guarded: Bool) {
 
 pub fn Society.worth(self, bird: BirdId, id: TrinketId) -> Int {
   @minds[bird].taste.worth(color_of(id))
+}
+
+// Whether no color is worth more to a bird than this one.
+spec fn Society.is_dearest(self, bird: BirdId, color: Color) -> Bool {
+  every other: Color {
+    @minds[bird].taste.worth(color) >= @minds[bird].taste.worth(other)
+  }
+}
+
+// The color that's worth most to him, and of several that are tied, the first in his own order.
+pub fn Society.favorite(self, bird: BirdId) -> Color {
+  claim @is_dearest(bird, result)
+  claim order_of(bird).first_where(color => @is_dearest(bird, color)) == result
+
+  order_of(bird).min_by(color => @minds[bird].taste.times_seen(color))
+    else panic("there are no colors")
 }
 
 // Whether every bird but this one knows and likes just what he did before.

@@ -114,3 +114,23 @@ test "with a full memory, a court of every color or of none changes no color's w
   (before, after) = look_after(violet_long_ago, if each(true, false) { Color.all } else { [] })
   for color in Color.all { expect after.worth(color) == before.worth(color) }
 }
+
+// Shows a bird one thing of every color but these, which leaves them tied as his dearest.
+pub fn show_all_but(edit society: Society, bird: BirdId, unseen: [Color]) {
+  society.glimpse(bird, Color.all.filter(color => not unseen.has(color)).map(color => Int(color)))
+}
+
+test "his favorite is the color that he has seen least, and of several, the first in his order" {
+  var society = Society.new()
+  for bird in 0..bird_count {
+    order = order_of(bird)
+    for color in order {
+      expect society.favorite(bird) == color
+      show(edit society, bird, [(color, 1)])
+    }
+
+    expect society.favorite(bird) == order[0]
+    show_all_but(edit society, bird, [:orange])
+    expect society.favorite(bird) == :orange
+  }
+}

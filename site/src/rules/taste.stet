@@ -94,13 +94,6 @@ fn Taste.make_room_for(edit self, sight: [Color]) {
   }
 }
 
-// A tie goes to the earlier color, so a bird who has seen nothing likes blue.
-pub fn Taste.favorite(self) -> Color {
-  claim every color: Color { @worth(result) >= @worth(color) }
-
-  Color.all.min_by(color => @times_seen(color)) else panic("there are no colors")
-}
-
 // This compares any two birds, or one bird at two times, as well as any two colors.
 pub proof fn rarer_is_dearer(one: Taste, color: Color, another: Taste, other_color: Color) {
   claim (one.times_seen(color) < another.times_seen(other_color))

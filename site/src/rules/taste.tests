@@ -6,11 +6,6 @@ fn after_seeing(colors: [Color]) -> Taste {
   taste
 }
 
-test "his favorite is the color that he has seen least" {
-  expect after_seeing([]).favorite() == :blue
-  expect after_seeing(Color.all.filter(color => color != :orange)).favorite() == :orange
-}
-
 test "a flood cheapens a color, until other sights have pushed it out of his mind" {
   var taste = after_seeing(List.filled(memory_span, Color.blue))
   expect taste.worth(:blue) * 40 < taste.worth(:red)

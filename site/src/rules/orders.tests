@@ -1,0 +1,8 @@
+// The first male whose order has one color before another.
+pub fn male_who_puts(color: Color, before: Color) -> BirdId {
+  for bird in 0..bird_count {
+    if order_of(bird).first_where(one => one == color or one == before) == color { return bird }
+  }
+
+  panic("no male has them in that order")
+}
