@@ -12,10 +12,15 @@ import ./page/stage { Stage }
 import ./page/story_card { Pins, StoryCard }
 import ./page/tray { Tray }
 import ./page/viewpoint
+import ./rules/orders { order_of }
+import ./rules/society { Society }
 import ./rules/taste { Taste }
 
 // Every sight in the forest comes by way of one of these, and each claims what it may be.
 claim never uses Taste.see except [Male.act, Male.glance_if_due, Visitor.judge]
+
+// A male's order settles his favorite and nothing else, so it has no part in any color's worth.
+claim never uses order_of except [Society.favorite]
 
 view Page() {
   <main class="dark" on.keydown.escape={attention.look_away()}>

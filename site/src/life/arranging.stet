@@ -1,4 +1,5 @@
 // How a male would like his court to look: each color in a band, with his favorite in the middle.
+import ../rules/orders { order_of }
 import ../rules/places { BirdId }
 import ../rules/society { court_capacity }
 import ../rules/trinkets { Color, TrinketId, color_count, color_of }
@@ -56,5 +57,7 @@ pub fn Plan.slot_for(self, color: Color) -> Slot? {
 
 // The trinket that he'd part with first. Of those that are worth the same, it's the farthest out.
 pub fn least_loved(grounds: Grounds, bird: BirdId) -> TrinketId? {
+  claim never uses order_of
+
   grounds.in_court(bird).min_by(id => (grounds.society.worth(bird, id), -grounds.pieces[id].slot))
 }

@@ -1,6 +1,7 @@
 // The small jobs that a male's day is made of. When he has gone to the place and spent a moment
 // there, `finish` does the job, and says which one follows from it.
 import shading { Vec2 }
+import ../rules/orders { order_of }
 import ../rules/places { BirdId }
 import ../rules/society { Move, are_others_unmoved }
 import ../rules/trinkets { TrinketId, color_of }
@@ -134,6 +135,7 @@ fn best_in_sight(bird: BirdId, at: Vec2, most: Int, edit grounds: Grounds) -> Tr
 fn look_around(bird: BirdId, at: Vec2, tries: Int, edit grounds: Grounds) -> Errand? {
   claim has_looked_around(old grounds, bird, at, grounds)
   claim has_kept_his_eyes_open(old grounds, bird, at, grounds)
+  claim never uses order_of
 
   has_gap = grounds.society.ledger.count(:court(bird)) < full_court
   best = best_in_sight(bird, at, 20, edit grounds)
@@ -145,6 +147,7 @@ fn look_around(bird: BirdId, at: Vec2, tries: Int, edit grounds: Grounds) -> Err
 pub fn glance(bird: BirdId, at: Vec2, edit grounds: Grounds) -> TrinketId? {
   claim has_looked_around(old grounds, bird, at, grounds)
   claim has_kept_his_eyes_open(old grounds, bird, at, grounds)
+  claim never uses order_of
 
   id = try best_in_sight(bird, at, 5, edit grounds)
   if is_wanted(bird, id, 300, grounds) { id } else { none }
@@ -163,6 +166,8 @@ pub fn raid(bird: BirdId, tries: Int, edit grounds: Grounds) -> Errand {
 }
 
 fn look_into(bird: BirdId, at: Vec2, court: BirdId, tries: Int, edit grounds: Grounds) -> Errand? {
+  claim never uses order_of
+
   if not grounds.look_into(bird, at, court) { return none }
   if not grounds.society.is_guarded[court]
       and grounds.society.coveted(bird, court) is some(id)

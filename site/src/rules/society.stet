@@ -78,6 +78,15 @@ pub fn Society.favorite(self, bird: BirdId) -> Color {
     else panic("there are no colors")
 }
 
+// The same tie always gives him the same favorite, whatever he has seen in between.
+pub proof fn a_tie_ends_the_same_way(earlier: Society, later: Society, bird: BirdId) {
+  require every color: Color {
+    earlier.is_dearest(bird, color) == later.is_dearest(bird, color)
+  }
+
+  claim earlier.favorite(bird) == later.favorite(bird)
+}
+
 // Whether every bird but this one knows and likes just what he did before.
 pub spec fn are_others_unmoved(before: Society, bird: BirdId, after: Society) -> Bool {
   every other: BirdId {
