@@ -192,6 +192,39 @@ fn pause_and_count(tab: BrowserTab) -> Int {
   left_in_tin(tab)
 }
 
+// Holds the mouse on bare ground for a second, by which time it's pouring.
+fn begin_pour(tab: BrowserTab) {
+  (at, full) = (in_window(bare_ground(Forest.settled())), left_in_tin(tab))
+  tab.point_at(canvas, F64(at.x), F64(at.y))
+  tab.pointer_down()
+  wait(1s)
+  expect full - left_in_tin(tab) > 10
+}
+
+// This touches bare ground that's well away from the pour.
+fn check_next_touch(tab: BrowserTab) {
+  before = pause_and_count(tab)
+  touch(tab, bare_ground(Forest.settled(), from: 4))
+  wait(1s)
+  expect before - left_in_tin(tab) == 9
+}
+
+test "the browser's menu ends a pour by the mouse, and the next touch scatters one handful" {
+  set_time_limit(32m)
+  tab = open_forest()
+  begin_pour(tab)
+  tab.press("ContextMenu")
+  wait(100ms)
+  before = pause_and_count(tab)
+  wait(5s)
+  expect left_in_tin(tab) == before
+
+  tab.pointer_up()
+  wait(200ms)
+  expect left_in_tin(tab) == before
+  check_next_touch(tab)
+}
+
 type Interruption = incoming_call | second_finger | another_tab
 
 test "a press that's interrupted scatters no more, and the next touch still works" {
