@@ -225,6 +225,59 @@ test "the browser's menu ends a pour by the mouse, and the next touch scatters o
   check_next_touch(tab)
 }
 
+test "a finger that's held still pours until it's lifted, though the phone asks for its menu" {
+  set_time_limit(32m)
+  tab = open_forest()
+  at = in_window(bare_ground(Forest.settled()))
+  tab.finger_down(canvas, F64(at.x), F64(at.y))
+  wait(each(300ms, 1s))
+  tab.fire_event(canvas, "contextmenu")
+  wait(300ms)
+  pouring = left_in_tin(tab)
+  wait(1s)
+  expect 30 < pouring - left_in_tin(tab) < 40
+
+  tab.finger_up()
+  wait(100ms)
+  lifted = pause_and_count(tab)
+  wait(1s)
+  expect left_in_tin(tab) == lifted
+  check_next_touch(tab)
+}
+
+// After any of these, the page may never hear the mouse's button let go.
+type Distraction = menu_key | menu_on_forest | menu_on_panel | another_tab
+
+test "once the mouse may have been let go unheard, its press scatters no more, and the next works" {
+  set_time_limit(32m)
+  tab = open_forest()
+  at = in_window(bare_ground(Forest.settled()))
+  distraction = each(Distraction.all)
+  for held in [200ms, 1s] {
+    tab.point_at(canvas, F64(at.x), F64(at.y))
+    tab.pointer_down()
+    wait(held)
+    match distraction {
+      :menu_key => tab.press("shift+f10")
+      :menu_on_forest => tab.fire_event(canvas, "contextmenu")
+      :menu_on_panel => tab.fire_event(css(".tray"), "contextmenu")
+      :another_tab => {
+        tab.hide()
+        tab.show()
+      }
+    }
+
+    wait(100ms)
+    before = pause_and_count(tab)
+    wait(1s)
+    tab.pointer_up()
+    wait(200ms)
+    expect left_in_tin(tab) == before and tab.count(css(".card-of")) == 0
+  }
+
+  check_next_touch(tab)
+}
+
 type Interruption = incoming_call | second_finger | another_tab
 
 test "a press that's interrupted scatters no more, and the next touch still works" {
