@@ -50,6 +50,7 @@ Nothing else is proved, and the proofs say nothing of a step that panics. Tests 
 - A path marks each owner at the point where he parted with the trinket. So a male who threw it out is marked in his court, and the next stop is where it landed.
 - Trinkets are never made or destroyed. You share one tin with the passers-by, who put back whatever has lain unwanted for about three minutes. So something that you scatter may already have a past.
 - A touch finds the trinket or male that's drawn in front, or else the nearest. So a trinket that's wholly hidden, as in a heap, can't be touched until it's uncovered. A touch passes through females and sticks.
+- A press ends when you leave the tab or the window, or open the browser's menu, since the page may never hear you let go. While a finger or a pen is on the forest the menu doesn't open, so a long press goes on pouring.
 - Every visit starts from the same forest, and nothing is saved.
 
 ## The code
@@ -62,4 +63,4 @@ Nothing else is proved, and the proofs say nothing of a step that panics. Tests 
 
 The page uses Stet's look, icons, tooltips, extra/gestures and extra/zoomable's buttons. It leaves out `Zoomable` itself, which scales markup, since the forest has to be redrawn at each scale. The cards aren't dialogs, which are modal, since the forest has to stay touchable behind them. It leaves out widgets/shortcuts too, since extra/gestures already reads the camera's keys.
 
-To check a change, run `stet prove --thorough`, and then `stet test --thorough --scripts`. The tests that draw take a few minutes.
+To check a change, run `stet prove --thorough`, and then `stet test --thorough --scripts`. The tests that draw take a few minutes. test/menu.py needs Python 3, and checks in Chromium's imitation of a phone that a long press opens no menu.

@@ -11,6 +11,7 @@ import ./viewpoint
 const nudge = 8.0
 
 var pointers = Pointers.new()
+var is_by_mouse = true
 
 // Where the pointer is in the window.
 var pointer = Vec2.zero()
@@ -35,17 +36,26 @@ task pour {
   }
 }
 
-// Once the viewer has gone to another tab or window, the page may never hear him let go.
+// Once the viewer has gone to another tab or window, or to the browser's menu, the page may never
+// hear him let go.
 task let_go {
+  window.on_contextmenu(event => {
+    // A phone takes a finger or a pen that's held still as asking for its menu, but here it pours.
+    if @pointers.count() > 0 and not @is_by_mouse { event.prevent_default() } else { end_press() }
+  })
+
   loop {
     await Window.wait_for(["visibilitychange", "blur"])
-    (@pointers, @grip) = (Pointers.new(), :free)
+    end_press()
   }
 }
+
+fn end_press() { (@pointers, @grip) = (Pointers.new(), :free) }
 
 fn press(event: PointerEvent) {
   if event.button != 0 { return }
   @pointers.press(event)
+  @is_by_mouse = not event.touch and not event.pen
   @pointer = vec2(F32(event.x), F32(event.y))
   @grip = if @pointers.count() == 1 { :pressed } else { :free }
 }
