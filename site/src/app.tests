@@ -246,7 +246,7 @@ test "a finger that's held still pours until it's lifted, though the phone asks 
 }
 
 // After any of these, the page may never hear the mouse's button let go.
-type Distraction = menu_key | menu_on_forest | menu_on_panel | another_tab
+type Distraction = menu_key | menu_on_forest | menu_on_panel | another_tab | another_window
 
 test "once the mouse may have been let go unheard, its press scatters no more, and the next works" {
   set_time_limit(32m)
@@ -265,6 +265,10 @@ test "once the mouse may have been let go unheard, its press scatters no more, a
         tab.hide()
         tab.show()
       }
+
+      // The forest is the page's first control, so this takes the focus out of the page's window,
+      // which stays in view.
+      :another_window => tab.press("shift+tab")
     }
 
     wait(100ms)
