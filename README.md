@@ -4,11 +4,6 @@ A forest of 240 bowerbirds, drawn in the browser by WebGPU. Each male lays out b
 
     stet run    # serves it at http://127.0.0.1:8080, for a browser that has WebGPU
 
-## Questions for the owner
-- **Should a full memory ever ignore what he sees?** It does now, since he can't forget a color that he's looking at without making it dearer. In about one look into a court in eight, some color that's in it gets no cheaper, and in one in forty that's his favorite. The alternative is a memory that can overflow for a while.
-- **Should a male tire of what's in his own court?** He never counts it, so he can go on prizing a color that he stands among all day. Counting it would make hoards turn over by themselves.
-- **Should old history be dropped?** None is, so the page grows by roughly 15 MB for each hour of the forest's time, from 15 MB at the start. Trimming would break the unbroken history.
-
 ## What you can do
 - **Touch a trinket** to see everyone who has owned it, and its path through the forest. The story goes on while you watch.
 - **Touch a male or his court** to see his taste, how he spends his time, and whether he's on guard. A full bar is a color that he doesn't remember at all.
@@ -43,7 +38,12 @@ A test tries every possible tie on all 240 males. With all eight colors tied, ea
 
 Besides the proofs, a witness (site/src/life/witness.tests and diary.tests) watches the whole forest with its visitors, scolding, floods and an unruly viewer, at steps from no time at all to three seconds. He keeps his own record of every sight, theft and change of owner, and holds each bird's memory and each trinket's deeds and path against it.
 
-Nothing else is proved, and the proofs say nothing of a step that panics. Tests cover the males' habits, arranging, the visitors, floods, the camera, what a touch finds, the keys, a lost GPU, and the panels in ten sizes of window. Those in site/src/app.tests open the page with a GPU, and look in the picture for courts, bowers, trinkets, males, females, loot, a trinket's path and nightfall. They don't look for ferns, leaves, fireflies or a visitor's sparkles. The page has only been run on Chromium's software GPU, so its frame rate on a real one is unmeasured.
+Nothing else is proved, and the proofs say nothing of a step that panics. Tests cover the males' habits, arranging, the visitors, floods, the camera, what a touch finds, what ends a press, the keys, a lost GPU, and the panels in ten sizes of window. Those in site/src/app.tests open the page with a GPU, and look in the picture for courts, bowers, trinkets, males, females, loot, a trinket's path and nightfall. They don't look for ferns, leaves, fireflies or a visitor's sparkles. The page has only been run on Chromium's software GPU, so its frame rate on a real one is unmeasured. A long press hasn't been tried on a real phone, or with a pen.
+
+## The owner's decisions
+- **A full memory may ignore part of a sight,** since he can't forget a color that he's looking at without making it dearer. In about one look into a court in eight, some color that's in it gets no cheaper.
+- **A male doesn't count his own court,** so he can go on prizing a color that he stands among all day.
+- **No history is ever dropped.** The page starts at about 15 MB, and grows by 12 to 13 MB for each hour of the forest's time.
 
 ## Where the brief was silent
 - A court is guarded whenever its owner is at home, even if he's busy arranging or dancing.
@@ -56,7 +56,7 @@ Nothing else is proved, and the proofs say nothing of a step that panics. Tests 
 ## The code
 | Folder of site/src | What's there |
 |-|-|
-| rules | The ledger, taste and theft, in whole numbers, with their claims |
+| rules | The ledger, taste, the males' orders and theft, in whole numbers, with their claims |
 | life | The land, the birds and their errands, the passers-by, and the stories, with the claims about bodies and places |
 | art | The shaders. There are no images, since each shape is cut from a quad |
 | page | The frame loop, the camera, the pointer and the panels |
