@@ -32,7 +32,7 @@ It's proved that his memory of a court doesn't change unless his body is within 
 
 A bird remembers the colors of 240 trinkets at most. It's proved of each kind of sight that it reaches his memory: he makes room for it only by forgetting colors that aren't in it, oldest first, and takes in as much of it as that makes room for. So a color regains its worth only while he's looking at others, and once his memory is full, a sight of all eight changes nothing. The last 20 loose trinkets that he counted aren't seen again, so they're no part of a sight. It's proved that a glance or a look around has something in its sight, unless it finds nothing near him, or finds one of those. It's only tested that it finds all that's near him, how many of those catch his eye, how often he looks, and that fashions move: a flood ends one within a minute, and blue comes back some minutes after its flood.
 
-**No color wins ties because of its place in the tray.** Each male has his own order of the eight colors, which never changes and is the same on every visit. It's proved that no color is worth more to him than his *favorite*, and that of several that are tied, it's the first in his order, so the same tie always gives him the same one. It's proved too that his order is read for nothing else, and isn't read when he picks a trinket to fetch, steal or throw out. (Of those that are worth the same, he throws out the one that lies farthest out, however it got there.) It's only tested that this favorite is the one that's on his card, is counted on the panel, gets the middle of his court and keeps him at home.
+**No color wins ties because of its place in the tray.** Each male has his own order of the eight colors, which never changes and is the same on every visit. It's proved that no color is worth more to him than his *favorite*, and that of several that are tied, it's the first in his order, so the same tie always gives him the same one. It's proved too that his order is read only to find his favorite, and that the functions that pick a trinket to fetch, steal or throw out read neither. (Of those that are worth the same, he throws out the one that lies farthest out, however it got there.) It's only tested that this favorite is the one that's on his card, is counted on the panel, gets the middle of his court and keeps him at home.
 
 A test tries every possible tie on all 240 males. With all eight colors tied, each wins for exactly 30. With two, each wins for 100 to 140, and with three to seven, for an equal share, give or take a third of it. Where two colors have as many males, the panel names the earlier one.
 
