@@ -13,6 +13,11 @@ A forest of 240 bowerbirds, drawn in the browser by WebGPU. Each male lays out b
 
 A day lasts two and a half minutes. If your device asks for less motion, the forest starts paused. Scattering, flooding or sweeping sets it going.
 
+## How the females choose
+- **Her score.** She scores a court as she leaves off watching, just before she takes in the sight. Each trinket earns her bar for its color, and double if no other color comes between the trinkets of that color. Empty places separate nothing, and the spare on the rim is seen, but earns nothing and separates nothing. A male who's dancing wins her as an admirer if the score beats the running average of her scores.
+- **Her choice.** A visit counts if he's dancing as she leaves off. When the day ends she chooses the male of her best visit that counted, or of two as good, the earlier. She finishes the visit in hand, flies to his avenue, and celebrates for five seconds. That's no visit and no sight, and nothing to him.
+- **The court of the day.** The male whom most females chose wins. A tie goes to the higher best visit that he was chosen for, and then to the earlier. His bower is marked until the next day ends, and his court is kept as a still life, as it lay at that visit. The gallery has the latest twelve.
+
 ## The rules
 The rules about owning and seeing are in site/src/rules. The birds and the viewer can move a trinket only through `Society.make`, so what's proved there holds however they behave. The claims on `Grounds` and `Forest` tie those rules to where the trinkets and the birds' bodies really are. They hold for any length of step, and whatever the viewer does. In a step each male has one *turn*, and site/src/life/conduct.stet says what he may do in it.
 
@@ -51,6 +56,11 @@ Nothing else is proved, and the proofs say nothing of a step that panics. Tests 
 - Trinkets are never made or destroyed. You share one tin with the passers-by, who put back whatever has lain unwanted for about three minutes. So something that you scatter may already have a past.
 - A touch finds the trinket or male that's drawn in front, or else the nearest. So a trinket that's wholly hidden, as in a heap, can't be touched until it's uncovered. A touch passes through females and sticks.
 - A press ends when you leave the tab or the window, or open the browser's menu, since the page may never hear you let go. While a finger or a pen is on the forest the menu doesn't open, so a long press goes on pouring.
+- The places of a pattern count "outward" in the order in which he fills them, so round each ring in turn, and from side to side in a pair of heaps.
+- He's dancing whenever his card says so, which includes his hop to the spot, and a dance that he began for another female.
+- The visit in hand is the one that she's flying to, watching or admiring when the day ends.
+- Of two visits that end in the same step of the forest's clock, the earlier is that of the female with the lower number.
+- A winner still owns a trinket that's in his beak, or that he lost and got back.
 - Every visit starts from the same forest, and nothing is saved.
 
 ## The code
