@@ -450,12 +450,14 @@ test "a thief carries his loot in his beak, and a ring spreads from where it lay
   expect ring.count(color => max(color.r, max(color.g, color.b)) > 170) == 12
 }
 
-// The latest theft that's well away from the forest's edge, where the camera can't center on it.
+// The latest theft that's well away from the forest's edge, where the camera can't center on it,
+// and whose ring has spread clear of the loot.
 fn fresh_theft(forest: Forest) -> (Int, Int) {
   thefts = forest.males.filter_map(male => {
     loot = try forest.grounds.in_beak(male.id)
     is_inland = ((male.body.at - land.size / 2) / land.size).max_abs_component() < 0.4
-    if male.pursuit == :stealing and is_inland { (male.id, loot) } else { none }
+    has_spread = forest.grounds.pieces[loot].moved < forest.grounds.now
+    if male.pursuit == :stealing and is_inland and has_spread { (male.id, loot) } else { none }
   })
 
   thefts.max_by(((_, loot)) => forest.grounds.pieces[loot].moved) else panic("nobody is stealing")
@@ -490,7 +492,7 @@ test "touching a bower introduces its owner, and rings his court" {
   portrait = Portrait.of(forest.males[first_court], forest.grounds)
   touch(tab, land.bower(first_court) - vec2(1, 1))
   wait(200ms)
-  expect tab.texts(css(".card-of hgroup > *")) == [portrait.name, "Rearranging his court"]
+  expect tab.texts(css(".card-of hgroup > *")) == [portrait.name, "Searching the ground"]
   expect tab.texts(css(".pursuits dd")) == portrait.day.map(share => "{share}%")
   expect tab.has_text(css(".summary"), "He prizes {portrait.favorite.name}")
   expect tab.has_text(css(".summary"), "His court is guarded.")

@@ -176,8 +176,8 @@ test "through a flood of the opening forest, fashion moves and no sight makes it
   forest.flood(blue)
   expect watch_sights(edit forest, 60) > 3000
   expect prizing(forest, :blue) < 10
-  expect watch_sights(edit forest, 240) > 12_000
-  expect prizing(forest, :blue) > 40
+  expect watch_sights(edit forest, 300) > 15_000
+  expect prizing(forest, :blue) > 50
 }
 
 const step_lengths: List<F32> = [0, 0.008, 0.016, 0.033, 0.1, 0.1, 0.1, 0.25, 0.25, 3]

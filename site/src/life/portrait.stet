@@ -1,6 +1,6 @@
 // What there is to know about one male.
 import ../rules/places { BirdId }
-import ../rules/taste { highest_worth, is_fair_sight }
+import ../rules/taste { is_fair_sight }
 import ../rules/trinkets { Color, TrinketId, color_of, kind_of }
 import ./errands { Errand }
 import ./grounds { Grounds }
@@ -28,7 +28,7 @@ pub fn Portrait.of(male: Male, grounds: Grounds) -> Portrait {
     name: name_of(male.id),
     doing: describe(male.errand, grounds.in_beak(male.id).map(noun) else "something"),
     favorite: grounds.society.favorite(male.id),
-    worths: Color.all.map(color => taste.worth(color) * 100 / highest_worth),
+    worths: Color.all.map(color => taste.bar(color)),
     day: male.time_spent.map(seconds => (seconds * 100.0 / lifetime).round().to_int_clamped()),
     is_guarding: grounds.society.is_guarded[male.id],
     admirers: male.admirers,

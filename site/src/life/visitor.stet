@@ -7,19 +7,24 @@ import ./body { Body }
 import ./grounds { Grounds }
 import ./land
 import ./male { Male }
+import ./score { Score, layout_of }
 
 pub const visitor_count = 60
 const watching_seconds: F32 = 3.5
 
 pub type Mood = arriving | watching | delighted
 
-// `standard` is a running average of the courts that she has seen, which one has to beat.
+// What she made of a male's court.
+pub data Verdict { male: BirdId, score: Score }
+
+// `standard` is a running average of her scores, which a court has to beat. `verdict` is her last.
 pub type Visitor {
   pub readonly body: Body,
   pub readonly court: BirdId,
   pub readonly mood: Mood = :watching,
   taste: Taste,
   standard: Int = 0,
+  pub readonly verdict: Verdict? = none,
 }
   // Her taste changes only when she judges a court.
   claim every method except [step, judge] { identical(@taste, old @taste) }
@@ -71,12 +76,12 @@ fn Visitor.judge(edit self, grounds: Grounds) -> Bool {
   claim is_fair_sight(old @taste, grounds.in_court(@court).map(color_of), @taste)
   claim is_taken_in(old @taste, grounds.in_court(@court).map(color_of), @taste)
 
-  colors = grounds.in_court(@court).map(color_of)
-  appeal = colors.sum(color => @taste.worth(color))
-  @taste.see(colors)
+  score = Score.of(layout_of(@court, grounds), @taste)
+  @taste.see(grounds.in_court(@court).map(color_of))
 
-  is_impressive = appeal > @standard
-  @standard = (@standard + appeal) / 2
+  is_impressive = score.total() > @standard
+  @standard = (@standard + score.total()) / 2
+  @verdict = Verdict { male: @court, score }
   is_impressive
 }
 

@@ -21,7 +21,10 @@ pub fn Taste.times_seen(self, color: Color) -> Size {
 pub fn Taste.worth(self, color: Color) -> Int { 100_000 / (@times_seen(color) + 6) }
 
 // The worth of a color that he doesn't remember at all.
-pub const highest_worth = Taste.new().worth(:blue)
+const highest_worth = Taste.new().worth(:blue)
+
+// A color's worth as a whole percentage of that, which is the height of its bar on a card.
+pub fn Taste.bar(self, color: Color) -> Int { @worth(color) * 100 / highest_worth }
 
 // A sight is all that a bird takes in at one moment. No color that's in it gains worth by it, and
 // no other color loses any.
