@@ -204,7 +204,8 @@ fn begin_pour(tab: BrowserTab) {
 // This touches bare ground that's well away from the pour.
 fn check_next_touch(tab: BrowserTab) {
   before = pause_and_count(tab)
-  touch(tab, bare_ground(Forest.settled(), from: 4))
+  forest = Forest.settled()
+  touch(tab, bare_ground(forest, away_from: bare_ground(forest)))
   wait(1s)
   expect before - left_in_tin(tab) == 9
 }
@@ -492,7 +493,7 @@ test "touching a bower introduces its owner, and rings his court" {
   portrait = Portrait.of(forest.males[first_court], forest.grounds)
   touch(tab, land.bower(first_court) - vec2(1, 1))
   wait(200ms)
-  expect tab.texts(css(".card-of hgroup > *")) == [portrait.name, "Searching the ground"]
+  expect tab.texts(css(".card-of hgroup > *")) == [portrait.name, "Dancing for a visitor"]
   expect tab.texts(css(".pursuits dd")) == portrait.day.map(share => "{share}%")
   expect tab.has_text(css(".summary"), "He prizes {portrait.favorite.name}")
   expect tab.has_text(css(".summary"), "His court is guarded.")

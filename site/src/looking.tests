@@ -75,10 +75,11 @@ pub fn touch(tab: BrowserTab, at: Vec2) {
   tab.pointer_up()
 }
 
-// A point near the middle of the window with nothing on it. `from` is the first angle to try.
-pub fn bare_ground(forest: Forest, from: Int = 0) -> Vec2 {
-  for k in from..60 {
+// A point near the middle of the window with nothing on it.
+pub fn bare_ground(forest: Forest, away_from: Vec2? = none) -> Vec2 {
+  for k in 0..60 {
     at = land.courts[first_court] + direction(F32(k)) * 5.6
+    if away_from is some(other) and (at - other).length() < 6 { continue }
     is_empty = land.clearance(at) > 1.5 and forest.grounds.loose_near(at, 1).is_empty()
     if is_empty and forest.males.all(male => (male.body.at - at).length() > 4) { return at }
   }

@@ -9,7 +9,7 @@ const flying_speed: F32 = 8
 // How far ahead of its feet a bird's beak touches the ground.
 pub const beak_reach: F32 = 1.0
 
-pub type Pose = upright | pecking | peering | scolding | dancing
+pub type Pose = upright | pecking | peering | scolding | dancing | leaping
 
 // A bird is always on a trip `from` one point `to` another, or waiting at the end of one. `side` is
 // 1 if it will then face right, and -1 for left. `facing`, `height`, `bow` and `flourish` change
@@ -90,7 +90,7 @@ fn Body.stand(edit self, seconds: F32) {
     },
     seconds,
   )
-  @flourish = ease(@flourish, if @pose is :scolding | :dancing { 1 } else { 0 }, seconds)
+  @flourish = ease(@flourish, if @pose is :scolding | :dancing | :leaping { 1 } else { 0 }, seconds)
 }
 
 fn Body.travel(edit self, seconds: F32) {

@@ -54,7 +54,7 @@ fn Courtship.end_day(edit self) {
   choices = bests.map(best => best?.male)
   votes = List.filled_by(bird_count, male => choices.count(choice => choice == male))
   chosen = bests.filter_map(best => best)
-  winning = chosen.max_by(dance => (votes[dance.male], dance.score, -dance.number))
+  winning: read Dance? = chosen.max_by(dance => (votes[dance.male], dance.score, -dance.number))
 
   @times_chosen = List.filled_by(bird_count, male => @times_chosen[male] + votes[male])
   if winning is some(best) {

@@ -4,22 +4,25 @@ import ../rules/places { BirdId, bird_count }
 import ../rules/society { Society, are_birds_left_alone }
 import ../rules/trinkets { Color, TrinketId }
 import ./conduct { is_fair_turn, is_inside_ring }
-import ./fashion { Fashion, day_seconds }
+import ./courtship { Courtship, FemaleId, visitor_count }
+import ./fashion { Fashion, day_at, day_seconds }
 import ./founding
 import ./grounds { Grounds }
 import ./male { Male }
 import ./passers_by { PassersBy }
 import ./sowing { Choice, Flood }
-import ./visitor { Visitor, visitor_count }
+import ./visitor { Visitor }
 
 pub type Forest {
   pub readonly grounds: Grounds,
   pub readonly males: List<Male>,
   pub readonly visitors: List<Visitor>,
   pub readonly fashion: Fashion,
+  pub readonly courtship: Courtship,
   passers_by: PassersBy,
   floods: List<Flood> = [],
-} where males.size == bird_count
+} where males.size == bird_count and visitors.size == visitor_count
+  claim every id: FemaleId { @visitors[id].id == id }
   claim every id: BirdId { @males[id].id == id }
   // A court is marked as guarded when its owner's body is inside its ring, and only then.
   claim every id: BirdId {
@@ -47,8 +50,16 @@ pub fn Forest.new(seed: Int, start: F64 = 0.0) -> Forest {
     grounds.set_guarded(id, males[id].is_home())
   }
 
-  visitors = List.filled_by(visitor_count, k => Visitor.new(k * bird_count / visitor_count))
-  Forest { grounds, males, visitors, fashion: Fashion.new(), passers_by: PassersBy.new() }
+  visitors = List.filled_by(visitor_count, id => Visitor.new(id))
+  courtship = Courtship.new(day_at(grounds.now))
+  Forest {
+    grounds,
+    males,
+    visitors,
+    fashion: Fashion.new(),
+    courtship,
+    passers_by: PassersBy.new(),
+  }
 }
 
 // The forest that the viewer finds has been going since yesterday, so its trinkets have stories.
@@ -132,9 +143,11 @@ fn Forest.catch_trespasser(edit self, id: BirdId) {
   @males[court].scold(copy @males[id].body.at, edit @grounds)
 }
 
+// The day ends first, since a visit that ends in this step belongs to the new one.
 fn Forest.step_visitors(edit self, seconds: F32) {
+  @courtship.turn_to(day_at(@grounds.now))
   for edit visitor in @visitors {
-    visitor.step(edit @males[visitor.court], edit @grounds, seconds)
+    visitor.step(edit @males[visitor.court], edit @grounds, edit @courtship, seconds)
   }
 }
 

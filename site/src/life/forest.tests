@@ -6,6 +6,7 @@ import ./designs { slot_position }
 import ./grounds { counted_by }
 import ./land
 import ./male { Pursuit, act, glance_if_due, is_glance_due }
+import ./visitor { watch }
 import ./witness { Outset, Witness }
 
 // This judges the birds by where their bodies are, and not by what the Society has been told.
@@ -167,6 +168,7 @@ fn is_same(one: Forest, other: Forest) -> Bool {
     and one.males == other.males
     and one.visitors == other.visitors
     and one.fashion == other.fashion
+    and one.courtship == other.courtship
 }
 
 test "through a flood of the opening forest, fashion moves and no sight makes its colors dearer" {
@@ -256,4 +258,25 @@ test "whatever the viewer does, each trinket lies where the ledger says that it 
       :beak(bird) => expect forest.males[bird].errand is :set_down(_, _) | :throw_out(_)
     }
   }
+}
+
+test "a visit that ends just before midnight counts for the old day, and one just after for the new" {
+  start = each(148.75, 149.0)
+  var forest = Forest.new(1, start: start)
+  watch(edit forest.visitors[0], 7)
+  for _ in 0..6 {
+    forest.grounds.pass_time(0.25)
+    forest.step_visitors(0.25)
+  }
+
+  expect forest.courtship.day == 2
+  expect (forest.courtship.choices[0], forest.courtship.best_for(0)?.male)
+    == (if start < 149.0 { (7, none) } else { (none, 7) })
+}
+
+test "the forest opens on the second day, with the first's winner and his still life" {
+  courtship = Forest.settled().courtship
+  [still] = courtship.gallery else panic("there isn't just one still life")
+  expect courtship.day == 2 and still.day == 1 and courtship.winner == still.best.male
+  expect still.best.layout.size >= 30 and still.votes == courtship.times_chosen.max()
 }

@@ -1,40 +1,53 @@
 // A female, who goes from court to court. She has her own taste, which is formed as a male's is.
 import shading { vec2 }
-import ../rules/places { BirdId }
+import ../rules/places { BirdId, bird_count }
 import ../rules/taste { Taste, is_fair_sight, is_taken_in }
 import ../rules/trinkets { color_of }
-import ./body { Body }
+import ./body { Body, Pose }
+import ./courtship { Courtship, FemaleId, visitor_count }
 import ./grounds { Grounds }
 import ./land
 import ./male { Male }
 import ./score { Score, layout_of }
 
-pub const visitor_count = 60
 const watching_seconds: F32 = 3.5
+const celebrating_seconds: F32 = 5
 
-pub type Mood = arriving | watching | delighted
+// The first three make up a visit. She's `seeking` on her way to the male whom she chose.
+pub type Mood = arriving | watching | delighted | seeking | celebrating
 
 // What she made of a male's court.
 pub data Verdict { male: BirdId, score: Score }
 
 // `standard` is a running average of her scores, which a court has to beat. `verdict` is her last.
+// `set_out_on` is the day on which she last set out for a court.
 pub type Visitor {
+  pub readonly id: FemaleId,
   pub readonly body: Body,
   pub readonly court: BirdId,
   pub readonly mood: Mood = :watching,
   taste: Taste,
   standard: Int = 0,
   pub readonly verdict: Verdict? = none,
+  set_out_on: Int = 0,
 }
   // Her taste changes only when she judges a court.
   claim every method except [step, judge] { identical(@taste, old @taste) }
 
-pub fn Visitor.new(court: BirdId) -> Visitor {
-  Visitor { body: Body.new(land.bower(court)), court, taste: Taste.new() }
+// The females start out evenly spread among the courts.
+pub fn Visitor.new(id: FemaleId) -> Visitor {
+  court = id * bird_count / visitor_count
+  Visitor { id, body: Body.new(land.bower(court)), court, taste: Taste.new() }
 }
 
-// `host` owns the court that she's visiting.
-pub fn Visitor.step(edit self, edit host: Male, edit grounds: Grounds, seconds: F32) {
+// `host` owns the court that she's at, or on her way to.
+pub fn Visitor.step(
+  edit self,
+  edit host: Male,
+  edit grounds: Grounds,
+  edit courtship: Courtship,
+  seconds: F32,
+) {
   spec sight = (old grounds).in_court(old @court).map(color_of)
 
   // She takes in the court that she has been watching as she leaves off, and at no other time.
@@ -49,26 +62,33 @@ pub fn Visitor.step(edit self, edit host: Male, edit grounds: Grounds, seconds: 
   if not @body.is_done() { return }
   match @mood {
     :arriving => @stay(:watching, watching_seconds + grounds.between(0, 2))
-    :watching => {
-      if @judge(grounds) and host.errand is :dance {
-        host.win_admirer()
-        @stay(:delighted, 2.5)
-      } else {
-        @move_on(edit grounds)
-      }
-    }
-    :delighted => @move_on(edit grounds)
+    :watching => @leave_off(edit host, edit grounds, edit courtship)
+    :seeking => @stay(:celebrating, celebrating_seconds)
+    :delighted | :celebrating => @move_on(edit grounds, courtship)
   }
+}
+
+fn Visitor.leave_off(edit self, edit host: Male, edit grounds: Grounds, edit courtship: Courtship) {
+  is_impressed = @judge(grounds)
+  if host.errand is not :dance { return @move_on(edit grounds, courtship) }
+
+  verdict = @verdict else panic("she has just judged the court")
+  courtship.record(@id, @court, verdict.score.total(), layout_of(@court, grounds))
+  if not is_impressed { return @move_on(edit grounds, courtship) }
+
+  host.win_admirer()
+  @stay(:delighted, 2.5)
 }
 
 fn Visitor.stay(edit self, mood: Mood, seconds: F32) {
   @mood = mood
-  @body.go(
-    @body.at,
-    @body.at + vec2(1, 0),
-    if mood == :delighted { :dancing } else { :upright },
-    seconds,
-  )
+  pose = match mood {
+    :delighted => Pose.dancing
+    :celebrating => Pose.leaping
+    else => Pose.upright
+  }
+
+  @body.go(@body.at, @body.at + vec2(1, 0), pose, seconds)
 }
 
 // Returns whether the court is better than she's used to.
@@ -85,9 +105,16 @@ fn Visitor.judge(edit self, grounds: Grounds) -> Bool {
   is_impressive
 }
 
-fn Visitor.move_on(edit self, edit grounds: Grounds) {
-  @court = grounds.rng.choice(land.neighbors[@court]) else panic("the court has no neighbors")
-  @mood = :arriving
+// Her first flight of a day is to the male whom she chose the day before.
+fn Visitor.move_on(edit self, edit grounds: Grounds, courtship: Courtship) {
+  if @set_out_on < courtship.day and courtship.choices[@id] is some(chosen) {
+    (@court, @mood) = (chosen, :seeking)
+  } else {
+    @court = grounds.rng.choice(land.neighbors[@court]) else panic("the court has no neighbors")
+    @mood = :arriving
+  }
+
+  @set_out_on = courtship.day
   in_avenue = grounds.somewhere_near(land.bower(@court), 0.3)
   @body.go(in_avenue, in_avenue + vec2(1, 0), :upright, 0)
 }

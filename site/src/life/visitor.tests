@@ -3,7 +3,7 @@ import ./score { taste_for_blue }
 
 pub fn taste_of(visitor: Visitor) -> Taste { visitor.taste }
 
-fn furnish(edit grounds: Grounds, court: BirdId, colors: [Color]) {
+pub fn furnish(edit grounds: Grounds, court: BirdId, colors: [Color]) {
   at = land.courts[court]
   for slot, color in colors {
     id = grounds.scatter(color, none, at, at, true) else panic("the tin is empty")
@@ -31,8 +31,10 @@ test "a fine court wins her only if its owner is there to dance" {
     host.step(edit grounds, 1.5)
   }
 
+  var courtship = Courtship.new(1)
   visitor.stay(:watching, 1)
-  for _ in 0..11 { visitor.step(edit host, edit grounds, 0.1) }
+  for _ in 0..11 { visitor.step(edit host, edit grounds, edit courtship, 0.1) }
+  expect courtship.dances.map(dance => dance.score) == (if is_home { [4000] } else { [] })
   expect host.admirers == (if is_home { 1 } else { 0 })
   expect visitor.mood == (if is_home { :delighted } else { :arriving })
 }
@@ -80,4 +82,84 @@ test "the same trinkets impress her when they're neat, and not when they're mudd
   score = if colors == neat { 748 } else { 398 }
   expect visitor.judge(grounds) == (standard == score - 1)
   expect visitor.standard == (standard + score) / 2
+}
+
+// Has her watch a court for one more second.
+pub fn watch(edit visitor: Visitor, court: BirdId) {
+  (visitor.court, visitor.body) = (court, Body.new(land.bower(court)))
+  visitor.stay(:watching, 1)
+}
+
+fn male_at(court: BirdId, is_home: Bool, edit grounds: Grounds) -> Male {
+  var male = Male.new(court, edit grounds)
+  if not is_home { male.hear_patter(land.courts[court] + 9, edit grounds) }
+  if not is_home { male.step(edit grounds, 1.5) }
+  male
+}
+
+test "she passes over a better court whose owner was out, and one that's only as good" {
+  var grounds = Grounds.new(1), visitor = Visitor.new(0), courtship = Courtship.new(1)
+  var scores = List<Int?>()
+  for (court, blues, reds) in [(1, 4, 1), (2, 7, 0), (3, 4, 1), (1, 0, 0)] {
+    furnish(edit grounds, court, List.filled(blues, Color.blue) + List.filled(reds, Color.red))
+    var host = male_at(court, court != 2, edit grounds)
+
+    // By her second visit to the first court, she remembers six blue things too.
+    visitor.taste = taste_for_blue()
+    if blues == 0 { visitor.taste.see(List.filled(6, Color.blue)) }
+    watch(edit visitor, court)
+    for _ in 0..2 { visitor.step(edit host, edit grounds, edit courtship, 0.5) }
+    scores.push(visitor.verdict?.score.total())
+  }
+
+  expect scores == [900, 1400, 900, 500]
+  expect courtship.dances.map(dance => (dance.male, dance.score)) == [(1, 900), (3, 900), (1, 500)]
+  courtship.turn_to(2)
+  expect courtship.choices[0] == 1
+}
+
+test "she chooses her only dancer though his court is empty, and nobody if he was out" {
+  is_home = each(true, false)
+  var grounds = Grounds.new(1), visitor = Visitor.new(0), courtship = Courtship.new(1)
+  var host = male_at(0, is_home, edit grounds)
+  watch(edit visitor, 0)
+  for _ in 0..2 { visitor.step(edit host, edit grounds, edit courtship, 0.5) }
+  courtship.turn_to(2)
+  expect courtship.choices[0] == (if is_home { 0 } else { none })
+
+  visitor.move_on(edit grounds, courtship)
+  expect visitor.mood == (if is_home { :seeking } else { :arriving })
+}
+
+test "she finishes her visit, celebrates for five seconds unseeing and unseen, and goes on" {
+  var grounds = Grounds.new(1), visitor = Visitor.new(0), courtship = Courtship.new(1)
+  furnish(edit grounds, 130, neat)
+  furnish(edit grounds, 0, neat)
+  var host = male_at(0, true, edit grounds), chosen = male_at(130, each(true, false), edit grounds)
+  courtship.record(0, 130, 748, [])
+  courtship.turn_to(2)
+
+  visitor.stay(:arriving, 1)
+  var moods = [visitor.mood].list()
+  while visitor.court == 0 {
+    visitor.step(edit host, edit grounds, edit courtship, 0.125)
+    if moods.last() != visitor.mood { moods.push(visitor.mood) }
+  }
+
+  expect moods == [:arriving, :watching, :delighted, :seeking] and visitor.court == 130
+  (her, him, society, record) = (copy visitor, copy chosen, copy grounds.society, copy courtship)
+  var seconds = 0.0
+  while visitor.court == 130 {
+    if visitor.mood == :celebrating {
+      expect (visitor.body.at - land.bower(130)).length() < 0.31
+      seconds += 0.125
+    }
+
+    visitor.step(edit chosen, edit grounds, edit courtship, 0.125)
+  }
+
+  expect seconds == 5.0 and visitor.mood == :arriving and land.neighbors[130].has(visitor.court)
+  expect visitor.taste == her.taste and visitor.verdict == her.verdict
+  expect chosen == him and grounds.society == society and courtship == record
+  expect courtship.times_chosen[130] == 1
 }
