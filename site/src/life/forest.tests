@@ -6,6 +6,7 @@ import ./designs { slot_position }
 import ./grounds { counted_by }
 import ./land
 import ./male { Pursuit, act, glance_if_due, is_glance_due }
+import ./matches { Matches }
 import ./visitor { watch }
 import ./witness { Outset, Witness }
 
@@ -279,4 +280,38 @@ test "the forest opens on the second day, with the first's winner and his still 
   [still] = courtship.gallery else panic("there isn't just one still life")
   expect courtship.day == 2 and still.day == 1 and courtship.winner == still.best.male
   expect still.best.layout.size >= 30 and still.votes == courtship.times_chosen.max()
+}
+
+// Takes a step as `step` does, with the witness watching the females.
+fn step_for(edit matches: Matches, edit forest: Forest, seconds: F32) {
+  forest.grounds.pass_time(seconds)
+  forest.passers_by.step(edit forest.grounds, seconds)
+  forest.step_floods(seconds)
+  for id in 0..bird_count { forest.take_turn(id, seconds) }
+  (visitors, were_dancing) = (copy forest.visitors, forest.males.map(male => male.errand is :dance))
+  forest.step_visitors(seconds)
+  matches.watch(visitors, were_dancing, forest)
+  forest.fashion.step(forest.grounds.society, forest.grounds.now)
+}
+
+test "for thirteen days, floods and all, each score, choice and still life is what a witness saw" {
+  set_time_limit(5m)
+  var forest = Forest.new(1), unwatched = Forest.new(1), rng = random.new(1)
+  var matches = Matches.of(forest)
+  while forest.grounds.now < 13.5 * 150.0 {
+    whim = if rng.chance(0.2) { Whim.flood(blue) } else { Whim.sweep(Color.all[rng.below(8)]) }
+    indulge(edit forest, whim)
+    indulge(edit unwatched, whim)
+    for _ in 0..100 {
+      seconds = step_lengths[rng.below(step_lengths.size)]
+      step_for(edit matches, edit forest, seconds)
+      unwatched.step(seconds)
+    }
+
+    matches.check_gallery(forest)
+  }
+
+  expect is_same(forest, unwatched)
+  expect forest.courtship.gallery.map(still => still.day) == List.filled_by(12, k => 13 - k)
+  expect matches.celebrations == forest.courtship.times_chosen.sum() and matches.celebrations > 700
 }

@@ -1,0 +1,108 @@
+// The witness's book of the dances. He scores each court by hand as a female leaves it, works out
+// each day for himself, and keeps his own copy of every still life.
+import ../rules/places { BirdId, bird_count }
+import ../rules/trinkets { Color, TrinketId, color_of }
+import ./courtship { FemaleId, judge_by_hand }
+import ./forest { Forest }
+import ./land
+import ./score { score_by_hand }
+import ./visitor { Visitor, taste_of }
+
+// `places` has what lay in each slot.
+data Sketch { day: Int, visit: (FemaleId, BirdId, Int), votes: Int, places: List<TrinketId?> }
+
+// `courts` goes with `visits`. `owed` has whom each female has still to fly to.
+pub type Matches {
+  day: Int,
+  visits: List<(FemaleId, BirdId, Int)> = [],
+  courts: List<List<TrinketId?>> = [],
+  owed: List<BirdId?> = List.filled(60, none),
+  times_chosen: List<Int> = List.filled(bird_count, 0),
+  sketches: List<Sketch> = [],
+  pub readonly celebrations: Int = 0,
+}
+
+// The forest has to be new, since he takes nobody's word for anything.
+pub fn Matches.of(forest: Forest) -> Matches { Matches { day: day_of(forest) } }
+
+fn day_of(forest: Forest) -> Int { (forest.grounds.now / 150.0).floor().to_int_clamped() + 1 }
+
+// `before` and `were_dancing` are from just before the females' part of a step.
+pub fn Matches.watch(edit self, before: [Visitor], were_dancing: [Bool], forest: Forest) {
+  if day_of(forest) > @day { @end_day(forest) }
+  for k, was in before {
+    now = forest.visitors[k]
+    if now.mood == was.mood { continue }
+    match now.mood {
+      :arriving => expect @owed[k] is none and land.neighbors[was.court].has(now.court)
+      :seeking => expect @owed[k].take() == now.court and was.mood != :arriving
+      :celebrating => {
+        expect (now.body.at - land.bower(was.court)).length() < 0.31
+        @celebrations += 1
+      }
+      :watching | :delighted => expect now.court == was.court
+    }
+
+    if was.mood != :watching { continue }
+    places = places_in(was.court, forest)
+    score = score_by_hand(places.map(place => place.map(color_of)), taste_of(was))
+    expect now.verdict?.score.total() == score
+
+    // A female who comes before her in the step may have set him dancing.
+    is_called = forest.visitors[..k].any(other => {
+      other.court == was.court and other.mood == :watching and before[other.id].mood == :watching
+    })
+
+    if were_dancing[was.court] or (is_called and forest.males[was.court].errand is :dance) {
+      @visits.push((k, was.court, score))
+      @courts.push(places)
+    }
+  }
+
+  expect forest.courtship.dances.map(dance => (dance.female, dance.male, dance.score)) == @visits
+}
+
+fn places_in(court: BirdId, forest: Forest) -> List<TrinketId?> {
+  var places = List.filled<TrinketId?>(32, none)
+  for id, piece in forest.grounds.pieces {
+    if forest.grounds.place_of(id) == :court(court) { places[piece.slot] = id }
+  }
+
+  places
+}
+
+fn Matches.end_day(edit self, forest: Forest) {
+  (chosen, best) = judge_by_hand(@visits)
+  @owed = chosen.map(visit => visit.map(k => @visits[k].1))
+  for male in @owed.filter_map(male => male) { @times_chosen[male] += 1 }
+  expect forest.courtship.choices == @owed and forest.courtship.times_chosen == @times_chosen
+  expect forest.courtship.winner == best.map(k => @visits[k].1)
+  if best is some(k) {
+    votes = @owed.count(male => male == @visits[k].1)
+    @sketches.insert(0, Sketch { day: @day, visit: @visits[k], votes, places: @courts[k] })
+  }
+
+  (@day, @visits, @courts) = (@day + 1, [], [])
+}
+
+// Each still life is as he sketched it, however long ago that was.
+pub fn Matches.check_gallery(self, forest: Forest) {
+  shown = forest.courtship.gallery.map(still => {
+    best = still.best
+    var places = List.filled<TrinketId?>(32, none)
+    for placed in best.layout {
+      expect replace(edit places[placed.slot], placed.trinket) is none
+    }
+
+    Sketch {
+      day: still.day,
+      visit: (best.female, best.male, best.score),
+      votes: still.votes,
+      places,
+    }
+  })
+
+  expect shown == @sketches[..min(@sketches.size, 12)]
+  expect forest.courtship.days_won
+    == List.filled_by(bird_count, male => @sketches.count(sketch => sketch.visit.1 == male))
+}
