@@ -1,8 +1,8 @@
 // Satin bowerbirds, seen from the side. Each is drawn facing right with its feet at (0, 0), and its
 // quad mirrors it to face left.
 import shading {
-  Quad, Rgb, Rgba, Vec2, abs, floor, fract, direction, mix, random, saturate, sin, smoothstep, srgb,
-  transparent, vec2, white,
+  Quad, Rgb, Rgba, Vec2, abs, cos, floor, fract, direction, mix, random, saturate, sin, smoothstep,
+  srgb, transparent, vec2, white,
 }
 import ../life/body { Body }
 import ./brush { Lens, coverage, over, paint, shadow, shadow_direction }
@@ -44,10 +44,14 @@ pub fn Bird.of(body: Body, seed: Int, now: F64, is_female: Bool = false) -> Bird
   flight = if body.is_flying() { smoothstep(0, 0.25, body.height) } else { 0 }
   fidget = sin(own_time * 1.7) * 0.04 + smoothstep(0.8, 0.9, sin(own_time * 0.8)) * 0.2
   prance = body.flourish * sin(own_time * 9)
+
+  // A bird who leaps turns round in the air.
+  joy = if body.pose == :leaping { body.flourish } else { 0 }
+  facing = mix(body.facing, cos(own_time * 4.5), joy)
   Bird {
     at: body.at,
-    height: body.height + abs(prance) * 0.3,
-    facing: if body.facing < 0 { min(body.facing, -0.3) } else { max(body.facing, 0.3) },
+    height: body.height + mix(abs(prance) * 0.3, abs(sin(own_time * 4.5)) * 0.9, joy),
+    facing: if facing < 0 { min(facing, -0.3) } else { max(facing, 0.3) },
     pitch: mix(body.bow * 1.02 + fidget * (1 - body.bow) + prance * 0.25, 0.45, flight),
     open: max(flight, body.flourish),
     beat: mix(0.85 + prance * 0.15, 0.15 + sin(own_time * 24) * 0.85, flight),

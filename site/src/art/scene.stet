@@ -14,7 +14,7 @@ import ./daylight { Daylight }
 import ./ferns { Frond }
 import ./floor { Leaf }
 import ./signs
-import ./sparks { Spark }
+import ./sparks { Heart, Spark }
 import ./stamps { stamp }
 import ./thread
 import ./treasures { Treasure }
@@ -57,6 +57,7 @@ pub fn draw(
     draw_birds(edit pass, forest, lens)
     pass.fill_with_alpha(:multiply, _ => light.sun.opaque())
     draw_sparks(edit pass, signs.in_view(forest, light.night, lens), lens)
+    draw_hearts(edit pass, signs.hearts_in_view(forest, lens), lens)
     if watched_male is some(id) {
       draw_sparks(edit pass, signs.around(forest.males[id], lens), lens)
     }
@@ -93,6 +94,10 @@ fn draw_story(edit pass: RenderPass, story: Story, lens: Lens) {
 
 fn draw_sparks(edit pass: RenderPass, shown: [Spark], lens: Lens) {
   stamp(edit pass, Buffer.of(shown), one => one.quad(lens), (one, uv) => one.color_at(uv, lens))
+}
+
+fn draw_hearts(edit pass: RenderPass, shown: [Heart], lens: Lens) {
+  stamp(edit pass, Buffer.of(shown), one => one.quad(), (one, uv) => one.color_at(uv, lens))
 }
 
 fn draw_treasures(edit pass: RenderPass, shown: [Treasure], lens: Lens) {

@@ -8,7 +8,7 @@ import ../life/male { Male, guard_radius }
 import ../rules/trinkets { TrinketId, color_of }
 import ./birds { Bird }
 import ./brush { Lens }
-import ./sparks { Spark }
+import ./sparks { Heart, Spark }
 import ./treasures
 
 const gold = srgb(0xffe08a)
@@ -40,6 +40,24 @@ pub fn in_view(forest: Forest, night: F32, lens: Lens) -> List<Spark> {
 
   if night > 0 { add_fireflies(edit sparks, night, lens) }
   sparks
+}
+
+// Hearts stream out all round a female who's celebrating.
+pub fn hearts_in_view(forest: Forest, lens: Lens) -> List<Heart> {
+  var hearts = List<Heart>()
+  for visitor in forest.visitors {
+    if visitor.mood != :celebrating or not lens.shows(visitor.body.at, 6) { continue }
+    for k in 0..9 {
+      age = fract(lens.time * 0.55 + F32(k) * 0.382 + random(visitor.id))
+      hearts.push(Heart {
+        at: visitor.body.middle() + direction(-pi * (F32(k) / 7 - 0.07)) * (1.3 + age * 2),
+        size: 0.16 + age * 0.26 + lens.point * 2,
+        opacity: saturate(sin(age * pi) * 2.5),
+      })
+    }
+  }
+
+  hearts
 }
 
 // One ring follows a male, and another shows how near he has to be to guard his court.

@@ -23,3 +23,22 @@ test "fireflies come out only at night" {
   expect in_view(forest, 0, everything).is_empty()
   expect in_view(forest, 1, everything).size == firefly_count
 }
+
+test "a female who celebrates leaps among hearts, and an admirer has only her sparkles" {
+  var forest = Forest.new(1, start: 100.0)
+  forest.skip(66)
+  celebrants = forest.visitors.filter(visitor => visitor.mood == :celebrating)
+  admirers = forest.visitors.filter(visitor => visitor.mood == :delighted)
+  expect celebrants.size > 2 and admirers.size > 0
+
+  hearts = hearts_in_view(forest, everything)
+  expect hearts.size == celebrants.size * 9
+  expect hearts.all(heart => celebrants.any(her => (her.body.at - heart.at).length() < 4.2))
+  expect in_view(forest, 0, everything).count(spark => spark.color == gold) == admirers.size * 14
+
+  for her in celebrants + admirers {
+    if her.body.flourish < 1 { continue }
+    heights = List.filled_by(20, k => Bird.of(her.body, her.id, F64(k) / 20.0).height)
+    expect heights.any(height => height > 0.8) == (her.mood == :celebrating)
+  }
+}
