@@ -1,10 +1,20 @@
-// What the males are called.
+// What the birds are called.
 import ../rules/places { BirdId }
+import ./courtship { FemaleId }
 
 const given_names = """
   Jasper Otto Felix Basil Rufus Milo Cosmo Hugo Ivo Percy Linus Amos Caspar Dov Emil Finn Gus Hector
   Idris Jules Kit Leo Monty Ned Orson Pip Quill Remy Silas Tam Ulric Vito Wilf Xavi Yuri Zeb Arlo
   Bram Clem Ezra Fitz
+  """.words()
+  .list()
+  .map(word => Text(word))
+
+const female_names = """
+  Ada Bea Cleo Dora Edie Flora Greta Hazel Iris June Kira Lotte Mabel Nell Olive Pearl Queenie Rosa
+  Sybil Tess Una Vera Willa Xena Yara Zelda Alma Blanche Cora Delia Elsie Faye Gwen Hattie Ida Josie
+  Kate Lena Maud Nina Opal Posy Ruth Stella Thea Ursula Viola Wren Yvette Zoe Agnes Bonnie Clara
+  Daphne Esme Freya Gilda Hester Ines Juno
   """.words()
   .list()
   .map(word => Text(word))
@@ -21,4 +31,10 @@ pub fn name_of(bird: BirdId) -> Text {
   "{given_names[bird % given_names.size]} {family_names[bird % family_names.size]}"
 }
 
-expect Set.of(List.filled_by(240, bird => name_of(bird))).size == 240
+pub fn name_of_female(female: FemaleId) -> Text {
+  "{female_names[female]} {family_names[female * 7 % family_names.size]}"
+}
+
+expect Set.of(
+  List.filled_by(240, k => name_of(k)) + List.filled_by(60, k => name_of_female(k))
+).size == 300

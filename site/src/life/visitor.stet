@@ -2,7 +2,7 @@
 import shading { vec2 }
 import ../rules/places { BirdId, bird_count }
 import ../rules/taste { Taste, is_fair_sight, is_taken_in }
-import ../rules/trinkets { color_of }
+import ../rules/trinkets { Color, color_of }
 import ./body { Body, Pose }
 import ./courtship { Courtship, FemaleId, visitor_count }
 import ./grounds { Grounds }
@@ -16,8 +16,8 @@ const celebrating_seconds: F32 = 5
 // The first three make up a visit. She's `seeking` on her way to the male whom she chose.
 pub type Mood = arriving | watching | delighted | seeking | celebrating
 
-// What she made of a male's court.
-pub data Verdict { male: BirdId, score: Score }
+// What she made of a male's court. The visit has counted if he was dancing.
+pub data Verdict { male: BirdId, score: Score, has_counted: Bool = false }
 
 // `standard` is a running average of her scores, which a court has to beat. `verdict` is her last.
 // `set_out_on` is the day on which she last set out for a court.
@@ -39,6 +39,8 @@ pub fn Visitor.new(id: FemaleId) -> Visitor {
   court = id * bird_count / visitor_count
   Visitor { id, body: Body.new(land.bower(court)), court, taste: Taste.new() }
 }
+
+pub fn Visitor.bar(self, color: Color) -> Int { @taste.bar(color) }
 
 // `host` owns the court that she's at, or on her way to.
 pub fn Visitor.step(
@@ -72,7 +74,8 @@ fn Visitor.leave_off(edit self, edit host: Male, edit grounds: Grounds, edit cou
   is_impressed = @judge(grounds)
   if host.errand is not :dance { return @move_on(edit grounds, courtship) }
 
-  verdict = @verdict else panic("she has just judged the court")
+  edit verdict = @verdict else panic("she has just judged the court")
+  verdict.has_counted = true
   courtship.record(@id, @court, verdict.score.total(), layout_of(@court, grounds))
   if not is_impressed { return @move_on(edit grounds, courtship) }
 

@@ -1,7 +1,8 @@
-import ../rules/trinkets { Color }
 import ./score { taste_for_blue }
 
 pub fn taste_of(visitor: Visitor) -> Taste { visitor.taste }
+
+pub fn with_taste(taste: Taste) -> Visitor { Visitor { ..Visitor.new(0), taste } }
 
 pub fn furnish(edit grounds: Grounds, court: BirdId, colors: [Color]) {
   at = land.courts[court]
@@ -35,6 +36,7 @@ test "a fine court wins her only if its owner is there to dance" {
   visitor.stay(:watching, 1)
   for _ in 0..11 { visitor.step(edit host, edit grounds, edit courtship, 0.1) }
   expect courtship.dances.map(dance => dance.score) == (if is_home { [4000] } else { [] })
+  expect visitor.verdict?.has_counted == is_home
   expect host.admirers == (if is_home { 1 } else { 0 })
   expect visitor.mood == (if is_home { :delighted } else { :arriving })
 }
@@ -55,7 +57,7 @@ const neat: List<Color> = [:blue, :blue, :red, :red, :red, :green]
 const muddled: List<Color> = [:blue, :red, :blue, :red, :red, :green]
 
 test "she scores a court before she takes it in, so it scores less if she comes straight back" {
-  var grounds = Grounds.new(1), visitor = Visitor { ..Visitor.new(0), taste: taste_for_blue() }
+  var grounds = Grounds.new(1), visitor = with_taste(taste_for_blue())
   furnish(edit grounds, 0, neat)
   _ = visitor.judge(grounds)
   expect visitor.verdict?.score.total() == 748
@@ -65,7 +67,7 @@ test "she scores a court before she takes it in, so it scores less if she comes 
 }
 
 test "she sees the spare on the rim, though it earns nothing" {
-  var grounds = Grounds.new(1), visitor = Visitor { ..Visitor.new(0), taste: taste_for_blue() }
+  var grounds = Grounds.new(1), visitor = with_taste(taste_for_blue())
   furnish(edit grounds, 0, neat)
   at = land.courts[0]
   spare = grounds.scatter(:red, none, at, at, true) else panic("the tin is empty")
