@@ -43,8 +43,11 @@ h2 { margin: 0; font-family: var(--font-heading); font-size: 1.15rem; font-weigh
 
 .card-of { display: flex; flex-direction: column; gap: 8px; }
 
-/* A story scrolls, so its card is the only one that can be squeezed. */
-.card-of:has(.chapters) { min-height: 0; }
+/* Only a card that has a part that scrolls can be squeezed. */
+.card-of:has(.chapters, .scrolling) { min-height: 0; }
+.scrolling { min-height: 0; margin: 0 -4px; padding: 0 4px; overflow-y: auto; }
+.scrolling > small { display: block; }
+.scrolling .worths { margin: 6px 0 8px; }
 .card-of > header { display: flex; justify-content: space-between; align-items: start; }
 .card-of hgroup p { margin: 0; }
 
@@ -59,6 +62,11 @@ h2 { margin: 0; font-family: var(--font-heading); font-size: 1.15rem; font-weigh
 .pursuits { display: flex; justify-content: space-between; margin: 0; text-align: center; }
 .pursuits dt { color: #bfb59e; font-size: 0.8rem; font-weight: 400; }
 .pursuits dd { margin: 0; font-variant-numeric: tabular-nums; }
+
+.name { min-height: 0; padding: 0; color: #a9c9ff; font: inherit; vertical-align: baseline; }
+.earnings { margin: 4px 0; padding: 0; list-style: none; font-size: 0.85rem; font-variant-numeric: tabular-nums; }
+.earnings li { display: grid; grid-template-columns: auto 1fr auto; gap: 6px; align-items: center; margin: 0; }
+.earnings i { width: 10px; height: 10px; border-radius: 50%; }
 
 .pins { position: fixed; inset: 0; overflow: hidden; pointer-events: none; }
 .pins .numeral { position: absolute; translate: -50% -32px; box-shadow: 0 0 0 1.5px #fff, 0 2px 6px 2px #000; }
@@ -110,6 +118,7 @@ h2 { margin: 0; font-family: var(--font-heading); font-size: 1.15rem; font-weigh
   .column { width: min(100vw - 16px, 420px); max-height: 40dvh; gap: 6px; }
   .premise, .column:has(.card-of) :is(.masthead, .fashion) { display: none; }
   .fashion { position: static; width: auto; display: grid; grid-template-columns: auto 1fr; gap: 0 12px; align-items: center; }
+  .scrolling .worths { height: 32px; margin: 2px 0 6px; }
   .fashion svg { height: 24px; margin: 0; }
   .fashion .hint { display: none; }
   .offers { grid-column: 1 / -1; grid-auto-flow: column; margin-top: 6px; }

@@ -7,6 +7,7 @@ import ./life/visitor { Visitor }
 import ./page/attention
 import ./page/fashion_panel { FashionPanel }
 import ./page/portrait_card { PortraitCard }
+import ./page/profile_card { ProfileCard }
 import ./page/session { Pace }
 import ./page/stage { Stage }
 import ./page/story_card { Pins, StoryCard }
@@ -30,6 +31,7 @@ view Page() {
       <Masthead/>
       if attention.story is some(story) { <StoryCard story={story}/> }
       if attention.portrait is some(portrait) { <PortraitCard portrait={portrait}/> }
+      if attention.profile is some(profile) { <ProfileCard profile={profile}/> }
       <FashionPanel/>
     </div>
     <Tray/>
@@ -58,7 +60,7 @@ view Masthead() {
         "Each bowerbird prizes the color he has seen least, and will steal it from a neighbor who's out."
       </p>
       <p class="hint">
-        "Touch a trinket to see where it has been, or a bird to meet him. Touch the ground to scatter more, or hold to pour. Drag to wander."
+        "Touch a trinket to see where it has been, or a bird to meet him or her. Touch the ground to scatter more, or hold to pour. Drag to wander."
       </p>
     }
   </header>

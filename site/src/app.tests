@@ -10,7 +10,7 @@ import ./life/portrait { Portrait }
 import ./life/sowing { Choice }
 import ./looking {
   bare_ground, canvas, color_at, color_in_window, draw, in_window, window, nearest_color, touch,
-  is_in_plain_sight, is_in_view, open_forest, trinket_color_at,
+  is_in_plain_sight, is_in_view, left_in_tin, open_forest, trinket_color_at,
 }
 import ./page/camera { Camera, first_court }
 import ./rules/trinkets { color_of, kind_of }
@@ -121,10 +121,6 @@ test "the same forest is drawn after any losses of the GPU, whichever frames the
     expect shows_bower(tab) and left_in_tin(tab) == stock
     tab.set_gpu_drawing(false)
   }
-}
-
-fn left_in_tin(tab: BrowserTab) -> Int {
-  tab.texts(css(".stock"))[0].cut(' ').0.replace(",", "").to_int() else panic("no number")
 }
 
 test "touching the ground scatters a handful of the chosen color there" {
@@ -546,7 +542,7 @@ const window_sizes = [
   (1280, 800),
 ]
 
-// Leaves out the rows of a story, which scroll.
+// Leaves out the rows of a story and the inside of a female's card, which scroll.
 fn check_layouts(tab: BrowserTab) {
   for (width, height) in window_sizes {
     tab.resize(width, height)
@@ -556,7 +552,7 @@ fn check_layouts(tab: BrowserTab) {
       expect is_within(panel, whole) and not panels[..k].any(other => other.overlaps(panel))
     }
 
-    for part in tab.bounding_boxes(css(".panel :is(h1, h2, p, button, dl, ol)")) {
+    for part in tab.bounding_boxes(css(".panel :is(h1, h2, p, button, dl, ol, .scrolling):not(.scrolling *)")) {
       expect panels.any(panel => is_within(part, panel))
     }
   }
@@ -564,11 +560,16 @@ fn check_layouts(tab: BrowserTab) {
   tab.resize(900, 600)
 }
 
-test "in any window, with either card or none, the panels are apart and hold all their parts" {
+test "in any window, with any card or none, the panels are apart and hold all their parts" {
   set_time_limit(32m)
   tab = open_forest()
-  touch(tab, land.bower(first_court) - vec2(1, 1))
+  touch(tab, land.bower(first_court) - vec2(0, 0.7))
   wait(200ms)
+  expect tab.count(css(".earnings")) == 1
+  check_layouts(tab)
+  tab.click(css("hgroup .name"))
+  wait(200ms)
+  expect tab.count(css(".pursuits")) == 1
   check_layouts(tab)
   tab.click("Find the most stolen thing")
   wait(200ms)

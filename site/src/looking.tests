@@ -12,11 +12,20 @@ import ./rules/trinkets { Color }
 pub const window = vec2(900, 600)
 pub const canvas = css("canvas")
 
-pub fn open_forest() -> BrowserTab {
+pub fn open_forest() -> BrowserTab { open_in(open_blank_tab(), 900, 600) }
+
+pub const phone = vec2(390, 760)
+
+pub fn open_on_phone() -> BrowserTab {
   tab = open_blank_tab()
+  tab.add_touch_screen()
+  open_in(tab, 390, 760)
+}
+
+fn open_in(tab: BrowserTab, width: Int, height: Int) -> BrowserTab {
   tab.add_gpu()
   tab.set_gpu_drawing(false)
-  tab.resize(900, 600)
+  tab.resize(width, height)
   tab.set_reduced_motion(true)
   tab.set_frame_rate(10)
   tab.visit("/")
@@ -85,4 +94,8 @@ pub fn bare_ground(forest: Forest, away_from: Vec2? = none) -> Vec2 {
   }
 
   panic("the ground is crowded")
+}
+
+pub fn left_in_tin(tab: BrowserTab) -> Int {
+  tab.texts(css(".stock"))[0].cut(' ').0.replace(",", "").to_int() else panic("no number")
 }

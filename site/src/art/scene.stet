@@ -3,6 +3,7 @@ import browser
 import gpu { Buffer }
 import graphics { Frame, RenderPass }
 import shading { Vec2, black, gray, mix, smoothstep }
+import ../life/courtship { FemaleId }
 import ../life/forest { Forest }
 import ../life/land
 import ../life/story { Story }
@@ -44,6 +45,7 @@ pub fn draw(
   forest: Forest,
   story: Story?,
   watched_male: BirdId?,
+  watched_female: FemaleId?,
   lens: Lens,
 ) {
   light = Daylight.at(forest.grounds.now)
@@ -60,6 +62,10 @@ pub fn draw(
     draw_hearts(edit pass, signs.hearts_in_view(forest, lens), lens)
     if watched_male is some(id) {
       draw_sparks(edit pass, signs.around(forest.males[id], lens), lens)
+    }
+
+    if watched_female is some(id) {
+      draw_sparks(edit pass, [signs.ring_around(forest.visitors[id].body, lens)], lens)
     }
 
     if story is some(told) { draw_story(edit pass, told, lens) }

@@ -1,6 +1,7 @@
 // Small lights that draw the eye to what's happening: a theft, a visitor's delight, or nightfall.
 import math { pi }
 import shading { Vec2, direction, fract, random, saturate, sin, srgb, vec2, white }
+import ../life/body { Body }
 import ../life/forest { Forest }
 import ../life/grounds { Piece }
 import ../life/land
@@ -66,8 +67,12 @@ pub fn around(male: Male, lens: Lens) -> List<Spark> {
   color = if male.is_home() { gold } else { alarm_red }
   [
     Spark { at: land.courts[male.id], radius: guard_radius, thickness, color },
-    Spark { at: male.body.middle(), radius: 1.35, thickness, color: white, opacity: 0.8 },
+    ring_around(male.body, lens),
   ]
+}
+
+pub fn ring_around(body: Body, lens: Lens) -> Spark {
+  Spark { at: body.middle(), radius: 1.35, thickness: lens.point * 1.3, color: white, opacity: 0.8 }
 }
 
 // A ring spreads from the gap that the loot has left, and a fading trail leads to the thief's beak.

@@ -2,6 +2,7 @@
 import ../life/forest { Forest }
 import ../life/land
 import ../life/portrait { Portrait }
+import ../life/profile { Profile }
 import ../life/story { Story }
 import ./touching { Subject }
 import ./viewpoint
@@ -9,6 +10,10 @@ import ./viewpoint
 pub var subject: Subject? = none
 pub var story: Story? = none
 pub var portrait: Portrait? = none
+pub var profile: Profile? = none
+
+// Whether the card takes the focus. A touch on the forest leaves the focus there.
+pub var takes_focus = false
 
 pub fn watch(subject: Subject) {
   look_away()
@@ -16,7 +21,16 @@ pub fn watch(subject: Subject) {
   viewpoint.start_tracking()
 }
 
-pub fn look_away() { (@subject, @story, @portrait) = (none, none, none) }
+// This is for a button that may go when the card comes, and take the focus with it.
+pub fn go_to(subject: Subject) {
+  watch(subject)
+  @takes_focus = true
+}
+
+pub fn look_away() {
+  (@subject, @story, @portrait, @profile) = (none, none, none, none)
+  @takes_focus = false
+}
 
 // This is called on each frame, so a story goes on while it's being read.
 pub fn refresh(forest: Forest) {
@@ -30,6 +44,12 @@ pub fn refresh(forest: Forest) {
     some(:male(id)) => {
       viewpoint.track([land.courts[id], forest.males[id].body.at])
       @portrait = Portrait.of(forest.males[id], forest.grounds)
+    }
+    some(:female(id)) => {
+      // The room around her shows the court that she's at, and keeps her in view as she flies.
+      at = forest.visitors[id].body.at
+      viewpoint.track([at - 3, at + 3])
+      @profile = Profile.of(forest.visitors[id], forest.courtship)
     }
   }
 }

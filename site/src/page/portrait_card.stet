@@ -1,17 +1,12 @@
 // One male's taste, and how he spends his time.
 import ../life/male { Pursuit }
 import ../life/portrait { Portrait }
-import ../rules/trinkets { Color }
-import ./card { Card }
+import ./card { Bars, Card }
 
 pub view PortraitCard(portrait: Portrait) {
   <Card title={portrait.name} subtitle={portrait.doing}>
     <small>"What each color is worth to him"</small>
-    <div class="worths" aria-hidden="true">
-      for color in Color.all {
-        <div style.height="{portrait.worths[Int(color)]}%" style.background-color={color.css}></div>
-      }
-    </div>
+    <Bars heights={portrait.worths}/>
     <p class="summary">
       "He prizes {portrait.favorite.name}, and has won {portrait.admirers.with_noun("admirer", "admirers")}. "
       if portrait.is_guarding { "His court is guarded." } else { "His court lies open to thieves." }

@@ -2,6 +2,7 @@
 import shading { Vec2, vec2 }
 import ../art/birds { Bird }
 import ../art/treasures { Treasure }
+import ../life/courtship { FemaleId }
 import ../life/forest { Forest }
 import ../life/land
 import ../rules/places { BirdId }
@@ -11,14 +12,15 @@ import ../rules/trinkets { TrinketId }
 const slack: F32 = 7
 const max_slack: F32 = 0.4
 
-pub type Subject = trinket(TrinketId) | male(BirdId)
+pub type Subject = trinket(TrinketId) | male(BirdId) | female(FemaleId)
 
 // It's whatever is drawn at that very point, or else what's near. Touching a male's court or his
 // bower is as good as touching him. `scale` is the camera's.
 pub fn subject_at(at: Vec2, forest: Forest, scale: F32) -> Subject? {
   carried = forest.males.filter_map(male => forest.grounds.in_beak(male.id))
   if topmost(carried, at, forest) is some(id) { return :trinket(id) }
-  if male_covering(at, forest) is some(id) { return :male(id) }
+  birds = flock(forest)
+  if birds.last_where(one => one.bird.covers(at)) is some(one) { return one.subject }
   lying = lying_near(at, forest)
   if topmost(lying, at, forest) is some(id) { return :trinket(id) }
 
@@ -29,8 +31,11 @@ pub fn subject_at(at: Vec2, forest: Forest, scale: F32) -> Subject? {
     return :trinket(id)
   }
 
-  touched = forest.males.first_where(male => (male.body.middle() - at).length() < 0.9)
-  if touched is some(male) { return :male(male.id) }
+  if birds.min_by(one => (one.middle - at).length()) is some(one)
+      and (one.middle - at).length() < 0.9 {
+    return one.subject
+  }
+
   court = land.nearest_court(at)
   is_on_bower = (land.bower(court) - vec2(0, 1) - at).length() < 1.4
   if is_on_bower or land.clearance(at) < 0 { :male(court) } else { none }
@@ -58,9 +63,20 @@ fn topmost(trinkets: [TrinketId], at: Vec2, forest: Forest) -> TrinketId? {
   trinkets.last_where(id => drawn(id, forest) is some(treasure) and treasure.covers(at))
 }
 
-fn male_covering(at: Vec2, forest: Forest) -> BirdId? {
-  touched = forest.males.map(male => male.id).filter(id => bird_of(id, forest).covers(at))
-  touched.sorted_by(id => bird_of(id, forest).nearness()).last()
+data Figure { subject: Subject, bird: Bird, middle: Vec2 }
+
+// All the birds, in the order that they're drawn.
+fn flock(forest: Forest) -> List<Figure> {
+  males = forest.males.map(male => {
+    Figure { subject: :male(male.id), bird: bird_of(male.id, forest), middle: male.body.middle() }
+  })
+
+  females = forest.visitors.map(her => {
+    bird = Bird.of(her.body, her.id, forest.grounds.now, is_female: true)
+    Figure { subject: :female(her.id), bird, middle: her.body.middle() }
+  })
+
+  (males + females).sorted_by(one => one.bird.nearness())
 }
 
 // Those that rest within a touch's reach, and all that are on the move, wherever they'll land.

@@ -24,7 +24,7 @@ test "every trinket that isn't hidden can be touched, whether it's loose, on sho
     // Something else has to be in front of it.
     match picture_around(at, forest).last_where(shape => shape.is_solid_at(at)) {
       some(:treasure(top)) => expect top != drawn(id, forest) and is_trinket(touched, top)
-      some(:male(male, _)) => expect touched == Subject.male(male)
+      some(:bird(bird, _)) => expect touched == bird
       none => panic("it isn't drawn")
     }
   }
@@ -56,19 +56,39 @@ test "a touch on a male's breast finds him, and not a trinket that he hides" {
   }
 }
 
-type Shape = treasure(Treasure) | male(BirdId, Bird)
+test "a touch on or just beside a female in an avenue finds her, and one on its wall finds him" {
+  forest = Forest.new(1)
+  for her in forest.visitors {
+    expect subject_at(her.body.middle(), forest, 35) == Subject.female(her.id)
+    expect subject_at(her.body.middle() - vec2(0.3, 0.8), forest, 35) == Subject.female(her.id)
+    expect subject_at(her.body.middle() - vec2(1, 0.5), forest, 35) == Subject.male(her.court)
+  }
+}
 
-// The trinkets and males that are drawn around a point, from back to front.
+type Shape = treasure(Treasure) | bird(Subject, Bird)
+
+// The trinkets and birds that are drawn around a point, from back to front.
 fn picture_around(at: Vec2, forest: Forest) -> List<Shape> {
   close_up = Lens { ..lens, view: Camera2d { top_left: at - 9, size: vec2(18, 18) } }
-  flock = forest.males
+  males = forest.males
     .filter(male => close_up.shows(male.body.at, 5))
     .map(male => (male.id, Bird.of(male.body, male.id, forest.grounds.now)))
-    .sorted_by(((_, bird)) => bird.at.y + bird.height * 3)
+  females = forest.visitors
+    .filter(her => close_up.shows(her.body.at, 5))
+    .map(
+      her => (
+        Subject.female(her.id),
+        Bird.of(her.body, her.id, forest.grounds.now, is_female: true),
+      )
+    )
+  birds = males.map(((id, bird)) => (Subject.male(id), bird)) + females
 
   var shapes = treasures.lying_in_view(forest.grounds, close_up).map(one => Shape.treasure(one))
-  for (id, bird) in flock { shapes.push(:male(id, bird)) }
-  for (id, bird) in flock.sorted_by(((id, _)) => id) {
+  for (subject, bird) in birds.sorted_by(((_, bird)) => bird.at.y + bird.height * 3) {
+    shapes.push(:bird(subject, bird))
+  }
+
+  for (id, bird) in males {
     if forest.grounds.in_beak(id) is some(held) {
       shapes.push(:treasure(Treasure.of(held, bird.beak())))
     }
@@ -86,7 +106,7 @@ fn uv_in(quad: Quad, at: Vec2) -> Vec2? {
 fn Shape.is_solid_at(self, at: Vec2) -> Bool {
   match self {
     :treasure(one) => uv_in(one.quad(lens), at) is some(uv) and one.color_at(uv, lens).a > 0.8
-    :male(_, bird) => uv_in(bird.quad(), at) is some(uv) and bird.color_at(uv, lens).a > 0.5
+    :bird(_, bird) => uv_in(bird.quad(), at) is some(uv) and bird.color_at(uv, lens).a > 0.5
   }
 }
 
@@ -94,8 +114,8 @@ fn is_trinket(subject: Subject?, shown: Treasure) -> Bool {
   subject is some(:trinket(id)) and Treasure.of(id, shown.at).quirk == shown.quirk
 }
 
-test "wherever a trinket or a male shows in the picture, that's what a touch there finds" {
-  var forest = Forest.new(8), trinkets = 0, males = 0
+test "wherever a trinket or a bird shows in the picture, that's what a touch there finds" {
+  var forest = Forest.new(8), trinkets = 0, males = 0, females = 0
   forest.skip(30)
   for court in 0..240 by 10 {
     // Heaps are poured, and some are swept up again, so that things are in the air and fading.
@@ -113,14 +133,14 @@ test "wherever a trinket or a male shows in the picture, that's what a touch the
           expect is_trinket(subject_at(at, forest, 35), top)
           trinkets += 1
         }
-        some(:male(id, _)) => {
-          expect subject_at(at, forest, 35) == Subject.male(id)
-          males += 1
+        some(:bird(subject, bird)) => {
+          expect subject_at(at, forest, 35) == subject
+          if bird.is_female { females += 1 } else { males += 1 }
         }
         none => {}
       }
     }
   }
 
-  expect trinkets > 1000 and males > 100
+  expect trinkets > 1000 and males > 100 and females > 10
 }

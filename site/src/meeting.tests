@@ -1,0 +1,111 @@
+// The females on the page, and the names that lead from one bird to another.
+import shading { Vec2, random, vec2 }
+import test_tabs { BrowserTab, becomes_true, css, wait }
+import ./life/forest { Forest }
+import ./life/land
+import ./life/names { name_of, name_of_female }
+import ./life/profile { shown_in, sum_of, words_for, working_for }
+import ./life/visitor { Visitor }
+import ./looking {
+  canvas, color_in_window, draw, left_in_tin, open_forest, open_on_phone, phone, touch, window,
+}
+import ./page/camera { Camera, first_court }
+import ./rules/trinkets { Color }
+
+with test_tabs
+
+// She stands in the avenue of the court that the page opens on.
+fn first_visitor(forest: Forest) -> Visitor {
+  forest.visitors.first_where(her => her.court == first_court and her.mood == :watching)
+    else panic("the first court has no visitor")
+}
+
+fn title(tab: BrowserTab) -> Text { tab.texts(css(".card-of h2")).join(", ") }
+
+test "a female's card has her bars, her choices and the working of her last score" {
+  set_time_limit(32m)
+  (tab, forest) = (open_forest(), Forest.settled())
+  her = first_visitor(forest)
+  touch(tab, her.body.middle())
+  wait(1s)
+  expect tab.texts(css(".card-of hgroup > *")) == ["Blanche Tallow", "Visiting Cosmo Laurel"]
+  expect tab.texts(css(".summary"))
+    == ["Pip Tamarind leads today, with 2,048. Yesterday she chose Quill Coachwood."]
+  expect tab.texts(css(".verdict"))
+    == ["Her last score was 100 + 196 + 72 + 144 + 62 = 574, for Remy Sedge as he danced."]
+
+  // Those words are the forest's own.
+  leader = forest.courtship.best_for(her.id) else panic("nobody leads")
+  verdict = her.verdict else panic("she has scored nothing")
+  expect (name_of(leader.male), leader.score) == ("Pip Tamarind", 2048)
+  expect forest.courtship.choices[her.id].map(name_of) == "Quill Coachwood"
+  expect (name_of(verdict.male), verdict.score.total()) == ("Remy Sedge", 574)
+  expect tab.texts(css(".earnings span"))
+    == shown_in(verdict.score).flat_map(one => [words_for(one), working_for(one)])
+
+  bars = tab.bounding_boxes(css(".worths div"))
+  expect bars.map(bar => (bar.height / 0.56).round().to_int_clamped())
+    == Color.all.map(color => her.bar(color))
+}
+
+test "each name on her card leads to that male, and the focus goes to his card" {
+  set_time_limit(32m)
+  tab = open_forest()
+  touch(tab, first_visitor(Forest.settled()).body.middle())
+  wait(200ms)
+  name = each("Cosmo Laurel", "Pip Tamarind", "Quill Coachwood", "Remy Sedge")
+  tab.press_in(name, "enter")
+  wait(200ms)
+  expect title(tab) == name and tab.is_focused(css(".card-of"))
+}
+
+test "on a phone, a touch finds her in an avenue, and a name takes the view to his court" {
+  set_time_limit(32m)
+  (tab, forest) = (open_on_phone(), Forest.settled())
+  (her, stock) = (first_visitor(forest), left_in_tin(tab))
+  at = Camera.new(phone).to_window(her.body.middle())
+  tab.finger_down(canvas, F64(at.x), F64(at.y))
+  tab.finger_up()
+  wait(200ms)
+  expect title(tab) == name_of_female(her.id)
+
+  chosen = forest.courtship.choices[her.id] else panic("she chose nobody")
+  tab.tap(name_of(chosen))
+  wait(4s)
+  expect title(tab) == name_of(chosen) and left_in_tin(tab) == stock
+  expect tab.attribute("Pause", "aria-pressed") == "true"
+
+  // The ring around his court is gold or red, and is where the camera should have brought it.
+  camera = Camera.new(phone).including([land.courts[chosen], forest.males[chosen].body.at])
+  draw(tab)
+  ring = List.filled_by(7, k => {
+    color_in_window(tab, camera.to_window(land.courts[chosen] + vec2(0, 4)) + vec2(0, F32(k - 3)))
+  })
+
+  expect ring.any(color => color.r > 220 and color.b < 170)
+}
+
+test "her card and the view follow her to the male she chose, where she celebrates among hearts" {
+  set_time_limit(32m)
+  tab = open_forest()
+  touch(tab, first_visitor(Forest.settled()).body.middle())
+  wait(200ms)
+  tab.click("Hurry")
+  wait(24s)
+  tab.click("Play")
+  expect becomes_true(40s, () => tab.has_text(css("hgroup p"), "Celebrating"))
+  wait(2s)
+  tab.click("Pause")
+  chosen = tab.texts(css("hgroup .name"))[0]
+  expect tab.texts(css(".summary"))[0].ends_with("Yesterday she chose {chosen}.")
+
+  // This looks all over the part of the window that the panels leave clear.
+  draw(tab)
+  var hearts = 0
+  for k in 0..1500 {
+    color = color_in_window(tab, vec2(360, 72) + vec2(random(k), random(k + 5000)) * vec2(270, 396))
+    if color.r > 250 and 55 < color.g < 70 and 120 < color.b < 135 { hearts += 1 }
+  }
+
+  expect hearts >= 4
+}
