@@ -70,10 +70,17 @@ h2 { margin: 0; font-family: var(--font-heading); font-size: 1.15rem; font-weigh
 
 .pins { position: fixed; inset: 0; overflow: hidden; pointer-events: none; }
 .pins .numeral { position: absolute; translate: -50% -32px; box-shadow: 0 0 0 1.5px #fff, 0 2px 6px 2px #000; }
+.pins.foremost { z-index: 1; }
+
+.crown { position: absolute; translate: -50% -50%; display: grid; place-items: center; aspect-ratio: 1; border-radius: 50%; background: #ffcf40; color: #2b1d00; box-shadow: 0 0 0 2px #fff, 0 0 8px 6px #000c; }
+.crown svg { width: 20px; height: 20px; }
+.crown::after { content: ""; position: absolute; top: 100%; border: 7px solid transparent; border-top: 10px solid #fff; border-bottom: 0; filter: drop-shadow(0 1px 2px #000); }
 
 .fashion { position: fixed; top: var(--edge); right: var(--edge); width: 230px; }
 .fashion:not(:has(h2)) { display: none; }
 .fashion svg { display: block; width: 100%; height: 56px; margin-top: 6px; border-radius: 6px; }
+.winner { display: flex; gap: 8px; justify-content: space-between; align-items: center; grid-column: 1 / -1; margin-top: 6px; }
+.panel .winner p { margin: 0; }
 .offers { display: grid; gap: 6px; margin-top: 8px; }
 
 .tray {

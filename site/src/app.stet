@@ -5,6 +5,7 @@ import widgets/tooltips
 import ./life/male { Male }
 import ./life/visitor { Visitor }
 import ./page/attention
+import ./page/crown { Crown }
 import ./page/fashion_panel { FashionPanel }
 import ./page/portrait_card { PortraitCard }
 import ./page/profile_card { ProfileCard }
@@ -26,6 +27,7 @@ claim never uses order_of except [Society.favorite]
 view Page() {
   <main class="dark" on.keydown.escape={attention.look_away()}>
     <Stage/>
+    if session.winner is some(winner) { <Crown winner={winner}/> }
     if attention.story is some(story) { <Pins story={story}/> }
     <div class="column">
       <Masthead/>

@@ -396,7 +396,7 @@ test "the panel names the prize color, and a flood of yesterday's ends its reign
   (tab, forest) = (open_forest(), Forest.settled())
   votes = forest.fashion.polls.last()?.votes else panic("there's no poll")
   expect tab.texts(css(".fashion h2")) == ["Day 2: blue is prized"]
-  expect tab.texts(css(".fashion p")) == ["{votes[0]} of 240 males like it best."]
+  expect tab.texts(css(".fashion .hint")) == ["{votes[0]} of 240 males like it best."]
 
   tab.click("Find the most stolen thing")
   wait(200ms)
@@ -486,7 +486,7 @@ fn overall_color(tab: BrowserTab) -> Rgb {
 test "touching a bower introduces its owner, and rings his court" {
   set_time_limit(32m)
   (tab, forest) = (open_forest(), Forest.settled())
-  portrait = Portrait.of(forest.males[first_court], forest.grounds)
+  portrait = Portrait.of(forest.males[first_court], forest.grounds, forest.courtship)
   touch(tab, land.bower(first_court) - vec2(1, 1))
   wait(200ms)
   expect tab.texts(css(".card-of hgroup > *")) == [portrait.name, "Dancing for a visitor"]
@@ -552,7 +552,9 @@ fn check_layouts(tab: BrowserTab) {
       expect is_within(panel, whole) and not panels[..k].any(other => other.overlaps(panel))
     }
 
-    for part in tab.bounding_boxes(css(".panel :is(h1, h2, p, button, dl, ol, .scrolling):not(.scrolling *)")) {
+    for part in tab.bounding_boxes(
+      css(".panel :is(h1, h2, p, button, dl, ol, .scrolling):not(.scrolling *)")
+    ) {
       expect panels.any(panel => is_within(part, panel))
     }
   }

@@ -7,7 +7,8 @@ import ./life/names { name_of, name_of_female }
 import ./life/profile { shown_in, sum_of, words_for, working_for }
 import ./life/visitor { Visitor }
 import ./looking {
-  canvas, color_in_window, draw, left_in_tin, open_forest, open_on_phone, phone, touch, window,
+  canvas, color_in_window, draw, is_in_view, left_in_tin, open_forest, open_on_phone, phone, touch,
+  window,
 }
 import ./page/camera { Camera, first_court }
 import ./rules/trinkets { Color }
@@ -105,7 +106,81 @@ test "her card and the view follow her to the male she chose, where she celebrat
   for k in 0..1500 {
     color = color_in_window(tab, vec2(360, 72) + vec2(random(k), random(k + 5000)) * vec2(270, 396))
     if color.r > 250 and 55 < color.g < 70 and 120 < color.b < 135 { hearts += 1 }
+    if hearts == 4 { break }
   }
 
-  expect hearts >= 4
+  expect hearts == 4
+}
+
+test "the panel names yesterday's winner, and leads to his card, which has his honors" {
+  set_time_limit(32m)
+  (tab, forest) = (open_forest(), Forest.settled())
+  winner = forest.courtship.winner else panic("nobody won")
+  expect tab.texts(css(".winner p")) == ["Yesterday's winner: {name_of(winner)}"]
+  tab.click(name_of(winner))
+  wait(200ms)
+  expect title(tab) == name_of(winner) and forest.courtship.gallery[0].votes == 2
+  expect tab.has_text(css(".summary"), "He has been chosen 2 times, and has won 1 day.")
+}
+
+test "a spy's card leads to the neighbor that he's spying on" {
+  set_time_limit(32m)
+  (tab, forest) = (open_forest(), Forest.settled())
+  spy = forest.males.first_where(male => male.errand is :spy(_, _) and is_in_view(male.body.at))
+    else panic("nobody in view is spying")
+
+  :spy(neighbor, _) = spy.errand else panic("he has stopped")
+  touch(tab, spy.body.middle())
+  wait(200ms)
+  expect tab.texts(css("hgroup > *")) == [name_of(spy.id), "Spying on {name_of(neighbor)}"]
+  tab.click(css("hgroup .name"))
+  wait(200ms)
+  expect title(tab) == name_of(neighbor)
+}
+
+// It stands just above his bower, when the whole forest is in a window of this size.
+fn crown_from_afar(winner: Int, size: Vec2) -> Vec2 {
+  Camera.new(size).zoomed(0).to_window(land.bower(winner) - vec2(0, 2)) - vec2(0, 24)
+}
+
+fn crown_center(tab: BrowserTab) -> Vec2 {
+  box = tab.bounding_box(css(".crown"))
+  vec2(F32(box.x + box.width / 2.0), F32(box.y + box.height / 2.0))
+}
+
+test "with the whole forest in view, a crown marks the winner's bower, and a touch on it finds him" {
+  set_time_limit(32m)
+  size = each(window, phone)
+  tab = if size == phone { open_on_phone() } else { open_forest() }
+  winner = Forest.settled().courtship.winner else panic("nobody won")
+  tab.click("Show all")
+  wait(4s)
+  at = crown_from_afar(winner, size)
+  expect (crown_center(tab) - at).length() < 1 and tab.bounding_box(css(".crown")).width == 32.0
+  expect tab.count(css(".foremost .crown")) == 1
+
+  tab.point_at(canvas, F64(at.x + 10), F64(at.y - 10))
+  tab.pointer_down()
+  tab.pointer_up()
+  wait(200ms)
+  expect title(tab) == name_of(winner)
+}
+
+// A male may win twice running, so this watches two days end.
+test "the crown and the panel pass to each day's winner as that day ends, and not before" {
+  set_time_limit(32m)
+  (tab, names) = (open_forest(), List.filled_by(240, male => name_of(male)))
+  var winners = [Forest.settled().courtship.winner else panic("nobody won")].list()
+  tab.click("Show all")
+  wait(4s)
+  tab.click("Hurry")
+  for (time, day) in [(24s, 2), (2s, 3), (28s, 3), (2s, 4)] {
+    wait(time)
+    winner = names.find(tab.texts(css(".winner .name"))[0]) else panic("that's nobody's name")
+    if winners.size < day - 1 { winners.push(winner) }
+    expect tab.has_text(css(".fashion h2"), "Day {day}") and winner == winners[day - 2]
+    expect (crown_center(tab) - crown_from_afar(winner, window)).length() < 1
+  }
+
+  expect Set.of(winners).size > 1
 }

@@ -2,36 +2,44 @@
 import ../rules/places { BirdId }
 import ../rules/taste { is_fair_sight }
 import ../rules/trinkets { Color, TrinketId, color_of, kind_of }
+import ./courtship { Courtship }
 import ./errands { Errand }
 import ./grounds { Grounds }
 import ./male { Male }
 import ./names { name_of }
 
 // `worths` has each color's worth as a percentage of the most that any can have, and `day` has the
-// percentage of his time that each pursuit has taken.
+// percentage of his time that each pursuit has taken. `doing` leads up to the name of any
+// neighbor whom he's `spying_on`.
 pub data Portrait {
   id: BirdId,
   name: Text,
   doing: Text,
+  spying_on: BirdId?,
   favorite: Color,
   worths: List<Int>,
   day: List<Int>,
   is_guarding: Bool,
   admirers: Int,
+  times_chosen: Int,
+  days_won: Int,
 }
 
-pub fn Portrait.of(male: Male, grounds: Grounds) -> Portrait {
+pub fn Portrait.of(male: Male, grounds: Grounds, courtship: Courtship) -> Portrait {
   taste = grounds.society.minds[male.id].taste
   lifetime = max(male.time_spent.sum(), 1.0)
   Portrait {
     id: male.id,
     name: name_of(male.id),
     doing: describe(male.errand, grounds.in_beak(male.id).map(noun) else "something"),
+    spying_on: if male.errand is :spy(court, _) { court } else { none },
     favorite: grounds.society.favorite(male.id),
     worths: Color.all.map(color => taste.bar(color)),
     day: male.time_spent.map(seconds => (seconds * 100.0 / lifetime).round().to_int_clamped()),
     is_guarding: grounds.society.is_guarded[male.id],
     admirers: male.admirers,
+    times_chosen: courtship.times_chosen[male.id],
+    days_won: courtship.days_won[male.id],
   }
 }
 
@@ -42,6 +50,7 @@ pub proof fn a_portrait_follows_a_sight(
   sight: [Color],
   after: Grounds,
   color: Color,
+  courtship: Courtship,
 ) {
   require is_fair_sight(
     before.society.minds[male.id].taste,
@@ -49,8 +58,8 @@ pub proof fn a_portrait_follows_a_sight(
     after.society.minds[male.id].taste,
   )
 
-  spec was = Portrait.of(male, before).worths[Int(color)]
-  spec now = Portrait.of(male, after).worths[Int(color)]
+  spec was = Portrait.of(male, before, courtship).worths[Int(color)]
+  spec now = Portrait.of(male, after, courtship).worths[Int(color)]
 
   claim if sight.has(color) { now <= was } else { now >= was }
 }
@@ -67,7 +76,7 @@ fn describe(errand: Errand, carried: Str) -> Text {
     :dance => "Dancing for a visitor"
     :scout(_, _) => "Searching the ground"
     :fetch(id) => "Going after {noun(id)}"
-    :spy(court, _) => "Spying on {name_of(court)}"
+    :spy(_, _) => "Spying on"
     :snatch(id, _) => "Making for {noun(id)} that isn't his"
     :rearrange(_, _) => "Rearranging his court"
     :set_down(_, _) => "Finding a place for {carried}"

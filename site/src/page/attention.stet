@@ -43,7 +43,7 @@ pub fn refresh(forest: Forest) {
     }
     some(:male(id)) => {
       viewpoint.track([land.courts[id], forest.males[id].body.at])
-      @portrait = Portrait.of(forest.males[id], forest.grounds)
+      @portrait = Portrait.of(forest.males[id], forest.grounds, forest.courtship)
     }
     some(:female(id)) => {
       // The room around her shows the court that she's at, and keeps her in view as she flies.

@@ -1,7 +1,8 @@
-// Which colors are in fashion, as a chart of the last five minutes.
+// Which colors are in fashion, as a chart of the last five minutes, and who won yesterday.
 import ../life/fashion { Poll, polls_kept }
 import ../rules/places { bird_count }
 import ../rules/trinkets { Color }
+import ./name { MaleName }
 import ./session
 import ./tray
 
@@ -26,6 +27,16 @@ pub view FashionPanel() {
       </svg>
       <p class="hint">"{poll.votes[Int(leader)]} of {bird_count} males like it best."</p>
     }
+    <div class="winner">
+      <p>
+        if session.winner is some(male) {
+          "Yesterday's winner: "
+          <MaleName id={male}/>
+        } else {
+          "Nobody won yesterday."
+        }
+      </p>
+    </div>
     <div class="offers">
       if session.fashion.yesterdays_prize is some(prize) {
         <button class="small" on.click={tray.flood_with(prize)}>

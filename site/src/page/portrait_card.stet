@@ -4,11 +4,12 @@ import ../life/portrait { Portrait }
 import ./card { Bars, Card }
 
 pub view PortraitCard(portrait: Portrait) {
-  <Card title={portrait.name} subtitle={portrait.doing}>
+  <Card title={portrait.name} subtitle={portrait.doing} named={portrait.spying_on}>
     <small>"What each color is worth to him"</small>
     <Bars heights={portrait.worths}/>
     <p class="summary">
       "He prizes {portrait.favorite.name}, and has won {portrait.admirers.with_noun("admirer", "admirers")}. "
+      "He has been chosen {portrait.times_chosen.with_noun("time", "times")}, and has won {portrait.days_won.with_noun("day", "days")}. "
       if portrait.is_guarding { "His court is guarded." } else { "His court lies open to thieves." }
     </p>
     <dl class="pursuits">

@@ -8,6 +8,7 @@ import ../life/fashion { Fashion }
 import ../life/forest { Forest }
 import ../life/sowing { Choice, handful_size }
 import ../life/story
+import ../rules/places { BirdId }
 import ../rules/trinkets { Color }
 import ./attention
 import ./touching
@@ -35,6 +36,7 @@ var scenery: Scenery? = none
 
 // The panels show these copies of parts of the forest.
 pub var fashion = Fashion.new()
+pub var winner: BirdId? = none
 pub var stock = 0
 
 pub type Request =
@@ -73,6 +75,7 @@ fn carry_out(request: Request, edit forest: Forest) {
 
 fn publish(forest: Forest) {
   attention.refresh(forest)
+  @winner = forest.courtship.winner
   @stock = sowing.stock(forest.grounds, tray.choice)
   if @fashion != forest.fashion { @fashion = forest.fashion }
 }
