@@ -9,7 +9,7 @@
 
 html, body { height: 100%; overflow: hidden; background: #10140d; }
 main { color: #f3ecdc; background: none; }
-canvas { position: fixed; inset: 0; width: 100%; height: 100%; max-width: none; touch-action: none; cursor: pointer; }
+main > canvas { position: fixed; inset: 0; width: 100%; height: 100%; max-width: none; touch-action: none; cursor: pointer; }
 canvas:focus-visible { outline-offset: -3px; }
 
 /* This marks the point that Enter touches. */
@@ -82,6 +82,20 @@ h2 { margin: 0; font-family: var(--font-heading); font-size: 1.15rem; font-weigh
 .winner { display: flex; gap: 8px; justify-content: space-between; align-items: center; grid-column: 1 / -1; margin-top: 6px; }
 .panel .winner p { margin: 0; }
 .offers { display: grid; gap: 6px; margin-top: 8px; }
+
+.gallery { display: flex; flex-direction: column; gap: 0; width: fit-content; max-width: min(100vw - 16px, 1120px); max-height: calc(100dvh - 32px); padding: 0; overflow: hidden; border: 1px solid #ffffff1f; background: #17150f; color: #f3ecdc; }
+.gallery > header { display: flex; flex-wrap: nowrap; gap: 8px; justify-content: space-between; align-items: start; margin: 0; padding: 14px 12px 10px 20px; }
+.gallery p { margin: 2px 0 0; color: #bfb59e; font-size: 0.85rem; line-height: 1.5; }
+.wall { display: flex; flex-wrap: wrap; gap: 24px 20px; justify-content: center; margin: 0; padding: 6px 20px 20px; overflow-y: auto; outline: none; }
+.wall figure { width: min(340px, 100%); margin: 0; }
+.wall figcaption { margin-top: 8px; text-align: center; }
+.wall h3 { margin: 0; color: #f3ecdc; font-family: var(--font-heading); font-size: 1.15rem; font-weight: 500; }
+
+/* art/still_life.stet knows this shape. A trinket's button is as wide as a trinket. */
+.picture { position: relative; isolation: isolate; border: 8px solid; border-color: #8a6a32 #5f4620 #4d3819 #7a5c2a; outline: 1.5px solid #d9b96c; outline-offset: -8px; background: #10140d; box-shadow: 0 0 0 1px #b9974e, 0 6px 18px #000; }
+.picture canvas { display: block; width: 100%; height: auto; aspect-ratio: 4 / 5; contain: size; }
+.picture button { position: absolute; translate: -50% -50%; width: 8%; min-width: 0; min-height: 0; aspect-ratio: 1; padding: 0; border-radius: 50%; background: none; }
+.picture button:is(:hover, :focus-visible) { outline: 2px solid #fff; outline-offset: 1px; box-shadow: 0 0 0 5px #000a; }
 
 .tray {
   position: fixed;

@@ -7,6 +7,7 @@ import ./life/visitor { Visitor }
 import ./page/attention
 import ./page/crown { Crown }
 import ./page/fashion_panel { FashionPanel }
+import ./page/gallery { Gallery }
 import ./page/portrait_card { PortraitCard }
 import ./page/profile_card { ProfileCard }
 import ./page/session { Pace }
@@ -37,6 +38,7 @@ view Page() {
       <FashionPanel/>
     </div>
     <Tray/>
+    if attention.is_in_gallery { <Gallery/> }
     <tooltips.Tooltips/>
     <div class="corner">
       <Paces/>

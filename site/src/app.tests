@@ -10,7 +10,8 @@ import ./life/portrait { Portrait }
 import ./life/sowing { Choice }
 import ./looking {
   bare_ground, canvas, color_at, color_in_window, draw, in_window, window, nearest_color, touch,
-  is_in_plain_sight, is_in_view, left_in_tin, open_forest, trinket_color_at,
+  is_in_plain_sight, is_in_view, is_within, left_in_tin, open_forest, window_sizes,
+  trinket_color_at,
 }
 import ./page/camera { Camera, first_court }
 import ./rules/trinkets { color_of, kind_of }
@@ -515,11 +516,6 @@ test "on a phone the panels fit, and leave the middle of the forest clear" {
   expect tab.is_disabled("Zoom out")
 }
 
-fn is_within(inner: BoundingBox, outer: BoundingBox) -> Bool {
-  outer.x <= inner.x <= inner.x + inner.width <= outer.x + outer.width
-    and outer.y <= inner.y <= inner.y + inner.height <= outer.y + outer.height
-}
-
 test "on a phone that's turned sideways, a male's card holds all of its figures" {
   set_time_limit(32m)
   tab = open_forest()
@@ -528,19 +524,6 @@ test "on a phone that's turned sideways, a male's card holds all of its figures"
   tab.resize(844, 390)
   expect is_within(tab.bounding_box(css(".pursuits")), tab.bounding_box(css(".card-of")))
 }
-
-const window_sizes = [
-  (320, 568),
-  (360, 640),
-  (390, 800),
-  (568, 320),
-  (667, 375),
-  (740, 500),
-  (844, 390),
-  (860, 480),
-  (932, 430),
-  (1280, 800),
-]
 
 // Leaves out the rows of a story and the inside of a female's card, which scroll.
 fn check_layouts(tab: BrowserTab) {

@@ -1,7 +1,7 @@
 // Helpers for the tests that look at the page. It opens paused, so a test can build the same forest
 // for itself, and know where everything ought to be.
 import shading { Vec2, direction, vec2, vec3 }
-import test_tabs { BrowserTab, TestColor, css, open_blank_tab, wait }
+import test_tabs { BoundingBox, BrowserTab, TestColor, css, open_blank_tab, wait }
 import ./life/body { Body }
 import ./life/forest { Forest }
 import ./life/grounds { Piece }
@@ -10,7 +10,7 @@ import ./page/camera { Camera, first_court }
 import ./rules/trinkets { Color }
 
 pub const window = vec2(900, 600)
-pub const canvas = css("canvas")
+pub const canvas = css("main > canvas")
 
 pub fn open_forest() -> BrowserTab { open_in(open_blank_tab(), 900, 600) }
 
@@ -99,3 +99,21 @@ pub fn bare_ground(forest: Forest, away_from: Vec2? = none) -> Vec2 {
 pub fn left_in_tin(tab: BrowserTab) -> Int {
   tab.texts(css(".stock"))[0].cut(' ').0.replace(",", "").to_int() else panic("no number")
 }
+
+pub fn is_within(inner: BoundingBox, outer: BoundingBox) -> Bool {
+  outer.x <= inner.x <= inner.x + inner.width <= outer.x + outer.width
+    and outer.y <= inner.y <= inner.y + inner.height <= outer.y + outer.height
+}
+
+pub const window_sizes = [
+  (320, 568),
+  (360, 640),
+  (390, 800),
+  (568, 320),
+  (667, 375),
+  (740, 500),
+  (844, 390),
+  (860, 480),
+  (932, 430),
+  (1280, 800),
+]

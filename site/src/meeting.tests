@@ -135,7 +135,7 @@ test "a spy's card leads to the neighbor that he's spying on" {
   expect tab.texts(css("hgroup > *")) == [name_of(spy.id), "Spying on {name_of(neighbor)}"]
   tab.click(css("hgroup .name"))
   wait(200ms)
-  expect title(tab) == name_of(neighbor)
+  expect title(tab) == name_of(neighbor) and tab.is_focused(css(".card-of"))
 }
 
 // It stands just above his bower, when the whole forest is in a window of this size.

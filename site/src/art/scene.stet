@@ -3,11 +3,11 @@ import browser
 import gpu { Buffer }
 import graphics { Frame, RenderPass }
 import shading { Vec2, black, gray, mix, smoothstep }
-import ../life/courtship { FemaleId }
+import ../life/courtship { Dance, FemaleId }
 import ../life/forest { Forest }
 import ../life/land
 import ../life/story { Story }
-import ../rules/places { BirdId }
+import ../rules/places { BirdId, bird_count }
 import ./birds { Bird }
 import ./bowers { Stick }
 import ./brush { Lens }
@@ -17,6 +17,7 @@ import ./floor { Leaf }
 import ./signs
 import ./sparks { Heart, Spark }
 import ./stamps { stamp }
+import ./still_life { lamplight }
 import ./thread
 import ./treasures { Treasure }
 
@@ -72,6 +73,19 @@ pub fn draw(
   })
 }
 
+// The trinkets are drawn last, so that no stick or shade hides any of them.
+pub fn draw_still_life(canvas: HTMLCanvasElement, scenery: Scenery, visit: Dance) {
+  lens = still_life.lens_for(visit.male, canvas.width)
+  Frame.new(canvas).render_to_screen(black, (edit pass) => {
+    pass.camera = lens.view
+    scenery.draw_undergrowth(edit pass, lens)
+    scenery.draw_courts(edit pass, lens, only: visit.male)
+    draw_sticks(edit pass, scenery.walls, lens, only: visit.male)
+    pass.fill_with_alpha(:multiply, pixel => lamplight(pixel.uv).opaque())
+    draw_treasures(edit pass, still_life.treasures_at(visit), lens)
+  })
+}
+
 fn Scenery.draw_undergrowth(self, edit pass: RenderPass, lens: Lens) {
   pass.fill(pixel => floor.color_at(pixel.position_2d(), lens))
   stamp(edit pass, @leaves, leaf => leaf.quad(), (leaf, uv) => leaf.color_at(uv, lens))
@@ -79,13 +93,26 @@ fn Scenery.draw_undergrowth(self, edit pass: RenderPass, lens: Lens) {
   stamp(edit pass, @fronds, frond => frond.quad(lens), (frond, uv) => frond.color_at(uv, lens))
 }
 
-fn Scenery.draw_courts(self, edit pass: RenderPass, lens: Lens) {
-  stamp(edit pass, @courts, at => bowers.court_quad(at), (at, uv) => bowers.court_color(at, uv))
-  draw_sticks(edit pass, @rims, lens)
+fn Scenery.draw_courts(self, edit pass: RenderPass, lens: Lens, only: BirdId? = none) {
+  part = only.map(court => share_of(court, @courts.size))
+  stamp(
+    edit pass,
+    @courts,
+    at => bowers.court_quad(at),
+    (at, uv) => bowers.court_color(at, uv),
+    part: part,
+  )
+  draw_sticks(edit pass, @rims, lens, only: only)
 }
 
-fn draw_sticks(edit pass: RenderPass, sticks: Buffer<Stick>, lens: Lens) {
-  stamp(edit pass, sticks, stick => stick.quad(lens), (stick, uv) => stick.color_at(uv, lens))
+fn draw_sticks(edit pass: RenderPass, sticks: Buffer<Stick>, lens: Lens, only: BirdId? = none) {
+  part = only.map(court => share_of(court, sticks.size))
+  stamp(edit pass, sticks, one => one.quad(lens), (one, uv) => one.color_at(uv, lens), part: part)
+}
+
+// The courts' things are kept a court at a time, and each court has as many.
+fn share_of(court: BirdId, count: Size) -> (Size, Size) {
+  (count / bird_count * court, count / bird_count * (court + 1))
 }
 
 // The forest dims, except around the trinket, so that its thread stands out.

@@ -1,4 +1,5 @@
 // Whom the females choose as each day ends, who wins that day, and the still life that it leaves.
+import ../rules/ledger { Ledger }
 import ../rules/places { BirdId, bird_count }
 import ./score { Placed }
 
@@ -12,6 +13,11 @@ pub data Dance { number: Size, female: FemaleId, male: BirdId, score: Int, layou
 
 // The winner's best visit, and how many females chose him.
 pub data StillLife { day: Int, best: Dance, votes: Size }
+
+// How many of its trinkets he owns now, in his court or in his beak.
+pub fn StillLife.still_owned(self, ledger: Ledger) -> Size {
+  @best.layout.count(placed => ledger.owner_of(placed.trinket) == :bird(@best.male))
+}
 
 // `dances` are today's, `choices` and `winner` are yesterday's, and `gallery` is newest first.
 pub type Courtship {

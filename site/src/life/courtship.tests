@@ -1,3 +1,10 @@
+import ../rules/trinkets { Color }
+import ./grounds { Grounds }
+import ./land
+import ./score { layout_of }
+import ./story { Story }
+import ./visitor { furnish }
+
 const a = 7
 const b = 8
 const c = 9
@@ -62,6 +69,31 @@ test "if a whole day is passed over, the one before it is judged, and yesterday 
   courtship.turn_to(3)
   expect courtship.day == 3 and courtship.gallery.map(still => still.day) == [1]
   expect courtship.winner is none and courtship.choices[0] is none
+}
+
+test "a still life keeps a button that's stolen and swept up, and its story goes on" {
+  var grounds = Grounds.new(1), courtship = Courtship.new(1)
+  (at, red) = (land.courts[a], List.filled(30, Color.red))
+  furnish(edit grounds, a, red)
+  button = grounds.scatter(:blue, :button, at, at, true) else panic("the tin is empty")
+  expect grounds.make_in_place(button, :pick_up(a)) and grounds.display(a, at, 0)
+  courtship.record(0, a, 900, layout_of(a, grounds))
+
+  grounds.set_guarded(a, false)
+  expect grounds.look_into(b, at, a) and grounds.make_in_place(button, :steal(b))
+  courtship.turn_to(2)
+  still = copy courtship.gallery[0]
+  expect still.best.layout.size == 31 and still.best.layout.has(Placed { trinket: button, slot: 0 })
+  expect still.still_owned(grounds.society.ledger) == 30
+  expect Story.of(button, at, grounds).chapters.last()?.words
+    == "Stolen by Ivo Sassafras from Hugo Lillypilly"
+
+  // What he has only lifted is still his.
+  expect grounds.make_in_place(grounds.in_court(a)[0], :lift(a))
+  expect grounds.drop(b, at, at) and grounds.sweep_up(button, true)
+  courtship.turn_to(3)
+  expect courtship.gallery == [still] and still.still_owned(grounds.society.ledger) == 30
+  expect Story.of(button, at, grounds).whereabouts == "Back in your tin"
 }
 
 // This is the ticket's rule, a sentence at a time. It returns the visit that each female chooses

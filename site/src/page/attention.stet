@@ -15,6 +15,12 @@ pub var profile: Profile? = none
 // Whether the card takes the focus. A touch on the forest leaves the focus there.
 pub var takes_focus = false
 
+pub var is_in_gallery = false
+
+pub fn open_gallery() { @is_in_gallery = true }
+
+pub fn close_gallery() { @is_in_gallery = false }
+
 pub fn watch(subject: Subject) {
   look_away()
   @subject = subject
@@ -23,6 +29,7 @@ pub fn watch(subject: Subject) {
 
 // This is for a button that may go when the card comes, and take the focus with it.
 pub fn go_to(subject: Subject) {
+  close_gallery()
   watch(subject)
   @takes_focus = true
 }

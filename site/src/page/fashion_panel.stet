@@ -2,6 +2,7 @@
 import ../life/fashion { Poll, polls_kept }
 import ../rules/places { bird_count }
 import ../rules/trinkets { Color }
+import ./attention
 import ./name { MaleName }
 import ./session
 import ./tray
@@ -36,6 +37,9 @@ pub view FashionPanel() {
           "Nobody won yesterday."
         }
       </p>
+      <button class="small" aria-haspopup="dialog" on.click={attention.open_gallery()}>
+        "Gallery"
+      </button>
     </div>
     <div class="offers">
       if session.fashion.yesterdays_prize is some(prize) {

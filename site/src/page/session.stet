@@ -4,6 +4,7 @@ import gpu
 import graphics
 import shading { Vec2, vec2 }
 import ../art/scene { Scenery }
+import ../life/courtship { Dance, StillLife }
 import ../life/fashion { Fashion }
 import ../life/forest { Forest }
 import ../life/sowing { Choice, handful_size }
@@ -37,7 +38,11 @@ var scenery: Scenery? = none
 // The panels show these copies of parts of the forest.
 pub var fashion = Fashion.new()
 pub var winner: BirdId? = none
+pub var gallery: List<StillLife> = []
 pub var stock = 0
+
+// For each still life, how many of its trinkets the winner owns now.
+pub var still_owned: List<Size> = []
 
 pub type Request =
   | touch(at: Vec2, Choice)
@@ -76,6 +81,8 @@ fn carry_out(request: Request, edit forest: Forest) {
 fn publish(forest: Forest) {
   attention.refresh(forest)
   @winner = forest.courtship.winner
+  if @gallery != forest.courtship.gallery { @gallery = forest.courtship.gallery }
+  @still_owned = @gallery.map(still => still.still_owned(forest.grounds.society.ledger))
   @stock = sowing.stock(forest.grounds, tray.choice)
   if @fashion != forest.fashion { @fashion = forest.fashion }
 }
@@ -83,6 +90,11 @@ fn publish(forest: Forest) {
 pub fn set_pace(pace: Pace) { @pace = pace }
 
 pub fn draw_on(canvas: HTMLCanvasElement) { @screen = canvas }
+
+pub fn paint(canvas: HTMLCanvasElement, visit: Dance) {
+  graphics.resize_to_display(canvas)
+  if @scenery is some(ready) { scene.draw_still_life(canvas, ready, visit) }
+}
 
 // A browser may take its GPU away, as after a long sleep, and then have none for a while.
 task find_gpu {

@@ -4,6 +4,7 @@ import extra/gestures { Motion }
 import ./camera { Camera }
 
 pub var camera = Camera.new(vec2(1280, 800))
+pub live window = @camera.window
 var goal: Camera? = none
 var has_window = false
 
