@@ -2,6 +2,8 @@
 import icons { Icon }
 import extra/zoomable/buttons
 import widgets/tooltips
+import ./life/courtship { Courtship }
+import ./life/forest { Forest }
 import ./life/male { Male }
 import ./life/visitor { Visitor }
 import ./page/attention
@@ -24,6 +26,10 @@ claim never uses Taste.see except [Male.act, Male.glance_if_due, Visitor.judge]
 
 // A male's order settles his favorite and nothing else, so it has no part in any color's worth.
 claim never uses order_of except [Society.favorite]
+
+// A visit is counted only as a female leaves off, and a day is ended only by the forest's clock.
+claim never uses Courtship.record except [Visitor.step]
+claim never uses Courtship.turn_to except [Forest.step_visitors]
 
 view Page() {
   <main class="dark" on.keydown.escape={attention.look_away()}>

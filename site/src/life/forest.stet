@@ -4,12 +4,16 @@ import ../rules/places { BirdId, bird_count }
 import ../rules/society { Society, are_birds_left_alone }
 import ../rules/trinkets { Color, TrinketId }
 import ./conduct { is_fair_turn, is_inside_ring }
-import ./courtship { Courtship, FemaleId, visitor_count }
+import ./courtship {
+  Courtship, FemaleId, differs_only_in_dances, have_chosen_fairly, is_fairly_won,
+  keeps_its_still_lifes, visitor_count,
+}
 import ./fashion { Fashion, day_at, day_seconds }
 import ./founding
 import ./grounds { Grounds }
 import ./male { Male }
 import ./passers_by { PassersBy }
+import ./score { is_true_likeness }
 import ./sowing { Choice, Flood }
 import ./visitor { Visitor }
 
@@ -34,6 +38,9 @@ pub type Forest {
   claim every method except [step, skip, take_turn] {
     are_birds_left_alone((old @grounds).society, @grounds.society)
   }
+  claim every method { keeps_its_still_lifes(old @courtship, @courtship) }
+  // Only a step's last part adds a dance or ends a day.
+  claim every method except [step, skip, step_visitors] { identical(@courtship, old @courtship) }
 
 pub fn Forest.new(seed: Int, start: F64 = 0.0) -> Forest {
   var grounds = Grounds.new(seed)
@@ -70,7 +77,27 @@ pub fn Forest.settled() -> Forest {
   forest
 }
 
+// Whether the day is the clock's, and one that has ended was judged by the dances that it had. Each
+// new dance is of a female who was watching that male, who's dancing, in his court as it lies now.
+spec fn is_fair_courtship(before: Forest, after: Forest) -> Bool {
+  (was, now) = (before.courtship, after.courtship)
+  earlier = if now.day == was.day { was.dances.size } else { 0 }
+  now.day == max(was.day, day_at(after.grounds.now))
+    and (now.day != was.day or differs_only_in_dances(was, now))
+    and (now.day != was.day + 1
+      or (have_chosen_fairly(was, now.choices) and is_fairly_won(was, now)))
+    and now.dances.starts_with(was.dances[..earlier])
+    and every dance in now.dances[earlier..] {
+      before.visitors[dance.female].mood == :watching
+        and before.visitors[dance.female].court == dance.male
+        and after.males[dance.male].errand is :dance
+        and is_true_likeness(dance.layout, dance.male, after.grounds)
+    }
+}
+
 pub fn Forest.step(edit self, seconds: F32) {
+  claim is_fair_courtship(old self, self)
+
   // A male who stays at home loses nothing from his court.
   claim every id: TrinketId {
     if old @grounds.place_of(id) is :court(owner)
@@ -145,8 +172,21 @@ fn Forest.catch_trespasser(edit self, id: BirdId) {
 
 // The day ends first, since a visit that ends in this step belongs to the new one.
 fn Forest.step_visitors(edit self, seconds: F32) {
+  claim is_fair_courtship(old self, self)
+
   @courtship.turn_to(day_at(@grounds.now))
+  spec today = @courtship
   for edit visitor in @visitors {
+    invariant every id: BirdId { @males[id].has_seen_his_loot((old @grounds).society) }
+    invariant differs_only_in_dances(today, @courtship)
+      and @courtship.dances.starts_with(today.dances)
+    invariant every dance in @courtship.dances[today.dances.size..] {
+      (old @visitors)[dance.female].mood == :watching
+        and (old @visitors)[dance.female].court == dance.male
+        and @males[dance.male].errand is :dance
+        and is_true_likeness(dance.layout, dance.male, old @grounds)
+    }
+
     visitor.step(edit @males[visitor.court], edit @grounds, edit @courtship, seconds)
   }
 }

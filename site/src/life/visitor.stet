@@ -4,11 +4,12 @@ import ../rules/places { BirdId, bird_count }
 import ../rules/taste { Taste, is_fair_sight, is_taken_in }
 import ../rules/trinkets { Color, color_of }
 import ./body { Body, Pose }
-import ./courtship { Courtship, FemaleId, visitor_count }
+import ./courtship { Courtship, FemaleId, differs_only_in_dances, visitor_count }
+import ./fashion { day_at }
 import ./grounds { Grounds }
 import ./land
 import ./male { Male }
-import ./score { Score, layout_of }
+import ./score { Score, is_true_likeness, layout_of }
 
 const watching_seconds: F32 = 3.5
 const celebrating_seconds: F32 = 5
@@ -50,6 +51,8 @@ pub fn Visitor.step(
   edit courtship: Courtship,
   seconds: F32,
 ) {
+  proved require courtship.day >= day_at(grounds.now)
+
   spec sight = (old grounds).in_court(old @court).map(color_of)
 
   // She takes in the court that she has been watching as she leaves off, and at no other time.
@@ -59,19 +62,46 @@ pub fn Visitor.step(
     identical(@taste, old @taste)
   }
 
+  // The visit counts just if he's dancing then, and it's kept as she scored it and as it lay.
+  claim differs_only_in_dances(old courtship, courtship)
+  claim if old @mood == :watching and @mood != :watching and (old host).errand is :dance {
+    courtship.dances.last() is some(dance)
+      and courtship.dances == (old courtship).dances + [dance]
+      and (dance.female, dance.male) == (@id, old @court)
+      and is_true_likeness(dance.layout, old @court, grounds)
+      and dance.score == Score.of(dance.layout, old @taste).total()
+  } else {
+    courtship.dances == (old courtship).dances
+  }
+
+  // Celebrating is nothing to him, and no female changes who guards, knows or owns what.
+  claim if old @mood != :watching { identical(host, old host) }
+  claim identical(grounds.society, (old grounds).society)
+
+  // She sets out to celebrate only with the male whom she chose.
+  claim if @mood == :seeking and old @mood != :seeking { courtship.choices[@id] == @court }
+
   @body.step(seconds)
   if @mood == :watching and not @body.is_done() { host.dance(edit grounds) }
   if not @body.is_done() { return }
   match @mood {
     :arriving => @stay(:watching, watching_seconds + grounds.between(0, 2))
-    :watching => @leave_off(edit host, edit grounds, edit courtship)
+    :watching => {
+      is_impressed = @judge(grounds)
+      @leave_off(is_impressed, edit host, edit grounds, edit courtship)
+    }
     :seeking => @stay(:celebrating, celebrating_seconds)
     :delighted | :celebrating => @move_on(edit grounds, courtship)
   }
 }
 
-fn Visitor.leave_off(edit self, edit host: Male, edit grounds: Grounds, edit courtship: Courtship) {
-  is_impressed = @judge(grounds)
+fn Visitor.leave_off(
+  edit self,
+  is_impressed: Bool,
+  edit host: Male,
+  edit grounds: Grounds,
+  edit courtship: Courtship,
+) {
   if host.errand is not :dance { return @move_on(edit grounds, courtship) }
 
   edit verdict = @verdict else panic("she has just judged the court")
