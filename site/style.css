@@ -151,7 +151,7 @@ h2 { margin: 0; font-family: var(--font-heading); font-size: 1.15rem; font-weigh
 }
 
 @media (height < 480px) {
-  .masthead p:not([role=alert]), .fashion svg, .tray .segmented, .tray .stock { display: none; }
+  .masthead p:not([role=alert]), .gallery hgroup p, .fashion svg, .tray .segmented, .tray .stock { display: none; }
   .tray { grid-template-columns: 1fr; }
   .corner { bottom: var(--edge); }
   .card-of { gap: 4px; }
