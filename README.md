@@ -6,7 +6,10 @@ A forest of 240 bowerbirds, drawn in the browser by WebGPU. Each male lays out b
 
 ## What you can do
 - **Touch a trinket** to see everyone who has owned it, and its path through the forest. The story goes on while you watch.
-- **Touch a male or his court** to see his taste, how he spends his time, and whether he's on guard. A full bar is a color that he doesn't remember at all.
+- **Touch a male or his court** to see his taste, how he spends his time, whether he's on guard, how many times he has been chosen and how many days he has won. A full bar is a color that he doesn't remember at all.
+- **Touch a female** to follow her, and see her taste, how she worked out her last score, who leads with her today and whom she chose yesterday. An admirer gives off gold sparkles, and one who's celebrating leaps among hearts.
+- **Open the gallery** from the fashion panel, which names yesterday's winner. A crown marks his bower. Touch a trinket in a still life to see its story, or Tab to a picture and use the arrow keys and Enter.
+- **Touch a bird's name** on a bird's card, on the panel or in the gallery, to go to that bird.
 - **Touch the ground** to scatter a handful from your tin, or hold to pour. If anything falls, the males nearby leave their courts to look. While a card is open, a touch on the ground only closes it.
 - **Flood** the forest with yesterday's prize, and watch its fashion collapse. **Sweep up** whatever nobody has claimed, to make it rare again.
 - Drag, pinch or scroll to look around, and pause or hurry time. With the forest focused, the arrow keys move (finely, with Shift), + and - zoom, and Enter touches the mark in the middle of the window.
@@ -41,9 +44,15 @@ A bird remembers the colors of 240 trinkets at most. It's proved of each kind of
 
 A test tries every possible tie on all 240 males. With all eight colors tied, each wins for exactly 30. With two, each wins for 100 to 140, and with three to seven, for an equal share, give or take a third of it. Where two colors have as many males, the panel names the earlier one.
 
-Besides the proofs, a witness (site/src/life/witness.tests and diary.tests) watches the whole forest with its visitors, scolding, floods and an unruly viewer, at steps from no time at all to three seconds. He keeps his own record of every sight, theft and change of owner, and holds each bird's memory and each trinket's deeds and path against it.
+**A female chooses only a male who danced for her that day, and never passes over a dance that she scored higher.** It's proved that a visit counts exactly when he's dancing as she leaves off, that it goes to the day that's then on the clock, and that it has the score that the rule above gives, by her bars before the sight. It's proved that as a day ends she chooses the male of her best such visit, or of the earlier of two as good, and nobody only if there was none. So are the winner and his best visit, with both ties, and each male's count of choices and days.
 
-Nothing else is proved, and the proofs say nothing of a step that panics. Tests cover the males' habits, arranging, the visitors, floods, the camera, what a touch finds, what ends a press, the keys, a lost GPU, and the panels in ten sizes of window. Those in site/src/app.tests open the page with a GPU, and look in the picture for courts, bowers, trinkets, males, females, loot, a trinket's path and nightfall. They don't look for ferns, leaves, fireflies or a visitor's sparkles. The page has only been run on Chromium's software GPU, so its frame rate on a real one is unmeasured. A long press hasn't been tried on a real phone, or with a pen.
+It's proved that she sets out to celebrate only to the male whom she chose, and that celebrating changes nothing about him, her taste, or who guards or owns what. It's only tested that she does go, after the visit in hand, and stays five seconds, that a bar is the right percentage, that admirers are won by the same score, and that the cards, the panel and the crown show all this.
+
+**A still life shows just what lay in that court at that visit, and never changes.** It's proved that a visit that counts is kept with every trinket that was in the court and no other, each at the spot where it lay, and that the still life is the winner's best visit as it was kept. It's proved too that nothing alters one afterward, and that as a day ends the oldest goes only to make room for a thirteenth. The picture, its buttons and its caption are only tested, by the color under each button, before and after a day of thefts and a lost GPU.
+
+Besides the proofs, a witness (site/src/life/witness.tests and diary.tests) watches the whole forest with its visitors, scolding, floods and an unruly viewer, at steps from no time at all to three seconds. He keeps his own record of every sight, theft and change of owner, and holds each bird's memory and each trinket's deeds and path against it. In matches.tests he also scores every visit of thirteen days by hand, works out each choice and winner, and sketches each still life.
+
+Nothing else is proved, and the proofs say nothing of a step that panics. Tests cover the males' habits, arranging, the visitors, floods, the camera, what a touch finds, what ends a press, the keys, a lost GPU, and the panels and the gallery in ten sizes of window. Those at the top of site/src open the page with a GPU, and look in the picture for courts, bowers, trinkets, males, females, hearts, loot, a trinket's path and nightfall. They don't look for ferns, leaves, fireflies or an admirer's sparkles. The page has only been run on Chromium's software GPU, so its frame rate on a real one is unmeasured. A long press hasn't been tried on a real phone, or with a pen.
 
 ## The owner's decisions
 - **A full memory may ignore part of a sight,** since he can't forget a color that he's looking at without making it dearer. In about one look into a court in eight, some color that's in it gets no cheaper.
@@ -54,23 +63,25 @@ Nothing else is proved, and the proofs say nothing of a step that panics. Tests 
 - A court is guarded whenever its owner is at home, even if he's busy arranging or dancing.
 - A path marks each owner at the point where he parted with the trinket. So a male who threw it out is marked in his court, and the next stop is where it landed.
 - Trinkets are never made or destroyed. You share one tin with the passers-by, who put back whatever has lain unwanted for about three minutes. So something that you scatter may already have a past.
-- A touch finds the trinket or male that's drawn in front, or else the nearest. So a trinket that's wholly hidden, as in a heap, can't be touched until it's uncovered. A touch passes through females and sticks.
+- A touch finds the trinket, bird or crown that's drawn in front, or else the nearest. So a trinket that's wholly hidden, as in a heap, can't be touched until it's uncovered. A touch passes through sticks and hearts.
 - A press ends when you leave the tab or the window, or open the browser's menu, since the page may never hear you let go. While a finger or a pen is on the forest the menu doesn't open, so a long press goes on pouring.
 - The places of a pattern count "outward" in the order in which he fills them, so round each ring in turn, and from side to side in a pair of heaps.
 - He's dancing whenever his card says so, which includes his hop to the spot, and a dance that he began for another female.
 - The visit in hand is the one that she's flying to, watching or admiring when the day ends.
 - Of two visits that end in the same step of the forest's clock, the earlier is that of the female with the lower number.
 - A winner still owns a trinket that's in his beak, or that he lost and got back.
+- Following a trinket or a name out of the gallery closes it, since the story or the bird is in the forest. The names in a trinket's story lead nowhere.
+- With the whole forest in view, the crown lies over any panel that would hide it.
 - Every visit starts from the same forest, and nothing is saved.
 
 ## The code
 | Folder of site/src | What's there |
 |-|-|
 | rules | The ledger, taste, the males' orders and theft, in whole numbers, with their claims |
-| life | The land, the birds and their errands, the passers-by, and the stories, with the claims about bodies and places |
+| life | The land, the birds and their errands, the passers-by, the stories, and the females' scores and choices, with their claims |
 | art | The shaders. There are no images, since each shape is cut from a quad |
-| page | The frame loop, the camera, the pointer and the panels |
+| page | The frame loop, the camera, the pointer, the panels and the gallery |
 
-The page uses Stet's look, icons, tooltips, extra/gestures and extra/zoomable's buttons. It leaves out `Zoomable` itself, which scales markup, since the forest has to be redrawn at each scale. The cards aren't dialogs, which are modal, since the forest has to stay touchable behind them. It leaves out widgets/shortcuts too, since extra/gestures already reads the camera's keys.
+The page uses Stet's look, icons, tooltips, dialog and list_keys (for the gallery), extra/gestures and extra/zoomable's buttons. It leaves out `Zoomable` itself, which scales markup, since the forest has to be redrawn at each scale. The cards aren't dialogs, which are modal, since the forest has to stay touchable behind them. It leaves out widgets/shortcuts too, since extra/gestures already reads the camera's keys, and extra/data_table, since the working of a score is a few lines of a sum, with nothing to sort or select.
 
-To check a change, run `stet prove --thorough`, and then `stet test --thorough --scripts`. The tests that draw take a few minutes. test/menu.py needs Python 3, and checks in Chromium's imitation of a phone that a long press opens no menu.
+To check a change, run `stet prove --thorough`, and then `stet test --thorough --scripts`. The tests that draw take several minutes. test/menu.py needs Python 3, and checks in Chromium's imitation of a phone that a long press opens no menu.
