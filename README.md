@@ -21,6 +21,12 @@ A day lasts two and a half minutes. If your device asks for less motion, the for
 - **Her choice.** A visit counts if he's dancing as she leaves off. When the day ends she chooses the male of her best visit that counted, or of two as good, the earlier. She finishes the visit in hand, flies to his avenue, and celebrates for five seconds. That's no visit and no sight, and nothing to him.
 - **The court of the day.** The male whom most females chose wins. A tie goes to the higher best visit that he was chosen for, and then to the earlier. His bower is marked until the next day ends, and his court is kept as a still life, as it lay at that visit. The gallery has the latest twelve.
 
+## The trophy
+- **What it is.** The *trophy* is the trinket in the place of honor of yesterday's still life, or else the next one outward, but never the spare. It lasts as long as the crown. With no winner, or no such trinket, there's none.
+- **Who wants it.** The winner and his neighbors are *rivals*. When a rival goes stealing, he makes for the neighbor's court where he last saw the trophy. If it's there and the owner is out, he takes it, whatever its color is worth to him. If he remembers it in no court, or has it himself, he raids as any male does. He goes stealing no more often than before.
+- **He has to have seen it.** The ticket sends him to whichever neighbor's court it has got to, but a thief chooses only among objects that he has seen, and that rule comes first. So once it has moved, he finds it gone, and has to come across it again.
+- **He keeps it.** A rival never throws the trophy out, but parts with the least loved of the rest. An errand that's under way as the day ends is finished. Loose or in the tin, the trophy is like any other trinket.
+
 ## The rules
 The rules about owning and seeing are in site/src/rules. The birds and the viewer can move a trinket only through `Society.make`, so what's proved there holds however they behave. The claims on `Grounds` and `Forest` tie those rules to where the trinkets and the birds' bodies really are. They hold for any length of step, and whatever the viewer does. In a step each male has one *turn*, and site/src/life/conduct.stet says what he may do in it.
 
