@@ -15,6 +15,7 @@ import ./male { Male }
 import ./passers_by { PassersBy }
 import ./score { is_true_likeness }
 import ./sowing { Choice, Flood }
+import ./trophy { Trophy }
 import ./visitor { Visitor }
 
 pub type Forest {
@@ -175,6 +176,7 @@ fn Forest.step_visitors(edit self, seconds: F32) {
   claim is_fair_courtship(old self, self)
 
   @courtship.turn_to(day_at(@grounds.now))
+  @grounds.set_trophy(Trophy.of(@courtship))
   spec today = @courtship
   for edit visitor in @visitors {
     invariant every id: BirdId { @males[id].has_seen_his_loot((old @grounds).society) }

@@ -282,6 +282,18 @@ test "the forest opens on the second day, with the first's winner and his still 
   expect still.best.layout.size >= 30 and still.votes == courtship.times_chosen.max()
 }
 
+test "the forest opens with the first day's centerpiece as the trophy, until the second day ends" {
+  var forest = Forest.settled()
+  for day in 1..=2 {
+    best = copy forest.courtship.gallery[0].best
+    honored = best.layout.first_where(placed => placed.slot == 0) else panic("the place is empty")
+    while forest.grounds.now < F64(day + 1) * 150.0 {
+      expect forest.grounds.trophy == Trophy { trinket: honored.trinket, winner: best.male, day }
+      forest.step(0.25)
+    }
+  }
+}
+
 // Takes a step as `step` does, with the witness watching the females.
 fn step_for(edit matches: Matches, edit forest: Forest, seconds: F32) {
   forest.grounds.pass_time(seconds)

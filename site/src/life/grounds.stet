@@ -9,6 +9,7 @@ import ../rules/taste { is_fair_sight, is_taken_in }
 import ../rules/trinkets { Color, Kind, TrinketId, color_of, kind_of, supply }
 import ./designs { Slot, slot_position }
 import ./land
+import ./trophy { Trophy }
 
 const toss_seconds = 0.6
 const trinkets_known = 20
@@ -53,6 +54,7 @@ pub type Grounds {
   pub readonly pieces: List<Piece>,
   just_noticed: List<List<TrinketId>> = List.filled(bird_count, []),
   pub readonly now: F64 = 0.0,
+  pub readonly trophy: Trophy? = none,
   pub rng: Rng,
 } where just_noticed.size == bird_count and pieces.size == supply
   claim every id: TrinketId { @pieces[id].rests_in(@society.ledger.place_of(id)) }
@@ -72,6 +74,13 @@ pub fn Grounds.pass_time(edit self, seconds: F64) { @now += seconds }
 
 pub fn Grounds.set_guarded(edit self, court: BirdId, is_guarded: Bool) {
   @society.set_guarded(court, is_guarded)
+}
+
+pub fn Grounds.set_trophy(edit self, trophy: Trophy?) { @trophy = trophy }
+
+// To a male who's no rival, the trophy is like any other trinket.
+pub fn Grounds.trophy_for(self, bird: BirdId) -> TrinketId? {
+  if @trophy is some(trophy) and trophy.has_rival(bird) { trophy.trinket } else { none }
 }
 
 pub fn Grounds.between(edit self, low: F32, high: F32) -> F32 {
