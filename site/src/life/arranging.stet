@@ -55,9 +55,16 @@ pub fn Plan.slot_for(self, color: Color) -> Slot? {
   none
 }
 
+// What he'd ever part with, of all that's in his court. A rival keeps the trophy.
+pub fn expendable(grounds: Grounds, bird: BirdId) -> List<TrinketId> {
+  trophy = grounds.trophy_for(bird)
+  grounds.in_court(bird).filter(id => id != trophy)
+}
+
 // The trinket that he'd part with first. Of those that are worth the same, it's the farthest out.
 pub fn least_loved(grounds: Grounds, bird: BirdId) -> TrinketId? {
   claim never uses order_of
 
-  grounds.in_court(bird).min_by(id => (grounds.society.worth(bird, id), -grounds.pieces[id].slot))
+  expendable(grounds, bird)
+    .min_by(id => (grounds.society.worth(bird, id), -grounds.pieces[id].slot))
 }

@@ -5,7 +5,7 @@ import ../rules/orders { order_of }
 import ../rules/places { BirdId }
 import ../rules/society { Move, are_others_unmoved }
 import ../rules/trinkets { TrinketId, color_of }
-import ./arranging { Plan, least_loved }
+import ./arranging { Plan, expendable, least_loved }
 import ./body { Body }
 import ./conduct {
   has_looked_around, has_looked_into, is_beside, has_looked_only_nearby, has_stolen_only_fairly,
@@ -102,14 +102,19 @@ fn grab(id: TrinketId, move: Move, body: Body, edit grounds: Grounds) -> Bool {
   (grounds.pieces[id].at - body.reach()).length() < 0.3 and grounds.make_in_place(id, move)
 }
 
-// Whether a trinket is worth at least `percent` of the one that it would replace.
-fn is_wanted(bird: BirdId, id: TrinketId, percent: Int, grounds: Grounds) -> Bool {
+// Whether a trinket is worth at least `percent` of the least of these of his `own`.
+fn beats(bird: BirdId, id: TrinketId, percent: Int, own: [TrinketId], grounds: Grounds) -> Bool {
   worth = grounds.society.worth(bird, id) * 100
-  on_show = grounds.society.ledger.contents(:court(bird))
-  on_show.is_empty() or on_show.any(own => worth >= grounds.society.worth(bird, own) * percent)
+  own.is_empty() or own.any(other => worth >= grounds.society.worth(bird, other) * percent)
 }
 
 // ## Searching
+
+// He weighs a find against the one that it would replace. If a rival weighed it against a worthless
+// trophy, he'd fetch it, throw it out and fetch it again all day.
+fn is_wanted(bird: BirdId, id: TrinketId, percent: Int, grounds: Grounds) -> Bool {
+  beats(bird, id, percent, expendable(grounds, bird), grounds)
+}
 
 pub fn search(bird: BirdId, tries: Int, edit grounds: Grounds) -> Errand {
   :scout(land.open_ground(grounds.somewhere_near(land.courts[bird], search_range)), tries)
@@ -171,7 +176,7 @@ fn look_into(bird: BirdId, at: Vec2, court: BirdId, tries: Int, edit grounds: Gr
   if not grounds.look_into(bird, at, court) { return none }
   if not grounds.society.is_guarded[court]
       and grounds.society.coveted(bird, court) is some(id)
-      and is_wanted(bird, id, 130, grounds) {
+      and beats(bird, id, 130, grounds.in_court(bird), grounds) {
     return :snatch(id, court)
   }
 

@@ -10,6 +10,10 @@ pub fn glance_if_due(edit male: Male, edit grounds: Grounds, seconds: F32) {
   male.glance_if_due(edit grounds, seconds)
 }
 
+pub fn begin(edit male: Male, errand: Errand, edit grounds: Grounds) {
+  male.begin(errand, edit grounds)
+}
+
 pub fn is_glance_due(male: Male, seconds: F32) -> Bool { male.until_glance <= seconds }
 
 // How often in 1,000 choices he stays to guard a court of one color, with red and yellow tied.
