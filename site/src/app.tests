@@ -11,7 +11,7 @@ import ./life/sowing { Choice }
 import ./looking {
   bare_ground, canvas, color_at, color_in_window, draw, in_window, window, nearest_color, touch,
   is_in_plain_sight, is_in_view, is_within, left_in_tin, open_forest, window_sizes,
-  trinket_color_at,
+  trinket_color_at, center_on,
 }
 import ./page/camera { Camera, first_court }
 import ./rules/trinkets { color_of, kind_of }
@@ -418,17 +418,6 @@ fn shows_bower(tab: BrowserTab) -> Bool {
   across =
     List.filled_by(10, k => color_at(tab, land.bower(first_court) + vec2(-0.8 - F32(k) * 0.07, -1)))
   across.count(color => color.r > 100 and color.r > color.g > color.b) >= 4
-}
-
-// Drags the forest until this far-off point is in the middle of the window.
-fn center_on(tab: BrowserTab, at: Vec2) {
-  pull = (window / 2 - in_window(at)) / 20
-  for _ in 0..20 {
-    tab.point_at(canvas, 450.0, 300.0)
-    tab.pointer_down()
-    tab.point_at(canvas, F64(450 + pull.x), F64(300 + pull.y))
-    tab.pointer_up()
-  }
 }
 
 test "a thief carries his loot in his beak, and a ring spreads from where it lay" {

@@ -44,7 +44,7 @@ test "the gallery opens with the first day's still life, with each trinket in it
   wait(200ms)
   expect tab.texts(css("figcaption > *")) == [
     "Day 1: Bram Thicket",
-    "Chosen by 2 females. Freya Thicket scored this court 6,200. He now owns 28 of its 31 trinkets.",
+    "Chosen by 2 females. Freya Thicket scored this court 6,200. He now owns 30 of its 31 trinkets.",
   ]
 
   (best, layout) = (forest.courtship.gallery[0].best, first_layout(forest))
@@ -89,7 +89,7 @@ test "on a phone, a touch on a trinket that he has lost opens its story, and not
       != :bird(forest.courtship.gallery[0].best.male)
   })
 
-  expect lost.size == 3
+  expect lost.size == 1
   for placed in lost {
     tab.tap("Gallery")
     tab.tap(css(".picture button:nth-of-type({placed.slot + 1})"))

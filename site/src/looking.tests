@@ -84,6 +84,23 @@ pub fn touch(tab: BrowserTab, at: Vec2) {
   tab.pointer_up()
 }
 
+// Drags the forest until this far-off point is in the middle of the window.
+pub fn center_on(tab: BrowserTab, at: Vec2) {
+  pull = (window / 2 - in_window(at)) / 20
+  for _ in 0..20 {
+    tab.point_at(canvas, 450.0, 300.0)
+    tab.pointer_down()
+    tab.point_at(canvas, F64(450 + pull.x), F64(300 + pull.y))
+    tab.pointer_up()
+  }
+}
+
+// Touches a point that's too far off to be in view when the page opens.
+pub fn go_and_touch(tab: BrowserTab, at: Vec2) {
+  center_on(tab, at)
+  touch(tab, Camera.new(window).center)
+}
+
 // A point near the middle of the window with nothing on it.
 pub fn bare_ground(forest: Forest, away_from: Vec2? = none) -> Vec2 {
   for k in 0..60 {

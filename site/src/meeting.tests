@@ -7,8 +7,8 @@ import ./life/names { name_of, name_of_female }
 import ./life/profile { shown_in, sum_of, words_for, working_for }
 import ./life/visitor { Visitor }
 import ./looking {
-  canvas, color_in_window, draw, is_in_view, left_in_tin, open_forest, open_on_phone, phone, touch,
-  window,
+  canvas, color_in_window, draw, go_and_touch, left_in_tin, open_forest, open_on_phone, phone,
+  touch, window,
 }
 import ./page/camera { Camera, first_court }
 import ./rules/trinkets { Color }
@@ -21,26 +21,29 @@ fn first_visitor(forest: Forest) -> Visitor {
     else panic("the first court has no visitor")
 }
 
+// Her host, her leader, her last score's male and yesterday's choice are four different males.
+fn much_courted(forest: Forest) -> Visitor { forest.visitors[48] }
+
 fn title(tab: BrowserTab) -> Text { tab.texts(css(".card-of h2")).join(", ") }
 
 test "a female's card has her bars, her choices and the working of her last score" {
   set_time_limit(32m)
   (tab, forest) = (open_forest(), Forest.settled())
-  her = first_visitor(forest)
-  touch(tab, her.body.middle())
+  her = much_courted(forest)
+  go_and_touch(tab, her.body.middle())
   wait(1s)
-  expect tab.texts(css(".card-of hgroup > *")) == ["Blanche Tallow", "Visiting Cosmo Laurel"]
+  expect tab.texts(css(".card-of hgroup > *")) == ["Yvette Banksia", "Visiting Ulric Tamarind"]
   expect tab.texts(css(".summary"))
-    == ["Pip Tamarind leads today, with 2,048. Yesterday she chose Quill Coachwood."]
+    == ["Caspar Dell leads today, with 936. Yesterday she chose Amos Banksia."]
   expect tab.texts(css(".verdict"))
-    == ["Her last score was 100 + 196 + 72 + 144 + 62 = 574, for Remy Sedge as he danced."]
+    == ["Her last score was 476 + 210 + 130 = 816, for Linus Cedar as he danced."]
 
   // Those words are the forest's own.
   leader = forest.courtship.best_for(her.id) else panic("nobody leads")
   verdict = her.verdict else panic("she has scored nothing")
-  expect (name_of(leader.male), leader.score) == ("Pip Tamarind", 2048)
-  expect forest.courtship.choices[her.id].map(name_of) == "Quill Coachwood"
-  expect (name_of(verdict.male), verdict.score.total()) == ("Remy Sedge", 574)
+  expect (name_of(leader.male), leader.score) == ("Caspar Dell", 936)
+  expect forest.courtship.choices[her.id].map(name_of) == "Amos Banksia"
+  expect (name_of(verdict.male), verdict.score.total()) == ("Linus Cedar", 816)
   expect tab.texts(css(".earnings span"))
     == shown_in(verdict.score).flat_map(one => [words_for(one), working_for(one)])
 
@@ -52,9 +55,9 @@ test "a female's card has her bars, her choices and the working of her last scor
 test "each name on her card leads to that male, and the focus goes to his card" {
   set_time_limit(32m)
   tab = open_forest()
-  touch(tab, first_visitor(Forest.settled()).body.middle())
+  go_and_touch(tab, much_courted(Forest.settled()).body.middle())
   wait(200ms)
-  name = each("Cosmo Laurel", "Pip Tamarind", "Quill Coachwood", "Remy Sedge")
+  name = each("Ulric Tamarind", "Caspar Dell", "Amos Banksia", "Linus Cedar")
   tab.press_in(name, "enter")
   wait(200ms)
   expect title(tab) == name and tab.is_focused(css(".card-of"))
@@ -67,7 +70,7 @@ test "on a phone, a touch finds her in an avenue, and a name takes the view to h
   at = Camera.new(phone).to_window(her.body.middle())
   tab.finger_down(canvas, F64(at.x), F64(at.y))
   tab.finger_up()
-  wait(200ms)
+  wait(4s)
   expect title(tab) == name_of_female(her.id)
 
   chosen = forest.courtship.choices[her.id] else panic("she chose nobody")
@@ -77,7 +80,9 @@ test "on a phone, a touch finds her in an avenue, and a name takes the view to h
   expect tab.attribute("Pause", "aria-pressed") == "true"
 
   // The ring around his court is gold or red, and is where the camera should have brought it.
-  camera = Camera.new(phone).including([land.courts[chosen], forest.males[chosen].body.at])
+  camera = Camera.new(phone)
+    .including([her.body.at - 3, her.body.at + 3])
+    .including([land.courts[chosen], forest.males[chosen].body.at])
   draw(tab)
   ring = List.filled_by(7, k => {
     color_in_window(tab, camera.to_window(land.courts[chosen] + vec2(0, 4)) + vec2(0, F32(k - 3)))
@@ -126,11 +131,11 @@ test "the panel names yesterday's winner, and leads to his card, which has his h
 test "a spy's card leads to the neighbor that he's spying on" {
   set_time_limit(32m)
   (tab, forest) = (open_forest(), Forest.settled())
-  spy = forest.males.first_where(male => male.errand is :spy(_, _) and is_in_view(male.body.at))
-    else panic("nobody in view is spying")
+  spy = forest.males[first_court..].first_where(male => male.errand is :spy(_, _))
+    else panic("nobody is spying")
 
   :spy(neighbor, _) = spy.errand else panic("he has stopped")
-  touch(tab, spy.body.middle())
+  go_and_touch(tab, spy.body.middle())
   wait(200ms)
   expect tab.texts(css("hgroup > *")) == [name_of(spy.id), "Spying on {name_of(neighbor)}"]
   tab.click(css("hgroup .name"))

@@ -160,8 +160,19 @@ pub fn glance(bird: BirdId, at: Vec2, edit grounds: Grounds) -> TrinketId? {
 
 // ## Stealing
 
-// He's drawn to the courts where he remembers something precious, and to those he has never seen.
+// The trophy and the court where he last saw it, if he's a rival who hasn't got it. It may have
+// moved since, but a thief goes only by what he has seen.
+pub fn quarry(bird: BirdId, grounds: Grounds) -> (TrinketId, BirdId)? {
+  trophy = try grounds.trophy_for(bird)
+  if grounds.society.ledger.owner_of(trophy) == :bird(bird) { return none }
+  (trophy, try grounds.society.last_seen_in(bird, trophy))
+}
+
+// With no trophy to go for, he's drawn to the courts where he remembers something precious, and to
+// those he has never seen.
 pub fn raid(bird: BirdId, tries: Int, edit grounds: Grounds) -> Errand {
+  if quarry(bird, grounds) is some((_, court)) { return :spy(court, tries) }
+
   nearby = land.neighbors[bird]
   lures = nearby.map(court => {
     F64(grounds.society.coveted(bird, court).map(id => grounds.society.worth(bird, id)) else 9000)
@@ -174,13 +185,21 @@ fn look_into(bird: BirdId, at: Vec2, court: BirdId, tries: Int, edit grounds: Gr
   claim never uses order_of
 
   if not grounds.look_into(bird, at, court) { return none }
-  if not grounds.society.is_guarded[court]
-      and grounds.society.coveted(bird, court) is some(id)
-      and beats(bird, id, 130, grounds.in_court(bird), grounds) {
+  if not grounds.society.is_guarded[court] and loot_in(bird, court, grounds) is some(id) {
     return :snatch(id, court)
   }
 
   if tries > 0 { raid(bird, tries - 1, edit grounds) } else { none }
+}
+
+// While he has the trophy to go for, nothing else tempts him.
+fn loot_in(bird: BirdId, court: BirdId, grounds: Grounds) -> TrinketId? {
+  if quarry(bird, grounds) is some((trophy, seen_in)) {
+    return if seen_in == court { trophy } else { none }
+  }
+
+  id = try grounds.society.coveted(bird, court)
+  if beats(bird, id, 130, grounds.in_court(bird), grounds) { id } else { none }
 }
 
 // ## Arranging

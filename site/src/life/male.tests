@@ -1,6 +1,9 @@
+import random
 import ../rules/orders { male_who_puts }
 import ../rules/trinkets { Color }
 import ./grounds { show_all_but }
+import ./trophy { Trophy }
+import ./visitor { furnish }
 
 // These are the two halves of `Male.step`, so that a test can read his taste between them.
 
@@ -35,4 +38,25 @@ test "of two colors that are tied, only the first in his order keeps him at home
   bird = male_who_puts(first, before: second)
   expect stays_home(bird, first) > stays_home(bird, second) * 3
   expect stays_home(bird, second) == stays_home(bird, :white)
+}
+
+test "a rival who knows where the trophy is goes stealing no more often than before" {
+  var grounds = Grounds.new(1)
+  var male = Male.new(51, edit grounds)
+  furnish(edit grounds, 50, [:white])
+  expect grounds.look_into(51, land.courts[50], 50)
+
+  var raids = List<Int>()
+  for trophy in [none, Trophy { trinket: grounds.in_court(50)[0], winner: 50, day: 1 }] {
+    grounds.set_trophy(trophy)
+    errands = List.filled_by(500, seed => {
+      grounds.rng = random.new(seed)
+      male.choose(edit grounds)
+    })
+
+    raids.push(errands.count(errand => errand is :spy(_, _)))
+    expect errands.any(errand => errand is :spy(court, _) and court != 50) == (trophy is none)
+  }
+
+  expect raids[0] == raids[1] and raids[0] > 100
 }

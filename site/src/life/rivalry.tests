@@ -1,11 +1,15 @@
 // The males and the trophy. The males here act, but don't glance about, so a test knows each sight.
 import ../rules/places { BirdId }
 import ../rules/trinkets { Color, Kind, TrinketId, color_of }
+import ./courtship { Courtship }
 import ./designs { Slot }
-import ./errands { Errand }
+import ./errands { Errand, raid }
 import ./grounds { Grounds, show }
 import ./land
 import ./male { Male, act, begin }
+import ./names { name_of }
+import ./score { layout_of }
+import ./story { Story }
 import ./trophy { Trophy }
 import ./visitor { furnish }
 
@@ -84,4 +88,169 @@ test "a worthless trophy doesn't set a rival fetching a thing that he'd throw st
   green = lose(edit grounds, :green, :petal, rival)
   for _ in 0..600 { male.step(edit grounds, 0.25) }
   expect grounds.society.ledger.entries[green].history.size == 1
+}
+
+// The winner is out, and his centerpiece is a white button, beside a piece of blue glass. Each of
+// the other two males has 31 reds. After a look at those two trinkets, his bars are blue 75, red 50
+// and white 10.
+data Scene { grounds: Grounds, courtship: Courtship, button: TrinketId, glass: TrinketId }
+
+fn Scene.new(greens: Int = 0) -> Scene {
+  var grounds = Grounds.new(1), courtship = Courtship.new(1)
+  button = give(edit grounds, winner, :white, :button, 0)
+  glass = give(edit grounds, winner, :blue, :glass, 1)
+  for slot in 2..2 + greens { _ = give(edit grounds, winner, :green, :petal, slot) }
+  for bird in [rival, outsider] {
+    furnish(edit grounds, bird, List.filled(31, Color.red))
+    show(edit grounds, bird, [(:blue, 1), (:red, 6), (:white, 52)])
+  }
+
+  courtship.record(0, winner, 900, layout_of(winner, grounds))
+  courtship.turn_to(2)
+  grounds.set_trophy(Trophy.of(courtship))
+  grounds.set_guarded(winner, false)
+  Scene { grounds, courtship, button, glass }
+}
+
+// He goes and looks into a court, and will try no other.
+fn Scene.spy(edit self, bird: BirdId, court: BirdId) -> Male {
+  var male = Male.new(bird, edit @grounds)
+  begin(edit male, :spy(court, 0), edit @grounds)
+  _ = go_on(edit male, edit @grounds)
+  male
+}
+
+// He takes the button from a court whose owner is out, and sets it down at home.
+fn Scene.steal_button(edit self, bird: BirdId, court: BirdId) -> Male {
+  @grounds.set_guarded(court, false)
+  var male = @spy(bird, court)
+  expect male.errand == :snatch(@button, court)
+  for _ in 0..2 { _ = go_on(edit male, edit @grounds) }
+  expect @grounds.place_of(@button) == :court(bird)
+  male
+}
+
+fn Scene.bars(self, bird: BirdId) -> List<Int> {
+  Color.all.map(color => @grounds.society.minds[bird].taste.bar(color))
+}
+
+// The errands that he'd begin 40 raids with.
+fn Scene.raids(take self, bird: BirdId) -> List<Errand> {
+  List.filled_by(40, _ => raid(bird, 2, edit @grounds))
+}
+
+fn Scene.without_trophy(take self) -> Scene {
+  @grounds.set_trophy(none)
+  self
+}
+
+test "a rival takes the trophy, though it's worth least to him, and any other male takes the best" {
+  var scene = Scene.new(), plain = Scene.new().without_trophy()
+  expect scene.spy(rival, winner).errand == :snatch(scene.button, winner)
+  expect scene.spy(outsider, winner).errand == :snatch(scene.glass, winner)
+  expect plain.spy(rival, winner).errand == :snatch(scene.glass, winner)
+
+  expect scene.bars(rival) == [75, 100, 100, 50, 100, 100, 100, 10]
+  expect scene.bars(rival) == plain.bars(rival) and scene.bars(rival) == scene.bars(outsider)
+}
+
+test "he throws out his farthest red for the button, and the button once it's no longer the trophy" {
+  var scene = Scene.new()
+  var male = scene.steal_button(rival, winner)
+  red = farthest_red(scene.grounds, rival) else panic("he has no red")
+  expect male.errand == :weed(red)
+  for _ in 0..2 { _ = go_on(edit male, edit scene.grounds) }
+  expect scene.grounds.place_of(red) is :ground(_)
+
+  crown(edit scene.grounds, scene.glass)
+  expect bring_home(edit male, :blue, edit scene.grounds) == :weed(scene.button)
+}
+
+test "the winner takes the trophy back, and only its story and the still life's caption change" {
+  var scene = Scene.new(greens: 29)
+  still = copy scene.courtship.gallery[0]
+  expect still.still_owned(scene.grounds.society.ledger) == 31
+  _ = scene.steal_button(rival, winner)
+  expect still.still_owned(scene.grounds.society.ledger) == 30
+  _ = scene.steal_button(winner, rival)
+  expect still.still_owned(scene.grounds.society.ledger) == 31
+
+  thefts = Story.of(scene.button, land.courts[winner], scene.grounds).chapters[2..]
+  expect scene.courtship.gallery == [still]
+    and thefts.map(chapter => chapter.words) == [
+      "Stolen by {name_of(rival)} from {name_of(winner)}",
+      "Stolen by {name_of(winner)} from {name_of(rival)}",
+    ]
+}
+
+test "he takes nothing while the trophy is guarded, and each of his raids goes back to it" {
+  var scene = Scene.new()
+  scene.grounds.set_guarded(winner, true)
+  expect scene.spy(rival, winner).errand is not :snatch(_, _)
+  expect scene.raids(rival).all(errand => errand == :spy(winner, 2))
+}
+
+// This is a neighbor of both the winner and the rival.
+const third = 70
+
+test "he goes to where he last saw the trophy, however often it has moved" {
+  var scene = Scene.new()
+  _ = scene.spy(rival, winner)
+  for (thief, victim) in [(third, winner), (winner, third), (third, winner)] {
+    _ = scene.steal_button(thief, victim)
+    expect scene.raids(rival).all(errand => errand == :spy(victim, 2))
+    _ = scene.spy(rival, thief)
+    expect scene.raids(rival).all(errand => errand == :spy(thief, 2))
+  }
+}
+
+test "nothing else tempts him while he remembers the trophy in another court" {
+  var scene = Scene.new()
+  blue = give(edit scene.grounds, third, :blue, :glass, 0)
+  scene.grounds.set_guarded(third, false)
+  expect scene.spy(rival, third).errand == :snatch(blue, third)
+  _ = scene.spy(rival, winner)
+  expect scene.spy(rival, third).errand is not :snatch(_, _)
+}
+
+type Reason = never_saw_it | found_it_gone | has_it | is_no_rival
+
+test "with no trophy to go for, he raids just as he would if there were none" {
+  var scene = Scene.new(), bird: BirdId = rival
+  match each(Reason.all) {
+    :never_saw_it => {}
+    :found_it_gone => {
+      _ = scene.spy(rival, winner)
+      _ = scene.steal_button(third, winner)
+      scene.grounds.set_guarded(winner, false)
+      expect scene.spy(rival, winner).errand == :snatch(scene.glass, winner)
+    }
+    :has_it => _ = scene.steal_button(rival, winner)
+    :is_no_rival => {
+      _ = scene.steal_button(rival, winner)
+      _ = scene.spy(outsider, rival)
+      bird = outsider
+    }
+  }
+
+  raids = scene.raids(bird)
+  expect raids == scene.without_trophy().raids(bird) and raids.any(errand => errand != raids[0])
+}
+
+test "he finishes making for the trophy, though the day ends as he does" {
+  var scene = Scene.new()
+  var male = scene.spy(rival, winner)
+  scene.grounds.set_trophy(none)
+  _ = go_on(edit male, edit scene.grounds)
+  expect scene.grounds.in_beak(rival) == scene.button
+}
+
+test "a rival fetches a loose trophy only if he'd fetch any other of its color" {
+  var scene = Scene.new()
+  color = each(Color.white, Color.blue)
+  loose = lose(edit scene.grounds, color, :button, rival)
+  crown(edit scene.grounds, loose)
+  var male = Male.new(rival, edit scene.grounds)
+  begin(edit male, :scout(scene.grounds.pieces[loose].at, 0), edit scene.grounds)
+  expect (go_on(edit male, edit scene.grounds) == :fetch(loose)) == (color == :blue)
 }

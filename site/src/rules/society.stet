@@ -8,7 +8,8 @@ import ./trinkets { Color, TrinketId, color_of }
 
 pub const court_capacity = 32
 
-// `sightings` has what he last saw in each court that he has looked into. It may have gone since.
+// `sightings` has what he last saw in each court that he has looked into, with the latest look
+// last. It may have gone since.
 pub data Mind { taste: Taste, sightings: Map<BirdId, Set<TrinketId>> }
 
 pub type Move =
@@ -125,12 +126,18 @@ pub fn Society.look_into(edit self, bird: BirdId, court: BirdId) {
   claim are_others_unmoved(old self, bird, self)
 
   on_show = @ledger.contents(:court(court))
+  @minds[bird].sightings.retain((other, _) => other != court)
   @minds[bird].sightings[court] = on_show
   @minds[bird].taste.see(on_show.keys().map(color_of))
 }
 
 pub fn Society.has_seen(self, bird: BirdId, id: TrinketId, court: BirdId) -> Bool {
   @minds[bird].sightings.get(court) is some(seen) and seen.has(id)
+}
+
+// Of the courts where he remembers a trinket, the one that he looked into last.
+pub fn Society.last_seen_in(self, bird: BirdId, id: TrinketId) -> BirdId? {
+  @minds[bird].sightings.keys().last_where(court => @has_seen(bird, id, court))
 }
 
 // The trinket that a thief most wants from a court. He goes by his memory, and not by what's there.
