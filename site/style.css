@@ -51,6 +51,7 @@ h2 { margin: 0; font-family: var(--font-heading); font-size: 1.15rem; font-weigh
 .card-of > header { display: flex; justify-content: space-between; align-items: start; }
 .card-of hgroup p { margin: 0; }
 
+.panel .fame { margin: 0; color: #ffcf40; }
 .chapters { margin: 0; padding: 0; min-height: 0; overflow-y: auto; list-style: none; }
 .chapters li { display: grid; grid-template-columns: auto 1fr auto; gap: 8px; align-items: start; margin: 0; padding: 4px 0; font-size: 0.85rem; line-height: 20px; }
 .chapters .theft span { color: #ffd9a0; }

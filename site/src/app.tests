@@ -548,6 +548,10 @@ test "in any window, with any card or none, the panels are apart and hold all th
   tab.click("Find the most stolen thing")
   wait(200ms)
   check_layouts(tab)
+  tab.click("Find the trophy")
+  wait(200ms)
+  expect tab.count(css(".fame")) == 1
+  check_layouts(tab)
   tab.click("Close")
   check_layouts(tab)
 }

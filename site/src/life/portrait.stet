@@ -3,7 +3,7 @@ import ../rules/places { BirdId }
 import ../rules/taste { is_fair_sight }
 import ../rules/trinkets { Color, TrinketId, color_of, kind_of }
 import ./courtship { Courtship }
-import ./errands { Errand }
+import ./errands { Errand, quarry }
 import ./grounds { Grounds }
 import ./male { Male }
 import ./names { name_of }
@@ -31,7 +31,8 @@ pub fn Portrait.of(male: Male, grounds: Grounds, courtship: Courtship) -> Portra
   Portrait {
     id: male.id,
     name: name_of(male.id),
-    doing: describe(male.errand, grounds.in_beak(male.id).map(noun) else "something"),
+    doing: about_trophy(male, grounds)
+      else describe(male.errand, grounds.in_beak(male.id).map(noun) else "something"),
     spying_on: if male.errand is :spy(court, _) { court } else { none },
     favorite: grounds.society.favorite(male.id),
     worths: Color.all.map(color => taste.bar(color)),
@@ -67,6 +68,17 @@ pub proof fn a_portrait_follows_a_sight(
 fn noun(id: TrinketId) -> Text {
   color = color_of(id)
   "{if color == :orange { "an" } else { "a" }} {color.name} {kind_of(id).noun}"
+}
+
+// What he's doing, if he's a rival and it's about the trophy.
+fn about_trophy(male: Male, grounds: Grounds) -> Text? {
+  trophy = try grounds.trophy_for(male.id)
+  match male.errand {
+    :spy(court, _) if quarry(male.id, grounds) == (trophy, court) => "After the trophy, spying on"
+    :snatch(id, _) if id == trophy => "Going after the trophy"
+    :set_down(_, _) if grounds.in_beak(male.id) == trophy => "Finding a place for the trophy"
+    else => none
+  }
 }
 
 fn describe(errand: Errand, carried: Str) -> Text {

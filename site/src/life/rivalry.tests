@@ -8,7 +8,9 @@ import ./grounds { Grounds, show }
 import ./land
 import ./male { Male, act, begin }
 import ./names { name_of }
+import ./portrait { Portrait }
 import ./score { layout_of }
+import ./sowing
 import ./story { Story }
 import ./trophy { Trophy }
 import ./visitor { furnish }
@@ -253,4 +255,39 @@ test "a rival fetches a loose trophy only if he'd fetch any other of its color" 
   var male = Male.new(rival, edit scene.grounds)
   begin(edit male, :scout(scene.grounds.pieces[loose].at, 0), edit scene.grounds)
   expect (go_on(edit male, edit scene.grounds) == :fetch(loose)) == (color == :blue)
+}
+
+fn Scene.card_of(self, male: Male) -> Text { Portrait.of(male, @grounds, @courtship).doing }
+
+test "a rival's card says when he's after the trophy, and no other male's does" {
+  var scene = Scene.new()
+  var male = Male.new(rival, edit scene.grounds)
+  begin(edit male, :spy(winner, 0), edit scene.grounds)
+  expect scene.card_of(male) == "Spying on"
+  _ = go_on(edit male, edit scene.grounds)
+  expect scene.card_of(male) == "Going after the trophy"
+
+  begin(edit male, raid(rival, 0, edit scene.grounds), edit scene.grounds)
+  expect scene.card_of(male) == "After the trophy, spying on"
+  for _ in 0..2 { _ = go_on(edit male, edit scene.grounds) }
+  expect scene.card_of(male) == "Finding a place for the trophy"
+
+  var other = Male.new(outsider, edit scene.grounds)
+  begin(edit other, :snatch(scene.button, rival), edit scene.grounds)
+  expect scene.card_of(other) == "Making for a white button that isn't his"
+}
+
+test "a trophy that was thrown out and is swept up is still the trophy, and its story says whose" {
+  var scene = Scene.new()
+  at = land.courts[winner]
+  expect scene.grounds.make_in_place(scene.button, :lift(winner))
+  expect scene.grounds.drop(winner, at, at)
+  sowing.sweep(edit scene.grounds, :white)
+
+  story = Story.of(scene.button, at, scene.grounds)
+  expect story.fame == "The trophy: Percy Ironbark's centerpiece on Day 1."
+  expect name_of(winner) == "Percy Ironbark" and story.whereabouts == "Back in your tin"
+  expect story.chapters.last()?.words == "Swept up by you"
+  expect Story.of(scene.glass, at, scene.grounds).fame is none
+  expect Story.of(scene.button, at, scene.without_trophy().grounds).fame is none
 }

@@ -9,7 +9,8 @@ import ./names { name_of }
 // There's a chapter for each deed. `stop` is where that deed led, or none if it led to the tin.
 pub data Chapter { key number: Int, words: Text, ago: Text, stop: Vec2?, is_theft: Bool }
 
-pub data Story { trinket: TrinketId, title: Text, whereabouts: Text, chapters: List<Chapter> }
+// Only the trophy has any `fame`.
+pub data Story { trinket: TrinketId, title: Text, whereabouts: Text, fame: Text? = none, chapters: List<Chapter> }
 
 // `at` is where the trinket is now.
 pub fn Story.of(trinket: TrinketId, at: Vec2, grounds: Grounds) -> Story {
@@ -45,6 +46,7 @@ pub fn Story.of(trinket: TrinketId, at: Vec2, grounds: Grounds) -> Story {
     trinket,
     title: "{color_of(trinket).label} {kind_of(trinket).noun}",
     whereabouts: whereabouts(grounds.place_of(trinket)),
+    fame: fame(trinket, grounds),
     chapters,
   }
 }
@@ -70,6 +72,12 @@ fn whereabouts(place: Place) -> Text {
     :beak(bird) => "In {name_of(bird)}'s beak"
     :court(bird) => "In {name_of(bird)}'s court"
   }
+}
+
+fn fame(trinket: TrinketId, grounds: Grounds) -> Text? {
+  trophy = try grounds.trophy
+  if trophy.trinket != trinket { return none }
+  "The trophy: {name_of(trophy.winner)}'s centerpiece on Day {trophy.day}."
 }
 
 fn ago(seconds: Int) -> Text {

@@ -50,6 +50,9 @@ pub view FashionPanel() {
       <button class="small" on.click={session.ask(:show_most_stolen)}>
         "Find the most stolen thing"
       </button>
+      if session.trophy is some(id) {
+        <button class="small" on.click={attention.go_to(:trinket(id))}>"Find the trophy"</button>
+      }
     </div>
   </section>
 }

@@ -10,7 +10,7 @@ import ../life/forest { Forest }
 import ../life/sowing { Choice, handful_size }
 import ../life/story
 import ../rules/places { BirdId }
-import ../rules/trinkets { Color }
+import ../rules/trinkets { Color, TrinketId }
 import ./attention
 import ./touching
 import ./tray
@@ -38,6 +38,7 @@ var scenery: Scenery? = none
 // The panels show these copies of parts of the forest.
 pub var fashion = Fashion.new()
 pub var winner: BirdId? = none
+pub var trophy: TrinketId? = none
 pub var gallery: List<StillLife> = []
 pub var stock = 0
 
@@ -81,6 +82,7 @@ fn carry_out(request: Request, edit forest: Forest) {
 fn publish(forest: Forest) {
   attention.refresh(forest)
   @winner = forest.courtship.winner
+  @trophy = forest.grounds.trophy?.trinket
   if @gallery != forest.courtship.gallery { @gallery = forest.courtship.gallery }
   @still_owned = @gallery.map(still => still.still_owned(forest.grounds.society.ledger))
   @stock = sowing.stock(forest.grounds, tray.choice)

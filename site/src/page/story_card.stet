@@ -6,6 +6,7 @@ import ./viewpoint
 
 pub view StoryCard(story: Story) {
   <Card title={story.title} subtitle={story.whereabouts}>
+    if story.fame is some(fame) { <p class="fame">{fame}</p> }
     <ol class="chapters" key={story.trinket} follow={story.chapters.size}>
       for chapter in story.chapters {
         <li class.theft={chapter.is_theft}>
