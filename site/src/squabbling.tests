@@ -1,9 +1,15 @@
 // The trophy on the page.
-import test_tabs { css, wait }
+import shading { Vec2, direction }
+import test_tabs { BrowserTab, css, wait }
 import ./life/forest { Forest }
 import ./life/story { Story }
 import ./life/trophy { Trophy }
-import ./looking { left_in_tin, open_forest, open_on_phone }
+import ./looking {
+  canvas, center_on, color_in_window, draw, left_in_tin, nearest_color, open_forest, open_on_phone,
+  window,
+}
+import ./page/camera { Camera }
+import ./rules/trinkets { color_of }
 
 with test_tabs
 
@@ -45,4 +51,36 @@ test "as the day ends, the old trophy's story loses its fame, and the panel find
   wait(200ms)
   winner = tab.texts(css(".winner .name"))[0]
   expect tab.texts(css(".fame")) == ["The trophy: {winner}'s centerpiece on Day 2."]
+}
+
+// How many of 12 points on a circle in the window have the mark's gold.
+fn gold_around(tab: BrowserTab, at: Vec2, radius: F32) -> Int {
+  List
+    .filled_by(12, k => color_in_window(tab, at + direction(F32(k) * 0.52) * radius))
+    .count(color => color.r > 225 and 180 < color.g < 235 and color.b < 170)
+}
+
+test "the trophy is ringed with gold, near or far, and a touch in the ring opens its story" {
+  set_time_limit(32m)
+  (tab, forest) = (open_forest(), Forest.settled())
+  id = first_trophy(forest).trinket
+  lies = forest.grounds.pieces[id].at
+  center_on(tab, lies)
+  draw(tab)
+  expect gold_around(tab, window / 2, Camera.new(window).scale * 0.5) == 12
+  expect nearest_color(color_in_window(tab, window / 2 + 2)) == color_of(id)
+
+  tab.set_gpu_drawing(false)
+  tab.click("Show all")
+  wait(4s)
+  draw(tab)
+  at = Camera.new(window).zoomed(0).to_window(lies)
+  expect gold_around(tab, at, 9) >= 9
+
+  tab.set_gpu_drawing(false)
+  tab.point_at(canvas, F64(at.x + 6), F64(at.y + 3))
+  tab.pointer_down()
+  tab.pointer_up()
+  wait(200ms)
+  expect tab.count(css(".fame")) == 1
 }

@@ -14,6 +14,7 @@ import ./brush { Lens }
 import ./daylight { Daylight }
 import ./ferns { Frond }
 import ./floor { Leaf }
+import ./rosette { Rosette }
 import ./signs
 import ./sparks { Heart, Spark }
 import ./stamps { stamp }
@@ -70,6 +71,7 @@ pub fn draw(
     }
 
     if story is some(told) { draw_story(edit pass, told, lens) }
+    if Rosette.of(forest, lens.point) is some(mark) { draw_rosette(edit pass, mark, lens) }
   })
 }
 
@@ -131,6 +133,10 @@ fn draw_sparks(edit pass: RenderPass, shown: [Spark], lens: Lens) {
 
 fn draw_hearts(edit pass: RenderPass, shown: [Heart], lens: Lens) {
   stamp(edit pass, Buffer.of(shown), one => one.quad(), (one, uv) => one.color_at(uv, lens))
+}
+
+fn draw_rosette(edit pass: RenderPass, mark: Rosette, lens: Lens) {
+  stamp(edit pass, Buffer.of([mark]), one => one.quad(), (one, uv) => one.color_at(uv, lens))
 }
 
 fn draw_treasures(edit pass: RenderPass, shown: [Treasure], lens: Lens) {

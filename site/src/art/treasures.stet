@@ -4,8 +4,10 @@ import shading {
   Quad, Rgb, Rgba, Vec2, abs, cos, direction, fract, mix, noise, random, saturate, sin, smoothstep,
   srgb, vec2, white,
 }
+import ../life/forest { Forest }
 import ../life/grounds { Grounds }
 import ../rules/trinkets { Color, Kind, TrinketId, color_of, kind_of, supply }
+import ./birds { Bird }
 import ./brush { Lens, coverage, over, paint, shadow, shadow_direction }
 
 pub const radius: F32 = 0.31
@@ -36,6 +38,12 @@ pub fn lying(id: TrinketId, grounds: Grounds) -> Treasure? {
   if progress < 1 { treasure.toss(piece.from, progress) }
   if place is :tin(_) { treasure.size *= 1 - progress }
   treasure
+}
+
+// A trinket that's lying anywhere, or is in a beak.
+pub fn drawn(id: TrinketId, forest: Forest) -> Treasure? {
+  :beak(bird) = forest.grounds.place_of(id) else return lying(id, forest.grounds)
+  Treasure.of(id, Bird.of(forest.males[bird].body, bird, forest.grounds.now).beak())
 }
 
 // They're in the order of their numbers, so a higher one is drawn over a lower.

@@ -7,6 +7,7 @@ import ./grounds { counted_by }
 import ./land
 import ./male { Pursuit, act, glance_if_due, is_glance_due }
 import ./matches { Matches }
+import ./score { Placed }
 import ./visitor { watch }
 import ./witness { Outset, Witness }
 
@@ -292,6 +293,24 @@ test "the forest opens with the first day's centerpiece as the trophy, until the
       forest.step(0.25)
     }
   }
+}
+
+// The first day has just ended, and its centerpiece, a white button, lies loose.
+pub fn with_loose_trophy() -> (Forest, TrinketId) {
+  var forest = Forest.new(1, start: 149.0)
+  at = shading.vec2(2, 2)
+  id = forest.grounds.scatter(:white, :button, at, at, true) else panic("the tin is empty")
+  forest.courtship.record(0, 0, 1_000_000, [Placed { trinket: id, slot: 0 }])
+  forest.step(1)
+  (forest, id)
+}
+
+test "after a day that nobody wins, there's no trophy and no male is a rival" {
+  var (forest, id) = with_loose_trophy()
+  expect forest.grounds.trophy_for(0) == id and forest.grounds.trophy_for(5) is none
+  forest.step(300)
+  expect forest.courtship.winner is none and forest.grounds.trophy is none
+  expect forest.males.all(male => forest.grounds.trophy_for(male.id) is none)
 }
 
 // Takes a step as `step` does, with the witness watching the females.

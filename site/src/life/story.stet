@@ -10,7 +10,13 @@ import ./names { name_of }
 pub data Chapter { key number: Int, words: Text, ago: Text, stop: Vec2?, is_theft: Bool }
 
 // Only the trophy has any `fame`.
-pub data Story { trinket: TrinketId, title: Text, whereabouts: Text, fame: Text? = none, chapters: List<Chapter> }
+pub data Story {
+  trinket: TrinketId,
+  title: Text,
+  whereabouts: Text,
+  fame: Text? = none,
+  chapters: List<Chapter>,
+}
 
 // `at` is where the trinket is now.
 pub fn Story.of(trinket: TrinketId, at: Vec2, grounds: Grounds) -> Story {

@@ -1,7 +1,8 @@
 // Finds what the viewer has touched, going by where things are drawn.
 import shading { Vec2, vec2 }
 import ../art/birds { Bird }
-import ../art/treasures { Treasure }
+import ../art/rosette { Rosette }
+import ../art/treasures { Treasure, drawn }
 import ../life/courtship { FemaleId }
 import ../life/forest { Forest }
 import ../life/land
@@ -23,11 +24,18 @@ pub fn crown_over(winner: BirdId, scale: F32) -> Vec2 {
 pub type Subject = trinket(TrinketId) | male(BirdId) | female(FemaleId)
 
 // It's whatever is drawn at that very point, or else what's near. Touching a male's court, his
-// bower or his crown is as good as touching him. `scale` is the camera's.
+// bower or his crown is as good as touching him, and so is the ring round the trophy for it.
+// `scale` is the camera's.
 pub fn subject_at(at: Vec2, forest: Forest, scale: F32) -> Subject? {
   if forest.courtship.winner is some(id)
       and (crown_over(id, scale) - at).length() * scale < crown_radius {
     return :male(id)
+  }
+
+  if forest.grounds.trophy is some(trophy)
+      and Rosette.of(forest, 1 / scale) is some(mark)
+      and mark.encloses(at) {
+    return :trinket(trophy.trinket)
   }
 
   carried = forest.males.filter_map(male => forest.grounds.in_beak(male.id))
@@ -57,14 +65,6 @@ pub fn subject_at(at: Vec2, forest: Forest, scale: F32) -> Subject? {
 // Where a trinket is drawn, or where it last lay if it's in the tin.
 pub fn position_of(id: TrinketId, forest: Forest) -> Vec2 {
   drawn(id, forest)?.at else forest.grounds.pieces[id].at
-}
-
-fn drawn(id: TrinketId, forest: Forest) -> Treasure? {
-  if forest.grounds.place_of(id) is :beak(bird) {
-    return Treasure.of(id, bird_of(bird, forest).beak())
-  }
-
-  treasures.lying(id, forest.grounds)
 }
 
 fn bird_of(id: BirdId, forest: Forest) -> Bird {
