@@ -1,6 +1,6 @@
 // The females on the page, and the names that lead from one bird to another.
 import shading { Vec2, random, vec2 }
-import test_tabs { BrowserTab, becomes_true, css, wait }
+import test_tabs { BoundingBox, BrowserTab, becomes_true, css, wait }
 import ./life/forest { Forest }
 import ./life/land
 import ./life/names { name_of, name_of_female }
@@ -11,6 +11,7 @@ import ./looking {
   touch, window,
 }
 import ./page/camera { Camera, first_court }
+import ./page/clearing { Area }
 import ./rules/trinkets { Color }
 
 with test_tabs
@@ -23,6 +24,11 @@ fn first_visitor(forest: Forest) -> Visitor {
 
 // Her host, her leader, her last score's male and yesterday's choice are four different males.
 fn much_courted(forest: Forest) -> Visitor { forest.visitors[48] }
+
+fn area_of(box: BoundingBox) -> Area {
+  low = vec2(F32(box.x), F32(box.y))
+  Area { low, high: low + vec2(F32(box.width), F32(box.height)) }
+}
 
 fn title(tab: BrowserTab) -> Text { tab.texts(css(".card-of h2")).join(", ") }
 
@@ -80,9 +86,10 @@ test "on a phone, a touch finds her in an avenue, and a name takes the view to h
   expect tab.attribute("Pause", "aria-pressed") == "true"
 
   // The ring around his court is gold or red, and is where the camera should have brought it.
+  panels = tab.bounding_boxes(css(".panel, .corner")).map(area_of)
   camera = Camera.new(phone)
     .including([her.body.at - 3, her.body.at + 3])
-    .including([land.courts[chosen], forest.males[chosen].body.at])
+    .framing(chosen, forest.males[chosen].body.at, panels)
   draw(tab)
   ring = List.filled_by(7, k => {
     color_in_window(tab, camera.to_window(land.courts[chosen] + vec2(0, 4)) + vec2(0, F32(k - 3)))
@@ -188,4 +195,35 @@ test "the crown and the panel pass to each day's winner as that day ends, and no
   }
 
   expect Set.of(winners).size > 1
+}
+
+// The winner's court with its bower, going by his crown and by the bottom of his ring in the
+// picture. Those are 24 pixels and 8.9 units apart.
+fn winners_court(tab: BrowserTab, size: Vec2) -> Area {
+  top = crown_center(tab) + vec2(0, 24)
+  for y in reverse 0..size.y.to_int_clamped() {
+    color = color_in_window(tab, vec2(top.x, F32(y)))
+    if [(255, 224, 138), (255, 106, 85)].has((color.r, color.g, color.b)) {
+      scale = (F32(y) - top.y) / 8.9
+      return Area { low: top - vec2(3.4, 0.7) * scale, high: top + vec2(3.4, 8.3) * scale }
+    }
+  }
+
+  panic("his ring isn't in the window")
+}
+
+test "three seconds after a touch on the winner's name, all of his court is in view and clear" {
+  set_time_limit(32m)
+  size = each(phone, vec2(1280, 800), vec2(844, 390))
+  tab = if size == phone { open_on_phone() } else { open_forest() }
+  tab.resize(size.x.to_int_clamped(), size.y.to_int_clamped())
+  tab.click("Play")
+  wait(200ms)
+  tab.click("Bram Thicket")
+  wait(2900ms)
+  draw(tab)
+
+  (court, whole) = (winners_court(tab, size), Area { low: Vec2.zero(), high: size })
+  expect whole.holds(court.low) and whole.holds(court.high) and court.size().x > 60
+  for box in tab.bounding_boxes(css(".panel, button")) { expect not area_of(box).overlaps(court) }
 }

@@ -1,6 +1,5 @@
 // What the viewer has picked out to watch.
 import ../life/forest { Forest }
-import ../life/land
 import ../life/portrait { Portrait }
 import ../life/profile { Profile }
 import ../life/story { Story }
@@ -49,7 +48,7 @@ pub fn refresh(forest: Forest) {
       @story = told
     }
     some(:male(id)) => {
-      viewpoint.track([land.courts[id], forest.males[id].body.at])
+      viewpoint.track_court(id, forest.males[id].body.at)
       @portrait = Portrait.of(forest.males[id], forest.grounds, forest.courtship)
     }
     some(:female(id)) => {

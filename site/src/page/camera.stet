@@ -3,6 +3,8 @@ import shading { Camera2d, Vec2, clamp, vec2 }
 import extra/gestures { Motion }
 import ../art/brush { Lens }
 import ../life/land
+import ../rules/places { BirdId }
+import ./clearing { Area, roomiest }
 
 // A scale is in pixels for each of the forest's units.
 const closest: F32 = 130
@@ -67,26 +69,38 @@ pub fn Camera.zoomed(self, factor: F32) -> Camera {
   Camera { ..self, scale: @scale * factor }.in_bounds()
 }
 
-// The part of the window that the panels leave clear, as its top left and bottom right corners.
-fn Camera.clearing(self) -> (Vec2, Vec2) {
+// The part of the window that the panels leave clear, in most windows.
+fn Camera.usual_clearing(self) -> Area {
   if @window.x < narrow_window {
-    return (vec2(0.1, 0.45) * @window, vec2(0.9, 0.67) * @window)
+    return Area { low: vec2(0.1, 0.45) * @window, high: vec2(0.9, 0.67) * @window }
   }
 
-  (vec2(360, @window.y * 0.12), vec2(@window.x - 270, @window.y * 0.78))
+  Area { low: vec2(360, @window.y * 0.12), high: vec2(@window.x - 270, @window.y * 0.78) }
 }
 
 // Moves and zooms no more than it has to, to have these points easy to see and clear of the panels.
-pub fn Camera.including(self, points: [Vec2]) -> Camera {
+pub fn Camera.including(self, points: [Vec2]) -> Camera { @fitting(points, @usual_clearing()) }
+
+// Brings all of a court, with its ring and its bower, clear of these panels. The view takes in its
+// `owner` too, unless it would have to go so far out that the forest's edge held the court back.
+pub fn Camera.framing(self, court: BirdId, owner: Vec2, panels: [Area]) -> Camera {
+  corners = [land.courts[court] - vec2(4, 6), land.courts[court] + 4]
+  room = roomiest(@window, panels, corners[1] - corners[0]) else return self
+  inside = Area { low: room.low + room.size() * 0.08, high: room.high - room.size() * 0.08 }
+  both = @fitting(corners + [owner], inside)
+  if corners.all(corner => room.holds(both.to_window(corner))) { return both }
+  @fitting(corners, inside)
+}
+
+fn Camera.fitting(self, points: [Vec2], area: Area) -> Camera {
   first = points.first() else return self
   var low = first, high = first
   for point in points { (low, high) = (low.min(point), high.max(point)) }
 
-  (top_left, bottom_right) = @clearing()
-  fit = (bottom_right - top_left) / (high - low + 0.01)
+  fit = area.size() / (high - low + 0.01)
   scale = min(max(@scale, comfortable), min(fit.x, fit.y))
-  center = @center.max(high - (bottom_right - @window / 2) / scale)
-    .min(low - (top_left - @window / 2) / scale)
+  center = @center.max(high - (area.high - @window / 2) / scale)
+    .min(low - (area.low - @window / 2) / scale)
   Camera { ..self, scale, center }.in_bounds()
 }
 

@@ -1,7 +1,10 @@
 // Where the viewer is looking. The camera follows gestures at once, and glides anywhere else.
+import browser
 import shading { Vec2, vec2 }
 import extra/gestures { Motion }
+import ../rules/places { BirdId }
 import ./camera { Camera }
+import ./clearing { Area }
 
 pub var camera = Camera.new(vec2(1280, 800))
 pub live window = @camera.window
@@ -28,6 +31,17 @@ pub fn start_tracking() { (@goal, @is_tracking) = (none, true) }
 
 pub fn track(points: [Vec2]) {
   if @is_tracking { @goal = @camera.including(points) }
+}
+
+// A court needs most of the room that a small window has, so this measures what's in the way.
+pub fn track_court(court: BirdId, owner: Vec2) {
+  if not @is_tracking { return }
+  panels = document.query_selector_all(".panel, .corner").map(panel => {
+    box = panel.get_bounding_client_rect()
+    Area { low: vec2(F32(box.left), F32(box.top)), high: vec2(F32(box.right), F32(box.bottom)) }
+  })
+
+  @goal = @camera.framing(court, owner, panels)
 }
 
 pub fn glide(seconds: F32) {
