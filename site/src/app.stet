@@ -4,6 +4,7 @@ import extra/zoomable/buttons
 import widgets/tooltips
 import ./life/courtship { Courtship }
 import ./life/forest { Forest }
+import ./life/grounds { Grounds }
 import ./life/male { Male }
 import ./life/visitor { Visitor }
 import ./page/attention
@@ -30,6 +31,7 @@ claim never uses order_of except [Society.favorite]
 // A visit is counted only as a female leaves off, and a day is ended only by the forest's clock.
 claim never uses Courtship.record except [Visitor.step]
 claim never uses Courtship.turn_to except [Forest.step_visitors]
+claim never uses Grounds.set_trophy except [Forest.step_visitors]
 
 view Page() {
   <main class="dark" on.keydown.escape={attention.look_away()}>

@@ -4,7 +4,7 @@ import ../rules/places { BirdId }
 import ../rules/society { court_capacity }
 import ../rules/trinkets { Color, TrinketId, color_count, color_of }
 import ./designs { Slot }
-import ./grounds { Grounds }
+import ./grounds { Grounds, is_trophy_to }
 
 // For each slot, the color that's there, and the one that he wants there.
 pub type Plan { actual: List<Color?>, wanted: List<Color?>, shown: List<(Slot, TrinketId)> }
@@ -64,6 +64,15 @@ pub fn expendable(grounds: Grounds, bird: BirdId) -> List<TrinketId> {
 // The trinket that he'd part with first. Of those that are worth the same, it's the farthest out.
 pub fn least_loved(grounds: Grounds, bird: BirdId) -> TrinketId? {
   claim never uses order_of
+  claim if result is some(id) {
+    grounds.place_of(id) == :court(bird) and not is_trophy_to(bird, id, grounds)
+  }
+
+  claim every other: TrinketId {
+    if grounds.place_of(other) == :court(bird) and not is_trophy_to(bird, other, grounds) {
+      result is some(id) and grounds.society.worth(bird, id) <= grounds.society.worth(bird, other)
+    }
+  }
 
   expendable(grounds, bird)
     .min_by(id => (grounds.society.worth(bird, id), -grounds.pieces[id].slot))

@@ -35,6 +35,12 @@ pub type Courtship {
   claim every k, dance in @dances { dance.number == k }
   claim @gallery.size <= 12 and every still in @gallery { still.day < @day }
   claim every k in 1..@gallery.size { @gallery[k].day < @gallery[k - 1].day }
+  // There's a winner just when yesterday left a still life, which is his.
+  claim match @winner {
+    some(male) =>
+      @gallery.first() is some(still) and still.day == @day - 1 and still.best.male == male
+    none => every still in @gallery { still.day < @day - 1 }
+  }
   claim every method { keeps_its_still_lifes(old self, self) }
 
 // Whether each still life of a day that had already ended is just as it was.

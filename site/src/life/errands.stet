@@ -12,7 +12,7 @@ import ./conduct {
   is_kept_or_handled,
 }
 import ./designs { Slot, full_court }
-import ./grounds { Grounds, newly_known }
+import ./grounds { Grounds, is_trophy_to, newly_known }
 import ./land
 
 const search_range: F32 = 12
@@ -48,6 +48,20 @@ pub fn Errand.finish(self, bird: BirdId, body: Body, edit grounds: Grounds) -> E
   }
 
   claim if result is some(:snatch(id, court)) { grounds.society.has_seen(bird, id, court) }
+
+  // He parts with a trinket only by weeding it out and then throwing it, and a rival never sets out
+  // to weed the trophy.
+  claim if result is some(:weed(id)) { not is_trophy_to(bird, id, old grounds) }
+  claim if result is some(:throw_out(_)) {
+    self is :weed(id) and grounds.place_of(id) == :beak(bird)
+  }
+
+  claim every id: TrinketId {
+    was = (old grounds).place_of(id)
+    if was.owner() == :bird(bird) and grounds.place_of(id).owner() != :bird(bird) {
+      self is :throw_out(_) and was == :beak(bird)
+    }
+  }
 
   // He has one sight at most.
   claim match self {
@@ -171,6 +185,17 @@ pub fn quarry(bird: BirdId, grounds: Grounds) -> (TrinketId, BirdId)? {
 // With no trophy to go for, he's drawn to the courts where he remembers something precious, and to
 // those he has never seen.
 pub fn raid(bird: BirdId, tries: Int, edit grounds: Grounds) -> Errand {
+  // A rival who remembers the trophy in any court goes to one where he has seen it.
+  claim every id: TrinketId {
+    every known: BirdId {
+      if is_trophy_to(bird, id, grounds)
+          and grounds.society.ledger.owner_of(id) != :bird(bird)
+          and grounds.society.has_seen(bird, id, known) {
+        result is :spy(court, _) and grounds.society.has_seen(bird, id, court)
+      }
+    }
+  }
+
   if quarry(bird, grounds) is some((_, court)) { return :spy(court, tries) }
 
   nearby = land.neighbors[bird]
@@ -183,6 +208,17 @@ pub fn raid(bird: BirdId, tries: Int, edit grounds: Grounds) -> Errand {
 
 fn look_into(bird: BirdId, at: Vec2, court: BirdId, tries: Int, edit grounds: Grounds) -> Errand? {
   claim never uses order_of
+
+  // A rival who finds the trophy unguarded makes for it, whatever it's worth and whatever he owns.
+  claim every id: TrinketId {
+    if is_trophy_to(bird, id, grounds)
+        and grounds.place_of(id) == :court(court)
+        and court != bird
+        and is_beside(at, court)
+        and not grounds.society.is_guarded[court] {
+      result == Errand.snatch(id, court)
+    }
+  }
 
   if not grounds.look_into(bird, at, court) { return none }
   if not grounds.society.is_guarded[court] and loot_in(bird, court, grounds) is some(id) {

@@ -40,6 +40,11 @@ pub type Forest {
     are_birds_left_alone((old @grounds).society, @grounds.society)
   }
   claim every method { keeps_its_still_lifes(old @courtship, @courtship) }
+  // The trophy is yesterday's centerpiece, and stays the same until the day ends.
+  claim @grounds.trophy == Trophy.of(@courtship)
+  claim every method {
+    @courtship.day != old @courtship.day or @grounds.trophy == old @grounds.trophy
+  }
   // Only a step's last part adds a dance or ends a day.
   claim every method except [step, skip, step_visitors] { identical(@courtship, old @courtship) }
 

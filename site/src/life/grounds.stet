@@ -76,10 +76,24 @@ pub fn Grounds.set_guarded(edit self, court: BirdId, is_guarded: Bool) {
   @society.set_guarded(court, is_guarded)
 }
 
-pub fn Grounds.set_trophy(edit self, trophy: Trophy?) { @trophy = trophy }
+pub fn Grounds.set_trophy(edit self, trophy: Trophy?) {
+  // No bird's taste changes, and nothing moves.
+  claim identical(self, Grounds { ..old self, trophy })
+
+  @trophy = trophy
+}
+
+// Whether a trinket is the trophy, and this male is the winner or one of his neighbors.
+pub spec fn is_trophy_to(bird: BirdId, id: TrinketId, grounds: Grounds) -> Bool {
+  grounds.trophy is some(trophy)
+    and trophy.trinket == id
+    and (trophy.winner == bird or land.neighbors[trophy.winner].has(bird))
+}
 
 // To a male who's no rival, the trophy is like any other trinket.
 pub fn Grounds.trophy_for(self, bird: BirdId) -> TrinketId? {
+  claim every id: TrinketId { (result == id) == is_trophy_to(bird, id, self) }
+
   if @trophy is some(trophy) and trophy.has_rival(bird) { trophy.trinket } else { none }
 }
 

@@ -2,12 +2,12 @@
 import shading { Vec2, vec2 }
 import ../rules/places { BirdId }
 import ../rules/society { Society }
-import ../rules/trinkets { color_of }
+import ../rules/trinkets { TrinketId, color_of }
 import ./body { Body }
 import ./conduct { has_looked_around, has_looked_into, is_beside, is_fair_turn }
 import ./designs { slot_position }
 import ./errands { Errand }
-import ./grounds { Grounds }
+import ./grounds { Grounds, is_trophy_to }
 import ./land
 
 // A court is guarded while its owner is this near its middle.
@@ -41,7 +41,25 @@ pub spec fn Male.has_seen_his_loot(self, society: Society) -> Bool {
   if @errand is :snatch(loot, court) { society.has_seen(@id, loot, court) } else { true }
 }
 
+// Whether he has set about throwing a trinket out.
+spec fn Male.is_discarding(self, id: TrinketId, grounds: Grounds) -> Bool {
+  @errand == :weed(id) or (@errand is :throw_out(_) and grounds.place_of(id) == :beak(@id))
+}
+
+// Whether a rival has neither let the trophy fall nor set about throwing it out, unless he already
+// had, as he may have before it was the trophy.
+pub spec fn has_kept_the_trophy(was: Male, before: Grounds, now: Male, after: Grounds) -> Bool {
+  every id: TrinketId {
+    if is_trophy_to(was.id, id, before) and not was.is_discarding(id, before) {
+      not now.is_discarding(id, after)
+        and (before.society.ledger.owner_of(id) != :bird(was.id)
+          or after.society.ledger.owner_of(id) == :bird(was.id))
+    }
+  }
+}
+
 pub fn Male.step(edit self, edit grounds: Grounds, seconds: F32) {
+  claim has_kept_the_trophy(old self, old grounds, self, grounds)
   claim is_fair_turn(old grounds, @id, @body.at, grounds)
   claim if (old self).has_seen_his_loot((old grounds).society) {
     @has_seen_his_loot(grounds.society)
@@ -52,6 +70,7 @@ pub fn Male.step(edit self, edit grounds: Grounds, seconds: F32) {
 }
 
 fn Male.act(edit self, edit grounds: Grounds, seconds: F32) {
+  claim has_kept_the_trophy(old self, old grounds, self, grounds)
   claim is_fair_turn(old grounds, @id, @body.at, grounds)
   claim if (old self).has_seen_his_loot((old grounds).society) {
     @has_seen_his_loot(grounds.society)
@@ -128,6 +147,9 @@ pub fn Male.win_admirer(edit self) { @admirers += 1 }
 pub fn Male.is_home(self) -> Bool { (@body.at - land.courts[@id]).length() <= guard_radius }
 
 fn Male.choose(edit self, edit grounds: Grounds) -> Errand {
+  claim result is not :snatch(_, _) | :throw_out(_)
+  claim if result is :weed(id) { not is_trophy_to(@id, id, old grounds) }
+
   if @curious_about.take() is some(spot) { return :scout(spot, 0) }
 
   // The more of his favorite color he has, the more he stays at home with it.

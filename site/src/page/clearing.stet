@@ -11,7 +11,10 @@ pub fn Area.holds(self, point: Vec2) -> Bool {
 }
 
 pub fn Area.overlaps(self, other: Area) -> Bool {
-  @low.x < other.high.x and other.low.x < @high.x and @low.y < other.high.y and other.low.y < @high.y
+  @low.x < other.high.x
+    and other.low.x < @high.x
+    and @low.y < other.high.y
+    and other.low.y < @high.y
 }
 
 // What's left of it to each side of a panel. These parts overlap, and some may be empty.

@@ -121,6 +121,7 @@ pub fn Society.look_into(edit self, bird: BirdId, court: BirdId) {
     other == court or @minds[bird].sightings.get(other) == (old @minds)[bird].sightings.get(other)
   }
 
+  claim @minds[bird].sightings.keys().last() == court
   claim is_fair_sight((old @minds)[bird].taste, sight, @minds[bird].taste)
   claim is_taken_in((old @minds)[bird].taste, sight, @minds[bird].taste)
   claim are_others_unmoved(old self, bird, self)
@@ -137,6 +138,11 @@ pub fn Society.has_seen(self, bird: BirdId, id: TrinketId, court: BirdId) -> Boo
 
 // Of the courts where he remembers a trinket, the one that he looked into last.
 pub fn Society.last_seen_in(self, bird: BirdId, id: TrinketId) -> BirdId? {
+  claim match result {
+    some(court) => @has_seen(bird, id, court)
+    none => every court: BirdId { not @has_seen(bird, id, court) }
+  }
+
   @minds[bird].sightings.keys().last_where(court => @has_seen(bird, id, court))
 }
 
