@@ -8,6 +8,7 @@ import ./land
 import ./male { Pursuit, act, glance_if_due, is_glance_due }
 import ./matches { Matches }
 import ./score { Placed }
+import ./umpire { Umpire }
 import ./visitor { watch }
 import ./witness { Outset, Witness }
 
@@ -345,4 +346,30 @@ test "for thirteen days, floods and all, each score, choice and still life is wh
   expect is_same(forest, unwatched)
   expect forest.courtship.gallery.map(still => still.day) == List.filled_by(12, k => 13 - k)
   expect matches.celebrations == forest.courtship.times_chosen.sum() and matches.celebrations > 700
+}
+
+test "for twelve days, floods and all, the rivals squabble by the rules, and on nearly every day" {
+  set_time_limit(5m)
+  var forest = Forest.new(2), umpire = Umpire.new(), rng = random.new(2)
+  while forest.courtship.day <= 13 {
+    // A flood of its color makes the trophy the least loved thing in any court.
+    if forest.grounds.trophy is some(trophy) and rng.chance(0.001) {
+      forest.flood(Choice { color: color_of(trophy.trinket), kind: none })
+    }
+
+    forest.grounds.pass_time(0.25)
+    forest.passers_by.step(edit forest.grounds, 0.25)
+    forest.step_floods(0.25)
+    for id in 0..bird_count {
+      errand = forest.males[id].errand
+      var body = copy forest.males[id].body
+      body.step(0.25)
+      forest.take_turn(id, 0.25)
+      if body.is_done() { umpire.watch(id, errand, forest) }
+    }
+
+    forest.step_visitors(0.25)
+  }
+
+  expect umpire.thefts.size >= 10 and umpire.thefts.values().sum() > 24 and umpire.raids > 100
 }

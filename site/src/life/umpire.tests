@@ -1,0 +1,56 @@
+// The witness's notes on the squabble. He works out the trophy and the rivals for himself, and
+// keeps his own list of each male's looks into a court.
+import ../rules/places { BirdId, bird_count }
+import ../rules/trinkets { TrinketId }
+import ./errands { Errand }
+import ./forest { Forest }
+import ./land
+
+// `looks` has the latest last. `thefts` has how often the trophy was stolen on each day.
+pub type Umpire {
+  looks: List<List<(BirdId, List<TrinketId>)>> = List.filled(bird_count, []),
+  pub readonly thefts: Map<Int, Int> = Map(),
+  pub readonly raids: Int = 0,
+}
+
+pub fn Umpire.new() -> Umpire { Umpire {} }
+
+// The trophy, if there is one and this male is a rival.
+fn prize_for(bird: BirdId, forest: Forest) -> TrinketId? {
+  still = try forest.courtship.gallery.first_where(one => one.day == forest.courtship.day - 1)
+  if (land.courts[bird] - land.courts[still.best.male]).length() >= 19 { return none }
+  for slot in 0..31 {
+    if still.best.layout.first_where(placed => placed.slot == slot) is some(placed) {
+      return placed.trinket
+    }
+  }
+
+  none
+}
+
+// A male has just had a turn, in which he finished the errand `done`.
+pub fn Umpire.watch(edit self, bird: BirdId, done: Errand, forest: Forest) {
+  (grounds, next) = (forest.grounds, forest.males[bird].errand)
+  if done is :spy(court, _) {
+    @looks[bird].retain(look => look.0 != court)
+    @looks[bird].push((court, grounds.in_court(court)))
+  }
+
+  trophy = prize_for(bird, forest) else return
+  expect next != :weed(trophy)
+  if done is :snatch(loot, _) and loot == trophy and grounds.in_beak(bird) == trophy {
+    @thefts.get_or_insert(forest.courtship.day, 0) += 1
+  }
+
+  if grounds.society.ledger.owner_of(trophy) == :bird(bird) { return }
+  (seen_in, _) = @looks[bird].last_where(look => look.1.has(trophy)) else return
+  is_out = (forest.males[seen_in].body.at - land.courts[seen_in]).length() > 4
+  if done is :spy(court, _) and court == seen_in and is_out {
+    expect next == :snatch(trophy, court)
+  } else if next is :spy(court, _) {
+    expect court == seen_in and land.neighbors[bird].has(court)
+    @raids += 1
+  } else {
+    expect next is not :snatch(_, _)
+  }
+}
