@@ -1,6 +1,6 @@
 // The trophy on the page.
 import shading { Vec2, direction }
-import test_tabs { BrowserTab, css, wait }
+import test_tabs { BrowserTab, css, open_tab, wait }
 import ./life/forest { Forest }
 import ./life/story { Story }
 import ./life/trophy { Trophy }
@@ -83,4 +83,14 @@ test "the trophy is ringed with gold, near or far, and a touch in the ring opens
   tab.pointer_up()
   wait(200ms)
   expect tab.count(css(".fame")) == 1
+}
+
+// With no GPU there's no forest, which is the only quick way to have no trophy. The panel is
+// hidden.
+test "with no trophy, the panel has no offer to find one" {
+  set_time_limit(32m)
+  has_trophy = each(true, false)
+  tab = if has_trophy { open_forest() } else { open_tab("/") }
+  wait(500ms)
+  expect tab.count(css(".offers button")) == if has_trophy { 3 } else { 1 }
 }
