@@ -9,7 +9,8 @@ A forest of 240 bowerbirds, drawn in the browser by WebGPU. Each male lays out b
 - **Touch a male or his court** to see his taste, how he spends his time, whether he's on guard, how many times he has been chosen and how many days he has won. A full bar is a color that he doesn't remember at all.
 - **Touch a female** to follow her, and see her taste, how she worked out her last score, who leads with her today and whom she chose yesterday. An admirer gives off gold sparkles, and one who's celebrating leaps among hearts.
 - **Open the gallery** from the fashion panel, which names yesterday's winner. A crown marks his bower. Touch a trinket in a still life to see its story, or Tab to a picture and use the arrow keys and Enter.
-- **Touch a bird's name** on a bird's card, on the panel or in the gallery, to go to that bird.
+- **Find the trophy** from the same panel, and watch the winner and his neighbors squabble over it. Golden rays mark it in the forest, its story says whose centerpiece it was, and a rival's card says when he's after it.
+- **Touch a bird's name** on a bird's card, on the panel or in the gallery, to go to that bird. A male's whole court comes into view, clear of the panels.
 - **Touch the ground** to scatter a handful from your tin, or hold to pour. If anything falls, the males nearby leave their courts to look. While a card is open, a touch on the ground only closes it.
 - **Flood** the forest with yesterday's prize, and watch its fashion collapse. **Sweep up** whatever nobody has claimed, to make it rare again.
 - Drag, pinch or scroll to look around, and pause or hurry time. With the forest focused, the arrow keys move (finely, with Shift), + and - zoom, and Enter touches the mark in the middle of the window.
@@ -24,7 +25,7 @@ A day lasts two and a half minutes. If your device asks for less motion, the for
 ## The trophy
 - **What it is.** The *trophy* is the trinket in the place of honor of yesterday's still life, or else the next one outward, but never the spare. It lasts as long as the crown. With no winner, or no such trinket, there's none.
 - **Who wants it.** The winner and his neighbors are *rivals*. When a rival goes stealing, he makes for the neighbor's court where he last saw the trophy. If it's there and the owner is out, he takes it, whatever its color is worth to him. If he remembers it in no court, or has it himself, he raids as any male does. He goes stealing no more often than before.
-- **He has to have seen it.** The ticket sends him to whichever neighbor's court it has got to, but a thief chooses only among objects that he has seen, and that rule comes first. So once it has moved, he finds it gone, and has to come across it again.
+- **He has to have seen it.** The ticket sends him to whichever neighbor's court it has got to, but a thief chooses only among objects that he has seen, and that rule comes first. So once it has moved, he finds it gone, and has to come across it again. Even so, in one run of 24 days it was stolen 70 times, and on every day but one.
 - **He keeps it.** A rival never throws the trophy out, but parts with the least loved of the rest. An errand that's under way as the day ends is finished. Loose or in the tin, the trophy is like any other trinket.
 
 ## The rules
@@ -56,9 +57,15 @@ It's proved that she sets out to celebrate only to the male whom she chose, and 
 
 **A still life shows just what lay in that court at that visit, and never changes.** It's proved that a visit that counts is kept with every trinket that was in the court and no other, each at the spot where it lay, and that the still life is the winner's best visit as it was kept. It's proved too that nothing alters one afterward, and that as a day ends the oldest goes only to make room for a thirteenth. The picture, its buttons and its caption are only tested, by the color under each button, before and after a day of thefts and a lost GPU.
 
-Besides the proofs, a witness (site/src/life/witness.tests and diary.tests) watches the whole forest with its visitors, scolding, floods and an unruly viewer, at steps from no time at all to three seconds. He keeps his own record of every sight, theft and change of owner, and holds each bird's memory and each trinket's deeds and path against it. In matches.tests he also scores every visit of thirteen days by hand, works out each choice and winner, and sketches each still life.
+**There's one trophy at most, and it's the same trinket all day.** It's proved that it's the centerpiece of yesterday's still life, that there's none just when yesterday left no still life or one with nothing but a spare, and that it changes only as a day ends.
 
-Nothing else is proved, and the proofs say nothing of a step that panics. Tests cover the males' habits, arranging, the visitors, floods, the camera, what a touch finds, what ends a press, the keys, a lost GPU, and the panels and the gallery in ten sizes of window. Those at the top of site/src open the page with a GPU, and look in the picture for courts, bowers, trinkets, males, females, hearts, loot, a trinket's path and nightfall. They don't look for ferns, leaves, fireflies or an admirer's sparkles. The page has only been run on Chromium's software GPU, so its frame rate on a real one is unmeasured. A long press hasn't been tried on a real phone, or with a pen.
+**Being the trophy changes no color's worth to any bird.** It's proved that naming it changes no bird's taste and moves nothing, and the rules above about seeing and stealing are proved of rivals too.
+
+It's proved that a rival who hasn't got the trophy, and remembers it in a court, raids a court where he has seen it, and that if he looks into one that has it while the owner is out, he makes for it. It's proved that in his turn he neither lets it fall nor sets about throwing it out, unless he had already begun to, and that what he picks to throw out is worth no more to him than any of the rest. It's only tested that the court is the one where he saw it last, that with no trophy to go for he raids as before, that he goes stealing no more often, and that the mark, the story and his card show all this. The panel is tried with no trophy only before the forest has begun, and not after a day that nobody won.
+
+Besides the proofs, a witness (site/src/life/witness.tests and diary.tests) watches the whole forest with its visitors, scolding, floods and an unruly viewer, at steps from no time at all to three seconds. He keeps his own record of every sight, theft and change of owner, and holds each bird's memory and each trinket's deeds and path against it. In matches.tests he also scores every visit of thirteen days by hand, works out each choice and winner, and sketches each still life. In umpire.tests he follows the rivals through twelve days, by his own notes of what each has seen.
+
+Nothing else is proved, and the proofs say nothing of a step that panics. Tests cover the males' habits, arranging, the visitors, floods, the camera, what a touch finds, what ends a press, the keys, a lost GPU, and the panels and the gallery in ten sizes of window. Those at the top of site/src open the page with a GPU, and look in the picture for courts, bowers, trinkets, males, females, hearts, loot, the trophy's mark, a trinket's path and nightfall. They don't look for ferns, leaves, fireflies or an admirer's sparkles. The page has only been run on Chromium's software GPU, so its frame rate on a real one is unmeasured. A long press hasn't been tried on a real phone, or with a pen.
 
 ## The owner's decisions
 - **A full memory may ignore part of a sight,** since he can't forget a color that he's looking at without making it dearer. In about one look into a court in eight, some color that's in it gets no cheaper.
@@ -69,7 +76,7 @@ Nothing else is proved, and the proofs say nothing of a step that panics. Tests 
 - A court is guarded whenever its owner is at home, even if he's busy arranging or dancing.
 - A path marks each owner at the point where he parted with the trinket. So a male who threw it out is marked in his court, and the next stop is where it landed.
 - Trinkets are never made or destroyed. You share one tin with the passers-by, who put back whatever has lain unwanted for about three minutes. So something that you scatter may already have a past.
-- A touch finds the trinket, bird or crown that's drawn in front, or else the nearest. So a trinket that's wholly hidden, as in a heap, can't be touched until it's uncovered. A touch passes through sticks and hearts.
+- A touch finds the trinket, bird or crown that's drawn in front, or else the nearest. So a trinket that's wholly hidden, as in a heap, can't be touched until it's uncovered. A touch inside the trophy's ring finds the trophy. A touch passes through its rays, and through sticks and hearts.
 - A press ends when you leave the tab or the window, or open the browser's menu, since the page may never hear you let go. While a finger or a pen is on the forest the menu doesn't open, so a long press goes on pouring.
 - The places of a pattern count "outward" in the order in which he fills them, so round each ring in turn, and from side to side in a pair of heaps.
 - He's dancing whenever his card says so, which includes his hop to the spot, and a dance that he began for another female.
@@ -78,13 +85,18 @@ Nothing else is proved, and the proofs say nothing of a step that panics. Tests 
 - A winner still owns a trinket that's in his beak, or that he lost and got back.
 - Following a trinket or a name out of the gallery closes it, since the story or the bird is in the forest. The names in a trinket's story lead nowhere.
 - With the whole forest in view, the crown lies over any panel that would hide it.
+- A male's neighbors are those whose courts he raids, which lie within 19 units of his own. One who's no rival treats the trophy as any other trinket, so he may steal it for its color, or throw it out.
+- While a rival remembers the trophy in a court, he steals nothing else. If it's guarded, he spends the rest of that raid watching it.
+- A rival who has the trophy weighs a loose find against the least loved of the rest, since that's what it would replace. On a raid he still weighs loot against all that he owns, as before, so with a worthless trophy he may steal something and then throw it out.
+- Spying, making for a trinket and throwing one out are each an errand. So a male who's making for the old trophy as the day ends still takes it, and one who's throwing out the new one still does. One who's only on his way to spy has his look, and then goes by the new day's trophy.
+- Touching a male brings his court into view just as following his name does. The view takes in the male too, except at the forest's edge in the smallest windows, where his court comes first.
 - Every visit starts from the same forest, and nothing is saved.
 
 ## The code
 | Folder of site/src | What's there |
 |-|-|
 | rules | The ledger, taste, the males' orders and theft, in whole numbers, with their claims |
-| life | The land, the birds and their errands, the passers-by, the stories, and the females' scores and choices, with their claims |
+| life | The land, the birds and their errands, the passers-by, the stories, the females' scores and choices, and the trophy, with their claims |
 | art | The shaders. There are no images, since each shape is cut from a quad |
 | page | The frame loop, the camera, the pointer, the panels and the gallery |
 
