@@ -29,43 +29,71 @@ A day lasts two and a half minutes. If your device asks for less motion, the for
 - **He keeps it.** A rival never throws the trophy out, but parts with the least loved of the rest. An errand that's under way as the day ends is finished. Loose or in the tin, the trophy is like any other trinket.
 
 ## The rules
-The rules about owning and seeing are in site/src/rules. The birds and the viewer can move a trinket only through `Society.make`, so what's proved there holds however they behave. The claims on `Grounds` and `Forest` tie those rules to where the trinkets and the birds' bodies really are. They hold for any length of step, and whatever the viewer does. In a step each male has one *turn*, and site/src/life/conduct.stet says what he may do in it.
+What's proved holds for any length of step, and whatever the viewer does. The claims are in site/src/rules and site/src/life, where conduct.stet says what a male may do in his *turn*, which comes once in each step.
 
-**Every trinket has exactly one location.** It's proved that each of the 19,200 is in one place (the tin, a patch of ground, a beak or a court) and is listed in no other, that moving one puts no other in a new place, and that a beak holds one at most. It's also proved that one on the ground rests in its patch, and that one in a court rests at a slot of that court. It's only tested that the slots are inside the court (but for a spare one on its rim), that no two trinkets share one, that a male is at his court when he sets one down, that a loose one lies outside every court, and that each is drawn where it rests.
+Two gaps are shared by several rules:
+- **What the page shows is only tested:** where things are drawn, the cards, the panel, the crown, the trophy's mark, the gallery, and a story's words, times, thread and pins.
+- **Where it's proved what a male *picks*, it's only tested that he acts on it.** What he must never do is proved of his whole turn.
 
-**Every trinket has an unbroken history of owners.** It's proved that its history starts with the tin, that each change of owner takes it from whoever had it last, that the last leaves it with whoever has it now, and that no move rewrites what came before.
+**Every trinket has exactly one location.**
+- Proved: each of the 19,200 is in one place (the tin, a patch of ground, a beak or a court) and no other. Moving one puts no other in a new place, and a beak holds one at most. One on the ground rests in its patch, and one in a court rests at a slot of that court.
+- Only tested: the slots are inside the court (but for a spare one on its rim), no two trinkets share one, a male is at his court when he sets one down, and a loose one lies outside every court.
 
-Each change of owner gets one *deed*. It's proved that a deed has the second on the forest's clock, and the point where the trinket lay, or where a bird's beak let it go. It's proved too that a story has a stop for each owner but the tin, within about a hundredth of a unit of where he parted with it, or else at the point that the page gives for where it is now. That point is only tested, as are the clock, the point that something is scattered from, the story's words and times, and the thread and pins that show it.
+**Every trinket has an unbroken history of owners.**
+- Proved: its history starts with the tin, each change of owner takes it from whoever had it last, the last leaves it with whoever has it now, and nothing rewrites what came before.
+- Proved: each change of owner is recorded once, in a *deed*, with the second on the forest's clock, and the point where the trinket lay or a beak let it go. Its story has a stop for each owner but the tin. A past owner's is where he parted with it, to about a hundredth of a unit (a bird is two long).
+- Only tested: the clock, the point that something is scattered from, and that the story's last stop is where the trinket is now.
 
-**A thief chooses only among objects that he has seen.** It's proved that looking into a court records just what's there, that he covets the most valuable thing that he remembers there, that he only ever makes for something that he has seen in that court, and that nothing leaves a court with a neighbor who didn't see it there.
+**A thief chooses only among objects that he has seen.**
+- Proved: a look into a court records just what's there. He makes for, and steals, only what he has seen in that court.
+- Checked at each look and each grab, which is refused if he's too far off: he learns what's in a court only from within 4.2 units of its middle, and takes only what's under his beak. It's proved that nothing gets round those checks.
+- Proved of what he picks: unless he's after the trophy, it's the most valuable thing that he remembers there.
+- Only tested: he does get near enough, and he goes by his memory alone in choosing a court to raid.
 
-It's proved that his memory of a court doesn't change unless his body is within 4.2 units of its middle (a bird is two long), and that he takes nothing that isn't under his beak. Those hold because the distance is checked at each look and each grab, which is refused if he's too far off. It's only tested that he does get near enough, and that he goes by that memory alone in picking a court to raid.
+**A thief never steals from a guarded court.**
+- Proved: a court is guarded exactly when its owner's body is within its ring, and nothing is stolen from it then. So a male who's at home before and after a step still owns all that was in his court. Nothing is snatched from a beak, and the viewer, the passers-by and the females take nothing that a male owns.
+- Proved: the rules do let a thief with an empty beak take what he saw in an unguarded court, if it's still there.
+- Only tested: thefts go on happening.
 
-**A thief never steals from a guarded court.** It's proved that a court is marked as guarded exactly when its owner's body is within its ring, and that nothing is stolen from it then. So a male who's at home before and after a step still owns all that was in his court. It's also proved that nothing is snatched from a beak, that the viewer, the passers-by and the females move nothing that a male owns, and that `Society.make` does give a thief with an empty beak what he saw in a neighbor's unguarded court, if it's still there. That thefts go on happening is only tested.
+**Seeing more of a color never raises its value to him.** A *sight* is all that a bird takes in together: a look into a court, a look around, a glance, or a female's look at a court. A bird remembers the colors of 240 trinkets at most. The last 20 loose trinkets that he counted are no part of a sight.
+- Proved: after a sight, no color that was in it is worth more, and no other color is worth less. The same goes for the percentages behind the bars on a male's card. Of two colors, the one that he remembers less is worth more.
+- Proved: a bird's taste changes only by a sight of its own. For a male, that's of a court that he's beside, or of loose trinkets within 7 units. For a female, it's of the court that she's visiting.
+- Proved: he makes room for a sight only by forgetting colors that aren't in it, oldest first, and remembers as much of it as then fits. So a color regains its worth only while he's looking at others, and once his memory is full, a sight of all eight changes nothing.
+- Proved: a glance or a look around takes in something, unless it finds nothing near him, or finds one of those 20.
+- Only tested: a look finds all that's near him, how much of that catches his eye, how often he looks, and that a female is at the court that she's visiting.
+- Only tested: fashions move. A flood ends one within a minute, and blue comes back some minutes after its flood.
 
-**Seeing more of a color never raises its value to him.** A *sight* is all that a bird takes in together: a look into a court, a look around, a glance, or a female's look at a court. It's proved of each that afterward no color that was in it is worth more, whatever else was in it and in whatever order, and that no other color is worth less. The same is proved of the percentages behind the bars on a male's card. It's also proved that of two colors, the one that he remembers less is worth more, and that a bird's taste changes only by a sight of its own. For a male, that's of a court that he's beside, or of loose trinkets within 7 units of him. For a female, it's of the court that she's visiting, and it's only tested that she's there.
+**No color wins ties because of its place in the tray.** Each male has his own order of the eight colors, which never changes and is the same on every visit.
+- Proved: no color is worth more to him than his *favorite*, and of several that are tied, it's the first in his order. His order is used only to find his favorite.
+- Proved of what he picks: neither his order nor his favorite is consulted about what to fetch, steal or throw out. (Of those that are worth the same, he throws out the one that lies farthest out, however it got there.)
+- Only tested: his favorite gets the middle of his court, and keeps him at home.
+- Tested for every possible tie, on all 240 males: with all eight colors tied, each wins for exactly 30. With two, each wins for 100 to 140, and with three to seven, for an equal share, give or take a third of it. Where two colors have as many males, the panel names the earlier one.
 
-A bird remembers the colors of 240 trinkets at most. It's proved of each kind of sight that it reaches his memory: he makes room for it only by forgetting colors that aren't in it, oldest first, and takes in as much of it as that makes room for. So a color regains its worth only while he's looking at others, and once his memory is full, a sight of all eight changes nothing. The last 20 loose trinkets that he counted aren't seen again, so they're no part of a sight. It's proved that a glance or a look around has something in its sight, unless it finds nothing near him, or finds one of those. It's only tested that it finds all that's near him, how many of those catch his eye, how often he looks, and that fashions move: a flood ends one within a minute, and blue comes back some minutes after its flood.
+**A female chooses only a male who danced for her that day, and never passes over a dance that she scored higher.**
+- Proved: a visit counts exactly when he's dancing as she leaves off. It goes to the day that's then on the clock, and is scored as described above, by her bars before she takes in the sight.
+- Proved: as a day ends she chooses the male of her best such visit, or of the earlier of two as good, and nobody only if there was none. The day's winner and his best visit follow the rule above, ties included, and each male's choices and days are counted correctly.
+- Proved: she sets out to celebrate only with the male whom she chose, and celebrating changes nothing about him, her taste, or who guards or owns what.
+- Only tested: she does go, after the visit in hand, and stays five seconds, her bars are the right percentages, and admirers are won by the same score.
 
-**No color wins ties because of its place in the tray.** Each male has his own order of the eight colors, which never changes and is the same on every visit. It's proved that no color is worth more to him than his *favorite*, and that of several that are tied, it's the first in his order, so the same tie always gives him the same one. It's proved too that his order is read only to find his favorite, and that the functions that pick a trinket to fetch, steal or throw out read neither. (Of those that are worth the same, he throws out the one that lies farthest out, however it got there.) It's only tested that this favorite is the one that's on his card, is counted on the panel, gets the middle of his court and keeps him at home.
+**A still life shows just what lay in that court at that visit, and never changes.**
+- Proved: it's the winner's best visit, with every trinket that was in the court and no other, each where it lay. Nothing alters it afterward, and the oldest goes only to make room for a thirteenth.
+- Only tested: its picture, buttons and caption, before and after a day of thefts and a lost GPU.
 
-A test tries every possible tie on all 240 males. With all eight colors tied, each wins for exactly 30. With two, each wins for 100 to 140, and with three to seven, for an equal share, give or take a third of it. Where two colors have as many males, the panel names the earlier one.
+**There's one trophy at most, and it's the same trinket all day.**
+- Proved: it's the centerpiece of yesterday's still life, and changes only as a day ends. There's none just when yesterday left no still life, or one with nothing but a spare.
+- Not tested: the panel after a day that nobody won. It's tried with no trophy only before the forest has begun.
 
-**A female chooses only a male who danced for her that day, and never passes over a dance that she scored higher.** It's proved that a visit counts exactly when he's dancing as she leaves off, that it goes to the day that's then on the clock, and that it has the score that the rule above gives, by her bars before the sight. It's proved that as a day ends she chooses the male of her best such visit, or of the earlier of two as good, and nobody only if there was none. So are the winner and his best visit, with both ties, and each male's count of choices and days.
+**Being the trophy changes no color's worth to any bird.**
+- Proved: when a trinket becomes the trophy, no bird's taste changes and nothing moves. A rival sees as any male does, and he too steals only what he has seen, and never from a guarded court.
 
-It's proved that she sets out to celebrate only to the male whom she chose, and that celebrating changes nothing about him, her taste, or who guards or owns what. It's only tested that she does go, after the visit in hand, and stays five seconds, that a bar is the right percentage, that admirers are won by the same score, and that the cards, the panel and the crown show all this.
+**A rival goes for the trophy, and keeps it.**
+- Proved: he never lets it fall or sets about throwing it out, unless he had already begun to when the day changed.
+- Proved of what he picks: if he hasn't got it and remembers it in a court, the court to raid is one where he has seen it. If he finds it there unguarded, it's the thing to steal. The thing to throw out is worth no more to him than any of the rest. He may not get to that court, though, since a loose find, a handful that you scatter or a visitor can draw him off.
+- Only tested: who the winner's neighbors are, that the court is the one where he saw it last, that with no trophy to go for he raids as before, and that he goes stealing no more often.
 
-**A still life shows just what lay in that court at that visit, and never changes.** It's proved that a visit that counts is kept with every trinket that was in the court and no other, each at the spot where it lay, and that the still life is the winner's best visit as it was kept. It's proved too that nothing alters one afterward, and that as a day ends the oldest goes only to make room for a thirteenth. The picture, its buttons and its caption are only tested, by the color under each button, before and after a day of thefts and a lost GPU.
+Besides the proofs, a test called the *witness* (site/src/life/witness.tests and diary.tests) watches the whole forest with its visitors, scolding, floods and an unruly viewer, at steps from no time at all to three seconds. He keeps his own record of every sight, theft and change of owner, and holds each bird's memory and each trinket's deeds and path against it. In matches.tests he also scores every visit of thirteen days by hand, works out each choice and winner, and sketches each still life. In umpire.tests he follows the rivals through twelve days, by his own notes of what each has seen.
 
-**There's one trophy at most, and it's the same trinket all day.** It's proved that it's the centerpiece of yesterday's still life, that there's none just when yesterday left no still life or one with nothing but a spare, and that it changes only as a day ends.
-
-**Being the trophy changes no color's worth to any bird.** It's proved that naming it changes no bird's taste and moves nothing, and the rules above about seeing and stealing are proved of rivals too.
-
-It's proved that a rival who hasn't got the trophy, and remembers it in a court, raids a court where he has seen it, and that if he looks into one that has it while the owner is out, he makes for it. It's proved that in his turn he neither lets it fall nor sets about throwing it out, unless he had already begun to, and that what he picks to throw out is worth no more to him than any of the rest. It's only tested that the court is the one where he saw it last, that with no trophy to go for he raids as before, that he goes stealing no more often, and that the mark, the story and his card show all this. The panel is tried with no trophy only before the forest has begun, and not after a day that nobody won.
-
-Besides the proofs, a witness (site/src/life/witness.tests and diary.tests) watches the whole forest with its visitors, scolding, floods and an unruly viewer, at steps from no time at all to three seconds. He keeps his own record of every sight, theft and change of owner, and holds each bird's memory and each trinket's deeds and path against it. In matches.tests he also scores every visit of thirteen days by hand, works out each choice and winner, and sketches each still life. In umpire.tests he follows the rivals through twelve days, by his own notes of what each has seen.
-
-Nothing else is proved, and the proofs say nothing of a step that panics. Tests cover the males' habits, arranging, the visitors, floods, the camera, what a touch finds, what ends a press, the keys, a lost GPU, and the panels and the gallery in ten sizes of window. Those at the top of site/src open the page with a GPU, and look in the picture for courts, bowers, trinkets, males, females, hearts, loot, the trophy's mark, a trinket's path and nightfall. They don't look for ferns, leaves, fireflies or an admirer's sparkles. The page has only been run on Chromium's software GPU, so its frame rate on a real one is unmeasured. A long press hasn't been tried on a real phone, or with a pen.
+Nothing else is proved, and the proofs say nothing of a step that panics. Tests cover the males' habits, arranging, the visitors, floods, the camera, what a touch finds, what ends a press, the keys, a lost GPU, and the panels and the gallery in ten sizes of window, as they're laid out for a mouse. Those at the top of site/src open the page with a GPU, and look in the picture for courts, bowers, trinkets, males, females, hearts, loot, the trophy's mark, a trinket's path and nightfall. They don't look for ferns, leaves, fireflies or an admirer's sparkles. The page has only been run on Chromium's software GPU, so its frame rate on a real one is unmeasured. A long press hasn't been tried on a real phone, or with a pen.
 
 ## The owner's decisions
 - **A full memory may ignore part of a sight,** since he can't forget a color that he's looking at without making it dearer. In about one look into a court in eight, some color that's in it gets no cheaper.
