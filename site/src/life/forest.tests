@@ -1,15 +1,17 @@
 import random
 import shading
 import ../rules/places { BirdId, Place }
+import ../rules/taste { Taste }
 import ../rules/trinkets { Color, Kind, TrinketId, color_of }
 import ./designs { slot_position }
 import ./grounds { counted_by }
 import ./land
 import ./male { Pursuit, act, glance_if_due, is_glance_due }
 import ./matches { Matches }
+import ./profile { Profile }
 import ./score { Placed }
 import ./umpire { Umpire }
-import ./visitor { watch }
+import ./visitor { about_to_leave, furnish, watch }
 import ./witness { Outset, Witness }
 
 // This judges the birds by where their bodies are, and not by what the Society has been told.
@@ -275,6 +277,28 @@ test "a visit that ends just before midnight counts for the old day, and one jus
   expect forest.courtship.day == 2
   expect (forest.courtship.choices[0], forest.courtship.best_for(0)?.male)
     == (if start < 149.0 { (7, none) } else { (none, 7) })
+}
+
+// The first female is put back before each step, so she leaves off at every point of his dance.
+test "her visit counts wherever he is in his dance, whichever of two females has the lower number" {
+  ((first, second), seconds) = (each((0, 1), (1, 0)), F32(1) / each(10, 60))
+  var forest = Forest.new(1), taste = Taste.new()
+  forest.grounds = Grounds.new(1)
+  colors = List.filled(11, Color.blue) + List.filled(8, Color.red) + [Color.white]
+  furnish(edit forest.grounds, 7, colors)
+  taste.see([Color.red].list() + List.filled(18, Color.white))
+  forest.males[7].dance(edit forest.grounds)
+  while forest.grounds.now < 10.0 {
+    forest.courtship = Courtship.new(1)
+    forest.courtship.record(first, 9, 2285, [])
+    forest.visitors[first] = about_to_leave(first, 7, taste)
+    watch(edit forest.visitors[second], 7)
+    forest.step(seconds)
+
+    card = Profile.of(forest.visitors[first], forest.courtship)
+    expect forest.males[7].errand is :dance
+    expect card.verdict?.has_counted == true and card.leader == (7, 3608)
+  }
 }
 
 test "the forest opens on the second day, with the first's winner and his still life" {

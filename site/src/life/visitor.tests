@@ -92,6 +92,11 @@ pub fn watch(edit visitor: Visitor, court: BirdId) {
   visitor.stay(:watching, 1)
 }
 
+// She'll leave off watching this court in the next step, however short it is.
+pub fn about_to_leave(id: FemaleId, court: BirdId, taste: Taste) -> Visitor {
+  Visitor { ..Visitor.new(id), court, body: Body.new(land.bower(court)), taste }
+}
+
 fn male_at(court: BirdId, is_home: Bool, edit grounds: Grounds) -> Male {
   var male = Male.new(court, edit grounds)
   if not is_home { male.hear_patter(land.courts[court] + 9, edit grounds) }
