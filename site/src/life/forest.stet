@@ -101,8 +101,23 @@ spec fn is_fair_courtship(before: Forest, after: Forest) -> Bool {
     }
 }
 
+// Whether a female who was watching a male dance either still is, or has had that visit counted.
+// So no step, and no run of them between two frames, has a gap in which the dance is lost to her.
+spec fn has_lost_no_dance(was: Visitor, now: Visitor, before: Forest, after: Forest) -> Bool {
+  if was.mood != :watching or before.males[was.court].errand is not :dance { return true }
+  after.males[was.court].errand is :dance
+    and if now.mood == :watching {
+      now.court == was.court
+    } else {
+      now.has_counted(was.court, after.courtship)
+    }
+}
+
 pub fn Forest.step(edit self, seconds: F32) {
   claim is_fair_courtship(old self, self)
+  claim every id: FemaleId {
+    has_lost_no_dance((old @visitors)[id], @visitors[id], old self, self)
+  }
 
   // A male who stays at home loses nothing from his court.
   claim every id: TrinketId {

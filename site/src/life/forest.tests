@@ -301,6 +301,30 @@ test "her visit counts wherever he is in his dance, whichever of two females has
   }
 }
 
+// This goes by the frames alone, as the viewer does. With "Hurry", a frame is five steps.
+test "if he's dancing on the frames before and after she leaves off, it counts, at any pace" {
+  set_time_limit(5m)
+  (frame_rate, steps, minutes) = each((10, 1, 15), (10, 5, 30), (24, 5, 5), (60, 1, 3))
+  var forest = Forest.settled(), visits = 0
+  for _ in 0..minutes * 60 * frame_rate / steps {
+    watched = forest.visitors
+      .filter(her => her.mood == :watching and forest.males[her.court].errand is :dance)
+      .map(her => (her.id, her.court))
+    for _ in 0..steps { forest.step(1 / F32(frame_rate)) }
+    for (id, court) in watched {
+      if forest.visitors[id].mood == :watching or forest.males[court].errand is not :dance {
+        continue
+      }
+
+      verdict = forest.visitors[id].verdict else panic("she has scored nothing")
+      expect verdict.male == court and verdict.has_counted
+      visits += 1
+    }
+  }
+
+  expect visits > minutes * 100
+}
+
 test "the forest opens on the second day, with the first's winner and his still life" {
   courtship = Forest.settled().courtship
   [still] = courtship.gallery else panic("there isn't just one still life")

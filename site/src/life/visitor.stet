@@ -43,6 +43,16 @@ pub fn Visitor.new(id: FemaleId) -> Visitor {
 
 pub fn Visitor.bar(self, color: Color) -> Int { @taste.bar(color) }
 
+// Whether her last score was for this male as he danced, and is among the day's dances.
+pub spec fn Visitor.has_counted(self, male: BirdId, courtship: Courtship) -> Bool {
+  @verdict is some(verdict)
+    and verdict.male == male
+    and verdict.has_counted
+    and any dance in courtship.dances {
+      (dance.female, dance.male, dance.score) == (@id, male, verdict.score.total())
+    }
+}
+
 // `host` owns the court that she's at, or on her way to.
 pub fn Visitor.step(
   edit self,
