@@ -19,7 +19,7 @@ A day lasts two and a half minutes. If your device asks for less motion, the for
 
 ## How the females choose
 - **Her score.** She scores a court as she leaves off watching, just before she takes in the sight. Each trinket earns her bar for its color, and double if no other color comes between the trinkets of that color. Empty places separate nothing, and the spare on the rim is seen, but earns nothing and separates nothing. A male who's dancing wins her as an admirer if the score beats the running average of her scores.
-- **Her choice.** A visit counts if he's dancing as she leaves off. When the day ends she chooses the male of her best visit that counted, or of two as good, the earlier. She finishes the visit in hand, flies to his avenue, and celebrates for five seconds. That's no visit and no sight, and nothing to him.
+- **Her choice.** A visit counts if he's dancing as she leaves off, and once he's dancing he doesn't stop while any female is watching him. When the day ends she chooses the male of her best visit that counted, or of two as good, the earlier. She finishes the visit in hand, flies to his avenue, and celebrates for five seconds. That's no visit and no sight, and nothing to him.
 - **The court of the day.** The male whom most females chose wins. A tie goes to the higher best visit that he was chosen for, and then to the earlier. His bower is marked until the next day ends, and his court is kept as a still life, as it lay at that visit. The gallery has the latest twelve.
 
 ## The trophy
@@ -71,6 +71,7 @@ Two gaps are shared by several rules:
 
 **A female chooses only a male who danced for her that day, and never passes over a dance that she scored higher.**
 - Proved: a visit counts exactly when he's dancing as she leaves off. It goes to the day that's then on the clock, and is scored as described above, by her bars before she takes in the sight.
+- Proved: if he's dancing on any frame while she watches, he still is when she leaves off, so that visit counts, and the score on her card is the one that's kept. That holds at any pace or frame rate.
 - Proved: as a day ends she chooses the male of her best such visit, or of the earlier of two as good, and nobody only if there was none. The day's winner and his best visit follow the rule above, ties included, and each male's choices and days are counted correctly.
 - Proved: she sets out to celebrate only with the male whom she chose, and celebrating changes nothing about him, her taste, or who guards or owns what.
 - Only tested: she does go, after the visit in hand, and stays five seconds, her bars are the right percentages, and admirers are won by the same score.

@@ -43,12 +43,12 @@ test "the gallery opens with the first day's still life, with each trinket in it
   tab.click("Gallery")
   wait(200ms)
   expect tab.texts(css("figcaption > *")) == [
-    "Day 1: Bram Thicket",
-    "Chosen by 2 females. Freya Thicket scored this court 6,200. He now owns 30 of its 31 trinkets.",
+    "Day 1: Amos Mossbank",
+    "Chosen by 2 females. Xena Fernside scored this court 6,200. He now owns 29 of its 31 trinkets.",
   ]
 
   (best, layout) = (forest.courtship.gallery[0].best, first_layout(forest))
-  expect (name_of(best.male), name_of_female(best.female)) == ("Bram Thicket", "Freya Thicket")
+  expect (name_of(best.male), name_of_female(best.female)) == ("Amos Mossbank", "Xena Fernside")
   expect colors_under_buttons(tab).map(nearest_color) == layout.map(one => color_of(one.trinket))
 
   // The picture is eight units wide, and its court is 6.2 units from its top.
@@ -89,7 +89,7 @@ test "on a phone, a touch on a trinket that he has lost opens its story, and not
       != :bird(forest.courtship.gallery[0].best.male)
   })
 
-  expect lost.size == 1
+  expect lost.size == 2
   for placed in lost {
     tab.tap("Gallery")
     tab.tap(css(".picture button:nth-of-type({placed.slot + 1})"))
@@ -110,7 +110,7 @@ test "on a phone, a touch on a trinket that he has lost opens its story, and not
 test "each name in a caption leads to that bird" {
   set_time_limit(32m)
   tab = open_forest()
-  for name in ["Bram Thicket", "Freya Thicket"] {
+  for name in ["Amos Mossbank", "Xena Fernside"] {
     tab.click("Gallery")
     tab.click(css("figcaption .name", text: name))
     wait(200ms)

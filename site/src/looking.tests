@@ -106,6 +106,7 @@ pub fn bare_ground(forest: Forest, away_from: Vec2? = none) -> Vec2 {
   for k in 0..60 {
     at = land.courts[first_court] + direction(F32(k)) * 5.6
     if away_from is some(other) and (at - other).length() < 6 { continue }
+    if (land.bower(land.nearest_court(at)) - at).length() < 2.5 { continue }
     is_empty = land.clearance(at) > 1.5 and forest.grounds.loose_near(at, 1).is_empty()
     if is_empty and forest.males.all(male => (male.body.at - at).length() > 4) { return at }
   }

@@ -23,7 +23,7 @@ fn first_visitor(forest: Forest) -> Visitor {
 }
 
 // Her host, her leader, her last score's male and yesterday's choice are four different males.
-fn much_courted(forest: Forest) -> Visitor { forest.visitors[48] }
+fn much_courted(forest: Forest) -> Visitor { forest.visitors[31] }
 
 fn area_of(box: BoundingBox) -> Area {
   low = vec2(F32(box.x), F32(box.y))
@@ -38,18 +38,18 @@ test "a female's card has her bars, her choices and the working of her last scor
   her = much_courted(forest)
   go_and_touch(tab, her.body.middle())
   wait(1s)
-  expect tab.texts(css(".card-of hgroup > *")) == ["Yvette Banksia", "Visiting Ulric Tamarind"]
+  expect tab.texts(css(".card-of hgroup > *")) == ["Faye Myrtle", "Visiting Ned Cedar"]
   expect tab.texts(css(".summary"))
-    == ["Caspar Dell leads today, with 936. Yesterday she chose Amos Banksia."]
+    == ["Milo Cedar leads today, with 3,130. Yesterday she chose Pip Tamarind."]
   expect tab.texts(css(".verdict"))
-    == ["Her last score was 476 + 210 + 130 = 816, for Linus Cedar as he danced."]
+    == ["Her last score was 592 + 476 + 162 = 1,230, for Basil Brook as he danced."]
 
   // Those words are the forest's own.
   leader = forest.courtship.best_for(her.id) else panic("nobody leads")
   verdict = her.verdict else panic("she has scored nothing")
-  expect (name_of(leader.male), leader.score) == ("Caspar Dell", 936)
-  expect forest.courtship.choices[her.id].map(name_of) == "Amos Banksia"
-  expect (name_of(verdict.male), verdict.score.total()) == ("Linus Cedar", 816)
+  expect (name_of(leader.male), leader.score) == ("Milo Cedar", 3130)
+  expect forest.courtship.choices[her.id].map(name_of) == "Pip Tamarind"
+  expect (name_of(verdict.male), verdict.score.total()) == ("Basil Brook", 1230)
   expect tab.texts(css(".earnings span"))
     == shown_in(verdict.score).flat_map(one => [words_for(one), working_for(one)])
 
@@ -63,7 +63,7 @@ test "each name on her card leads to that male, and the focus goes to his card" 
   tab = open_forest()
   go_and_touch(tab, much_courted(Forest.settled()).body.middle())
   wait(200ms)
-  name = each("Ulric Tamarind", "Caspar Dell", "Amos Banksia", "Linus Cedar")
+  name = each("Ned Cedar", "Milo Cedar", "Pip Tamarind", "Basil Brook")
   tab.press_in(name, "enter")
   wait(200ms)
   expect title(tab) == name and tab.is_focused(css(".card-of"))
@@ -219,7 +219,7 @@ test "three seconds after a touch on the winner's name, all of his court is in v
   tab.resize(size.x.to_int_clamped(), size.y.to_int_clamped())
   tab.click("Play")
   wait(200ms)
-  tab.click("Bram Thicket")
+  tab.click("Amos Mossbank")
   wait(2900ms)
   draw(tab)
 

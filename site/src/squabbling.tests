@@ -1,12 +1,13 @@
 // The trophy on the page.
 import shading { Vec2, direction }
 import test_tabs { BrowserTab, css, open_tab, wait }
+import extra/gestures { Motion }
 import ./life/forest { Forest }
 import ./life/story { Story }
 import ./life/trophy { Trophy }
 import ./looking {
-  canvas, center_on, color_in_window, draw, left_in_tin, nearest_color, open_forest, open_on_phone,
-  window,
+  canvas, center_on, color_in_window, draw, in_window, left_in_tin, nearest_color, open_forest,
+  open_on_phone, window,
 }
 import ./page/camera { Camera }
 import ./rules/trinkets { color_of }
@@ -31,7 +32,7 @@ test "on a phone, a touch or the keys alone open the trophy's story, and nothing
   story = Story.of(id, forest.grounds.pieces[id].at, forest.grounds)
   expect tab.texts(css(".card-of hgroup > *")) == [story.title, story.whereabouts]
   expect tab.texts(css(".chapters span")) == story.chapters.map(chapter => chapter.words)
-  expect tab.texts(css(".fame")) == ["The trophy: Bram Thicket's centerpiece on Day 1."]
+  expect tab.texts(css(".fame")) == ["The trophy: Amos Mossbank's centerpiece on Day 1."]
   expect tab.is_focused(css(".card-of"))
   expect left_in_tin(tab) == stock and tab.attribute("Pause", "aria-pressed") == "true"
 }
@@ -74,11 +75,14 @@ test "the trophy is ringed with gold, near or far, and a touch in the ring opens
   tab.click("Show all")
   wait(4s)
   draw(tab)
-  at = Camera.new(window).zoomed(0).to_window(lies)
+  pull = window / 2 - in_window(lies)
+  dragged = Camera.new(window).after(Motion { x: 0.0, y: 0.0, dx: F64(pull.x), dy: F64(pull.y) })
+  at = dragged.zoomed(0).to_window(lies)
   expect gold_around(tab, at, 9) >= 9
 
+  // The crown lies over the ring's right side.
   tab.set_gpu_drawing(false)
-  tab.point_at(canvas, F64(at.x + 6), F64(at.y + 3))
+  tab.point_at(canvas, F64(at.x - 7), F64(at.y + 4))
   tab.pointer_down()
   tab.pointer_up()
   wait(200ms)

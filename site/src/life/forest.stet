@@ -40,6 +40,7 @@ pub type Forest {
     are_birds_left_alone((old @grounds).society, @grounds.society)
   }
   claim every method { keeps_its_still_lifes(old @courtship, @courtship) }
+  claim every method except [skip] { loses_no_dance(old self, self) }
   // The trophy is yesterday's centerpiece, and stays the same until the day ends.
   claim @grounds.trophy == Trophy.of(@courtship)
   claim every method {
@@ -101,23 +102,23 @@ spec fn is_fair_courtship(before: Forest, after: Forest) -> Bool {
     }
 }
 
-// Whether a female who was watching a male dance either still is, or has had that visit counted.
+spec fn Forest.is_dancing_for(self, id: FemaleId) -> Bool {
+  @visitors[id].mood == :watching and @males[@visitors[id].court].errand is :dance
+}
+
+// Whether each female who was watching a male dance either still is, or has had that visit counted.
 // So no step, and no run of them between two frames, has a gap in which the dance is lost to her.
-spec fn has_lost_no_dance(was: Visitor, now: Visitor, before: Forest, after: Forest) -> Bool {
-  if was.mood != :watching or before.males[was.court].errand is not :dance { return true }
-  after.males[was.court].errand is :dance
-    and if now.mood == :watching {
-      now.court == was.court
-    } else {
-      now.has_counted(was.court, after.courtship)
+spec fn loses_no_dance(before: Forest, after: Forest) -> Bool {
+  every id: FemaleId {
+    (host, her) = (before.visitors[id].court, after.visitors[id])
+    if before.is_dancing_for(id) {
+      after.males[host].errand is :dance and her.keeps_visit_to(host, after.courtship)
     }
+  }
 }
 
 pub fn Forest.step(edit self, seconds: F32) {
   claim is_fair_courtship(old self, self)
-  claim every id: FemaleId {
-    has_lost_no_dance((old @visitors)[id], @visitors[id], old self, self)
-  }
 
   // A male who stays at home loses nothing from his court.
   claim every id: TrinketId {
@@ -134,6 +135,7 @@ pub fn Forest.step(edit self, seconds: F32) {
   @passers_by.step(edit @grounds, seconds)
   @step_floods(seconds)
   for id in 0..bird_count {
+    invariant every her: FemaleId { not (old self).is_dancing_for(her) or @is_dancing_for(her) }
     invariant every later in id..bird_count {
       identical(@males[later].body.at, (old @males)[later].body.at)
     }
@@ -182,8 +184,12 @@ fn Forest.take_turn(edit self, id: BirdId, seconds: F32) {
     }
   }
 
-  @males[id].step(edit @grounds, seconds)
+  @males[id].step(edit @grounds, seconds, has_audience: @has_audience(id))
   @catch_trespasser(id)
+}
+
+fn Forest.has_audience(self, id: BirdId) -> Bool {
+  @males[id].errand is :dance and @visitors.any(her => her.mood == :watching and her.court == id)
 }
 
 fn Forest.catch_trespasser(edit self, id: BirdId) {
@@ -198,7 +204,15 @@ fn Forest.step_visitors(edit self, seconds: F32) {
   @courtship.turn_to(day_at(@grounds.now))
   @grounds.set_trophy(Trophy.of(@courtship))
   spec today = @courtship
-  for edit visitor in @visitors {
+  for k, edit visitor in @visitors {
+    invariant every id: FemaleId {
+      host = (old @visitors)[id].court
+      if (old self).is_dancing_for(id) {
+        @males[host].errand is :dance
+          and (id >= k or @visitors[id].keeps_visit_to(host, @courtship))
+      }
+    }
+
     invariant every id: BirdId { @males[id].has_seen_his_loot((old @grounds).society) }
     invariant differs_only_in_dances(today, @courtship)
       and @courtship.dances.starts_with(today.dances)

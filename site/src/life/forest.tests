@@ -115,14 +115,14 @@ test "sweeping up a color stops its flood, and leaves the other colors and the c
 }
 
 test "a flood ends a fashion within a minute, and it comes back once the flood has gone" {
-  var forest = Forest.new(6)
+  var forest = Forest.new(each(5..8))
   forest.skip(90)
   expect prizing(forest, :blue) > 80
 
   forest.flood(blue)
   forest.skip(60)
   expect prizing(forest, :blue) < 5
-  forest.skip(300)
+  forest.skip(360)
   expect prizing(forest, :blue) > 50
 }
 
@@ -137,7 +137,7 @@ fn step_before(edit witness: Witness, edit forest: Forest, seconds: F32) {
   witness.diary.watch_people(forest.grounds, by_viewer: true)
   for id in 0..bird_count {
     outset = Outset.of(forest.males[id], forest.grounds, seconds)
-    act(edit forest.males[id], edit forest.grounds, seconds)
+    act(edit forest.males[id], edit forest.grounds, seconds, has_audience: forest.has_audience(id))
     witness.check_act(outset, forest, seconds)
 
     (will_glance, knew) = (is_glance_due(forest.males[id], seconds), counted_by(forest.grounds, id))
@@ -336,7 +336,7 @@ test "the forest opens with the first day's centerpiece as the trophy, until the
   var forest = Forest.settled()
   for day in 1..=2 {
     best = copy forest.courtship.gallery[0].best
-    honored = best.layout.first_where(placed => placed.slot == 0) else panic("the place is empty")
+    honored = best.layout.min_by(placed => placed.slot) else panic("the court is empty")
     while forest.grounds.now < F64(day + 1) * 150.0 {
       expect forest.grounds.trophy == Trophy { trinket: honored.trinket, winner: best.male, day }
       forest.step(0.25)

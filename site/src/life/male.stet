@@ -58,18 +58,21 @@ pub spec fn has_kept_the_trophy(was: Male, before: Grounds, now: Male, after: Gr
   }
 }
 
-pub fn Male.step(edit self, edit grounds: Grounds, seconds: F32) {
+// `has_audience` is whether he's dancing for a female who's still watching.
+pub fn Male.step(edit self, edit grounds: Grounds, seconds: F32, has_audience: Bool = false) {
+  claim if has_audience and old @errand is :dance { @errand is :dance }
   claim has_kept_the_trophy(old self, old grounds, self, grounds)
   claim is_fair_turn(old grounds, @id, @body.at, grounds)
   claim if (old self).has_seen_his_loot((old grounds).society) {
     @has_seen_his_loot(grounds.society)
   }
 
-  @act(edit grounds, seconds)
+  @act(edit grounds, seconds, has_audience)
   @glance_if_due(edit grounds, seconds)
 }
 
-fn Male.act(edit self, edit grounds: Grounds, seconds: F32) {
+fn Male.act(edit self, edit grounds: Grounds, seconds: F32, has_audience: Bool) {
+  claim if has_audience and old @errand is :dance { @errand is :dance }
   claim has_kept_the_trophy(old self, old grounds, self, grounds)
   claim is_fair_turn(old grounds, @id, @body.at, grounds)
   claim if (old self).has_seen_his_loot((old grounds).society) {
@@ -89,6 +92,9 @@ fn Male.act(edit self, edit grounds: Grounds, seconds: F32) {
   grounds.set_guarded(@id, @is_home())
   if @errand is :snatch(_, court) and grounds.society.is_guarded[court] {
     @begin(:keep_watch(1), edit grounds)
+  } else if @body.is_done() and has_audience {
+    // He goes straight on, since she might leave off during the shortest break.
+    @begin(:dance, edit grounds)
   } else if @body.is_done() {
     next = @errand.finish(@id, @body, edit grounds) else @choose(edit grounds)
     @begin(next, edit grounds)

@@ -7,7 +7,9 @@ import ./visitor { furnish }
 
 // These are the two halves of `Male.step`, so that a test can read his taste between them.
 
-pub fn act(edit male: Male, edit grounds: Grounds, seconds: F32) { male.act(edit grounds, seconds) }
+pub fn act(edit male: Male, edit grounds: Grounds, seconds: F32, has_audience: Bool = false) {
+  male.act(edit grounds, seconds, has_audience)
+}
 
 pub fn glance_if_due(edit male: Male, edit grounds: Grounds, seconds: F32) {
   male.glance_if_due(edit grounds, seconds)

@@ -43,8 +43,10 @@ pub fn Visitor.new(id: FemaleId) -> Visitor {
 
 pub fn Visitor.bar(self, color: Color) -> Int { @taste.bar(color) }
 
-// Whether her last score was for this male as he danced, and is among the day's dances.
-pub spec fn Visitor.has_counted(self, male: BirdId, courtship: Courtship) -> Bool {
+// Whether she's still watching this male, or else her last score was for him as he danced, and is
+// among the day's dances.
+pub spec fn Visitor.keeps_visit_to(self, male: BirdId, courtship: Courtship) -> Bool {
+  if @mood == :watching { return @court == male }
   @verdict is some(verdict)
     and verdict.male == male
     and verdict.has_counted
@@ -82,6 +84,10 @@ pub fn Visitor.step(
       and dance.score == Score.of(dance.layout, old @taste).total()
   } else {
     courtship.dances == (old courtship).dances
+  }
+
+  claim if (old host).errand is :dance {
+    host.errand is :dance and (old @mood != :watching or @keeps_visit_to(old @court, courtship))
   }
 
   // Celebrating is nothing to him, and no female changes who guards, knows or owns what.

@@ -17,7 +17,7 @@ const margin: F32 = 12
 const narrow_window: F32 = 860
 
 // The view opens on a court that has blue in it, and a visitor.
-pub const first_court = 88
+pub const first_court = 125
 
 pub type Camera { pub readonly center: Vec2, pub readonly scale: F32, pub readonly window: Vec2 }
 
