@@ -1,4 +1,4 @@
-// The males and the trophy. The males here act, but don't glance about, so a test knows each sight.
+// The males and the trophy. With `go_on` a male doesn't glance about, so a test knows each sight.
 import ../rules/places { BirdId }
 import ../rules/trinkets { Color, Kind, TrinketId, color_of }
 import ./courtship { Courtship }
@@ -217,24 +217,31 @@ test "nothing else tempts him while he remembers the trophy in another court" {
 
 type Reason = never_saw_it | found_it_gone | has_it | is_no_rival
 
-test "with no trophy to go for, he raids just as he would if there were none" {
-  var scene = Scene.new(), bird: BirdId = rival
-  match each(Reason.all) {
+// Returns a male who has this reason not to go for the trophy, and the court that it's in or was
+// in.
+fn Scene.without_quarry(edit self, reason: Reason) -> (BirdId, BirdId) {
+  match reason {
     :never_saw_it => {}
     :found_it_gone => {
-      _ = scene.spy(rival, winner)
-      _ = scene.steal_button(third, winner)
-      scene.grounds.set_guarded(winner, false)
-      expect scene.spy(rival, winner).errand == :snatch(scene.glass, winner)
+      _ = @spy(rival, winner)
+      _ = @steal_button(third, winner)
+      @grounds.set_guarded(winner, false)
+      expect @spy(rival, winner).errand == :snatch(@glass, winner)
     }
-    :has_it => _ = scene.steal_button(rival, winner)
+    :has_it => _ = @steal_button(rival, winner)
     :is_no_rival => {
-      _ = scene.steal_button(rival, winner)
-      _ = scene.spy(outsider, rival)
-      bird = outsider
+      _ = @steal_button(rival, winner)
+      _ = @spy(outsider, rival)
+      return (outsider, rival)
     }
   }
 
+  (rival, winner)
+}
+
+test "with no trophy to go for, he raids just as he would if there were none" {
+  var scene = Scene.new()
+  (bird, _) = scene.without_quarry(each(Reason.all))
   raids = scene.raids(bird)
   expect raids == scene.without_trophy().raids(bird) and raids.any(errand => errand != raids[0])
 }
@@ -255,6 +262,54 @@ test "a rival fetches a loose trophy only if he'd fetch any other of its color" 
   var male = Male.new(rival, edit scene.grounds)
   begin(edit male, :scout(scene.grounds.pieces[loose].at, 0), edit scene.grounds)
   expect (go_on(edit male, edit scene.grounds) == :fetch(loose)) == (color == :blue)
+}
+
+fn Scene.worth(self, bird: BirdId, color: Color) -> Int {
+  @grounds.society.minds[bird].taste.worth(color)
+}
+
+// He sets off to spy, and glances at a loose blue button that's worth four of his reds to him.
+fn Scene.tempt(edit self, bird: BirdId, court: BirdId) -> (Male, TrinketId) {
+  while @worth(bird, :blue) < @worth(bird, :red) * 4 { show(edit @grounds, bird, [(:red, 1)]) }
+  var male = Male.new(bird, edit @grounds)
+  begin(edit male, :spy(court, 0), edit @grounds)
+  (litter, before) = (lose(edit @grounds, :blue, :button, bird), @worth(bird, :blue))
+  male.step(edit @grounds, 0.1)
+  expect @worth(bird, :blue) < before
+  (male, litter)
+}
+
+test "a rival who's after the trophy sees a loose prize, flies on, and takes the trophy" {
+  var scene = Scene.new()
+  _ = scene.spy(rival, winner)
+  var (male, _) = scene.tempt(rival, winner)
+  expect male.errand == :spy(winner, 0)
+  for _ in 0..30 {
+    if scene.grounds.in_beak(rival) is none { male.step(edit scene.grounds, 0.1) }
+  }
+
+  expect scene.grounds.in_beak(rival) == scene.button
+}
+
+test "any other male who's on his way to spy turns aside for it" {
+  var scene = Scene.new()
+  (bird, court) = scene.without_quarry(each(Reason.all))
+  (male, litter) = scene.tempt(bird, court)
+  expect male.errand == :fetch(litter)
+}
+
+test "a visitor or the patter of a handful still calls a rival off" {
+  var scene = Scene.new()
+  _ = scene.spy(rival, winner)
+  var male = Male.new(rival, edit scene.grounds)
+  begin(edit male, raid(rival, 0, edit scene.grounds), edit scene.grounds)
+  if each(true, false) {
+    male.dance(edit scene.grounds)
+    expect male.errand == :dance
+  } else {
+    male.hear_patter(land.courts[rival] + 5, edit scene.grounds)
+    expect male.errand is :scout(_, _)
+  }
 }
 
 fn Scene.card_of(self, male: Male) -> Text { Portrait.of(male, @grounds, @courtship).doing }
