@@ -72,6 +72,10 @@ pub fn Body.is_flying(self) -> Bool { @distance() > longest_hop and not @has_arr
 
 pub fn Body.is_done(self) -> Bool { @elapsed >= @trip_seconds() + @stay }
 
+pub spec fn Body.is_done_after(self, seconds: F32) -> Bool {
+  @elapsed + seconds >= @trip_seconds() + @stay
+}
+
 pub fn Body.step(edit self, seconds: F32) {
   @elapsed += seconds
   if @has_arrived() { @stand(seconds) } else { @travel(seconds) }

@@ -413,7 +413,11 @@ test "for twelve days, floods and all, the rivals squabble by the rules, and on 
       var body = copy forest.males[id].body
       body.step(0.25)
       forest.take_turn(id, 0.25)
-      if body.is_done() { umpire.watch(id, errand, forest) }
+      if body.is_done() {
+        umpire.watch(id, errand, forest)
+      } else {
+        umpire.watch_trip(id, errand, forest)
+      }
     }
 
     forest.step_visitors(0.25)

@@ -58,6 +58,16 @@ pub spec fn has_kept_the_trophy(was: Male, before: Grounds, now: Male, after: Gr
   }
 }
 
+// Whether he's a rival who's on his way to look into the court where he last saw the trophy.
+pub spec fn Male.is_after_the_trophy(self, grounds: Grounds) -> Bool {
+  @errand is :spy(court, _)
+    and any id: TrinketId {
+      is_trophy_to(@id, id, grounds)
+        and grounds.society.ledger.owner_of(id) != :bird(@id)
+        and grounds.society.last_seen_in(@id, id) == court
+    }
+}
+
 // `has_audience` is whether he's dancing for a female who's still watching.
 pub fn Male.step(edit self, edit grounds: Grounds, seconds: F32, has_audience: Bool = false) {
   claim if has_audience and old @errand is :dance { @errand is :dance }
@@ -65,6 +75,11 @@ pub fn Male.step(edit self, edit grounds: Grounds, seconds: F32, has_audience: B
   claim is_fair_turn(old grounds, @id, @body.at, grounds)
   claim if (old self).has_seen_his_loot((old grounds).society) {
     @has_seen_his_loot(grounds.society)
+  }
+
+  // Nothing that he sees on the way turns him from the trophy before he has had his look.
+  claim if (old self).is_after_the_trophy(old grounds) and not (old @body).is_done_after(seconds) {
+    @errand == old @errand
   }
 
   @act(edit grounds, seconds, has_audience)
@@ -107,6 +122,8 @@ fn Male.glance_if_due(edit self, edit grounds: Grounds, seconds: F32) {
   } else {
     identical(grounds.society, (old grounds).society)
   }
+
+  claim if (old self).is_after_the_trophy(old grounds) { @errand == old @errand }
 
   @until_glance -= seconds
   if @until_glance <= 0 { @glance(edit grounds) }

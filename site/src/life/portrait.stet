@@ -72,6 +72,8 @@ fn noun(id: TrinketId) -> Text {
 
 // What he's doing, if he's a rival and it's about the trophy.
 fn about_trophy(male: Male, grounds: Grounds) -> Text? {
+  claim (result == "After the trophy, spying on") == male.is_after_the_trophy(grounds)
+
   trophy = try grounds.trophy_for(male.id)
   match male.errand {
     :spy(court, _) if quarry(male.id, grounds) == (trophy, court) => "After the trophy, spying on"

@@ -28,6 +28,18 @@ fn prize_for(bird: BirdId, forest: Forest) -> TrinketId? {
   none
 }
 
+fn Umpire.court_to_raid(self, bird: BirdId, trophy: TrinketId, forest: Forest) -> BirdId? {
+  if forest.grounds.society.ledger.owner_of(trophy) == :bird(bird) { return none }
+  @looks[bird].last_where(look => look.1.has(trophy))?.0
+}
+
+// A male has just had a turn, which was too short to finish this errand.
+pub fn Umpire.watch_trip(self, bird: BirdId, errand: Errand, forest: Forest) {
+  :spy(court, _) = errand else return
+  trophy = prize_for(bird, forest) else return
+  expect @court_to_raid(bird, trophy, forest) != court or forest.males[bird].errand == errand
+}
+
 // A male has just had a turn, in which he finished the errand `done`.
 pub fn Umpire.watch(edit self, bird: BirdId, done: Errand, forest: Forest) {
   (grounds, next) = (forest.grounds, forest.males[bird].errand)
@@ -42,8 +54,7 @@ pub fn Umpire.watch(edit self, bird: BirdId, done: Errand, forest: Forest) {
     @thefts.get_or_insert(forest.courtship.day, 0) += 1
   }
 
-  if grounds.society.ledger.owner_of(trophy) == :bird(bird) { return }
-  (seen_in, _) = @looks[bird].last_where(look => look.1.has(trophy)) else return
+  seen_in = @court_to_raid(bird, trophy, forest) else return
   is_out = (forest.males[seen_in].body.at - land.courts[seen_in]).length() > 4
   if done is :spy(court, _) and court == seen_in and is_out {
     expect next == :snatch(trophy, court)
