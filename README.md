@@ -24,7 +24,7 @@ A day lasts two and a half minutes. If your device asks for less motion, the for
 
 ## The trophy
 - **What it is.** The *trophy* is the trinket in the place of honor of yesterday's still life, or else the next one outward, but never the spare. It lasts as long as the crown. With no winner, or no such trinket, there's none.
-- **Who wants it.** The winner and his neighbors are *rivals*. When a rival goes stealing, he makes for the neighbor's court where he last saw the trophy. If it's there and the owner is out, he takes it, whatever its color is worth to him. If he remembers it in no court, or has it himself, he raids as any male does. He goes stealing no more often than before.
+- **Who wants it.** The winner and his neighbors are *rivals*. When a rival goes stealing, he makes for the neighbor's court where he last saw the trophy. If it's there and the owner is out, he takes it, whatever its color is worth to him. He sees what he passes on the way, but no loose find turns him aside, though a visitor or the patter of your handful may. If he remembers it in no court, or has it himself, he raids as any male does. He goes stealing no more often than before.
 - **He has to have seen it.** The ticket sends him to whichever neighbor's court it has got to, but a thief chooses only among objects that he has seen, and that rule comes first. So once it has moved, he finds it gone, and has to come across it again. Even so, in one run of 24 days it was stolen 70 times, and on every day but one.
 - **He keeps it.** A rival never throws the trophy out, but parts with the least loved of the rest. An errand that's under way as the day ends is finished. Loose or in the tin, the trophy is like any other trinket.
 
@@ -89,8 +89,9 @@ Two gaps are shared by several rules:
 
 **A rival goes for the trophy, and keeps it.**
 - Proved: he never lets it fall or sets about throwing it out, unless he had already begun to when the day changed.
-- Proved of what he picks: if he hasn't got it and remembers it in a court, the court to raid is one where he has seen it. If he finds it there unguarded, it's the thing to steal. The thing to throw out is worth no more to him than any of the rest. He may not get to that court, though, since a loose find, a handful that you scatter or a visitor can draw him off.
-- Only tested: who the winner's neighbors are, that the court is the one where he saw it last, that with no trophy to go for he raids as before, and that he goes stealing no more often.
+- Proved: his card says "After the trophy" just when he's on his way to where he last saw it, and then nothing in his own turn changes his errand before his look is due. He still glances about as any male does.
+- Proved of what he picks: if he hasn't got it and remembers it in a court, the court to raid is one where he has seen it. If he finds it there unguarded, it's the thing to steal. The thing to throw out is worth no more to him than any of the rest.
+- Only tested: who the winner's neighbors are, that the court is the one where he saw it last, that a visitor or your handful can still call him off, that with no trophy to go for he raids and turns aside as before, and that he goes stealing no more often.
 
 Besides the proofs, a test called the *witness* (site/src/life/witness.tests and diary.tests) watches the whole forest with its visitors, scolding, floods and an unruly viewer, at steps from no time at all to three seconds. He keeps his own record of every sight, theft and change of owner, and holds each bird's memory and each trinket's deeds and path against it. In matches.tests he also scores every visit of thirteen days by hand, works out each choice and winner, and sketches each still life. In umpire.tests he follows the rivals through twelve days, by his own notes of what each has seen.
 
@@ -115,7 +116,7 @@ Nothing else is proved, and the proofs say nothing of a step that panics. Tests 
 - Following a trinket or a name out of the gallery closes it, since the story or the bird is in the forest. The names in a trinket's story lead nowhere.
 - With the whole forest in view, the crown lies over any panel that would hide it.
 - A male's neighbors are those whose courts he raids, which lie within 19 units of his own. One who's no rival treats the trophy as any other trinket, so he may steal it for its color, or throw it out.
-- While a rival remembers the trophy in a court, he steals nothing else. If it's guarded, he spends the rest of that raid watching it.
+- While a rival remembers the trophy in a court, he steals nothing else. If it's guarded, he spends the rest of that raid watching it. On his way there he passes by anything loose, even the trophy itself if it has since been thrown out.
 - A rival who has the trophy weighs a loose find against the least loved of the rest, since that's what it would replace. On a raid he still weighs loot against all that he owns, as before, so with a worthless trophy he may steal something and then throw it out.
 - Spying, making for a trinket and throwing one out are each an errand. So a male who's making for the old trophy as the day ends still takes it, and one who's throwing out the new one still does. One who's only on his way to spy has his look, and then goes by the new day's trophy.
 - Touching a male brings his court into view just as following his name does. The view takes in the male too, except at the forest's edge in the smallest windows, where his court comes first.

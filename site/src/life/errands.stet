@@ -176,10 +176,14 @@ pub fn glance(bird: BirdId, at: Vec2, edit grounds: Grounds) -> TrinketId? {
 
 // The trophy and the court where he last saw it, if he's a rival who hasn't got it. It may have
 // moved since, but a thief goes only by what he has seen.
-pub fn quarry(bird: BirdId, grounds: Grounds) -> (TrinketId, BirdId)? {
+fn quarry(bird: BirdId, grounds: Grounds) -> (TrinketId, BirdId)? {
   trophy = try grounds.trophy_for(bird)
   if grounds.society.ledger.owner_of(trophy) == :bird(bird) { return none }
   (trophy, try grounds.society.last_seen_in(bird, trophy))
+}
+
+pub fn Errand.leads_to_trophy(self, bird: BirdId, grounds: Grounds) -> Bool {
+  self is :spy(court, _) and quarry(bird, grounds) is some((_, seen_in)) and seen_in == court
 }
 
 // With no trophy to go for, he's drawn to the courts where he remembers something precious, and to

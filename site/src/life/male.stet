@@ -60,12 +60,11 @@ pub spec fn has_kept_the_trophy(was: Male, before: Grounds, now: Male, after: Gr
 
 // Whether he's a rival who's on his way to look into the court where he last saw the trophy.
 pub spec fn Male.is_after_the_trophy(self, grounds: Grounds) -> Bool {
-  @errand is :spy(court, _)
-    and any id: TrinketId {
-      is_trophy_to(@id, id, grounds)
-        and grounds.society.ledger.owner_of(id) != :bird(@id)
-        and grounds.society.last_seen_in(@id, id) == court
-    }
+  @errand is :spy(court, _) and any id: TrinketId {
+    is_trophy_to(@id, id, grounds)
+      and grounds.society.ledger.owner_of(id) != :bird(@id)
+      and grounds.society.last_seen_in(@id, id) == court
+  }
 }
 
 // `has_audience` is whether he's dancing for a female who's still watching.
@@ -132,7 +131,9 @@ fn Male.glance_if_due(edit self, edit grounds: Grounds, seconds: F32) {
 fn Male.glance(edit self, edit grounds: Grounds) {
   @until_glance = grounds.between(0.5, 1.1)
   prize = errands.glance(@id, @body.at, edit grounds)
-  if prize is some(id) and @errand.can_wait() { @begin(:fetch(id), edit grounds) }
+  if prize is some(id) and @errand.can_wait() and not @errand.leads_to_trophy(@id, grounds) {
+    @begin(:fetch(id), edit grounds)
+  }
 }
 
 // If he's busy, he'll go and look as soon as he's free.

@@ -3,7 +3,7 @@ import ../rules/places { BirdId }
 import ../rules/taste { is_fair_sight }
 import ../rules/trinkets { Color, TrinketId, color_of, kind_of }
 import ./courtship { Courtship }
-import ./errands { Errand, quarry }
+import ./errands { Errand }
 import ./grounds { Grounds }
 import ./male { Male }
 import ./names { name_of }
@@ -76,7 +76,7 @@ fn about_trophy(male: Male, grounds: Grounds) -> Text? {
 
   trophy = try grounds.trophy_for(male.id)
   match male.errand {
-    :spy(court, _) if quarry(male.id, grounds) == (trophy, court) => "After the trophy, spying on"
+    :spy(_, _) if male.errand.leads_to_trophy(male.id, grounds) => "After the trophy, spying on"
     :snatch(id, _) if id == trophy => "Going after the trophy"
     :set_down(_, _) if grounds.in_beak(male.id) == trophy => "Finding a place for the trophy"
     else => none

@@ -284,7 +284,7 @@ test "a rival who's after the trophy sees a loose prize, flies on, and takes the
   _ = scene.spy(rival, winner)
   var (male, _) = scene.tempt(rival, winner)
   expect male.errand == :spy(winner, 0)
-  for _ in 0..30 {
+  for _ in 0..50 {
     if scene.grounds.in_beak(rival) is none { male.step(edit scene.grounds, 0.1) }
   }
 
