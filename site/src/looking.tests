@@ -12,17 +12,15 @@ import ./rules/trinkets { Color }
 pub const window = vec2(900, 600)
 pub const canvas = css("main > canvas")
 
-pub fn open_forest() -> BrowserTab { open_in(open_blank_tab(), 900, 600) }
+pub fn open_forest() -> BrowserTab { open_in(900, 600, has_touch_screen: false) }
 
 pub const phone = vec2(390, 760)
 
-pub fn open_on_phone() -> BrowserTab {
-  tab = open_blank_tab()
-  tab.add_touch_screen()
-  open_in(tab, 390, 760)
-}
+pub fn open_on_phone() -> BrowserTab { open_in(390, 760, has_touch_screen: true) }
 
-fn open_in(tab: BrowserTab, width: Int, height: Int) -> BrowserTab {
+pub fn open_in(width: Int, height: Int, has_touch_screen: Bool) -> BrowserTab {
+  tab = open_blank_tab()
+  if has_touch_screen { tab.add_touch_screen() }
   tab.add_gpu()
   tab.set_gpu_drawing(false)
   tab.resize(width, height)
