@@ -513,45 +513,3 @@ test "on a phone that's turned sideways, a male's card holds all of its figures"
   tab.resize(844, 390)
   expect is_within(tab.bounding_box(css(".pursuits")), tab.bounding_box(css(".card-of")))
 }
-
-// Leaves out the rows of a story and the inside of a female's card, which scroll.
-fn check_layouts(tab: BrowserTab) {
-  for (width, height) in window_sizes {
-    tab.resize(width, height)
-    whole = BoundingBox { x: 0.0, y: 0.0, width: F64(width), height: F64(height) }
-    panels = tab.bounding_boxes(css(".panel, .corner"))
-    for k, panel in panels {
-      expect is_within(panel, whole) and not panels[..k].any(other => other.overlaps(panel))
-    }
-
-    for part in tab.bounding_boxes(
-      css(".panel :is(h1, h2, p, button, dl, ol, .scrolling):not(.scrolling *)")
-    ) {
-      expect panels.any(panel => is_within(part, panel))
-    }
-  }
-
-  tab.resize(900, 600)
-}
-
-test "in any window, with any card or none, the panels are apart and hold all their parts" {
-  set_time_limit(32m)
-  tab = open_forest()
-  touch(tab, land.bower(first_court) - vec2(0, 0.7))
-  wait(200ms)
-  expect tab.count(css(".earnings")) == 1
-  check_layouts(tab)
-  tab.click(css("hgroup .name"))
-  wait(200ms)
-  expect tab.count(css(".pursuits")) == 1
-  check_layouts(tab)
-  tab.click("Find the most stolen thing")
-  wait(200ms)
-  check_layouts(tab)
-  tab.click("Find the trophy")
-  wait(200ms)
-  expect tab.count(css(".fame")) == 1
-  check_layouts(tab)
-  tab.click("Close")
-  check_layouts(tab)
-}

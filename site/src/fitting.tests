@@ -1,6 +1,10 @@
 // The panels and their buttons, in windows of every size.
-import test_tabs { BrowserTab, css, wait }
-import ./looking { open_in }
+import random
+import shading { vec2 }
+import test_tabs { BoundingBox, BrowserTab, css, wait }
+import ./life/land
+import ./looking { is_within, open_in, touch, window_sizes }
+import ./page/camera { first_court }
 import ./rules/trinkets { Color }
 
 with test_tabs
@@ -35,4 +39,68 @@ test "in a small window, each color can be chosen and each button pressed, with 
     for label in ["Zoom in", "Zoom out", "Show all", "Zoom in"] { press(tab, label, by_touch) }
     expect tab.count(css(".chapters")) == if has_story { 1 } else { 0 }
   }
+}
+
+// A layout is tightest in the smallest window that has it, so these are the least sizes that are
+// promised, and those where style.css changes. A few more are drawn at random.
+fn sizes_to_try(seed: Int) -> List<(Int, Int)> {
+  var sizes = window_sizes.list(), rng = random.new(seed)
+  for width in [320, 375, 568, 600, 860] {
+    for height in [320, 380, 480, 550] { sizes.push((width, height)) }
+  }
+
+  for _ in 0..12 { sizes.push((rng.between(320, 1000), rng.between(320, 640))) }
+  sizes.filter(((width, height)) => width >= 568 or height >= 380)
+}
+
+// Leaves out the rows of a story and the inside of a female's card, which scroll.
+fn check_layouts(tab: BrowserTab, seed: Int) {
+  for (width, height) in sizes_to_try(seed) {
+    tab.resize(width, height)
+    whole = BoundingBox { x: 0.0, y: 0.0, width: F64(width), height: F64(height) }
+    panels = tab.bounding_boxes(css(".panel, .corner"))
+    buttons = tab.bounding_boxes(css("button:not(.scrolling *)"))
+    expect panels.all(panel => is_within(panel, whole)) and are_apart(panels) and are_apart(buttons)
+
+    parts = tab.bounding_boxes(css(".panel :is(h1, h2, p, dl, ol, .scrolling):not(.scrolling *)"))
+    expect (parts + buttons).all(part => panels.any(panel => is_within(part, panel)))
+    tray = tab.bounding_box(css(".tray"))
+    expect tab.bounding_boxes(css(".tray button")).all(button => is_within(button, tray))
+    expect not tab.overflows_horizontally(css(".panel button"))
+  }
+
+  tab.resize(900, 600)
+}
+
+fn are_apart(boxes: [BoundingBox]) -> Bool {
+  for k, box in boxes {
+    if boxes[..k].any(other => other.overlaps(box)) { return false }
+  }
+
+  true
+}
+
+test "in any window, with any card or none, the panels hold their parts, and nothing overlaps" {
+  set_time_limit(32m)
+  tab = open_in(900, 600, has_touch_screen: each(true, false))
+
+  // No color has a wider name.
+  tab.click("Orange")
+  touch(tab, land.bower(first_court) - vec2(0, 0.7))
+  wait(200ms)
+  expect tab.count(css(".earnings")) == 1
+  check_layouts(tab, 1)
+  tab.click(css("hgroup .name"))
+  wait(200ms)
+  expect tab.count(css(".pursuits")) == 1
+  check_layouts(tab, 2)
+  tab.click("Find the most stolen thing")
+  wait(200ms)
+  check_layouts(tab, 3)
+  tab.click("Find the trophy")
+  wait(200ms)
+  expect tab.count(css(".fame")) == 1
+  check_layouts(tab, 4)
+  tab.click("Close")
+  check_layouts(tab, 5)
 }
