@@ -95,7 +95,7 @@ Two gaps are shared by several rules:
 
 Besides the proofs, a test called the *witness* (site/src/life/witness.tests and diary.tests) watches the whole forest with its visitors, scolding, floods and an unruly viewer, at steps from no time at all to three seconds. He keeps his own record of every sight, theft and change of owner, and holds each bird's memory and each trinket's deeds and path against it. In matches.tests he also scores every visit of thirteen days by hand, works out each choice and winner, and sketches each still life. In umpire.tests he follows the rivals through twelve days, by his own notes of what each has seen.
 
-Nothing else is proved, and the proofs say nothing of a step that panics. Tests cover the males' habits, arranging, the visitors, floods, the camera, what a touch finds, what ends a press, the keys, a lost GPU, and the panels and the gallery in ten sizes of window, as they're laid out for a mouse. Those at the top of site/src open the page with a GPU, and look in the picture for courts, bowers, trinkets, males, females, hearts, loot, the trophy's mark, a trinket's path and nightfall. They don't look for ferns, leaves, fireflies or an admirer's sparkles. The page has only been run on Chromium's software GPU, so its frame rate on a real one is unmeasured. A long press hasn't been tried on a real phone, or with a pen.
+Nothing else is proved, and the proofs say nothing of a step that panics. Tests cover the males' habits, arranging, the visitors, floods, the camera, what a touch finds, what ends a press, the keys, a lost GPU, the gallery in ten sizes of window, and the panels and their buttons in about a hundred, for a mouse and for a finger. Those at the top of site/src open the page with a GPU, and look in the picture for courts, bowers, trinkets, males, females, hearts, loot, the trophy's mark, a trinket's path and nightfall. They don't look for ferns, leaves, fireflies or an admirer's sparkles. The page has only been run on Chromium's software GPU, so its frame rate on a real one is unmeasured. A long press hasn't been tried on a real phone, or with a pen.
 
 ## The owner's decisions
 - **A full memory may ignore part of a sight,** since he can't forget a color that he's looking at without making it dearer. In about one look into a court in eight, some color that's in it gets no cheaper.
@@ -120,6 +120,7 @@ Nothing else is proved, and the proofs say nothing of a step that panics. Tests 
 - A rival who has the trophy weighs a loose find against the least loved of the rest, since that's what it would replace. On a raid he still weighs loot against all that he owns, as before, so with a worthless trophy he may steal something and then throw it out.
 - Spying, making for a trinket and throwing one out are each an errand. So a male who's making for the old trophy as the day ends still takes it, and one who's throwing out the new one still does. One who's only on his way to spy has his look, and then goes by the new day's trophy.
 - Touching a male brings his court into view just as following his name does. The view takes in the male too, except at the forest's edge in the smallest windows, where his court comes first.
+- The panels fit any window of at least 320 by 380, or 568 by 320, and no button covers another. To make room, a small window leaves out the hints and the tin's count, and one under 480 high the chart and the choice of kind.
 - Every visit starts from the same forest, and nothing is saved.
 
 ## The code

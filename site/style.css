@@ -101,7 +101,7 @@ h2 { margin: 0; font-family: var(--font-heading); font-size: 1.15rem; font-weigh
 .tray {
   position: fixed;
   bottom: var(--edge);
-  left: 50%;
+  left: min(50%, 100vw - 460px); /* This keeps it off the buttons in the corner. */
   translate: -50%;
   display: grid;
   grid-template-columns: auto auto;
@@ -132,7 +132,7 @@ h2 { margin: 0; font-family: var(--font-heading); font-size: 1.15rem; font-weigh
 .zooming { position: relative; width: 130px; height: 40px; margin: 0 -8px -8px; }
 
 /* On a phone the panels stack at the top and the bottom. page/camera.stet knows this width. */
-@media (width < 860px) {
+@media (width < 860px), (height < 380px) {
   :root { --edge: 8px; }
   .panel { padding: 8px 12px; }
   h1 { font-size: 1.2rem; }
@@ -145,22 +145,45 @@ h2 { margin: 0; font-family: var(--font-heading); font-size: 1.15rem; font-weigh
   .fashion .hint { display: none; }
   .offers { grid-column: 1 / -1; grid-auto-flow: column; margin-top: 6px; }
   .offers button { padding-inline: 4px; white-space: normal; }
-  .tray { grid-template-columns: 1fr; gap: 6px; width: min(100vw - 16px, 420px); }
+  .tray { left: 50%; grid-template-columns: minmax(0, 1fr); gap: 6px; width: min(100vw - 16px, 420px); }
   .tray .segmented { width: 100%; }
   .tray .segmented button { flex: 1; }
-  .corner { bottom: 164px; }
+  .corner { bottom: 168px; }
+}
+
+@media (width < 375px) {
+  .offers button { font-size: 12px; }
+}
+
+/* Here the buttons in the corner are below the column, and need some of its room. */
+@media (width < 600px) and (height < 550px) {
+  .masthead .hint, .tray .stock { display: none; }
+  .corner { bottom: 144px; }
+  .card-of { gap: 4px; }
+  .worths { height: 32px; }
 }
 
 @media (height < 480px) {
   .masthead p:not([role=alert]), .gallery hgroup p, .fashion svg, .tray .segmented, .tray .stock { display: none; }
-  .tray { grid-template-columns: 1fr; }
+  .tray { grid-template-columns: minmax(0, 1fr); }
   .corner { bottom: var(--edge); }
   .card-of { gap: 4px; }
   .worths { height: 32px; }
 }
 
+@media (height < 430px) {
+  .column:has(.card-of) .masthead { display: none; }
+}
+
 /* On a phone that's turned sideways, the tray makes room for the buttons in the corner. */
-@media (height < 480px) and (width < 860px) {
-  .tray { left: var(--edge); translate: none; width: min(100vw - 140px, 420px); }
-  .swatches { flex-wrap: wrap; }
+@media (height < 480px) and (width < 860px), (height < 380px) {
+  .tray { left: var(--edge); translate: none; width: min(100vw - 162px, 420px); }
+}
+
+/* Beside those buttons there's room for only four colors in a row. */
+@media (height < 480px) and (width < 470px) {
+  .tray { padding: 6px; }
+  .swatches { display: grid; grid-template-columns: repeat(4, auto); gap: 4px; justify-content: space-around; }
+  .tray .deeds { gap: 4px; }
+  .tray .deeds button { padding: 0 2px; font-size: 12px; line-height: 1.15; white-space: normal; }
 }

@@ -45,8 +45,8 @@ test "in a small window, each color can be chosen and each button pressed, with 
 // promised, and those where style.css changes. A few more are drawn at random.
 fn sizes_to_try(seed: Int) -> List<(Int, Int)> {
   var sizes = window_sizes.list(), rng = random.new(seed)
-  for width in [320, 375, 568, 600, 860] {
-    for height in [320, 380, 480, 550] { sizes.push((width, height)) }
+  for width in [320, 375, 470, 568, 600, 860] {
+    for height in [320, 380, 430, 480, 550] { sizes.push((width, height)) }
   }
 
   for _ in 0..12 { sizes.push((rng.between(320, 1000), rng.between(320, 640))) }
