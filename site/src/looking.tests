@@ -7,6 +7,7 @@ import ./life/forest { Forest }
 import ./life/grounds { Piece }
 import ./life/land
 import ./page/camera { Camera, first_court }
+import ./page/clearing { Area }
 import ./rules/trinkets { Color }
 
 pub const window = vec2(900, 600)
@@ -114,6 +115,20 @@ pub fn bare_ground(forest: Forest, away_from: Vec2? = none) -> Vec2 {
 
 pub fn left_in_tin(tab: BrowserTab) -> Int {
   tab.texts(css(".stock"))[0].cut(' ').0.replace(",", "").to_int() else panic("no number")
+}
+
+pub fn area_of(box: BoundingBox) -> Area {
+  low = vec2(F32(box.x), F32(box.y))
+  Area { low, high: low + vec2(F32(box.width), F32(box.height)) }
+}
+
+pub fn obstacles(tab: BrowserTab) -> List<Area> {
+  tab.bounding_boxes(css(".panel, .corner button")).map(area_of)
+}
+
+pub fn is_clear(area: Area, size: Vec2, panels: [Area]) -> Bool {
+  whole = Area { low: Vec2.zero(), high: size }
+  whole.holds(area.low) and whole.holds(area.high) and not panels.any(one => one.overlaps(area))
 }
 
 pub fn is_within(inner: BoundingBox, outer: BoundingBox) -> Bool {

@@ -1,13 +1,13 @@
 // The females on the page, and the names that lead from one bird to another.
 import shading { Vec2, random, vec2 }
-import test_tabs { BoundingBox, BrowserTab, becomes_true, css, wait }
+import test_tabs { BrowserTab, becomes_true, css, wait }
 import ./life/forest { Forest }
 import ./life/land
 import ./life/names { name_of, name_of_female }
 import ./life/profile { shown_in, sum_of, words_for, working_for }
 import ./life/visitor { Visitor }
 import ./looking {
-  canvas, color_in_window, draw, go_and_touch, left_in_tin, open_forest, open_on_phone, phone,
+  area_of, canvas, color_in_window, draw, go_and_touch, left_in_tin, open_forest, open_on_phone, phone,
   touch, window,
 }
 import ./page/camera { Camera, first_court }
@@ -24,11 +24,6 @@ fn first_visitor(forest: Forest) -> Visitor {
 
 // Her host, her leader, her last score's male and yesterday's choice are four different males.
 fn much_courted(forest: Forest) -> Visitor { forest.visitors[31] }
-
-fn area_of(box: BoundingBox) -> Area {
-  low = vec2(F32(box.x), F32(box.y))
-  Area { low, high: low + vec2(F32(box.width), F32(box.height)) }
-}
 
 fn title(tab: BrowserTab) -> Text { tab.texts(css(".card-of h2")).join(", ") }
 

@@ -1,0 +1,66 @@
+// What the view does for a story, or for a female who's being followed.
+import shading { Vec2, vec2 }
+import test_tabs { BrowserTab, css, wait }
+import ./life/forest { Forest }
+import ./life/story { Story, most_stolen }
+import ./looking { area_of, canvas, is_clear, obstacles, open_in }
+import ./page/clearing { Area }
+
+with test_tabs
+
+fn open_at(size: Vec2) -> BrowserTab {
+  open_in(size.x.to_int_clamped(), size.y.to_int_clamped(), has_touch_screen: size.x < 1000)
+}
+
+fn pins(tab: BrowserTab) -> List<Area> { tab.bounding_boxes(css(".pins .numeral")).map(area_of) }
+
+// A trinket is below its latest pin. With no `scale`, this is the least room that its rays can
+// take.
+fn rays_under(pin: Area, scale: F32 = 0) -> Area {
+  at = vec2((pin.low.x + pin.high.x) / 2, pin.low.y + 32 + scale * 0.3)
+  Area { low: at - max(25, scale * 1.39), high: at + max(25, scale * 1.39) }
+}
+
+test "three seconds after a story opens, its trinket, its rays and all its pins are clear" {
+  set_time_limit(32m)
+  size = each(vec2(844, 390), vec2(375, 553), vec2(320, 380), vec2(568, 320), vec2(1280, 800))
+  (tab, grounds) = (open_at(size), Forest.settled().grounds)
+  trophy = grounds.trophy?.trinket else panic("there's no trophy")
+  for (label, id) in [
+    ("Find the trophy", trophy),
+    ("Find the most stolen thing", most_stolen(grounds)),
+  ] {
+    tab.tap(label)
+    wait(3s)
+    (shown, stops) = (pins(tab), Story.of(id, grounds.pieces[id].at, grounds).stops())
+    last = stops.size - 1
+    expect shown.size == stops.size >= 3
+    scale = (shown[last].low - shown[0].low).length() / (stops[last] - stops[0]).length()
+    panels = obstacles(tab)
+    expect is_clear(rays_under(shown[last], scale: scale), size, panels)
+    expect shown.all(pin => is_clear(pin, size, panels))
+    tab.tap("Close")
+  }
+}
+
+test "the view keeps up with a story until it's dragged" {
+  set_time_limit(32m)
+  size = vec2(375, 553)
+  tab = open_at(size)
+  tab.tap("Find the trophy")
+  wait(200ms)
+  stops = pins(tab).size
+  tab.tap("Hurry")
+  wait(20s)
+  tab.tap("Pause")
+  wait(3s)
+  (shown, panels) = (pins(tab), obstacles(tab))
+  expect shown.size > stops and shown.all(pin => is_clear(pin, size, panels))
+  expect is_clear(rays_under(shown[shown.size - 1]), size, panels)
+
+  tab.finger_down(canvas, 100.0, 300.0)
+  tab.finger_move(canvas, 100.0, 100.0)
+  tab.finger_up()
+  wait(3s)
+  expect (pins(tab)[0].low - shown[0].low - vec2(0, -200)).length() < 1
+}
