@@ -1,10 +1,11 @@
 // The panels and their buttons, in windows of every size.
 import random
-import shading { vec2 }
+import shading { Vec2, vec2 }
 import test_tabs { BoundingBox, BrowserTab, css, wait }
 import ./life/land
-import ./looking { is_within, open_in, touch, window_sizes }
-import ./page/camera { first_court }
+import ./looking { area_of, can_be_dragged_clear, is_within, open_in, touch, window_sizes }
+import ./page/camera { Camera, first_court }
+import ./page/clearing { Area }
 import ./rules/trinkets { Color }
 
 with test_tabs
@@ -67,9 +68,23 @@ fn check_layouts(tab: BrowserTab, seed: Int) {
     tray = tab.bounding_box(css(".tray"))
     expect tab.bounding_boxes(css(".tray button")).all(button => is_within(button, tray))
     expect not tab.overflows_horizontally(css(".panel button"))
+    check_drags(vec2(F32(width), F32(height)), panels.map(area_of))
   }
 
   tab.resize(900, 600)
+}
+
+// The hardest things to bring out are those in the forest's corners. This is room for a crown, a
+// pin or a whole court, from all the way out and from twice as near.
+fn check_drags(size: Vec2, panels: [Area]) {
+  for camera in [Camera.new(size).zoomed(0), Camera.new(size).zoomed(0).zoomed(2)] {
+    for corner in [vec2(1, 1), vec2(235, 1), vec2(1, 123), vec2(235, 123)] {
+      (at, court) = (camera.to_window(corner), land.courts[land.nearest_court(corner)])
+      marker = Area { low: at - vec2(18, 44), high: at + vec2(18, 0) }
+      whole = Area { low: camera.to_window(court - vec2(4, 6)), high: camera.to_window(court + 4) }
+      expect [marker, whole].all(area => can_be_dragged_clear(camera, area, panels))
+    }
+  }
 }
 
 fn are_apart(boxes: [BoundingBox]) -> Bool {
@@ -80,7 +95,7 @@ fn are_apart(boxes: [BoundingBox]) -> Bool {
   true
 }
 
-test "in any window, with any card or none, the panels hold their parts, and nothing overlaps" {
+test "in any window, with any card or none, the panels fit apart, and a drag clears them" {
   set_time_limit(32m)
   tab = open_in(900, 600, has_touch_screen: each(true, false))
 

@@ -2,6 +2,7 @@
 // for itself, and know where everything ought to be.
 import shading { Vec2, direction, vec2, vec3 }
 import test_tabs { BoundingBox, BrowserTab, TestColor, css, open_blank_tab, wait }
+import extra/gestures { Motion }
 import ./life/body { Body }
 import ./life/forest { Forest }
 import ./life/grounds { Piece }
@@ -129,6 +130,20 @@ pub fn obstacles(tab: BrowserTab) -> List<Area> {
 pub fn is_clear(area: Area, size: Vec2, panels: [Area]) -> Bool {
   whole = Area { low: Vec2.zero(), high: size }
   whole.holds(area.low) and whole.holds(area.high) and not panels.any(one => one.overlaps(area))
+}
+
+// Whether some drag brings this part of the picture into the window, and out from the panels.
+pub fn can_be_dragged_clear(camera: Camera, area: Area, panels: [Area]) -> Bool {
+  for k in 0..2500 {
+    pull = vec2(F32(k % 50), F32(k / 50)) / 50 * camera.window - area.low
+    dragged = camera.after(Motion { x: 0.0, y: 0.0, dx: F64(pull.x), dy: F64(pull.y) })
+    shift = (camera.center - dragged.center) * camera.scale
+    if is_clear(Area { low: area.low + shift, high: area.high + shift }, camera.window, panels) {
+      return true
+    }
+  }
+
+  false
 }
 
 pub fn is_within(inner: BoundingBox, outer: BoundingBox) -> Bool {
