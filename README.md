@@ -5,15 +5,15 @@ A forest of 240 bowerbirds, drawn in the browser by WebGPU. Each male lays out b
     stet run    # serves it at http://127.0.0.1:8080, for a browser that has WebGPU
 
 ## What you can do
-- **Touch a trinket** to see everyone who has owned it, and its path through the forest. The story goes on while you watch.
+- **Touch a trinket** to see everyone who has owned it, and its path through the forest. The story goes on while you watch. However you open it, the view brings the trinket, its rays and its pins clear of the panels and buttons, and keeps up until you move it. If they can't all fit, the trinket comes first, and then the latest stops.
 - **Touch a male or his court** to see his taste, how he spends his time, whether he's on guard, how many times he has been chosen and how many days he has won. A full bar is a color that he doesn't remember at all.
-- **Touch a female** to follow her, and see her taste, how she worked out her last score, who leads with her today and whom she chose yesterday. An admirer gives off gold sparkles, and one who's celebrating leaps among hearts.
+- **Touch a female** to follow her, clear of the panels, and see her taste, how she worked out her last score, who leads with her today and whom she chose yesterday. An admirer gives off gold sparkles, and one who's celebrating leaps among hearts.
 - **Open the gallery** from the fashion panel, which names yesterday's winner. A crown marks his bower. Touch a trinket in a still life to see its story, or Tab to a picture and use the arrow keys and Enter.
 - **Find the trophy** from the same panel, and watch the winner and his neighbors squabble over it. Golden rays mark it in the forest, its story says whose centerpiece it was, and a rival's card says when he's after it.
 - **Touch a bird's name** on a bird's card, on the panel or in the gallery, to go to that bird. A male's whole court comes into view, clear of the panels.
 - **Touch the ground** to scatter a handful from your tin, or hold to pour. If anything falls, the males nearby leave their courts to look. While a card is open, a touch on the ground only closes it.
 - **Flood** the forest with yesterday's prize, and watch its fashion collapse. **Sweep up** whatever nobody has claimed, to make it rare again.
-- Drag, pinch or scroll to look around, and pause or hurry time. With the forest focused, the arrow keys move (finely, with Shift), + and - zoom, and Enter touches the mark in the middle of the window.
+- Drag, pinch or scroll to look around, and pause or hurry time. However far out you are, a drag can bring any court, pin or crown clear of the panels. With the forest focused, the arrow keys move (finely, with Shift), + and - zoom, and Enter touches the mark in the middle of the window.
 
 A day lasts two and a half minutes. If your device asks for less motion, the forest starts paused. Scattering, flooding or sweeping sets it going.
 
@@ -32,7 +32,7 @@ A day lasts two and a half minutes. If your device asks for less motion, the for
 What's proved holds for any length of step, and whatever the viewer does. The claims are in site/src/rules and site/src/life, where conduct.stet says what a male may do in his *turn*, which comes once in each step.
 
 Two gaps are shared by several rules:
-- **What the page shows is only tested:** where things are drawn, the cards, the panel, the crown, the trophy's mark, the gallery, and a story's words, times, thread and pins.
+- **What the page shows is only tested:** where things are drawn, what the view keeps clear of the panels, the cards, the panel, the crown, the trophy's mark, the gallery, and a story's words, times, thread and pins.
 - **Where it's proved what a male *picks*, it's only tested that he acts on it.** What he must never do is proved of his whole turn.
 
 **Every trinket has exactly one location.**
@@ -119,7 +119,9 @@ Nothing else is proved, and the proofs say nothing of a step that panics. Tests 
 - While a rival remembers the trophy in a court, he steals nothing else. If it's guarded, he spends the rest of that raid watching it. On his way there he passes by anything loose, even the trophy itself if it has since been thrown out.
 - A rival who has the trophy weighs a loose find against the least loved of the rest, since that's what it would replace. On a raid he still weighs loot against all that he owns, as before, so with a worthless trophy he may steal something and then throw it out.
 - Spying, making for a trinket and throwing one out are each an errand. So a male who's making for the old trophy as the day ends still takes it, and one who's throwing out the new one still does. One who's only on his way to spy has his look, and then goes by the new day's trophy.
-- Touching a male brings his court into view just as following his name does. The view takes in the male too, except at the forest's edge in the smallest windows, where his court comes first.
+- Touching a male brings his court into view just as following his name does. The view takes in the male too, unless there's no room for both, when his court comes first.
+- A path fits if it does with the view as far out as "Show all" takes it. The view then closes in on as much as fits, or stays out there if the pins have to lie on both sides of a panel. For a trinket in the tin, it shows the last stop. The crown and the pins keep their size, so from far out they may lie over a trinket.
+- "Show all" and "Zoom out" also bring back a forest that has been dragged aside.
 - The panels fit any window of at least 320 by 380, or 568 by 320, and no button covers another. To make room, a small window leaves out the hints and the tin's count, and one under 480 high the chart and the choice of kind.
 - Every visit starts from the same forest, and nothing is saved.
 

@@ -69,6 +69,7 @@ h2 { margin: 0; font-family: var(--font-heading); font-size: 1.15rem; font-weigh
 .earnings li { display: grid; grid-template-columns: auto 1fr auto; gap: 6px; align-items: center; margin: 0; }
 .earnings i { width: 10px; height: 10px; border-radius: 50%; }
 
+/* page/marks.stet knows a pin's size. */
 .pins { position: fixed; inset: 0; overflow: hidden; pointer-events: none; }
 .pins .numeral { position: absolute; translate: -50% -32px; box-shadow: 0 0 0 1.5px #fff, 0 2px 6px 2px #000; }
 .pins.foremost { z-index: 1; }
@@ -131,7 +132,7 @@ h2 { margin: 0; font-family: var(--font-heading); font-size: 1.15rem; font-weigh
 /* The zoom buttons place themselves a little way inside this box. */
 .zooming { position: relative; width: 130px; height: 40px; margin: 0 -8px -8px; }
 
-/* On a phone the panels stack at the top and the bottom. page/camera.stet knows this width. */
+/* On a phone the panels stack at the top and the bottom. */
 @media (width < 860px), (height < 380px) {
   :root { --edge: 8px; }
   .panel { padding: 8px 12px; }

@@ -9,9 +9,9 @@ import ./life/land
 import ./life/portrait { Portrait }
 import ./life/sowing { Choice }
 import ./looking {
-  bare_ground, canvas, color_at, color_in_window, draw, in_window, window, nearest_color, touch,
-  is_in_plain_sight, is_in_view, is_within, left_in_tin, open_forest, window_sizes,
-  trinket_color_at, center_on,
+  area_of, is_clear, obstacles, bare_ground, canvas, color_at, color_in_window, draw, in_window,
+  window, nearest_color, touch, is_in_plain_sight, is_in_view, is_within, left_in_tin, open_forest,
+  window_sizes, trinket_color_at, center_on,
 }
 import ./page/camera { Camera, first_court }
 import ./rules/trinkets { color_of, kind_of }
@@ -328,7 +328,9 @@ test "touching a trinket lists its owners, and strings beads along its path" {
   // The camera has moved to fit the path, so the pins say where its last stretch is in the window.
   pins = tab.bounding_boxes(css(".pins .numeral"))
     .map(pin => vec2(F32(pin.x + pin.width / 2.0), F32(pin.y)))
-  expect pins.size == story.stops().size and pins.all(pin => 355 < pin.x < 635 and 20 < pin.y < 450)
+  expect pins.size == story.stops().size
+  expect tab.bounding_boxes(css(".pins .numeral"))
+    .all(pin => is_clear(area_of(pin), window, obstacles(tab)))
   scale = (pins[pins.size - 1] - pins[pins.size - 2]).length() / (at - from).length()
   below_pin = vec2(0, 32 + scale * 0.3)
   (start, end) = (pins[pins.size - 2] + below_pin, pins[pins.size - 1] + below_pin)
@@ -379,10 +381,10 @@ fn stolen_in_view(forest: Forest) -> (Int, Vec2) {
   for id, entry in forest.grounds.society.ledger.entries {
     deed = entry.history.last() else continue
     (piece, from) = (forest.grounds.pieces[id], spot_of(deed.occasion))
-    is_clear = in_window(piece.at).x > 370 and in_window(piece.at).y < 460
+    is_beside_panels = in_window(piece.at).x > 370 and in_window(piece.at).y < 460
     if deed.is_theft()
         and entry.place is :court(_)
-        and is_clear
+        and is_beside_panels
         and is_in_view(from)
         and is_in_plain_sight(forest, piece) {
       return (id, from)

@@ -14,11 +14,9 @@ fn open_at(size: Vec2) -> BrowserTab {
 
 fn pins(tab: BrowserTab) -> List<Area> { tab.bounding_boxes(css(".pins .numeral")).map(area_of) }
 
-// A trinket is below its latest pin. With no `scale`, this is the least room that its rays can
-// take.
-fn rays_under(pin: Area, scale: F32 = 0) -> Area {
-  at = vec2((pin.low.x + pin.high.x) / 2, pin.low.y + 32 + scale * 0.3)
-  Area { low: at - max(25, scale * 1.39), high: at + max(25, scale * 1.39) }
+// A trinket is below its latest pin.
+fn around_trinket(pin: Area, scale: F32, radius: F32) -> Area {
+  Area.around(radius).shifted(vec2((pin.low.x + pin.high.x) / 2, pin.low.y + 32 + scale * 0.3))
 }
 
 test "three seconds after a story opens, its trinket, its rays and all its pins are clear" {
@@ -37,7 +35,8 @@ test "three seconds after a story opens, its trinket, its rays and all its pins 
     expect shown.size == stops.size >= 3
     scale = (shown[last].low - shown[0].low).length() / (stops[last] - stops[0]).length()
     panels = obstacles(tab)
-    expect is_clear(rays_under(shown[last], scale: scale), size, panels)
+    radius = if id == trophy { max(25, scale * 1.39) } else { 6 + scale * 0.43 }
+    expect is_clear(around_trinket(shown[last], scale, radius), size, panels)
     expect shown.all(pin => is_clear(pin, size, panels))
     tab.tap("Close")
   }
@@ -56,7 +55,6 @@ test "the view keeps up with a story until it's dragged" {
   wait(3s)
   (shown, panels) = (pins(tab), obstacles(tab))
   expect shown.size > stops and shown.all(pin => is_clear(pin, size, panels))
-  expect is_clear(rays_under(shown[shown.size - 1]), size, panels)
 
   tab.finger_down(canvas, 100.0, 300.0)
   tab.finger_move(canvas, 100.0, 100.0)

@@ -7,11 +7,12 @@ import ./life/names { name_of, name_of_female }
 import ./life/profile { shown_in, sum_of, words_for, working_for }
 import ./life/visitor { Visitor }
 import ./looking {
-  area_of, canvas, color_in_window, draw, go_and_touch, left_in_tin, open_forest, open_on_phone, phone,
-  touch, window,
+  area_of, canvas, color_in_window, draw, go_and_touch, left_in_tin, open_forest, open_on_phone,
+  phone, touch, window,
 }
 import ./page/camera { Camera, first_court }
 import ./page/clearing { Area }
+import ./page/marks { of_bird }
 import ./rules/trinkets { Color }
 
 with test_tabs
@@ -74,6 +75,7 @@ test "on a phone, a touch finds her in an avenue, and a name takes the view to h
   wait(4s)
   expect title(tab) == name_of_female(her.id)
 
+  around_her = tab.bounding_boxes(css(".panel, .corner")).map(area_of)
   chosen = forest.courtship.choices[her.id] else panic("she chose nobody")
   tab.tap(name_of(chosen))
   wait(4s)
@@ -83,7 +85,7 @@ test "on a phone, a touch finds her in an avenue, and a name takes the view to h
   // The ring around his court is gold or red, and is where the camera should have brought it.
   panels = tab.bounding_boxes(css(".panel, .corner")).map(area_of)
   camera = Camera.new(phone)
-    .including([her.body.at - 3, her.body.at + 3])
+    .showing(of_bird(her.body), around_her)
     .framing(chosen, forest.males[chosen].body.at, panels)
   draw(tab)
   ring = List.filled_by(7, k => {

@@ -19,12 +19,19 @@ pub data Rosette { at: Vec2, radius: F32 }
 pub fn Rosette.of(forest: Forest, point: F32) -> Rosette? {
   trophy = try forest.grounds.trophy
   shown = try treasures.drawn(trophy.trinket, forest)
-  Rosette { at: shown.at, radius: max(treasures.radius * 1.6, smallest_radius * point) }
+  Rosette.around(shown.at, point)
 }
+
+pub fn Rosette.around(at: Vec2, point: F32) -> Rosette {
+  Rosette { at, radius: max(treasures.radius * 1.6, smallest_radius * point) }
+}
+
+// How far its rays and their halo reach from its middle.
+pub fn Rosette.span(self) -> F32 { @radius * reach }
 
 pub fn Rosette.encloses(self, point: Vec2) -> Bool { (point - @at).length() < @radius }
 
-pub fn Rosette.quad(self) -> Quad { Quad.square(@at, @radius * reach) }
+pub fn Rosette.quad(self) -> Quad { Quad.square(@at, @span()) }
 
 // Eight rays turn slowly. A white edge and a dark halo set them off from anything yellow.
 pub fn Rosette.color_at(self, uv: Vec2, lens: Lens) -> Rgba {

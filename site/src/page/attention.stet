@@ -3,6 +3,7 @@ import ../life/forest { Forest }
 import ../life/portrait { Portrait }
 import ../life/profile { Profile }
 import ../life/story { Story }
+import ./marks
 import ./touching { Subject }
 import ./viewpoint
 
@@ -43,8 +44,9 @@ pub fn refresh(forest: Forest) {
   match @subject {
     none => {}
     some(:trinket(id)) => {
-      told = Story.of(id, touching.position_of(id, forest), forest.grounds)
-      viewpoint.track(told.stops())
+      at = touching.position_of(id, forest)
+      told = Story.of(id, at, forest.grounds)
+      viewpoint.track(marks.of_story(at, forest.grounds.trophy?.trinket == id, told.stops()))
       @story = told
     }
     some(:male(id)) => {
@@ -52,9 +54,7 @@ pub fn refresh(forest: Forest) {
       @portrait = Portrait.of(forest.males[id], forest.grounds, forest.courtship)
     }
     some(:female(id)) => {
-      // The room around her shows the court that she's at, and keeps her in view as she flies.
-      at = forest.visitors[id].body.at
-      viewpoint.track([at - 3, at + 3])
+      viewpoint.track(marks.of_bird(forest.visitors[id].body))
       @profile = Profile.of(forest.visitors[id], forest.courtship)
     }
   }

@@ -4,7 +4,8 @@ import extra/gestures { Motion }
 import ../art/brush { Lens }
 import ../life/land
 import ../rules/places { BirdId }
-import ./clearing { Area, roomiest }
+import ./clearing { Area, least_shift, roomiest }
+import ./marks { Mark }
 
 // A scale is in pixels for each of the forest's units.
 const closest: F32 = 130
@@ -13,8 +14,12 @@ const comfortable: F32 = 20
 // The view can always go this far past the forest's edge.
 const margin: F32 = 12
 
-// Below this width, style.css stacks the panels at the top and the bottom.
-const narrow_window: F32 = 860
+// The forest's edge can be dragged this many pixels past the middle of the window, since the panels
+// may leave no room nearer.
+const overhang: F32 = 200
+
+// What the view keeps clear is at least this many pixels from a panel or the window's edge.
+const gap: F32 = 8
 
 // The view opens on a court that has blue in it, and a visitor.
 pub const first_court = 125
@@ -38,14 +43,26 @@ pub fn Camera.can_zoom_in(self) -> Bool { @scale < closest }
 
 pub fn Camera.can_zoom_out(self) -> Bool { @scale > @farthest() }
 
-fn Camera.in_bounds(self) -> Camera {
-  scale = clamp(@scale, @farthest(), max(closest, @farthest()))
+pub fn Camera.shows_all(self) -> Bool { not @can_zoom_out() and @is_almost(@zoomed(0)) }
 
-  // The closer the view, the farther it may hang over the edge, so that any court can be brought
-  // out from behind a panel.
-  overhang = @window / scale * min(scale / @farthest() - 1, 0.4)
-  slack = (land.size / 2 + margin + overhang - @window / (scale * 2)).max(Vec2.zero())
-  Camera { ..self, scale, center: @center.max(land.size / 2 - slack).min(land.size / 2 + slack) }
+// How far the view's center may be from the forest's.
+fn Camera.slack(self) -> Vec2 {
+  land.size / 2 + ((@window * 0.4).min(vec2(overhang, overhang)) / @scale).max(vec2(margin, margin))
+}
+
+// Zooming out draws the view in to this, so that all the way out it shows the whole forest.
+fn Camera.snug_slack(self) -> Vec2 {
+  beyond = @window / @scale * min(@scale / @farthest() - 1, 0.4)
+  (land.size / 2 + margin + beyond - @window / (@scale * 2)).max(Vec2.zero())
+}
+
+fn Camera.within(self, slack: Vec2) -> Camera {
+  Camera { ..self, center: @center.max(land.size / 2 - slack).min(land.size / 2 + slack) }
+}
+
+fn Camera.in_bounds(self) -> Camera {
+  scaled = Camera { ..self, scale: clamp(@scale, @farthest(), max(closest, @farthest())) }
+  scaled.within(scaled.slack())
 }
 
 pub fn Camera.to_forest(self, in_window: Vec2) -> Vec2 {
@@ -61,28 +78,79 @@ pub fn Camera.after(self, motion: Motion) -> Camera {
   (pointer, moved) = (vec2(F32(motion.x), F32(motion.y)), vec2(F32(motion.dx), F32(motion.dy)))
   held = @to_forest(pointer - moved)
   scale = Camera { ..self, scale: @scale * F32(motion.scale) }.in_bounds().scale
-  Camera { ..self, scale, center: held - (pointer - @window / 2) / scale }.in_bounds()
+  free = Camera { ..self, scale, center: held - (pointer - @window / 2) / scale }.in_bounds()
+  if scale >= @scale { return free }
+
+  // A view that has been dragged farther than is snug stays so, or it would jump.
+  free.within(free.snug_slack() + (@center - @within(@snug_slack()).center).abs())
 }
 
 // A factor of 0 goes all the way out.
 pub fn Camera.zoomed(self, factor: F32) -> Camera {
-  Camera { ..self, scale: @scale * factor }.in_bounds()
+  free = Camera { ..self, scale: @scale * factor }.in_bounds()
+  if factor < 1 { free.within(free.snug_slack()) } else { free }
 }
 
-// The part of the window that the panels leave clear, in most windows.
-fn Camera.usual_clearing(self) -> Area {
-  if @window.x < narrow_window {
-    return Area { low: vec2(0.1, 0.45) * @window, high: vec2(0.9, 0.67) * @window }
+// Moves and zooms no more than it has to, to have these marks easy to see and clear of the panels.
+// If they don't all fit even from all the way out, it shows as many of the first as do.
+pub fn Camera.showing(self, marks: [Mark], panels: [Area]) -> Camera {
+  afar = Camera { ..self, scale: @farthest() }
+  (scattered, count) = afar.clearing(afar.areas_of(marks), panels)
+  if count == 0 { return self }
+
+  var low = afar.scale, high = max(@scale, comfortable), best = scattered
+  if @gathering(marks[..count], high, panels) is some(near) { return near }
+  for _ in 0..14 {
+    scale = (low + high) / 2
+    if @gathering(marks[..count], scale, panels) is some(nearer) {
+      (low, best) = (scale, nearer)
+    } else {
+      high = scale
+    }
   }
 
-  Area { low: vec2(360, @window.y * 0.12), high: vec2(@window.x - 270, @window.y * 0.78) }
+  best
 }
 
-// Moves and zooms no more than it has to, to have these points easy to see and clear of the panels.
-pub fn Camera.including(self, points: [Vec2]) -> Camera { @fitting(points, @usual_clearing()) }
+// The nearest view at this scale that has no panel among the marks, and some ground around each.
+fn Camera.gathering(self, marks: [Mark], scale: F32, panels: [Area]) -> Camera? {
+  view = Camera { ..self, scale }
+  ground = Area.around(min(3 * scale, 100))
+  var whole = ground.shifted(view.to_window(marks[0].at))
+  for mark in marks {
+    whole = whole.joined(mark.extent(scale).joined(ground).shifted(view.to_window(mark.at)))
+  }
+
+  (moved, count) = view.clearing([whole], panels)
+  if count == 1 { moved } else { none }
+}
+
+// A glide lags behind a bird in flight. So if the first mark `was` clear in the view `before`, this
+// moves at once as far as it must to keep it so, with any others that are at the same point.
+pub fn Camera.keeping_up(self, before: Camera, was: Mark, marks: [Mark], panels: [Area]) -> Camera {
+  // A trinket at rest may have to pass under a panel, on the way to a view of its whole path.
+  if was == marks[0] and marks.size > 1 { return self }
+
+  (area, whole) = (before.areas_of([was])[0], Area { low: Vec2.zero(), high: @window })
+  is_in_window = whole.holds(area.low) and whole.holds(area.high)
+  if not is_in_window or panels.any(panel => panel.overlaps(area)) { return self }
+  @clearing(@areas_of(marks.filter(mark => mark.at == marks[0].at)), panels).0
+}
+
+fn Camera.areas_of(self, marks: [Mark]) -> List<Area> {
+  marks.map(mark => mark.extent(@scale).shifted(@to_window(mark.at)))
+}
+
+// The nearest view at this scale that clears as many of the first areas as any, and their number.
+fn Camera.clearing(self, areas: [Area], panels: [Area]) -> (Camera, Size) {
+  off_center = @center - land.size / 2
+  allowed = Area { low: (off_center - @slack()) * @scale, high: (off_center + @slack()) * @scale }
+  (shift, count) = least_shift(areas, @window, panels, allowed, gap)
+  (Camera { ..self, center: @center - shift / @scale }, count)
+}
 
 // Brings all of a court, with its ring and its bower, clear of these panels. The view takes in its
-// `owner` too, unless it would have to go so far out that the forest's edge held the court back.
+// `owner` too, unless there's too little room for both even from all the way out.
 pub fn Camera.framing(self, court: BirdId, owner: Vec2, panels: [Area]) -> Camera {
   corners = [land.courts[court] - vec2(4, 6), land.courts[court] + 4]
   room = roomiest(@window, panels, corners[1] - corners[0]) else return self

@@ -1,4 +1,11 @@
+import ./marks { of_story }
+
 const laptop = vec2(1280, 800)
+
+fn has_whole_forest(camera: Camera) -> Bool {
+  (top_left, bottom_right) = (camera.to_window(Vec2.zero()), camera.to_window(land.size))
+  top_left.min(camera.window - bottom_right).min(vec2(-0.01, -0.01)) == vec2(-0.01, -0.01)
+}
 
 test "what's under the pointer stays there through a drag and a zoom" {
   before = Camera.new(laptop)
@@ -11,8 +18,7 @@ test "what's under the pointer stays there through a drag and a zoom" {
 test "all the way out shows the whole forest" {
   window = each(laptop, vec2(390, 800))
   camera = Camera.new(window).zoomed(0)
-  (top_left, bottom_right) = (camera.to_window(Vec2.zero()), camera.to_window(land.size))
-  expect top_left.min(window - bottom_right).min(Vec2.zero()) == Vec2.zero()
+  expect has_whole_forest(camera)
   expect not camera.can_zoom_out() and camera.can_zoom_in()
 }
 
@@ -21,20 +27,32 @@ test "no gesture loses the forest" (moves: List<(i16, i16, u8)>) {
   for (dx, dy, zoom) in moves {
     camera =
       camera.after(Motion { x: 9.0, y: 9.0, dx: F64(dx), dy: F64(dy), scale: F64(zoom) / 50.0 })
-    expect ((camera.center - land.size / 2).abs() - land.size / 2).max(Vec2.zero()).length()
-      < margin * 1.5
+    beyond = ((camera.center - land.size / 2).abs() - land.size / 2).max(Vec2.zero())
+    expect beyond.length() < margin * 1.5 or (beyond * camera.scale).max_abs_component() < 201
     expect 5 < camera.scale <= closest
+    expect has_whole_forest(camera.zoomed(0))
   }
 }
 
+test "scrolling all the way out shows the whole forest, until it's dragged away" {
+  var camera = Camera.new(each(laptop, vec2(390, 800)))
+  (x, y) = (each(0.0, 380.0), each(0.0, 790.0))
+  for _ in 0..40 { camera = camera.after(Motion { x, y, scale: 0.9 }) }
+  expect has_whole_forest(camera) and camera.shows_all()
+  dragged = camera.after(Motion { x, y, dx: 150.0 })
+  expect not has_whole_forest(dragged) and not dragged.shows_all()
+}
+
+const card = Area { low: vec2(14, 14), high: vec2(324, 674) }
+
 test "the camera takes in a path beside the panels, and stays put if it's there already" {
   camera = Camera.new(laptop)
-  expect camera.including([camera.center]) == camera
+  expect camera.showing(of_story(camera.center, false, [camera.center]), [card]) == camera
 
   path = [vec2(60, 40), vec2(130, 70), vec2(90, 30)]
   for point in path {
-    at = camera.including(path).to_window(point)
-    expect 359 < at.x < 1011 and 95 < at.y < 625
+    at = camera.showing(of_story(path[2], false, path), [card]).to_window(point)
+    expect 355 < at.x < 1250 and 35 < at.y < 770
   }
 }
 
@@ -42,10 +60,10 @@ test "from far away, the camera closes in on a path in the corner, and brings it
   path = [vec2(10, 10), vec2(each(20, 60), 30)]
   var camera = Camera.new(laptop).zoomed(0)
   for _ in 0..120 {
-    camera = camera.gliding_to(camera.including(path), 1.0 / 60.0)
+    camera = camera.gliding_to(camera.showing(of_story(path[1], false, path), [card]), 1.0 / 60.0)
   }
 
-  expect camera.scale > 12 and path.all(point => 355 < camera.to_window(point).x < 1015)
+  expect camera.scale > 12 and path.all(point => 355 < camera.to_window(point).x < 1250)
 }
 
 // Each has a window's size, and where a browser puts the panels while a male's card is open.
@@ -79,10 +97,8 @@ test "within three seconds any court is in the window and under no panel, wherev
       expect whole.holds(low) and whole.holds(high)
       expect not panels.any(panel => panel.overlaps(Area { low, high }))
 
-      // Only the smallest windows ever leave him out.
       him = camera.to_window(owner)
-      expect min(window.x, window.y) < 390
-        or (whole.holds(him) and not panels.any(panel => panel.holds(him)))
+      expect whole.holds(him) and not panels.any(panel => panel.holds(him))
     }
   }
 }

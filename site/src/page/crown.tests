@@ -9,6 +9,7 @@ test "with the whole forest in view, any winner's crown is in the window and by 
   camera = Camera.new(vec2(F32(width), F32(height)))
     .zoomed(0)
     .after(Motion { x: 0.0, y: 0.0, dx: pull, dy: pull, scale: 1.0 })
+    .zoomed(0)
   for winner in 0..bird_count {
     (at, bower) = (in_window(winner, camera), camera.to_window(land.bower(winner)))
     expect 0 < at.x < F32(width) and crown_radius <= at.y < F32(height)

@@ -8,6 +8,7 @@ import ../life/land
 import ../looking { can_be_dragged_clear, is_clear }
 import ./camera { Camera }
 import ./clearing { Area }
+import ./marks { of_bird, of_story }
 
 data Layout { window: Vec2, panels: List<Area> }
 
@@ -45,14 +46,19 @@ fn square(camera: Camera, at: Vec2, radius: F32) -> Area {
 
 fn rays(camera: Camera, at: Vec2) -> Area { square(camera, at, max(25.2, camera.scale * 1.38)) }
 
+// It stands above a dot on the ground.
 fn pin(camera: Camera, stop: Vec2) -> Area {
-  square(camera, stop - vec2(0, 0.3 + 22 / camera.scale), 11.5)
+  square(camera, stop - vec2(0, 0.3 + 22 / camera.scale), 11.5).joined(square(camera, stop, 4))
 }
 
 // Three seconds after the trophy's story opens.
 fn Layout.come_to_rest(self, start: Camera, stops: [Vec2]) -> Camera {
   var camera = start
-  for _ in 0..29 { camera = camera.gliding_to(camera.including(stops), 0.1) }
+  marks = of_story(stops[stops.size - 1], true, stops)
+  for _ in 0..29 {
+    camera = camera.gliding_to(camera.showing(marks, @panels), 0.1)
+  }
+
   camera
 }
 
@@ -130,15 +136,12 @@ test "from three seconds on, a female who's followed is clear on every frame, at
   var forest = Forest.new(1, start: 120.0)
   var cameras = List.filled_by(60, id => Camera.new(layouts[id % 5].window).zoomed(F32(id % 3)))
   for frame in 0..60 * frame_rate / steps {
-    for id, edit camera in cameras {
-      camera = camera.gliding_to(
-        camera.including([forest.visitors[id].body.at - 3, forest.visitors[id].body.at + 3]),
-        seconds,
-      )
-    }
-
+    were = forest.visitors.map(her => of_bird(her.body))
     for _ in 0..steps { forest.step(seconds) }
-    for id, camera in cameras {
+    for id, edit camera in cameras {
+      panels = layouts[id % 5].panels
+      camera = camera.gliding_to(camera.showing(were[id], panels), seconds)
+        .keeping_up(camera, were[id][0], of_bird(forest.visitors[id].body), panels)
       ring = square(camera, forest.visitors[id].body.middle(), camera.scale * 1.35)
       expect frame < 3 * frame_rate or layouts[id % 5].shows(ring)
     }

@@ -5,6 +5,7 @@ import extra/gestures { Motion }
 import ../rules/places { BirdId }
 import ./camera { Camera }
 import ./clearing { Area }
+import ./marks { Mark }
 
 pub var camera = Camera.new(vec2(1280, 800))
 pub live window = @camera.window
@@ -13,6 +14,9 @@ var has_window = false
 
 // The camera keeps up with what's being watched, until the viewer moves it.
 var is_tracking = false
+
+// The view on the last frame, and the chief thing that it was keeping up with.
+var last_seen: (Camera, Mark)? = none
 
 pub fn fit_to(window: Vec2) {
   @camera = if @has_window { @camera.resized(window) } else { Camera.new(window) }
@@ -27,21 +31,27 @@ pub fn zoom(factor: F64) {
   (@goal, @is_tracking) = ((@goal else @camera).zoomed(F32(factor)), false)
 }
 
-pub fn start_tracking() { (@goal, @is_tracking) = (none, true) }
+pub fn start_tracking() { (@goal, @is_tracking, @last_seen) = (none, true, none) }
 
-pub fn track(points: [Vec2]) {
-  if @is_tracking { @goal = @camera.including(points) }
+pub fn track(marks: [Mark]) {
+  if not @is_tracking { return }
+  in_the_way = panels()
+  if @last_seen is some((before, was)) {
+    @camera = @camera.keeping_up(before, was, marks, in_the_way)
+  }
+
+  (@goal, @last_seen) = (@camera.showing(marks, in_the_way), (@camera, marks[0]))
 }
 
-// A court needs most of the room that a small window has, so this measures what's in the way.
 pub fn track_court(court: BirdId, owner: Vec2) {
-  if not @is_tracking { return }
-  panels = document.query_selector_all(".panel, .corner").map(panel => {
+  if @is_tracking { @goal = @camera.framing(court, owner, panels()) }
+}
+
+fn panels() -> List<Area> {
+  document.query_selector_all(".panel, .corner").map(panel => {
     box = panel.get_bounding_client_rect()
     Area { low: vec2(F32(box.left), F32(box.top)), high: vec2(F32(box.right), F32(box.bottom)) }
   })
-
-  @goal = @camera.framing(court, owner, panels)
 }
 
 pub fn glide(seconds: F32) {
