@@ -1,0 +1,53 @@
+// The crown on the page, and what a touch on it does.
+import shading { Vec2, vec2 }
+import test_tabs { BrowserTab, css, wait }
+import ./looking { area_of, canvas, left_in_tin, open_in }
+
+with test_tabs
+
+fn middle_of(tab: BrowserTab, target: Str) -> Vec2 {
+  area = area_of(tab.bounding_box(target))
+  (area.low + area.high) / 2
+}
+
+// The tin's count doesn't show in so short a window.
+fn show_all_sideways(tab: BrowserTab) {
+  tab.resize(667, 375)
+  tab.tap("Show all")
+  wait(4s)
+}
+
+fn drag_crown(tab: BrowserTab, to: Vec2) {
+  end = vec2(550, 150) + to - middle_of(tab, css(".crown"))
+  tab.finger_down(canvas, 550.0, 150.0)
+  tab.finger_move(canvas, F64(end.x), F64(end.y))
+  tab.finger_up()
+  wait(100ms)
+  expect (middle_of(tab, css(".crown")) - to).length() < 1
+}
+
+// The touch has to open the winner's card, and leave the forest paused.
+fn check_touch(tab: BrowserTab, at: Vec2) {
+  winner = tab.texts(css(".winner .name"))
+  tab.finger_down(canvas, F64(at.x), F64(at.y))
+  tab.finger_up()
+  wait(200ms)
+  expect tab.texts(css(".card-of h2")) == winner
+  expect tab.attribute("Pause", "aria-pressed") == "true"
+}
+
+test "the crown goes beneath the fashion panel, and once it's dragged out a touch finds the winner" {
+  set_time_limit(32m)
+  tab = open_in(667, 600, has_touch_screen: true)
+  stock = left_in_tin(tab)
+  show_all_sideways(tab)
+  drag_crown(tab, middle_of(tab, "Flood with yesterday's blue"))
+
+  // A test can't read what's drawn on top. It's in a layer like the pins', which the panels follow.
+  expect tab.count(css("[class=pins]:has(.crown) ~ .column .fashion")) == 1
+
+  drag_crown(tab, vec2(500, 200))
+  check_touch(tab, vec2(500, 200))
+  tab.resize(667, 600)
+  expect left_in_tin(tab) == stock
+}
