@@ -17,12 +17,16 @@ fn show_all_sideways(tab: BrowserTab) {
   wait(4s)
 }
 
-fn drag_crown(tab: BrowserTab, to: Vec2) {
-  end = vec2(550, 150) + to - middle_of(tab, css(".crown"))
+fn drag(tab: BrowserTab, pull: Vec2) {
+  end = vec2(550, 150) + pull
   tab.finger_down(canvas, 550.0, 150.0)
   tab.finger_move(canvas, F64(end.x), F64(end.y))
   tab.finger_up()
   wait(100ms)
+}
+
+fn drag_crown(tab: BrowserTab, to: Vec2) {
+  drag(tab, to - middle_of(tab, css(".crown")))
   expect (middle_of(tab, css(".crown")) - to).length() < 1
 }
 
@@ -48,6 +52,43 @@ test "the crown goes beneath the fashion panel, and once it's dragged out a touc
 
   drag_crown(tab, vec2(500, 200))
   check_touch(tab, vec2(500, 200))
+  tab.resize(667, 600)
+  expect left_in_tin(tab) == stock
+}
+
+// These are its middle, its white rim and its point.
+const parts = [vec2(0, 0), vec2(17, 0), vec2(0, -17), vec2(-12, 12), vec2(0, 24)]
+
+test "wherever any part of the crown can be seen, a touch on it finds the winner and does no more" {
+  set_time_limit(32m)
+  tab = open_in(667, 600, has_touch_screen: true)
+  stock = left_in_tin(tab)
+  show_all_sideways(tab)
+
+  // It shows just beside each panel and each group of buttons, and in the gaps between them.
+  solid = tab.bounding_boxes(css(".panel, .corner .segmented, .zooming > *")).map(area_of)
+  spots = solid.flat_map(area => {
+    middle = (area.low + area.high) / 2
+    [
+      vec2(area.low.x - 3, middle.y),
+      vec2(area.high.x + 3, middle.y),
+      vec2(middle.x, area.low.y - 3),
+      vec2(middle.x, area.high.y + 3),
+    ].list()
+  })
+
+  for k, spot in spots.filter(spot => spot.y > 40 and not solid.any(area => area.holds(spot))) {
+    drag_crown(tab, spot - parts[k % parts.size])
+    check_touch(tab, spot)
+    tab.tap("Close")
+    tab.tap("Show all")
+    wait(3s)
+  }
+
+  // At the window's top it's drawn lower than usual.
+  drag_crown(tab, vec2(500, 60))
+  drag(tab, vec2(0, -68))
+  check_touch(tab, middle_of(tab, css(".crown")))
   tab.resize(667, 600)
   expect left_in_tin(tab) == stock
 }
