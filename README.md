@@ -100,6 +100,7 @@ Nothing else is proved, and the proofs say nothing of a step that panics. Tests 
 ## The owner's decisions
 - **A full memory may ignore part of a sight,** since he can't forget a color that he's looking at without making it dearer. In about one look into a court in eight, some color that's in it gets no cheaper.
 - **A male doesn't count his own court,** so he can go on prizing a color that he stands among all day.
+- **Blue may go on gathering in the courts over many hours.** Males keep the little that's lost. In one forest that was left alone, it was over a fifth of all that was on show after six hours, though still the prize, and the tin had only half a flood of it left.
 - **No history is ever dropped.** The page starts at about 15 MB, and grows by 12 to 13 MB for each hour of the forest's time.
 
 ## Where the brief was silent
@@ -114,7 +115,7 @@ Nothing else is proved, and the proofs say nothing of a step that panics. Tests 
 - Of two visits that end in the same step of the forest's clock, the earlier is that of the female with the lower number.
 - A winner still owns a trinket that's in his beak, or that he lost and got back.
 - Following a trinket or a name out of the gallery closes it, since the story or the bird is in the forest. The names in a trinket's story lead nowhere.
-- With the whole forest in view, the crown lies over any panel that would hide it.
+- The crown goes beneath the panels, as the pins do. Wherever it shows, a touch on it opens the winner's card and does nothing else, unless the gallery is open, when a touch beside that only closes it.
 - A male's neighbors are those whose courts he raids, which lie within 19 units of his own. One who's no rival treats the trophy as any other trinket, so he may steal it for its color, or throw it out.
 - While a rival remembers the trophy in a court, he steals nothing else. If it's guarded, he spends the rest of that raid watching it. On his way there he passes by anything loose, even the trophy itself if it has since been thrown out.
 - A rival who has the trophy weighs a loose find against the least loved of the rest, since that's what it would replace. On a raid he still weighs loot against all that he owns, as before, so with a worthless trophy he may steal something and then throw it out.

@@ -72,8 +72,8 @@ h2 { margin: 0; font-family: var(--font-heading); font-size: 1.15rem; font-weigh
 /* page/marks.stet knows a pin's size. */
 .pins { position: fixed; inset: 0; overflow: hidden; pointer-events: none; }
 .pins .numeral { position: absolute; translate: -50% -32px; box-shadow: 0 0 0 1.5px #fff, 0 2px 6px 2px #000; }
-.pins.foremost { z-index: 1; }
 
+/* page/crown.stet knows the size of its rim and its point. */
 .crown { position: absolute; translate: -50% -50%; display: grid; place-items: center; aspect-ratio: 1; border-radius: 50%; background: #ffcf40; color: #2b1d00; box-shadow: 0 0 0 2px #fff, 0 0 8px 6px #000c; }
 .crown svg { width: 20px; height: 20px; }
 .crown::after { content: ""; position: absolute; top: 100%; border: 7px solid transparent; border-top: 10px solid #fff; border-bottom: 0; filter: drop-shadow(0 1px 2px #000); }
@@ -131,6 +131,11 @@ h2 { margin: 0; font-family: var(--font-heading); font-size: 1.15rem; font-weigh
 
 /* The zoom buttons place themselves a little way inside this box. */
 .zooming { position: relative; width: 130px; height: 40px; margin: 0 -8px -8px; }
+.zooming > * { border-radius: 6px; background: #17150f; }
+
+/* Wherever the forest shows between the panels, a touch reaches it. */
+.column, .corner { pointer-events: none; }
+.panel, .corner .segmented, .zooming > * { pointer-events: auto; }
 
 /* On a phone the panels stack at the top and the bottom. */
 @media (width < 860px), (height < 380px) {

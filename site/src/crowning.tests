@@ -17,11 +17,16 @@ fn show_all_sideways(tab: BrowserTab) {
   wait(4s)
 }
 
+// It takes three strokes to stay in the window, and each begins with a swerve so as to be no tap.
 fn drag(tab: BrowserTab, pull: Vec2) {
-  end = vec2(550, 150) + pull
-  tab.finger_down(canvas, 550.0, 150.0)
-  tab.finger_move(canvas, F64(end.x), F64(end.y))
-  tab.finger_up()
+  end = vec2(500, 150) + pull / 3
+  for _ in 0..3 {
+    tab.finger_down(canvas, 500.0, 150.0)
+    tab.finger_move(canvas, 470.0, 150.0)
+    tab.finger_move(canvas, F64(end.x), F64(end.y))
+    tab.finger_up()
+  }
+
   wait(100ms)
 }
 

@@ -166,7 +166,6 @@ test "with the whole forest in view, a crown marks the winner's bower, and a tou
   wait(4s)
   at = crown_from_afar(winner, size)
   expect (crown_center(tab) - at).length() < 1 and tab.bounding_box(css(".crown")).width == 32.0
-  expect tab.count(css(".foremost .crown")) == 1
 
   tab.point_at(canvas, F64(at.x + 10), F64(at.y - 10))
   tab.pointer_down()

@@ -1,29 +1,41 @@
 // The mark over the bower of yesterday's winner. It's the same size however far out the view is.
 import icons { Icon }
 import shading { Vec2, vec2 }
+import ../life/land
 import ../rules/places { BirdId }
 import ./camera { Camera }
-import ./touching { crown_radius }
+import ./clearing { Area }
 import ./viewpoint
 
-// With the whole forest in view it lies over the panels, since it can't be dragged out from them.
+// These are in CSS pixels. style.css draws the white rim, and the point that rests on the bower.
+const radius: F32 = 16
+const rim: F32 = 2
+const point = Area { low: vec2(-7, 0), high: vec2(7, radius + 10) }
+
 pub view Crown(winner: BirdId) {
   at = in_window(winner, viewpoint.camera)
 
-  <div class="pins" class.foremost={not viewpoint.camera.can_zoom_out()} aria-hidden="true">
+  <div class="pins" aria-hidden="true">
     <div
       class="crown"
       style.left="{F64(at.x)}px"
       style.top="{F64(at.y)}px"
-      style.width="{F64(crown_radius * 2)}px"
+      style.width="{F64(radius * 2)}px"
     >
       <Icon name={icons.crown}/>
     </div>
   </div>
 }
 
+// Whether any of it is drawn over this point of the forest.
+pub fn covers(winner: BirdId, at: Vec2, camera: Camera) -> Bool {
+  offset = camera.to_window(at) - in_window(winner, camera)
+  offset.length() <= radius + rim or point.holds(offset)
+}
+
 // All the way out in a short window, there may be no room above the top row of bowers.
 fn in_window(winner: BirdId, camera: Camera) -> Vec2 {
-  at = camera.to_window(touching.crown_over(winner, camera.scale))
-  if camera.can_zoom_out() { at } else { vec2(at.x, max(at.y, crown_radius)) }
+  bower = camera.to_window(land.bower(winner))
+  at = bower - vec2(0, 2 * camera.scale + radius * 1.5)
+  if camera.can_zoom_out() { at } else { vec2(at.x, max(at.y, min(radius, bower.y))) }
 }

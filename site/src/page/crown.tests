@@ -1,5 +1,4 @@
 import extra/gestures { Motion }
-import ../life/land
 import ../looking { window_sizes }
 import ../rules/places { bird_count }
 
@@ -12,7 +11,7 @@ test "with the whole forest in view, any winner's crown is in the window and by 
     .zoomed(0)
   for winner in 0..bird_count {
     (at, bower) = (in_window(winner, camera), camera.to_window(land.bower(winner)))
-    expect 0 < at.x < F32(width) and crown_radius <= at.y < F32(height)
+    expect 0 < at.x < F32(width) and radius <= at.y < F32(height)
     expect at.x == bower.x and 0 <= bower.y - at.y <= 25 + camera.scale * 2
   }
 }

@@ -12,6 +12,7 @@ import ../life/story
 import ../rules/places { BirdId }
 import ../rules/trinkets { Color, TrinketId }
 import ./attention
+import ./crown
 import ./touching
 import ./tray
 import ./viewpoint
@@ -62,6 +63,10 @@ pub fn ask(request: Request) {
 fn carry_out(request: Request, edit forest: Forest) {
   match request {
     :touch(at, choice) => {
+      if forest.courtship.winner is some(id) and crown.covers(id, at, viewpoint.camera) {
+        return attention.watch(:male(id))
+      }
+
       if touching.subject_at(at, forest, viewpoint.camera.scale) is some(subject) {
         return attention.watch(subject)
       }
@@ -130,8 +135,10 @@ task play {
     if @scenery is none { continue }
 
     viewpoint.fit_to(vec2(F32(max(canvas.client_width, 1)), F32(max(canvas.client_height, 1))))
-    viewpoint.glide(seconds)
+
+    // A touch goes by the view that was drawn, so the glide comes after it.
     for request in replace(edit @requests, []) { carry_out(request, edit forest) }
+    viewpoint.glide(seconds)
     for _ in 0..@pace.rate { forest.step(seconds) }
     publish(forest)
 

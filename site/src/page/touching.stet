@@ -13,25 +13,12 @@ import ../rules/trinkets { TrinketId }
 const slack: F32 = 7
 const max_slack: F32 = 0.4
 
-// This is in CSS pixels too.
-pub const crown_radius: F32 = 16
-
-// The middle of a crown, which has a point below it that rests on the bower.
-pub fn crown_over(winner: BirdId, scale: F32) -> Vec2 {
-  land.bower(winner) - vec2(0, 2 + crown_radius * 1.5 / scale)
-}
-
 pub type Subject = trinket(TrinketId) | male(BirdId) | female(FemaleId)
 
-// It's whatever is drawn at that very point, or else what's near. Touching a male's court, his
-// bower or his crown is as good as touching him, and so is the ring round the trophy for it.
-// `scale` is the camera's.
+// It's whatever is drawn at that very point, or else what's near. Touching a male's court or his
+// bower is as good as touching him, and so is the ring round the trophy for it. `scale` is the
+// camera's.
 pub fn subject_at(at: Vec2, forest: Forest, scale: F32) -> Subject? {
-  if forest.courtship.winner is some(id)
-      and (crown_over(id, scale) - at).length() * scale < crown_radius {
-    return :male(id)
-  }
-
   if forest.grounds.trophy is some(trophy)
       and Rosette.of(forest, 1 / scale) is some(mark)
       and mark.encloses(at) {
