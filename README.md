@@ -121,7 +121,7 @@ Nothing else is proved, and the proofs say nothing of a step that panics. Tests 
 - A rival who has the trophy weighs a loose find against the least loved of the rest, since that's what it would replace. On a raid he still weighs loot against all that he owns, as before, so with a worthless trophy he may steal something and then throw it out.
 - Spying, making for a trinket and throwing one out are each an errand. So a male who's making for the old trophy as the day ends still takes it, and one who's throwing out the new one still does. One who's only on his way to spy has his look, and then goes by the new day's trophy.
 - Touching a male brings his court into view just as following his name does. The view takes in the male too, unless there's no room for both, when his court comes first.
-- A path fits if it does with the view as far out as "Show all" takes it. The view then closes in on as much as fits, or stays out there if the pins have to lie on both sides of a panel. For a trinket in the tin, it shows the last stop. The crown and the pins keep their size, so from far out they may lie over a trinket.
+- A path fits if it does with the view as far out as "Show all" takes it. The view then closes in on as much as fits, or stays out there if the pins have to lie on both sides of a panel. For a trinket in the tin, it shows the last stop. From far out, the crown turns faint if it would hide the trinket. The story's own pins may still lie over it.
 - "Show all" and "Zoom out" also bring back a forest that has been dragged aside.
 - The panels fit any window of at least 320 by 380, or 568 by 320, and no button covers another. To make room, a small window leaves out the hints and the tin's count, and one under 480 high the chart and the choice of kind.
 - Every visit starts from the same forest, and nothing is saved.

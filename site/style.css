@@ -75,6 +75,7 @@ h2 { margin: 0; font-family: var(--font-heading); font-size: 1.15rem; font-weigh
 
 /* page/crown.stet knows the size of its rim and its point. */
 .crown { position: absolute; translate: -50% -50%; display: grid; place-items: center; aspect-ratio: 1; border-radius: 50%; background: #ffcf40; color: #2b1d00; box-shadow: 0 0 0 2px #fff, 0 0 8px 6px #000c; }
+.crown.faint { opacity: 0.25; }
 .crown svg { width: 20px; height: 20px; }
 .crown::after { content: ""; position: absolute; top: 100%; border: 7px solid transparent; border-top: 10px solid #fff; border-bottom: 0; filter: drop-shadow(0 1px 2px #000); }
 

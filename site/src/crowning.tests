@@ -97,3 +97,15 @@ test "wherever any part of the crown can be seen, a touch on it finds the winner
   tab.resize(667, 600)
   expect left_in_tin(tab) == stock
 }
+
+// The first trophy lies in the court behind the winner's.
+test "the crown turns faint only while it lies over the trinket whose story is open" {
+  set_time_limit(32m)
+  (width, height, is_over) = each((320, 380, true), (900, 600, false))
+  tab = open_in(width, height, has_touch_screen: true)
+  tab.tap("Find the trophy")
+  wait(3s)
+  expect tab.count(css(".crown.faint")) == if is_over { 1 } else { 0 }
+  tab.tap("Close")
+  expect tab.count(css(".crown:not(.faint)")) == 1
+}

@@ -12,12 +12,15 @@ const radius: F32 = 16
 const rim: F32 = 2
 const point = Area { low: vec2(-7, 0), high: vec2(7, radius + 10) }
 
-pub view Crown(winner: BirdId) {
+// From far out it may lie over the `trinket` whose story is open, and then lets that show through.
+pub view Crown(winner: BirdId, trinket: Vec2?) {
   at = in_window(winner, viewpoint.camera)
+  is_in_the_way = trinket is some(spot) and (viewpoint.camera.to_window(spot) - at).length() < radius * 2
 
   <div class="pins" aria-hidden="true">
     <div
       class="crown"
+      class.faint={is_in_the_way}
       style.left="{F64(at.x)}px"
       style.top="{F64(at.y)}px"
       style.width="{F64(radius * 2)}px"
