@@ -25,7 +25,7 @@ A day lasts two and a half minutes. If your device asks for less motion, the for
 ## The trophy
 - **What it is.** The *trophy* is the trinket in the place of honor of yesterday's still life, or else the next one outward, but never the spare. It lasts as long as the crown. With no winner, or no such trinket, there's none.
 - **Who wants it.** The winner and his neighbors are *rivals*. When a rival goes stealing, he makes for the neighbor's court where he last saw the trophy. If it's there and the owner is out, he takes it, whatever its color is worth to him. He sees what he passes on the way, but no loose find turns him aside, though a visitor or the patter of your handful may. If he remembers it in no court, or has it himself, he raids as any male does. He goes stealing no more often than before.
-- **He has to have seen it.** The ticket sends him to whichever neighbor's court it has got to, but a thief chooses only among objects that he has seen, and that rule comes first. So once it has moved, he finds it gone, and has to come across it again. Even so, in one run of 24 days it was stolen 70 times, and on every day but one.
+- **He has to have seen it.** The ticket sends him to whichever neighbor's court it has got to, but a thief chooses only among objects that he has seen, and that rule comes first. So once it has moved, he finds it gone, and has to come across it again. Even so, in one run of 24 days it was stolen 58 times, and on every day.
 - **He keeps it.** A rival never throws the trophy out, but parts with the least loved of the rest. An errand that's under way as the day ends is finished. Loose or in the tin, the trophy is like any other trinket.
 
 ## The rules

@@ -2,9 +2,11 @@
 import shading { Vec2, vec2 }
 import test_tabs { BrowserTab, css, wait }
 import ./life/forest { Forest }
+import ./life/land
 import ./life/story { Story, most_stolen }
-import ./looking { area_of, canvas, is_clear, obstacles, open_in }
+import ./looking { area_of, canvas, go_and_touch, is_clear, obstacles, open_forest, open_in }
 import ./page/clearing { Area }
+import ./rules/trinkets { color_of }
 
 with test_tabs
 
@@ -61,4 +63,28 @@ test "the view keeps up with a story until it's dragged" {
   tab.finger_up()
   wait(3s)
   expect (pins(tab)[0].low - shown[0].low - vec2(0, -200)).length() < 1
+}
+
+test "a story that's opened from the gallery, or by a touch, is kept clear even in the tin" {
+  set_time_limit(32m)
+  (tab, size) = (open_forest(), vec2(568, 320))
+  if each(true, false) {
+    tab.click("Gallery")
+    tab.click(css(".picture button:nth-of-type(9)"))
+  } else {
+    grounds = Forest.settled().grounds
+    id = grounds.loose_near(land.courts[0], 12).min_by(one => grounds.pieces[one].at.length())
+      else panic("nothing lies in the corner")
+    go_and_touch(tab, grounds.pieces[id].at)
+    tab.click(color_of(id).label)
+    tab.click("Sweep up {color_of(id).name}")
+    wait(200ms)
+    expect tab.texts(css(".card-of hgroup p")) == ["Back in your tin"]
+    tab.click("Pause")
+  }
+
+  tab.resize(568, 320)
+  wait(3s)
+  panels = obstacles(tab)
+  expect pins(tab).all(pin => is_clear(pin, size, panels))
 }
