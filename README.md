@@ -71,7 +71,7 @@ Two gaps are shared by several rules:
 
 **A female chooses only a male who danced for her that day, and never passes over a dance that she scored higher.**
 - Proved: a visit counts exactly when he's dancing as she leaves off. It goes to the day that's then on the clock, and is scored as described above, by her bars before she takes in the sight.
-- Proved: if he's dancing on any frame while she watches, he still is when she leaves off, so that visit counts, and the score on her card is the one that's kept. That holds at any pace or frame rate.
+- Proved: if he's dancing on any frame while she watches, he still is when she leaves off, so that visit counts, at the score that she gave it. That holds at any pace or frame rate.
 - Proved: as a day ends she chooses the male of her best such visit, or of the earlier of two as good, and nobody only if there was none. The day's winner and his best visit follow the rule above, ties included, and each male's choices and days are counted correctly.
 - Proved: she sets out to celebrate only with the male whom she chose, and celebrating changes nothing about him, her taste, or who guards or owns what.
 - Only tested: she does go, after the visit in hand, and stays five seconds, her bars are the right percentages, and admirers are won by the same score.
@@ -89,7 +89,7 @@ Two gaps are shared by several rules:
 
 **A rival goes for the trophy, and keeps it.**
 - Proved: he never lets it fall or sets about throwing it out, unless he had already begun to when the day changed.
-- Proved: his card says "After the trophy" just when he's on his way to where he last saw it, and then nothing in his own turn changes his errand before his look is due. He still glances about as any male does.
+- Proved: while he's on his way to where he last saw it, nothing in his own turn changes his errand before his look is due, and he still takes in his glances. The words "After the trophy" are picked for his card just then.
 - Proved of what he picks: if he hasn't got it and remembers it in a court, the court to raid is one where he has seen it. If he finds it there unguarded, it's the thing to steal. The thing to throw out is worth no more to him than any of the rest.
 - Only tested: who the winner's neighbors are, that the court is the one where he saw it last, that a visitor or your handful can still call him off, that with no trophy to go for he raids and turns aside as before, and that he goes stealing no more often.
 

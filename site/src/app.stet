@@ -36,7 +36,9 @@ claim never uses Grounds.set_trophy except [Forest.step_visitors]
 view Page() {
   <main class="dark" on.keydown.escape={attention.look_away()}>
     <Stage/>
-    if session.winner is some(winner) { <Crown winner={winner} trinket={attention.story?.stops().last()}/> }
+    if session.winner is some(winner) {
+      <Crown winner={winner} trinket={attention.story?.stops().last()}/>
+    }
     if attention.story is some(story) { <Pins story={story}/> }
     <div class="column">
       <Masthead/>

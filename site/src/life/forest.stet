@@ -135,7 +135,6 @@ pub fn Forest.step(edit self, seconds: F32) {
   @passers_by.step(edit @grounds, seconds)
   @step_floods(seconds)
   for id in 0..bird_count {
-    invariant every her: FemaleId { not (old self).is_dancing_for(her) or @is_dancing_for(her) }
     invariant every later in id..bird_count {
       identical(@males[later].body.at, (old @males)[later].body.at)
     }

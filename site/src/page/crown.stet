@@ -15,7 +15,8 @@ const point = Area { low: vec2(-7, 0), high: vec2(7, radius + 10) }
 // From far out it may lie over the `trinket` whose story is open, and then lets that show through.
 pub view Crown(winner: BirdId, trinket: Vec2?) {
   at = in_window(winner, viewpoint.camera)
-  is_in_the_way = trinket is some(spot) and (viewpoint.camera.to_window(spot) - at).length() < radius * 2
+  is_in_the_way =
+    trinket is some(spot) and (viewpoint.camera.to_window(spot) - at).length() < radius * 2
 
   <div class="pins" aria-hidden="true">
     <div
