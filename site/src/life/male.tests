@@ -62,3 +62,12 @@ test "a rival who knows where the trophy is goes stealing no more often than bef
 
   expect raids[0] == raids[1] and raids[0] > 100
 }
+
+test "a handful calls him from his watch if it falls within 18 units of him" {
+  (distance, is_heard) = each((17.9, true), (18.1, false))
+  var grounds = Grounds.new(1)
+  var male = Male.new(130, edit grounds)
+  male.hear_patter(male.body.at + vec2(F32(distance), 0), edit grounds)
+  expect male.pursuit == if is_heard { :searching } else { :guarding }
+  expect (male.errand is :scout(_, _)) == is_heard
+}

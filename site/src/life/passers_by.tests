@@ -1,3 +1,5 @@
+import ./sowing { Choice }
+
 fn wait(edit grounds: Grounds, seconds: Int) {
   var people = PassersBy.new()
   for _ in 0..seconds {
@@ -36,4 +38,14 @@ test "what lies unwanted is tidied away within three minutes, and what's in a co
   wait(edit grounds, 31)
   expect grounds.society.ledger.entries[loose].history[1].to == :people
   expect grounds.place_of(kept) == :court(0)
+}
+
+test "they leave the last 800 of a color in the tin, and go on losing the others" {
+  left = each(800, 1200)
+  var grounds = Grounds.new(1)
+  red = Choice { color: :red, kind: none }
+  sowing.throw(edit grounds, red, land.size / 2, 2400 - left)
+  wait(edit grounds, 120)
+  expect (sowing.stock(grounds, red) < left) == (left == 1200)
+  expect Color.all.count(color => color != :red and ever_lost(grounds, color) > 0) >= 2
 }

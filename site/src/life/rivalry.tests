@@ -4,7 +4,7 @@ import ../rules/trinkets { Color, Kind, TrinketId, color_of }
 import ./courtship { Courtship }
 import ./designs { Slot }
 import ./errands { Errand, raid }
-import ./grounds { Grounds, show }
+import ./grounds { Grounds, counted_by, show }
 import ./land
 import ./male { Male, act, begin }
 import ./names { name_of }
@@ -330,6 +330,45 @@ test "a rival's card says when he's after the trophy, and no other male's does" 
   var other = Male.new(outsider, edit scene.grounds)
   begin(edit other, :snatch(scene.button, rival), edit scene.grounds)
   expect scene.card_of(other) == "Making for a white button that isn't his"
+}
+
+// The rival has 31 reds and remembers 60. He saw a blue button in the winner's court, which has
+// since been thrown out, and lies halfway between their courts.
+fn Scene.with_button_thrown_out() -> Scene {
+  var grounds = Grounds.new(1)
+  button = give(edit grounds, winner, :blue, :button, 0)
+  glass = give(edit grounds, winner, :red, :glass, 1)
+  furnish(edit grounds, rival, List.filled(31, Color.red))
+  show(edit grounds, rival, [(:red, 59)])
+  expect grounds.look_into(rival, land.courts[winner], winner)
+
+  halfway = land.courts[winner].mix(land.courts[rival], 0.5)
+  expect grounds.make_in_place(button, :lift(winner)) and grounds.drop(winner, halfway, halfway)
+  crown(edit grounds, button)
+  Scene { grounds, courtship: Courtship.new(2), button, glass }
+}
+
+test "he flies past a trophy that has been thrown out, and then remembers it in no court" {
+  var scene = Scene.with_button_thrown_out()
+  var male = Male.new(rival, edit scene.grounds)
+  begin(edit male, raid(rival, 0, edit scene.grounds), edit scene.grounds)
+  while scene.grounds.society.last_seen_in(rival, scene.button) is not none {
+    expect male.errand == :spy(winner, 0) and scene.card_of(male) == "After the trophy, spying on"
+    male.step(edit scene.grounds, 0.1)
+  }
+
+  expect counted_by(scene.grounds, rival) == [scene.button]
+  expect scene.grounds.place_of(scene.button) is :ground(_)
+  expect not scene.card_of(male).contains("After the trophy")
+}
+
+test "on a day with no trophy, he turns aside for that same button before he gets there" {
+  var scene = Scene.with_button_thrown_out().without_trophy()
+  var male = Male.new(rival, edit scene.grounds)
+  begin(edit male, :spy(winner, 0), edit scene.grounds)
+  while male.errand == :spy(winner, 0) { male.step(edit scene.grounds, 0.1) }
+  expect male.errand == :fetch(scene.button)
+  expect scene.grounds.society.last_seen_in(rival, scene.button) == winner
 }
 
 test "a trophy that was thrown out and is swept up is still the trophy, and its story says whose" {
