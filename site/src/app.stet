@@ -3,10 +3,10 @@ import icons { Icon }
 import extra/zoomable/buttons
 import widgets/tooltips
 import ./life/courtship { Courtship }
+import ./life/female { Female }
 import ./life/forest { Forest }
 import ./life/grounds { Grounds }
 import ./life/male { Male }
-import ./life/visitor { Visitor }
 import ./page/attention
 import ./page/crown { Crown }
 import ./page/fashion_panel { FashionPanel }
@@ -23,15 +23,15 @@ import ./rules/society { Society }
 import ./rules/taste { Taste }
 
 // Every sight in the forest comes by way of one of these, and each claims what it may be.
-claim never uses Taste.see except [Male.act, Male.glance_if_due, Visitor.judge]
+claim never uses Taste.see except [Male.act, Male.glance_if_due, Female.judge]
 
 // A male's order settles his favorite and nothing else, so it has no part in any color's worth.
 claim never uses order_of except [Society.favorite]
 
 // A visit is counted only as a female leaves off, and a day is ended only by the forest's clock.
-claim never uses Courtship.record except [Visitor.step]
-claim never uses Courtship.turn_to except [Forest.step_visitors]
-claim never uses Grounds.set_trophy except [Forest.step_visitors]
+claim never uses Courtship.record except [Female.step]
+claim never uses Courtship.turn_to except [Forest.step_females]
+claim never uses Grounds.set_trophy except [Forest.step_females]
 
 view Page() {
   <main class="dark" on.keydown.escape={attention.look_away()}>

@@ -1,17 +1,17 @@
 import shading { Rgb, Vec2, direction, gray, random, rgb, vec2 }
 import test_tabs { BoundingBox, BrowserTab, css, wait }
-import ./life/forest { Forest }
 import ./art/birds { Bird }
 import ./art/thread
+import ./life/forest { Forest }
 import ./life/grounds { spot_of }
-import ./life/story { Story }
 import ./life/land
 import ./life/portrait { Portrait }
 import ./life/sowing { Choice }
+import ./life/story { Story }
 import ./looking {
-  area_of, is_clear, obstacles, bare_ground, canvas, color_at, color_in_window, draw, in_window,
-  window, nearest_color, touch, is_in_plain_sight, is_in_view, is_within, left_in_tin, open_forest,
-  window_sizes, trinket_color_at, center_on,
+  area_of, bare_ground, canvas, center_on, color_at, color_in_window, draw, in_window, is_clear,
+  is_in_plain_sight, is_in_view, is_within, left_in_tin, nearest_color, obstacles, open_forest,
+  touch, trinket_color_at, window, window_sizes,
 }
 import ./page/camera { Camera, first_court }
 import ./rules/trinkets { color_of, kind_of }
@@ -52,13 +52,13 @@ test "a male is drawn in dark blue where he stands, and a female in olive and cr
     expect head.b > head.r + 20 and head.b > head.g + 20
   }
 
-  visitor = forest.visitors.first_where(one => one.body.height < 0.01 and is_in_view(one.body.at))
+  female = forest.females.first_where(one => one.body.height < 0.01 and is_in_view(one.body.at))
     else panic("no female is in view")
 
   // She bobs her head, so this looks at several points from her neck up.
   neck = List.filled_by(
     6,
-    k => color_at(tab, visitor.body.at + vec2(0.3 + F32(k) * 0.03, -0.8 - F32(k) * 0.05)),
+    k => color_at(tab, female.body.at + vec2(0.3 + F32(k) * 0.03, -0.8 - F32(k) * 0.05)),
   )
   expect neck.count(color => color.g > color.r > color.b and color.g > 110) >= 3
 }

@@ -72,7 +72,7 @@ pub fn nearest_color(seen: TestColor) -> Color {
 pub fn is_in_plain_sight(forest: Forest, piece: Piece) -> Bool {
   is_in_view(piece.at)
     and piece.progress(forest.grounds.now) == 1
-    and forest.visitors.all(visitor => is_clear_of(visitor.body, piece.at))
+    and forest.females.all(female => is_clear_of(female.body, piece.at))
     and forest.males.all(male => is_clear_of(male.body, piece.at))
 }
 

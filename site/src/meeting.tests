@@ -1,11 +1,11 @@
 // The females on the page, and the names that lead from one bird to another.
 import shading { Vec2, random, vec2 }
 import test_tabs { BrowserTab, becomes_true, css, wait }
+import ./life/female { Female }
 import ./life/forest { Forest }
 import ./life/land
 import ./life/names { name_of, name_of_female }
 import ./life/profile { shown_in, sum_of, words_for, working_for }
-import ./life/visitor { Visitor }
 import ./looking {
   area_of, canvas, color_in_window, draw, go_and_touch, left_in_tin, open_forest, open_on_phone,
   phone, touch, window,
@@ -18,13 +18,13 @@ import ./rules/trinkets { Color }
 with test_tabs
 
 // She stands in the avenue of the court that the page opens on.
-fn first_visitor(forest: Forest) -> Visitor {
-  forest.visitors.first_where(her => her.court == first_court and her.mood == :watching)
+fn first_female(forest: Forest) -> Female {
+  forest.females.first_where(her => her.court == first_court and her.mood == :watching)
     else panic("the first court has no visitor")
 }
 
 // Her host, her leader, her last score's male and yesterday's choice are four different males.
-fn much_courted(forest: Forest) -> Visitor { forest.visitors[31] }
+fn much_courted(forest: Forest) -> Female { forest.females[31] }
 
 fn title(tab: BrowserTab) -> Text { tab.texts(css(".card-of h2")).join(", ") }
 
@@ -68,7 +68,7 @@ test "each name on her card leads to that male, and the focus goes to his card" 
 test "on a phone, a touch finds her in an avenue, and a name takes the view to his court" {
   set_time_limit(32m)
   (tab, forest) = (open_on_phone(), Forest.settled())
-  (her, stock) = (first_visitor(forest), left_in_tin(tab))
+  (her, stock) = (first_female(forest), left_in_tin(tab))
   at = Camera.new(phone).to_window(her.body.middle())
   tab.finger_down(canvas, F64(at.x), F64(at.y))
   tab.finger_up()
@@ -98,7 +98,7 @@ test "on a phone, a touch finds her in an avenue, and a name takes the view to h
 test "her card and the view follow her to the male she chose, where she celebrates among hearts" {
   set_time_limit(32m)
   tab = open_forest()
-  touch(tab, first_visitor(Forest.settled()).body.middle())
+  touch(tab, first_female(Forest.settled()).body.middle())
   wait(200ms)
   tab.click("Hurry")
   wait(24s)

@@ -67,7 +67,7 @@ pub fn draw(
     }
 
     if watched_female is some(id) {
-      draw_sparks(edit pass, [signs.ring_around(forest.visitors[id].body, lens)], lens)
+      draw_sparks(edit pass, [signs.ring_around(forest.females[id].body, lens)], lens)
     }
 
     if story is some(told) { draw_story(edit pass, told, lens) }
@@ -152,9 +152,9 @@ fn draw_birds(edit pass: RenderPass, forest: Forest, lens: Lens) {
     if forest.grounds.in_beak(male.id) is some(id) { carried.push(Treasure.of(id, bird.beak())) }
   }
 
-  for k, visitor in forest.visitors {
-    if lens.shows(visitor.body.at, 5) {
-      flock.push(Bird.of(visitor.body, k, forest.grounds.now, is_female: true))
+  for k, female in forest.females {
+    if lens.shows(female.body.at, 5) {
+      flock.push(Bird.of(female.body, k, forest.grounds.now, is_female: true))
     }
   }
 

@@ -1,4 +1,4 @@
-// Small lights that draw the eye to what's happening: a theft, a visitor's delight, or nightfall.
+// Small lights that draw the eye to what's happening: a theft, a female's delight, or nightfall.
 import math { pi }
 import shading { Vec2, direction, fract, random, saturate, sin, srgb, vec2, white }
 import ../life/body { Body }
@@ -33,9 +33,9 @@ pub fn in_view(forest: Forest, night: F32, lens: Lens) -> List<Spark> {
     )
   }
 
-  for visitor in forest.visitors {
-    if visitor.mood == :delighted and lens.shows(visitor.body.at, 4) {
-      add_delight(edit sparks, visitor.body.at, lens)
+  for female in forest.females {
+    if female.mood == :delighted and lens.shows(female.body.at, 4) {
+      add_delight(edit sparks, female.body.at, lens)
     }
   }
 
@@ -46,12 +46,12 @@ pub fn in_view(forest: Forest, night: F32, lens: Lens) -> List<Spark> {
 // Hearts stream out all round a female who's celebrating.
 pub fn hearts_in_view(forest: Forest, lens: Lens) -> List<Heart> {
   var hearts = List<Heart>()
-  for visitor in forest.visitors {
-    if visitor.mood != :celebrating or not lens.shows(visitor.body.at, 6) { continue }
+  for female in forest.females {
+    if female.mood != :celebrating or not lens.shows(female.body.at, 6) { continue }
     for k in 0..9 {
-      age = fract(lens.time * 0.55 + F32(k) * 0.382 + random(visitor.id))
+      age = fract(lens.time * 0.55 + F32(k) * 0.382 + random(female.id))
       hearts.push(Heart {
-        at: visitor.body.middle() + direction(-pi * (F32(k) / 7 - 0.07)) * (1.3 + age * 2),
+        at: female.body.middle() + direction(-pi * (F32(k) / 7 - 0.07)) * (1.3 + age * 2),
         size: 0.16 + age * 0.26 + lens.point * 2,
         opacity: saturate(sin(age * pi) * 2.5),
       })

@@ -27,8 +27,8 @@ test "fireflies come out only at night" {
 test "a female who celebrates leaps among hearts, and an admirer has only her sparkles" {
   var forest = Forest.new(1, start: 100.0)
   forest.skip(66)
-  celebrants = forest.visitors.filter(visitor => visitor.mood == :celebrating)
-  admirers = forest.visitors.filter(visitor => visitor.mood == :delighted)
+  celebrants = forest.females.filter(female => female.mood == :celebrating)
+  admirers = forest.females.filter(female => female.mood == :delighted)
   expect celebrants.size > 2 and admirers.size > 0
 
   hearts = hearts_in_view(forest, everything)

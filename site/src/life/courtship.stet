@@ -3,10 +3,10 @@ import ../rules/ledger { Ledger }
 import ../rules/places { BirdId, bird_count }
 import ./score { Placed }
 
-pub const visitor_count = 60
+pub const female_count = 60
 pub const still_lifes_kept = 12
 
-pub type FemaleId = Int where 0 <= it < visitor_count
+pub type FemaleId = Int where 0 <= it < female_count
 
 // A visit that counted. Each day's are numbered from 0, in the order that they ended.
 pub data Dance { number: Size, female: FemaleId, male: BirdId, score: Int, layout: List<Placed> }
@@ -23,13 +23,13 @@ pub fn StillLife.still_owned(self, ledger: Ledger) -> Size {
 pub type Courtship {
   pub readonly day: Int,
   pub readonly dances: List<Dance> = [],
-  pub readonly choices: List<BirdId?> = List.filled(visitor_count, none),
+  pub readonly choices: List<BirdId?> = List.filled(female_count, none),
   pub readonly winner: BirdId? = none,
   pub readonly gallery: List<StillLife> = [],
   pub readonly times_chosen: List<Int> = List.filled(bird_count, 0),
   pub readonly days_won: List<Int> = List.filled(bird_count, 0),
 }
-  where choices.size == visitor_count
+  where choices.size == female_count
     and times_chosen.size == bird_count
     and days_won.size == bird_count
   claim every k, dance in @dances { dance.number == k }
@@ -149,7 +149,7 @@ fn Courtship.end_day(edit self) {
     }
   }
 
-  bests = List.filled_by(visitor_count, female => @best_for(female))
+  bests = List.filled_by(female_count, female => @best_for(female))
   choices = bests.map(best => best?.male)
   votes = List.filled_by(bird_count, male => choices.count(choice => choice == male))
   chosen = bests.filter_map(best => best)

@@ -1,9 +1,9 @@
 import ../rules/trinkets { Color }
+import ./female { furnish }
 import ./grounds { Grounds }
 import ./land
 import ./score { layout_of }
 import ./story { Story }
-import ./visitor { furnish }
 
 const a = 7
 const b = 8

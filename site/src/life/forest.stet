@@ -5,10 +5,11 @@ import ../rules/society { Society, are_birds_left_alone }
 import ../rules/trinkets { Color, TrinketId }
 import ./conduct { is_fair_turn, is_inside_ring }
 import ./courtship {
-  Courtship, FemaleId, differs_only_in_dances, have_chosen_fairly, is_fairly_won,
-  keeps_its_still_lifes, visitor_count,
+  Courtship, FemaleId, differs_only_in_dances, female_count, have_chosen_fairly, is_fairly_won,
+  keeps_its_still_lifes,
 }
 import ./fashion { Fashion, day_at, day_seconds }
+import ./female { Female }
 import ./founding
 import ./grounds { Grounds }
 import ./male { Male }
@@ -16,18 +17,17 @@ import ./passers_by { PassersBy }
 import ./score { is_true_likeness }
 import ./sowing { Choice, Flood }
 import ./trophy { Trophy }
-import ./visitor { Visitor }
 
 pub type Forest {
   pub readonly grounds: Grounds,
   pub readonly males: List<Male>,
-  pub readonly visitors: List<Visitor>,
+  pub readonly females: List<Female>,
   pub readonly fashion: Fashion,
   pub readonly courtship: Courtship,
   passers_by: PassersBy,
   floods: List<Flood> = [],
-} where males.size == bird_count and visitors.size == visitor_count
-  claim every id: FemaleId { @visitors[id].id == id }
+} where males.size == bird_count and females.size == female_count
+  claim every id: FemaleId { @females[id].id == id }
   claim every id: BirdId { @males[id].id == id }
   // A court is marked as guarded when its owner's body is inside its ring, and only then.
   claim every id: BirdId {
@@ -47,7 +47,7 @@ pub type Forest {
     @courtship.day != old @courtship.day or @grounds.trophy == old @grounds.trophy
   }
   // Only a step's last part adds a dance or ends a day.
-  claim every method except [step, skip, step_visitors] { identical(@courtship, old @courtship) }
+  claim every method except [step, skip, step_females] { identical(@courtship, old @courtship) }
 
 pub fn Forest.new(seed: Int, start: F64 = 0.0) -> Forest {
   var grounds = Grounds.new(seed)
@@ -64,16 +64,9 @@ pub fn Forest.new(seed: Int, start: F64 = 0.0) -> Forest {
     grounds.set_guarded(id, males[id].is_home())
   }
 
-  visitors = List.filled_by(visitor_count, id => Visitor.new(id))
+  females = List.filled_by(female_count, id => Female.new(id))
   courtship = Courtship.new(day_at(grounds.now))
-  Forest {
-    grounds,
-    males,
-    visitors,
-    fashion: Fashion.new(),
-    courtship,
-    passers_by: PassersBy.new(),
-  }
+  Forest { grounds, males, females, fashion: Fashion.new(), courtship, passers_by: PassersBy.new() }
 }
 
 // The forest that the viewer finds has been going since yesterday, so its trinkets have stories.
@@ -95,22 +88,22 @@ spec fn is_fair_courtship(before: Forest, after: Forest) -> Bool {
       or (have_chosen_fairly(was, now.choices) and is_fairly_won(was, now)))
     and now.dances.starts_with(was.dances[..earlier])
     and every dance in now.dances[earlier..] {
-      before.visitors[dance.female].mood == :watching
-        and before.visitors[dance.female].court == dance.male
+      before.females[dance.female].mood == :watching
+        and before.females[dance.female].court == dance.male
         and after.males[dance.male].errand is :dance
         and is_true_likeness(dance.layout, dance.male, after.grounds)
     }
 }
 
 spec fn Forest.is_dancing_for(self, id: FemaleId) -> Bool {
-  @visitors[id].mood == :watching and @males[@visitors[id].court].errand is :dance
+  @females[id].mood == :watching and @males[@females[id].court].errand is :dance
 }
 
 // Whether each female who was watching a male dance either still is, or has had that visit counted.
 // So no step, and no run of them between two frames, has a gap in which the dance is lost to her.
 spec fn loses_no_dance(before: Forest, after: Forest) -> Bool {
   every id: FemaleId {
-    (host, her) = (before.visitors[id].court, after.visitors[id])
+    (host, her) = (before.females[id].court, after.females[id])
     if before.is_dancing_for(id) {
       after.males[host].errand is :dance and her.keeps_visit_to(host, after.courtship)
     }
@@ -151,7 +144,7 @@ pub fn Forest.step(edit self, seconds: F32) {
     @take_turn(id, seconds)
   }
 
-  @step_visitors(seconds)
+  @step_females(seconds)
   @fashion.step(@grounds.society, @grounds.now)
 }
 
@@ -188,7 +181,7 @@ fn Forest.take_turn(edit self, id: BirdId, seconds: F32) {
 }
 
 fn Forest.has_audience(self, id: BirdId) -> Bool {
-  @males[id].errand is :dance and @visitors.any(her => her.mood == :watching and her.court == id)
+  @males[id].errand is :dance and @females.any(her => her.mood == :watching and her.court == id)
 }
 
 fn Forest.catch_trespasser(edit self, id: BirdId) {
@@ -197,18 +190,17 @@ fn Forest.catch_trespasser(edit self, id: BirdId) {
 }
 
 // The day ends first, since a visit that ends in this step belongs to the new one.
-fn Forest.step_visitors(edit self, seconds: F32) {
+fn Forest.step_females(edit self, seconds: F32) {
   claim is_fair_courtship(old self, self)
 
   @courtship.turn_to(day_at(@grounds.now))
   @grounds.set_trophy(Trophy.of(@courtship))
   spec today = @courtship
-  for k, edit visitor in @visitors {
+  for k, edit female in @females {
     invariant every id: FemaleId {
-      host = (old @visitors)[id].court
+      host = (old @females)[id].court
       if (old self).is_dancing_for(id) {
-        @males[host].errand is :dance
-          and (id >= k or @visitors[id].keeps_visit_to(host, @courtship))
+        @males[host].errand is :dance and (id >= k or @females[id].keeps_visit_to(host, @courtship))
       }
     }
 
@@ -216,13 +208,13 @@ fn Forest.step_visitors(edit self, seconds: F32) {
     invariant differs_only_in_dances(today, @courtship)
       and @courtship.dances.starts_with(today.dances)
     invariant every dance in @courtship.dances[today.dances.size..] {
-      (old @visitors)[dance.female].mood == :watching
-        and (old @visitors)[dance.female].court == dance.male
+      (old @females)[dance.female].mood == :watching
+        and (old @females)[dance.female].court == dance.male
         and @males[dance.male].errand is :dance
         and is_true_likeness(dance.layout, dance.male, old @grounds)
     }
 
-    visitor.step(edit @males[visitor.court], edit @grounds, edit @courtship, seconds)
+    female.step(edit @males[female.court], edit @grounds, edit @courtship, seconds)
   }
 }
 

@@ -4,6 +4,7 @@ import ../rules/places { BirdId, Place }
 import ../rules/taste { Taste }
 import ../rules/trinkets { Color, Kind, TrinketId, color_of }
 import ./designs { slot_position }
+import ./female { about_to_leave, furnish, watch }
 import ./grounds { counted_by }
 import ./land
 import ./male { Pursuit, act, glance_if_due, is_glance_due }
@@ -11,7 +12,6 @@ import ./matches { Matches }
 import ./profile { Profile }
 import ./score { Placed }
 import ./umpire { Umpire }
-import ./visitor { about_to_leave, furnish, watch }
 import ./witness { Outset, Witness }
 
 // This judges the birds by where their bodies are, and not by what the Society has been told.
@@ -149,9 +149,9 @@ fn step_before(edit witness: Witness, edit forest: Forest, seconds: F32) {
     forest.catch_trespasser(id)
   }
 
-  visitors = copy forest.visitors
-  forest.step_visitors(seconds)
-  witness.check_visitors(visitors, forest)
+  females = copy forest.females
+  forest.step_females(seconds)
+  witness.check_females(females, forest)
   forest.fashion.step(forest.grounds.society, forest.grounds.now)
 }
 
@@ -171,7 +171,7 @@ fn is_same(one: Forest, other: Forest) -> Bool {
   one.grounds.society == other.grounds.society
     and one.grounds.pieces == other.grounds.pieces
     and one.males == other.males
-    and one.visitors == other.visitors
+    and one.females == other.females
     and one.fashion == other.fashion
     and one.courtship == other.courtship
 }
@@ -229,7 +229,7 @@ test "whatever the viewer does, and however long a step is, a witness sees every
   expect witness.diary.thefts > 200 and witness.sights > 10_000
 }
 
-test "snoopers are scolded, and visitors are won over" {
+test "snoopers are scolded, and females are won over" {
   var forest = Forest.new(9), scoldings = 0
   for _ in 0..60 {
     forest.skip(1)
@@ -268,10 +268,10 @@ test "whatever the viewer does, each trinket lies where the ledger says that it 
 test "a visit that ends just before midnight counts for the old day, and one just after for the new" {
   start = each(148.75, 149.0)
   var forest = Forest.new(1, start: start)
-  watch(edit forest.visitors[0], 7)
+  watch(edit forest.females[0], 7)
   for _ in 0..6 {
     forest.grounds.pass_time(0.25)
-    forest.step_visitors(0.25)
+    forest.step_females(0.25)
   }
 
   expect forest.courtship.day == 2
@@ -291,11 +291,11 @@ test "her visit counts wherever he is in his dance, whichever of two females has
   while forest.grounds.now < 10.0 {
     forest.courtship = Courtship.new(1)
     forest.courtship.record(first, 9, 2285, [])
-    forest.visitors[first] = about_to_leave(first, 7, taste)
-    watch(edit forest.visitors[second], 7)
+    forest.females[first] = about_to_leave(first, 7, taste)
+    watch(edit forest.females[second], 7)
     forest.step(seconds)
 
-    card = Profile.of(forest.visitors[first], forest.courtship)
+    card = Profile.of(forest.females[first], forest.courtship)
     expect forest.males[7].errand is :dance
     expect card.verdict?.has_counted == true and card.leader == (7, 3608)
   }
@@ -307,16 +307,16 @@ test "if he's dancing on the frames before and after she leaves off, it counts, 
   (frame_rate, steps, minutes) = each((10, 1, 15), (10, 5, 30), (24, 5, 5), (60, 1, 3))
   var forest = Forest.settled(), visits = 0
   for _ in 0..minutes * 60 * frame_rate / steps {
-    watched = forest.visitors
+    watched = forest.females
       .filter(her => her.mood == :watching and forest.males[her.court].errand is :dance)
       .map(her => (her.id, her.court))
     for _ in 0..steps { forest.step(1 / F32(frame_rate)) }
     for (id, court) in watched {
-      if forest.visitors[id].mood == :watching or forest.males[court].errand is not :dance {
+      if forest.females[id].mood == :watching or forest.males[court].errand is not :dance {
         continue
       }
 
-      verdict = forest.visitors[id].verdict else panic("she has scored nothing")
+      verdict = forest.females[id].verdict else panic("she has scored nothing")
       expect verdict.male == court and verdict.has_counted
       visits += 1
     }
@@ -368,9 +368,9 @@ fn step_for(edit matches: Matches, edit forest: Forest, seconds: F32) {
   forest.passers_by.step(edit forest.grounds, seconds)
   forest.step_floods(seconds)
   for id in 0..bird_count { forest.take_turn(id, seconds) }
-  (visitors, were_dancing) = (copy forest.visitors, forest.males.map(male => male.errand is :dance))
-  forest.step_visitors(seconds)
-  matches.watch(visitors, were_dancing, forest)
+  (females, were_dancing) = (copy forest.females, forest.males.map(male => male.errand is :dance))
+  forest.step_females(seconds)
+  matches.watch(females, were_dancing, forest)
   forest.fashion.step(forest.grounds.society, forest.grounds.now)
 }
 
@@ -420,7 +420,7 @@ test "for twelve days, floods and all, the rivals squabble by the rules, and on 
       }
     }
 
-    forest.step_visitors(0.25)
+    forest.step_females(0.25)
   }
 
   expect umpire.thefts.size >= 10 and umpire.thefts.values().sum() > 24 and umpire.raids > 100

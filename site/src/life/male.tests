@@ -1,9 +1,9 @@
 import random
 import ../rules/orders { male_who_puts }
 import ../rules/trinkets { Color }
+import ./female { furnish }
 import ./grounds { show_all_but }
 import ./trophy { Trophy }
-import ./visitor { furnish }
 
 // These are the two halves of `Male.step`, so that a test can read his taste between them.
 

@@ -3,10 +3,10 @@
 import ../rules/places { BirdId, bird_count }
 import ../rules/trinkets { Color, TrinketId, color_of }
 import ./courtship { FemaleId, judge_by_hand }
+import ./female { Female, taste_of }
 import ./forest { Forest }
 import ./land
 import ./score { score_by_hand }
-import ./visitor { Visitor, taste_of }
 
 // `places` has what lay in each slot.
 data Sketch { day: Int, visit: (FemaleId, BirdId, Int), votes: Int, places: List<TrinketId?> }
@@ -28,10 +28,10 @@ pub fn Matches.of(forest: Forest) -> Matches { Matches { day: day_of(forest) } }
 fn day_of(forest: Forest) -> Int { (forest.grounds.now / 150.0).floor().to_int_clamped() + 1 }
 
 // `before` and `were_dancing` are from just before the females' part of a step.
-pub fn Matches.watch(edit self, before: [Visitor], were_dancing: [Bool], forest: Forest) {
+pub fn Matches.watch(edit self, before: [Female], were_dancing: [Bool], forest: Forest) {
   if day_of(forest) > @day { @end_day(forest) }
   for k, was in before {
-    now = forest.visitors[k]
+    now = forest.females[k]
     if now.mood == was.mood { continue }
     match now.mood {
       :arriving => expect @owed[k] is none and land.neighbors[was.court].has(now.court)
@@ -49,7 +49,7 @@ pub fn Matches.watch(edit self, before: [Visitor], were_dancing: [Bool], forest:
     expect now.verdict?.score.total() == score
 
     // A female who comes before her in the step may have set him dancing.
-    is_called = forest.visitors[..k].any(other => {
+    is_called = forest.females[..k].any(other => {
       other.court == was.court and other.mood == :watching and before[other.id].mood == :watching
     })
 

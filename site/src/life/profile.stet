@@ -2,9 +2,9 @@
 import ../rules/places { BirdId }
 import ../rules/trinkets { Color }
 import ./courtship { Courtship, FemaleId }
+import ./female { Female, Mood, Verdict }
 import ./names { name_of_female }
 import ./score { Earning, Score }
-import ./visitor { Mood, Verdict, Visitor }
 
 // `doing` leads up to the name of her `host`. `leader` comes with the score that he leads by.
 pub data Profile {
@@ -18,16 +18,16 @@ pub data Profile {
   chosen: BirdId?,
 }
 
-pub fn Profile.of(visitor: Visitor, courtship: Courtship) -> Profile {
+pub fn Profile.of(female: Female, courtship: Courtship) -> Profile {
   Profile {
-    id: visitor.id,
-    name: name_of_female(visitor.id),
-    doing: describe(visitor.mood),
-    host: visitor.court,
-    bars: Color.all.map(color => visitor.bar(color)),
-    verdict: visitor.verdict,
-    leader: courtship.best_for(visitor.id).map(dance => (dance.male, dance.score)),
-    chosen: courtship.choices[visitor.id],
+    id: female.id,
+    name: name_of_female(female.id),
+    doing: describe(female.mood),
+    host: female.court,
+    bars: Color.all.map(color => female.bar(color)),
+    verdict: female.verdict,
+    leader: courtship.best_for(female.id).map(dance => (dance.male, dance.score)),
+    chosen: courtship.choices[female.id],
   }
 }
 

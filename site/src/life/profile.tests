@@ -1,18 +1,18 @@
+import ./female { furnish, watch, with_taste }
 import ./grounds { Grounds }
 import ./male { Male }
 import ./score { taste_for_blue }
-import ./visitor { furnish, watch, with_taste }
 
 // She starts with the ticket's memory, and he's at home to dance.
 fn after_visiting(colors: [Color]) -> Profile {
   var grounds = Grounds.new(1), courtship = Courtship.new(1)
-  var visitor = with_taste(taste_for_blue()), host = Male.new(5, edit grounds)
+  var female = with_taste(taste_for_blue()), host = Male.new(5, edit grounds)
   furnish(edit grounds, 5, colors)
   courtship.record(0, 9, 3000, [])
   courtship.turn_to(2)
-  watch(edit visitor, 5)
-  for _ in 0..2 { visitor.step(edit host, edit grounds, edit courtship, 0.5) }
-  Profile.of(visitor, courtship)
+  watch(edit female, 5)
+  for _ in 0..2 { female.step(edit host, edit grounds, edit courtship, 0.5) }
+  Profile.of(female, courtship)
 }
 
 fn explained(profile: Profile) -> List<Text> {

@@ -4,6 +4,7 @@ import ../rules/trinkets { Color, Kind, TrinketId, color_of }
 import ./courtship { Courtship }
 import ./designs { Slot }
 import ./errands { Errand, raid }
+import ./female { furnish }
 import ./grounds { Grounds, counted_by, show }
 import ./land
 import ./male { Male, act, begin }
@@ -13,7 +14,6 @@ import ./score { layout_of }
 import ./sowing
 import ./story { Story }
 import ./trophy { Trophy }
-import ./visitor { furnish }
 
 // The rival's court is next to the winner's, and the outsider's is next only to the rival's.
 const winner = 50

@@ -6,11 +6,11 @@ import ../rules/taste { Taste, memory_of }
 import ../rules/trinkets { Color, TrinketId, color_of }
 import ./body { Body }
 import ./diary { Diary }
+import ./female { Female, taste_of }
 import ./forest { Forest }
 import ./grounds { Grounds, counted_by }
 import ./land
 import ./male { Male, is_glance_due }
-import ./visitor { Visitor, taste_of }
 
 // What he thinks that a bird remembers, and what each color was last worth to it.
 data Memory { colors: List<Color>, worths: List<Int> }
@@ -48,7 +48,7 @@ pub type Witness {
 pub fn Witness.of(forest: Forest) -> Witness {
   Witness {
     males: forest.grounds.society.minds.map(mind => Memory.of(mind.taste)),
-    females: forest.visitors.map(visitor => Memory.of(taste_of(visitor))),
+    females: forest.females.map(female => Memory.of(taste_of(female))),
     diary: Diary.of(forest.grounds),
   }
 }
@@ -102,11 +102,11 @@ fn Witness.check_sight(edit self, bird: BirdId, sight: [TrinketId], grounds: Gro
   if not sight.is_empty() { @sights += 1 }
 }
 
-pub fn Witness.check_visitors(edit self, before: [Visitor], forest: Forest) {
+pub fn Witness.check_females(edit self, before: [Female], forest: Forest) {
   for k, was in before {
-    if was.mood != :watching or forest.visitors[k].mood == :watching { continue }
+    if was.mood != :watching or forest.females[k].mood == :watching { continue }
     expect (was.body.at - land.courts[was.court]).length() < 4
-    @females[k].check_sight(forest.grounds.in_court(was.court), taste_of(forest.visitors[k]))
+    @females[k].check_sight(forest.grounds.in_court(was.court), taste_of(forest.females[k]))
     @sights += 1
   }
 }
@@ -115,5 +115,5 @@ pub fn Witness.check_visitors(edit self, before: [Visitor], forest: Forest) {
 pub fn Witness.check_notes(self, forest: Forest) {
   @diary.check_stories(forest.grounds)
   expect @males == forest.grounds.society.minds.map(mind => Memory.of(mind.taste))
-  expect @females == forest.visitors.map(visitor => Memory.of(taste_of(visitor)))
+  expect @females == forest.females.map(female => Memory.of(taste_of(female)))
 }

@@ -54,8 +54,8 @@ pub fn refresh(forest: Forest) {
       @portrait = Portrait.of(forest.males[id], forest.grounds, forest.courtship)
     }
     some(:female(id)) => {
-      viewpoint.track(marks.of_bird(forest.visitors[id].body))
-      @profile = Profile.of(forest.visitors[id], forest.courtship)
+      viewpoint.track(marks.of_bird(forest.females[id].body))
+      @profile = Profile.of(forest.females[id], forest.courtship)
     }
   }
 }

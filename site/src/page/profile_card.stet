@@ -1,6 +1,6 @@
 // One female's taste, her choices, and how she came by her last score.
+import ../life/female { Verdict }
 import ../life/profile { Profile, shown_in, sum_of, words_for, working_for }
-import ../life/visitor { Verdict }
 import ./card { Bars, Card }
 import ./name { MaleName }
 

@@ -71,7 +71,7 @@ fn flock(forest: Forest) -> List<Figure> {
     Figure { subject: :male(male.id), bird: bird_of(male.id, forest), middle: male.body.middle() }
   })
 
-  females = forest.visitors.map(her => {
+  females = forest.females.map(her => {
     bird = Bird.of(her.body, her.id, forest.grounds.now, is_female: true)
     Figure { subject: :female(her.id), bird, middle: her.body.middle() }
   })

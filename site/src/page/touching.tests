@@ -58,7 +58,7 @@ test "a touch on a male's breast finds him, and not a trinket that he hides" {
 
 test "a touch on or just beside a female in an avenue finds her, and one on its wall finds him" {
   forest = Forest.new(1)
-  for her in forest.visitors {
+  for her in forest.females {
     expect subject_at(her.body.middle(), forest, 35) == Subject.female(her.id)
     expect subject_at(her.body.middle() - vec2(0.3, 0.8), forest, 35) == Subject.female(her.id)
     expect subject_at(her.body.middle() - vec2(1, 0.5), forest, 35) == Subject.male(her.court)
@@ -73,7 +73,7 @@ fn picture_around(at: Vec2, forest: Forest) -> List<Shape> {
   males = forest.males
     .filter(male => close_up.shows(male.body.at, 5))
     .map(male => (male.id, Bird.of(male.body, male.id, forest.grounds.now)))
-  females = forest.visitors
+  females = forest.females
     .filter(her => close_up.shows(her.body.at, 5))
     .map(
       her => (

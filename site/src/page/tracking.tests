@@ -136,13 +136,13 @@ test "from three seconds on, a female who's followed is clear on every frame, at
   var forest = Forest.new(1, start: 120.0)
   var cameras = List.filled_by(60, id => Camera.new(layouts[id % 5].window).zoomed(F32(id % 3)))
   for frame in 0..60 * frame_rate / steps {
-    were = forest.visitors.map(her => of_bird(her.body))
+    were = forest.females.map(her => of_bird(her.body))
     for _ in 0..steps { forest.step(seconds) }
     for id, edit camera in cameras {
       panels = layouts[id % 5].panels
       camera = camera.gliding_to(camera.showing(were[id], panels), seconds)
-        .keeping_up(camera, were[id][0], of_bird(forest.visitors[id].body), panels)
-      ring = square(camera, forest.visitors[id].body.middle(), camera.scale * 1.35)
+        .keeping_up(camera, were[id][0], of_bird(forest.females[id].body), panels)
+      ring = square(camera, forest.females[id].body.middle(), camera.scale * 1.35)
       expect frame < 3 * frame_rate or layouts[id % 5].shows(ring)
     }
   }

@@ -4,7 +4,7 @@ import ../rules/places { BirdId, bird_count }
 import ../rules/taste { Taste, is_fair_sight, is_taken_in }
 import ../rules/trinkets { Color, color_of }
 import ./body { Body, Pose }
-import ./courtship { Courtship, FemaleId, differs_only_in_dances, visitor_count }
+import ./courtship { Courtship, FemaleId, differs_only_in_dances, female_count }
 import ./fashion { day_at }
 import ./grounds { Grounds }
 import ./land
@@ -22,7 +22,7 @@ pub data Verdict { male: BirdId, score: Score, has_counted: Bool = false }
 
 // `standard` is a running average of her scores, which a court has to beat. `verdict` is her last.
 // `set_out_on` is the day on which she last set out for a court.
-pub type Visitor {
+pub type Female {
   pub readonly id: FemaleId,
   pub readonly body: Body,
   pub readonly court: BirdId,
@@ -36,16 +36,16 @@ pub type Visitor {
   claim every method except [step, judge] { identical(@taste, old @taste) }
 
 // The females start out evenly spread among the courts.
-pub fn Visitor.new(id: FemaleId) -> Visitor {
-  court = id * bird_count / visitor_count
-  Visitor { id, body: Body.new(land.bower(court)), court, taste: Taste.new() }
+pub fn Female.new(id: FemaleId) -> Female {
+  court = id * bird_count / female_count
+  Female { id, body: Body.new(land.bower(court)), court, taste: Taste.new() }
 }
 
-pub fn Visitor.bar(self, color: Color) -> Int { @taste.bar(color) }
+pub fn Female.bar(self, color: Color) -> Int { @taste.bar(color) }
 
 // Whether she's still watching this male, or else her last score was for him as he danced, and is
 // among the day's dances.
-pub spec fn Visitor.keeps_visit_to(self, male: BirdId, courtship: Courtship) -> Bool {
+pub spec fn Female.keeps_visit_to(self, male: BirdId, courtship: Courtship) -> Bool {
   if @mood == :watching { return @court == male }
   @verdict is some(verdict)
     and verdict.male == male
@@ -56,7 +56,7 @@ pub spec fn Visitor.keeps_visit_to(self, male: BirdId, courtship: Courtship) -> 
 }
 
 // `host` owns the court that she's at, or on her way to.
-pub fn Visitor.step(
+pub fn Female.step(
   edit self,
   edit host: Male,
   edit grounds: Grounds,
@@ -111,7 +111,7 @@ pub fn Visitor.step(
   }
 }
 
-fn Visitor.leave_off(
+fn Female.leave_off(
   edit self,
   is_impressed: Bool,
   edit host: Male,
@@ -129,7 +129,7 @@ fn Visitor.leave_off(
   @stay(:delighted, 2.5)
 }
 
-fn Visitor.stay(edit self, mood: Mood, seconds: F32) {
+fn Female.stay(edit self, mood: Mood, seconds: F32) {
   @mood = mood
   pose = match mood {
     :delighted => Pose.dancing
@@ -141,7 +141,7 @@ fn Visitor.stay(edit self, mood: Mood, seconds: F32) {
 }
 
 // Returns whether the court is better than she's used to.
-fn Visitor.judge(edit self, grounds: Grounds) -> Bool {
+fn Female.judge(edit self, grounds: Grounds) -> Bool {
   claim is_fair_sight(old @taste, grounds.in_court(@court).map(color_of), @taste)
   claim is_taken_in(old @taste, grounds.in_court(@court).map(color_of), @taste)
 
@@ -155,7 +155,7 @@ fn Visitor.judge(edit self, grounds: Grounds) -> Bool {
 }
 
 // Her first flight of a day is to the male whom she chose the day before.
-fn Visitor.move_on(edit self, edit grounds: Grounds, courtship: Courtship) {
+fn Female.move_on(edit self, edit grounds: Grounds, courtship: Courtship) {
   if @set_out_on < courtship.day and courtship.choices[@id] is some(chosen) {
     (@court, @mood) = (chosen, :seeking)
   } else {

@@ -1,8 +1,8 @@
 import ./score { taste_for_blue }
 
-pub fn taste_of(visitor: Visitor) -> Taste { visitor.taste }
+pub fn taste_of(female: Female) -> Taste { female.taste }
 
-pub fn with_taste(taste: Taste) -> Visitor { Visitor { ..Visitor.new(0), taste } }
+pub fn with_taste(taste: Taste) -> Female { Female { ..Female.new(0), taste } }
 
 pub fn furnish(edit grounds: Grounds, court: BirdId, colors: [Color]) {
   at = land.courts[court]
@@ -13,18 +13,18 @@ pub fn furnish(edit grounds: Grounds, court: BirdId, colors: [Color]) {
 }
 
 test "she's bored by a color that she keeps seeing, and impressed by a new one" {
-  var grounds = Grounds.new(1), visitor = Visitor.new(0)
+  var grounds = Grounds.new(1), female = Female.new(0)
   furnish(edit grounds, 0, List.filled(20, Color.red))
   furnish(edit grounds, 1, List.filled(20, Color.green))
-  for _ in 0..4 { _ = visitor.judge(grounds) }
-  expect not visitor.judge(grounds)
-  visitor.court = 1
-  expect visitor.judge(grounds)
+  for _ in 0..4 { _ = female.judge(grounds) }
+  expect not female.judge(grounds)
+  female.court = 1
+  expect female.judge(grounds)
 }
 
 test "a fine court wins her only if its owner is there to dance" {
   is_home = each(true, false)
-  var grounds = Grounds.new(1), visitor = Visitor.new(0)
+  var grounds = Grounds.new(1), female = Female.new(0)
   furnish(edit grounds, 0, List.filled(20, Color.green))
   var host = Male.new(if is_home { 0 } else { 1 }, edit grounds)
   if not is_home {
@@ -33,68 +33,68 @@ test "a fine court wins her only if its owner is there to dance" {
   }
 
   var courtship = Courtship.new(1)
-  visitor.stay(:watching, 1)
-  for _ in 0..11 { visitor.step(edit host, edit grounds, edit courtship, 0.1) }
+  female.stay(:watching, 1)
+  for _ in 0..11 { female.step(edit host, edit grounds, edit courtship, 0.1) }
   expect courtship.dances.map(dance => dance.score) == (if is_home { [4000] } else { [] })
-  expect visitor.verdict?.has_counted == is_home
+  expect female.verdict?.has_counted == is_home
   expect host.admirers == (if is_home { 1 } else { 0 })
-  expect visitor.mood == (if is_home { :delighted } else { :arriving })
+  expect female.mood == (if is_home { :delighted } else { :arriving })
 }
 
 test "one violet thing in a yellow court doesn't make violet dearer to her" {
-  var grounds = Grounds.new(1), visitor = Visitor.new(0)
-  visitor.taste.see(List.filled(13, Color.violet) + List.filled(227, Color.white))
+  var grounds = Grounds.new(1), female = Female.new(0)
+  female.taste.see(List.filled(13, Color.violet) + List.filled(227, Color.white))
 
   var court = List.filled(30, Color.yellow)
   court.insert(each(0, 15, 30), :violet)
   furnish(edit grounds, 0, court)
-  expect visitor.taste.worth(:violet) == 5263
-  _ = visitor.judge(grounds)
-  expect visitor.taste.worth(:violet) <= 5263 and visitor.taste.times_seen(:yellow) == 30
+  expect female.taste.worth(:violet) == 5263
+  _ = female.judge(grounds)
+  expect female.taste.worth(:violet) <= 5263 and female.taste.times_seen(:yellow) == 30
 }
 
 const neat: List<Color> = [:blue, :blue, :red, :red, :red, :green]
 const muddled: List<Color> = [:blue, :red, :blue, :red, :red, :green]
 
 test "she scores a court before she takes it in, so it scores less if she comes straight back" {
-  var grounds = Grounds.new(1), visitor = with_taste(taste_for_blue())
+  var grounds = Grounds.new(1), female = with_taste(taste_for_blue())
   furnish(edit grounds, 0, neat)
-  _ = visitor.judge(grounds)
-  expect visitor.verdict?.score.total() == 748
-  expect [Color.blue, :red, :green].map(color => visitor.taste.bar(color)) == [75, 39, 24]
-  _ = visitor.judge(grounds)
-  expect visitor.verdict?.score.total() == 582
+  _ = female.judge(grounds)
+  expect female.verdict?.score.total() == 748
+  expect [Color.blue, :red, :green].map(color => female.taste.bar(color)) == [75, 39, 24]
+  _ = female.judge(grounds)
+  expect female.verdict?.score.total() == 582
 }
 
 test "she sees the spare on the rim, though it earns nothing" {
-  var grounds = Grounds.new(1), visitor = with_taste(taste_for_blue())
+  var grounds = Grounds.new(1), female = with_taste(taste_for_blue())
   furnish(edit grounds, 0, neat)
   at = land.courts[0]
   spare = grounds.scatter(:red, none, at, at, true) else panic("the tin is empty")
   expect grounds.make_in_place(spare, :pick_up(0)) and grounds.display(0, at, 31)
-  _ = visitor.judge(grounds)
-  expect visitor.verdict?.score.total() == 748 and visitor.taste.times_seen(:red) == 10
+  _ = female.judge(grounds)
+  expect female.verdict?.score.total() == 748 and female.taste.times_seen(:red) == 10
 }
 
 test "the same trinkets impress her when they're neat, and not when they're muddled" {
   (colors, standard) = each((neat, 747), (neat, 748), (muddled, 397), (muddled, 747))
   var grounds = Grounds.new(1)
-  var visitor = Visitor { ..Visitor.new(0), taste: taste_for_blue(), standard }
+  var female = Female { ..Female.new(0), taste: taste_for_blue(), standard }
   furnish(edit grounds, 0, colors)
   score = if colors == neat { 748 } else { 398 }
-  expect visitor.judge(grounds) == (standard == score - 1)
-  expect visitor.standard == (standard + score) / 2
+  expect female.judge(grounds) == (standard == score - 1)
+  expect female.standard == (standard + score) / 2
 }
 
 // Has her watch a court for one more second.
-pub fn watch(edit visitor: Visitor, court: BirdId) {
-  (visitor.court, visitor.body) = (court, Body.new(land.bower(court)))
-  visitor.stay(:watching, 1)
+pub fn watch(edit female: Female, court: BirdId) {
+  (female.court, female.body) = (court, Body.new(land.bower(court)))
+  female.stay(:watching, 1)
 }
 
 // She'll leave off watching this court in the next step, however short it is.
-pub fn about_to_leave(id: FemaleId, court: BirdId, taste: Taste) -> Visitor {
-  Visitor { ..Visitor.new(id), court, body: Body.new(land.bower(court)), taste }
+pub fn about_to_leave(id: FemaleId, court: BirdId, taste: Taste) -> Female {
+  Female { ..Female.new(id), court, body: Body.new(land.bower(court)), taste }
 }
 
 fn male_at(court: BirdId, is_home: Bool, edit grounds: Grounds) -> Male {
@@ -105,18 +105,18 @@ fn male_at(court: BirdId, is_home: Bool, edit grounds: Grounds) -> Male {
 }
 
 test "she passes over a better court whose owner was out, and one that's only as good" {
-  var grounds = Grounds.new(1), visitor = Visitor.new(0), courtship = Courtship.new(1)
+  var grounds = Grounds.new(1), female = Female.new(0), courtship = Courtship.new(1)
   var scores = List<Int?>()
   for (court, blues, reds) in [(1, 4, 1), (2, 7, 0), (3, 4, 1), (1, 0, 0)] {
     furnish(edit grounds, court, List.filled(blues, Color.blue) + List.filled(reds, Color.red))
     var host = male_at(court, court != 2, edit grounds)
 
     // By her second visit to the first court, she remembers six blue things too.
-    visitor.taste = taste_for_blue()
-    if blues == 0 { visitor.taste.see(List.filled(6, Color.blue)) }
-    watch(edit visitor, court)
-    for _ in 0..2 { visitor.step(edit host, edit grounds, edit courtship, 0.5) }
-    scores.push(visitor.verdict?.score.total())
+    female.taste = taste_for_blue()
+    if blues == 0 { female.taste.see(List.filled(6, Color.blue)) }
+    watch(edit female, court)
+    for _ in 0..2 { female.step(edit host, edit grounds, edit courtship, 0.5) }
+    scores.push(female.verdict?.score.total())
   }
 
   expect scores == [900, 1400, 900, 500]
@@ -127,46 +127,46 @@ test "she passes over a better court whose owner was out, and one that's only as
 
 test "she chooses her only dancer though his court is empty, and nobody if he was out" {
   is_home = each(true, false)
-  var grounds = Grounds.new(1), visitor = Visitor.new(0), courtship = Courtship.new(1)
+  var grounds = Grounds.new(1), female = Female.new(0), courtship = Courtship.new(1)
   var host = male_at(0, is_home, edit grounds)
-  watch(edit visitor, 0)
-  for _ in 0..2 { visitor.step(edit host, edit grounds, edit courtship, 0.5) }
+  watch(edit female, 0)
+  for _ in 0..2 { female.step(edit host, edit grounds, edit courtship, 0.5) }
   courtship.turn_to(2)
   expect courtship.choices[0] == (if is_home { 0 } else { none })
 
-  visitor.move_on(edit grounds, courtship)
-  expect visitor.mood == (if is_home { :seeking } else { :arriving })
+  female.move_on(edit grounds, courtship)
+  expect female.mood == (if is_home { :seeking } else { :arriving })
 }
 
 test "she finishes her visit, celebrates for five seconds unseeing and unseen, and goes on" {
-  var grounds = Grounds.new(1), visitor = Visitor.new(0), courtship = Courtship.new(1)
+  var grounds = Grounds.new(1), female = Female.new(0), courtship = Courtship.new(1)
   furnish(edit grounds, 130, neat)
   furnish(edit grounds, 0, neat)
   var host = male_at(0, true, edit grounds), chosen = male_at(130, each(true, false), edit grounds)
   courtship.record(0, 130, 748, [])
   courtship.turn_to(2)
 
-  visitor.stay(:arriving, 1)
-  var moods = [visitor.mood].list()
-  while visitor.court == 0 {
-    visitor.step(edit host, edit grounds, edit courtship, 0.125)
-    if moods.last() != visitor.mood { moods.push(visitor.mood) }
+  female.stay(:arriving, 1)
+  var moods = [female.mood].list()
+  while female.court == 0 {
+    female.step(edit host, edit grounds, edit courtship, 0.125)
+    if moods.last() != female.mood { moods.push(female.mood) }
   }
 
-  expect moods == [:arriving, :watching, :delighted, :seeking] and visitor.court == 130
-  (her, him, society, record) = (copy visitor, copy chosen, copy grounds.society, copy courtship)
+  expect moods == [:arriving, :watching, :delighted, :seeking] and female.court == 130
+  (her, him, society, record) = (copy female, copy chosen, copy grounds.society, copy courtship)
   var seconds = 0.0
-  while visitor.court == 130 {
-    if visitor.mood == :celebrating {
-      expect (visitor.body.at - land.bower(130)).length() < 0.31
+  while female.court == 130 {
+    if female.mood == :celebrating {
+      expect (female.body.at - land.bower(130)).length() < 0.31
       seconds += 0.125
     }
 
-    visitor.step(edit chosen, edit grounds, edit courtship, 0.125)
+    female.step(edit chosen, edit grounds, edit courtship, 0.125)
   }
 
-  expect seconds == 5.0 and visitor.mood == :arriving and land.neighbors[130].has(visitor.court)
-  expect visitor.taste == her.taste and visitor.verdict == her.verdict
+  expect seconds == 5.0 and female.mood == :arriving and land.neighbors[130].has(female.court)
+  expect female.taste == her.taste and female.verdict == her.verdict
   expect chosen == him and grounds.society == society and courtship == record
   expect courtship.times_chosen[130] == 1
 }
