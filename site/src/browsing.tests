@@ -4,7 +4,7 @@ import test_tabs { BoundingBox, BrowserTab, TestColor, css, wait }
 import ./life/designs { slot_position }
 import ./life/forest { Forest }
 import ./life/land
-import ./life/names { name_of, name_of_female }
+import ./life/names { name_of_female, name_of_male }
 import ./life/score { Placed }
 import ./life/story { Story }
 import ./looking {
@@ -48,7 +48,8 @@ test "the gallery opens with the first day's still life, with each trinket in it
   ]
 
   (best, layout) = (forest.courtship.gallery[0].best, first_layout(forest))
-  expect (name_of(best.male), name_of_female(best.female)) == ("Amos Mossbank", "Xena Fernside")
+  expect (name_of_male(best.male), name_of_female(best.female))
+    == ("Amos Mossbank", "Xena Fernside")
   expect colors_under_buttons(tab).map(nearest_color) == layout.map(one => color_of(one.trinket))
 
   // The picture is eight units wide, and its court is 6.2 units from its top.
@@ -86,7 +87,7 @@ test "on a phone, a touch on a trinket that he has lost opens its story, and not
   (stock, layout) = (left_in_tin(tab), first_layout(forest))
   lost = layout.filter(placed => {
     forest.grounds.society.ledger.owner_of(placed.trinket)
-      != :bird(forest.courtship.gallery[0].best.male)
+      != :male(forest.courtship.gallery[0].best.male)
   })
 
   expect lost.size == 2

@@ -4,7 +4,7 @@ import test_tabs { BrowserTab, becomes_true, css, wait }
 import ./life/female { Female }
 import ./life/forest { Forest }
 import ./life/land
-import ./life/names { name_of, name_of_female }
+import ./life/names { name_of_female, name_of_male }
 import ./life/profile { shown_in, sum_of, words_for, working_for }
 import ./looking {
   area_of, canvas, color_in_window, draw, go_and_touch, left_in_tin, open_forest, open_on_phone,
@@ -43,9 +43,9 @@ test "a female's card has her bars, her choices and the working of her last scor
   // Those words are the forest's own.
   leader = forest.courtship.best_for(her.id) else panic("nobody leads")
   verdict = her.verdict else panic("she has scored nothing")
-  expect (name_of(leader.male), leader.score) == ("Milo Cedar", 3130)
-  expect forest.courtship.choices[her.id].map(name_of) == "Pip Tamarind"
-  expect (name_of(verdict.male), verdict.score.total()) == ("Basil Brook", 1230)
+  expect (name_of_male(leader.male), leader.score) == ("Milo Cedar", 3130)
+  expect forest.courtship.choices[her.id].map(name_of_male) == "Pip Tamarind"
+  expect (name_of_male(verdict.male), verdict.score.total()) == ("Basil Brook", 1230)
   expect tab.texts(css(".earnings span"))
     == shown_in(verdict.score).flat_map(one => [words_for(one), working_for(one)])
 
@@ -77,9 +77,9 @@ test "on a phone, a touch finds her in an avenue, and a name takes the view to h
 
   around_her = tab.bounding_boxes(css(".panel, .corner")).map(area_of)
   chosen = forest.courtship.choices[her.id] else panic("she chose nobody")
-  tab.tap(name_of(chosen))
+  tab.tap(name_of_male(chosen))
   wait(4s)
-  expect title(tab) == name_of(chosen) and left_in_tin(tab) == stock
+  expect title(tab) == name_of_male(chosen) and left_in_tin(tab) == stock
   expect tab.attribute("Pause", "aria-pressed") == "true"
 
   // The ring around his court is gold or red, and is where the camera should have brought it.
@@ -125,10 +125,10 @@ test "the panel names yesterday's winner, and leads to his card, which has his h
   set_time_limit(32m)
   (tab, forest) = (open_forest(), Forest.settled())
   winner = forest.courtship.winner else panic("nobody won")
-  expect tab.texts(css(".winner p")) == ["Yesterday's winner: {name_of(winner)}"]
-  tab.click(name_of(winner))
+  expect tab.texts(css(".winner p")) == ["Yesterday's winner: {name_of_male(winner)}"]
+  tab.click(name_of_male(winner))
   wait(200ms)
-  expect title(tab) == name_of(winner) and forest.courtship.gallery[0].votes == 2
+  expect title(tab) == name_of_male(winner) and forest.courtship.gallery[0].votes == 2
   expect tab.has_text(css(".summary"), "He has been chosen 2 times, and has won 1 day.")
 }
 
@@ -141,10 +141,11 @@ test "a spy's card leads to the neighbor that he's spying on" {
   :spy(neighbor, _) = spy.errand else panic("he has stopped")
   go_and_touch(tab, spy.body.middle())
   wait(200ms)
-  expect tab.texts(css("hgroup > *")) == [name_of(spy.id), "Spying on {name_of(neighbor)}"]
+  expect tab.texts(css("hgroup > *"))
+    == [name_of_male(spy.id), "Spying on {name_of_male(neighbor)}"]
   tab.click(css("hgroup .name"))
   wait(200ms)
-  expect title(tab) == name_of(neighbor) and tab.is_focused(css(".card-of"))
+  expect title(tab) == name_of_male(neighbor) and tab.is_focused(css(".card-of"))
 }
 
 // It stands just above his bower, when the whole forest is in a window of this size.
@@ -171,13 +172,13 @@ test "with the whole forest in view, a crown marks the winner's bower, and a tou
   tab.pointer_down()
   tab.pointer_up()
   wait(200ms)
-  expect title(tab) == name_of(winner)
+  expect title(tab) == name_of_male(winner)
 }
 
 // A male may win twice running, so this watches two days end.
 test "the crown and the panel pass to each day's winner as that day ends, and not before" {
   set_time_limit(32m)
-  (tab, names) = (open_forest(), List.filled_by(240, male => name_of(male)))
+  (tab, names) = (open_forest(), List.filled_by(240, male => name_of_male(male)))
   var winners = [Forest.settled().courtship.winner else panic("nobody won")].list()
   tab.click("Show all")
   wait(4s)

@@ -1,12 +1,14 @@
 // What's so of the forest that the page opens on.
 import ./life/forest { Forest }
-import ./life/names { name_of }
+import ./life/names { name_of_male }
 
 test "left alone for ten minutes, the opening forest has the same days on every visit" {
   var forest = Forest.settled()
   forest.skip(600)
   days = forest.courtship.gallery.reversed()[1..]
-  expect days.map(still => (still.day, name_of(still.best.male), still.votes, still.best.score))
+  expect days.map(
+    still => (still.day, name_of_male(still.best.male), still.votes, still.best.score)
+  )
     == [
       (2, "Idris Burrow", 3, 2866),
       (3, "Jasper Sassafras", 3, 4248),

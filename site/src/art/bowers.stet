@@ -1,7 +1,7 @@
 // Each male's swept court, with its woven rim, and the avenue of sticks that stands at the back.
 import shading { Quad, Rgb, Rgba, Vec2, abs, direction, noise, saturate, smoothstep, srgb, vec2 }
 import ../life/land { court_radius }
-import ../rules/places { bird_count }
+import ../rules/places { male_count }
 import ./brush { Dice, Lens, coverage, over, paint, shadow }
 
 const swept_earth = srgb(0x3b2c24)
@@ -25,7 +25,7 @@ pub data Stick { from: Vec2, to: Vec2, bend: F32, radius: F32, color: Rgb, gloom
 // The sticks that lie flat, which trinkets rest on.
 pub fn woven_sticks() -> List<Stick> {
   var dice = Dice.new(3), woven = List<Stick>()
-  for court in 0..bird_count {
+  for court in 0..male_count {
     add_rim(edit woven, land.courts[court], edit dice)
     add_avenue_floor(edit woven, land.bower(court), edit dice)
   }
@@ -36,7 +36,7 @@ pub fn woven_sticks() -> List<Stick> {
 // The sticks that stand up, and hide what lies behind them.
 pub fn standing_sticks() -> List<Stick> {
   var dice = Dice.new(4), standing = List<Stick>()
-  for court in 0..bird_count {
+  for court in 0..male_count {
     height = dice.between(2.1, 2.6)
     add_wall(edit standing, land.bower(court), -1, height, edit dice)
     add_wall(edit standing, land.bower(court), 1, height, edit dice)

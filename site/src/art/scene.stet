@@ -7,7 +7,7 @@ import ../life/courtship { Dance, FemaleId }
 import ../life/forest { Forest }
 import ../life/land
 import ../life/story { Story }
-import ../rules/places { BirdId, bird_count }
+import ../rules/places { MaleId, male_count }
 import ./birds { Bird }
 import ./bowers { Stick }
 import ./brush { Lens }
@@ -46,7 +46,7 @@ pub fn draw(
   scenery: Scenery,
   forest: Forest,
   story: Story?,
-  watched_male: BirdId?,
+  watched_male: MaleId?,
   watched_female: FemaleId?,
   lens: Lens,
 ) {
@@ -95,7 +95,7 @@ fn Scenery.draw_undergrowth(self, edit pass: RenderPass, lens: Lens) {
   stamp(edit pass, @fronds, frond => frond.quad(lens), (frond, uv) => frond.color_at(uv, lens))
 }
 
-fn Scenery.draw_courts(self, edit pass: RenderPass, lens: Lens, only: BirdId? = none) {
+fn Scenery.draw_courts(self, edit pass: RenderPass, lens: Lens, only: MaleId? = none) {
   part = only.map(court => share_of(court, @courts.size))
   stamp(
     edit pass,
@@ -107,14 +107,14 @@ fn Scenery.draw_courts(self, edit pass: RenderPass, lens: Lens, only: BirdId? = 
   draw_sticks(edit pass, @rims, lens, only: only)
 }
 
-fn draw_sticks(edit pass: RenderPass, sticks: Buffer<Stick>, lens: Lens, only: BirdId? = none) {
+fn draw_sticks(edit pass: RenderPass, sticks: Buffer<Stick>, lens: Lens, only: MaleId? = none) {
   part = only.map(court => share_of(court, sticks.size))
   stamp(edit pass, sticks, one => one.quad(lens), (one, uv) => one.color_at(uv, lens), part: part)
 }
 
 // The courts' things are kept a court at a time, and each court has as many.
-fn share_of(court: BirdId, count: Size) -> (Size, Size) {
-  (count / bird_count * court, count / bird_count * (court + 1))
+fn share_of(court: MaleId, count: Size) -> (Size, Size) {
+  (count / male_count * court, count / male_count * (court + 1))
 }
 
 // The forest dims, except around the trinket, so that its thread stands out.

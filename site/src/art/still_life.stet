@@ -3,17 +3,17 @@ import shading { Camera2d, Rgb, Vec2, rgb, smoothstep, vec2 }
 import ../life/courtship { Dance }
 import ../life/designs { slot_position }
 import ../life/land
-import ../rules/places { BirdId }
+import ../rules/places { MaleId }
 import ./brush { Lens }
 import ./treasures { Treasure }
 
 // The frame holds a court and its bower. style.css gives the canvas this shape.
-pub fn frame_of(court: BirdId) -> Camera2d {
+pub fn frame_of(court: MaleId) -> Camera2d {
   Camera2d { top_left: land.courts[court] - vec2(4, 6.2), size: vec2(8, 10) }
 }
 
 // No time passes in it.
-pub fn lens_for(court: BirdId, canvas_width: Int) -> Lens {
+pub fn lens_for(court: MaleId, canvas_width: Int) -> Lens {
   view = frame_of(court)
   pixel = view.size.x / F32(max(canvas_width, 1))
   Lens { view, pixel, point: pixel, time: 0 }

@@ -1,6 +1,6 @@
 // How a male would like his court to look: each color in a band, with his favorite in the middle.
 import ../rules/orders { order_of }
-import ../rules/places { BirdId }
+import ../rules/places { MaleId }
 import ../rules/society { court_capacity }
 import ../rules/trinkets { Color, TrinketId, color_count, color_of }
 import ./designs { Slot }
@@ -11,7 +11,7 @@ pub type Plan { actual: List<Color?>, wanted: List<Color?>, shown: List<(Slot, T
 
 // The plan has room for what he's carrying too. The other bands keep the order that they're in,
 // since he'd never finish if they followed every small change in his taste.
-pub fn Plan.of(grounds: Grounds, bird: BirdId) -> Plan {
+pub fn Plan.of(grounds: Grounds, bird: MaleId) -> Plan {
   var actual = List.filled<Color?>(court_capacity, none), shown = List<(Slot, TrinketId)>()
   var counts = [0; color_count], slot_sums = [0; color_count]
   for id in grounds.in_court(bird) + grounds.society.ledger.contents(:beak(bird)).keys() {
@@ -56,13 +56,13 @@ pub fn Plan.slot_for(self, color: Color) -> Slot? {
 }
 
 // What he'd ever part with, of all that's in his court. A rival keeps the trophy.
-pub fn expendable(grounds: Grounds, bird: BirdId) -> List<TrinketId> {
+pub fn expendable(grounds: Grounds, bird: MaleId) -> List<TrinketId> {
   trophy = grounds.trophy_for(bird)
   grounds.in_court(bird).filter(id => id != trophy)
 }
 
 // The trinket that he'd part with first. Of those that are worth the same, it's the farthest out.
-pub fn least_loved(grounds: Grounds, bird: BirdId) -> TrinketId? {
+pub fn least_loved(grounds: Grounds, bird: MaleId) -> TrinketId? {
   claim never uses order_of
   claim if result is some(id) {
     grounds.place_of(id) == :court(bird) and not is_trophy_to(bird, id, grounds)

@@ -1,28 +1,28 @@
 // What a male may do in one turn, going by where the birds' bodies are. Only claims use these. They
 // give their own distances, so that a slip in the code's can't change them too.
 import shading { Vec2, vec2 }
-import ../rules/places { BirdId }
+import ../rules/places { MaleId }
 import ../rules/society { Society, are_others_unmoved }
 import ../rules/taste { is_fair_sight, is_taken_in }
 import ../rules/trinkets { TrinketId, color_of }
 import ./grounds { Grounds, is_at, is_fair_notice, is_recorded, newly_known }
 import ./land
 
-pub spec fn is_inside_ring(at: Vec2, court: BirdId) -> Bool {
+pub spec fn is_inside_ring(at: Vec2, court: MaleId) -> Bool {
   (at - land.courts[court]).length() <= 4
 }
 
-pub spec fn is_beside(at: Vec2, court: BirdId) -> Bool { (at - land.courts[court]).length() <= 4.2 }
+pub spec fn is_beside(at: Vec2, court: MaleId) -> Bool { (at - land.courts[court]).length() <= 4.2 }
 
 // Whether a bird took in a fair sight of all that's in a court.
-pub spec fn has_looked_into(before: Society, bird: BirdId, court: BirdId, after: Society) -> Bool {
+pub spec fn has_looked_into(before: Society, bird: MaleId, court: MaleId, after: Society) -> Bool {
   sight = before.ledger.contents(:court(court)).keys().map(color_of)
   (was, now) = (before.minds[bird].taste, after.minds[bird].taste)
   is_fair_sight(was, sight, now) and is_taken_in(was, sight, now)
 }
 
 // Whether a bird who's `at` a point took in a fair sight of loose trinkets that lie near him.
-pub spec fn has_looked_around(before: Grounds, bird: BirdId, at: Vec2, after: Grounds) -> Bool {
+pub spec fn has_looked_around(before: Grounds, bird: MaleId, at: Vec2, after: Grounds) -> Bool {
   is_fair_notice(before, bird, after)
     and every id in newly_known(before, bird, after) { before.lies_near(id, at, 7) }
 }
@@ -30,11 +30,11 @@ pub spec fn has_looked_around(before: Grounds, bird: BirdId, at: Vec2, after: Gr
 // Whether a bird who's `at` a point has learned nothing about any court that he isn't beside.
 pub spec fn has_looked_only_nearby(
   before: Society,
-  bird: BirdId,
+  bird: MaleId,
   at: Vec2,
   after: Society,
 ) -> Bool {
-  every court: BirdId {
+  every court: MaleId {
     is_beside(at, court)
       or after.minds[bird].sightings.get(court) == before.minds[bird].sightings.get(court)
   }
@@ -45,7 +45,7 @@ pub spec fn has_looked_only_nearby(
 pub spec fn is_kept_or_handled(
   before: Grounds,
   id: TrinketId,
-  bird: BirdId,
+  bird: MaleId,
   beak: Vec2,
   after: Grounds,
 ) -> Bool {
@@ -64,7 +64,7 @@ pub spec fn is_kept_or_handled(
 }
 
 // Whether a bird who's `at` a point has moved no trinket but by his beak, on one side or the other.
-spec fn has_used_only_his_beak(before: Grounds, bird: BirdId, at: Vec2, after: Grounds) -> Bool {
+spec fn has_used_only_his_beak(before: Grounds, bird: MaleId, at: Vec2, after: Grounds) -> Bool {
   every id: TrinketId {
     is_kept_or_handled(before, id, bird, at + vec2(1, 0), after)
       or is_kept_or_handled(before, id, bird, at + vec2(-1, 0), after)
@@ -73,7 +73,7 @@ spec fn has_used_only_his_beak(before: Grounds, bird: BirdId, at: Vec2, after: G
 
 // Whether he has taken from his neighbors' courts only what he had seen there, and only if they
 // were marked as unguarded.
-pub spec fn has_stolen_only_fairly(before: Society, bird: BirdId, after: Society) -> Bool {
+pub spec fn has_stolen_only_fairly(before: Society, bird: MaleId, after: Society) -> Bool {
   every id: TrinketId {
     if before.ledger.place_of(id) is :court(court)
         and court != bird
@@ -84,9 +84,9 @@ pub spec fn has_stolen_only_fairly(before: Society, bird: BirdId, after: Society
 }
 
 // `at` is where his body has got to.
-pub spec fn is_fair_turn(before: Grounds, bird: BirdId, at: Vec2, after: Grounds) -> Bool {
+pub spec fn is_fair_turn(before: Grounds, bird: MaleId, at: Vec2, after: Grounds) -> Bool {
   after.society.is_guarded[bird] == is_inside_ring(at, bird)
-    and (every other: BirdId {
+    and (every other: MaleId {
       other == bird or after.society.is_guarded[other] == before.society.is_guarded[other]
     })
     and are_others_unmoved(before.society, bird, after.society)

@@ -1,6 +1,6 @@
 // Whom the females choose as each day ends, who wins that day, and the still life that it leaves.
 import ../rules/ledger { Ledger }
-import ../rules/places { BirdId, bird_count }
+import ../rules/places { MaleId, male_count }
 import ./score { Placed }
 
 pub const female_count = 60
@@ -9,29 +9,29 @@ pub const still_lifes_kept = 12
 pub type FemaleId = Int where 0 <= it < female_count
 
 // A visit that counted. Each day's are numbered from 0, in the order that they ended.
-pub data Dance { number: Size, female: FemaleId, male: BirdId, score: Int, layout: List<Placed> }
+pub data Dance { number: Size, female: FemaleId, male: MaleId, score: Int, layout: List<Placed> }
 
 // The winner's best visit, and how many females chose him.
 pub data StillLife { day: Int, best: Dance, votes: Size }
 
 // How many of its trinkets he owns now, in his court or in his beak.
 pub fn StillLife.still_owned(self, ledger: Ledger) -> Size {
-  @best.layout.count(placed => ledger.owner_of(placed.trinket) == :bird(@best.male))
+  @best.layout.count(placed => ledger.owner_of(placed.trinket) == :male(@best.male))
 }
 
 // `dances` are today's, `choices` and `winner` are yesterday's, and `gallery` is newest first.
 pub type Courtship {
   pub readonly day: Int,
   pub readonly dances: List<Dance> = [],
-  pub readonly choices: List<BirdId?> = List.filled(female_count, none),
-  pub readonly winner: BirdId? = none,
+  pub readonly choices: List<MaleId?> = List.filled(female_count, none),
+  pub readonly winner: MaleId? = none,
   pub readonly gallery: List<StillLife> = [],
-  pub readonly times_chosen: List<Int> = List.filled(bird_count, 0),
-  pub readonly days_won: List<Int> = List.filled(bird_count, 0),
+  pub readonly times_chosen: List<Int> = List.filled(male_count, 0),
+  pub readonly days_won: List<Int> = List.filled(male_count, 0),
 }
   where choices.size == female_count
-    and times_chosen.size == bird_count
-    and days_won.size == bird_count
+    and times_chosen.size == male_count
+    and days_won.size == male_count
   claim every k, dance in @dances { dance.number == k }
   claim @gallery.size <= 12 and every still in @gallery { still.day < @day }
   claim every k in 1..@gallery.size { @gallery[k].day < @gallery[k - 1].day }
@@ -64,7 +64,7 @@ spec fn Courtship.is_her_best(self, dance: Dance) -> Bool {
 }
 
 // Whether each female chose the male of her best visit, or nobody if none had counted.
-pub spec fn have_chosen_fairly(today: Courtship, choices: [BirdId?]) -> Bool {
+pub spec fn have_chosen_fairly(today: Courtship, choices: [MaleId?]) -> Bool {
   every female: FemaleId {
     match choices[female] {
       some(male) => any dance in today.dances {
@@ -75,7 +75,7 @@ pub spec fn have_chosen_fairly(today: Courtship, choices: [BirdId?]) -> Bool {
   }
 }
 
-spec fn Courtship.votes_for(self, male: BirdId) -> Int { @choices.count(choice => choice == male) }
+spec fn Courtship.votes_for(self, male: MaleId) -> Int { @choices.count(choice => choice == male) }
 
 // Whether the male whom most chose has won, by the best visit that any such male was chosen for.
 pub spec fn is_fairly_won(today: Courtship, next: Courtship) -> Bool {
@@ -99,7 +99,7 @@ pub fn Courtship.new(day: Int) -> Courtship { Courtship { day } }
 pub fn Courtship.record(
   edit self,
   female: FemaleId,
-  male: BirdId,
+  male: MaleId,
   score: Int,
   take layout: List<Placed>,
 ) {
@@ -135,7 +135,7 @@ fn Courtship.end_day(edit self) {
   claim @day == old @day + 1 and @dances.is_empty()
   claim have_chosen_fairly(old self, @choices)
   claim is_fairly_won(old self, self)
-  claim every male: BirdId {
+  claim every male: MaleId {
     @times_chosen[male] == (old @times_chosen)[male] + @votes_for(male)
       and @days_won[male] == (old @days_won)[male] + if @winner == male { 1 } else { 0 }
   }
@@ -151,7 +151,7 @@ fn Courtship.end_day(edit self) {
 
   bests = List.filled_by(female_count, female => @best_for(female))
   choices = bests.map(best => best?.male)
-  votes = List.filled_by(bird_count, male => choices.count(choice => choice == male))
+  votes = List.filled_by(male_count, male => choices.count(choice => choice == male))
   chosen = bests.filter_map(best => best)
   winning: read Dance? = chosen.max_by(dance => (votes[dance.male], dance.score, -dance.number))
   prove every dance in @dances {
@@ -162,7 +162,7 @@ fn Courtship.end_day(edit self) {
     if @is_her_best(dance) { chosen.has(dance) }
   }
 
-  @times_chosen = List.filled_by(bird_count, male => @times_chosen[male] + votes[male])
+  @times_chosen = List.filled_by(male_count, male => @times_chosen[male] + votes[male])
   if winning is some(best) {
     @days_won[best.male] += 1
     @gallery.insert(0, StillLife { day: @day, best, votes: votes[best.male] })

@@ -10,7 +10,7 @@ const b = 8
 const c = 9
 
 // Each visit is a female, a male and a score. Its court has one trinket, with the visit's number.
-fn spend_day(edit courtship: Courtship, visits: [(FemaleId, BirdId, Int)]) {
+fn spend_day(edit courtship: Courtship, visits: [(FemaleId, MaleId, Int)]) {
   for trinket, (female, male, score) in visits {
     courtship.record(female, male, score, [Placed { trinket, slot: 0 }])
   }
@@ -18,7 +18,7 @@ fn spend_day(edit courtship: Courtship, visits: [(FemaleId, BirdId, Int)]) {
   courtship.turn_to(courtship.day + 1)
 }
 
-fn after_day(visits: [(FemaleId, BirdId, Int)]) -> Courtship {
+fn after_day(visits: [(FemaleId, MaleId, Int)]) -> Courtship {
   var courtship = Courtship.new(1)
   spend_day(edit courtship, visits)
   courtship
@@ -98,13 +98,13 @@ test "a still life keeps a button that's stolen and swept up, and its story goes
 
 // This is the ticket's rule, a sentence at a time. It returns the visit that each female chooses
 // by, and the winner's best, as places in `visits`.
-pub fn judge_by_hand(visits: [(FemaleId, BirdId, Int)]) -> (List<Int?>, Int?) {
+pub fn judge_by_hand(visits: [(FemaleId, MaleId, Int)]) -> (List<Int?>, Int?) {
   var chosen = List.filled<Int?>(60, none)
   for k, (female, _, score) in visits {
     if not (chosen[female] is some(held) and visits[held].2 >= score) { chosen[female] = k }
   }
 
-  var suitors = Map<BirdId, List<Int>>()
+  var suitors = Map<MaleId, List<Int>>()
   for k in chosen.filter_map(k => k).sorted() { suitors.get_or_insert(visits[k].1, []).push(k) }
   most = suitors.values().map(his => his.size).max() else 0
   finalists = suitors.values().filter(his => his.size == most).flat_map(his => his)
@@ -114,7 +114,7 @@ pub fn judge_by_hand(visits: [(FemaleId, BirdId, Int)]) -> (List<Int?>, Int?) {
 
 // There are few birds and few scores, so that ties are common.
 test "any day ends as it would by hand" (drawn: List<(u8, u8, u8)>) {
-  var visits = List<(FemaleId, BirdId, Int)>()
+  var visits = List<(FemaleId, MaleId, Int)>()
   for (female, male, score) in drawn { visits.push((female % 6, male % 3, score % 3)) }
   (courtship, (chosen, best)) = (after_day(visits), judge_by_hand(visits))
   expect courtship.choices == chosen.map(visit => visit.map(k => visits[k].1))

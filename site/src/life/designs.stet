@@ -1,7 +1,7 @@
 // The patterns in which males lay out their courts.
 import math { pi, tau }
 import shading { Vec2, direction, random, sqrt, vec2 }
-import ../rules/places { BirdId }
+import ../rules/places { MaleId }
 import ../rules/society { court_capacity }
 import ./land
 
@@ -12,11 +12,11 @@ pub const full_court = court_capacity - 1
 
 pub type Design = rings | sunflower | spiral | pinwheel | fan | wreath | twins
 
-pub fn design_of(bird: BirdId) -> Design {
+pub fn design_of(bird: MaleId) -> Design {
   Design.all[(random(bird + 5000) * F32(Design.all.size)).to_int_clamped(0, Design.all.size - 1)]
 }
 
-pub fn slot_position(court: BirdId, slot: Slot) -> Vec2 {
+pub fn slot_position(court: MaleId, slot: Slot) -> Vec2 {
   land.courts[court] + design_of(court).offset(slot)
 }
 

@@ -1,7 +1,7 @@
 // The witness's diary of each time that a trinket changes hands. He keeps his own clock, and
 // goes by the birds' bodies and by where things lie. He reads the deeds only to check them.
 import shading { Vec2 }
-import ../rules/places { BirdId, Owner, Place }
+import ../rules/places { MaleId, Owner, Place }
 import ../rules/trinkets { TrinketId, supply }
 import ./forest { Forest }
 import ./grounds { Grounds, spot_of }
@@ -19,13 +19,13 @@ pub type Diary {
   points: List<Vec2>,
   past: List<Size>,
   handovers: List<List<Handover>> = List.filled(supply, []),
-  spied: Map<(BirdId, BirdId), List<TrinketId>>,
+  spied: Map<(MaleId, MaleId), List<TrinketId>>,
   pub readonly thefts: Int = 0,
 }
 
 // He takes the males' word for what they saw before he came.
 pub fn Diary.of(grounds: Grounds) -> Diary {
-  var spied = Map<(BirdId, BirdId), List<TrinketId>>()
+  var spied = Map<(MaleId, MaleId), List<TrinketId>>()
   for bird, mind in grounds.society.minds {
     for court, seen in mind.sightings { spied[(bird, court)] = seen.keys() }
   }

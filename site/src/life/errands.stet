@@ -2,13 +2,13 @@
 // there, `finish` does the job, and says which one follows from it.
 import shading { Vec2 }
 import ../rules/orders { order_of }
-import ../rules/places { BirdId }
+import ../rules/places { MaleId }
 import ../rules/society { Move, are_others_unmoved }
 import ../rules/trinkets { TrinketId, color_of }
 import ./arranging { Plan, expendable, least_loved }
 import ./body { Body }
 import ./conduct {
-  has_looked_around, has_looked_into, is_beside, has_looked_only_nearby, has_stolen_only_fairly,
+  has_looked_around, has_looked_into, has_looked_only_nearby, has_stolen_only_fairly, is_beside,
   is_kept_or_handled,
 }
 import ./designs { Slot, full_court }
@@ -26,8 +26,8 @@ pub type Errand =
   | dance
   | scout(spot: Vec2, tries: Int)
   | fetch(TrinketId)
-  | spy(court: BirdId, tries: Int)
-  | snatch(TrinketId, court: BirdId)
+  | spy(court: MaleId, tries: Int)
+  | snatch(TrinketId, court: MaleId)
   | rearrange(TrinketId, moves: Int)
   | set_down(Slot, moves: Int)
   | weed(TrinketId)
@@ -39,7 +39,7 @@ pub fn Errand.can_wait(self) -> Bool {
 }
 
 // Returns none if he's free to choose what to do next.
-pub fn Errand.finish(self, bird: BirdId, body: Body, edit grounds: Grounds) -> Errand? {
+pub fn Errand.finish(self, bird: MaleId, body: Body, edit grounds: Grounds) -> Errand? {
   claim are_others_unmoved((old grounds).society, bird, grounds.society)
   claim has_stolen_only_fairly((old grounds).society, bird, grounds.society)
   claim has_looked_only_nearby((old grounds).society, bird, body.at, grounds.society)
@@ -58,7 +58,7 @@ pub fn Errand.finish(self, bird: BirdId, body: Body, edit grounds: Grounds) -> E
 
   claim every id: TrinketId {
     was = (old grounds).place_of(id)
-    if was.owner() == :bird(bird) and grounds.place_of(id).owner() != :bird(bird) {
+    if was.owner() == :male(bird) and grounds.place_of(id).owner() != :male(bird) {
       self is :throw_out(_) and was == :beak(bird)
     }
   }
@@ -117,7 +117,7 @@ fn grab(id: TrinketId, move: Move, body: Body, edit grounds: Grounds) -> Bool {
 }
 
 // Whether a trinket is worth at least `percent` of the least of these of his `own`.
-fn beats(bird: BirdId, id: TrinketId, percent: Int, own: [TrinketId], grounds: Grounds) -> Bool {
+fn beats(bird: MaleId, id: TrinketId, percent: Int, own: [TrinketId], grounds: Grounds) -> Bool {
   worth = grounds.society.worth(bird, id) * 100
   own.is_empty() or own.any(other => worth >= grounds.society.worth(bird, other) * percent)
 }
@@ -126,17 +126,17 @@ fn beats(bird: BirdId, id: TrinketId, percent: Int, own: [TrinketId], grounds: G
 
 // He weighs a find against the one that it would replace. If a rival weighed it against a worthless
 // trophy, he'd fetch it, throw it out and fetch it again all day.
-fn is_wanted(bird: BirdId, id: TrinketId, percent: Int, grounds: Grounds) -> Bool {
+fn is_wanted(bird: MaleId, id: TrinketId, percent: Int, grounds: Grounds) -> Bool {
   beats(bird, id, percent, expendable(grounds, bird), grounds)
 }
 
-pub fn search(bird: BirdId, tries: Int, edit grounds: Grounds) -> Errand {
+pub fn search(bird: MaleId, tries: Int, edit grounds: Grounds) -> Errand {
   :scout(land.open_ground(grounds.somewhere_near(land.courts[bird], search_range)), tries)
 }
 
 // Whether he saw something if there was anything to see, unless what caught his eye may have been
 // something that he had only just counted.
-spec fn has_kept_his_eyes_open(before: Grounds, bird: BirdId, at: Vec2, after: Grounds) -> Bool {
+spec fn has_kept_his_eyes_open(before: Grounds, bird: MaleId, at: Vec2, after: Grounds) -> Bool {
   in_sight = before.loose_near(at, eyesight)
   in_sight.is_empty()
     or not newly_known(before, bird, after).is_empty()
@@ -144,14 +144,14 @@ spec fn has_kept_his_eyes_open(before: Grounds, bird: BirdId, at: Vec2, after: G
 }
 
 // He sees up to `most` of the loose trinkets around him, and this returns the one he likes best.
-fn best_in_sight(bird: BirdId, at: Vec2, most: Int, edit grounds: Grounds) -> TrinketId? {
+fn best_in_sight(bird: MaleId, at: Vec2, most: Int, edit grounds: Grounds) -> TrinketId? {
   in_sight = grounds.loose_near(at, eyesight)
   noticed = grounds.rng.sample(in_sight, min(in_sight.size, most))
   grounds.notice(bird, noticed)
   noticed.max_by(id => grounds.society.worth(bird, id))
 }
 
-fn look_around(bird: BirdId, at: Vec2, tries: Int, edit grounds: Grounds) -> Errand? {
+fn look_around(bird: MaleId, at: Vec2, tries: Int, edit grounds: Grounds) -> Errand? {
   claim has_looked_around(old grounds, bird, at, grounds)
   claim has_kept_his_eyes_open(old grounds, bird, at, grounds)
   claim never uses order_of
@@ -163,7 +163,7 @@ fn look_around(bird: BirdId, at: Vec2, tries: Int, edit grounds: Grounds) -> Err
 }
 
 // He glances about whatever he's doing. This returns anything that's worth changing his plans for.
-pub fn glance(bird: BirdId, at: Vec2, edit grounds: Grounds) -> TrinketId? {
+pub fn glance(bird: MaleId, at: Vec2, edit grounds: Grounds) -> TrinketId? {
   claim has_looked_around(old grounds, bird, at, grounds)
   claim has_kept_his_eyes_open(old grounds, bird, at, grounds)
   claim never uses order_of
@@ -176,24 +176,24 @@ pub fn glance(bird: BirdId, at: Vec2, edit grounds: Grounds) -> TrinketId? {
 
 // The trophy and the court where he last saw it, if he's a rival who hasn't got it. It may have
 // moved since, but a thief goes only by what he has seen.
-fn quarry(bird: BirdId, grounds: Grounds) -> (TrinketId, BirdId)? {
+fn quarry(bird: MaleId, grounds: Grounds) -> (TrinketId, MaleId)? {
   trophy = try grounds.trophy_for(bird)
-  if grounds.society.ledger.owner_of(trophy) == :bird(bird) { return none }
+  if grounds.society.ledger.owner_of(trophy) == :male(bird) { return none }
   (trophy, try grounds.society.last_seen_in(bird, trophy))
 }
 
-pub fn Errand.leads_to_trophy(self, bird: BirdId, grounds: Grounds) -> Bool {
+pub fn Errand.leads_to_trophy(self, bird: MaleId, grounds: Grounds) -> Bool {
   self is :spy(court, _) and quarry(bird, grounds) is some((_, seen_in)) and seen_in == court
 }
 
 // With no trophy to go for, he's drawn to the courts where he remembers something precious, and to
 // those he has never seen.
-pub fn raid(bird: BirdId, tries: Int, edit grounds: Grounds) -> Errand {
+pub fn raid(bird: MaleId, tries: Int, edit grounds: Grounds) -> Errand {
   // A rival who remembers the trophy in any court goes to one where he has seen it.
   claim every id: TrinketId {
-    every known: BirdId {
+    every known: MaleId {
       if is_trophy_to(bird, id, grounds)
-          and grounds.society.ledger.owner_of(id) != :bird(bird)
+          and grounds.society.ledger.owner_of(id) != :male(bird)
           and grounds.society.has_seen(bird, id, known) {
         result is :spy(court, _) and grounds.society.has_seen(bird, id, court)
       }
@@ -210,7 +210,7 @@ pub fn raid(bird: BirdId, tries: Int, edit grounds: Grounds) -> Errand {
   :spy(nearby[grounds.rng.weighted(lures) else panic("he has no neighbors")], tries)
 }
 
-fn look_into(bird: BirdId, at: Vec2, court: BirdId, tries: Int, edit grounds: Grounds) -> Errand? {
+fn look_into(bird: MaleId, at: Vec2, court: MaleId, tries: Int, edit grounds: Grounds) -> Errand? {
   claim never uses order_of
 
   // A rival who finds the trophy unguarded makes for it, whatever it's worth and whatever he owns.
@@ -233,7 +233,7 @@ fn look_into(bird: BirdId, at: Vec2, court: BirdId, tries: Int, edit grounds: Gr
 }
 
 // While he has the trophy to go for, nothing else tempts him.
-fn loot_in(bird: BirdId, court: BirdId, grounds: Grounds) -> TrinketId? {
+fn loot_in(bird: MaleId, court: MaleId, grounds: Grounds) -> TrinketId? {
   if quarry(bird, grounds) is some((trophy, seen_in)) {
     return if seen_in == court { trophy } else { none }
   }
@@ -244,12 +244,12 @@ fn loot_in(bird: BirdId, court: BirdId, grounds: Grounds) -> TrinketId? {
 
 // ## Arranging
 
-fn carry_home(bird: BirdId, id: TrinketId, moves: Int, grounds: Grounds) -> Errand {
+fn carry_home(bird: MaleId, id: TrinketId, moves: Int, grounds: Grounds) -> Errand {
   :set_down(Plan.of(grounds, bird).slot_for(color_of(id)) else panic("his court is full"), moves)
 }
 
 // Throwing out comes first, so that there's always a slot free for the next thing he brings.
-pub fn tidy(bird: BirdId, moves: Int, grounds: Grounds) -> Errand? {
+pub fn tidy(bird: MaleId, moves: Int, grounds: Grounds) -> Errand? {
   if grounds.society.ledger.count(:court(bird)) > full_court {
     return :weed(try least_loved(grounds, bird))
   }

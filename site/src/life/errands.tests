@@ -28,7 +28,7 @@ test "one blue thing among red ones doesn't make blue dearer, in a glance or a l
 }
 
 // The courts that he sets off for, when this neighbor has got a thing that he hasn't seen.
-fn raids_after(neighbor: BirdId, color: Color, is_guarded: Bool) -> List<Errand> {
+fn raids_after(neighbor: MaleId, color: Color, is_guarded: Bool) -> List<Errand> {
   var grounds = Grounds.new(1)
   known = land.neighbors[bird][0]
   expect grounds.look_into(bird, land.courts[known], known)

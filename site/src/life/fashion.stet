@@ -1,5 +1,5 @@
 // The forest's calendar, and a record of which colors the males have prized.
-import ../rules/places { bird_count }
+import ../rules/places { male_count }
 import ../rules/society { Society }
 import ../rules/trinkets { Color, color_count }
 
@@ -37,7 +37,7 @@ pub fn Fashion.step(edit self, society: Society, now: F64) {
   if now < @next_poll { return }
   @next_poll = now + F64(poll_seconds)
   var poll = Poll { votes: [0; color_count] }
-  for bird in 0..bird_count { poll.votes[Int(society.favorite(bird))] += 1 }
+  for bird in 0..male_count { poll.votes[Int(society.favorite(bird))] += 1 }
   for k, count in poll.votes { @today.votes[k] += count }
   if @polls.size == polls_kept { _ = @polls.remove(0) }
   @polls.push(poll)

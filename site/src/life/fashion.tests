@@ -27,7 +27,7 @@ test "yesterday's prize is the color that led through the day, and not just at i
 // What the panel counts when each male has seen one trinket of every color but these.
 fn poll_with_unseen(unseen: [Color]) -> Poll {
   var society = Society.new(), fashion = Fashion.new()
-  for bird in 0..bird_count { show_all_but(edit society, bird, unseen) }
+  for bird in 0..male_count { show_all_but(edit society, bird, unseen) }
   fashion.step(society, 0.0)
   fashion.polls[0]
 }

@@ -1,6 +1,6 @@
 // A female, who goes from court to court. She has her own taste, which is formed as a male's is.
 import shading { vec2 }
-import ../rules/places { BirdId, bird_count }
+import ../rules/places { MaleId, male_count }
 import ../rules/taste { Taste, is_fair_sight, is_taken_in }
 import ../rules/trinkets { Color, color_of }
 import ./body { Body, Pose }
@@ -18,14 +18,14 @@ const celebrating_seconds: F32 = 5
 pub type Mood = arriving | watching | delighted | seeking | celebrating
 
 // What she made of a male's court. The visit has counted if he was dancing.
-pub data Verdict { male: BirdId, score: Score, has_counted: Bool = false }
+pub data Verdict { male: MaleId, score: Score, has_counted: Bool = false }
 
 // `standard` is a running average of her scores, which a court has to beat. `verdict` is her last.
 // `set_out_on` is the day on which she last set out for a court.
 pub type Female {
   pub readonly id: FemaleId,
   pub readonly body: Body,
-  pub readonly court: BirdId,
+  pub readonly court: MaleId,
   pub readonly mood: Mood = :watching,
   taste: Taste,
   standard: Int = 0,
@@ -37,7 +37,7 @@ pub type Female {
 
 // The females start out evenly spread among the courts.
 pub fn Female.new(id: FemaleId) -> Female {
-  court = id * bird_count / female_count
+  court = id * male_count / female_count
   Female { id, body: Body.new(land.bower(court)), court, taste: Taste.new() }
 }
 
@@ -45,7 +45,7 @@ pub fn Female.bar(self, color: Color) -> Int { @taste.bar(color) }
 
 // Whether she's still watching this male, or else her last score was for him as he danced, and is
 // among the day's dances.
-pub spec fn Female.keeps_visit_to(self, male: BirdId, courtship: Courtship) -> Bool {
+pub spec fn Female.keeps_visit_to(self, male: MaleId, courtship: Courtship) -> Bool {
   if @mood == :watching { return @court == male }
   @verdict is some(verdict)
     and verdict.male == male

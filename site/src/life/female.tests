@@ -4,7 +4,7 @@ pub fn taste_of(female: Female) -> Taste { female.taste }
 
 pub fn with_taste(taste: Taste) -> Female { Female { ..Female.new(0), taste } }
 
-pub fn furnish(edit grounds: Grounds, court: BirdId, colors: [Color]) {
+pub fn furnish(edit grounds: Grounds, court: MaleId, colors: [Color]) {
   at = land.courts[court]
   for slot, color in colors {
     id = grounds.scatter(color, none, at, at, true) else panic("the tin is empty")
@@ -87,17 +87,17 @@ test "the same trinkets impress her when they're neat, and not when they're mudd
 }
 
 // Has her watch a court for one more second.
-pub fn watch(edit female: Female, court: BirdId) {
+pub fn watch(edit female: Female, court: MaleId) {
   (female.court, female.body) = (court, Body.new(land.bower(court)))
   female.stay(:watching, 1)
 }
 
 // She'll leave off watching this court in the next step, however short it is.
-pub fn about_to_leave(id: FemaleId, court: BirdId, taste: Taste) -> Female {
+pub fn about_to_leave(id: FemaleId, court: MaleId, taste: Taste) -> Female {
   Female { ..Female.new(id), court, body: Body.new(land.bower(court)), taste }
 }
 
-fn male_at(court: BirdId, is_home: Bool, edit grounds: Grounds) -> Male {
+fn male_at(court: MaleId, is_home: Bool, edit grounds: Grounds) -> Male {
   var male = Male.new(court, edit grounds)
   if not is_home { male.hear_patter(land.courts[court] + 9, edit grounds) }
   if not is_home { male.step(edit grounds, 1.5) }

@@ -1,7 +1,7 @@
 // Everything that lives in the forest, or lies about in it.
 import shading { Vec2 }
-import ../rules/places { BirdId, bird_count }
-import ../rules/society { Society, are_birds_left_alone }
+import ../rules/places { MaleId, male_count }
+import ../rules/society { Society, are_males_left_alone }
 import ../rules/trinkets { Color, TrinketId }
 import ./conduct { is_fair_turn, is_inside_ring }
 import ./courtship {
@@ -26,18 +26,18 @@ pub type Forest {
   pub readonly courtship: Courtship,
   passers_by: PassersBy,
   floods: List<Flood> = [],
-} where males.size == bird_count and females.size == female_count
+} where males.size == male_count and females.size == female_count
   claim every id: FemaleId { @females[id].id == id }
-  claim every id: BirdId { @males[id].id == id }
+  claim every id: MaleId { @males[id].id == id }
   // A court is marked as guarded when its owner's body is inside its ring, and only then.
-  claim every id: BirdId {
+  claim every id: MaleId {
     @grounds.society.is_guarded[id] == is_inside_ring(@males[id].body.at, id)
   }
   // A thief only ever makes for something that he has seen in that court.
-  claim every id: BirdId { @males[id].has_seen_his_loot(@grounds.society) }
+  claim every id: MaleId { @males[id].has_seen_his_loot(@grounds.society) }
   // Outside the males' turns, nothing changes what any of them knows, likes or owns.
   claim every method except [step, skip, take_turn] {
-    are_birds_left_alone((old @grounds).society, @grounds.society)
+    are_males_left_alone((old @grounds).society, @grounds.society)
   }
   claim every method { keeps_its_still_lifes(old @courtship, @courtship) }
   claim every method except [skip] { loses_no_dance(old self, self) }
@@ -54,7 +54,7 @@ pub fn Forest.new(seed: Int, start: F64 = 0.0) -> Forest {
   grounds.pass_time(start)
   founding.furnish_courts(edit grounds)
   var males = List<Male>()
-  for id in 0..bird_count {
+  for id in 0..male_count {
     invariant males.size == id
     invariant every k in 0..id {
       males[k].id == k and grounds.society.is_guarded[k] == is_inside_ring(males[k].body.at, k)
@@ -118,7 +118,7 @@ pub fn Forest.step(edit self, seconds: F32) {
     if old @grounds.place_of(id) is :court(owner)
         and is_inside_ring((old @males)[owner].body.at, owner)
         and is_inside_ring(@males[owner].body.at, owner) {
-      @grounds.society.ledger.owner_of(id) == :bird(owner)
+      @grounds.society.ledger.owner_of(id) == :male(owner)
     }
   }
 
@@ -127,8 +127,8 @@ pub fn Forest.step(edit self, seconds: F32) {
   @grounds.pass_time(seconds)
   @passers_by.step(edit @grounds, seconds)
   @step_floods(seconds)
-  for id in 0..bird_count {
-    invariant every later in id..bird_count {
+  for id in 0..male_count {
+    invariant every later in id..male_count {
       identical(@males[later].body.at, (old @males)[later].body.at)
     }
 
@@ -150,7 +150,7 @@ pub fn Forest.step(edit self, seconds: F32) {
 
 fn Forest.step_floods(edit self, seconds: F32) {
   for edit flood in @floods {
-    invariant are_birds_left_alone((old @grounds).society, @grounds.society)
+    invariant are_males_left_alone((old @grounds).society, @grounds.society)
 
     flood.step(edit @grounds, seconds)
   }
@@ -158,10 +158,10 @@ fn Forest.step_floods(edit self, seconds: F32) {
   @floods.retain(flood => not flood.is_over())
 }
 
-fn Forest.take_turn(edit self, id: BirdId, seconds: F32) {
+fn Forest.take_turn(edit self, id: MaleId, seconds: F32) {
   spec before = old @grounds
 
-  claim every other: BirdId {
+  claim every other: MaleId {
     other == id or identical(@males[other].body.at, (old @males)[other].body.at)
   }
 
@@ -180,11 +180,11 @@ fn Forest.take_turn(edit self, id: BirdId, seconds: F32) {
   @catch_trespasser(id)
 }
 
-fn Forest.has_audience(self, id: BirdId) -> Bool {
+fn Forest.has_audience(self, id: MaleId) -> Bool {
   @males[id].errand is :dance and @females.any(her => her.mood == :watching and her.court == id)
 }
 
-fn Forest.catch_trespasser(edit self, id: BirdId) {
+fn Forest.catch_trespasser(edit self, id: MaleId) {
   court = @males[id].trespass() else return
   @males[court].scold(copy @males[id].body.at, edit @grounds)
 }
@@ -204,7 +204,7 @@ fn Forest.step_females(edit self, seconds: F32) {
       }
     }
 
-    invariant every id: BirdId { @males[id].has_seen_his_loot((old @grounds).society) }
+    invariant every id: MaleId { @males[id].has_seen_his_loot((old @grounds).society) }
     invariant differs_only_in_dances(today, @courtship)
       and @courtship.dances.starts_with(today.dances)
     invariant every dance in @courtship.dances[today.dances.size..] {

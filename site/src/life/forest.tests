@@ -1,6 +1,6 @@
 import random
 import shading
-import ../rules/places { BirdId, Place }
+import ../rules/places { MaleId, Place }
 import ../rules/taste { Taste }
 import ../rules/trinkets { Color, Kind, TrinketId, color_of }
 import ./designs { slot_position }
@@ -17,9 +17,9 @@ import ./witness { Outset, Witness }
 // This judges the birds by where their bodies are, and not by what the Society has been told.
 test "every theft is from a court that the thief has visited, while its owner is away" {
   var forest = Forest.new(2), thefts = 0
-  var has_spied = Set<(BirdId, BirdId)>()
+  var has_spied = Set<(MaleId, MaleId)>()
   for _ in 0..600 {
-    for id in 0..bird_count {
+    for id in 0..male_count {
       errand = forest.males[id].errand
       forest.males[id].step(edit forest.grounds, 0.1)
       at = forest.males[id].body.at
@@ -43,7 +43,7 @@ test "the males give a good share of their time to each pursuit" {
   var forest = Forest.new(3)
   forest.skip(100)
   for pursuit in Pursuit.all {
-    share = forest.males.sum(male => male.time_spent[Int(pursuit)]) / F64(bird_count * 100)
+    share = forest.males.sum(male => male.time_spent[Int(pursuit)]) / F64(male_count * 100)
     expect 0.1 < share < 0.45
   }
 }
@@ -52,7 +52,7 @@ test "no two trinkets of a court ever share a slot" {
   var forest = Forest.new(4)
   for _ in 0..30 {
     forest.skip(2)
-    for court in 0..bird_count {
+    for court in 0..male_count {
       slots = forest.grounds.in_court(court).map(id => forest.grounds.pieces[id].slot)
       expect Set.of(slots).size == slots.size
     }
@@ -75,7 +75,7 @@ test "a handful of the prize color is snapped up in seconds" {
   forest.scatter(blue, land.courts[130] + 5, 6)
   handful = loose_blue(forest, land.courts[130] + 5, 5)
   forest.skip(15)
-  expect handful.count(id => forest.grounds.society.ledger.owner_of(id) is :bird(_)) >= 4
+  expect handful.count(id => forest.grounds.society.ledger.owner_of(id) is :male(_)) >= 4
 }
 
 test "a touch with an empty tin calls no male from his court" {
@@ -135,7 +135,7 @@ fn step_before(edit witness: Witness, edit forest: Forest, seconds: F32) {
   witness.diary.watch_people(forest.grounds, by_viewer: false)
   forest.step_floods(seconds)
   witness.diary.watch_people(forest.grounds, by_viewer: true)
-  for id in 0..bird_count {
+  for id in 0..male_count {
     outset = Outset.of(forest.males[id], forest.grounds, seconds)
     act(edit forest.males[id], edit forest.grounds, seconds, has_audience: forest.has_audience(id))
     witness.check_act(outset, forest, seconds)
@@ -367,7 +367,7 @@ fn step_for(edit matches: Matches, edit forest: Forest, seconds: F32) {
   forest.grounds.pass_time(seconds)
   forest.passers_by.step(edit forest.grounds, seconds)
   forest.step_floods(seconds)
-  for id in 0..bird_count { forest.take_turn(id, seconds) }
+  for id in 0..male_count { forest.take_turn(id, seconds) }
   (females, were_dancing) = (copy forest.females, forest.males.map(male => male.errand is :dance))
   forest.step_females(seconds)
   matches.watch(females, were_dancing, forest)
@@ -408,7 +408,7 @@ test "for twelve days, floods and all, the rivals squabble by the rules, and on 
     forest.grounds.pass_time(0.25)
     forest.passers_by.step(edit forest.grounds, 0.25)
     forest.step_floods(0.25)
-    for id in 0..bird_count {
+    for id in 0..male_count {
       errand = forest.males[id].errand
       var body = copy forest.males[id].body
       body.step(0.25)

@@ -1,5 +1,5 @@
 // Furnishes the courts before the forest's first day, so that nobody has to watch them fill.
-import ../rules/places { BirdId, bird_count }
+import ../rules/places { MaleId, male_count }
 import ../rules/trinkets { Color }
 import ./designs { full_court }
 import ./grounds { Grounds }
@@ -9,7 +9,7 @@ import ./land
 const chance_of_blue = 0.27
 
 pub fn furnish_courts(edit grounds: Grounds) {
-  for bird in 0..bird_count {
+  for bird in 0..male_count {
     at = land.courts[bird]
     for slot, color in first_colors(edit grounds) {
       id = grounds.scatter(color, none, at, at, false) else panic("the tin is empty")

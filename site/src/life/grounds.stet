@@ -3,8 +3,8 @@
 import random { Rng }
 import shading { Vec2, direction, saturate, vec2 }
 import ../rules/ledger { Entry, Occasion }
-import ../rules/places { BirdId, Place, bird_count }
-import ../rules/society { Move, Society, are_birds_left_alone, are_others_unmoved, court_capacity }
+import ../rules/places { MaleId, Place, male_count }
+import ../rules/society { Move, Society, are_males_left_alone, are_others_unmoved, court_capacity }
 import ../rules/taste { is_fair_sight, is_taken_in }
 import ../rules/trinkets { Color, Kind, TrinketId, color_of, kind_of, supply }
 import ./designs { Slot, slot_position }
@@ -52,11 +52,11 @@ pub spec fn is_recorded(was: Entry, lay: Vec2, entry: Entry, now: F64) -> Bool {
 pub type Grounds {
   pub readonly society: Society,
   pub readonly pieces: List<Piece>,
-  just_noticed: List<List<TrinketId>> = List.filled(bird_count, []),
+  just_noticed: List<List<TrinketId>> = List.filled(male_count, []),
   pub readonly now: F64 = 0.0,
   pub readonly trophy: Trophy? = none,
   pub rng: Rng,
-} where just_noticed.size == bird_count and pieces.size == supply
+} where just_noticed.size == male_count and pieces.size == supply
   claim every id: TrinketId { @pieces[id].rests_in(@society.ledger.place_of(id)) }
   claim every pub method {
     every id: TrinketId {
@@ -72,7 +72,7 @@ pub fn Grounds.new(seed: Int) -> Grounds {
 
 pub fn Grounds.pass_time(edit self, seconds: F64) { @now += seconds }
 
-pub fn Grounds.set_guarded(edit self, court: BirdId, is_guarded: Bool) {
+pub fn Grounds.set_guarded(edit self, court: MaleId, is_guarded: Bool) {
   @society.set_guarded(court, is_guarded)
 }
 
@@ -84,14 +84,14 @@ pub fn Grounds.set_trophy(edit self, trophy: Trophy?) {
 }
 
 // Whether a trinket is the trophy, and this male is the winner or one of his neighbors.
-pub spec fn is_trophy_to(bird: BirdId, id: TrinketId, grounds: Grounds) -> Bool {
+pub spec fn is_trophy_to(bird: MaleId, id: TrinketId, grounds: Grounds) -> Bool {
   grounds.trophy is some(trophy)
     and trophy.trinket == id
     and (trophy.winner == bird or land.neighbors[trophy.winner].has(bird))
 }
 
 // To a male who's no rival, the trophy is like any other trinket.
-pub fn Grounds.trophy_for(self, bird: BirdId) -> TrinketId? {
+pub fn Grounds.trophy_for(self, bird: MaleId) -> TrinketId? {
   claim every id: TrinketId { (result == id) == is_trophy_to(bird, id, self) }
 
   if @trophy is some(trophy) and trophy.has_rival(bird) { trophy.trinket } else { none }
@@ -110,11 +110,11 @@ pub fn Grounds.somewhere_near(edit self, center: Vec2, radius: F32) -> Vec2 {
 
 pub fn Grounds.place_of(self, id: TrinketId) -> Place { @society.ledger.place_of(id) }
 
-pub fn Grounds.in_beak(self, bird: BirdId) -> TrinketId? {
+pub fn Grounds.in_beak(self, bird: MaleId) -> TrinketId? {
   @society.ledger.contents(:beak(bird)).keys().first()
 }
 
-pub fn Grounds.in_court(self, court: BirdId) -> List<TrinketId> {
+pub fn Grounds.in_court(self, court: MaleId) -> List<TrinketId> {
   @society.ledger.contents(:court(court)).keys()
 }
 
@@ -138,7 +138,7 @@ pub fn Grounds.loose_near(self, at: Vec2, reach: F32) -> List<TrinketId> {
 }
 
 // Returns false if he's too far from the court to see into it.
-pub fn Grounds.look_into(edit self, bird: BirdId, at: Vec2, court: BirdId) -> Bool {
+pub fn Grounds.look_into(edit self, bird: MaleId, at: Vec2, court: MaleId) -> Bool {
   if not ((at - land.courts[court]).length() <= spying_range) { return false }
   @society.look_into(bird, court)
   true
@@ -146,7 +146,7 @@ pub fn Grounds.look_into(edit self, bird: BirdId, at: Vec2, court: BirdId) -> Bo
 
 // A bird knows the last few loose trinkets that he saw. Otherwise he'd count the same ones at every
 // glance, and one handful would seem like a flood. The rest of what he notices is one sight.
-pub fn Grounds.notice(edit self, bird: BirdId, noticed: [TrinketId]) {
+pub fn Grounds.notice(edit self, bird: MaleId, noticed: [TrinketId]) {
   require noticed.size <= trinkets_known
   claim is_fair_notice(old self, bird, self)
   claim newly_known(old self, bird, self) == noticed.filter(id => not (old self).knows(bird, id))
@@ -163,14 +163,14 @@ pub fn Grounds.notice(edit self, bird: BirdId, noticed: [TrinketId]) {
   prove newly_known(old self, bird, self) == sight
 }
 
-pub spec fn Grounds.knows(self, bird: BirdId, id: TrinketId) -> Bool { @just_noticed[bird].has(id) }
+pub spec fn Grounds.knows(self, bird: MaleId, id: TrinketId) -> Bool { @just_noticed[bird].has(id) }
 
-pub spec fn newly_known(before: Grounds, bird: BirdId, after: Grounds) -> [TrinketId] {
+pub spec fn newly_known(before: Grounds, bird: MaleId, after: Grounds) -> [TrinketId] {
   after.just_noticed[bird].filter(id => not before.knows(bird, id))
 }
 
 // Whether a bird, and no other, took in a fair sight of the loose trinkets that are new to him.
-pub spec fn is_fair_notice(before: Grounds, bird: BirdId, after: Grounds) -> Bool {
+pub spec fn is_fair_notice(before: Grounds, bird: MaleId, after: Grounds) -> Bool {
   sight = newly_known(before, bird, after).map(color_of)
   (was, now) = (before.society.minds[bird].taste, after.society.minds[bird].taste)
   is_fair_sight(was, sight, now)
@@ -189,7 +189,7 @@ fn Grounds.in_tin(edit self, color: Color, kind: Kind?) -> TrinketId? {
 }
 
 // The first slot of a court that has nothing in it.
-pub fn Grounds.free_slot(self, court: BirdId) -> Slot? {
+pub fn Grounds.free_slot(self, court: MaleId) -> Slot? {
   var is_used = [false; court_capacity]
   for id in @society.ledger.contents(:court(court)) { is_used[@pieces[id].slot] = true }
   try is_used.find(false)
@@ -245,14 +245,14 @@ pub fn Grounds.scatter(
   near: Vec2,
   by_viewer: Bool,
 ) -> ignorable TrinketId? {
-  claim are_birds_left_alone(old @society, @society)
+  claim are_males_left_alone(old @society, @society)
 
   (id, to) = (try @in_tin(color, kind), land.open_ground(near))
   if @make(id, :scatter(land.patch_at(to)), from, to, by_viewer) { id } else { none }
 }
 
 pub fn Grounds.sweep_up(edit self, id: TrinketId, by_viewer: Bool) -> ignorable Bool {
-  claim are_birds_left_alone(old @society, @society)
+  claim are_males_left_alone(old @society, @society)
 
   @make_in_place(id, :sweep_up, by_viewer)
 }
@@ -270,7 +270,7 @@ pub fn Grounds.make_in_place(
   @make(id, move, at, at, by_viewer)
 }
 
-pub fn Grounds.drop(edit self, bird: BirdId, from: Vec2, near: Vec2) -> ignorable Bool {
+pub fn Grounds.drop(edit self, bird: MaleId, from: Vec2, near: Vec2) -> ignorable Bool {
   // It leaves him at his beak, wherever it lands.
   claim every id: TrinketId {
     if @place_of(id) != old @place_of(id) {
@@ -284,7 +284,7 @@ pub fn Grounds.drop(edit self, bird: BirdId, from: Vec2, near: Vec2) -> ignorabl
 }
 
 // Sets what he's carrying in a slot of his court. Anything that was there is flicked to a free one.
-pub fn Grounds.display(edit self, bird: BirdId, from: Vec2, slot: Slot) -> ignorable Bool {
+pub fn Grounds.display(edit self, bird: MaleId, from: Vec2, slot: Slot) -> ignorable Bool {
   id = @in_beak(bird) else return false
   free = @free_slot(bird) else return false
   in_the_way = @in_court(bird).first_where(other => @pieces[other].slot == slot)

@@ -1,18 +1,18 @@
 import ../rules/trinkets { supply_of_each_color }
 
 // The loose trinkets that a bird has only just counted.
-pub fn counted_by(grounds: Grounds, bird: BirdId) -> List<TrinketId> { grounds.just_noticed[bird] }
+pub fn counted_by(grounds: Grounds, bird: MaleId) -> List<TrinketId> { grounds.just_noticed[bird] }
 
 // Shows a bird so many things of each color, in turn.
-pub fn show(edit grounds: Grounds, bird: BirdId, past: [(Color, Int)]) {
+pub fn show(edit grounds: Grounds, bird: MaleId, past: [(Color, Int)]) {
   society.show(edit grounds.society, bird, past)
 }
 
-pub fn show_all_but(edit grounds: Grounds, bird: BirdId, unseen: [Color]) {
+pub fn show_all_but(edit grounds: Grounds, bird: MaleId, unseen: [Color]) {
   society.show_all_but(edit grounds.society, bird, unseen)
 }
 
-fn give(edit grounds: Grounds, bird: BirdId, slot: Slot) -> TrinketId {
+fn give(edit grounds: Grounds, bird: MaleId, slot: Slot) -> TrinketId {
   at = land.courts[bird]
   id = grounds.scatter(:red, none, at, at, true) else panic("the tin is empty")
   expect grounds.make_in_place(id, :pick_up(bird)) and grounds.display(bird, at, slot)

@@ -1,7 +1,7 @@
 // The lie of the land: where each court is, and which patch of ground a point is in.
 // x runs right and y runs down. A bird is about two units long.
 import shading { Vec2, random, vec2 }
-import ../rules/places { BirdId, PatchId, bird_count, patch_count }
+import ../rules/places { MaleId, PatchId, male_count, patch_count }
 
 pub const size = vec2(236, 124)
 pub const court_radius: F32 = 3.1
@@ -15,19 +15,19 @@ const patch_columns = 59
 const patch_rows = patch_count / patch_columns
 
 // The courts stand in a honeycomb, each a little out of line.
-pub const courts: List<Vec2> = List.filled_by(bird_count, bird => {
+pub const courts: List<Vec2> = List.filled_by(male_count, bird => {
   (column, row) = (bird % columns, bird / columns)
   nudge = vec2(random(bird * 2) - 0.5, random(bird * 2 + 1) - 0.5) * vec2(2.8, 1.8)
   first_court + vec2(F32(column) + F32(row % 2) * 0.5, F32(row)) * spacing + nudge
 })
 
 // The middle of the avenue's floor, which is at the back of the court.
-pub fn bower(court: BirdId) -> Vec2 { courts[court] - vec2(0, 2.9) }
+pub fn bower(court: MaleId) -> Vec2 { courts[court] - vec2(0, 2.9) }
 
 // Only the courts in the nearest two rows and three columns need to be compared.
-pub fn nearest_court(at: Vec2) -> BirdId {
+pub fn nearest_court(at: Vec2) -> MaleId {
   cell = (at - first_court) / spacing
-  top = cell.y.to_int_clamped(0, bird_count / columns - 2)
+  top = cell.y.to_int_clamped(0, male_count / columns - 2)
   left = (cell.x - 0.75).to_int_clamped(0, columns - 3)
   var nearest = top * columns + left
   for row in top..top + 2 {
@@ -85,9 +85,9 @@ pub fn patches_near(at: Vec2, reach: F32) -> List<PatchId> {
 }
 
 // The courts that are a short flight from each.
-pub const neighbors: List<List<BirdId>> = List.filled_by(bird_count, court => {
-  var near = List<BirdId>()
-  for other in 0..bird_count {
+pub const neighbors: List<List<MaleId>> = List.filled_by(male_count, court => {
+  var near = List<MaleId>()
+  for other in 0..male_count {
     if other != court and (courts[other] - courts[court]).length() < 19 { near.push(other) }
   }
 

@@ -4,7 +4,7 @@ import shading { direction }
 fn point(seed: Int) -> Vec2 { vec2(random(seed), random(seed + 99_999)) * (size + 10) - 5 }
 
 test "no two courts touch" {
-  for one in 0..bird_count {
+  for one in 0..male_count {
     for other in 0..one {
       expect (courts[one] - courts[other]).length() > court_radius * 2 + 2
     }
@@ -29,7 +29,7 @@ test "open ground is in the forest and outside every court" {
 
 // 0.35 is the radius of the largest trinket.
 test "whatever falls on or around any court ends up wholly outside all of them" {
-  for court in 0..bird_count {
+  for court in 0..male_count {
     nearby = (neighbors[court] + [court]).map(other => courts[other])
     for turn in 0..200 {
       for step in 0..15 {

@@ -1,6 +1,6 @@
 // A male, who divides his time among four pursuits.
 import shading { Vec2, vec2 }
-import ../rules/places { BirdId }
+import ../rules/places { MaleId }
 import ../rules/society { Society }
 import ../rules/trinkets { TrinketId, color_of }
 import ./body { Body }
@@ -19,7 +19,7 @@ pub type Pursuit = searching | guarding | arranging | stealing
 
 // `leanings` is his character, as a weight for each pursuit, and `time_spent` has seconds for each.
 pub type Male {
-  pub readonly id: BirdId,
+  pub readonly id: MaleId,
   pub readonly body: Body,
   pub readonly errand: Errand = :keep_watch(0),
   pub readonly pursuit: Pursuit = :guarding,
@@ -30,7 +30,7 @@ pub type Male {
   pub readonly time_spent: [F64; 4] = [0.0; 4],
 }
 
-pub fn Male.new(id: BirdId, edit grounds: Grounds) -> Male {
+pub fn Male.new(id: MaleId, edit grounds: Grounds) -> Male {
   var leanings = [0.0; 4]
   for edit leaning in leanings { leaning = 0.4 + grounds.rng.float() }
   Male { id, body: Body.new(land.courts[id]), leanings }
@@ -52,8 +52,8 @@ pub spec fn has_kept_the_trophy(was: Male, before: Grounds, now: Male, after: Gr
   every id: TrinketId {
     if is_trophy_to(was.id, id, before) and not was.is_discarding(id, before) {
       not now.is_discarding(id, after)
-        and (before.society.ledger.owner_of(id) != :bird(was.id)
-          or after.society.ledger.owner_of(id) == :bird(was.id))
+        and (before.society.ledger.owner_of(id) != :male(was.id)
+          or after.society.ledger.owner_of(id) == :male(was.id))
     }
   }
 }
@@ -62,7 +62,7 @@ pub spec fn has_kept_the_trophy(was: Male, before: Grounds, now: Male, after: Gr
 pub spec fn Male.is_after_the_trophy(self, grounds: Grounds) -> Bool {
   @errand is :spy(court, _) and any id: TrinketId {
     is_trophy_to(@id, id, grounds)
-      and grounds.society.ledger.owner_of(id) != :bird(@id)
+      and grounds.society.ledger.owner_of(id) != :male(@id)
       and grounds.society.last_seen_in(@id, id) == court
   }
 }
@@ -145,7 +145,7 @@ pub fn Male.hear_patter(edit self, at: Vec2, edit grounds: Grounds) {
 }
 
 // The court that he's snooping in or robbing.
-pub fn Male.trespass(self) -> BirdId? {
+pub fn Male.trespass(self) -> MaleId? {
   match @errand {
     :spy(court, _) if @body.has_arrived() => court
     :snatch(_, court) => court
@@ -229,6 +229,6 @@ fn Male.post(self, edit grounds: Grounds) -> Vec2 {
 }
 
 // He spies from just outside the near edge of a court.
-fn Male.lookout(self, court: BirdId) -> Vec2 {
+fn Male.lookout(self, court: MaleId) -> Vec2 {
   land.courts[court] + (@body.at - land.courts[court]).normalize_or_zero() * (land.court_radius + 1)
 }

@@ -22,7 +22,7 @@ pub fn begin(edit male: Male, errand: Errand, edit grounds: Grounds) {
 pub fn is_glance_due(male: Male, seconds: F32) -> Bool { male.until_glance <= seconds }
 
 // How often in 1,000 choices he stays to guard a court of one color, with red and yellow tied.
-fn stays_home(bird: BirdId, color: Color) -> Int {
+fn stays_home(bird: MaleId, color: Color) -> Int {
   var grounds = Grounds.new(1)
   var male = Male.new(bird, edit grounds)
   show_all_but(edit grounds, bird, [:red, :yellow])

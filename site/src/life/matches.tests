@@ -1,6 +1,6 @@
 // The witness's book of the dances. He scores each court by hand as a female leaves it, works out
 // each day for himself, and keeps his own copy of every still life.
-import ../rules/places { BirdId, bird_count }
+import ../rules/places { MaleId, male_count }
 import ../rules/trinkets { Color, TrinketId, color_of }
 import ./courtship { FemaleId, judge_by_hand }
 import ./female { Female, taste_of }
@@ -9,15 +9,15 @@ import ./land
 import ./score { score_by_hand }
 
 // `places` has what lay in each slot.
-data Sketch { day: Int, visit: (FemaleId, BirdId, Int), votes: Int, places: List<TrinketId?> }
+data Sketch { day: Int, visit: (FemaleId, MaleId, Int), votes: Int, places: List<TrinketId?> }
 
 // `courts` goes with `visits`. `owed` has whom each female has still to fly to.
 pub type Matches {
   day: Int,
-  visits: List<(FemaleId, BirdId, Int)> = [],
+  visits: List<(FemaleId, MaleId, Int)> = [],
   courts: List<List<TrinketId?>> = [],
-  owed: List<BirdId?> = List.filled(60, none),
-  times_chosen: List<Int> = List.filled(bird_count, 0),
+  owed: List<MaleId?> = List.filled(60, none),
+  times_chosen: List<Int> = List.filled(male_count, 0),
   sketches: List<Sketch> = [],
   pub readonly celebrations: Int = 0,
 }
@@ -62,7 +62,7 @@ pub fn Matches.watch(edit self, before: [Female], were_dancing: [Bool], forest: 
   expect forest.courtship.dances.map(dance => (dance.female, dance.male, dance.score)) == @visits
 }
 
-fn places_in(court: BirdId, forest: Forest) -> List<TrinketId?> {
+fn places_in(court: MaleId, forest: Forest) -> List<TrinketId?> {
   var places = List.filled<TrinketId?>(32, none)
   for id, piece in forest.grounds.pieces {
     if forest.grounds.place_of(id) == :court(court) { places[piece.slot] = id }
@@ -104,5 +104,5 @@ pub fn Matches.check_gallery(self, forest: Forest) {
 
   expect shown == @sketches[..min(@sketches.size, 12)]
   expect forest.courtship.days_won
-    == List.filled_by(bird_count, male => @sketches.count(sketch => sketch.visit.1 == male))
+    == List.filled_by(male_count, male => @sketches.count(sketch => sketch.visit.1 == male))
 }

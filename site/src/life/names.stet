@@ -1,5 +1,5 @@
 // What the birds are called.
-import ../rules/places { BirdId }
+import ../rules/places { MaleId }
 import ./courtship { FemaleId }
 
 const given_names = """
@@ -27,7 +27,7 @@ const family_names = """
   .map(word => Text(word))
 
 // The two lists' sizes are different primes, so no pair comes up twice.
-pub fn name_of(bird: BirdId) -> Text {
+pub fn name_of_male(bird: MaleId) -> Text {
   "{given_names[bird % given_names.size]} {family_names[bird % family_names.size]}"
 }
 
@@ -36,5 +36,5 @@ pub fn name_of_female(female: FemaleId) -> Text {
 }
 
 expect Set.of(
-  List.filled_by(240, k => name_of(k)) + List.filled_by(60, k => name_of_female(k))
+  List.filled_by(240, k => name_of_male(k)) + List.filled_by(60, k => name_of_female(k))
 ).size == 300

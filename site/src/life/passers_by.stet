@@ -1,7 +1,7 @@
 // People who walk through the forest. They lose things, and pick up what has long lain unwanted, so
 // the forest goes on changing when the viewer leaves it alone, and recovers from a flood.
 import shading { Vec2, noise, vec2 }
-import ../rules/society { are_birds_left_alone }
+import ../rules/society { are_males_left_alone }
 import ../rules/trinkets { Color, TrinketId, supply, supply_of_each_color }
 import ./grounds { Grounds }
 import ./land
@@ -20,7 +20,7 @@ pub type PassersBy { spills_due: F64 = 0.0, checks_due: F64 = 0.0, next_to_check
 pub fn PassersBy.new() -> PassersBy { PassersBy {} }
 
 pub fn PassersBy.step(edit self, edit grounds: Grounds, seconds: F64) {
-  claim are_birds_left_alone((old grounds).society, grounds.society)
+  claim are_males_left_alone((old grounds).society, grounds.society)
 
   @spills_due += seconds * spills_per_second
   while @spills_due >= 1.0 {
@@ -37,7 +37,7 @@ pub fn PassersBy.step(edit self, edit grounds: Grounds, seconds: F64) {
 }
 
 fn spill(edit grounds: Grounds) {
-  claim are_birds_left_alone((old grounds).society, grounds.society)
+  claim are_males_left_alone((old grounds).society, grounds.society)
 
   at = vec2(grounds.between(0, land.size.x), grounds.between(0, land.size.y))
   odds = Color.all.map(color => commonness(color, at, grounds.now))

@@ -1,21 +1,21 @@
 // What there is to know about one male.
-import ../rules/places { BirdId }
+import ../rules/places { MaleId }
 import ../rules/taste { is_fair_sight }
 import ../rules/trinkets { Color, TrinketId, color_of, kind_of }
 import ./courtship { Courtship }
 import ./errands { Errand }
 import ./grounds { Grounds }
 import ./male { Male }
-import ./names { name_of }
+import ./names { name_of_male }
 
 // `worths` has each color's worth as a percentage of the most that any can have, and `day` has the
 // percentage of his time that each pursuit has taken. `doing` leads up to the name of any
 // neighbor whom he's `spying_on`.
 pub data Portrait {
-  id: BirdId,
+  id: MaleId,
   name: Text,
   doing: Text,
-  spying_on: BirdId?,
+  spying_on: MaleId?,
   favorite: Color,
   worths: List<Int>,
   day: List<Int>,
@@ -30,7 +30,7 @@ pub fn Portrait.of(male: Male, grounds: Grounds, courtship: Courtship) -> Portra
   lifetime = max(male.time_spent.sum(), 1.0)
   Portrait {
     id: male.id,
-    name: name_of(male.id),
+    name: name_of_male(male.id),
     doing: about_trophy(male, grounds)
       else describe(male.errand, grounds.in_beak(male.id).map(noun) else "something"),
     spying_on: if male.errand is :spy(court, _) { court } else { none },

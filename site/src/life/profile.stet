@@ -1,5 +1,5 @@
 // What there is to know about one female.
-import ../rules/places { BirdId }
+import ../rules/places { MaleId }
 import ../rules/trinkets { Color }
 import ./courtship { Courtship, FemaleId }
 import ./female { Female, Mood, Verdict }
@@ -11,11 +11,11 @@ pub data Profile {
   id: FemaleId,
   name: Text,
   doing: Text,
-  host: BirdId,
+  host: MaleId,
   bars: List<Int>,
   verdict: Verdict?,
-  leader: (BirdId, Int)?,
-  chosen: BirdId?,
+  leader: (MaleId, Int)?,
+  chosen: MaleId?,
 }
 
 pub fn Profile.of(female: Female, courtship: Courtship) -> Profile {

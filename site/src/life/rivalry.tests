@@ -1,5 +1,5 @@
 // The males and the trophy. With `go_on` a male doesn't glance about, so a test knows each sight.
-import ../rules/places { BirdId }
+import ../rules/places { MaleId }
 import ../rules/trinkets { Color, Kind, TrinketId, color_of }
 import ./courtship { Courtship }
 import ./designs { Slot }
@@ -8,7 +8,7 @@ import ./female { furnish }
 import ./grounds { Grounds, counted_by, show }
 import ./land
 import ./male { Male, act, begin }
-import ./names { name_of }
+import ./names { name_of_male }
 import ./portrait { Portrait }
 import ./score { layout_of }
 import ./sowing
@@ -23,12 +23,12 @@ const outsider = 52
 expect land.neighbors[winner].has(rival) and land.neighbors[rival].has(outsider)
 expect not land.neighbors[winner].has(outsider)
 
-fn lose(edit grounds: Grounds, color: Color, kind: Kind, near: BirdId) -> TrinketId {
+fn lose(edit grounds: Grounds, color: Color, kind: Kind, near: MaleId) -> TrinketId {
   at = land.courts[near]
   grounds.scatter(color, kind, at, at, true) else panic("the tin is empty")
 }
 
-fn give(edit grounds: Grounds, bird: BirdId, color: Color, kind: Kind, slot: Slot) -> TrinketId {
+fn give(edit grounds: Grounds, bird: MaleId, color: Color, kind: Kind, slot: Slot) -> TrinketId {
   id = lose(edit grounds, color, kind, bird)
   expect grounds.make_in_place(id, :pick_up(bird))
   expect grounds.display(bird, land.courts[bird], slot)
@@ -54,7 +54,7 @@ fn bring_home(edit male: Male, color: Color, edit grounds: Grounds) -> Errand {
 }
 
 // A male has 30 reds and a white button, which is worth far less to him than anything else.
-fn with_button(bird: BirdId) -> (Grounds, Male, TrinketId) {
+fn with_button(bird: MaleId) -> (Grounds, Male, TrinketId) {
   var grounds = Grounds.new(1)
   furnish(edit grounds, bird, List.filled(30, Color.red))
   button = give(edit grounds, bird, :white, :button, 30)
@@ -63,7 +63,7 @@ fn with_button(bird: BirdId) -> (Grounds, Male, TrinketId) {
   (grounds, male, button)
 }
 
-fn farthest_red(grounds: Grounds, bird: BirdId) -> TrinketId? {
+fn farthest_red(grounds: Grounds, bird: MaleId) -> TrinketId? {
   grounds.in_court(bird).filter(id => color_of(id) == :red).max_by(id => grounds.pieces[id].slot)
 }
 
@@ -115,7 +115,7 @@ fn Scene.new(greens: Int = 0) -> Scene {
 }
 
 // He goes and looks into a court, and will try no other.
-fn Scene.spy(edit self, bird: BirdId, court: BirdId) -> Male {
+fn Scene.spy(edit self, bird: MaleId, court: MaleId) -> Male {
   var male = Male.new(bird, edit @grounds)
   begin(edit male, :spy(court, 0), edit @grounds)
   _ = go_on(edit male, edit @grounds)
@@ -123,7 +123,7 @@ fn Scene.spy(edit self, bird: BirdId, court: BirdId) -> Male {
 }
 
 // He takes the button from a court whose owner is out, and sets it down at home.
-fn Scene.steal_button(edit self, bird: BirdId, court: BirdId) -> Male {
+fn Scene.steal_button(edit self, bird: MaleId, court: MaleId) -> Male {
   @grounds.set_guarded(court, false)
   var male = @spy(bird, court)
   expect male.errand == :snatch(@button, court)
@@ -132,12 +132,12 @@ fn Scene.steal_button(edit self, bird: BirdId, court: BirdId) -> Male {
   male
 }
 
-fn Scene.bars(self, bird: BirdId) -> List<Int> {
+fn Scene.bars(self, bird: MaleId) -> List<Int> {
   Color.all.map(color => @grounds.society.minds[bird].taste.bar(color))
 }
 
 // The errands that he'd begin 40 raids with.
-fn Scene.raids(take self, bird: BirdId) -> List<Errand> {
+fn Scene.raids(take self, bird: MaleId) -> List<Errand> {
   List.filled_by(40, _ => raid(bird, 2, edit @grounds))
 }
 
@@ -180,8 +180,8 @@ test "the winner takes the trophy back, and only its story and the still life's 
   thefts = Story.of(scene.button, land.courts[winner], scene.grounds).chapters[2..]
   expect scene.courtship.gallery == [still]
     and thefts.map(chapter => chapter.words) == [
-      "Stolen by {name_of(rival)} from {name_of(winner)}",
-      "Stolen by {name_of(winner)} from {name_of(rival)}",
+      "Stolen by {name_of_male(rival)} from {name_of_male(winner)}",
+      "Stolen by {name_of_male(winner)} from {name_of_male(rival)}",
     ]
 }
 
@@ -219,7 +219,7 @@ type Reason = never_saw_it | found_it_gone | has_it | is_no_rival
 
 // Returns a male who has this reason not to go for the trophy, and the court that it's in or was
 // in.
-fn Scene.without_quarry(edit self, reason: Reason) -> (BirdId, BirdId) {
+fn Scene.without_quarry(edit self, reason: Reason) -> (MaleId, MaleId) {
   match reason {
     :never_saw_it => {}
     :found_it_gone => {
@@ -264,12 +264,12 @@ test "a rival fetches a loose trophy only if he'd fetch any other of its color" 
   expect (go_on(edit male, edit scene.grounds) == :fetch(loose)) == (color == :blue)
 }
 
-fn Scene.worth(self, bird: BirdId, color: Color) -> Int {
+fn Scene.worth(self, bird: MaleId, color: Color) -> Int {
   @grounds.society.minds[bird].taste.worth(color)
 }
 
 // He sets off to spy, and glances at a loose blue button that's worth four of his reds to him.
-fn Scene.tempt(edit self, bird: BirdId, court: BirdId) -> (Male, TrinketId) {
+fn Scene.tempt(edit self, bird: MaleId, court: MaleId) -> (Male, TrinketId) {
   while @worth(bird, :blue) < @worth(bird, :red) * 4 { show(edit @grounds, bird, [(:red, 1)]) }
   var male = Male.new(bird, edit @grounds)
   begin(edit male, :spy(court, 0), edit @grounds)
@@ -380,7 +380,7 @@ test "a trophy that was thrown out and is swept up is still the trophy, and its 
 
   story = Story.of(scene.button, at, scene.grounds)
   expect story.fame == "The trophy: Percy Ironbark's centerpiece on Day 1."
-  expect name_of(winner) == "Percy Ironbark" and story.whereabouts == "Back in your tin"
+  expect name_of_male(winner) == "Percy Ironbark" and story.whereabouts == "Back in your tin"
   expect story.chapters.last()?.words == "Swept up by you"
   expect Story.of(scene.glass, at, scene.grounds).fame is none
   expect Story.of(scene.button, at, scene.without_trophy().grounds).fame is none

@@ -1,5 +1,5 @@
 // What a court is worth to a female.
-import ../rules/places { BirdId }
+import ../rules/places { MaleId }
 import ../rules/taste { Taste }
 import ../rules/trinkets { Color, TrinketId, color_count, color_of }
 import ./designs { Slot, full_court, slot_position }
@@ -9,7 +9,7 @@ import ./grounds { Grounds }
 pub data Placed { trinket: TrinketId, slot: Slot }
 
 // Whether a layout has all that's in a court and nothing else, each at the spot where it lies.
-pub spec fn is_true_likeness(layout: [Placed], court: BirdId, grounds: Grounds) -> Bool {
+pub spec fn is_true_likeness(layout: [Placed], court: MaleId, grounds: Grounds) -> Bool {
   layout.size == grounds.society.ledger.count(:court(court))
     and (every id: TrinketId {
       (grounds.place_of(id) == :court(court)) == any placed in layout { placed.trinket == id }
@@ -20,7 +20,7 @@ pub spec fn is_true_likeness(layout: [Placed], court: BirdId, grounds: Grounds) 
     }
 }
 
-pub fn layout_of(court: BirdId, grounds: Grounds) -> List<Placed> {
+pub fn layout_of(court: MaleId, grounds: Grounds) -> List<Placed> {
   claim is_true_likeness(result, court, grounds)
 
   grounds.in_court(court).map(trinket => Placed { trinket, slot: grounds.pieces[trinket].slot })

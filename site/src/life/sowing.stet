@@ -1,6 +1,6 @@
 // What the viewer does with the tin.
 import shading { Vec2, vec2 }
-import ../rules/society { are_birds_left_alone }
+import ../rules/society { are_males_left_alone }
 import ../rules/trinkets { Color, Kind, color_of, kind_of, supply }
 import ./grounds { Grounds }
 import ./land
@@ -32,7 +32,7 @@ pub fn throw(edit grounds: Grounds, choice: Choice, at: Vec2, count: Int) -> ign
 
 // Takes back all of a color that no bird has claimed.
 pub fn sweep(edit grounds: Grounds, color: Color) {
-  claim are_birds_left_alone((old grounds).society, grounds.society)
+  claim are_males_left_alone((old grounds).society, grounds.society)
 
   for id in 0..supply {
     if color_of(id) == color and grounds.place_of(id) is :ground(_) {
@@ -49,7 +49,7 @@ pub fn Flood.of(choice: Choice) -> Flood { Flood { choice } }
 pub fn Flood.is_over(self) -> Bool { @fallen == flood_size }
 
 pub fn Flood.step(edit self, edit grounds: Grounds, seconds: F64) {
-  claim are_birds_left_alone((old grounds).society, grounds.society)
+  claim are_males_left_alone((old grounds).society, grounds.society)
 
   @seconds += seconds
   while not @is_over() and F64(@fallen) < @seconds * flood_per_second {

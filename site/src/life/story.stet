@@ -4,7 +4,7 @@ import ../rules/ledger { Deed }
 import ../rules/places { Place }
 import ../rules/trinkets { TrinketId, color_of, kind_of }
 import ./grounds { Grounds, spot_of }
-import ./names { name_of }
+import ./names { name_of_male }
 
 // There's a chapter for each deed. `stop` is where that deed led, or none if it led to the tin.
 pub data Chapter { key number: Int, words: Text, ago: Text, stop: Vec2?, is_theft: Bool }
@@ -64,9 +64,9 @@ fn describe(deed: Deed) -> Text {
   match (deed.from, deed.to) {
     (:people, _) => if by_viewer { "Scattered by you" } else { "Lost by a passer-by" }
     (_, :people) => if by_viewer { "Swept up by you" } else { "Tidied away by a passer-by" }
-    (:bird(owner), :bird(thief)) => "Stolen by {name_of(thief)} from {name_of(owner)}"
-    (:nobody, :bird(finder)) => "Found by {name_of(finder)}"
-    (:bird(owner), :nobody) => "Thrown out by {name_of(owner)}"
+    (:male(owner), :male(thief)) => "Stolen by {name_of_male(thief)} from {name_of_male(owner)}"
+    (:nobody, :male(finder)) => "Found by {name_of_male(finder)}"
+    (:male(owner), :nobody) => "Thrown out by {name_of_male(owner)}"
     (:nobody, :nobody) => panic("a deed has to change the owner")
   }
 }
@@ -75,15 +75,15 @@ fn whereabouts(place: Place) -> Text {
   match place {
     :tin(_) => "Back in your tin"
     :ground(_) => "Lying unclaimed"
-    :beak(bird) => "In {name_of(bird)}'s beak"
-    :court(bird) => "In {name_of(bird)}'s court"
+    :beak(bird) => "In {name_of_male(bird)}'s beak"
+    :court(bird) => "In {name_of_male(bird)}'s court"
   }
 }
 
 fn fame(trinket: TrinketId, grounds: Grounds) -> Text? {
   trophy = try grounds.trophy
   if trophy.trinket != trinket { return none }
-  "The trophy: {name_of(trophy.winner)}'s centerpiece on Day {trophy.day}."
+  "The trophy: {name_of_male(trophy.winner)}'s centerpiece on Day {trophy.day}."
 }
 
 fn ago(seconds: Int) -> Text {

@@ -36,7 +36,7 @@ test "a path calls at the court of each bird who has had the trinket, however he
   for id, entry in forest.grounds.society.ledger.entries {
     story = Story.of(id, forest.grounds.pieces[id].at, forest.grounds)
     for k in 1..entry.history.size {
-      :bird(owner) = entry.history[k].from else continue
+      :male(owner) = entry.history[k].from else continue
       stop = story.chapters[k - 1].stop else panic("an owner has no stop")
       expect (stop - land.courts[owner]).length() < 3.2
       if entry.history[k].is_theft() { stolen += 1 } else { thrown_out += 1 }

@@ -1,5 +1,5 @@
 // Yesterday's winning centerpiece, and the males who squabble over it.
-import ../rules/places { BirdId }
+import ../rules/places { MaleId }
 import ../rules/trinkets { TrinketId }
 import ./courtship { Courtship }
 import ./designs { full_court }
@@ -7,7 +7,7 @@ import ./land
 import ./score { Placed }
 
 // It was the centerpiece of this `winner`, on the `day` that he won.
-pub data Trophy { trinket: TrinketId, winner: BirdId, day: Int }
+pub data Trophy { trinket: TrinketId, winner: MaleId, day: Int }
 
 // Whether a trinket lies nearest the place of honor. Slot 31 is the spare.
 spec fn is_centerpiece(trinket: TrinketId, layout: [Placed]) -> Bool {
@@ -44,6 +44,6 @@ pub fn Trophy.of(courtship: Courtship) -> Trophy? {
   Trophy { trinket: centerpiece.trinket, winner, day: still.day }
 }
 
-pub fn Trophy.has_rival(self, bird: BirdId) -> Bool {
+pub fn Trophy.has_rival(self, bird: MaleId) -> Bool {
   bird == @winner or land.neighbors[@winner].has(bird)
 }

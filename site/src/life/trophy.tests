@@ -1,4 +1,4 @@
-import ../rules/places { bird_count }
+import ../rules/places { male_count }
 import ../rules/trinkets { Color }
 import ./score { Placed }
 
@@ -8,7 +8,7 @@ const red_petal = Int(Color.red) + 8
 const white_button = Int(Color.white)
 
 // Each trinket is given with its slot.
-fn win_day(edit courtship: Courtship, male: BirdId, layout: [(TrinketId, Int)]) {
+fn win_day(edit courtship: Courtship, male: MaleId, layout: [(TrinketId, Int)]) {
   courtship.record(0, male, 900, layout.map(((trinket, slot)) => Placed { trinket, slot }))
   courtship.turn_to(courtship.day + 1)
 }
@@ -44,9 +44,9 @@ test "each day's end names the trophy afresh, and an older still life gives none
 }
 
 test "the rivals are the winner and his neighbors, and he's a neighbor of each" {
-  for winner in 0..bird_count {
+  for winner in 0..male_count {
     trophy = Trophy { trinket: blue_button, winner, day: 1 }
-    for bird in 0..bird_count {
+    for bird in 0..male_count {
       expect trophy.has_rival(bird) == ((land.courts[bird] - land.courts[winner]).length() < 19)
       expect trophy.has_rival(bird) == (bird == winner or land.neighbors[bird].has(winner))
     }

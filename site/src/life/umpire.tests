@@ -1,6 +1,6 @@
 // The witness's notes on the squabble. He works out the trophy and the rivals for himself, and
 // keeps his own list of each male's looks into a court.
-import ../rules/places { BirdId, bird_count }
+import ../rules/places { MaleId, male_count }
 import ../rules/trinkets { TrinketId }
 import ./errands { Errand }
 import ./forest { Forest }
@@ -8,7 +8,7 @@ import ./land
 
 // `looks` has the latest last. `thefts` has how often the trophy was stolen on each day.
 pub type Umpire {
-  looks: List<List<(BirdId, List<TrinketId>)>> = List.filled(bird_count, []),
+  looks: List<List<(MaleId, List<TrinketId>)>> = List.filled(male_count, []),
   pub readonly thefts: Map<Int, Int> = Map(),
   pub readonly raids: Int = 0,
 }
@@ -16,7 +16,7 @@ pub type Umpire {
 pub fn Umpire.new() -> Umpire { Umpire {} }
 
 // The trophy, if there is one and this male is a rival.
-fn prize_for(bird: BirdId, forest: Forest) -> TrinketId? {
+fn prize_for(bird: MaleId, forest: Forest) -> TrinketId? {
   still = try forest.courtship.gallery.first_where(one => one.day == forest.courtship.day - 1)
   if (land.courts[bird] - land.courts[still.best.male]).length() >= 19 { return none }
   for slot in 0..31 {
@@ -28,20 +28,20 @@ fn prize_for(bird: BirdId, forest: Forest) -> TrinketId? {
   none
 }
 
-fn Umpire.court_to_raid(self, bird: BirdId, trophy: TrinketId, forest: Forest) -> BirdId? {
-  if forest.grounds.society.ledger.owner_of(trophy) == :bird(bird) { return none }
+fn Umpire.court_to_raid(self, bird: MaleId, trophy: TrinketId, forest: Forest) -> MaleId? {
+  if forest.grounds.society.ledger.owner_of(trophy) == :male(bird) { return none }
   @looks[bird].last_where(look => look.1.has(trophy))?.0
 }
 
 // A male has just had a turn, which was too short to finish this errand.
-pub fn Umpire.watch_trip(self, bird: BirdId, errand: Errand, forest: Forest) {
+pub fn Umpire.watch_trip(self, bird: MaleId, errand: Errand, forest: Forest) {
   :spy(court, _) = errand else return
   trophy = prize_for(bird, forest) else return
   expect @court_to_raid(bird, trophy, forest) != court or forest.males[bird].errand == errand
 }
 
 // A male has just had a turn, in which he finished the errand `done`.
-pub fn Umpire.watch(edit self, bird: BirdId, done: Errand, forest: Forest) {
+pub fn Umpire.watch(edit self, bird: MaleId, done: Errand, forest: Forest) {
   (grounds, next) = (forest.grounds, forest.males[bird].errand)
   if done is :spy(court, _) {
     @looks[bird].retain(look => look.0 != court)

@@ -1,7 +1,7 @@
 // A naturalist, who watches the forest and keeps his own record of it. He goes by the birds' bodies
 // and by where things lie, and then holds what the program says against his notes.
 import shading { Vec2 }
-import ../rules/places { BirdId, bird_count }
+import ../rules/places { MaleId, male_count }
 import ../rules/taste { Taste, memory_of }
 import ../rules/trinkets { Color, TrinketId, color_of }
 import ./body { Body }
@@ -84,7 +84,7 @@ pub fn Witness.check_act(edit self, outset: Outset, forest: Forest, seconds: F32
 // `most` of the loose trinkets around him catch his eye, and he sees those that he hadn't counted.
 pub fn Witness.check_loose_sight(
   edit self,
-  bird: BirdId,
+  bird: MaleId,
   at: Vec2,
   knew: [TrinketId],
   most: Int,
@@ -97,7 +97,7 @@ pub fn Witness.check_loose_sight(
   @check_sight(bird, sight, grounds)
 }
 
-fn Witness.check_sight(edit self, bird: BirdId, sight: [TrinketId], grounds: Grounds) {
+fn Witness.check_sight(edit self, bird: MaleId, sight: [TrinketId], grounds: Grounds) {
   @males[bird].check_sight(sight, grounds.society.minds[bird].taste)
   if not sight.is_empty() { @sights += 1 }
 }

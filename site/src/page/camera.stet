@@ -3,7 +3,7 @@ import shading { Camera2d, Vec2, clamp, vec2 }
 import extra/gestures { Motion }
 import ../art/brush { Lens }
 import ../life/land
-import ../rules/places { BirdId }
+import ../rules/places { MaleId }
 import ./clearing { Area, least_shift, roomiest }
 import ./marks { Mark }
 
@@ -151,7 +151,7 @@ fn Camera.clearing(self, areas: [Area], panels: [Area]) -> (Camera, Size) {
 
 // Brings all of a court, with its ring and its bower, clear of these panels. The view takes in its
 // `owner` too, unless there's too little room for both even from all the way out.
-pub fn Camera.framing(self, court: BirdId, owner: Vec2, panels: [Area]) -> Camera {
+pub fn Camera.framing(self, court: MaleId, owner: Vec2, panels: [Area]) -> Camera {
   corners = [land.courts[court] - vec2(4, 6), land.courts[court] + 4]
   room = roomiest(@window, panels, corners[1] - corners[0]) else return self
   inside = Area { low: room.low + room.size() * 0.08, high: room.high - room.size() * 0.08 }

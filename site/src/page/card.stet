@@ -1,12 +1,12 @@
 // The frame for whatever the viewer is watching.
 import icons { Icon }
-import ../rules/places { BirdId }
+import ../rules/places { MaleId }
 import ../rules/trinkets { Color }
 import ./attention
 import ./name { MaleName }
 
 // The subtitle ends with the male who's `named`, if there is one.
-pub view Card(title: Str, subtitle: Str, named: BirdId? = none, children: view()) {
+pub view Card(title: Str, subtitle: Str, named: MaleId? = none, children: view()) {
   <section class="card-of panel" aria-label={title} tabindex="-1" autofocus={attention.takes_focus}>
     <header>
       <hgroup>

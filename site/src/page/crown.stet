@@ -2,7 +2,7 @@
 import icons { Icon }
 import shading { Vec2, vec2 }
 import ../life/land
-import ../rules/places { BirdId }
+import ../rules/places { MaleId }
 import ./camera { Camera }
 import ./clearing { Area }
 import ./viewpoint
@@ -13,7 +13,7 @@ const rim: F32 = 2
 const point = Area { low: vec2(-7, 0), high: vec2(7, radius + 10) }
 
 // From far out it may lie over the `trinket` whose story is open, and then lets that show through.
-pub view Crown(winner: BirdId, trinket: Vec2?) {
+pub view Crown(winner: MaleId, trinket: Vec2?) {
   at = in_window(winner, viewpoint.camera)
   is_in_the_way =
     trinket is some(spot) and (viewpoint.camera.to_window(spot) - at).length() < radius * 2
@@ -32,13 +32,13 @@ pub view Crown(winner: BirdId, trinket: Vec2?) {
 }
 
 // Whether any of it is drawn over this point of the forest.
-pub fn covers(winner: BirdId, at: Vec2, camera: Camera) -> Bool {
+pub fn covers(winner: MaleId, at: Vec2, camera: Camera) -> Bool {
   offset = camera.to_window(at) - in_window(winner, camera)
   offset.length() <= radius + rim or point.holds(offset)
 }
 
 // All the way out in a short window, there may be no room above the top row of bowers.
-fn in_window(winner: BirdId, camera: Camera) -> Vec2 {
+fn in_window(winner: MaleId, camera: Camera) -> Vec2 {
   bower = camera.to_window(land.bower(winner))
   at = bower - vec2(0, 2 * camera.scale + radius * 1.5)
   if camera.can_zoom_out() { at } else { vec2(at.x, max(at.y, min(radius, bower.y))) }

@@ -1,6 +1,6 @@
 import extra/gestures { Motion }
 import ../looking { window_sizes }
-import ../rules/places { bird_count }
+import ../rules/places { male_count }
 
 test "with the whole forest in view, any winner's crown is in the window and by his bower" {
   (width, height) = each(window_sizes)
@@ -9,7 +9,7 @@ test "with the whole forest in view, any winner's crown is in the window and by 
     .zoomed(0)
     .after(Motion { x: 0.0, y: 0.0, dx: pull, dy: pull, scale: 1.0 })
     .zoomed(0)
-  for winner in 0..bird_count {
+  for winner in 0..male_count {
     (at, bower) = (in_window(winner, camera), camera.to_window(land.bower(winner)))
     expect 0 < at.x < F32(width) and radius <= at.y < F32(height)
     expect at.x == bower.x and 0 <= bower.y - at.y <= 25 + camera.scale * 2

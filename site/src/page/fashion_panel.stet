@@ -1,6 +1,6 @@
 // Which colors are in fashion, as a chart of the last five minutes, and who won yesterday.
 import ../life/fashion { Poll, polls_kept }
-import ../rules/places { bird_count }
+import ../rules/places { male_count }
 import ../rules/trinkets { Color }
 import ./attention
 import ./name { MaleName }
@@ -17,7 +17,7 @@ pub view FashionPanel() {
         " is prized"
       </h2>
       <svg
-        viewBox="0 0 {polls_kept - 1} {bird_count}"
+        viewBox="0 0 {polls_kept - 1} {male_count}"
         preserveAspectRatio="none"
         role="img"
         aria-label="How many males have prized each color"
@@ -26,7 +26,7 @@ pub view FashionPanel() {
           <polygon points={band(session.fashion.polls, color)} fill={color.css}/>
         }
       </svg>
-      <p class="hint">"{poll.votes[Int(leader)]} of {bird_count} males like it best."</p>
+      <p class="hint">"{poll.votes[Int(leader)]} of {male_count} males like it best."</p>
     }
     <div class="winner">
       <p>
@@ -62,7 +62,7 @@ fn band(polls: [Poll], color: Color) -> Text {
   var top = List<Text>(), bottom = List<Text>()
   for k, poll in polls {
     x = k * (polls_kept - 1) / max(polls.size - 1, 1)
-    floor = bird_count - poll.votes[..Int(color)].sum()
+    floor = male_count - poll.votes[..Int(color)].sum()
     top.push("{x},{floor - poll.votes[Int(color)]}")
     bottom.push("{x},{floor}")
   }

@@ -6,7 +6,7 @@ import widgets/list_keys
 import ../art/still_life { frame_of }
 import ../life/courtship { Dance, StillLife }
 import ../life/designs { full_court, slot_position }
-import ../life/names { name_of }
+import ../life/names { name_of_male }
 import ../life/score { Placed }
 import ../rules/trinkets { color_of, kind_of }
 import ./attention
@@ -79,7 +79,7 @@ view Picture(day: Int, visit: Dance) {
   <div
     class="picture"
     role="toolbar"
-    aria-label="{name_of(visit.male)}'s court on day {day}"
+    aria-label="{name_of_male(visit.male)}'s court on day {day}"
     on.keydown={press_key(event)}
   >
     <canvas aria-hidden="true" on.mount={@screen = element}></canvas>

@@ -1,11 +1,11 @@
 // A bird's name, which takes the viewer to that bird.
 import ../life/courtship { FemaleId }
-import ../life/names { name_of, name_of_female }
-import ../rules/places { BirdId }
+import ../life/names { name_of_female, name_of_male }
+import ../rules/places { MaleId }
 import ./attention
 
-pub view MaleName(id: BirdId) {
-  <button class="link name" on.click={attention.go_to(:male(id))}>{name_of(id)}</button>
+pub view MaleName(id: MaleId) {
+  <button class="link name" on.click={attention.go_to(:male(id))}>{name_of_male(id)}</button>
 }
 
 pub view FemaleName(id: FemaleId) {

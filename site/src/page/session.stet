@@ -9,7 +9,7 @@ import ../life/fashion { Fashion }
 import ../life/forest { Forest }
 import ../life/sowing { Choice, handful_size }
 import ../life/story
-import ../rules/places { BirdId }
+import ../rules/places { MaleId }
 import ../rules/trinkets { Color, TrinketId }
 import ./attention
 import ./crown
@@ -38,7 +38,7 @@ var scenery: Scenery? = none
 
 // The panels show these copies of parts of the forest.
 pub var fashion = Fashion.new()
-pub var winner: BirdId? = none
+pub var winner: MaleId? = none
 pub var trophy: TrinketId? = none
 pub var gallery: List<StillLife> = []
 pub var stock = 0

@@ -6,14 +6,14 @@ import ../art/treasures { Treasure, drawn }
 import ../life/courtship { FemaleId }
 import ../life/forest { Forest }
 import ../life/land
-import ../rules/places { BirdId }
+import ../rules/places { MaleId }
 import ../rules/trinkets { TrinketId }
 
 // A touch can miss by this many CSS pixels, up to so many of the forest's units.
 const slack: F32 = 7
 const max_slack: F32 = 0.4
 
-pub type Subject = trinket(TrinketId) | male(BirdId) | female(FemaleId)
+pub type Subject = trinket(TrinketId) | male(MaleId) | female(FemaleId)
 
 // It's whatever is drawn at that very point, or else what's near. Touching a male's court or his
 // bower is as good as touching him, and so is the ring round the trophy for it. `scale` is the
@@ -54,7 +54,7 @@ pub fn position_of(id: TrinketId, forest: Forest) -> Vec2 {
   drawn(id, forest)?.at else forest.grounds.pieces[id].at
 }
 
-fn bird_of(id: BirdId, forest: Forest) -> Bird {
+fn bird_of(id: MaleId, forest: Forest) -> Bird {
   Bird.of(forest.males[id].body, id, forest.grounds.now)
 }
 

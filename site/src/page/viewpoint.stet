@@ -2,7 +2,7 @@
 import browser
 import shading { Vec2, vec2 }
 import extra/gestures { Motion }
-import ../rules/places { BirdId }
+import ../rules/places { MaleId }
 import ./camera { Camera }
 import ./clearing { Area }
 import ./marks { Mark }
@@ -43,7 +43,7 @@ pub fn track(marks: [Mark]) {
   (@goal, @last_seen) = (@camera.showing(marks, in_the_way), (@camera, marks[0]))
 }
 
-pub fn track_court(court: BirdId, owner: Vec2) {
+pub fn track_court(court: MaleId, owner: Vec2) {
   if @is_tracking { @goal = @camera.framing(court, owner, panels()) }
 }
 

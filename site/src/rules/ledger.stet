@@ -8,7 +8,7 @@ pub data Occasion { second: Int, x: Int, y: Int, is_viewers_doing: Bool = false 
 // A change of owner.
 pub data Deed { from: Owner, to: Owner, occasion: Occasion }
 
-pub fn Deed.is_theft(self) -> Bool { @from is :bird(_) and @to is :bird(_) }
+pub fn Deed.is_theft(self) -> Bool { @from is :male(_) and @to is :male(_) }
 
 pub data Entry { place: Place, history: List<Deed> }
 

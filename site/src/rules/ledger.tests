@@ -6,8 +6,8 @@ test "a trinket's history has each change of owner, but not a move from beak to 
   for place in route { ledger.transfer(42, place, noon) }
 
   history = ledger.entries[42].history
-  expect history.map(deed => deed.from) == [:people, :nobody, :bird(3)]
-  expect history.map(deed => deed.to) == [:nobody, :bird(3), :bird(9)]
+  expect history.map(deed => deed.from) == [:people, :nobody, :male(3)]
+  expect history.map(deed => deed.to) == [:nobody, :male(3), :male(9)]
   expect ledger.contents(:court(9)).has(42) and ledger.contents(:court(3)).size == 0
 }
 

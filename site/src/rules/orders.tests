@@ -1,6 +1,6 @@
 // The first male whose order has one color before another.
-pub fn male_who_puts(color: Color, before: Color) -> BirdId {
-  for bird in 0..bird_count {
+pub fn male_who_puts(color: Color, before: Color) -> MaleId {
+  for bird in 0..male_count {
     if order_of(bird).first_where(one => one == color or one == before) == color { return bird }
   }
 

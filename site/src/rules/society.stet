@@ -2,7 +2,7 @@
 // can move a trinket only by `Society.make`, so its rules hold however the birds behave.
 import ./ledger { Deed, Ledger, Occasion }
 import ./orders { order_of }
-import ./places { BirdId, PatchId, Place, bird_count }
+import ./places { MaleId, PatchId, Place, male_count }
 import ./taste { Taste, is_fair_sight, is_taken_in }
 import ./trinkets { Color, TrinketId, color_of }
 
@@ -10,22 +10,22 @@ pub const court_capacity = 32
 
 // `sightings` has what he last saw in each court that he has looked into, with the latest look
 // last. It may have gone since.
-pub data Mind { taste: Taste, sightings: Map<BirdId, Set<TrinketId>> }
+pub data Mind { taste: Taste, sightings: Map<MaleId, Set<TrinketId>> }
 
 pub type Move =
   | scatter(PatchId)
   | sweep_up
-  | pick_up(BirdId)
-  | steal(BirdId)
-  | display(BirdId)
-  | lift(BirdId)
-  | drop(BirdId, PatchId)
+  | pick_up(MaleId)
+  | steal(MaleId)
+  | display(MaleId)
+  | lift(MaleId)
+  | drop(MaleId, PatchId)
 
 pub type Society {
   pub readonly ledger: Ledger,
   pub readonly minds: List<Mind>,
   pub readonly is_guarded: List<Bool>,
-} where minds.size == bird_count and is_guarded.size == bird_count
+} where minds.size == male_count and is_guarded.size == male_count
   // Nothing but a sight changes what a bird knows or likes.
   claim every method except [glimpse, look_into] { identical(@minds, old @minds) }
   // A beak holds one trinket at most, so nothing that's carried is hidden behind another.
@@ -37,20 +37,20 @@ pub type Society {
   }
 
 pub fn Society.new() -> Society {
-  claim every bird: BirdId { result.minds[bird].sightings.is_empty() }
+  claim every bird: MaleId { result.minds[bird].sightings.is_empty() }
   claim every id: TrinketId { result.ledger.place_of(id) is :tin(_) }
 
   Society {
     ledger: Ledger.new(),
-    minds: List.filled(bird_count, Mind { taste: Taste.new(), sightings: Map() }),
-    is_guarded: List.filled(bird_count, true),
+    minds: List.filled(male_count, Mind { taste: Taste.new(), sightings: Map() }),
+    is_guarded: List.filled(male_count, true),
   }
 }
 
-pub fn Society.set_guarded(edit self, court: BirdId, is_guarded: Bool) {
+pub fn Society.set_guarded(edit self, court: MaleId, is_guarded: Bool) {
   claim identical(self, Society { ..old self, is_guarded: @is_guarded })
   claim @is_guarded[court] == is_guarded
-  claim every other: BirdId {
+  claim every other: MaleId {
     other == court or @is_guarded[other] == (old @is_guarded)[other]
   }
 
@@ -59,19 +59,19 @@ pub fn Society.set_guarded(edit self, court: BirdId, is_guarded: Bool) {
 
 // ## Seeing
 
-pub fn Society.worth(self, bird: BirdId, id: TrinketId) -> Int {
+pub fn Society.worth(self, bird: MaleId, id: TrinketId) -> Int {
   @minds[bird].taste.worth(color_of(id))
 }
 
 // Whether no color is worth more to a bird than this one.
-spec fn Society.is_dearest(self, bird: BirdId, color: Color) -> Bool {
+spec fn Society.is_dearest(self, bird: MaleId, color: Color) -> Bool {
   every other: Color {
     @minds[bird].taste.worth(color) >= @minds[bird].taste.worth(other)
   }
 }
 
 // The color that's worth most to him, and of several that are tied, the first in his own order.
-pub fn Society.favorite(self, bird: BirdId) -> Color {
+pub fn Society.favorite(self, bird: MaleId) -> Color {
   claim @is_dearest(bird, result)
   claim order_of(bird).first_where(color => @is_dearest(bird, color)) == result
 
@@ -80,7 +80,7 @@ pub fn Society.favorite(self, bird: BirdId) -> Color {
 }
 
 // The same tie always gives him the same favorite, whatever he has seen in between.
-pub proof fn a_tie_ends_the_same_way(earlier: Society, later: Society, bird: BirdId) {
+pub proof fn a_tie_ends_the_same_way(earlier: Society, later: Society, bird: MaleId) {
   require every color: Color {
     earlier.is_dearest(bird, color) == later.is_dearest(bird, color)
   }
@@ -89,19 +89,19 @@ pub proof fn a_tie_ends_the_same_way(earlier: Society, later: Society, bird: Bir
 }
 
 // Whether every bird but this one knows and likes just what he did before.
-pub spec fn are_others_unmoved(before: Society, bird: BirdId, after: Society) -> Bool {
-  every other: BirdId {
+pub spec fn are_others_unmoved(before: Society, bird: MaleId, after: Society) -> Bool {
+  every other: MaleId {
     other == bird or identical(after.minds[other], before.minds[other])
   }
 }
 
 // The bird sees some trinkets together, which he won't remember except by their colors.
-pub fn Society.glimpse(edit self, bird: BirdId, sight: [TrinketId]) {
+pub fn Society.glimpse(edit self, bird: MaleId, sight: [TrinketId]) {
   claim identical(self, Society { ..old self, minds: @minds })
   claim is_fair_sight((old @minds)[bird].taste, sight.map(color_of), @minds[bird].taste)
   claim is_taken_in((old @minds)[bird].taste, sight.map(color_of), @minds[bird].taste)
   claim are_others_unmoved(old self, bird, self)
-  claim every any_bird: BirdId {
+  claim every any_bird: MaleId {
     @minds[any_bird].sightings == (old @minds)[any_bird].sightings
   }
 
@@ -109,7 +109,7 @@ pub fn Society.glimpse(edit self, bird: BirdId, sight: [TrinketId]) {
 }
 
 // The bird sees all that's in a court, which replaces what he remembered of it.
-pub fn Society.look_into(edit self, bird: BirdId, court: BirdId) {
+pub fn Society.look_into(edit self, bird: MaleId, court: MaleId) {
   spec sight = old @ledger.contents(:court(court)).keys().map(color_of)
 
   claim identical(self, Society { ..old self, minds: @minds })
@@ -117,7 +117,7 @@ pub fn Society.look_into(edit self, bird: BirdId, court: BirdId) {
     @has_seen(bird, id, court) == (@ledger.place_of(id) == :court(court))
   }
 
-  claim every other: BirdId {
+  claim every other: MaleId {
     other == court or @minds[bird].sightings.get(other) == (old @minds)[bird].sightings.get(other)
   }
 
@@ -132,22 +132,22 @@ pub fn Society.look_into(edit self, bird: BirdId, court: BirdId) {
   @minds[bird].taste.see(on_show.keys().map(color_of))
 }
 
-pub fn Society.has_seen(self, bird: BirdId, id: TrinketId, court: BirdId) -> Bool {
+pub fn Society.has_seen(self, bird: MaleId, id: TrinketId, court: MaleId) -> Bool {
   @minds[bird].sightings.get(court) is some(seen) and seen.has(id)
 }
 
 // Of the courts where he remembers a trinket, the one that he looked into last.
-pub fn Society.last_seen_in(self, bird: BirdId, id: TrinketId) -> BirdId? {
+pub fn Society.last_seen_in(self, bird: MaleId, id: TrinketId) -> MaleId? {
   claim match result {
     some(court) => @has_seen(bird, id, court)
-    none => every court: BirdId { not @has_seen(bird, id, court) }
+    none => every court: MaleId { not @has_seen(bird, id, court) }
   }
 
   @minds[bird].sightings.keys().last_where(court => @has_seen(bird, id, court))
 }
 
 // The trinket that a thief most wants from a court. He goes by his memory, and not by what's there.
-pub fn Society.coveted(self, thief: BirdId, court: BirdId) -> TrinketId? {
+pub fn Society.coveted(self, thief: MaleId, court: MaleId) -> TrinketId? {
   claim if result is some(id) { @has_seen(thief, id, court) }
   claim every id: TrinketId {
     if @has_seen(thief, id, court) {
@@ -161,11 +161,11 @@ pub fn Society.coveted(self, thief: BirdId, court: BirdId) -> TrinketId? {
 
 // ## Moving trinkets
 
-fn Society.is_beak_free(self, bird: BirdId) -> Bool { @ledger.count(:beak(bird)) == 0 }
+fn Society.is_beak_free(self, bird: MaleId) -> Bool { @ledger.count(:beak(bird)) == 0 }
 
-fn Society.has_room(self, court: BirdId) -> Bool { @ledger.count(:court(court)) < court_capacity }
+fn Society.has_room(self, court: MaleId) -> Bool { @ledger.count(:court(court)) < court_capacity }
 
-fn Society.can_steal(self, thief: BirdId, loot: TrinketId, court: BirdId) -> Bool {
+fn Society.can_steal(self, thief: MaleId, loot: TrinketId, court: MaleId) -> Bool {
   thief != court and not @is_guarded[court] and @has_seen(thief, loot, court)
 }
 
@@ -185,11 +185,11 @@ pub fn Society.destination(self, trinket: TrinketId, move: Move) -> Place? {
 }
 
 // Whether the birds know, like, guard and own just what they did before.
-pub spec fn are_birds_left_alone(before: Society, after: Society) -> Bool {
+pub spec fn are_males_left_alone(before: Society, after: Society) -> Bool {
   identical(after.minds, before.minds)
     and after.is_guarded == before.is_guarded
     and every id: TrinketId {
-      if before.ledger.owner_of(id) is :bird(_) or after.ledger.owner_of(id) is :bird(_) {
+      if before.ledger.owner_of(id) is :male(_) or after.ledger.owner_of(id) is :male(_) {
         after.ledger.entries[id] == before.ledger.entries[id]
       }
     }
@@ -216,7 +216,7 @@ pub fn Society.make(edit self, trinket: TrinketId, move: Move, occasion: Occasio
 
   // An owner loses nothing from his court while he guards it, or to a bird who hasn't seen it
   // there.
-  claim if was is :court(court) and @ledger.owner_of(trinket) != :bird(court) {
+  claim if was is :court(court) and @ledger.owner_of(trinket) != :male(court) {
     not @is_guarded[court]
       and @ledger.place_of(trinket) is :beak(thief)
       and @has_seen(thief, trinket, court)
@@ -242,10 +242,10 @@ pub fn Society.make(edit self, trinket: TrinketId, move: Move, occasion: Occasio
   }
 
   // People move only what no bird owns.
-  claim if move is :scatter(_) | :sweep_up { are_birds_left_alone(old self, self) }
+  claim if move is :scatter(_) | :sweep_up { are_males_left_alone(old self, self) }
 
   // Nothing is snatched from a beak.
-  claim if was is :beak(holder) and @ledger.owner_of(trinket) != :bird(holder) {
+  claim if was is :beak(holder) and @ledger.owner_of(trinket) != :male(holder) {
     move is :drop(bird, _) and bird == holder
   }
 

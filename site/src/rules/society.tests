@@ -11,7 +11,7 @@ const other_red = 11
 const owner = 5
 const thief = 6
 
-fn give(edit society: Society, bird: BirdId, trinket: TrinketId) -> Bool {
+fn give(edit society: Society, bird: MaleId, trinket: TrinketId) -> Bool {
   society.make(trinket, :scatter(0), noon)
     and society.make(trinket, :pick_up(bird), noon)
     and society.make(trinket, :display(bird), noon)
@@ -34,7 +34,7 @@ test "a thief takes the rarest thing that he has seen, once the owner has left" 
   expect not society.make(blue, :steal(thief), noon)
   society.set_guarded(owner, false)
   expect society.make(blue, :steal(thief), noon)
-  expect society.ledger.entries[blue].history.last()?.to == Owner.bird(thief)
+  expect society.ledger.entries[blue].history.last()?.to == Owner.male(thief)
 }
 
 test "he neither wants nor can take what arrived after he looked" {
@@ -77,7 +77,7 @@ test "the viewer can't sweep up what a bird owns, and a neighbor can't lift it" 
 }
 
 // Shows a bird so many things of each color, in turn.
-pub fn show(edit society: Society, bird: BirdId, past: [(Color, Int)]) {
+pub fn show(edit society: Society, bird: MaleId, past: [(Color, Int)]) {
   for (color, count) in past { society.glimpse(bird, List.filled(count, Int(color))) }
 }
 
@@ -116,13 +116,13 @@ test "with a full memory, a court of every color or of none changes no color's w
 }
 
 // Shows a bird one thing of every color but these, which leaves them tied as his dearest.
-pub fn show_all_but(edit society: Society, bird: BirdId, unseen: [Color]) {
+pub fn show_all_but(edit society: Society, bird: MaleId, unseen: [Color]) {
   society.glimpse(bird, Color.all.filter(color => not unseen.has(color)).map(color => Int(color)))
 }
 
 test "his favorite is the color that he has seen least, and of several, the first in his order" {
   var society = Society.new()
-  for bird in 0..bird_count {
+  for bird in 0..male_count {
     order = order_of(bird)
     for color in order {
       expect society.favorite(bird) == color
