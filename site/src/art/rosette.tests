@@ -6,8 +6,8 @@ test "the mark is on the trophy in a court or in a beak, wherever the rivals tak
   id = forest.grounds.trophy?.trinket else panic("there's no trophy")
   while forest.courtship.day == 2 {
     mark = Rosette.of(forest, 0.03) else panic("it isn't marked")
-    if forest.grounds.place_of(id) is :beak(bird) {
-      expect mark.at == Bird.of(forest.males[bird].body, bird, forest.grounds.now).beak()
+    if forest.grounds.place_of(id) is :beak(male) {
+      expect mark.at == Bird.of(forest.males[male].body, male, forest.grounds.now).beak()
       carried += 1
     } else if forest.grounds.pieces[id].progress(forest.grounds.now) == 1 {
       expect mark.at == forest.grounds.pieces[id].at

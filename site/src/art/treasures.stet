@@ -42,8 +42,8 @@ pub fn lying(id: TrinketId, grounds: Grounds) -> Treasure? {
 
 // A trinket that's lying anywhere, or is in a beak.
 pub fn drawn(id: TrinketId, forest: Forest) -> Treasure? {
-  :beak(bird) = forest.grounds.place_of(id) else return lying(id, forest.grounds)
-  Treasure.of(id, Bird.of(forest.males[bird].body, bird, forest.grounds.now).beak())
+  :beak(male) = forest.grounds.place_of(id) else return lying(id, forest.grounds)
+  Treasure.of(id, Bird.of(forest.males[male].body, male, forest.grounds.now).beak())
 }
 
 // They're in the order of their numbers, so a higher one is drawn over a lower.

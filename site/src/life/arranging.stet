@@ -11,10 +11,10 @@ pub type Plan { actual: List<Color?>, wanted: List<Color?>, shown: List<(Slot, T
 
 // The plan has room for what he's carrying too. The other bands keep the order that they're in,
 // since he'd never finish if they followed every small change in his taste.
-pub fn Plan.of(grounds: Grounds, bird: MaleId) -> Plan {
+pub fn Plan.of(grounds: Grounds, male: MaleId) -> Plan {
   var actual = List.filled<Color?>(court_capacity, none), shown = List<(Slot, TrinketId)>()
   var counts = [0; color_count], slot_sums = [0; color_count]
-  for id in grounds.in_court(bird) + grounds.society.ledger.contents(:beak(bird)).keys() {
+  for id in grounds.in_court(male) + grounds.society.ledger.contents(:beak(male)).keys() {
     (slot, color) = (grounds.pieces[id].slot, color_of(id))
     counts[Int(color)] += 1
     slot_sums[Int(color)] += slot
@@ -24,7 +24,7 @@ pub fn Plan.of(grounds: Grounds, bird: MaleId) -> Plan {
     }
   }
 
-  favorite = grounds.society.favorite(bird)
+  favorite = grounds.society.favorite(male)
   bands = Color.all.sorted_by(color => {
     if color == favorite { -1 } else { slot_sums[Int(color)] * 100 / max(counts[Int(color)], 1) }
   })
@@ -56,24 +56,24 @@ pub fn Plan.slot_for(self, color: Color) -> Slot? {
 }
 
 // What he'd ever part with, of all that's in his court. A rival keeps the trophy.
-pub fn expendable(grounds: Grounds, bird: MaleId) -> List<TrinketId> {
-  trophy = grounds.trophy_for(bird)
-  grounds.in_court(bird).filter(id => id != trophy)
+pub fn expendable(grounds: Grounds, male: MaleId) -> List<TrinketId> {
+  trophy = grounds.trophy_for(male)
+  grounds.in_court(male).filter(id => id != trophy)
 }
 
 // The trinket that he'd part with first. Of those that are worth the same, it's the farthest out.
-pub fn least_loved(grounds: Grounds, bird: MaleId) -> TrinketId? {
+pub fn least_loved(grounds: Grounds, male: MaleId) -> TrinketId? {
   claim never uses order_of
   claim if result is some(id) {
-    grounds.place_of(id) == :court(bird) and not is_trophy_to(bird, id, grounds)
+    grounds.place_of(id) == :court(male) and not is_trophy_to(male, id, grounds)
   }
 
   claim every other: TrinketId {
-    if grounds.place_of(other) == :court(bird) and not is_trophy_to(bird, other, grounds) {
-      result is some(id) and grounds.society.worth(bird, id) <= grounds.society.worth(bird, other)
+    if grounds.place_of(other) == :court(male) and not is_trophy_to(male, other, grounds) {
+      result is some(id) and grounds.society.worth(male, id) <= grounds.society.worth(male, other)
     }
   }
 
-  expendable(grounds, bird)
-    .min_by(id => (grounds.society.worth(bird, id), -grounds.pieces[id].slot))
+  expendable(grounds, male)
+    .min_by(id => (grounds.society.worth(male, id), -grounds.pieces[id].slot))
 }

@@ -1,4 +1,4 @@
-// What a male may do in one turn, going by where the birds' bodies are. Only claims use these. They
+// What a male may do in one turn, going by where the males' bodies are. Only claims use these. They
 // give their own distances, so that a slip in the code's can't change them too.
 import shading { Vec2, vec2 }
 import ../rules/places { MaleId }
@@ -14,38 +14,38 @@ pub spec fn is_inside_ring(at: Vec2, court: MaleId) -> Bool {
 
 pub spec fn is_beside(at: Vec2, court: MaleId) -> Bool { (at - land.courts[court]).length() <= 4.2 }
 
-// Whether a bird took in a fair sight of all that's in a court.
-pub spec fn has_looked_into(before: Society, bird: MaleId, court: MaleId, after: Society) -> Bool {
+// Whether a male took in a fair sight of all that's in a court.
+pub spec fn has_looked_into(before: Society, male: MaleId, court: MaleId, after: Society) -> Bool {
   sight = before.ledger.contents(:court(court)).keys().map(color_of)
-  (was, now) = (before.minds[bird].taste, after.minds[bird].taste)
+  (was, now) = (before.minds[male].taste, after.minds[male].taste)
   is_fair_sight(was, sight, now) and is_taken_in(was, sight, now)
 }
 
-// Whether a bird who's `at` a point took in a fair sight of loose trinkets that lie near him.
-pub spec fn has_looked_around(before: Grounds, bird: MaleId, at: Vec2, after: Grounds) -> Bool {
-  is_fair_notice(before, bird, after)
-    and every id in newly_known(before, bird, after) { before.lies_near(id, at, 7) }
+// Whether a male who's `at` a point took in a fair sight of loose trinkets that lie near him.
+pub spec fn has_looked_around(before: Grounds, male: MaleId, at: Vec2, after: Grounds) -> Bool {
+  is_fair_notice(before, male, after)
+    and every id in newly_known(before, male, after) { before.lies_near(id, at, 7) }
 }
 
-// Whether a bird who's `at` a point has learned nothing about any court that he isn't beside.
+// Whether a male who's `at` a point has learned nothing about any court that he isn't beside.
 pub spec fn has_looked_only_nearby(
   before: Society,
-  bird: MaleId,
+  male: MaleId,
   at: Vec2,
   after: Society,
 ) -> Bool {
   every court: MaleId {
     is_beside(at, court)
-      or after.minds[bird].sightings.get(court) == before.minds[bird].sightings.get(court)
+      or after.minds[male].sightings.get(court) == before.minds[male].sightings.get(court)
   }
 }
 
-// Whether a trinket has kept its owner, or else this bird has just taken it up from under his beak
+// Whether a trinket has kept its owner, or else this male has just taken it up from under his beak
 // or let it go, and its deed says when and where.
 pub spec fn is_kept_or_handled(
   before: Grounds,
   id: TrinketId,
-  bird: MaleId,
+  male: MaleId,
   beak: Vec2,
   after: Grounds,
 ) -> Bool {
@@ -55,42 +55,42 @@ pub spec fn is_kept_or_handled(
   if entry.place == was.place { return true }
   match was.place {
     :tin(_) => false
-    :ground(_) | :court(_) => entry.place == :beak(bird) and (lay - beak).length() < 0.3
-    :beak(holder) => holder == bird and match entry.place {
+    :ground(_) | :court(_) => entry.place == :beak(male) and (lay - beak).length() < 0.3
+    :beak(holder) => holder == male and match entry.place {
       :ground(_) => entry.history.last() is some(deed) and is_at(deed.occasion, beak)
-      else => entry.place == :court(bird)
+      else => entry.place == :court(male)
     }
   }
 }
 
-// Whether a bird who's `at` a point has moved no trinket but by his beak, on one side or the other.
-spec fn has_used_only_his_beak(before: Grounds, bird: MaleId, at: Vec2, after: Grounds) -> Bool {
+// Whether a male who's `at` a point has moved no trinket but by his beak, on one side or the other.
+spec fn has_used_only_his_beak(before: Grounds, male: MaleId, at: Vec2, after: Grounds) -> Bool {
   every id: TrinketId {
-    is_kept_or_handled(before, id, bird, at + vec2(1, 0), after)
-      or is_kept_or_handled(before, id, bird, at + vec2(-1, 0), after)
+    is_kept_or_handled(before, id, male, at + vec2(1, 0), after)
+      or is_kept_or_handled(before, id, male, at + vec2(-1, 0), after)
   }
 }
 
 // Whether he has taken from his neighbors' courts only what he had seen there, and only if they
 // were marked as unguarded.
-pub spec fn has_stolen_only_fairly(before: Society, bird: MaleId, after: Society) -> Bool {
+pub spec fn has_stolen_only_fairly(before: Society, male: MaleId, after: Society) -> Bool {
   every id: TrinketId {
     if before.ledger.place_of(id) is :court(court)
-        and court != bird
+        and court != male
         and after.ledger.place_of(id) != :court(court) {
-      before.has_seen(bird, id, court) and not before.is_guarded[court]
+      before.has_seen(male, id, court) and not before.is_guarded[court]
     }
   }
 }
 
 // `at` is where his body has got to.
-pub spec fn is_fair_turn(before: Grounds, bird: MaleId, at: Vec2, after: Grounds) -> Bool {
-  after.society.is_guarded[bird] == is_inside_ring(at, bird)
+pub spec fn is_fair_turn(before: Grounds, male: MaleId, at: Vec2, after: Grounds) -> Bool {
+  after.society.is_guarded[male] == is_inside_ring(at, male)
     and (every other: MaleId {
-      other == bird or after.society.is_guarded[other] == before.society.is_guarded[other]
+      other == male or after.society.is_guarded[other] == before.society.is_guarded[other]
     })
-    and are_others_unmoved(before.society, bird, after.society)
-    and has_looked_only_nearby(before.society, bird, at, after.society)
-    and has_used_only_his_beak(before, bird, at, after)
-    and has_stolen_only_fairly(before.society, bird, after.society)
+    and are_others_unmoved(before.society, male, after.society)
+    and has_looked_only_nearby(before.society, male, at, after.society)
+    and has_used_only_his_beak(before, male, at, after)
+    and has_stolen_only_fairly(before.society, male, after.society)
 }

@@ -12,8 +12,8 @@ pub const full_court = court_capacity - 1
 
 pub type Design = rings | sunflower | spiral | pinwheel | fan | wreath | twins
 
-pub fn design_of(bird: MaleId) -> Design {
-  Design.all[(random(bird + 5000) * F32(Design.all.size)).to_int_clamped(0, Design.all.size - 1)]
+pub fn design_of(male: MaleId) -> Design {
+  Design.all[(random(male + 5000) * F32(Design.all.size)).to_int_clamped(0, Design.all.size - 1)]
 }
 
 pub fn slot_position(court: MaleId, slot: Slot) -> Vec2 {

@@ -26,8 +26,8 @@ pub type Diary {
 // He takes the males' word for what they saw before he came.
 pub fn Diary.of(grounds: Grounds) -> Diary {
   var spied = Map<(MaleId, MaleId), List<TrinketId>>()
-  for bird, mind in grounds.society.minds {
-    for court, seen in mind.sightings { spied[(bird, court)] = seen.keys() }
+  for male, mind in grounds.society.minds {
+    for court, seen in mind.sightings { spied[(male, court)] = seen.keys() }
   }
 
   entries = grounds.society.ledger.entries
@@ -65,24 +65,24 @@ pub fn Diary.watch_people(edit self, grounds: Grounds, by_viewer: Bool) {
 
 // Notes what a male has just done.
 pub fn Diary.watch_male(edit self, outset: Outset, forest: Forest) {
-  (bird, body, grounds) = (outset.male.id, outset.body, forest.grounds)
+  (male, body, grounds) = (outset.male.id, outset.body, forest.grounds)
   if outset.male.errand is :spy(court, _) and body.is_done() {
-    @spied[(bird, court)] = grounds.in_court(court)
+    @spied[(male, court)] = grounds.in_court(court)
   }
 
-  if grounds.in_beak(bird) == outset.held { return }
+  if grounds.in_beak(male) == outset.held { return }
   if outset.held is some(id) {
-    expect (body.at - land.courts[bird]).length() < 4
+    expect (body.at - land.courts[male]).length() < 4
     @note(id, body.reach(), false, grounds)
 
     // Setting it down may have flicked another aside.
-    for other in grounds.in_court(bird) { @points[other] = grounds.pieces[other].at }
+    for other in grounds.in_court(male) { @points[other] = grounds.pieces[other].at }
   }
 
-  if grounds.in_beak(bird) is some(id) {
+  if grounds.in_beak(male) is some(id) {
     expect (@points[id] - body.reach()).length() < 0.3
-    if @places[id] is :court(court) and court != bird {
-      expect @spied.get((bird, court)) is some(seen) and seen.has(id)
+    if @places[id] is :court(court) and court != male {
+      expect @spied.get((male, court)) is some(seen) and seen.has(id)
       expect (body.at - land.courts[court]).length() < 4.2
       expect (forest.males[court].body.at - land.courts[court]).length() > 4
       @thefts += 1

@@ -39,72 +39,72 @@ pub fn Errand.can_wait(self) -> Bool {
 }
 
 // Returns none if he's free to choose what to do next.
-pub fn Errand.finish(self, bird: MaleId, body: Body, edit grounds: Grounds) -> Errand? {
-  claim are_others_unmoved((old grounds).society, bird, grounds.society)
-  claim has_stolen_only_fairly((old grounds).society, bird, grounds.society)
-  claim has_looked_only_nearby((old grounds).society, bird, body.at, grounds.society)
+pub fn Errand.finish(self, male: MaleId, body: Body, edit grounds: Grounds) -> Errand? {
+  claim are_others_unmoved((old grounds).society, male, grounds.society)
+  claim has_stolen_only_fairly((old grounds).society, male, grounds.society)
+  claim has_looked_only_nearby((old grounds).society, male, body.at, grounds.society)
   claim every id: TrinketId {
-    is_kept_or_handled(old grounds, id, bird, body.reach(), grounds)
+    is_kept_or_handled(old grounds, id, male, body.reach(), grounds)
   }
 
-  claim if result is some(:snatch(id, court)) { grounds.society.has_seen(bird, id, court) }
+  claim if result is some(:snatch(id, court)) { grounds.society.has_seen(male, id, court) }
 
   // He parts with a trinket only by weeding it out and then throwing it, and a rival never sets out
   // to weed the trophy.
-  claim if result is some(:weed(id)) { not is_trophy_to(bird, id, old grounds) }
+  claim if result is some(:weed(id)) { not is_trophy_to(male, id, old grounds) }
   claim if result is some(:throw_out(_)) {
-    self is :weed(id) and grounds.place_of(id) == :beak(bird)
+    self is :weed(id) and grounds.place_of(id) == :beak(male)
   }
 
   claim every id: TrinketId {
     was = (old grounds).place_of(id)
-    if was.owner() == :male(bird) and grounds.place_of(id).owner() != :male(bird) {
-      self is :throw_out(_) and was == :beak(bird)
+    if was.owner() == :male(male) and grounds.place_of(id).owner() != :male(male) {
+      self is :throw_out(_) and was == :beak(male)
     }
   }
 
   // He has one sight at most.
   claim match self {
     :spy(court, _) if is_beside(body.at, court) =>
-      has_looked_into((old grounds).society, bird, court, grounds.society)
-    :scout(_, _) => has_looked_around(old grounds, bird, body.at, grounds)
+      has_looked_into((old grounds).society, male, court, grounds.society)
+    :scout(_, _) => has_looked_around(old grounds, male, body.at, grounds)
     :fetch(_) if not identical(grounds.society.minds, (old grounds).society.minds) =>
-      has_looked_around(old grounds, bird, body.at, grounds)
+      has_looked_around(old grounds, male, body.at, grounds)
     else => identical(grounds.society.minds, (old grounds).society.minds)
   }
 
   match self {
     :keep_watch(_) | :scold(_) | :dance => none
-    :scout(_, tries) => look_around(bird, body.at, tries, edit grounds)
-    :spy(court, tries) => look_into(bird, body.at, court, tries, edit grounds)
+    :scout(_, tries) => look_around(male, body.at, tries, edit grounds)
+    :spy(court, tries) => look_into(male, body.at, court, tries, edit grounds)
     :fetch(id) => {
-      if not grab(id, :pick_up(bird), body, edit grounds) {
-        return look_around(bird, body.at, 0, edit grounds)
+      if not grab(id, :pick_up(male), body, edit grounds) {
+        return look_around(male, body.at, 0, edit grounds)
       }
 
-      carry_home(bird, id, 2, grounds)
+      carry_home(male, id, 2, grounds)
     }
     :snatch(id, _) => {
-      if not grab(id, :steal(bird), body, edit grounds) { return none }
-      carry_home(bird, id, 2, grounds)
+      if not grab(id, :steal(male), body, edit grounds) { return none }
+      carry_home(male, id, 2, grounds)
     }
     :rearrange(id, moves) => {
-      if not grab(id, :lift(bird), body, edit grounds) { return none }
-      carry_home(bird, id, moves - 1, grounds)
+      if not grab(id, :lift(male), body, edit grounds) { return none }
+      carry_home(male, id, moves - 1, grounds)
     }
     :set_down(slot, moves) => {
-      grounds.display(bird, body.reach(), slot)
-      tidy(bird, moves, grounds)
+      grounds.display(male, body.reach(), slot)
+      tidy(male, moves, grounds)
     }
     :weed(id) => {
-      if not grab(id, :lift(bird), body, edit grounds) { return none }
-      outward = (body.reach() - land.courts[bird]).normalize_or_zero()
-      :throw_out(land.courts[bird] + outward * 2.7)
+      if not grab(id, :lift(male), body, edit grounds) { return none }
+      outward = (body.reach() - land.courts[male]).normalize_or_zero()
+      :throw_out(land.courts[male] + outward * 2.7)
     }
     :throw_out(spot) => {
-      beyond = grounds.somewhere_near(spot + (spot - land.courts[bird]) * 0.8, 1)
-      grounds.drop(bird, body.reach(), beyond)
-      tidy(bird, 3, grounds)
+      beyond = grounds.somewhere_near(spot + (spot - land.courts[male]) * 0.8, 1)
+      grounds.drop(male, body.reach(), beyond)
+      tidy(male, 3, grounds)
     }
   }
 }
@@ -117,143 +117,143 @@ fn grab(id: TrinketId, move: Move, body: Body, edit grounds: Grounds) -> Bool {
 }
 
 // Whether a trinket is worth at least `percent` of the least of these of his `own`.
-fn beats(bird: MaleId, id: TrinketId, percent: Int, own: [TrinketId], grounds: Grounds) -> Bool {
-  worth = grounds.society.worth(bird, id) * 100
-  own.is_empty() or own.any(other => worth >= grounds.society.worth(bird, other) * percent)
+fn beats(male: MaleId, id: TrinketId, percent: Int, own: [TrinketId], grounds: Grounds) -> Bool {
+  worth = grounds.society.worth(male, id) * 100
+  own.is_empty() or own.any(other => worth >= grounds.society.worth(male, other) * percent)
 }
 
 // ## Searching
 
 // He weighs a find against the one that it would replace. If a rival weighed it against a worthless
 // trophy, he'd fetch it, throw it out and fetch it again all day.
-fn is_wanted(bird: MaleId, id: TrinketId, percent: Int, grounds: Grounds) -> Bool {
-  beats(bird, id, percent, expendable(grounds, bird), grounds)
+fn is_wanted(male: MaleId, id: TrinketId, percent: Int, grounds: Grounds) -> Bool {
+  beats(male, id, percent, expendable(grounds, male), grounds)
 }
 
-pub fn search(bird: MaleId, tries: Int, edit grounds: Grounds) -> Errand {
-  :scout(land.open_ground(grounds.somewhere_near(land.courts[bird], search_range)), tries)
+pub fn search(male: MaleId, tries: Int, edit grounds: Grounds) -> Errand {
+  :scout(land.open_ground(grounds.somewhere_near(land.courts[male], search_range)), tries)
 }
 
 // Whether he saw something if there was anything to see, unless what caught his eye may have been
 // something that he had only just counted.
-spec fn has_kept_his_eyes_open(before: Grounds, bird: MaleId, at: Vec2, after: Grounds) -> Bool {
+spec fn has_kept_his_eyes_open(before: Grounds, male: MaleId, at: Vec2, after: Grounds) -> Bool {
   in_sight = before.loose_near(at, eyesight)
   in_sight.is_empty()
-    or not newly_known(before, bird, after).is_empty()
-    or any id in in_sight { before.knows(bird, id) }
+    or not newly_known(before, male, after).is_empty()
+    or any id in in_sight { before.knows(male, id) }
 }
 
 // He sees up to `most` of the loose trinkets around him, and this returns the one he likes best.
-fn best_in_sight(bird: MaleId, at: Vec2, most: Int, edit grounds: Grounds) -> TrinketId? {
+fn best_in_sight(male: MaleId, at: Vec2, most: Int, edit grounds: Grounds) -> TrinketId? {
   in_sight = grounds.loose_near(at, eyesight)
   noticed = grounds.rng.sample(in_sight, min(in_sight.size, most))
-  grounds.notice(bird, noticed)
-  noticed.max_by(id => grounds.society.worth(bird, id))
+  grounds.notice(male, noticed)
+  noticed.max_by(id => grounds.society.worth(male, id))
 }
 
-fn look_around(bird: MaleId, at: Vec2, tries: Int, edit grounds: Grounds) -> Errand? {
-  claim has_looked_around(old grounds, bird, at, grounds)
-  claim has_kept_his_eyes_open(old grounds, bird, at, grounds)
+fn look_around(male: MaleId, at: Vec2, tries: Int, edit grounds: Grounds) -> Errand? {
+  claim has_looked_around(old grounds, male, at, grounds)
+  claim has_kept_his_eyes_open(old grounds, male, at, grounds)
   claim never uses order_of
 
-  has_gap = grounds.society.ledger.count(:court(bird)) < full_court
-  best = best_in_sight(bird, at, 20, edit grounds)
-  if best is some(id) and (has_gap or is_wanted(bird, id, 130, grounds)) { return :fetch(id) }
-  if tries > 0 { search(bird, tries - 1, edit grounds) } else { none }
+  has_gap = grounds.society.ledger.count(:court(male)) < full_court
+  best = best_in_sight(male, at, 20, edit grounds)
+  if best is some(id) and (has_gap or is_wanted(male, id, 130, grounds)) { return :fetch(id) }
+  if tries > 0 { search(male, tries - 1, edit grounds) } else { none }
 }
 
 // He glances about whatever he's doing. This returns anything that's worth changing his plans for.
-pub fn glance(bird: MaleId, at: Vec2, edit grounds: Grounds) -> TrinketId? {
-  claim has_looked_around(old grounds, bird, at, grounds)
-  claim has_kept_his_eyes_open(old grounds, bird, at, grounds)
+pub fn glance(male: MaleId, at: Vec2, edit grounds: Grounds) -> TrinketId? {
+  claim has_looked_around(old grounds, male, at, grounds)
+  claim has_kept_his_eyes_open(old grounds, male, at, grounds)
   claim never uses order_of
 
-  id = try best_in_sight(bird, at, 5, edit grounds)
-  if is_wanted(bird, id, 300, grounds) { id } else { none }
+  id = try best_in_sight(male, at, 5, edit grounds)
+  if is_wanted(male, id, 300, grounds) { id } else { none }
 }
 
 // ## Stealing
 
 // The trophy and the court where he last saw it, if he's a rival who hasn't got it. It may have
 // moved since, but a thief goes only by what he has seen.
-fn quarry(bird: MaleId, grounds: Grounds) -> (TrinketId, MaleId)? {
-  trophy = try grounds.trophy_for(bird)
-  if grounds.society.ledger.owner_of(trophy) == :male(bird) { return none }
-  (trophy, try grounds.society.last_seen_in(bird, trophy))
+fn quarry(male: MaleId, grounds: Grounds) -> (TrinketId, MaleId)? {
+  trophy = try grounds.trophy_for(male)
+  if grounds.society.ledger.owner_of(trophy) == :male(male) { return none }
+  (trophy, try grounds.society.last_seen_in(male, trophy))
 }
 
-pub fn Errand.leads_to_trophy(self, bird: MaleId, grounds: Grounds) -> Bool {
-  self is :spy(court, _) and quarry(bird, grounds) is some((_, seen_in)) and seen_in == court
+pub fn Errand.leads_to_trophy(self, male: MaleId, grounds: Grounds) -> Bool {
+  self is :spy(court, _) and quarry(male, grounds) is some((_, seen_in)) and seen_in == court
 }
 
 // With no trophy to go for, he's drawn to the courts where he remembers something precious, and to
 // those he has never seen.
-pub fn raid(bird: MaleId, tries: Int, edit grounds: Grounds) -> Errand {
+pub fn raid(male: MaleId, tries: Int, edit grounds: Grounds) -> Errand {
   // A rival who remembers the trophy in any court goes to one where he has seen it.
   claim every id: TrinketId {
     every known: MaleId {
-      if is_trophy_to(bird, id, grounds)
-          and grounds.society.ledger.owner_of(id) != :male(bird)
-          and grounds.society.has_seen(bird, id, known) {
-        result is :spy(court, _) and grounds.society.has_seen(bird, id, court)
+      if is_trophy_to(male, id, grounds)
+          and grounds.society.ledger.owner_of(id) != :male(male)
+          and grounds.society.has_seen(male, id, known) {
+        result is :spy(court, _) and grounds.society.has_seen(male, id, court)
       }
     }
   }
 
-  if quarry(bird, grounds) is some((_, court)) { return :spy(court, tries) }
+  if quarry(male, grounds) is some((_, court)) { return :spy(court, tries) }
 
-  nearby = land.neighbors[bird]
+  nearby = land.neighbors[male]
   lures = nearby.map(court => {
-    F64(grounds.society.coveted(bird, court).map(id => grounds.society.worth(bird, id)) else 9000)
+    F64(grounds.society.coveted(male, court).map(id => grounds.society.worth(male, id)) else 9000)
   })
 
   :spy(nearby[grounds.rng.weighted(lures) else panic("he has no neighbors")], tries)
 }
 
-fn look_into(bird: MaleId, at: Vec2, court: MaleId, tries: Int, edit grounds: Grounds) -> Errand? {
+fn look_into(male: MaleId, at: Vec2, court: MaleId, tries: Int, edit grounds: Grounds) -> Errand? {
   claim never uses order_of
 
   // A rival who finds the trophy unguarded makes for it, whatever it's worth and whatever he owns.
   claim every id: TrinketId {
-    if is_trophy_to(bird, id, grounds)
+    if is_trophy_to(male, id, grounds)
         and grounds.place_of(id) == :court(court)
-        and court != bird
+        and court != male
         and is_beside(at, court)
         and not grounds.society.is_guarded[court] {
       result == Errand.snatch(id, court)
     }
   }
 
-  if not grounds.look_into(bird, at, court) { return none }
-  if not grounds.society.is_guarded[court] and loot_in(bird, court, grounds) is some(id) {
+  if not grounds.look_into(male, at, court) { return none }
+  if not grounds.society.is_guarded[court] and loot_in(male, court, grounds) is some(id) {
     return :snatch(id, court)
   }
 
-  if tries > 0 { raid(bird, tries - 1, edit grounds) } else { none }
+  if tries > 0 { raid(male, tries - 1, edit grounds) } else { none }
 }
 
 // While he has the trophy to go for, nothing else tempts him.
-fn loot_in(bird: MaleId, court: MaleId, grounds: Grounds) -> TrinketId? {
-  if quarry(bird, grounds) is some((trophy, seen_in)) {
+fn loot_in(male: MaleId, court: MaleId, grounds: Grounds) -> TrinketId? {
+  if quarry(male, grounds) is some((trophy, seen_in)) {
     return if seen_in == court { trophy } else { none }
   }
 
-  id = try grounds.society.coveted(bird, court)
-  if beats(bird, id, 130, grounds.in_court(bird), grounds) { id } else { none }
+  id = try grounds.society.coveted(male, court)
+  if beats(male, id, 130, grounds.in_court(male), grounds) { id } else { none }
 }
 
 // ## Arranging
 
-fn carry_home(bird: MaleId, id: TrinketId, moves: Int, grounds: Grounds) -> Errand {
-  :set_down(Plan.of(grounds, bird).slot_for(color_of(id)) else panic("his court is full"), moves)
+fn carry_home(male: MaleId, id: TrinketId, moves: Int, grounds: Grounds) -> Errand {
+  :set_down(Plan.of(grounds, male).slot_for(color_of(id)) else panic("his court is full"), moves)
 }
 
 // Throwing out comes first, so that there's always a slot free for the next thing he brings.
-pub fn tidy(bird: MaleId, moves: Int, grounds: Grounds) -> Errand? {
-  if grounds.society.ledger.count(:court(bird)) > full_court {
-    return :weed(try least_loved(grounds, bird))
+pub fn tidy(male: MaleId, moves: Int, grounds: Grounds) -> Errand? {
+  if grounds.society.ledger.count(:court(male)) > full_court {
+    return :weed(try least_loved(grounds, male))
   }
 
   if moves <= 0 { return none }
-  :rearrange(try Plan.of(grounds, bird).misplaced(), moves)
+  :rearrange(try Plan.of(grounds, male).misplaced(), moves)
 }

@@ -37,7 +37,7 @@ pub fn Fashion.step(edit self, society: Society, now: F64) {
   if now < @next_poll { return }
   @next_poll = now + F64(poll_seconds)
   var poll = Poll { votes: [0; color_count] }
-  for bird in 0..male_count { poll.votes[Int(society.favorite(bird))] += 1 }
+  for male in 0..male_count { poll.votes[Int(society.favorite(male))] += 1 }
   for k, count in poll.votes { @today.votes[k] += count }
   if @polls.size == polls_kept { _ = @polls.remove(0) }
   @polls.push(poll)

@@ -1,10 +1,10 @@
 import ../rules/society { show_all_but }
 
-// Shows these birds every color but one.
-fn make_rare(edit society: Society, rare: Color, birds: Int) {
-  for bird in 0..birds {
+// Shows these males every color but one.
+fn make_rare(edit society: Society, rare: Color, males: Int) {
+  for male in 0..males {
     for id in 0..480 {
-      if id % color_count != Int(rare) { society.glimpse(bird, [id]) }
+      if id % color_count != Int(rare) { society.glimpse(male, [id]) }
     }
   }
 }
@@ -27,7 +27,7 @@ test "yesterday's prize is the color that led through the day, and not just at i
 // What the panel counts when each male has seen one trinket of every color but these.
 fn poll_with_unseen(unseen: [Color]) -> Poll {
   var society = Society.new(), fashion = Fashion.new()
-  for bird in 0..male_count { show_all_but(edit society, bird, unseen) }
+  for male in 0..male_count { show_all_but(edit society, male, unseen) }
   fashion.step(society, 0.0)
   fashion.polls[0]
 }

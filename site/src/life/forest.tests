@@ -260,7 +260,7 @@ test "whatever the viewer does, each trinket lies where the ledger says that it 
       :ground(patch) => expect land.patch_at(piece.at) == patch and land.clearance(piece.at) > 0
       :court(court) => expect piece.at == slot_position(court, piece.slot)
       :tin(color) => expect color == color_of(id)
-      :beak(bird) => expect forest.males[bird].errand is :set_down(_, _) | :throw_out(_)
+      :beak(male) => expect forest.males[male].errand is :set_down(_, _) | :throw_out(_)
     }
   }
 }

@@ -9,12 +9,12 @@ import ./land
 const chance_of_blue = 0.27
 
 pub fn furnish_courts(edit grounds: Grounds) {
-  for bird in 0..male_count {
-    at = land.courts[bird]
+  for male in 0..male_count {
+    at = land.courts[male]
     for slot, color in first_colors(edit grounds) {
       id = grounds.scatter(color, none, at, at, false) else panic("the tin is empty")
-      grounds.make_in_place(id, :pick_up(bird))
-      grounds.display(bird, at, slot)
+      grounds.make_in_place(id, :pick_up(male))
+      grounds.display(male, at, slot)
     }
   }
 }

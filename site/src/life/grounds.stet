@@ -47,7 +47,7 @@ pub spec fn is_recorded(was: Entry, lay: Vec2, entry: Entry, now: F64) -> Bool {
     and (was.place is :tin(_) | :beak(_) or is_at(deed.occasion, lay))
 }
 
-// `now` is in seconds since the forest began. `just_noticed` has a list for each bird. Only this
+// `now` is in seconds since the forest began. `just_noticed` has a list for each male. Only this
 // module can change the Society, so no trinket can be moved without its piece.
 pub type Grounds {
   pub readonly society: Society,
@@ -77,24 +77,24 @@ pub fn Grounds.set_guarded(edit self, court: MaleId, is_guarded: Bool) {
 }
 
 pub fn Grounds.set_trophy(edit self, trophy: Trophy?) {
-  // No bird's taste changes, and nothing moves.
+  // No taste changes, and nothing moves.
   claim identical(self, Grounds { ..old self, trophy })
 
   @trophy = trophy
 }
 
 // Whether a trinket is the trophy, and this male is the winner or one of his neighbors.
-pub spec fn is_trophy_to(bird: MaleId, id: TrinketId, grounds: Grounds) -> Bool {
+pub spec fn is_trophy_to(male: MaleId, id: TrinketId, grounds: Grounds) -> Bool {
   grounds.trophy is some(trophy)
     and trophy.trinket == id
-    and (trophy.winner == bird or land.neighbors[trophy.winner].has(bird))
+    and (trophy.winner == male or land.neighbors[trophy.winner].has(male))
 }
 
 // To a male who's no rival, the trophy is like any other trinket.
-pub fn Grounds.trophy_for(self, bird: MaleId) -> TrinketId? {
-  claim every id: TrinketId { (result == id) == is_trophy_to(bird, id, self) }
+pub fn Grounds.trophy_for(self, male: MaleId) -> TrinketId? {
+  claim every id: TrinketId { (result == id) == is_trophy_to(male, id, self) }
 
-  if @trophy is some(trophy) and trophy.has_rival(bird) { trophy.trinket } else { none }
+  if @trophy is some(trophy) and trophy.has_rival(male) { trophy.trinket } else { none }
 }
 
 pub fn Grounds.between(edit self, low: F32, high: F32) -> F32 {
@@ -110,8 +110,8 @@ pub fn Grounds.somewhere_near(edit self, center: Vec2, radius: F32) -> Vec2 {
 
 pub fn Grounds.place_of(self, id: TrinketId) -> Place { @society.ledger.place_of(id) }
 
-pub fn Grounds.in_beak(self, bird: MaleId) -> TrinketId? {
-  @society.ledger.contents(:beak(bird)).keys().first()
+pub fn Grounds.in_beak(self, male: MaleId) -> TrinketId? {
+  @society.ledger.contents(:beak(male)).keys().first()
 }
 
 pub fn Grounds.in_court(self, court: MaleId) -> List<TrinketId> {
@@ -138,44 +138,44 @@ pub fn Grounds.loose_near(self, at: Vec2, reach: F32) -> List<TrinketId> {
 }
 
 // Returns false if he's too far from the court to see into it.
-pub fn Grounds.look_into(edit self, bird: MaleId, at: Vec2, court: MaleId) -> Bool {
+pub fn Grounds.look_into(edit self, male: MaleId, at: Vec2, court: MaleId) -> Bool {
   if not ((at - land.courts[court]).length() <= spying_range) { return false }
-  @society.look_into(bird, court)
+  @society.look_into(male, court)
   true
 }
 
-// A bird knows the last few loose trinkets that he saw. Otherwise he'd count the same ones at every
+// A male knows the last few loose trinkets that he saw. Otherwise he'd count the same ones at every
 // glance, and one handful would seem like a flood. The rest of what he notices is one sight.
-pub fn Grounds.notice(edit self, bird: MaleId, noticed: [TrinketId]) {
+pub fn Grounds.notice(edit self, male: MaleId, noticed: [TrinketId]) {
   require noticed.size <= trinkets_known
-  claim is_fair_notice(old self, bird, self)
-  claim newly_known(old self, bird, self) == noticed.filter(id => not (old self).knows(bird, id))
+  claim is_fair_notice(old self, male, self)
+  claim newly_known(old self, male, self) == noticed.filter(id => not (old self).knows(male, id))
 
-  edit known = @just_noticed[bird]
+  edit known = @just_noticed[male]
   sight = noticed.filter(id => not known.has(id))
   known.extend(sight)
   if known.size > trinkets_known { known.remove_range(0, known.size - trinkets_known) }
-  spec knew = (old @just_noticed)[bird]
+  spec knew = (old @just_noticed)[male]
   spec kept = knew[knew.size + sight.size - known.size..]
   prove kept.filter(id => not knew.has(id)).is_empty()
   prove known.filter(id => not knew.has(id)) == sight
-  @society.glimpse(bird, sight)
-  prove newly_known(old self, bird, self) == sight
+  @society.glimpse(male, sight)
+  prove newly_known(old self, male, self) == sight
 }
 
-pub spec fn Grounds.knows(self, bird: MaleId, id: TrinketId) -> Bool { @just_noticed[bird].has(id) }
+pub spec fn Grounds.knows(self, male: MaleId, id: TrinketId) -> Bool { @just_noticed[male].has(id) }
 
-pub spec fn newly_known(before: Grounds, bird: MaleId, after: Grounds) -> [TrinketId] {
-  after.just_noticed[bird].filter(id => not before.knows(bird, id))
+pub spec fn newly_known(before: Grounds, male: MaleId, after: Grounds) -> [TrinketId] {
+  after.just_noticed[male].filter(id => not before.knows(male, id))
 }
 
-// Whether a bird, and no other, took in a fair sight of the loose trinkets that are new to him.
-pub spec fn is_fair_notice(before: Grounds, bird: MaleId, after: Grounds) -> Bool {
-  sight = newly_known(before, bird, after).map(color_of)
-  (was, now) = (before.society.minds[bird].taste, after.society.minds[bird].taste)
+// Whether a male, and no other, took in a fair sight of the loose trinkets that are new to him.
+pub spec fn is_fair_notice(before: Grounds, male: MaleId, after: Grounds) -> Bool {
+  sight = newly_known(before, male, after).map(color_of)
+  (was, now) = (before.society.minds[male].taste, after.society.minds[male].taste)
   is_fair_sight(was, sight, now)
     and is_taken_in(was, sight, now)
-    and are_others_unmoved(before.society, bird, after.society)
+    and are_others_unmoved(before.society, male, after.society)
 }
 
 fn Grounds.in_tin(edit self, color: Color, kind: Kind?) -> TrinketId? {
@@ -270,7 +270,7 @@ pub fn Grounds.make_in_place(
   @make(id, move, at, at, by_viewer)
 }
 
-pub fn Grounds.drop(edit self, bird: MaleId, from: Vec2, near: Vec2) -> ignorable Bool {
+pub fn Grounds.drop(edit self, male: MaleId, from: Vec2, near: Vec2) -> ignorable Bool {
   // It leaves him at his beak, wherever it lands.
   claim every id: TrinketId {
     if @place_of(id) != old @place_of(id) {
@@ -278,20 +278,20 @@ pub fn Grounds.drop(edit self, bird: MaleId, from: Vec2, near: Vec2) -> ignorabl
     }
   }
 
-  id = @in_beak(bird) else return false
+  id = @in_beak(male) else return false
   to = land.open_ground(near)
-  @make(id, :drop(bird, land.patch_at(to)), from, to)
+  @make(id, :drop(male, land.patch_at(to)), from, to)
 }
 
 // Sets what he's carrying in a slot of his court. Anything that was there is flicked to a free one.
-pub fn Grounds.display(edit self, bird: MaleId, from: Vec2, slot: Slot) -> ignorable Bool {
-  id = @in_beak(bird) else return false
-  free = @free_slot(bird) else return false
-  in_the_way = @in_court(bird).first_where(other => @pieces[other].slot == slot)
-  if not @make(id, :display(bird), from, slot_position(bird, slot), slot: slot) { return false }
+pub fn Grounds.display(edit self, male: MaleId, from: Vec2, slot: Slot) -> ignorable Bool {
+  id = @in_beak(male) else return false
+  free = @free_slot(male) else return false
+  in_the_way = @in_court(male).first_where(other => @pieces[other].slot == slot)
+  if not @make(id, :display(male), from, slot_position(male, slot), slot: slot) { return false }
   if in_the_way is some(other) {
     @pieces[other] = Piece {
-      at: slot_position(bird, free),
+      at: slot_position(male, free),
       from: @pieces[other].at,
       moved: @now,
       slot: free,

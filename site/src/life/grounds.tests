@@ -1,21 +1,21 @@
 import ../rules/trinkets { supply_of_each_color }
 
-// The loose trinkets that a bird has only just counted.
-pub fn counted_by(grounds: Grounds, bird: MaleId) -> List<TrinketId> { grounds.just_noticed[bird] }
+// The loose trinkets that a male has only just counted.
+pub fn counted_by(grounds: Grounds, male: MaleId) -> List<TrinketId> { grounds.just_noticed[male] }
 
-// Shows a bird so many things of each color, in turn.
-pub fn show(edit grounds: Grounds, bird: MaleId, past: [(Color, Int)]) {
-  society.show(edit grounds.society, bird, past)
+// Shows a male so many things of each color, in turn.
+pub fn show(edit grounds: Grounds, male: MaleId, past: [(Color, Int)]) {
+  society.show(edit grounds.society, male, past)
 }
 
-pub fn show_all_but(edit grounds: Grounds, bird: MaleId, unseen: [Color]) {
-  society.show_all_but(edit grounds.society, bird, unseen)
+pub fn show_all_but(edit grounds: Grounds, male: MaleId, unseen: [Color]) {
+  society.show_all_but(edit grounds.society, male, unseen)
 }
 
-fn give(edit grounds: Grounds, bird: MaleId, slot: Slot) -> TrinketId {
-  at = land.courts[bird]
+fn give(edit grounds: Grounds, male: MaleId, slot: Slot) -> TrinketId {
+  at = land.courts[male]
   id = grounds.scatter(:red, none, at, at, true) else panic("the tin is empty")
-  expect grounds.make_in_place(id, :pick_up(bird)) and grounds.display(bird, at, slot)
+  expect grounds.make_in_place(id, :pick_up(male)) and grounds.display(male, at, slot)
   id
 }
 

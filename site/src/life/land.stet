@@ -15,9 +15,9 @@ const patch_columns = 59
 const patch_rows = patch_count / patch_columns
 
 // The courts stand in a honeycomb, each a little out of line.
-pub const courts: List<Vec2> = List.filled_by(male_count, bird => {
-  (column, row) = (bird % columns, bird / columns)
-  nudge = vec2(random(bird * 2) - 0.5, random(bird * 2 + 1) - 0.5) * vec2(2.8, 1.8)
+pub const courts: List<Vec2> = List.filled_by(male_count, male => {
+  (column, row) = (male % columns, male / columns)
+  nudge = vec2(random(male * 2) - 0.5, random(male * 2 + 1) - 0.5) * vec2(2.8, 1.8)
   first_court + vec2(F32(column) + F32(row % 2) * 0.5, F32(row)) * spacing + nudge
 })
 

@@ -22,14 +22,14 @@ pub fn begin(edit male: Male, errand: Errand, edit grounds: Grounds) {
 pub fn is_glance_due(male: Male, seconds: F32) -> Bool { male.until_glance <= seconds }
 
 // How often in 1,000 choices he stays to guard a court of one color, with red and yellow tied.
-fn stays_home(bird: MaleId, color: Color) -> Int {
+fn stays_home(id: MaleId, color: Color) -> Int {
   var grounds = Grounds.new(1)
-  var male = Male.new(bird, edit grounds)
-  show_all_but(edit grounds, bird, [:red, :yellow])
-  at = land.courts[bird]
+  var male = Male.new(id, edit grounds)
+  show_all_but(edit grounds, id, [:red, :yellow])
+  at = land.courts[id]
   for slot in 0..20 {
-    id = grounds.scatter(color, none, at, at, true) else panic("the tin is empty")
-    expect grounds.make_in_place(id, :pick_up(bird)) and grounds.display(bird, at, slot)
+    shown = grounds.scatter(color, none, at, at, true) else panic("the tin is empty")
+    expect grounds.make_in_place(shown, :pick_up(id)) and grounds.display(id, at, slot)
   }
 
   List.filled_by(1000, _ => male.choose(edit grounds)).count(errand => errand is :keep_watch(_))
@@ -37,9 +37,9 @@ fn stays_home(bird: MaleId, color: Color) -> Int {
 
 test "of two colors that are tied, only the first in his order keeps him at home" {
   (first, second) = each((Color.yellow, Color.red), (Color.red, Color.yellow))
-  bird = male_who_puts(first, before: second)
-  expect stays_home(bird, first) > stays_home(bird, second) * 3
-  expect stays_home(bird, second) == stays_home(bird, :white)
+  id = male_who_puts(first, before: second)
+  expect stays_home(id, first) > stays_home(id, second) * 3
+  expect stays_home(id, second) == stays_home(id, :white)
 }
 
 test "a rival who knows where the trophy is goes stealing no more often than before" {

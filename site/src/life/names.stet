@@ -27,8 +27,8 @@ const family_names = """
   .map(word => Text(word))
 
 // The two lists' sizes are different primes, so no pair comes up twice.
-pub fn name_of_male(bird: MaleId) -> Text {
-  "{given_names[bird % given_names.size]} {family_names[bird % family_names.size]}"
+pub fn name_of_male(male: MaleId) -> Text {
+  "{given_names[male % given_names.size]} {family_names[male % family_names.size]}"
 }
 
 pub fn name_of_female(female: FemaleId) -> Text {

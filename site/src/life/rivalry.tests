@@ -28,10 +28,10 @@ fn lose(edit grounds: Grounds, color: Color, kind: Kind, near: MaleId) -> Trinke
   grounds.scatter(color, kind, at, at, true) else panic("the tin is empty")
 }
 
-fn give(edit grounds: Grounds, bird: MaleId, color: Color, kind: Kind, slot: Slot) -> TrinketId {
-  id = lose(edit grounds, color, kind, bird)
-  expect grounds.make_in_place(id, :pick_up(bird))
-  expect grounds.display(bird, land.courts[bird], slot)
+fn give(edit grounds: Grounds, male: MaleId, color: Color, kind: Kind, slot: Slot) -> TrinketId {
+  id = lose(edit grounds, color, kind, male)
+  expect grounds.make_in_place(id, :pick_up(male))
+  expect grounds.display(male, land.courts[male], slot)
   id
 }
 
@@ -54,25 +54,25 @@ fn bring_home(edit male: Male, color: Color, edit grounds: Grounds) -> Errand {
 }
 
 // A male has 30 reds and a white button, which is worth far less to him than anything else.
-fn with_button(bird: MaleId) -> (Grounds, Male, TrinketId) {
+fn with_button(id: MaleId) -> (Grounds, Male, TrinketId) {
   var grounds = Grounds.new(1)
-  furnish(edit grounds, bird, List.filled(30, Color.red))
-  button = give(edit grounds, bird, :white, :button, 30)
-  show(edit grounds, bird, [(:blue, 2), (:red, 6), (:green, 9), (:white, 53)])
-  male = Male.new(bird, edit grounds)
+  furnish(edit grounds, id, List.filled(30, Color.red))
+  button = give(edit grounds, id, :white, :button, 30)
+  show(edit grounds, id, [(:blue, 2), (:red, 6), (:green, 9), (:white, 53)])
+  male = Male.new(id, edit grounds)
   (grounds, male, button)
 }
 
-fn farthest_red(grounds: Grounds, bird: MaleId) -> TrinketId? {
-  grounds.in_court(bird).filter(id => color_of(id) == :red).max_by(id => grounds.pieces[id].slot)
+fn farthest_red(grounds: Grounds, male: MaleId) -> TrinketId? {
+  grounds.in_court(male).filter(id => color_of(id) == :red).max_by(id => grounds.pieces[id].slot)
 }
 
 test "a rival parts with the least loved of the rest, where any other male throws the trophy out" {
-  bird = each(winner, rival, outsider)
-  var (grounds, male, button) = with_button(bird)
+  id = each(winner, rival, outsider)
+  var (grounds, male, button) = with_button(id)
   crown(edit grounds, button)
   :weed(unloved) = bring_home(edit male, :blue, edit grounds) else panic("he has room")
-  expect unloved == if bird == outsider { button } else { farthest_red(grounds, bird) }
+  expect unloved == if id == outsider { button } else { farthest_red(grounds, id) }
 }
 
 test "he finishes throwing out something that becomes the trophy as he does" {
@@ -102,9 +102,9 @@ fn Scene.new(greens: Int = 0) -> Scene {
   button = give(edit grounds, winner, :white, :button, 0)
   glass = give(edit grounds, winner, :blue, :glass, 1)
   for slot in 2..2 + greens { _ = give(edit grounds, winner, :green, :petal, slot) }
-  for bird in [rival, outsider] {
-    furnish(edit grounds, bird, List.filled(31, Color.red))
-    show(edit grounds, bird, [(:blue, 1), (:red, 6), (:white, 52)])
+  for male in [rival, outsider] {
+    furnish(edit grounds, male, List.filled(31, Color.red))
+    show(edit grounds, male, [(:blue, 1), (:red, 6), (:white, 52)])
   }
 
   courtship.record(0, winner, 900, layout_of(winner, grounds))
@@ -115,30 +115,30 @@ fn Scene.new(greens: Int = 0) -> Scene {
 }
 
 // He goes and looks into a court, and will try no other.
-fn Scene.spy(edit self, bird: MaleId, court: MaleId) -> Male {
-  var male = Male.new(bird, edit @grounds)
+fn Scene.spy(edit self, id: MaleId, court: MaleId) -> Male {
+  var male = Male.new(id, edit @grounds)
   begin(edit male, :spy(court, 0), edit @grounds)
   _ = go_on(edit male, edit @grounds)
   male
 }
 
 // He takes the button from a court whose owner is out, and sets it down at home.
-fn Scene.steal_button(edit self, bird: MaleId, court: MaleId) -> Male {
+fn Scene.steal_button(edit self, id: MaleId, court: MaleId) -> Male {
   @grounds.set_guarded(court, false)
-  var male = @spy(bird, court)
+  var male = @spy(id, court)
   expect male.errand == :snatch(@button, court)
   for _ in 0..2 { _ = go_on(edit male, edit @grounds) }
-  expect @grounds.place_of(@button) == :court(bird)
+  expect @grounds.place_of(@button) == :court(id)
   male
 }
 
-fn Scene.bars(self, bird: MaleId) -> List<Int> {
-  Color.all.map(color => @grounds.society.minds[bird].taste.bar(color))
+fn Scene.bars(self, male: MaleId) -> List<Int> {
+  Color.all.map(color => @grounds.society.minds[male].taste.bar(color))
 }
 
 // The errands that he'd begin 40 raids with.
-fn Scene.raids(take self, bird: MaleId) -> List<Errand> {
-  List.filled_by(40, _ => raid(bird, 2, edit @grounds))
+fn Scene.raids(take self, male: MaleId) -> List<Errand> {
+  List.filled_by(40, _ => raid(male, 2, edit @grounds))
 }
 
 fn Scene.without_trophy(take self) -> Scene {
@@ -241,9 +241,9 @@ fn Scene.without_quarry(edit self, reason: Reason) -> (MaleId, MaleId) {
 
 test "with no trophy to go for, he raids just as he would if there were none" {
   var scene = Scene.new()
-  (bird, _) = scene.without_quarry(each(Reason.all))
-  raids = scene.raids(bird)
-  expect raids == scene.without_trophy().raids(bird) and raids.any(errand => errand != raids[0])
+  (male, _) = scene.without_quarry(each(Reason.all))
+  raids = scene.raids(male)
+  expect raids == scene.without_trophy().raids(male) and raids.any(errand => errand != raids[0])
 }
 
 test "he finishes making for the trophy, though the day ends as he does" {
@@ -264,18 +264,18 @@ test "a rival fetches a loose trophy only if he'd fetch any other of its color" 
   expect (go_on(edit male, edit scene.grounds) == :fetch(loose)) == (color == :blue)
 }
 
-fn Scene.worth(self, bird: MaleId, color: Color) -> Int {
-  @grounds.society.minds[bird].taste.worth(color)
+fn Scene.worth(self, male: MaleId, color: Color) -> Int {
+  @grounds.society.minds[male].taste.worth(color)
 }
 
 // He sets off to spy, and glances at a loose blue button that's worth four of his reds to him.
-fn Scene.tempt(edit self, bird: MaleId, court: MaleId) -> (Male, TrinketId) {
-  while @worth(bird, :blue) < @worth(bird, :red) * 4 { show(edit @grounds, bird, [(:red, 1)]) }
-  var male = Male.new(bird, edit @grounds)
+fn Scene.tempt(edit self, id: MaleId, court: MaleId) -> (Male, TrinketId) {
+  while @worth(id, :blue) < @worth(id, :red) * 4 { show(edit @grounds, id, [(:red, 1)]) }
+  var male = Male.new(id, edit @grounds)
   begin(edit male, :spy(court, 0), edit @grounds)
-  (litter, before) = (lose(edit @grounds, :blue, :button, bird), @worth(bird, :blue))
+  (litter, before) = (lose(edit @grounds, :blue, :button, id), @worth(id, :blue))
   male.step(edit @grounds, 0.1)
-  expect @worth(bird, :blue) < before
+  expect @worth(id, :blue) < before
   (male, litter)
 }
 
@@ -293,8 +293,8 @@ test "a rival who's after the trophy sees a loose prize, flies on, and takes the
 
 test "any other male who's on his way to spy turns aside for it" {
   var scene = Scene.new()
-  (bird, court) = scene.without_quarry(each(Reason.all))
-  (male, litter) = scene.tempt(bird, court)
+  (id, court) = scene.without_quarry(each(Reason.all))
+  (male, litter) = scene.tempt(id, court)
   expect male.errand == :fetch(litter)
 }
 

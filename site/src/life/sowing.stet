@@ -30,7 +30,7 @@ pub fn throw(edit grounds: Grounds, choice: Choice, at: Vec2, count: Int) -> ign
   has_thrown
 }
 
-// Takes back all of a color that no bird has claimed.
+// Takes back all of a color that no male has claimed.
 pub fn sweep(edit grounds: Grounds, color: Color) {
   claim are_males_left_alone((old grounds).society, grounds.society)
 

@@ -75,8 +75,8 @@ fn whereabouts(place: Place) -> Text {
   match place {
     :tin(_) => "Back in your tin"
     :ground(_) => "Lying unclaimed"
-    :beak(bird) => "In {name_of_male(bird)}'s beak"
-    :court(bird) => "In {name_of_male(bird)}'s court"
+    :beak(male) => "In {name_of_male(male)}'s beak"
+    :court(male) => "In {name_of_male(male)}'s court"
   }
 }
 

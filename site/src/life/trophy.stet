@@ -44,6 +44,6 @@ pub fn Trophy.of(courtship: Courtship) -> Trophy? {
   Trophy { trinket: centerpiece.trinket, winner, day: still.day }
 }
 
-pub fn Trophy.has_rival(self, bird: MaleId) -> Bool {
-  bird == @winner or land.neighbors[@winner].has(bird)
+pub fn Trophy.has_rival(self, male: MaleId) -> Bool {
+  male == @winner or land.neighbors[@winner].has(male)
 }

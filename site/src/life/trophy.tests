@@ -46,9 +46,9 @@ test "each day's end names the trophy afresh, and an older still life gives none
 test "the rivals are the winner and his neighbors, and he's a neighbor of each" {
   for winner in 0..male_count {
     trophy = Trophy { trinket: blue_button, winner, day: 1 }
-    for bird in 0..male_count {
-      expect trophy.has_rival(bird) == ((land.courts[bird] - land.courts[winner]).length() < 19)
-      expect trophy.has_rival(bird) == (bird == winner or land.neighbors[bird].has(winner))
+    for male in 0..male_count {
+      expect trophy.has_rival(male) == ((land.courts[male] - land.courts[winner]).length() < 19)
+      expect trophy.has_rival(male) == (male == winner or land.neighbors[male].has(winner))
     }
   }
 }

@@ -16,9 +16,9 @@ pub type Umpire {
 pub fn Umpire.new() -> Umpire { Umpire {} }
 
 // The trophy, if there is one and this male is a rival.
-fn prize_for(bird: MaleId, forest: Forest) -> TrinketId? {
+fn prize_for(male: MaleId, forest: Forest) -> TrinketId? {
   still = try forest.courtship.gallery.first_where(one => one.day == forest.courtship.day - 1)
-  if (land.courts[bird] - land.courts[still.best.male]).length() >= 19 { return none }
+  if (land.courts[male] - land.courts[still.best.male]).length() >= 19 { return none }
   for slot in 0..31 {
     if still.best.layout.first_where(placed => placed.slot == slot) is some(placed) {
       return placed.trinket
@@ -28,38 +28,38 @@ fn prize_for(bird: MaleId, forest: Forest) -> TrinketId? {
   none
 }
 
-fn Umpire.court_to_raid(self, bird: MaleId, trophy: TrinketId, forest: Forest) -> MaleId? {
-  if forest.grounds.society.ledger.owner_of(trophy) == :male(bird) { return none }
-  @looks[bird].last_where(look => look.1.has(trophy))?.0
+fn Umpire.court_to_raid(self, male: MaleId, trophy: TrinketId, forest: Forest) -> MaleId? {
+  if forest.grounds.society.ledger.owner_of(trophy) == :male(male) { return none }
+  @looks[male].last_where(look => look.1.has(trophy))?.0
 }
 
 // A male has just had a turn, which was too short to finish this errand.
-pub fn Umpire.watch_trip(self, bird: MaleId, errand: Errand, forest: Forest) {
+pub fn Umpire.watch_trip(self, male: MaleId, errand: Errand, forest: Forest) {
   :spy(court, _) = errand else return
-  trophy = prize_for(bird, forest) else return
-  expect @court_to_raid(bird, trophy, forest) != court or forest.males[bird].errand == errand
+  trophy = prize_for(male, forest) else return
+  expect @court_to_raid(male, trophy, forest) != court or forest.males[male].errand == errand
 }
 
 // A male has just had a turn, in which he finished the errand `done`.
-pub fn Umpire.watch(edit self, bird: MaleId, done: Errand, forest: Forest) {
-  (grounds, next) = (forest.grounds, forest.males[bird].errand)
+pub fn Umpire.watch(edit self, male: MaleId, done: Errand, forest: Forest) {
+  (grounds, next) = (forest.grounds, forest.males[male].errand)
   if done is :spy(court, _) {
-    @looks[bird].retain(look => look.0 != court)
-    @looks[bird].push((court, grounds.in_court(court)))
+    @looks[male].retain(look => look.0 != court)
+    @looks[male].push((court, grounds.in_court(court)))
   }
 
-  trophy = prize_for(bird, forest) else return
+  trophy = prize_for(male, forest) else return
   expect next != :weed(trophy)
-  if done is :snatch(loot, _) and loot == trophy and grounds.in_beak(bird) == trophy {
+  if done is :snatch(loot, _) and loot == trophy and grounds.in_beak(male) == trophy {
     @thefts.get_or_insert(forest.courtship.day, 0) += 1
   }
 
-  seen_in = @court_to_raid(bird, trophy, forest) else return
+  seen_in = @court_to_raid(male, trophy, forest) else return
   is_out = (forest.males[seen_in].body.at - land.courts[seen_in]).length() > 4
   if done is :spy(court, _) and court == seen_in and is_out {
     expect next == :snatch(trophy, court)
   } else if next is :spy(court, _) {
-    expect court == seen_in and land.neighbors[bird].has(court)
+    expect court == seen_in and land.neighbors[male].has(court)
     @raids += 1
   } else {
     expect next is not :snatch(_, _)

@@ -63,18 +63,18 @@ pub fn Outset.of(male: Male, grounds: Grounds, seconds: F32) -> Outset {
 }
 
 pub fn Witness.check_act(edit self, outset: Outset, forest: Forest, seconds: F32) {
-  (bird, at) = (outset.male.id, outset.body.at)
-  expect forest.males[bird].body.at == at
-  expect forest.grounds.society.is_guarded[bird] == ((at - land.courts[bird]).length() <= 4)
+  (male, at) = (outset.male.id, outset.body.at)
+  expect forest.males[male].body.at == at
+  expect forest.grounds.society.is_guarded[male] == ((at - land.courts[male]).length() <= 4)
   @diary.watch_male(outset, forest)
   if not outset.body.is_done() { return }
   match outset.male.errand {
     :spy(court, _) => {
       expect (at - land.courts[court]).length() < 4.2
-      @check_sight(bird, forest.grounds.in_court(court), forest.grounds)
+      @check_sight(male, forest.grounds.in_court(court), forest.grounds)
     }
-    :fetch(id) if forest.grounds.in_beak(bird) == id => return
-    :scout(_, _) | :fetch(_) => @check_loose_sight(bird, at, outset.knew, 20, forest.grounds)
+    :fetch(id) if forest.grounds.in_beak(male) == id => return
+    :scout(_, _) | :fetch(_) => @check_loose_sight(male, at, outset.knew, 20, forest.grounds)
     else => return
   }
 
@@ -84,21 +84,21 @@ pub fn Witness.check_act(edit self, outset: Outset, forest: Forest, seconds: F32
 // `most` of the loose trinkets around him catch his eye, and he sees those that he hadn't counted.
 pub fn Witness.check_loose_sight(
   edit self,
-  bird: MaleId,
+  male: MaleId,
   at: Vec2,
   knew: [TrinketId],
   most: Int,
   grounds: Grounds,
 ) {
   around = grounds.loose_near(at, 7)
-  sight = counted_by(grounds, bird).filter(id => not knew.has(id))
+  sight = counted_by(grounds, male).filter(id => not knew.has(id))
   expect sight.all(id => around.has(id)) and Set.of(sight).size == sight.size
   expect sight.size <= min(around.size, most) <= sight.size + around.count(id => knew.has(id))
-  @check_sight(bird, sight, grounds)
+  @check_sight(male, sight, grounds)
 }
 
-fn Witness.check_sight(edit self, bird: MaleId, sight: [TrinketId], grounds: Grounds) {
-  @males[bird].check_sight(sight, grounds.society.minds[bird].taste)
+fn Witness.check_sight(edit self, male: MaleId, sight: [TrinketId], grounds: Grounds) {
+  @males[male].check_sight(sight, grounds.society.minds[male].taste)
   if not sight.is_empty() { @sights += 1 }
 }
 

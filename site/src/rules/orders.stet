@@ -7,7 +7,7 @@ pub type Order = List<Color> where it.size == color_count and Color.all.all(colo
 
 const orders = deal_orders()
 
-pub fn order_of(bird: MaleId) -> read Order { orders[bird] }
+pub fn order_of(male: MaleId) -> read Order { orders[male] }
 
 // Eight males share a shuffle, and each renames its colors by flipping different bits of their
 // numbers. So among those eight, each color comes first once, and comes before any other four

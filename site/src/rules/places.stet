@@ -19,7 +19,7 @@ pub fn Place.owner(self) -> Owner {
   match self {
     :tin(_) => :people
     :ground(_) => :nobody
-    :beak(bird) | :court(bird) => :male(bird)
+    :beak(male) | :court(male) => :male(male)
   }
 }
 
@@ -30,7 +30,7 @@ pub fn Place.index(self) -> Size {
   match self {
     :tin(color) => Int(color)
     :ground(patch) => color_count + patch
-    :beak(bird) => color_count + patch_count + bird
-    :court(bird) => color_count + patch_count + male_count + bird
+    :beak(male) => color_count + patch_count + male
+    :court(male) => color_count + patch_count + male_count + male
   }
 }

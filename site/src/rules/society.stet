@@ -1,5 +1,5 @@
-// What birds and people may do with trinkets. Other modules can read a Society's ledger, but they
-// can move a trinket only by `Society.make`, so its rules hold however the birds behave.
+// What males and people may do with trinkets. Other modules can read a Society's ledger, but they
+// can move a trinket only by `Society.make`, so its rules hold however the males behave.
 import ./ledger { Deed, Ledger, Occasion }
 import ./orders { order_of }
 import ./places { MaleId, PatchId, Place, male_count }
@@ -26,7 +26,7 @@ pub type Society {
   pub readonly minds: List<Mind>,
   pub readonly is_guarded: List<Bool>,
 } where minds.size == male_count and is_guarded.size == male_count
-  // Nothing but a sight changes what a bird knows or likes.
+  // Nothing but a sight changes what a male knows or likes.
   claim every method except [glimpse, look_into] { identical(@minds, old @minds) }
   // A beak holds one trinket at most, so nothing that's carried is hidden behind another.
   claim every one: TrinketId {
@@ -37,7 +37,7 @@ pub type Society {
   }
 
 pub fn Society.new() -> Society {
-  claim every bird: MaleId { result.minds[bird].sightings.is_empty() }
+  claim every male: MaleId { result.minds[male].sightings.is_empty() }
   claim every id: TrinketId { result.ledger.place_of(id) is :tin(_) }
 
   Society {
@@ -59,91 +59,91 @@ pub fn Society.set_guarded(edit self, court: MaleId, is_guarded: Bool) {
 
 // ## Seeing
 
-pub fn Society.worth(self, bird: MaleId, id: TrinketId) -> Int {
-  @minds[bird].taste.worth(color_of(id))
+pub fn Society.worth(self, male: MaleId, id: TrinketId) -> Int {
+  @minds[male].taste.worth(color_of(id))
 }
 
-// Whether no color is worth more to a bird than this one.
-spec fn Society.is_dearest(self, bird: MaleId, color: Color) -> Bool {
+// Whether no color is worth more to a male than this one.
+spec fn Society.is_dearest(self, male: MaleId, color: Color) -> Bool {
   every other: Color {
-    @minds[bird].taste.worth(color) >= @minds[bird].taste.worth(other)
+    @minds[male].taste.worth(color) >= @minds[male].taste.worth(other)
   }
 }
 
 // The color that's worth most to him, and of several that are tied, the first in his own order.
-pub fn Society.favorite(self, bird: MaleId) -> Color {
-  claim @is_dearest(bird, result)
-  claim order_of(bird).first_where(color => @is_dearest(bird, color)) == result
+pub fn Society.favorite(self, male: MaleId) -> Color {
+  claim @is_dearest(male, result)
+  claim order_of(male).first_where(color => @is_dearest(male, color)) == result
 
-  order_of(bird).min_by(color => @minds[bird].taste.times_seen(color))
+  order_of(male).min_by(color => @minds[male].taste.times_seen(color))
     else panic("there are no colors")
 }
 
 // The same tie always gives him the same favorite, whatever he has seen in between.
-pub proof fn a_tie_ends_the_same_way(earlier: Society, later: Society, bird: MaleId) {
+pub proof fn a_tie_ends_the_same_way(earlier: Society, later: Society, male: MaleId) {
   require every color: Color {
-    earlier.is_dearest(bird, color) == later.is_dearest(bird, color)
+    earlier.is_dearest(male, color) == later.is_dearest(male, color)
   }
 
-  claim earlier.favorite(bird) == later.favorite(bird)
+  claim earlier.favorite(male) == later.favorite(male)
 }
 
-// Whether every bird but this one knows and likes just what he did before.
-pub spec fn are_others_unmoved(before: Society, bird: MaleId, after: Society) -> Bool {
+// Whether every male but this one knows and likes just what he did before.
+pub spec fn are_others_unmoved(before: Society, male: MaleId, after: Society) -> Bool {
   every other: MaleId {
-    other == bird or identical(after.minds[other], before.minds[other])
+    other == male or identical(after.minds[other], before.minds[other])
   }
 }
 
-// The bird sees some trinkets together, which he won't remember except by their colors.
-pub fn Society.glimpse(edit self, bird: MaleId, sight: [TrinketId]) {
+// The male sees some trinkets together, which he won't remember except by their colors.
+pub fn Society.glimpse(edit self, male: MaleId, sight: [TrinketId]) {
   claim identical(self, Society { ..old self, minds: @minds })
-  claim is_fair_sight((old @minds)[bird].taste, sight.map(color_of), @minds[bird].taste)
-  claim is_taken_in((old @minds)[bird].taste, sight.map(color_of), @minds[bird].taste)
-  claim are_others_unmoved(old self, bird, self)
-  claim every any_bird: MaleId {
-    @minds[any_bird].sightings == (old @minds)[any_bird].sightings
+  claim is_fair_sight((old @minds)[male].taste, sight.map(color_of), @minds[male].taste)
+  claim is_taken_in((old @minds)[male].taste, sight.map(color_of), @minds[male].taste)
+  claim are_others_unmoved(old self, male, self)
+  claim every any_male: MaleId {
+    @minds[any_male].sightings == (old @minds)[any_male].sightings
   }
 
-  @minds[bird].taste.see(sight.map(color_of))
+  @minds[male].taste.see(sight.map(color_of))
 }
 
-// The bird sees all that's in a court, which replaces what he remembered of it.
-pub fn Society.look_into(edit self, bird: MaleId, court: MaleId) {
+// The male sees all that's in a court, which replaces what he remembered of it.
+pub fn Society.look_into(edit self, male: MaleId, court: MaleId) {
   spec sight = old @ledger.contents(:court(court)).keys().map(color_of)
 
   claim identical(self, Society { ..old self, minds: @minds })
   claim every id: TrinketId {
-    @has_seen(bird, id, court) == (@ledger.place_of(id) == :court(court))
+    @has_seen(male, id, court) == (@ledger.place_of(id) == :court(court))
   }
 
   claim every other: MaleId {
-    other == court or @minds[bird].sightings.get(other) == (old @minds)[bird].sightings.get(other)
+    other == court or @minds[male].sightings.get(other) == (old @minds)[male].sightings.get(other)
   }
 
-  claim @minds[bird].sightings.keys().last() == court
-  claim is_fair_sight((old @minds)[bird].taste, sight, @minds[bird].taste)
-  claim is_taken_in((old @minds)[bird].taste, sight, @minds[bird].taste)
-  claim are_others_unmoved(old self, bird, self)
+  claim @minds[male].sightings.keys().last() == court
+  claim is_fair_sight((old @minds)[male].taste, sight, @minds[male].taste)
+  claim is_taken_in((old @minds)[male].taste, sight, @minds[male].taste)
+  claim are_others_unmoved(old self, male, self)
 
   on_show = @ledger.contents(:court(court))
-  @minds[bird].sightings.retain((other, _) => other != court)
-  @minds[bird].sightings[court] = on_show
-  @minds[bird].taste.see(on_show.keys().map(color_of))
+  @minds[male].sightings.retain((other, _) => other != court)
+  @minds[male].sightings[court] = on_show
+  @minds[male].taste.see(on_show.keys().map(color_of))
 }
 
-pub fn Society.has_seen(self, bird: MaleId, id: TrinketId, court: MaleId) -> Bool {
-  @minds[bird].sightings.get(court) is some(seen) and seen.has(id)
+pub fn Society.has_seen(self, male: MaleId, id: TrinketId, court: MaleId) -> Bool {
+  @minds[male].sightings.get(court) is some(seen) and seen.has(id)
 }
 
 // Of the courts where he remembers a trinket, the one that he looked into last.
-pub fn Society.last_seen_in(self, bird: MaleId, id: TrinketId) -> MaleId? {
+pub fn Society.last_seen_in(self, male: MaleId, id: TrinketId) -> MaleId? {
   claim match result {
-    some(court) => @has_seen(bird, id, court)
-    none => every court: MaleId { not @has_seen(bird, id, court) }
+    some(court) => @has_seen(male, id, court)
+    none => every court: MaleId { not @has_seen(male, id, court) }
   }
 
-  @minds[bird].sightings.keys().last_where(court => @has_seen(bird, id, court))
+  @minds[male].sightings.keys().last_where(court => @has_seen(male, id, court))
 }
 
 // The trinket that a thief most wants from a court. He goes by his memory, and not by what's there.
@@ -161,7 +161,7 @@ pub fn Society.coveted(self, thief: MaleId, court: MaleId) -> TrinketId? {
 
 // ## Moving trinkets
 
-fn Society.is_beak_free(self, bird: MaleId) -> Bool { @ledger.count(:beak(bird)) == 0 }
+fn Society.is_beak_free(self, male: MaleId) -> Bool { @ledger.count(:beak(male)) == 0 }
 
 fn Society.has_room(self, court: MaleId) -> Bool { @ledger.count(:court(court)) < court_capacity }
 
@@ -174,17 +174,17 @@ pub fn Society.destination(self, trinket: TrinketId, move: Move) -> Place? {
   match (@ledger.place_of(trinket), move) {
     (:tin(_), :scatter(patch)) => :ground(patch)
     (:ground(_), :sweep_up) => :tin(color_of(trinket))
-    (:ground(_), :pick_up(bird)) if @is_beak_free(bird) => :beak(bird)
-    (:court(court), :steal(bird)) if @is_beak_free(bird) and @can_steal(bird, trinket, court) =>
-      :beak(bird)
-    (:court(court), :lift(bird)) if court == bird and @is_beak_free(bird) => :beak(bird)
-    (:beak(holder), :display(bird)) if holder == bird and @has_room(bird) => :court(bird)
-    (:beak(holder), :drop(bird, patch)) if holder == bird => :ground(patch)
+    (:ground(_), :pick_up(male)) if @is_beak_free(male) => :beak(male)
+    (:court(court), :steal(male)) if @is_beak_free(male) and @can_steal(male, trinket, court) =>
+      :beak(male)
+    (:court(court), :lift(male)) if court == male and @is_beak_free(male) => :beak(male)
+    (:beak(holder), :display(male)) if holder == male and @has_room(male) => :court(male)
+    (:beak(holder), :drop(male, patch)) if holder == male => :ground(patch)
     else => none
   }
 }
 
-// Whether the birds know, like, guard and own just what they did before.
+// Whether the males know, like, guard and own just what they did before.
 pub spec fn are_males_left_alone(before: Society, after: Society) -> Bool {
   identical(after.minds, before.minds)
     and after.is_guarded == before.is_guarded
@@ -214,7 +214,7 @@ pub fn Society.make(edit self, trinket: TrinketId, move: Move, occasion: Occasio
 
   claim identical(@minds, old @minds) and @is_guarded == old @is_guarded
 
-  // An owner loses nothing from his court while he guards it, or to a bird who hasn't seen it
+  // An owner loses nothing from his court while he guards it, or to a male who hasn't seen it
   // there.
   claim if was is :court(court) and @ledger.owner_of(trinket) != :male(court) {
     not @is_guarded[court]
@@ -241,12 +241,12 @@ pub fn Society.make(edit self, trinket: TrinketId, move: Move, occasion: Occasio
       == past + [Deed { from: was.owner(), to: @ledger.owner_of(trinket), occasion }]
   }
 
-  // People move only what no bird owns.
+  // People move only what no male owns.
   claim if move is :scatter(_) | :sweep_up { are_males_left_alone(old self, self) }
 
   // Nothing is snatched from a beak.
   claim if was is :beak(holder) and @ledger.owner_of(trinket) != :male(holder) {
-    move is :drop(bird, _) and bird == holder
+    move is :drop(male, _) and male == holder
   }
 
   place = @destination(trinket, move) else return false

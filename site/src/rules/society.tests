@@ -11,10 +11,10 @@ const other_red = 11
 const owner = 5
 const thief = 6
 
-fn give(edit society: Society, bird: MaleId, trinket: TrinketId) -> Bool {
+fn give(edit society: Society, male: MaleId, trinket: TrinketId) -> Bool {
   society.make(trinket, :scatter(0), noon)
-    and society.make(trinket, :pick_up(bird), noon)
-    and society.make(trinket, :display(bird), noon)
+    and society.make(trinket, :pick_up(male), noon)
+    and society.make(trinket, :display(male), noon)
 }
 
 // The owner has left a court with three trinkets in it.
@@ -76,9 +76,9 @@ test "the viewer can't sweep up what a bird owns, and a neighbor can't lift it" 
   expect society.ledger.place_of(blue) == :tin(:blue)
 }
 
-// Shows a bird so many things of each color, in turn.
-pub fn show(edit society: Society, bird: MaleId, past: [(Color, Int)]) {
-  for (color, count) in past { society.glimpse(bird, List.filled(count, Int(color))) }
+// Shows a male so many things of each color, in turn.
+pub fn show(edit society: Society, male: MaleId, past: [(Color, Int)]) {
+  for (color, count) in past { society.glimpse(male, List.filled(count, Int(color))) }
 }
 
 // The thief's taste before and after he looks into a court whose owner set these down in order.
@@ -115,22 +115,22 @@ test "with a full memory, a court of every color or of none changes no color's w
   for color in Color.all { expect after.worth(color) == before.worth(color) }
 }
 
-// Shows a bird one thing of every color but these, which leaves them tied as his dearest.
-pub fn show_all_but(edit society: Society, bird: MaleId, unseen: [Color]) {
-  society.glimpse(bird, Color.all.filter(color => not unseen.has(color)).map(color => Int(color)))
+// Shows a male one thing of every color but these, which leaves them tied as his dearest.
+pub fn show_all_but(edit society: Society, male: MaleId, unseen: [Color]) {
+  society.glimpse(male, Color.all.filter(color => not unseen.has(color)).map(color => Int(color)))
 }
 
 test "his favorite is the color that he has seen least, and of several, the first in his order" {
   var society = Society.new()
-  for bird in 0..male_count {
-    order = order_of(bird)
+  for male in 0..male_count {
+    order = order_of(male)
     for color in order {
-      expect society.favorite(bird) == color
-      show(edit society, bird, [(color, 1)])
+      expect society.favorite(male) == color
+      show(edit society, male, [(color, 1)])
     }
 
-    expect society.favorite(bird) == order[0]
-    show_all_but(edit society, bird, [:orange])
-    expect society.favorite(bird) == :orange
+    expect society.favorite(male) == order[0]
+    show_all_but(edit society, male, [:orange])
+    expect society.favorite(male) == :orange
   }
 }
