@@ -13,7 +13,7 @@ import ./looking {
   is_in_plain_sight, is_in_view, is_within, left_in_tin, nearest_color, obstacles, open_forest,
   touch, trinket_color_at, window, window_sizes,
 }
-import ./page/camera { Camera, first_court }
+import ./page/camera { Camera, opening_court }
 import ./rules/trinkets { color_of, kind_of }
 
 with test_tabs
@@ -22,11 +22,11 @@ test "a court is dark earth, with a pale bower behind it and its trinkets in the
   set_time_limit(32m)
   (tab, forest) = (open_forest(), Forest.settled())
   draw(tab)
-  court = color_at(tab, land.courts[first_court] + vec2(0, 2.8))
+  court = color_at(tab, land.courts[opening_court] + vec2(0, 2.8))
   expect 70 > court.r > court.g > court.b > 5
   expect shows_bower(tab)
 
-  shown = forest.grounds.in_court(first_court)
+  shown = forest.grounds.in_court(opening_court)
     .filter(id => is_in_plain_sight(forest, forest.grounds.pieces[id]))
   expect shown.size > 15
   for id in shown {
@@ -309,7 +309,7 @@ test "a press that's interrupted scatters no more, and the next touch still work
     }
   }
 
-  touch(tab, land.courts[first_court])
+  touch(tab, land.courts[opening_court])
   wait(200ms)
   expect tab.count(css(".card-of")) == 1
 }
@@ -350,7 +350,7 @@ test "the keys alone can bring a mark onto any trinket, and touch it" {
   set_time_limit(32m)
   (tab, forest) = (open_forest(), Forest.settled())
   way = direction(F32(each(0..4)) * 1.57 + 0.5)
-  id = forest.grounds.in_court(first_court)
+  id = forest.grounds.in_court(opening_court)
       .filter(one => is_in_plain_sight(forest, forest.grounds.pieces[one]))
       .max_by(one => forest.grounds.pieces[one].at.dot(way))
     else panic("the court is hidden")
@@ -417,8 +417,10 @@ test "the panel names the prize color, and a flood of yesterday's ends its reign
 
 // A wall is thin sticks with gaps between them, so this looks all the way across one.
 fn shows_bower(tab: BrowserTab) -> Bool {
-  across =
-    List.filled_by(10, k => color_at(tab, land.bower(first_court) + vec2(-0.8 - F32(k) * 0.07, -1)))
+  across = List.filled_by(
+    10,
+    k => color_at(tab, land.bower(opening_court) + vec2(-0.8 - F32(k) * 0.07, -1)),
+  )
   across.count(color => color.r > 100 and color.r > color.g > color.b) >= 4
 }
 
@@ -478,8 +480,8 @@ fn overall_color(tab: BrowserTab) -> Rgb {
 test "touching a bower introduces its owner, and rings his court" {
   set_time_limit(32m)
   (tab, forest) = (open_forest(), Forest.settled())
-  portrait = Portrait.of(forest.males[first_court], forest.grounds, forest.courtship)
-  touch(tab, land.bower(first_court) - vec2(1, 1))
+  portrait = Portrait.of(forest.males[opening_court], forest.grounds, forest.courtship)
+  touch(tab, land.bower(opening_court) - vec2(1, 1))
   wait(200ms)
   expect tab.texts(css(".card-of hgroup > *")) == [portrait.name, "Dancing for a visitor"]
   expect tab.texts(css(".pursuits dd")) == portrait.day.map(share => "{share}%")
@@ -487,7 +489,7 @@ test "touching a bower introduces its owner, and rings his court" {
   expect tab.has_text(css(".summary"), "His court is guarded.")
 
   draw(tab)
-  ring = color_at(tab, land.courts[first_court] + vec2(0, 4))
+  ring = color_at(tab, land.courts[opening_court] + vec2(0, 4))
   expect ring.r > 220 and ring.g > 190 and ring.b < 170
 }
 
@@ -510,7 +512,7 @@ test "on a phone the panels fit, and leave the middle of the forest clear" {
 test "on a phone that's turned sideways, a male's card holds all of its figures" {
   set_time_limit(32m)
   tab = open_forest()
-  touch(tab, land.bower(first_court) - vec2(1, 1))
+  touch(tab, land.bower(opening_court) - vec2(1, 1))
   wait(200ms)
   tab.resize(844, 390)
   expect is_within(tab.bounding_box(css(".pursuits")), tab.bounding_box(css(".card-of")))

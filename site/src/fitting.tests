@@ -4,7 +4,7 @@ import shading { Vec2, vec2 }
 import test_tabs { BoundingBox, BrowserTab, css, wait }
 import ./life/land
 import ./looking { area_of, can_be_dragged_clear, is_within, open_in, touch, window_sizes }
-import ./page/camera { Camera, first_court }
+import ./page/camera { Camera, opening_court }
 import ./page/clearing { Area }
 import ./rules/trinkets { Color }
 
@@ -101,7 +101,7 @@ test "in any window, with any card or none, the panels fit apart, and a drag cle
 
   // No color has a wider name.
   tab.click("Orange")
-  touch(tab, land.bower(first_court) - vec2(0, 0.7))
+  touch(tab, land.bower(opening_court) - vec2(0, 0.7))
   wait(200ms)
   expect tab.count(css(".earnings")) == 1
   check_layouts(tab, 1)

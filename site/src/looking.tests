@@ -7,7 +7,7 @@ import ./life/body { Body }
 import ./life/forest { Forest }
 import ./life/grounds { Piece }
 import ./life/land
-import ./page/camera { Camera, first_court }
+import ./page/camera { Camera, opening_court }
 import ./page/clearing { Area }
 import ./rules/trinkets { Color }
 
@@ -104,7 +104,7 @@ pub fn go_and_touch(tab: BrowserTab, at: Vec2) {
 // A point near the middle of the window with nothing on it.
 pub fn bare_ground(forest: Forest, away_from: Vec2? = none) -> Vec2 {
   for k in 0..60 {
-    at = land.courts[first_court] + direction(F32(k)) * 5.6
+    at = land.courts[opening_court] + direction(F32(k)) * 5.6
     if away_from is some(other) and (at - other).length() < 6 { continue }
     if (land.bower(land.nearest_court(at)) - at).length() < 2.5 { continue }
     is_empty = land.clearance(at) > 1.5 and forest.grounds.loose_near(at, 1).is_empty()

@@ -10,7 +10,7 @@ import ./looking {
   area_of, canvas, color_in_window, draw, go_and_touch, left_in_tin, open_forest, open_on_phone,
   phone, touch, window,
 }
-import ./page/camera { Camera, first_court }
+import ./page/camera { Camera, opening_court }
 import ./page/clearing { Area }
 import ./page/marks { of_bird }
 import ./rules/trinkets { Color }
@@ -19,7 +19,7 @@ with test_tabs
 
 // She stands in the avenue of the court that the page opens on.
 fn first_female(forest: Forest) -> Female {
-  forest.females.first_where(her => her.court == first_court and her.mood == :watching)
+  forest.females.first_where(her => her.court == opening_court and her.mood == :watching)
     else panic("the first court has no visitor")
 }
 
@@ -135,7 +135,7 @@ test "the panel names yesterday's winner, and leads to his card, which has his h
 test "a spy's card leads to the neighbor that he's spying on" {
   set_time_limit(32m)
   (tab, forest) = (open_forest(), Forest.settled())
-  spy = forest.males[first_court..].first_where(male => male.errand is :spy(_, _))
+  spy = forest.males[opening_court..].first_where(male => male.errand is :spy(_, _))
     else panic("nobody is spying")
 
   :spy(neighbor, _) = spy.errand else panic("he has stopped")

@@ -1,6 +1,6 @@
 // The light that falls through the trees, and how it changes through the day.
 import shading { Rgb, Vec2, mix, noise, rgb, sin, smoothstep, vec2, white }
-import ../life/fashion { day_seconds }
+import ../life/calendar { day_seconds }
 import ../life/land
 import ./brush { Lens }
 

@@ -53,8 +53,8 @@ pub spec fn differs_only_in_dances(before: Courtship, after: Courtship) -> Bool 
   identical(after, Courtship { ..before, dances: after.dances })
 }
 
-spec fn Dance.holds_off(self, rival: Dance) -> Bool {
-  @score > rival.score or (@score == rival.score and @number <= rival.number)
+spec fn Dance.holds_off(self, other: Dance) -> Bool {
+  @score > other.score or (@score == other.score and @number <= other.number)
 }
 
 // Whether a visit is its female's best of the day.
@@ -86,10 +86,10 @@ pub spec fn is_fairly_won(today: Courtship, next: Courtship) -> Bool {
     and still.day == today.day
     and still.votes == next.votes_for(still.best.male)
     and today.is_her_best(still.best)
-    and every rival in today.dances {
-      if today.is_her_best(rival) {
-        next.votes_for(rival.male) < still.votes
-          or (next.votes_for(rival.male) == still.votes and still.best.holds_off(rival))
+    and every other in today.dances {
+      if today.is_her_best(other) {
+        next.votes_for(other.male) < still.votes
+          or (next.votes_for(other.male) == still.votes and still.best.holds_off(other))
       }
     }
 }

@@ -94,7 +94,7 @@ pub fn Errand.finish(self, male: MaleId, body: Body, edit grounds: Grounds) -> E
     }
     :set_down(slot, moves) => {
       grounds.display(male, body.reach(), slot)
-      tidy(male, moves, grounds)
+      next_chore(male, moves, grounds)
     }
     :weed(id) => {
       if not grab(id, :lift(male), body, edit grounds) { return none }
@@ -104,7 +104,7 @@ pub fn Errand.finish(self, male: MaleId, body: Body, edit grounds: Grounds) -> E
     :throw_out(spot) => {
       beyond = grounds.somewhere_near(spot + (spot - land.courts[male]) * 0.8, 1)
       grounds.drop(male, body.reach(), beyond)
-      tidy(male, 3, grounds)
+      next_chore(male, 3, grounds)
     }
   }
 }
@@ -249,7 +249,7 @@ fn carry_home(male: MaleId, id: TrinketId, moves: Int, grounds: Grounds) -> Erra
 }
 
 // Throwing out comes first, so that there's always a slot free for the next thing he brings.
-pub fn tidy(male: MaleId, moves: Int, grounds: Grounds) -> Errand? {
+pub fn next_chore(male: MaleId, moves: Int, grounds: Grounds) -> Errand? {
   if grounds.society.ledger.count(:court(male)) > full_court {
     return :weed(try least_loved(grounds, male))
   }

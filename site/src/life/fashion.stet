@@ -1,14 +1,11 @@
-// The forest's calendar, and a record of which colors the males have prized.
+// A record of which colors the males have prized.
 import ../rules/places { male_count }
 import ../rules/society { Society }
 import ../rules/trinkets { Color, color_count }
+import ./calendar { day_at }
 
-pub const day_seconds = 150
 const poll_seconds = 3
 pub const polls_kept = 100
-
-// The first day is number 1.
-pub fn day_at(now: F64) -> Int { now.to_int_clamped() / day_seconds + 1 }
 
 // For each color, how many males have it as their favorite.
 pub data Poll { votes: [Int; color_count] }

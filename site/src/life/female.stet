@@ -4,8 +4,8 @@ import ../rules/places { MaleId, male_count }
 import ../rules/taste { Taste, is_fair_sight, is_taken_in }
 import ../rules/trinkets { Color, color_of }
 import ./body { Body, Pose }
+import ./calendar { day_at }
 import ./courtship { Courtship, FemaleId, differs_only_in_dances, female_count }
-import ./fashion { day_at }
 import ./grounds { Grounds }
 import ./land
 import ./male { Male }

@@ -3,12 +3,13 @@ import shading { Vec2 }
 import ../rules/places { MaleId, male_count }
 import ../rules/society { Society, are_males_left_alone }
 import ../rules/trinkets { Color, TrinketId }
+import ./calendar { day_at, day_seconds }
 import ./conduct { is_fair_turn, is_inside_ring }
 import ./courtship {
   Courtship, FemaleId, differs_only_in_dances, female_count, have_chosen_fairly, is_fairly_won,
   keeps_its_still_lifes,
 }
-import ./fashion { Fashion, day_at, day_seconds }
+import ./fashion { Fashion }
 import ./female { Female }
 import ./founding
 import ./grounds { Grounds }

@@ -8,7 +8,7 @@ pub const court_radius: F32 = 3.1
 
 const columns = 20
 const spacing = vec2(11, 9.5)
-const first_court = vec2(10.75, 10.5)
+const honeycomb_corner = vec2(10.75, 10.5)
 
 const patch_size: F32 = 4
 const patch_columns = 59
@@ -18,7 +18,7 @@ const patch_rows = patch_count / patch_columns
 pub const courts: List<Vec2> = List.filled_by(male_count, male => {
   (column, row) = (male % columns, male / columns)
   nudge = vec2(random(male * 2) - 0.5, random(male * 2 + 1) - 0.5) * vec2(2.8, 1.8)
-  first_court + vec2(F32(column) + F32(row % 2) * 0.5, F32(row)) * spacing + nudge
+  honeycomb_corner + vec2(F32(column) + F32(row % 2) * 0.5, F32(row)) * spacing + nudge
 })
 
 // The middle of the avenue's floor, which is at the back of the court.
@@ -26,7 +26,7 @@ pub fn bower(court: MaleId) -> Vec2 { courts[court] - vec2(0, 2.9) }
 
 // Only the courts in the nearest two rows and three columns need to be compared.
 pub fn nearest_court(at: Vec2) -> MaleId {
-  cell = (at - first_court) / spacing
+  cell = (at - honeycomb_corner) / spacing
   top = cell.y.to_int_clamped(0, male_count / columns - 2)
   left = (cell.x - 0.75).to_int_clamped(0, columns - 3)
   var nearest = top * columns + left

@@ -179,7 +179,7 @@ fn Male.choose(edit self, edit grounds: Grounds) -> Errand {
   // The more of his favorite color he has, the more he stays at home with it.
   favorite = grounds.society.favorite(@id)
   treasures = grounds.in_court(@id).count(id => color_of(id) == favorite)
-  chore = errands.tidy(@id, 6, grounds)
+  chore = errands.next_chore(@id, 6, grounds)
 
   var urges = copy @leanings
   urges[Int(Pursuit.guarding)] *= 0.3 + F64(treasures) * 0.15

@@ -31,7 +31,7 @@ pub fn PassersBy.step(edit self, edit grounds: Grounds, seconds: F64) {
   @checks_due += seconds / seconds_per_round * F64(supply)
   while @checks_due >= 1.0 {
     @checks_due -= 1.0
-    tidy(edit grounds, @next_to_check)
+    tidy_away_if_forgotten(edit grounds, @next_to_check)
     @next_to_check = (@next_to_check + 1) % supply
   }
 }
@@ -57,7 +57,7 @@ fn commonness(color: Color, at: Vec2, now: F64) -> F64 {
   (F64(noise(at / 55 + drift).powi(4)) + 0.01) * season * season * 0.7
 }
 
-fn tidy(edit grounds: Grounds, id: TrinketId) {
+fn tidy_away_if_forgotten(edit grounds: Grounds, id: TrinketId) {
   is_forgotten = grounds.now - grounds.pieces[id].moved > seconds_until_tidied
   if is_forgotten and grounds.place_of(id) is :ground(_) { grounds.sweep_up(id, by_viewer: false) }
 }

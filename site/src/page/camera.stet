@@ -22,14 +22,14 @@ const overhang: F32 = 200
 const gap: F32 = 8
 
 // The view opens on a court that has blue in it, and a visitor.
-pub const first_court = 125
+pub const opening_court = 125
 
 pub type Camera { pub readonly center: Vec2, pub readonly scale: F32, pub readonly window: Vec2 }
 
 // It starts with a few courts in view, whatever the window's size.
 pub fn Camera.new(window: Vec2) -> Camera {
   scale = (window.x * window.y).sqrt() / 29
-  Camera { center: land.courts[first_court] - vec2(0, 0.5), scale, window }.in_bounds()
+  Camera { center: land.courts[opening_court] - vec2(0, 0.5), scale, window }.in_bounds()
 }
 
 pub fn Camera.resized(self, window: Vec2) -> Camera { Camera { ..self, window }.in_bounds() }
