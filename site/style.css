@@ -47,7 +47,7 @@ h2 { margin: 0; font-family: var(--font-heading); font-size: 1.15rem; font-weigh
 .card-of:has(.chapters, .scrolling) { min-height: 0; }
 .scrolling { min-height: 0; margin: 0 -4px; padding: 0 4px; overflow-y: auto; }
 .scrolling > small { display: block; }
-.scrolling .worths { margin: 6px 0 8px; }
+.scrolling .bars { margin: 6px 0 8px; }
 .card-of > header { display: flex; justify-content: space-between; align-items: start; }
 .card-of hgroup p { margin: 0; }
 
@@ -58,8 +58,8 @@ h2 { margin: 0; font-family: var(--font-heading); font-size: 1.15rem; font-weigh
 .chapters small { white-space: nowrap; font-variant-numeric: tabular-nums; }
 .numeral { min-width: 20px; padding: 0 4px; border-radius: 10px; color: #0d0b07; font-size: 12px; line-height: 20px; text-align: center; }
 
-.worths { display: flex; flex: none; gap: 6px; align-items: end; height: 56px; }
-.worths div { flex: 1; border-radius: 4px 4px 1px 1px; transition: height 0.3s; }
+.bars { display: flex; flex: none; gap: 6px; align-items: end; height: 56px; }
+.bars div { flex: 1; border-radius: 4px 4px 1px 1px; transition: height 0.3s; }
 .pursuits { display: flex; justify-content: space-between; margin: 0; text-align: center; }
 .pursuits dt { color: #bfb59e; font-size: 0.8rem; font-weight: 400; }
 .pursuits dd { margin: 0; font-variant-numeric: tabular-nums; }
@@ -147,7 +147,7 @@ h2 { margin: 0; font-family: var(--font-heading); font-size: 1.15rem; font-weigh
   .column { width: min(100vw - 16px, 420px); max-height: 40dvh; gap: 6px; }
   .premise, .column:has(.card-of) :is(.masthead, .fashion) { display: none; }
   .fashion { position: static; width: auto; display: grid; grid-template-columns: auto 1fr; gap: 0 12px; align-items: center; }
-  .scrolling .worths { height: 32px; margin: 2px 0 6px; }
+  .scrolling .bars { height: 32px; margin: 2px 0 6px; }
   .fashion svg { height: 24px; margin: 0; }
   .fashion .hint { display: none; }
   .offers { grid-column: 1 / -1; grid-auto-flow: column; margin-top: 6px; }
@@ -167,7 +167,7 @@ h2 { margin: 0; font-family: var(--font-heading); font-size: 1.15rem; font-weigh
   .masthead .hint, .tray .stock { display: none; }
   .corner { bottom: 144px; }
   .card-of { gap: 4px; }
-  .worths { height: 32px; }
+  .bars { height: 32px; }
 }
 
 @media (height < 480px) {
@@ -175,7 +175,7 @@ h2 { margin: 0; font-family: var(--font-heading); font-size: 1.15rem; font-weigh
   .tray { grid-template-columns: minmax(0, 1fr); }
   .corner { bottom: var(--edge); }
   .card-of { gap: 4px; }
-  .worths { height: 32px; }
+  .bars { height: 32px; }
 }
 
 @media (height < 430px) {

@@ -10,9 +10,9 @@ import ./life/male { Male }
 import ./page/attention
 import ./page/crown { Crown }
 import ./page/fashion_panel { FashionPanel }
+import ./page/female_card { FemaleCard }
 import ./page/gallery { Gallery }
-import ./page/portrait_card { PortraitCard }
-import ./page/profile_card { ProfileCard }
+import ./page/male_card { MaleCard }
 import ./page/session { Pace }
 import ./page/stage { Stage }
 import ./page/story_card { Pins, StoryCard }
@@ -36,15 +36,16 @@ claim never uses Grounds.set_trophy except [Forest.step_females]
 view Page() {
   <main class="dark" on.keydown.escape={attention.look_away()}>
     <Stage/>
-    if session.winner is some(winner) {
-      <Crown winner={winner} trinket={attention.story?.stops().last()}/>
-    }
-    if attention.story is some(story) { <Pins story={story}/> }
+    if session.winner is some(winner) { <Crown winner={winner}/> }
+    if attention.details is some(:story(story)) { <Pins story={story}/> }
     <div class="column">
       <Masthead/>
-      if attention.story is some(story) { <StoryCard story={story}/> }
-      if attention.portrait is some(portrait) { <PortraitCard portrait={portrait}/> }
-      if attention.profile is some(profile) { <ProfileCard profile={profile}/> }
+      match attention.details {
+        some(:story(story)) => <StoryCard story={story}/>
+        some(:male(profile)) => <MaleCard profile={profile}/>
+        some(:female(profile)) => <FemaleCard profile={profile}/>
+        none => {}
+      }
       <FashionPanel/>
     </div>
     <Tray/>

@@ -5,7 +5,7 @@ import ./art/thread
 import ./life/forest { Forest }
 import ./life/grounds { spot_of }
 import ./life/land
-import ./life/portrait { Portrait }
+import ./life/male_profile { MaleProfile }
 import ./life/sowing { Choice }
 import ./life/story { Story }
 import ./looking {
@@ -480,12 +480,12 @@ fn overall_color(tab: BrowserTab) -> Rgb {
 test "touching a bower introduces its owner, and rings his court" {
   set_time_limit(32m)
   (tab, forest) = (open_forest(), Forest.settled())
-  portrait = Portrait.of(forest.males[opening_court], forest.grounds, forest.courtship)
+  profile = MaleProfile.of(forest.males[opening_court], forest.grounds, forest.courtship)
   touch(tab, land.bower(opening_court) - vec2(1, 1))
   wait(200ms)
-  expect tab.texts(css(".card-of hgroup > *")) == [portrait.name, "Dancing for a visitor"]
-  expect tab.texts(css(".pursuits dd")) == portrait.day.map(share => "{share}%")
-  expect tab.has_text(css(".summary"), "He prizes {portrait.favorite.name}")
+  expect tab.texts(css(".card-of hgroup > *")) == [profile.name, "Dancing for a visitor"]
+  expect tab.texts(css(".pursuits dd")) == profile.time_shares.map(share => "{share}%")
+  expect tab.has_text(css(".summary"), "He prizes {profile.favorite.name}")
   expect tab.has_text(css(".summary"), "His court is guarded.")
 
   draw(tab)

@@ -2,10 +2,10 @@
 import shading { Vec2, random, vec2 }
 import test_tabs { BrowserTab, becomes_true, css, wait }
 import ./life/female { Female }
+import ./life/female_profile { shown_in, sum_of, words_for, working_for }
 import ./life/forest { Forest }
 import ./life/land
 import ./life/names { name_of_female, name_of_male }
-import ./life/profile { shown_in, sum_of, words_for, working_for }
 import ./looking {
   area_of, canvas, color_in_window, draw, go_and_touch, left_in_tin, open_forest, open_on_phone,
   phone, touch, window,
@@ -49,7 +49,7 @@ test "a female's card has her bars, her choices and the working of her last scor
   expect tab.texts(css(".earnings span"))
     == shown_in(verdict.score).flat_map(one => [words_for(one), working_for(one)])
 
-  bars = tab.bounding_boxes(css(".worths div"))
+  bars = tab.bounding_boxes(css(".bars div"))
   expect bars.map(bar => (bar.height / 0.56).round().to_int_clamped())
     == Color.all.map(color => her.bar(color))
 }

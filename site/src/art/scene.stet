@@ -3,7 +3,8 @@ import browser
 import gpu { Buffer }
 import graphics { Frame, RenderPass }
 import shading { Vec2, black, gray, mix, smoothstep }
-import ../life/courtship { Dance, FemaleId }
+import ../life/courtship { Dance }
+import ../life/details { Details }
 import ../life/forest { Forest }
 import ../life/land
 import ../life/story { Story }
@@ -45,9 +46,7 @@ pub fn draw(
   canvas: HTMLCanvasElement,
   scenery: Scenery,
   forest: Forest,
-  story: Story?,
-  watched_male: MaleId?,
-  watched_female: FemaleId?,
+  watched: Details?,
   lens: Lens,
 ) {
   light = Daylight.at(forest.grounds.now)
@@ -62,15 +61,14 @@ pub fn draw(
     pass.fill_with_alpha(:multiply, _ => light.sun.opaque())
     draw_sparks(edit pass, signs.in_view(forest, light.night, lens), lens)
     draw_hearts(edit pass, signs.hearts_in_view(forest, lens), lens)
-    if watched_male is some(id) {
-      draw_sparks(edit pass, signs.around(forest.males[id], lens), lens)
+    match watched {
+      some(:story(story)) => draw_story(edit pass, story, lens)
+      some(:male(him)) => draw_sparks(edit pass, signs.around(forest.males[him.id], lens), lens)
+      some(:female(her)) =>
+        draw_sparks(edit pass, [signs.ring_around(forest.females[her.id].body, lens)], lens)
+      none => {}
     }
 
-    if watched_female is some(id) {
-      draw_sparks(edit pass, [signs.ring_around(forest.females[id].body, lens)], lens)
-    }
-
-    if story is some(told) { draw_story(edit pass, told, lens) }
     if Rosette.of(forest, lens.point) is some(mark) { draw_rosette(edit pass, mark, lens) }
   })
 }

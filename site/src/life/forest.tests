@@ -5,11 +5,11 @@ import ../rules/taste { Taste }
 import ../rules/trinkets { Color, Kind, TrinketId, color_of }
 import ./designs { slot_position }
 import ./female { about_to_leave, furnish, watch }
+import ./female_profile { FemaleProfile }
 import ./grounds { counted_by }
 import ./land
 import ./male { Pursuit, act, glance_if_due, is_glance_due }
 import ./matches { Matches }
-import ./profile { Profile }
 import ./score { Placed }
 import ./umpire { Umpire }
 import ./witness { Outset, Witness }
@@ -295,7 +295,7 @@ test "her visit counts wherever he is in his dance, whichever of two females has
     watch(edit forest.females[second], 7)
     forest.step(seconds)
 
-    card = Profile.of(forest.females[first], forest.courtship)
+    card = FemaleProfile.of(forest.females[first], forest.courtship)
     expect forest.males[7].errand is :dance
     expect card.verdict?.has_counted == true and card.leader == (7, 3608)
   }

@@ -8,8 +8,8 @@ import ./female { furnish }
 import ./grounds { Grounds, counted_by, show }
 import ./land
 import ./male { Male, act, begin }
+import ./male_profile { MaleProfile }
 import ./names { name_of_male }
-import ./portrait { Portrait }
 import ./score { layout_of }
 import ./sowing
 import ./story { Story }
@@ -312,7 +312,7 @@ test "a visitor or the patter of a handful still calls a rival off" {
   }
 }
 
-fn Scene.card_of(self, male: Male) -> Text { Portrait.of(male, @grounds, @courtship).doing }
+fn Scene.card_of(self, male: Male) -> Text { MaleProfile.of(male, @grounds, @courtship).doing }
 
 test "a rival's card says when he's after the trophy, and no other male's does" {
   var scene = Scene.new()

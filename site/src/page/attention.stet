@@ -1,16 +1,17 @@
 // What the viewer has picked out to watch.
+import ../life/details { Details }
+import ../life/female_profile { FemaleProfile }
 import ../life/forest { Forest }
-import ../life/portrait { Portrait }
-import ../life/profile { Profile }
+import ../life/male_profile { MaleProfile }
 import ../life/story { Story }
 import ./marks
 import ./touching { Subject }
 import ./viewpoint
 
 pub var subject: Subject? = none
-pub var story: Story? = none
-pub var portrait: Portrait? = none
-pub var profile: Profile? = none
+
+// What the subject's card shows. Only a frame can read the forest, so it comes with the next one.
+pub var details: Details? = none
 
 // Whether the card takes the focus. A touch on the forest leaves the focus there.
 pub var takes_focus = false
@@ -34,10 +35,7 @@ pub fn go_to(subject: Subject) {
   @takes_focus = true
 }
 
-pub fn look_away() {
-  (@subject, @story, @portrait, @profile) = (none, none, none, none)
-  @takes_focus = false
-}
+pub fn look_away() { (@subject, @details, @takes_focus) = (none, none, false) }
 
 // This is called on each frame, so a story goes on while it's being read.
 pub fn refresh(forest: Forest) {
@@ -45,17 +43,17 @@ pub fn refresh(forest: Forest) {
     none => {}
     some(:trinket(id)) => {
       at = touching.position_of(id, forest)
-      told = Story.of(id, at, forest.grounds)
-      viewpoint.track(marks.of_story(at, forest.grounds.trophy?.trinket == id, told.stops()))
-      @story = told
+      story = Story.of(id, at, forest.grounds)
+      viewpoint.track(marks.of_story(at, forest.grounds.trophy?.trinket == id, story.stops()))
+      @details = :story(story)
     }
     some(:male(id)) => {
       viewpoint.track_court(id, forest.males[id].body.at)
-      @portrait = Portrait.of(forest.males[id], forest.grounds, forest.courtship)
+      @details = :male(MaleProfile.of(forest.males[id], forest.grounds, forest.courtship))
     }
     some(:female(id)) => {
       viewpoint.track(marks.of_bird(forest.females[id].body))
-      @profile = Profile.of(forest.females[id], forest.courtship)
+      @details = :female(FemaleProfile.of(forest.females[id], forest.courtship))
     }
   }
 }

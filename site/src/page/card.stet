@@ -29,7 +29,7 @@ pub view Card(title: Str, subtitle: Str, named: MaleId? = none, children: view()
 
 // What each color is worth to a bird, as percentages.
 pub view Bars(heights: List<Int>) {
-  <div class="worths" aria-hidden="true">
+  <div class="bars" aria-hidden="true">
     for color in Color.all {
       <div style.height="{heights[Int(color)]}%" style.background-color={color.css}></div>
     }

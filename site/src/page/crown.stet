@@ -3,6 +3,7 @@ import icons { Icon }
 import shading { Vec2, vec2 }
 import ../life/land
 import ../rules/places { MaleId }
+import ./attention
 import ./camera { Camera }
 import ./clearing { Area }
 import ./viewpoint
@@ -12,11 +13,12 @@ const radius: F32 = 16
 const rim: F32 = 2
 const point = Area { low: vec2(-7, 0), high: vec2(7, radius + 10) }
 
-// From far out it may lie over the `trinket` whose story is open, and then lets that show through.
-pub view Crown(winner: MaleId, trinket: Vec2?) {
+// From far out it may lie over the trinket whose story is open, and then lets that show through.
+pub view Crown(winner: MaleId) {
   at = in_window(winner, viewpoint.camera)
-  is_in_the_way =
-    trinket is some(spot) and (viewpoint.camera.to_window(spot) - at).length() < radius * 2
+  is_in_the_way = attention.details is some(:story(story))
+    and story.stops().last() is some(trinket)
+    and (viewpoint.camera.to_window(trinket) - at).length() < radius * 2
 
   <div class="pins" aria-hidden="true">
     <div

@@ -144,16 +144,6 @@ task play {
 
     graphics.resize_to_display(canvas)
     lens = viewpoint.camera.lens(canvas.width, forest.grounds.now)
-    if @scenery is some(ready) {
-      scene.draw(
-        canvas,
-        ready,
-        forest,
-        attention.story,
-        attention.portrait?.id,
-        attention.profile?.id,
-        lens,
-      )
-    }
+    if @scenery is some(ready) { scene.draw(canvas, ready, forest, attention.details, lens) }
   }
 }

@@ -7,7 +7,7 @@ import ./names { name_of_female }
 import ./score { Earning, Score }
 
 // `doing` leads up to the name of her `host`. `leader` comes with the score that he leads by.
-pub data Profile {
+pub data FemaleProfile {
   id: FemaleId,
   name: Text,
   doing: Text,
@@ -18,8 +18,8 @@ pub data Profile {
   chosen: MaleId?,
 }
 
-pub fn Profile.of(female: Female, courtship: Courtship) -> Profile {
-  Profile {
+pub fn FemaleProfile.of(female: Female, courtship: Courtship) -> FemaleProfile {
+  FemaleProfile {
     id: female.id,
     name: name_of_female(female.id),
     doing: describe(female.mood),

@@ -8,35 +8,37 @@ import ./grounds { Grounds }
 import ./male { Male }
 import ./names { name_of_male }
 
-// `worths` has each color's worth as a percentage of the most that any can have, and `day` has the
-// percentage of his time that each pursuit has taken. `doing` leads up to the name of any
+// `bars` has each color's worth as a percentage of the most that any can have, and `time_shares`
+// has the percentage of his life that each pursuit has taken. `doing` leads up to the name of any
 // neighbor whom he's `spying_on`.
-pub data Portrait {
+pub data MaleProfile {
   id: MaleId,
   name: Text,
   doing: Text,
   spying_on: MaleId?,
   favorite: Color,
-  worths: List<Int>,
-  day: List<Int>,
+  bars: List<Int>,
+  time_shares: List<Int>,
   is_guarding: Bool,
   admirers: Int,
   times_chosen: Int,
   days_won: Int,
 }
 
-pub fn Portrait.of(male: Male, grounds: Grounds, courtship: Courtship) -> Portrait {
+pub fn MaleProfile.of(male: Male, grounds: Grounds, courtship: Courtship) -> MaleProfile {
   taste = grounds.society.minds[male.id].taste
   lifetime = max(male.time_spent.sum(), 1.0)
-  Portrait {
+  MaleProfile {
     id: male.id,
     name: name_of_male(male.id),
     doing: about_trophy(male, grounds)
       else describe(male.errand, grounds.in_beak(male.id).map(noun) else "something"),
     spying_on: if male.errand is :spy(court, _) { court } else { none },
     favorite: grounds.society.favorite(male.id),
-    worths: Color.all.map(color => taste.bar(color)),
-    day: male.time_spent.map(seconds => (seconds * 100.0 / lifetime).round().to_int_clamped()),
+    bars: Color.all.map(color => taste.bar(color)),
+    time_shares: male.time_spent.map(
+      seconds => (seconds * 100.0 / lifetime).round().to_int_clamped()
+    ),
     is_guarding: grounds.society.is_guarded[male.id],
     admirers: male.admirers,
     times_chosen: courtship.times_chosen[male.id],
@@ -44,8 +46,8 @@ pub fn Portrait.of(male: Male, grounds: Grounds, courtship: Courtship) -> Portra
   }
 }
 
-// The rule about seeing holds of the worths that the viewer is shown, too.
-pub proof fn a_portrait_follows_a_sight(
+// The rule about seeing holds of the bars that the viewer is shown, too.
+pub proof fn his_bars_follow_a_sight(
   male: Male,
   before: Grounds,
   sight: [Color],
@@ -59,8 +61,8 @@ pub proof fn a_portrait_follows_a_sight(
     after.society.minds[male.id].taste,
   )
 
-  spec was = Portrait.of(male, before, courtship).worths[Int(color)]
-  spec now = Portrait.of(male, after, courtship).worths[Int(color)]
+  spec was = MaleProfile.of(male, before, courtship).bars[Int(color)]
+  spec now = MaleProfile.of(male, after, courtship).bars[Int(color)]
 
   claim if sight.has(color) { now <= was } else { now >= was }
 }

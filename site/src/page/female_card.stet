@@ -1,10 +1,10 @@
 // One female's taste, her choices, and how she came by her last score.
 import ../life/female { Verdict }
-import ../life/profile { Profile, shown_in, sum_of, words_for, working_for }
+import ../life/female_profile { FemaleProfile, shown_in, sum_of, words_for, working_for }
 import ./card { Bars, Card }
 import ./name { MaleName }
 
-pub view ProfileCard(profile: Profile) {
+pub view FemaleCard(profile: FemaleProfile) {
   <Card title={profile.name} subtitle={profile.doing} named={profile.host}>
     <div class="scrolling" role="group" aria-label="Her taste and her scores" tabindex="0">
       <small>"What each color is worth to her"</small>

@@ -4,7 +4,7 @@ import ./male { Male }
 import ./score { taste_for_blue }
 
 // She starts with the ticket's memory, and he's at home to dance.
-fn after_visiting(colors: [Color]) -> Profile {
+fn after_visiting(colors: [Color]) -> FemaleProfile {
   var grounds = Grounds.new(1), courtship = Courtship.new(1)
   var female = with_taste(taste_for_blue()), host = Male.new(5, edit grounds)
   furnish(edit grounds, 5, colors)
@@ -12,10 +12,10 @@ fn after_visiting(colors: [Color]) -> Profile {
   courtship.turn_to(2)
   watch(edit female, 5)
   for _ in 0..2 { female.step(edit host, edit grounds, edit courtship, 0.5) }
-  Profile.of(female, courtship)
+  FemaleProfile.of(female, courtship)
 }
 
-fn explained(profile: Profile) -> List<Text> {
+fn explained(profile: FemaleProfile) -> List<Text> {
   score = profile.verdict?.score else panic("she has scored nothing")
   shown_in(score).map(earning => "{words_for(earning)}: {working_for(earning)}") + [sum_of(score)]
 }
