@@ -3,8 +3,10 @@ import ../rules/orders { order_of }
 import ../rules/places { MaleId }
 import ../rules/society { court_capacity }
 import ../rules/trinkets { Color, TrinketId, color_count, color_of }
+import ./conduct { is_trophy_to }
 import ./designs { Slot }
-import ./grounds { Grounds, is_trophy_to }
+import ./grounds { Grounds }
+import ./rivalry
 
 // For each slot, the color that's there, and the one that he wants there.
 pub type Plan { actual: List<Color?>, wanted: List<Color?>, shown: List<(Slot, TrinketId)> }
@@ -55,12 +57,6 @@ pub fn Plan.slot_for(self, color: Color) -> Slot? {
   none
 }
 
-// What he'd ever part with, of all that's in his court. A rival keeps the trophy.
-pub fn expendable(grounds: Grounds, male: MaleId) -> List<TrinketId> {
-  trophy = grounds.trophy_for(male)
-  grounds.in_court(male).filter(id => id != trophy)
-}
-
 // The trinket that he'd part with first. Of those that are worth the same, it's the farthest out.
 pub fn least_loved(grounds: Grounds, male: MaleId) -> TrinketId? {
   claim never uses order_of
@@ -74,6 +70,6 @@ pub fn least_loved(grounds: Grounds, male: MaleId) -> TrinketId? {
     }
   }
 
-  expendable(grounds, male)
+  rivalry.expendable(male, grounds)
     .min_by(id => (grounds.society.worth(male, id), -grounds.pieces[id].slot))
 }

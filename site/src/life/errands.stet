@@ -5,15 +5,17 @@ import ../rules/orders { order_of }
 import ../rules/places { MaleId }
 import ../rules/society { Move, are_others_unmoved }
 import ../rules/trinkets { TrinketId, color_of }
-import ./arranging { Plan, expendable, least_loved }
+import ./arranging { Plan, least_loved }
 import ./body { Body }
 import ./conduct {
-  has_looked_around, has_looked_into, has_looked_only_nearby, has_stolen_only_fairly, is_beside,
-  is_kept_or_handled,
+  has_kept_his_eyes_open, has_looked_around, has_looked_into, has_looked_only_nearby,
+  has_stolen_only_fairly, heads_for_the_trophy, is_beside, is_kept_or_handled, is_trophy_to,
+  makes_for_the_trophy,
 }
 import ./designs { Slot, full_court }
-import ./grounds { Grounds, is_trophy_to, newly_known }
+import ./grounds { Grounds }
 import ./land
+import ./rivalry
 
 const search_range: F32 = 12
 const eyesight: F32 = 7
@@ -124,23 +126,13 @@ fn beats(male: MaleId, id: TrinketId, percent: Int, own: [TrinketId], grounds: G
 
 // ## Searching
 
-// He weighs a find against the one that it would replace. If a rival weighed it against a worthless
-// trophy, he'd fetch it, throw it out and fetch it again all day.
+// He weighs a find against the one that it would replace.
 fn is_wanted(male: MaleId, id: TrinketId, percent: Int, grounds: Grounds) -> Bool {
-  beats(male, id, percent, expendable(grounds, male), grounds)
+  beats(male, id, percent, rivalry.expendable(male, grounds), grounds)
 }
 
 pub fn search(male: MaleId, tries: Int, edit grounds: Grounds) -> Errand {
   :scout(land.open_ground(grounds.somewhere_near(land.courts[male], search_range)), tries)
-}
-
-// Whether he saw something if there was anything to see, unless what caught his eye may have been
-// something that he had only just counted.
-spec fn has_kept_his_eyes_open(before: Grounds, male: MaleId, at: Vec2, after: Grounds) -> Bool {
-  in_sight = before.loose_near(at, eyesight)
-  in_sight.is_empty()
-    or not newly_known(before, male, after).is_empty()
-    or any id in in_sight { before.knows(male, id) }
 }
 
 // He sees up to `most` of the loose trinkets around him, and this returns the one he likes best.
@@ -174,33 +166,12 @@ pub fn glance(male: MaleId, at: Vec2, edit grounds: Grounds) -> TrinketId? {
 
 // ## Stealing
 
-// The trophy and the court where he last saw it, if he's a rival who hasn't got it. It may have
-// moved since, but a thief goes only by what he has seen.
-fn quarry(male: MaleId, grounds: Grounds) -> (TrinketId, MaleId)? {
-  trophy = try grounds.trophy_for(male)
-  if grounds.society.ledger.owner_of(trophy) == :male(male) { return none }
-  (trophy, try grounds.society.last_seen_in(male, trophy))
-}
-
-pub fn Errand.leads_to_trophy(self, male: MaleId, grounds: Grounds) -> Bool {
-  self is :spy(court, _) and quarry(male, grounds) is some((_, seen_in)) and seen_in == court
-}
-
 // With no trophy to go for, he's drawn to the courts where he remembers something precious, and to
 // those he has never seen.
 pub fn raid(male: MaleId, tries: Int, edit grounds: Grounds) -> Errand {
-  // A rival who remembers the trophy in any court goes to one where he has seen it.
-  claim every id: TrinketId {
-    every known: MaleId {
-      if is_trophy_to(male, id, grounds)
-          and grounds.society.ledger.owner_of(id) != :male(male)
-          and grounds.society.has_seen(male, id, known) {
-        result is :spy(court, _) and grounds.society.has_seen(male, id, court)
-      }
-    }
-  }
+  claim heads_for_the_trophy(male, result, grounds)
 
-  if quarry(male, grounds) is some((_, court)) { return :spy(court, tries) }
+  if rivalry.quarry_of(male, grounds) is some(quarry) { return :spy(quarry.court, tries) }
 
   nearby = land.neighbors[male]
   lures = nearby.map(court => {
@@ -212,17 +183,7 @@ pub fn raid(male: MaleId, tries: Int, edit grounds: Grounds) -> Errand {
 
 fn look_into(male: MaleId, at: Vec2, court: MaleId, tries: Int, edit grounds: Grounds) -> Errand? {
   claim never uses order_of
-
-  // A rival who finds the trophy unguarded makes for it, whatever it's worth and whatever he owns.
-  claim every id: TrinketId {
-    if is_trophy_to(male, id, grounds)
-        and grounds.place_of(id) == :court(court)
-        and court != male
-        and is_beside(at, court)
-        and not grounds.society.is_guarded[court] {
-      result == Errand.snatch(id, court)
-    }
-  }
+  claim makes_for_the_trophy(male, at, court, result, grounds)
 
   if not grounds.look_into(male, at, court) { return none }
   if not grounds.society.is_guarded[court] and loot_in(male, court, grounds) is some(id) {
@@ -232,11 +193,9 @@ fn look_into(male: MaleId, at: Vec2, court: MaleId, tries: Int, edit grounds: Gr
   if tries > 0 { raid(male, tries - 1, edit grounds) } else { none }
 }
 
-// While he has the trophy to go for, nothing else tempts him.
+// He weighs loot against all that he owns, even a trophy that it would never replace.
 fn loot_in(male: MaleId, court: MaleId, grounds: Grounds) -> TrinketId? {
-  if quarry(male, grounds) is some((trophy, seen_in)) {
-    return if seen_in == court { trophy } else { none }
-  }
+  if rivalry.quarry_of(male, grounds) is some(quarry) { return quarry.loot_in(court) }
 
   id = try grounds.society.coveted(male, court)
   if beats(male, id, 130, grounds.in_court(male), grounds) { id } else { none }

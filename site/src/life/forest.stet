@@ -4,7 +4,7 @@ import ../rules/places { MaleId, male_count }
 import ../rules/society { Society, are_males_left_alone }
 import ../rules/trinkets { Color, TrinketId }
 import ./calendar { day_at, day_seconds }
-import ./conduct { is_fair_turn, is_inside_ring }
+import ./conduct { has_seen_his_loot, is_fair_turn, is_inside_ring }
 import ./courtship {
   Courtship, FemaleId, differs_only_in_dances, female_count, have_chosen_fairly, is_fairly_won,
   keeps_its_still_lifes,
@@ -35,7 +35,7 @@ pub type Forest {
     @grounds.society.is_guarded[id] == is_inside_ring(@males[id].body.at, id)
   }
   // A thief only ever makes for something that he has seen in that court.
-  claim every id: MaleId { @males[id].has_seen_his_loot(@grounds.society) }
+  claim every id: MaleId { has_seen_his_loot(@males[id], @grounds.society) }
   // Outside the males' turns, nothing changes what any of them knows, likes or owns.
   claim every method except [step, skip, take_turn] {
     are_males_left_alone((old @grounds).society, @grounds.society)
@@ -205,7 +205,7 @@ fn Forest.step_females(edit self, seconds: F32) {
       }
     }
 
-    invariant every id: MaleId { @males[id].has_seen_his_loot((old @grounds).society) }
+    invariant every id: MaleId { has_seen_his_loot(@males[id], (old @grounds).society) }
     invariant differs_only_in_dances(today, @courtship)
       and @courtship.dances.starts_with(today.dances)
     invariant every dance in @courtship.dances[today.dances.size..] {

@@ -10,6 +10,7 @@ import ./grounds { counted_by }
 import ./land
 import ./male { Pursuit, act, glance_if_due, is_glance_due }
 import ./matches { Matches }
+import ./rivalry { trophy_for }
 import ./score { Placed }
 import ./umpire { Umpire }
 import ./witness { Outset, Witness }
@@ -356,10 +357,10 @@ pub fn with_loose_trophy() -> (Forest, TrinketId) {
 
 test "after a day that nobody wins, there's no trophy and no male is a rival" {
   var (forest, id) = with_loose_trophy()
-  expect forest.grounds.trophy_for(0) == id and forest.grounds.trophy_for(5) is none
+  expect trophy_for(0, forest.grounds) == id and trophy_for(5, forest.grounds) is none
   forest.step(300)
   expect forest.courtship.winner is none and forest.grounds.trophy is none
-  expect forest.males.all(male => forest.grounds.trophy_for(male.id) is none)
+  expect forest.males.all(male => trophy_for(male.id, forest.grounds) is none)
 }
 
 // Takes a step as `step` does, with the witness watching the females.

@@ -83,20 +83,6 @@ pub fn Grounds.set_trophy(edit self, trophy: Trophy?) {
   @trophy = trophy
 }
 
-// Whether a trinket is the trophy, and this male is the winner or one of his neighbors.
-pub spec fn is_trophy_to(male: MaleId, id: TrinketId, grounds: Grounds) -> Bool {
-  grounds.trophy is some(trophy)
-    and trophy.trinket == id
-    and (trophy.winner == male or land.neighbors[trophy.winner].has(male))
-}
-
-// To a male who's no rival, the trophy is like any other trinket.
-pub fn Grounds.trophy_for(self, male: MaleId) -> TrinketId? {
-  claim every id: TrinketId { (result == id) == is_trophy_to(male, id, self) }
-
-  if @trophy is some(trophy) and trophy.has_rival(male) { trophy.trinket } else { none }
-}
-
 pub fn Grounds.between(edit self, low: F32, high: F32) -> F32 {
   low + F32(@rng.float()) * (high - low)
 }

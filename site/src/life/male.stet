@@ -1,14 +1,17 @@
 // A male, who divides his time among four pursuits.
 import shading { Vec2, vec2 }
 import ../rules/places { MaleId }
-import ../rules/society { Society }
-import ../rules/trinkets { TrinketId, color_of }
+import ../rules/trinkets { color_of }
 import ./body { Body }
-import ./conduct { has_looked_around, has_looked_into, is_beside, is_fair_turn }
+import ./conduct {
+  has_kept_the_trophy, has_looked_around, has_looked_into, has_seen_his_loot, is_after_the_trophy,
+  is_beside, is_fair_turn, is_trophy_to,
+}
 import ./designs { slot_position }
 import ./errands { Errand }
-import ./grounds { Grounds, is_trophy_to }
+import ./grounds { Grounds }
 import ./land
+import ./rivalry
 
 // A court is guarded while its owner is this near its middle.
 pub const guard_radius: F32 = 4
@@ -36,48 +39,17 @@ pub fn Male.new(id: MaleId, edit grounds: Grounds) -> Male {
   Male { id, body: Body.new(land.courts[id]), leanings }
 }
 
-// Whether he has seen what he's making for, if he's out to steal.
-pub spec fn Male.has_seen_his_loot(self, society: Society) -> Bool {
-  if @errand is :snatch(loot, court) { society.has_seen(@id, loot, court) } else { true }
-}
-
-// Whether he has set about throwing a trinket out.
-spec fn Male.is_discarding(self, id: TrinketId, grounds: Grounds) -> Bool {
-  @errand == :weed(id) or (@errand is :throw_out(_) and grounds.place_of(id) == :beak(@id))
-}
-
-// Whether a rival has neither let the trophy fall nor set about throwing it out, unless he already
-// had, as he may have before it was the trophy.
-pub spec fn has_kept_the_trophy(was: Male, before: Grounds, now: Male, after: Grounds) -> Bool {
-  every id: TrinketId {
-    if is_trophy_to(was.id, id, before) and not was.is_discarding(id, before) {
-      not now.is_discarding(id, after)
-        and (before.society.ledger.owner_of(id) != :male(was.id)
-          or after.society.ledger.owner_of(id) == :male(was.id))
-    }
-  }
-}
-
-// Whether he's a rival who's on his way to look into the court where he last saw the trophy.
-pub spec fn Male.is_after_the_trophy(self, grounds: Grounds) -> Bool {
-  @errand is :spy(court, _) and any id: TrinketId {
-    is_trophy_to(@id, id, grounds)
-      and grounds.society.ledger.owner_of(id) != :male(@id)
-      and grounds.society.last_seen_in(@id, id) == court
-  }
-}
-
 // `has_audience` is whether he's dancing for a female who's still watching.
 pub fn Male.step(edit self, edit grounds: Grounds, seconds: F32, has_audience: Bool = false) {
   claim if has_audience and old @errand is :dance { @errand is :dance }
   claim has_kept_the_trophy(old self, old grounds, self, grounds)
   claim is_fair_turn(old grounds, @id, @body.at, grounds)
-  claim if (old self).has_seen_his_loot((old grounds).society) {
-    @has_seen_his_loot(grounds.society)
+  claim if has_seen_his_loot(old self, (old grounds).society) {
+    has_seen_his_loot(self, grounds.society)
   }
 
   // Nothing that he sees on the way turns him from the trophy before he has had his look.
-  claim if (old self).is_after_the_trophy(old grounds) and not (old @body).is_done_after(seconds) {
+  claim if is_after_the_trophy(old self, old grounds) and not (old @body).is_done_after(seconds) {
     @errand == old @errand
   }
 
@@ -89,8 +61,8 @@ fn Male.act(edit self, edit grounds: Grounds, seconds: F32, has_audience: Bool) 
   claim if has_audience and old @errand is :dance { @errand is :dance }
   claim has_kept_the_trophy(old self, old grounds, self, grounds)
   claim is_fair_turn(old grounds, @id, @body.at, grounds)
-  claim if (old self).has_seen_his_loot((old grounds).society) {
-    @has_seen_his_loot(grounds.society)
+  claim if has_seen_his_loot(old self, (old grounds).society) {
+    has_seen_his_loot(self, grounds.society)
   }
 
   // His taste changes only by one sight of his own, of what's around him or of a court that he's
@@ -122,7 +94,7 @@ fn Male.glance_if_due(edit self, edit grounds: Grounds, seconds: F32) {
     identical(grounds.society, (old grounds).society)
   }
 
-  claim if (old self).is_after_the_trophy(old grounds) { @errand == old @errand }
+  claim if is_after_the_trophy(old self, old grounds) { @errand == old @errand }
 
   @until_glance -= seconds
   if @until_glance <= 0 { @glance(edit grounds) }
@@ -131,7 +103,9 @@ fn Male.glance_if_due(edit self, edit grounds: Grounds, seconds: F32) {
 fn Male.glance(edit self, edit grounds: Grounds) {
   @until_glance = grounds.between(0.5, 1.1)
   prize = errands.glance(@id, @body.at, edit grounds)
-  if prize is some(id) and @errand.can_wait() and not @errand.leads_to_trophy(@id, grounds) {
+  if prize is some(id)
+      and @errand.can_wait()
+      and not rivalry.leads_to_trophy(@id, @errand, grounds) {
     @begin(:fetch(id), edit grounds)
   }
 }

@@ -2,11 +2,13 @@
 import ../rules/places { MaleId }
 import ../rules/taste { is_fair_sight }
 import ../rules/trinkets { Color, TrinketId, color_of, kind_of }
+import ./conduct { is_after_the_trophy }
 import ./courtship { Courtship }
 import ./errands { Errand }
 import ./grounds { Grounds }
 import ./male { Male }
 import ./names { name_of_male }
+import ./rivalry
 
 // `bars` has each color's worth as a percentage of the most that any can have, and `time_shares`
 // has the percentage of his life that each pursuit has taken. `doing` leads up to the name of any
@@ -74,11 +76,12 @@ fn noun(id: TrinketId) -> Text {
 
 // What he's doing, if he's a rival and it's about the trophy.
 fn about_trophy(male: Male, grounds: Grounds) -> Text? {
-  claim (result == "After the trophy, spying on") == male.is_after_the_trophy(grounds)
+  claim (result == "After the trophy, spying on") == is_after_the_trophy(male, grounds)
 
-  trophy = try grounds.trophy_for(male.id)
+  trophy = try rivalry.trophy_for(male.id, grounds)
   match male.errand {
-    :spy(_, _) if male.errand.leads_to_trophy(male.id, grounds) => "After the trophy, spying on"
+    :spy(_, _) if rivalry.leads_to_trophy(male.id, male.errand, grounds) =>
+      "After the trophy, spying on"
     :snatch(id, _) if id == trophy => "Going after the trophy"
     :set_down(_, _) if grounds.in_beak(male.id) == trophy => "Finding a place for the trophy"
     else => none

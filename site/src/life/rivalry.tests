@@ -1,5 +1,5 @@
 // The males and the trophy. With `go_on` a male doesn't glance about, so a test knows each sight.
-import ../rules/places { MaleId }
+import ../rules/places { male_count }
 import ../rules/trinkets { Color, Kind, TrinketId, color_of }
 import ./courtship { Courtship }
 import ./designs { Slot }
@@ -22,6 +22,16 @@ const outsider = 52
 
 expect land.neighbors[winner].has(rival) and land.neighbors[rival].has(outsider)
 expect not land.neighbors[winner].has(outsider)
+
+test "the rivals are the winner and his neighbors, and he's a neighbor of each" {
+  for champion in 0..male_count {
+    trophy = Trophy { trinket: 0, winner: champion, day: 1 }
+    for male in 0..male_count {
+      expect is_rival(male, trophy) == ((land.courts[male] - land.courts[champion]).length() < 19)
+      expect is_rival(male, trophy) == (male == champion or land.neighbors[male].has(champion))
+    }
+  }
+}
 
 fn lose(edit grounds: Grounds, color: Color, kind: Kind, near: MaleId) -> TrinketId {
   at = land.courts[near]

@@ -1,9 +1,8 @@
-// Yesterday's winning centerpiece, and the males who squabble over it.
+// Yesterday's winning centerpiece. rivalry.stet has what the males do about it.
 import ../rules/places { MaleId }
 import ../rules/trinkets { TrinketId }
 import ./courtship { Courtship }
 import ./designs { full_court }
-import ./land
 import ./score { Placed }
 
 // It was the centerpiece of this `winner`, on the `day` that he won.
@@ -42,8 +41,4 @@ pub fn Trophy.of(courtship: Courtship) -> Trophy? {
   pattern = still.best.layout.filter(placed => placed.slot != full_court)
   centerpiece = try pattern.min_by(placed => placed.slot)
   Trophy { trinket: centerpiece.trinket, winner, day: still.day }
-}
-
-pub fn Trophy.has_rival(self, male: MaleId) -> Bool {
-  male == @winner or land.neighbors[@winner].has(male)
 }

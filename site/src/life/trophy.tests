@@ -1,4 +1,3 @@
-import ../rules/places { male_count }
 import ../rules/trinkets { Color }
 import ./score { Placed }
 
@@ -41,14 +40,4 @@ test "each day's end names the trophy afresh, and an older still life gives none
 
   courtship.turn_to(5)
   expect Trophy.of(courtship) is none and courtship.gallery.size == 3
-}
-
-test "the rivals are the winner and his neighbors, and he's a neighbor of each" {
-  for winner in 0..male_count {
-    trophy = Trophy { trinket: blue_button, winner, day: 1 }
-    for male in 0..male_count {
-      expect trophy.has_rival(male) == ((land.courts[male] - land.courts[winner]).length() < 19)
-      expect trophy.has_rival(male) == (male == winner or land.neighbors[male].has(winner))
-    }
-  }
 }
