@@ -17,8 +17,37 @@ import ./grounds { Grounds }
 import ./land
 import ./rivalry
 
+// He searches this far from his court, and sees what's loose this far from himself.
 const search_range: F32 = 12
 const eyesight: F32 = 7
+
+// At most this many loose trinkets catch his eye when he stops to look around, and as he passes.
+const most_in_a_look = 20
+const most_in_a_glance = 5
+
+// What a trinket has to be worth to him, as a percentage of one that he owns. A small gain isn't
+// worth the trip, and only a large one is worth dropping another errand for.
+const worth_fetching = 130
+const worth_stealing = 130
+const worth_turning_aside = 300
+
+// A court where he remembers nothing draws him as much as a trinket of this worth would. That's
+// about the worth of a color that he has seen five times, so he does explore.
+const lure_of_the_unknown = 9000
+
+// How many more places he tries, if the first that he searches or spies on disappoints him.
+pub const further_tries = 2
+
+// How many trinkets he rearranges at most: when he sets out to, and while he's at home anyway.
+pub const moves_in_a_bout = 6
+const moves_after_bringing_home = 2
+const moves_after_throwing_out = 3
+
+// He can take up what lies this near the tip of his beak.
+const grasp: F32 = 0.3
+
+// He throws a trinket out toward a spot this far from the middle of his court, just inside its rim.
+const throwing_spot: F32 = 2.7
 
 // `tries` is how many more places he'll look in if this one disappoints him, and `moves` is how
 // many more trinkets he'll rearrange.
@@ -81,14 +110,14 @@ pub fn Errand.finish(self, male: MaleId, body: Body, edit grounds: Grounds) -> E
     :spy(court, tries) => look_into(male, body.at, court, tries, edit grounds)
     :fetch(id) => {
       if not grab(id, :pick_up(male), body, edit grounds) {
-        return look_around(male, body.at, 0, edit grounds)
+        return look_around(male, body.at, tries: 0, edit grounds)
       }
 
-      carry_home(male, id, 2, grounds)
+      carry_home(male, id, moves_after_bringing_home, grounds)
     }
     :snatch(id, _) => {
       if not grab(id, :steal(male), body, edit grounds) { return none }
-      carry_home(male, id, 2, grounds)
+      carry_home(male, id, moves_after_bringing_home, grounds)
     }
     :rearrange(id, moves) => {
       if not grab(id, :lift(male), body, edit grounds) { return none }
@@ -101,12 +130,13 @@ pub fn Errand.finish(self, male: MaleId, body: Body, edit grounds: Grounds) -> E
     :weed(id) => {
       if not grab(id, :lift(male), body, edit grounds) { return none }
       outward = (body.reach() - land.courts[male]).normalize_or_zero()
-      :throw_out(land.courts[male] + outward * 2.7)
+      :throw_out(land.courts[male] + outward * throwing_spot)
     }
     :throw_out(spot) => {
+      // It lands well past that spot, outside his court.
       beyond = grounds.somewhere_near(spot + (spot - land.courts[male]) * 0.8, 1)
       grounds.drop(male, body.reach(), beyond)
-      next_chore(male, 3, grounds)
+      next_chore(male, moves_after_throwing_out, grounds)
     }
   }
 }
@@ -115,7 +145,7 @@ pub fn Errand.finish(self, male: MaleId, body: Body, edit grounds: Grounds) -> E
 fn grab(id: TrinketId, move: Move, body: Body, edit grounds: Grounds) -> Bool {
   proved require move is :pick_up(_) | :steal(_) | :lift(_)
 
-  (grounds.pieces[id].at - body.reach()).length() < 0.3 and grounds.make_in_place(id, move)
+  (grounds.pieces[id].at - body.reach()).length() < grasp and grounds.make_in_place(id, move)
 }
 
 // Whether a trinket is worth at least `percent` of the least of these of his `own`.
@@ -149,8 +179,11 @@ fn look_around(male: MaleId, at: Vec2, tries: Int, edit grounds: Grounds) -> Err
   claim never uses order_of
 
   has_gap = grounds.society.ledger.count(:court(male)) < full_court
-  best = best_in_sight(male, at, 20, edit grounds)
-  if best is some(id) and (has_gap or is_wanted(male, id, 130, grounds)) { return :fetch(id) }
+  best = best_in_sight(male, at, most_in_a_look, edit grounds)
+  if best is some(id) and (has_gap or is_wanted(male, id, worth_fetching, grounds)) {
+    return :fetch(id)
+  }
+
   if tries > 0 { search(male, tries - 1, edit grounds) } else { none }
 }
 
@@ -160,8 +193,8 @@ pub fn glance(male: MaleId, at: Vec2, edit grounds: Grounds) -> TrinketId? {
   claim has_kept_his_eyes_open(old grounds, male, at, grounds)
   claim never uses order_of
 
-  id = try best_in_sight(male, at, 5, edit grounds)
-  if is_wanted(male, id, 300, grounds) { id } else { none }
+  id = try best_in_sight(male, at, most_in_a_glance, edit grounds)
+  if is_wanted(male, id, worth_turning_aside, grounds) { id } else { none }
 }
 
 // ## Stealing
@@ -175,7 +208,8 @@ pub fn raid(male: MaleId, tries: Int, edit grounds: Grounds) -> Errand {
 
   nearby = land.neighbors[male]
   lures = nearby.map(court => {
-    F64(grounds.society.coveted(male, court).map(id => grounds.society.worth(male, id)) else 9000)
+    coveted = grounds.society.coveted(male, court)
+    F64(coveted.map(id => grounds.society.worth(male, id)) else lure_of_the_unknown)
   })
 
   :spy(nearby[grounds.rng.weighted(lures) else panic("he has no neighbors")], tries)
@@ -198,7 +232,7 @@ fn loot_in(male: MaleId, court: MaleId, grounds: Grounds) -> TrinketId? {
   if rivalry.quarry_of(male, grounds) is some(quarry) { return quarry.loot_in(court) }
 
   id = try grounds.society.coveted(male, court)
-  if beats(male, id, 130, grounds.in_court(male), grounds) { id } else { none }
+  if beats(male, id, worth_stealing, grounds.in_court(male), grounds) { id } else { none }
 }
 
 // ## Arranging

@@ -29,7 +29,7 @@ test "a fine court wins her only if its owner is there to dance" {
   var host = Male.new(if is_home { 0 } else { 1 }, edit grounds)
   if not is_home {
     host.hear_patter(land.courts[1] + 9, edit grounds)
-    host.step(edit grounds, 1.5)
+    host.step(edit grounds, 1.5, has_audience: false)
   }
 
   var courtship = Courtship.new(1)
@@ -100,7 +100,7 @@ pub fn about_to_leave(id: FemaleId, court: MaleId, taste: Taste) -> Female {
 fn male_at(court: MaleId, is_home: Bool, edit grounds: Grounds) -> Male {
   var male = Male.new(court, edit grounds)
   if not is_home { male.hear_patter(land.courts[court] + 9, edit grounds) }
-  if not is_home { male.step(edit grounds, 1.5) }
+  if not is_home { male.step(edit grounds, 1.5, has_audience: false) }
   male
 }
 

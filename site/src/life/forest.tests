@@ -22,7 +22,7 @@ test "every theft is from a court that the thief has visited, while its owner is
   for _ in 0..600 {
     for id in 0..male_count {
       errand = forest.males[id].errand
-      forest.males[id].step(edit forest.grounds, 0.1)
+      forest.males[id].step(edit forest.grounds, 0.1, has_audience: false)
       at = forest.males[id].body.at
       if errand is :spy(court, _) and (at - land.courts[court]).length() < 4.2 {
         has_spied.add((id, court))

@@ -8,7 +8,7 @@ import ./conduct {
   is_beside, is_fair_turn, is_trophy_to,
 }
 import ./designs { slot_position }
-import ./errands { Errand }
+import ./errands { Errand, further_tries, moves_in_a_bout }
 import ./grounds { Grounds }
 import ./land
 import ./rivalry
@@ -16,6 +16,7 @@ import ./rivalry
 // A court is guarded while its owner is this near its middle.
 pub const guard_radius: F32 = 4
 
+// He hears a handful fall from this far off.
 const earshot: F32 = 18
 
 pub type Pursuit = searching | guarding | arranging | stealing
@@ -40,7 +41,7 @@ pub fn Male.new(id: MaleId, edit grounds: Grounds) -> Male {
 }
 
 // `has_audience` is whether he's dancing for a female who's still watching.
-pub fn Male.step(edit self, edit grounds: Grounds, seconds: F32, has_audience: Bool = false) {
+pub fn Male.step(edit self, edit grounds: Grounds, seconds: F32, has_audience: Bool) {
   claim if has_audience and old @errand is :dance { @errand is :dance }
   claim has_kept_the_trophy(old self, old grounds, self, grounds)
   claim is_fair_turn(old grounds, @id, @body.at, grounds)
@@ -76,15 +77,21 @@ fn Male.act(edit self, edit grounds: Grounds, seconds: F32, has_audience: Bool) 
   @time_spent[Int(@pursuit)] += seconds
   @body.step(seconds)
   grounds.set_guarded(@id, @is_home())
-  if @errand is :snatch(_, court) and grounds.society.is_guarded[court] {
-    @begin(:keep_watch(1), edit grounds)
-  } else if @body.is_done() and has_audience {
-    // He goes straight on, since she might leave off during the shortest break.
-    @begin(:dance, edit grounds)
-  } else if @body.is_done() {
-    next = @errand.finish(@id, @body, edit grounds) else @choose(edit grounds)
-    @begin(next, edit grounds)
-  }
+  if @next_errand(has_audience, edit grounds) is some(next) { @begin(next, edit grounds) }
+}
+
+// Returns none while he carries on with the errand in hand.
+fn Male.next_errand(edit self, has_audience: Bool, edit grounds: Grounds) -> Errand? {
+  // A thief goes home the moment that the owner is back, since he can't take anything now.
+  if @errand is :snatch(_, court) and grounds.society.is_guarded[court] { return :keep_watch(1) }
+
+  if not @body.is_done() { return none }
+
+  // A dancer goes straight on, since she might leave off during the shortest break.
+  if has_audience { return :dance }
+
+  // Otherwise the errand gets done, and either leads to another or leaves him free.
+  @errand.finish(@id, @body, edit grounds) else @choose(edit grounds)
 }
 
 fn Male.glance_if_due(edit self, edit grounds: Grounds, seconds: F32) {
@@ -153,15 +160,15 @@ fn Male.choose(edit self, edit grounds: Grounds) -> Errand {
   // The more of his favorite color he has, the more he stays at home with it.
   favorite = grounds.society.favorite(@id)
   treasures = grounds.in_court(@id).count(id => color_of(id) == favorite)
-  chore = errands.next_chore(@id, 6, grounds)
+  chore = errands.next_chore(@id, moves_in_a_bout, grounds)
 
   var urges = copy @leanings
   urges[Int(Pursuit.guarding)] *= 0.3 + F64(treasures) * 0.15
   urges[Int(Pursuit.stealing)] *= 1.4
   urges[Int(Pursuit.arranging)] *= if chore is none { 0.0 } else { 2.0 }
   match Pursuit.all[grounds.rng.weighted(urges) else panic("he has no urges")] {
-    :searching => errands.search(@id, 2, edit grounds)
-    :stealing => errands.raid(@id, 2, edit grounds)
+    :searching => errands.search(@id, further_tries, edit grounds)
+    :stealing => errands.raid(@id, further_tries, edit grounds)
     :guarding => :keep_watch(grounds.between(3, 7))
     :arranging => chore else panic("there's nothing to arrange")
   }

@@ -7,7 +7,7 @@ import ./trophy { Trophy }
 
 // These are the two halves of `Male.step`, so that a test can read his taste between them.
 
-pub fn act(edit male: Male, edit grounds: Grounds, seconds: F32, has_audience: Bool = false) {
+pub fn act(edit male: Male, edit grounds: Grounds, seconds: F32, has_audience: Bool) {
   male.act(edit grounds, seconds, has_audience)
 }
 

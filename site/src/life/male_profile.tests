@@ -6,7 +6,7 @@ test "his profile weighs each color against an unseen one, and each pursuit agai
   var male = Male.new(2, edit grounds)
   show(edit grounds, 2, [(:blue, 6), (:red, 18)])
   male.dance(edit grounds)
-  male.step(edit grounds, 2)
+  male.step(edit grounds, 2, has_audience: false)
 
   profile = MaleProfile.of(male, grounds, Courtship.new(1))
   expect profile.name == "Felix Wattle" and profile.doing == "Dancing for a visitor"

@@ -51,7 +51,7 @@ fn crown(edit grounds: Grounds, trinket: TrinketId) {
 
 // Lets him finish the errand in hand, and returns the next.
 fn go_on(edit male: Male, edit grounds: Grounds) -> Errand {
-  act(edit male, edit grounds, 30)
+  act(edit male, edit grounds, 30, has_audience: false)
   male.errand
 }
 
@@ -98,7 +98,7 @@ test "a worthless trophy doesn't set a rival fetching a thing that he'd throw st
   var (grounds, male, button) = with_button(rival)
   crown(edit grounds, button)
   green = lose(edit grounds, :green, :petal, rival)
-  for _ in 0..600 { male.step(edit grounds, 0.25) }
+  for _ in 0..600 { male.step(edit grounds, 0.25, has_audience: false) }
   expect grounds.society.ledger.entries[green].history.size == 1
 }
 
@@ -284,7 +284,7 @@ fn Scene.tempt(edit self, id: MaleId, court: MaleId) -> (Male, TrinketId) {
   var male = Male.new(id, edit @grounds)
   begin(edit male, :spy(court, 0), edit @grounds)
   (litter, before) = (lose(edit @grounds, :blue, :button, id), @worth(id, :blue))
-  male.step(edit @grounds, 0.1)
+  male.step(edit @grounds, 0.1, has_audience: false)
   expect @worth(id, :blue) < before
   (male, litter)
 }
@@ -295,7 +295,9 @@ test "a rival who's after the trophy sees a loose prize, flies on, and takes the
   var (male, _) = scene.tempt(rival, winner)
   expect male.errand == :spy(winner, 0)
   for _ in 0..50 {
-    if scene.grounds.in_beak(rival) is none { male.step(edit scene.grounds, 0.1) }
+    if scene.grounds.in_beak(rival) is none {
+      male.step(edit scene.grounds, 0.1, has_audience: false)
+    }
   }
 
   expect scene.grounds.in_beak(rival) == scene.button
@@ -364,7 +366,7 @@ test "he flies past a trophy that has been thrown out, and then remembers it in 
   begin(edit male, raid(rival, 0, edit scene.grounds), edit scene.grounds)
   while scene.grounds.society.last_seen_in(rival, scene.button) is not none {
     expect male.errand == :spy(winner, 0) and scene.card_of(male) == "After the trophy, spying on"
-    male.step(edit scene.grounds, 0.1)
+    male.step(edit scene.grounds, 0.1, has_audience: false)
   }
 
   expect counted_by(scene.grounds, rival) == [scene.button]
@@ -376,7 +378,7 @@ test "on a day with no trophy, he turns aside for that same button before he get
   var scene = Scene.with_button_thrown_out().without_trophy()
   var male = Male.new(rival, edit scene.grounds)
   begin(edit male, :spy(winner, 0), edit scene.grounds)
-  while male.errand == :spy(winner, 0) { male.step(edit scene.grounds, 0.1) }
+  while male.errand == :spy(winner, 0) { male.step(edit scene.grounds, 0.1, has_audience: false) }
   expect male.errand == :fetch(scene.button)
   expect scene.grounds.society.last_seen_in(rival, scene.button) == winner
 }
