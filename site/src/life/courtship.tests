@@ -1,6 +1,5 @@
 import ../rules/trinkets { Color }
-import ./female { furnish }
-import ./grounds { Grounds }
+import ./grounds { Grounds, furnish, give }
 import ./land
 import ./score { layout_of }
 import ./story { Story }
@@ -75,8 +74,7 @@ test "a still life keeps a button that's stolen and swept up, and its story goes
   var grounds = Grounds.new(1), courtship = Courtship.new(1)
   (at, red) = (land.courts[a], List.filled(30, Color.red))
   furnish(edit grounds, a, red)
-  button = grounds.scatter(:blue, :button, at, at, true) else panic("the tin is empty")
-  expect grounds.make_in_place(button, :pick_up(a)) and grounds.display(a, at, 0)
+  button = give(edit grounds, a, :blue, 0, kind: :button)
   courtship.record(0, a, 900, layout_of(a, grounds))
 
   grounds.set_guarded(a, false)
@@ -96,8 +94,8 @@ test "a still life keeps a button that's stolen and swept up, and its story goes
   expect Story.of(button, at, grounds).whereabouts == "Back in your tin"
 }
 
-// This is the ticket's rule, a sentence at a time. It returns the visit that each female chooses
-// by, and the winner's best, as places in `visits`.
+// This follows README.md's rules for her choice and the day's winner, a sentence at a time. It
+// returns the visit that each female chooses by, and the winner's best, as places in `visits`.
 pub fn judge_by_hand(visits: [(FemaleId, MaleId, Int)]) -> (List<Int?>, Int?) {
   var chosen = List.filled<Int?>(60, none)
   for k, (female, _, score) in visits {

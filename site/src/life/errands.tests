@@ -1,20 +1,14 @@
 import shading { vec2 }
 import ../rules/trinkets { Color }
-import ./grounds { show }
+import ./grounds { give, lose, show }
 
 const male = 3
 const spot = vec2(5, 5)
 
-fn lose(edit grounds: Grounds, colors: [Color]) {
-  for color in colors {
-    expect grounds.scatter(color, none, spot, spot, true) is not none
-  }
-}
-
 test "one blue thing among red ones doesn't make blue dearer, in a glance or a look around" {
   var grounds = Grounds.new(each(1..6))
   show(edit grounds, male, [(:blue, 5), (:white, 235)])
-  lose(edit grounds, [:blue, :red, :red, :red, :red])
+  for color in [Color.blue, :red, :red, :red, :red] { lose(edit grounds, color, spot) }
   expect grounds.society.minds[male].taste.worth(:blue) == 9090
 
   if each(true, false) {
@@ -34,8 +28,7 @@ fn raids_after(neighbor: MaleId, color: Color, is_guarded: Bool) -> List<Errand>
   expect grounds.look_into(male, land.courts[known], known)
   show(edit grounds, male, [(:red, 100)])
 
-  id = grounds.scatter(color, :glass, spot, spot, true) else panic("the tin is empty")
-  expect grounds.make_in_place(id, :pick_up(neighbor)) and grounds.display(neighbor, spot, 0)
+  give(edit grounds, neighbor, color, 0, kind: :glass)
   grounds.set_guarded(neighbor, is_guarded)
   List.filled_by(100, _ => raid(male, 0, edit grounds))
 }

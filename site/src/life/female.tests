@@ -1,16 +1,9 @@
+import ./grounds { furnish, give }
 import ./score { taste_for_blue }
 
 pub fn taste_of(female: Female) -> Taste { female.taste }
 
 pub fn with_taste(taste: Taste) -> Female { Female { ..Female.new(0), taste } }
-
-pub fn furnish(edit grounds: Grounds, court: MaleId, colors: [Color]) {
-  at = land.courts[court]
-  for slot, color in colors {
-    id = grounds.scatter(color, none, at, at, true) else panic("the tin is empty")
-    expect grounds.make_in_place(id, :pick_up(court)) and grounds.display(court, at, slot)
-  }
-}
 
 test "she's bored by a color that she keeps seeing, and impressed by a new one" {
   var grounds = Grounds.new(1), female = Female.new(0)
@@ -69,9 +62,7 @@ test "she scores a court before she takes it in, so it scores less if she comes 
 test "she sees the spare on the rim, though it earns nothing" {
   var grounds = Grounds.new(1), female = with_taste(taste_for_blue())
   furnish(edit grounds, 0, neat)
-  at = land.courts[0]
-  spare = grounds.scatter(:red, none, at, at, true) else panic("the tin is empty")
-  expect grounds.make_in_place(spare, :pick_up(0)) and grounds.display(0, at, 31)
+  give(edit grounds, 0, :red, 31)
   _ = female.judge(grounds)
   expect female.verdict?.score.total() == 748 and female.taste.times_seen(:red) == 10
 }

@@ -1,9 +1,9 @@
-import ./female { furnish, watch, with_taste }
-import ./grounds { Grounds }
+import ./female { watch, with_taste }
+import ./grounds { Grounds, furnish }
 import ./male { Male }
 import ./score { taste_for_blue }
 
-// She starts with the ticket's memory, and he's at home to dance.
+// She starts with bars of blue 100, red 50 and green 24, and he's at home to dance.
 fn after_visiting(colors: [Color]) -> FemaleProfile {
   var grounds = Grounds.new(1), courtship = Courtship.new(1)
   var female = with_taste(taste_for_blue()), host = Male.new(5, edit grounds)

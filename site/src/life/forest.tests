@@ -4,9 +4,9 @@ import ../rules/places { MaleId, Place }
 import ../rules/taste { Taste }
 import ../rules/trinkets { Color, Kind, TrinketId, color_of }
 import ./designs { slot_position }
-import ./female { about_to_leave, furnish, watch }
+import ./female { about_to_leave, watch }
 import ./female_profile { FemaleProfile }
-import ./grounds { counted_by }
+import ./grounds { counted_by, furnish, lose }
 import ./land
 import ./male { Pursuit, act, glance_if_due, is_glance_due }
 import ./matches { Matches }
@@ -348,8 +348,7 @@ test "the forest opens with the first day's centerpiece as the trophy, until the
 // The first day has just ended, and its centerpiece, a white button, lies loose.
 pub fn with_loose_trophy() -> (Forest, TrinketId) {
   var forest = Forest.new(1, start: 149.0)
-  at = shading.vec2(2, 2)
-  id = forest.grounds.scatter(:white, :button, at, at, true) else panic("the tin is empty")
+  id = lose(edit forest.grounds, :white, shading.vec2(2, 2), kind: :button)
   forest.courtship.record(0, 0, 1_000_000, [Placed { trinket: id, slot: 0 }])
   forest.step(1)
   (forest, id)

@@ -1,5 +1,7 @@
 import ../rules/trinkets { supply_of_each_color }
 
+// ## Setting a scene, for any test of the birds
+
 // The loose trinkets that a male has only just counted.
 pub fn counted_by(grounds: Grounds, male: MaleId) -> List<TrinketId> { grounds.just_noticed[male] }
 
@@ -12,12 +14,41 @@ pub fn show_all_but(edit grounds: Grounds, male: MaleId, unseen: [Color]) {
   society.show_all_but(edit grounds.society, male, unseen)
 }
 
-fn give(edit grounds: Grounds, male: MaleId, slot: Slot) -> TrinketId {
-  at = land.courts[male]
-  id = grounds.scatter(:red, none, at, at, true) else panic("the tin is empty")
-  expect grounds.make_in_place(id, :pick_up(male)) and grounds.display(male, at, slot)
+// Has a new trinket fall from the tin near a point. It's of any kind, unless one is given.
+pub fn lose(
+  edit grounds: Grounds,
+  color: Color,
+  at: Vec2,
+  kind: Kind? = none,
+) -> ignorable TrinketId {
+  grounds.scatter(color, kind, at, at, by_viewer: true) else panic("the tin is empty")
+}
+
+// Has a male pick up a loose trinket, and set it in a slot of his court.
+pub fn put_on_show(edit grounds: Grounds, male: MaleId, id: TrinketId, slot: Slot) {
+  expect grounds.make_in_place(id, :pick_up(male))
+  expect grounds.display(male, land.courts[male], slot)
+}
+
+// Puts a new trinket in a male's court.
+pub fn give(
+  edit grounds: Grounds,
+  male: MaleId,
+  color: Color,
+  slot: Slot,
+  kind: Kind? = none,
+) -> ignorable TrinketId {
+  id = lose(edit grounds, color, land.courts[male], kind: kind)
+  put_on_show(edit grounds, male, id, slot)
   id
 }
+
+// Gives him a trinket of each of these colors, from the place of honor outward.
+pub fn furnish(edit grounds: Grounds, male: MaleId, colors: [Color]) {
+  for slot, color in colors { give(edit grounds, male, color, slot) }
+}
+
+// ## The tests
 
 test "what's scattered on a court rolls out of it, and can be found where it lies" {
   var grounds = Grounds.new(1)
@@ -45,7 +76,7 @@ test "the tin runs out of one kind, and then of them all" {
 test "setting a trinket in a slot that's taken moves the other to the first free one" {
   var grounds = Grounds.new(1)
   (first, second, third) =
-    (give(edit grounds, 4, 0), give(edit grounds, 4, 2), give(edit grounds, 4, 0))
+    (give(edit grounds, 4, :red, 0), give(edit grounds, 4, :red, 2), give(edit grounds, 4, :red, 0))
   expect [first, second, third].map(id => grounds.pieces[id].slot) == [1, 2, 0]
   expect grounds.pieces[first].at == slot_position(4, 1)
 }
@@ -67,7 +98,7 @@ test "the last 20 loose trinkets that he counted aren't seen again, wherever the
 
 test "a bird can see into a court from just outside its rim, and from no farther" {
   var grounds = Grounds.new(1)
-  id = give(edit grounds, 4, 0)
+  id = give(edit grounds, 4, :red, 0)
   expect not grounds.look_into(0, land.courts[4] + vec2(0, 4.3), 4)
   expect not grounds.society.has_seen(0, id, 4) and times_seen(grounds) == 0
   expect grounds.look_into(0, land.courts[4] + vec2(0, 4.1), 4)
@@ -78,7 +109,7 @@ test "the search for loose trinkets finds all that are in reach, even at the for
   var grounds = Grounds.new(1), loose = List<TrinketId>()
   for _ in 0..2000 {
     at = grounds.somewhere_near(land.size / 2, 140)
-    loose.push(grounds.scatter(:red, none, at, at, true) else panic("the tin is empty"))
+    loose.push(lose(edit grounds, :red, at))
   }
 
   for _ in 0..300 {

@@ -1,8 +1,7 @@
 import random
 import ../rules/orders { male_who_puts }
 import ../rules/trinkets { Color }
-import ./female { furnish }
-import ./grounds { show_all_but }
+import ./grounds { furnish, show_all_but }
 import ./trophy { Trophy }
 
 // These are the two halves of `Male.step`, so that a test can read his taste between them.
@@ -26,12 +25,7 @@ fn stays_home(id: MaleId, color: Color) -> Int {
   var grounds = Grounds.new(1)
   var male = Male.new(id, edit grounds)
   show_all_but(edit grounds, id, [:red, :yellow])
-  at = land.courts[id]
-  for slot in 0..20 {
-    shown = grounds.scatter(color, none, at, at, true) else panic("the tin is empty")
-    expect grounds.make_in_place(shown, :pick_up(id)) and grounds.display(id, at, slot)
-  }
-
+  furnish(edit grounds, id, List.filled(20, color))
   List.filled_by(1000, _ => male.choose(edit grounds)).count(errand => errand is :keep_watch(_))
 }
 

@@ -1,3 +1,4 @@
+import ./grounds { give, lose }
 import ./sowing { Choice }
 
 fn wait(edit grounds: Grounds, seconds: Int) {
@@ -28,10 +29,8 @@ test "over a round of the seasons, people lose every color, but hardly any blue"
 
 test "what lies unwanted is tidied away within three minutes, and what's in a court isn't" {
   var grounds = Grounds.new(1)
-  at = land.courts[0]
-  loose = grounds.scatter(:red, none, at, at, true) else panic("the tin is empty")
-  kept = grounds.scatter(:red, none, at, at, true) else panic("the tin is empty")
-  expect grounds.make_in_place(kept, :pick_up(0)) and grounds.display(0, at, 0)
+  loose = lose(edit grounds, :red, land.courts[0])
+  kept = give(edit grounds, 0, :red, 0)
 
   wait(edit grounds, 150)
   expect grounds.society.ledger.entries[loose].history.size == 1

@@ -1,11 +1,9 @@
 // The males and the trophy. With `go_on` a male doesn't glance about, so a test knows each sight.
 import ../rules/places { male_count }
-import ../rules/trinkets { Color, Kind, TrinketId, color_of }
+import ../rules/trinkets { Color, TrinketId, color_of }
 import ./courtship { Courtship }
-import ./designs { Slot }
 import ./errands { Errand, raid }
-import ./female { furnish }
-import ./grounds { Grounds, counted_by, show }
+import ./grounds { Grounds, counted_by, furnish, give, lose, show }
 import ./land
 import ./male { Male, act, begin }
 import ./male_profile { MaleProfile }
@@ -33,18 +31,6 @@ test "the rivals are the winner and his neighbors, and he's a neighbor of each" 
   }
 }
 
-fn lose(edit grounds: Grounds, color: Color, kind: Kind, near: MaleId) -> TrinketId {
-  at = land.courts[near]
-  grounds.scatter(color, kind, at, at, true) else panic("the tin is empty")
-}
-
-fn give(edit grounds: Grounds, male: MaleId, color: Color, kind: Kind, slot: Slot) -> TrinketId {
-  id = lose(edit grounds, color, kind, male)
-  expect grounds.make_in_place(id, :pick_up(male))
-  expect grounds.display(male, land.courts[male], slot)
-  id
-}
-
 fn crown(edit grounds: Grounds, trinket: TrinketId) {
   grounds.set_trophy(Trophy { trinket, winner, day: 1 })
 }
@@ -57,7 +43,7 @@ fn go_on(edit male: Male, edit grounds: Grounds) -> Errand {
 
 // Has him fetch a new trinket of this color and set it down, and returns what he does next.
 fn bring_home(edit male: Male, color: Color, edit grounds: Grounds) -> Errand {
-  found = lose(edit grounds, color, :petal, male.id)
+  found = lose(edit grounds, color, land.courts[male.id], kind: :petal)
   begin(edit male, :fetch(found), edit grounds)
   expect go_on(edit male, edit grounds) is :set_down(_, _)
   go_on(edit male, edit grounds)
@@ -67,7 +53,7 @@ fn bring_home(edit male: Male, color: Color, edit grounds: Grounds) -> Errand {
 fn with_button(id: MaleId) -> (Grounds, Male, TrinketId) {
   var grounds = Grounds.new(1)
   furnish(edit grounds, id, List.filled(30, Color.red))
-  button = give(edit grounds, id, :white, :button, 30)
+  button = give(edit grounds, id, :white, 30, kind: :button)
   show(edit grounds, id, [(:blue, 2), (:red, 6), (:green, 9), (:white, 53)])
   male = Male.new(id, edit grounds)
   (grounds, male, button)
@@ -97,7 +83,7 @@ test "he finishes throwing out something that becomes the trophy as he does" {
 test "a worthless trophy doesn't set a rival fetching a thing that he'd throw straight out again" {
   var (grounds, male, button) = with_button(rival)
   crown(edit grounds, button)
-  green = lose(edit grounds, :green, :petal, rival)
+  green = lose(edit grounds, :green, land.courts[rival], kind: :petal)
   for _ in 0..600 { male.step(edit grounds, 0.25, has_audience: false) }
   expect grounds.society.ledger.entries[green].history.size == 1
 }
@@ -109,9 +95,9 @@ data Scene { grounds: Grounds, courtship: Courtship, button: TrinketId, glass: T
 
 fn Scene.new(greens: Int = 0) -> Scene {
   var grounds = Grounds.new(1), courtship = Courtship.new(1)
-  button = give(edit grounds, winner, :white, :button, 0)
-  glass = give(edit grounds, winner, :blue, :glass, 1)
-  for slot in 2..2 + greens { _ = give(edit grounds, winner, :green, :petal, slot) }
+  button = give(edit grounds, winner, :white, 0, kind: :button)
+  glass = give(edit grounds, winner, :blue, 1, kind: :glass)
+  for slot in 2..2 + greens { give(edit grounds, winner, :green, slot, kind: :petal) }
   for male in [rival, outsider] {
     furnish(edit grounds, male, List.filled(31, Color.red))
     show(edit grounds, male, [(:blue, 1), (:red, 6), (:white, 52)])
@@ -218,7 +204,7 @@ test "he goes to where he last saw the trophy, however often it has moved" {
 
 test "nothing else tempts him while he remembers the trophy in another court" {
   var scene = Scene.new()
-  blue = give(edit scene.grounds, third, :blue, :glass, 0)
+  blue = give(edit scene.grounds, third, :blue, 0, kind: :glass)
   scene.grounds.set_guarded(third, false)
   expect scene.spy(rival, third).errand == :snatch(blue, third)
   _ = scene.spy(rival, winner)
@@ -267,7 +253,7 @@ test "he finishes making for the trophy, though the day ends as he does" {
 test "a rival fetches a loose trophy only if he'd fetch any other of its color" {
   var scene = Scene.new()
   color = each(Color.white, Color.blue)
-  loose = lose(edit scene.grounds, color, :button, rival)
+  loose = lose(edit scene.grounds, color, land.courts[rival], kind: :button)
   crown(edit scene.grounds, loose)
   var male = Male.new(rival, edit scene.grounds)
   begin(edit male, :scout(scene.grounds.pieces[loose].at, 0), edit scene.grounds)
@@ -283,7 +269,7 @@ fn Scene.tempt(edit self, id: MaleId, court: MaleId) -> (Male, TrinketId) {
   while @worth(id, :blue) < @worth(id, :red) * 4 { show(edit @grounds, id, [(:red, 1)]) }
   var male = Male.new(id, edit @grounds)
   begin(edit male, :spy(court, 0), edit @grounds)
-  (litter, before) = (lose(edit @grounds, :blue, :button, id), @worth(id, :blue))
+  (litter, before) = (lose(edit @grounds, :blue, land.courts[id], kind: :button), @worth(id, :blue))
   male.step(edit @grounds, 0.1, has_audience: false)
   expect @worth(id, :blue) < before
   (male, litter)
@@ -348,8 +334,8 @@ test "a rival's card says when he's after the trophy, and no other male's does" 
 // since been thrown out, and lies halfway between their courts.
 fn Scene.with_button_thrown_out() -> Scene {
   var grounds = Grounds.new(1)
-  button = give(edit grounds, winner, :blue, :button, 0)
-  glass = give(edit grounds, winner, :red, :glass, 1)
+  button = give(edit grounds, winner, :blue, 0, kind: :button)
+  glass = give(edit grounds, winner, :red, 1, kind: :glass)
   furnish(edit grounds, rival, List.filled(31, Color.red))
   show(edit grounds, rival, [(:red, 59)])
   expect grounds.look_into(rival, land.courts[winner], winner)

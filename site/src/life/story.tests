@@ -1,12 +1,13 @@
 import shading { vec2 }
 import ./designs { slot_position }
 import ./forest { Forest }
+import ./grounds { lose, put_on_show }
 import ./land
 
 test "a story has every owner in order, and stops where each of them kept it" {
   var grounds = Grounds.new(1)
-  id = grounds.scatter(:blue, :glass, vec2(3, 3), vec2(3, 3), true) else panic("the tin is empty")
-  expect grounds.make_in_place(id, :pick_up(0)) and grounds.display(0, land.courts[0], 4)
+  id = lose(edit grounds, :blue, vec2(3, 3), kind: :glass)
+  put_on_show(edit grounds, 0, id, 4)
   grounds.pass_time(70.0)
   grounds.set_guarded(0, false)
   expect grounds.look_into(1, land.courts[0], 0)
