@@ -7,7 +7,7 @@ import ./forest { Forest }
 import ./grounds { Grounds, spot_of }
 import ./land
 import ./story { Story }
-import ./witness { Outset }
+import ./watching { Outset }
 
 data Handover { from: Owner, to: Owner, second: Int, at: Vec2, by_viewer: Bool }
 

@@ -8,12 +8,10 @@ import ./female { about_to_leave, watch }
 import ./female_profile { FemaleProfile }
 import ./grounds { counted_by, furnish, lose }
 import ./land
-import ./male { Pursuit, act, glance_if_due, is_glance_due }
-import ./matches { Matches }
+import ./male { Pursuit, act, glance_if_due }
 import ./rivalry { trophy_for }
 import ./score { Placed }
-import ./umpire { Umpire }
-import ./witness { Outset, Witness }
+import ./watching { Outset, Part }
 
 // This judges the birds by where their bodies are, and not by what the Society has been told.
 test "every theft is from a court that the thief has visited, while its owner is away" {
@@ -60,11 +58,11 @@ test "no two trinkets of a court ever share a slot" {
   }
 }
 
-fn prizing(forest: Forest, color: Color) -> Int {
+pub fn prizing(forest: Forest, color: Color) -> Int {
   forest.males.count(male => forest.grounds.society.favorite(male.id) == color)
 }
 
-const blue = Choice { color: :blue, kind: none }
+pub const blue = Choice { color: :blue, kind: none }
 
 fn loose_blue(forest: Forest, at: Vec2, reach: F32) -> List<Int> {
   forest.grounds.loose_near(at, reach).filter(id => color_of(id) == :blue)
@@ -125,109 +123,6 @@ test "a flood ends a fashion within a minute, and it comes back once the flood h
   expect prizing(forest, :blue) < 5
   forest.skip(360)
   expect prizing(forest, :blue) > 50
-}
-
-// Takes a step a part at a time, so that the witness sees each thing as it happens. The tests that
-// use this also check that `step` would have led to the very same forest.
-fn step_before(edit witness: Witness, edit forest: Forest, seconds: F32) {
-  forest.grounds.pass_time(seconds)
-  witness.diary.pass_time(seconds)
-  forest.passers_by.step(edit forest.grounds, seconds)
-  witness.diary.watch_people(forest.grounds, by_viewer: false)
-  forest.step_floods(seconds)
-  witness.diary.watch_people(forest.grounds, by_viewer: true)
-  for id in 0..male_count {
-    outset = Outset.of(forest.males[id], forest.grounds, seconds)
-    act(edit forest.males[id], edit forest.grounds, seconds, has_audience: forest.has_audience(id))
-    witness.check_act(outset, forest, seconds)
-
-    (will_glance, knew) = (is_glance_due(forest.males[id], seconds), counted_by(forest.grounds, id))
-    glance_if_due(edit forest.males[id], edit forest.grounds, seconds)
-    if will_glance {
-      witness.check_loose_sight(id, forest.males[id].body.at, knew, 5, forest.grounds)
-    }
-
-    forest.catch_trespasser(id)
-  }
-
-  females = copy forest.females
-  forest.step_females(seconds)
-  witness.check_females(females, forest)
-  forest.fashion.step(forest.grounds.society, forest.grounds.now)
-}
-
-// Passes time as `skip` does, and checks the birds' sights. Returns how many had anything in them.
-fn watch_sights(edit forest: Forest, seconds: Int) -> Int {
-  var witness = Witness.of(forest), unwatched = copy forest
-  for _ in 0..seconds * 4 { step_before(edit witness, edit forest, 0.25) }
-  witness.check_notes(forest)
-  expect witness.looks_with_a_glance > seconds * 2
-
-  unwatched.skip(seconds)
-  expect is_same(forest, unwatched)
-  witness.sights
-}
-
-fn is_same(one: Forest, other: Forest) -> Bool {
-  one.grounds.society == other.grounds.society
-    and one.grounds.pieces == other.grounds.pieces
-    and one.males == other.males
-    and one.females == other.females
-    and one.fashion == other.fashion
-    and one.courtship == other.courtship
-}
-
-test "through a flood of the opening forest, fashion moves and no sight makes its colors dearer" {
-  set_time_limit(2m)
-  var forest = Forest.settled()
-  expect watch_sights(edit forest, 60) > 3000
-  forest.flood(blue)
-  expect watch_sights(edit forest, 60) > 3000
-  expect prizing(forest, :blue) < 10
-  expect watch_sights(edit forest, 300) > 15_000
-  expect prizing(forest, :blue) > 50
-}
-
-const step_lengths: List<F32> = [0, 0.008, 0.016, 0.033, 0.1, 0.1, 0.1, 0.25, 0.25, 3]
-
-type Whim = scatter(Choice, shading.Vec2) | flood(Choice) | sweep(Color)
-
-fn indulge(edit forest: Forest, whim: Whim) {
-  match whim {
-    :scatter(choice, at) => forest.scatter(choice, at, 9)
-    :flood(choice) => forest.flood(choice)
-    :sweep(color) => forest.sweep(color)
-  }
-}
-
-// A step lasts from no time at all to several seconds, in which a bird can fly a whole trip.
-test "whatever the viewer does, and however long a step is, a witness sees every rule kept" {
-  set_time_limit(2m)
-  seed = each(1..4)
-  var forest = Forest.new(seed), unwatched = Forest.new(seed), rng = random.new(seed)
-  var witness = Witness.of(forest)
-  for _ in 0..60 {
-    choice = Choice { color: Color.all[rng.below(3)], kind: none }
-    at = shading.vec2(F32(rng.between(-20, 260)), F32(rng.between(-20, 140)))
-    whim = match rng.below(12) {
-      0 => Whim.flood(choice)
-      1 | 2 => Whim.sweep(choice.color)
-      else => Whim.scatter(choice, at)
-    }
-
-    indulge(edit forest, whim)
-    indulge(edit unwatched, whim)
-    witness.diary.watch_people(forest.grounds, by_viewer: true)
-    for _ in 0..10 {
-      seconds = step_lengths[rng.below(step_lengths.size)]
-      step_before(edit witness, edit forest, seconds)
-      unwatched.step(seconds)
-    }
-  }
-
-  witness.check_notes(forest)
-  expect is_same(forest, unwatched)
-  expect witness.diary.thefts > 200 and witness.sights > 10_000
 }
 
 test "snoopers are scolded, and females are won over" {
@@ -362,66 +257,29 @@ test "after a day that nobody wins, there's no trophy and no male is a rival" {
   expect forest.males.all(male => trophy_for(male.id, forest.grounds) is none)
 }
 
-// Takes a step as `step` does, with the witness watching the females.
-fn step_for(edit matches: Matches, edit forest: Forest, seconds: F32) {
+// This is `Forest.step` again, with a pause after each part for an onlooker to `look`. It's here
+// since the parts are private, and watching.tests holds it against the real thing.
+pub fn step_in_parts(edit forest: Forest, seconds: F32, look: fn(Part, Forest)) {
   forest.grounds.pass_time(seconds)
+  look(:clock(seconds), forest)
   forest.passers_by.step(edit forest.grounds, seconds)
+  look(:passers_by, forest)
   forest.step_floods(seconds)
-  for id in 0..male_count { forest.take_turn(id, seconds) }
+  look(:floods, forest)
+  for id in 0..male_count {
+    outset = Outset.of(forest.males[id], forest.grounds, seconds)
+    act(edit forest.males[id], edit forest.grounds, seconds, has_audience: forest.has_audience(id))
+    look(:act(outset), forest)
+
+    knew = counted_by(forest.grounds, id)
+    glance_if_due(edit forest.males[id], edit forest.grounds, seconds)
+    if outset.will_glance { look(:glance(id, knew), forest) }
+    forest.catch_trespasser(id)
+    look(:turn(outset), forest)
+  }
+
   (females, were_dancing) = (copy forest.females, forest.males.map(male => male.errand is :dance))
   forest.step_females(seconds)
-  matches.watch(females, were_dancing, forest)
+  look(:females(females, were_dancing), forest)
   forest.fashion.step(forest.grounds.society, forest.grounds.now)
-}
-
-test "for thirteen days, floods and all, each score, choice and still life is what a witness saw" {
-  set_time_limit(5m)
-  var forest = Forest.new(1), unwatched = Forest.new(1), rng = random.new(1)
-  var matches = Matches.of(forest)
-  while forest.grounds.now < 13.5 * 150.0 {
-    whim = if rng.chance(0.2) { Whim.flood(blue) } else { Whim.sweep(Color.all[rng.below(8)]) }
-    indulge(edit forest, whim)
-    indulge(edit unwatched, whim)
-    for _ in 0..100 {
-      seconds = step_lengths[rng.below(step_lengths.size)]
-      step_for(edit matches, edit forest, seconds)
-      unwatched.step(seconds)
-    }
-
-    matches.check_gallery(forest)
-  }
-
-  expect is_same(forest, unwatched)
-  expect forest.courtship.gallery.map(still => still.day) == List.filled_by(12, k => 13 - k)
-  expect matches.celebrations == forest.courtship.times_chosen.sum() and matches.celebrations > 700
-}
-
-test "for twelve days, floods and all, the rivals squabble by the rules, and on nearly every day" {
-  set_time_limit(5m)
-  var forest = Forest.new(2), umpire = Umpire.new(), rng = random.new(2)
-  while forest.courtship.day <= 13 {
-    // A flood of its color makes the trophy the least loved thing in any court.
-    if forest.grounds.trophy is some(trophy) and rng.chance(0.001) {
-      forest.flood(Choice { color: color_of(trophy.trinket), kind: none })
-    }
-
-    forest.grounds.pass_time(0.25)
-    forest.passers_by.step(edit forest.grounds, 0.25)
-    forest.step_floods(0.25)
-    for id in 0..male_count {
-      errand = forest.males[id].errand
-      var body = copy forest.males[id].body
-      body.step(0.25)
-      forest.take_turn(id, 0.25)
-      if body.is_done() {
-        umpire.watch(id, errand, forest)
-      } else {
-        umpire.watch_trip(id, errand, forest)
-      }
-    }
-
-    forest.step_females(0.25)
-  }
-
-  expect umpire.thefts.size >= 10 and umpire.thefts.values().sum() > 24 and umpire.raids > 100
 }

@@ -1,34 +1,36 @@
 // The witness's book of the dances. He scores each court by hand as a female leaves it, works out
 // each day for himself, and keeps his own copy of every still life.
+import random
 import ../rules/places { MaleId, male_count }
 import ../rules/trinkets { Color, TrinketId, color_of }
 import ./courtship { FemaleId, judge_by_hand }
-import ./female { Female, taste_of }
-import ./forest { Forest }
+import ./female { taste_of }
+import ./forest { Forest, blue }
 import ./land
 import ./score { score_by_hand }
+import ./watching { Part, Watched, Whim, step_lengths }
 
 // `places` has what lay in each slot.
 data Sketch { day: Int, visit: (FemaleId, MaleId, Int), votes: Int, places: List<TrinketId?> }
 
 // `courts` goes with `visits`. `owed` has whom each female has still to fly to.
-pub type Matches {
+type Matches {
   day: Int,
   visits: List<(FemaleId, MaleId, Int)> = [],
   courts: List<List<TrinketId?>> = [],
   owed: List<MaleId?> = List.filled(60, none),
   times_chosen: List<Int> = List.filled(male_count, 0),
   sketches: List<Sketch> = [],
-  pub readonly celebrations: Int = 0,
+  celebrations: Int = 0,
 }
 
 // The forest has to be new, since he takes nobody's word for anything.
-pub fn Matches.of(forest: Forest) -> Matches { Matches { day: day_of(forest) } }
+fn Matches.of(forest: Forest) -> Matches { Matches { day: day_of(forest) } }
 
 fn day_of(forest: Forest) -> Int { (forest.grounds.now / 150.0).floor().to_int_clamped() + 1 }
 
-// `before` and `were_dancing` are from just before the females' part of a step.
-pub fn Matches.watch(edit self, before: [Female], were_dancing: [Bool], forest: Forest) {
+fn Matches.see(edit self, part: Part, forest: Forest) {
+  :females(before, were_dancing) = part else return
   if day_of(forest) > @day { @end_day(forest) }
   for k, was in before {
     now = forest.females[k]
@@ -86,7 +88,7 @@ fn Matches.end_day(edit self, forest: Forest) {
 }
 
 // Each still life is as he sketched it, however long ago that was.
-pub fn Matches.check_gallery(self, forest: Forest) {
+fn Matches.check_gallery(self, forest: Forest) {
   shown = forest.courtship.gallery.map(still => {
     best = still.best
     var places = List.filled<TrinketId?>(32, none)
@@ -105,4 +107,25 @@ pub fn Matches.check_gallery(self, forest: Forest) {
   expect shown == @sketches[..min(@sketches.size, 12)]
   expect forest.courtship.days_won
     == List.filled_by(male_count, male => @sketches.count(sketch => sketch.visit.1 == male))
+}
+
+test "for thirteen days, floods and all, each score, choice and still life is what a witness saw" {
+  set_time_limit(5m)
+  var watched = Watched.of(Forest.new(1)), rng = random.new(1)
+  var matches = Matches.of(watched.forest)
+  while watched.forest.grounds.now < 13.5 * 150.0 {
+    whim = if rng.chance(0.2) { Whim.flood(blue) } else { Whim.sweep(Color.all[rng.below(8)]) }
+    watched.indulge(whim)
+    for _ in 0..100 {
+      seconds = step_lengths[rng.below(step_lengths.size)]
+      watched.step(seconds, (part, forest) => matches.see(part, forest))
+    }
+
+    matches.check_gallery(watched.forest)
+  }
+
+  courtship = watched.forest.courtship
+  expect watched.matches_its_twin()
+  expect courtship.gallery.map(still => still.day) == List.filled_by(12, k => 13 - k)
+  expect matches.celebrations == courtship.times_chosen.sum() and matches.celebrations > 700
 }

@@ -1,19 +1,20 @@
 // The witness's notes on the squabble. He works out the trophy and the rivals for himself, and
 // keeps his own list of each male's looks into a court.
+import random
 import ../rules/places { MaleId, male_count }
-import ../rules/trinkets { TrinketId }
+import ../rules/trinkets { TrinketId, color_of }
 import ./errands { Errand }
 import ./forest { Forest }
 import ./land
+import ./sowing { Choice }
+import ./watching { Part, Watched }
 
 // `looks` has the latest last. `thefts` has how often the trophy was stolen on each day.
-pub type Umpire {
+type Umpire {
   looks: List<List<(MaleId, List<TrinketId>)>> = List.filled(male_count, []),
-  pub readonly thefts: Map<Int, Int> = Map(),
-  pub readonly raids: Int = 0,
+  thefts: Map<Int, Int> = Map(),
+  raids: Int = 0,
 }
-
-pub fn Umpire.new() -> Umpire { Umpire {} }
 
 // The trophy, if there is one and this male is a rival.
 fn prize_for(male: MaleId, forest: Forest) -> TrinketId? {
@@ -33,15 +34,24 @@ fn Umpire.court_to_raid(self, male: MaleId, trophy: TrinketId, forest: Forest) -
   @looks[male].last_where(look => look.1.has(trophy))?.0
 }
 
+fn Umpire.see(edit self, part: Part, forest: Forest) {
+  :turn(outset) = part else return
+  if outset.body.is_done() {
+    @watch(outset.male.id, outset.male.errand, forest)
+  } else {
+    @watch_trip(outset.male.id, outset.male.errand, forest)
+  }
+}
+
 // A male has just had a turn, which was too short to finish this errand.
-pub fn Umpire.watch_trip(self, male: MaleId, errand: Errand, forest: Forest) {
+fn Umpire.watch_trip(self, male: MaleId, errand: Errand, forest: Forest) {
   :spy(court, _) = errand else return
   trophy = prize_for(male, forest) else return
   expect @court_to_raid(male, trophy, forest) != court or forest.males[male].errand == errand
 }
 
 // A male has just had a turn, in which he finished the errand `done`.
-pub fn Umpire.watch(edit self, male: MaleId, done: Errand, forest: Forest) {
+fn Umpire.watch(edit self, male: MaleId, done: Errand, forest: Forest) {
   (grounds, next) = (forest.grounds, forest.males[male].errand)
   if done is :spy(court, _) {
     @looks[male].retain(look => look.0 != court)
@@ -64,4 +74,20 @@ pub fn Umpire.watch(edit self, male: MaleId, done: Errand, forest: Forest) {
   } else {
     expect next is not :snatch(_, _)
   }
+}
+
+test "for twelve days, floods and all, the rivals squabble by the rules, and on nearly every day" {
+  set_time_limit(5m)
+  var watched = Watched.of(Forest.new(2)), umpire = Umpire {}, rng = random.new(2)
+  while watched.forest.courtship.day <= 13 {
+    // A flood of its color makes the trophy the least loved thing in any court.
+    if watched.forest.grounds.trophy is some(trophy) and rng.chance(0.001) {
+      watched.indulge(:flood(Choice { color: color_of(trophy.trinket), kind: none }))
+    }
+
+    watched.step(0.25, (part, forest) => umpire.see(part, forest))
+  }
+
+  expect watched.matches_its_twin()
+  expect umpire.thefts.size >= 10 and umpire.thefts.values().sum() > 24 and umpire.raids > 100
 }

@@ -1,16 +1,17 @@
 // A naturalist, who watches the forest and keeps his own record of it. He goes by the birds' bodies
 // and by where things lie, and then holds what the program says against his notes.
-import shading { Vec2 }
-import ../rules/places { MaleId, male_count }
+import random
+import shading { Vec2, vec2 }
+import ../rules/places { MaleId }
 import ../rules/taste { Taste, memory_of }
 import ../rules/trinkets { Color, TrinketId, color_of }
-import ./body { Body }
 import ./diary { Diary }
 import ./female { Female, taste_of }
-import ./forest { Forest }
+import ./forest { Forest, blue, prizing }
 import ./grounds { Grounds, counted_by }
 import ./land
-import ./male { Male, is_glance_due }
+import ./sowing { Choice }
+import ./watching { Outset, Part, Watched, Whim, step_lengths }
 
 // What he thinks that a bird remembers, and what each color was last worth to it.
 data Memory { colors: List<Color>, worths: List<Int> }
@@ -37,15 +38,15 @@ fn Memory.check_sight(edit self, sight: [TrinketId], taste: Taste) {
 }
 
 // `sights` counts those that had anything in them.
-pub type Witness {
+type Witness {
   males: List<Memory>,
   females: List<Memory>,
-  pub diary: Diary,
-  pub readonly sights: Int = 0,
-  pub readonly looks_with_a_glance: Int = 0,
+  diary: Diary,
+  sights: Int = 0,
+  looks_with_a_glance: Int = 0,
 }
 
-pub fn Witness.of(forest: Forest) -> Witness {
+fn Witness.of(forest: Forest) -> Witness {
   Witness {
     males: forest.grounds.society.minds.map(mind => Memory.of(mind.taste)),
     females: forest.females.map(female => Memory.of(taste_of(female))),
@@ -53,16 +54,20 @@ pub fn Witness.of(forest: Forest) -> Witness {
   }
 }
 
-// What he notes just before a male acts. `body` is where the male's is about to be.
-pub data Outset { male: Male, body: Body, held: TrinketId?, knew: List<TrinketId> }
-
-pub fn Outset.of(male: Male, grounds: Grounds, seconds: F32) -> Outset {
-  var body = male.body
-  body.step(seconds)
-  Outset { male, body, held: grounds.in_beak(male.id), knew: counted_by(grounds, male.id) }
+fn Witness.see(edit self, part: Part, forest: Forest) {
+  match part {
+    :clock(seconds) => @diary.pass_time(seconds)
+    :passers_by => @diary.watch_people(forest.grounds, by_viewer: false)
+    :floods => @diary.watch_people(forest.grounds, by_viewer: true)
+    :act(outset) => @check_act(outset, forest)
+    :glance(male, knew) =>
+      @check_loose_sight(male, forest.males[male].body.at, knew, 5, forest.grounds)
+    :turn(_) => {}
+    :females(before, _) => @check_females(before, forest)
+  }
 }
 
-pub fn Witness.check_act(edit self, outset: Outset, forest: Forest, seconds: F32) {
+fn Witness.check_act(edit self, outset: Outset, forest: Forest) {
   (male, at) = (outset.male.id, outset.body.at)
   expect forest.males[male].body.at == at
   expect forest.grounds.society.is_guarded[male] == ((at - land.courts[male]).length() <= 4)
@@ -78,11 +83,11 @@ pub fn Witness.check_act(edit self, outset: Outset, forest: Forest, seconds: F32
     else => return
   }
 
-  if is_glance_due(outset.male, seconds) { @looks_with_a_glance += 1 }
+  if outset.will_glance { @looks_with_a_glance += 1 }
 }
 
 // `most` of the loose trinkets around him catch his eye, and he sees those that he hadn't counted.
-pub fn Witness.check_loose_sight(
+fn Witness.check_loose_sight(
   edit self,
   male: MaleId,
   at: Vec2,
@@ -102,7 +107,7 @@ fn Witness.check_sight(edit self, male: MaleId, sight: [TrinketId], grounds: Gro
   if not sight.is_empty() { @sights += 1 }
 }
 
-pub fn Witness.check_females(edit self, before: [Female], forest: Forest) {
+fn Witness.check_females(edit self, before: [Female], forest: Forest) {
   for k, was in before {
     if was.mood != :watching or forest.females[k].mood == :watching { continue }
     expect (was.body.at - land.courts[was.court]).length() < 4
@@ -112,8 +117,58 @@ pub fn Witness.check_females(edit self, before: [Female], forest: Forest) {
 }
 
 // No taste has changed, and no trinket has changed hands, except as he saw.
-pub fn Witness.check_notes(self, forest: Forest) {
+fn Witness.check_notes(self, forest: Forest) {
   @diary.check_stories(forest.grounds)
   expect @males == forest.grounds.society.minds.map(mind => Memory.of(mind.taste))
   expect @females == forest.females.map(female => Memory.of(taste_of(female)))
+}
+
+// Passes time as `skip` does, and checks the birds' sights. Returns how many had anything in them.
+fn watch_sights(edit watched: Watched, seconds: Int) -> Int {
+  var witness = Witness.of(watched.forest)
+  for _ in 0..seconds * 4 {
+    watched.step(0.25, (part, forest) => witness.see(part, forest))
+  }
+
+  witness.check_notes(watched.forest)
+  expect witness.looks_with_a_glance > seconds * 2
+  expect watched.matches_its_twin()
+  witness.sights
+}
+
+test "through a flood of the opening forest, fashion moves and no sight makes its colors dearer" {
+  set_time_limit(2m)
+  var watched = Watched.of(Forest.settled())
+  expect watch_sights(edit watched, 60) > 3000
+  watched.indulge(:flood(blue))
+  expect watch_sights(edit watched, 60) > 3000
+  expect prizing(watched.forest, :blue) < 10
+  expect watch_sights(edit watched, 300) > 15_000
+  expect prizing(watched.forest, :blue) > 50
+}
+
+test "whatever the viewer does, and however long a step is, a witness sees every rule kept" {
+  set_time_limit(2m)
+  seed = each(1..4)
+  var watched = Watched.of(Forest.new(seed)), rng = random.new(seed)
+  var witness = Witness.of(watched.forest)
+  for _ in 0..60 {
+    choice = Choice { color: Color.all[rng.below(3)], kind: none }
+    at = vec2(F32(rng.between(-20, 260)), F32(rng.between(-20, 140)))
+    watched.indulge(match rng.below(12) {
+      0 => Whim.flood(choice)
+      1 | 2 => Whim.sweep(choice.color)
+      else => Whim.scatter(choice, at)
+    })
+
+    witness.diary.watch_people(watched.forest.grounds, by_viewer: true)
+    for _ in 0..10 {
+      seconds = step_lengths[rng.below(step_lengths.size)]
+      watched.step(seconds, (part, forest) => witness.see(part, forest))
+    }
+  }
+
+  witness.check_notes(watched.forest)
+  expect watched.matches_its_twin()
+  expect witness.diary.thefts > 200 and witness.sights > 10_000
 }
