@@ -56,7 +56,7 @@ view Page() {
       <div class="zooming">
         <buttons.Buttons
           can_zoom_in={viewpoint.camera.can_zoom_in()}
-          can_zoom_out={not viewpoint.camera.shows_all()}
+          can_zoom_out={not viewpoint.shows_all}
           on.zoom={viewpoint.zoom(value)}
         />
       </div>

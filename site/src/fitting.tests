@@ -4,8 +4,9 @@ import shading { Vec2, vec2 }
 import test_tabs { BoundingBox, BrowserTab, css, wait }
 import ./life/land
 import ./looking { area_of, can_be_dragged_clear, is_within, open_in, touch, window_sizes }
+import ./page/area { Area }
 import ./page/camera { Camera, opening_court }
-import ./page/clearing { Area }
+import ./page/steering { all_the_way_out, zoomed }
 import ./rules/trinkets { Color }
 
 with test_tabs
@@ -77,7 +78,7 @@ fn check_layouts(tab: BrowserTab, seed: Int) {
 // The hardest things to bring out are those in the forest's corners. This is room for a crown, a
 // pin or a whole court, from all the way out and from twice as near.
 fn check_drags(size: Vec2, panels: [Area]) {
-  for camera in [Camera.new(size).zoomed(0), Camera.new(size).zoomed(0).zoomed(2)] {
+  for camera in [all_the_way_out(Camera.new(size)), zoomed(all_the_way_out(Camera.new(size)), 2)] {
     for corner in [vec2(1, 1), vec2(235, 1), vec2(1, 123), vec2(235, 123)] {
       (at, court) = (camera.to_window(corner), land.courts[land.nearest_court(corner)])
       marker = Area { low: at - vec2(18, 44), high: at + vec2(18, 0) }

@@ -5,7 +5,7 @@ import ./life/forest { Forest }
 import ./life/land
 import ./life/story { Story, most_stolen }
 import ./looking { area_of, canvas, go_and_touch, is_clear, obstacles, open_forest, open_in }
-import ./page/clearing { Area }
+import ./page/area { Area }
 import ./rules/trinkets { color_of }
 
 with test_tabs

@@ -7,8 +7,9 @@ import ./life/body { Body }
 import ./life/forest { Forest }
 import ./life/grounds { Piece }
 import ./life/land
+import ./page/area { Area }
 import ./page/camera { Camera, opening_court }
-import ./page/clearing { Area }
+import ./page/steering { after_gesture }
 import ./rules/trinkets { Color }
 
 pub const window = vec2(900, 600)
@@ -136,7 +137,7 @@ pub fn is_clear(area: Area, size: Vec2, panels: [Area]) -> Bool {
 pub fn can_be_dragged_clear(camera: Camera, area: Area, panels: [Area]) -> Bool {
   for k in 0..2500 {
     pull = vec2(F32(k % 50), F32(k / 50)) / 50 * camera.window - area.low
-    dragged = camera.after(Motion { x: 0.0, y: 0.0, dx: F64(pull.x), dy: F64(pull.y) })
+    dragged = after_gesture(camera, Motion { x: 0.0, y: 0.0, dx: F64(pull.x), dy: F64(pull.y) })
     shift = (camera.center - dragged.center) * camera.scale
     if is_clear(Area { low: area.low + shift, high: area.high + shift }, camera.window, panels) {
       return true

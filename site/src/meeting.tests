@@ -10,9 +10,12 @@ import ./looking {
   area_of, canvas, color_in_window, draw, go_and_touch, left_in_tin, open_forest, open_on_phone,
   phone, touch, window,
 }
+import ./page/area { Area }
 import ./page/camera { Camera, opening_court }
-import ./page/clearing { Area }
+import ./page/court_framing { view_of_court }
+import ./page/mark_tracking { view_of_marks }
 import ./page/marks { of_bird }
+import ./page/steering { all_the_way_out }
 import ./rules/trinkets { Color }
 
 with test_tabs
@@ -84,9 +87,12 @@ test "on a phone, a touch finds her in an avenue, and a name takes the view to h
 
   // The ring around his court is gold or red, and is where the camera should have brought it.
   panels = tab.bounding_boxes(css(".panel, .corner")).map(area_of)
-  camera = Camera.new(phone)
-    .showing(of_bird(her.body), around_her)
-    .framing(chosen, forest.males[chosen].body.at, panels)
+  camera = view_of_court(
+    view_of_marks(Camera.new(phone), of_bird(her.body), around_her),
+    chosen,
+    forest.males[chosen].body.at,
+    panels,
+  )
   draw(tab)
   ring = List.filled_by(7, k => {
     color_in_window(tab, camera.to_window(land.courts[chosen] + vec2(0, 4)) + vec2(0, F32(k - 3)))
@@ -150,7 +156,7 @@ test "a spy's card leads to the neighbor that he's spying on" {
 
 // It stands just above his bower, when the whole forest is in a window of this size.
 fn crown_from_afar(winner: Int, size: Vec2) -> Vec2 {
-  Camera.new(size).zoomed(0).to_window(land.bower(winner) - vec2(0, 2)) - vec2(0, 24)
+  all_the_way_out(Camera.new(size)).to_window(land.bower(winner) - vec2(0, 2)) - vec2(0, 24)
 }
 
 fn crown_center(tab: BrowserTab) -> Vec2 {

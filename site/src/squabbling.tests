@@ -10,6 +10,7 @@ import ./looking {
   open_on_phone, window,
 }
 import ./page/camera { Camera }
+import ./page/steering { after_gesture, all_the_way_out }
 import ./rules/trinkets { color_of }
 
 with test_tabs
@@ -76,8 +77,9 @@ test "the trophy is ringed with gold, near or far, and a touch in the ring opens
   wait(4s)
   draw(tab)
   pull = window / 2 - in_window(lies)
-  dragged = Camera.new(window).after(Motion { x: 0.0, y: 0.0, dx: F64(pull.x), dy: F64(pull.y) })
-  at = dragged.zoomed(0).to_window(lies)
+  dragged =
+    after_gesture(Camera.new(window), Motion { x: 0.0, y: 0.0, dx: F64(pull.x), dy: F64(pull.y) })
+  at = all_the_way_out(dragged).to_window(lies)
   expect gold_around(tab, at, 9) >= 9
 
   // The crown lies over the ring's right side.

@@ -44,7 +44,7 @@ pub fn refresh(forest: Forest) {
     some(:trinket(id)) => {
       at = touching.position_of(id, forest)
       story = Story.of(id, at, forest.grounds)
-      viewpoint.track(marks.of_story(at, forest.grounds.trophy?.trinket == id, story.stops()))
+      viewpoint.track_marks(marks.of_story(at, forest.grounds.trophy?.trinket == id, story.stops()))
       @details = :story(story)
     }
     some(:male(id)) => {
@@ -52,7 +52,7 @@ pub fn refresh(forest: Forest) {
       @details = :male(MaleProfile.of(forest.males[id], forest.grounds, forest.courtship))
     }
     some(:female(id)) => {
-      viewpoint.track(marks.of_bird(forest.females[id].body))
+      viewpoint.track_marks(marks.of_bird(forest.females[id].body))
       @details = :female(FemaleProfile.of(forest.females[id], forest.courtship))
     }
   }

@@ -3,9 +3,9 @@ import icons { Icon }
 import shading { Vec2, vec2 }
 import ../life/land
 import ../rules/places { MaleId }
+import ./area { Area }
 import ./attention
 import ./camera { Camera }
-import ./clearing { Area }
 import ./viewpoint
 
 // These are in CSS pixels. style.css draws the white rim, and the point that rests on the bower.

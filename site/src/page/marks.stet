@@ -3,7 +3,7 @@ import shading { Vec2, vec2 }
 import ../art/rosette { Rosette }
 import ../art/treasures
 import ../life/body { Body }
-import ./clearing { Area }
+import ./area { Area }
 
 pub type Shape = trinket | rays | pin | bird
 

@@ -138,7 +138,7 @@ task play {
 
     // A touch goes by the view that was drawn, so the glide comes after it.
     for request in replace(edit @requests, []) { carry_out(request, edit forest) }
-    viewpoint.glide(seconds)
+    viewpoint.glide_on(seconds)
     for _ in 0..@pace.rate { forest.step(seconds) }
     publish(forest)
 

@@ -1,14 +1,24 @@
-// Where the viewer is looking. The camera follows gestures at once, and glides anywhere else.
+// Where the viewer is looking. The camera follows a gesture at once (steering.stet), and glides to
+// any other goal (glide.stet).
+//
+// What's being watched is kept clear of the panels in one of two ways. A court is one solid shape,
+// so it's fitted into a rectangle (court_framing.stet). A story or a female is a few points that
+// move and may straddle a panel, so the view is shifted until each is clear (mark_tracking.stet).
 import browser
 import shading { Vec2, vec2 }
 import extra/gestures { Motion }
 import ../rules/places { MaleId }
+import ./area { Area }
 import ./camera { Camera }
-import ./clearing { Area }
+import ./court_framing { view_of_court }
+import ./glide
+import ./mark_tracking { keep_up_with_marks, view_of_marks }
 import ./marks { Mark }
+import ./steering
 
 pub var camera = Camera.new(vec2(1280, 800))
 pub live window = @camera.window
+pub live shows_all = steering.shows_all(@camera)
 var goal: Camera? = none
 var has_window = false
 
@@ -24,27 +34,27 @@ pub fn fit_to(window: Vec2) {
 }
 
 pub fn follow(motion: Motion) {
-  (@camera, @goal, @is_tracking) = (@camera.after(motion), none, false)
+  (@camera, @goal, @is_tracking) = (steering.after_gesture(@camera, motion), none, false)
 }
 
 pub fn zoom(factor: F64) {
-  (@goal, @is_tracking) = ((@goal else @camera).zoomed(F32(factor)), false)
+  (@goal, @is_tracking) = (steering.zoomed(@goal else @camera, F32(factor)), false)
 }
 
 pub fn start_tracking() { (@goal, @is_tracking, @last_seen) = (none, true, none) }
 
-pub fn track(marks: [Mark]) {
+pub fn track_marks(marks: [Mark]) {
   if not @is_tracking { return }
   in_the_way = panels()
   if @last_seen is some((before, was)) {
-    @camera = @camera.keeping_up(before, was, marks, in_the_way)
+    @camera = keep_up_with_marks(@camera, before, was, marks, in_the_way)
   }
 
-  (@goal, @last_seen) = (@camera.showing(marks, in_the_way), (@camera, marks[0]))
+  (@goal, @last_seen) = (view_of_marks(@camera, marks, in_the_way), (@camera, marks[0]))
 }
 
 pub fn track_court(court: MaleId, owner: Vec2) {
-  if @is_tracking { @goal = @camera.framing(court, owner, panels()) }
+  if @is_tracking { @goal = view_of_court(@camera, court, owner, panels()) }
 }
 
 fn panels() -> List<Area> {
@@ -54,8 +64,8 @@ fn panels() -> List<Area> {
   })
 }
 
-pub fn glide(seconds: F32) {
+pub fn glide_on(seconds: F32) {
   goal_now = @goal?.resized(@camera.window) else return
-  @camera = @camera.gliding_to(goal_now, seconds)
+  @camera = glide.toward(@camera, goal_now, seconds)
   if @camera.is_almost(goal_now) { (@camera, @goal) = (goal_now, none) }
 }

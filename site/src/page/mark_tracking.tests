@@ -6,9 +6,11 @@ import extra/gestures { Motion }
 import ../life/forest { Forest }
 import ../life/land
 import ../looking { can_be_dragged_clear, is_clear }
+import ./area { Area }
 import ./camera { Camera }
-import ./clearing { Area }
+import ./glide
 import ./marks { of_bird, of_story }
+import ./steering { after_gesture, all_the_way_out, zoomed }
 
 data Layout { window: Vec2, panels: List<Area> }
 
@@ -56,7 +58,7 @@ fn Layout.come_to_rest(self, start: Camera, stops: [Vec2]) -> Camera {
   var camera = start
   marks = of_story(stops[stops.size - 1], true, stops)
   for _ in 0..29 {
-    camera = camera.gliding_to(camera.showing(marks, @panels), 0.1)
+    camera = glide.toward(camera, view_of_marks(camera, marks, @panels), 0.1)
   }
 
   camera
@@ -70,11 +72,11 @@ fn Layout.stops_shown(self, camera: Camera, stops: [Vec2], margin: F32 = 0) -> I
 
 // The most that a viewer could show by hand, all the way out, with a little room to spare.
 fn Layout.most_that_fit(self, stops: [Vec2]) -> Int {
-  afar = Camera.new(@window).zoomed(0)
+  afar = all_the_way_out(Camera.new(@window))
   var most = 0
   for k in 0..1600 {
     pull = vec2(F32(k % 40), F32(k / 40)) / 40 * @window - afar.to_window(stops[stops.size - 1])
-    dragged = afar.after(Motion { x: 0.0, y: 0.0, dx: F64(pull.x), dy: F64(pull.y) })
+    dragged = after_gesture(afar, Motion { x: 0.0, y: 0.0, dx: F64(pull.x), dy: F64(pull.y) })
     most = max(most, @stops_shown(dragged, stops, margin: 14))
   }
 
@@ -85,7 +87,7 @@ test "a trophy that has come to a corner from the far side is clear, and any pin
   (layout, corner) = (each(laptop, short_phone), each(0, 19, 220, 239))
   far_side = land.courts[if corner % 20 == 0 { 119 } else { 100 }]
   stops = [far_side + 4, far_side, land.courts[corner] + 4, land.courts[corner] - 1]
-  camera = layout.come_to_rest(Camera.new(layout.window).zoomed(each(0, 1, 9)), stops)
+  camera = layout.come_to_rest(zoomed(Camera.new(layout.window), each(0, 1, 9)), stops)
   expect layout.stops_shown(camera, stops) >= 2
   expect stops.all(stop => can_be_dragged_clear(camera, pin(camera, stop), layout.panels))
 }
@@ -119,7 +121,7 @@ test "whatever the path, the trophy comes to rest clear, with as many of its lat
       }
     }
 
-    start = Camera.new(layout.window).zoomed(F32(rng.below(5)))
+    start = zoomed(Camera.new(layout.window), F32(rng.below(5)))
     camera = layout.come_to_rest(start, stops)
     expect layout.stops_shown(camera, stops) >= max(layout.most_that_fit(stops), 1)
     expect (
@@ -134,16 +136,48 @@ test "from three seconds on, a female who's followed is clear on every frame, at
   (frame_rate, steps) = each((10, 1), (10, 5), (60, 5))
   seconds = 1 / F32(frame_rate)
   var forest = Forest.new(1, start: 120.0)
-  var cameras = List.filled_by(60, id => Camera.new(layouts[id % 5].window).zoomed(F32(id % 3)))
+  var cameras = List.filled_by(60, id => zoomed(Camera.new(layouts[id % 5].window), F32(id % 3)))
   for frame in 0..60 * frame_rate / steps {
     were = forest.females.map(her => of_bird(her.body))
     for _ in 0..steps { forest.step(seconds) }
     for id, edit camera in cameras {
       panels = layouts[id % 5].panels
-      camera = camera.gliding_to(camera.showing(were[id], panels), seconds)
-        .keeping_up(camera, were[id][0], of_bird(forest.females[id].body), panels)
+      camera = keep_up_with_marks(
+        glide.toward(camera, view_of_marks(camera, were[id], panels), seconds),
+        camera,
+        were[id][0],
+        of_bird(forest.females[id].body),
+        panels,
+      )
       ring = square(camera, forest.females[id].body.middle(), camera.scale * 1.35)
       expect frame < 3 * frame_rate or layouts[id % 5].shows(ring)
     }
   }
+}
+
+const card = Area { low: vec2(14, 14), high: vec2(324, 674) }
+
+test "the camera takes in a path beside the panels, and stays put if it's there already" {
+  camera = Camera.new(laptop.window)
+  expect view_of_marks(camera, of_story(camera.center, false, [camera.center]), [card]) == camera
+
+  path = [vec2(60, 40), vec2(130, 70), vec2(90, 30)]
+  for point in path {
+    at = view_of_marks(camera, of_story(path[2], false, path), [card]).to_window(point)
+    expect 355 < at.x < 1250 and 35 < at.y < 770
+  }
+}
+
+test "from far away, the camera closes in on a path in the corner, and brings it clear of the card" {
+  path = [vec2(10, 10), vec2(each(20, 60), 30)]
+  var camera = all_the_way_out(Camera.new(laptop.window))
+  for _ in 0..120 {
+    camera = glide.toward(
+      camera,
+      view_of_marks(camera, of_story(path[1], false, path), [card]),
+      1.0 / 60.0,
+    )
+  }
+
+  expect camera.scale > 12 and path.all(point => 355 < camera.to_window(point).x < 1250)
 }
