@@ -69,9 +69,9 @@ h2 { margin: 0; font-family: var(--font-heading); font-size: 1.15rem; font-weigh
 .earnings li { display: grid; grid-template-columns: auto 1fr auto; gap: 6px; align-items: center; margin: 0; }
 .earnings i { width: 10px; height: 10px; border-radius: 50%; }
 
-/* page/marks.stet knows a pin's size. */
+/* page/pins.stet knows a pin's width and its rim. */
 .pins { position: fixed; inset: 0; overflow: hidden; pointer-events: none; }
-.pins .numeral { position: absolute; translate: -50% -32px; box-shadow: 0 0 0 1.5px #fff, 0 2px 6px 2px #000; }
+.pins .numeral { position: absolute; box-shadow: 0 0 0 1.5px #fff, 0 2px 6px 2px #000; }
 
 /* page/crown.stet knows the size of its rim and its point. */
 .crown { position: absolute; translate: -50% -50%; display: grid; place-items: center; aspect-ratio: 1; border-radius: 50%; background: #ffcf40; color: #2b1d00; box-shadow: 0 0 0 2px #fff, 0 0 8px 6px #000c; }

@@ -13,9 +13,10 @@ import ./page/fashion_panel { FashionPanel }
 import ./page/female_card { FemaleCard }
 import ./page/gallery { Gallery }
 import ./page/male_card { MaleCard }
+import ./page/pins { Pins }
 import ./page/session { Pace }
 import ./page/stage { Stage }
-import ./page/story_card { Pins, StoryCard }
+import ./page/story_card { StoryCard }
 import ./page/tray { Tray }
 import ./page/viewpoint
 import ./rules/orders { order_of }

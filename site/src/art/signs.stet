@@ -17,6 +17,11 @@ const alarm_red = srgb(0xff6a55)
 const firefly_green = srgb(0xe4ff8a)
 const firefly_count = 900
 
+// The ring round a bird who's being watched has a radius in the forest's units, and a thickness in
+// CSS pixels.
+const ring_radius: F32 = 1.35
+const ring_thickness: F32 = 1.3
+
 pub fn in_view(forest: Forest, night: F32, lens: Lens) -> List<Spark> {
   var sparks = List<Spark>()
   now = forest.grounds.now
@@ -63,7 +68,7 @@ pub fn hearts_in_view(forest: Forest, lens: Lens) -> List<Heart> {
 
 // One ring follows a male, and another shows how near he has to be to guard his court.
 pub fn around(male: Male, lens: Lens) -> List<Spark> {
-  thickness = lens.point * 1.3
+  thickness = lens.point * ring_thickness
   color = if male.is_home() { gold } else { alarm_red }
   [
     Spark { at: land.courts[male.id], radius: guard_radius, thickness, color },
@@ -72,8 +77,12 @@ pub fn around(male: Male, lens: Lens) -> List<Spark> {
 }
 
 pub fn ring_around(body: Body, lens: Lens) -> Spark {
-  Spark { at: body.middle(), radius: 1.35, thickness: lens.point * 1.3, color: white, opacity: 0.8 }
+  thickness = lens.point * ring_thickness
+  Spark { at: body.middle(), radius: ring_radius, thickness, color: white, opacity: 0.8 }
 }
+
+// How many CSS pixels that ring reaches at the camera's `scale`, with a little to spare.
+pub fn ring_reach(scale: F32) -> F32 { (ring_radius + 0.05) * scale + ring_thickness.round() }
 
 // A ring spreads from the gap that the loot has left, and a fading trail leads to the thief's beak.
 fn add_theft(

@@ -1,9 +1,11 @@
 // The things that the view keeps clear of the panels, and the room that each takes in the window.
-import shading { Vec2, vec2 }
+import shading { Vec2 }
 import ../art/rosette { Rosette }
-import ../art/treasures
+import ../art/signs
+import ../art/thread
 import ../life/body { Body }
 import ./area { Area }
+import ./pins
 
 pub type Shape = trinket | rays | pin | bird
 
@@ -20,12 +22,12 @@ pub fn of_story(at: Vec2, has_rays: Bool, stops: [Vec2]) -> List<Mark> {
 pub fn of_bird(body: Body) -> List<Mark> { [Mark { shape: :bird, at: body.middle() }] }
 
 // In CSS pixels from its point, at the camera's `scale`. It includes the ring that's drawn round a
-// trinket or a bird, and a pin's size is from style.css.
+// trinket or a bird.
 pub fn Mark.extent(self, scale: F32) -> Area {
   match @shape {
-    :trinket => Area.around(treasures.radius * 1.4 * scale + 7)
+    :trinket => Area.around(thread.ring_reach(scale))
     :rays => Area.around(Rosette.around(@at, 1 / scale).span() * scale)
-    :pin => Area { low: vec2(-16, -34 - 0.3 * scale), high: vec2(16, 5) }
-    :bird => Area.around(1.4 * scale + 1)
+    :pin => pins.extent(scale)
+    :bird => Area.around(signs.ring_reach(scale))
   }
 }

@@ -1,8 +1,7 @@
-// A trinket's story as a list, and as numbered pins in the forest.
+// A trinket's story as a list.
 import ../life/story { Story }
 import ../rules/trinkets { color_of }
 import ./card { Card }
-import ./viewpoint
 
 pub view StoryCard(story: Story) {
   <Card title={story.title} subtitle={story.whereabouts}>
@@ -19,21 +18,4 @@ pub view StoryCard(story: Story) {
       }
     </ol>
   </Card>
-}
-
-pub view Pins(story: Story) {
-  <div class="pins" aria-hidden="true">
-    for chapter in story.chapters {
-      stop = chapter.stop else continue
-      at = viewpoint.camera.to_window(stop)
-      <b
-        class="numeral"
-        style.left="{F64(at.x)}px"
-        style.top="{F64(at.y - viewpoint.camera.scale * 0.3)}px"
-        style.background-color={color_of(story.trinket).css}
-      >
-        {chapter.number}
-      </b>
-    }
-  </div>
 }
