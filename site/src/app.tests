@@ -9,9 +9,9 @@ import ./life/male_profile { MaleProfile }
 import ./life/sowing { Choice }
 import ./life/story { Story }
 import ./looking {
-  area_of, bare_ground, canvas, center_on, color_at, color_in_window, draw, in_window, is_clear,
-  is_in_plain_sight, is_in_view, is_within, left_in_tin, nearest_color, obstacles, open_forest,
-  touch, trinket_color_at, window, window_sizes,
+  area_of, bare_ground, canvas, center_on, color_at, color_in_window, draw, in_window,
+  is_in_plain_sight, is_in_view, is_within, layout_of, left_in_tin, nearest_color, open_forest,
+  touch, trinket_color_at, window,
 }
 import ./page/camera { Camera, opening_court }
 import ./rules/trinkets { color_of, kind_of }
@@ -330,7 +330,7 @@ test "touching a trinket lists its owners, and strings beads along its path" {
     .map(pin => vec2(F32(pin.x + pin.width / 2.0), F32(pin.y)))
   expect pins.size == story.stops().size
   expect tab.bounding_boxes(css(".pins .numeral"))
-    .all(pin => is_clear(area_of(pin), window, obstacles(tab)))
+    .all(pin => layout_of(tab, window).shows(area_of(pin)))
   scale = (pins[pins.size - 1] - pins[pins.size - 2]).length() / (at - from).length()
   below_pin = vec2(0, 32 + scale * 0.3)
   (start, end) = (pins[pins.size - 2] + below_pin, pins[pins.size - 1] + below_pin)

@@ -7,9 +7,8 @@ import ./life/land
 import ./life/names { name_of_female, name_of_male }
 import ./life/score { Placed }
 import ./life/story { Story }
-import ./looking {
-  draw, is_within, left_in_tin, nearest_color, open_forest, open_on_phone, window_sizes,
-}
+import ./looking { draw, is_within, left_in_tin, nearest_color, open_forest, open_on_phone }
+import ./page_tests/helpers/layouts { window_sizes }
 import ./rules/trinkets { color_of, kind_of }
 
 with test_tabs
@@ -153,7 +152,8 @@ test "the days go by while the gallery is open, and it keeps twelve, which fit a
   days = tab.texts(css("figcaption h3")).map(heading => Text(heading.cut(':').0))
   expect days == List.filled_by(12, k => "Day {13 - k}")
 
-  for (width, height) in window_sizes {
+  for size in window_sizes {
+    (width, height) = (size.x.to_int_clamped(), size.y.to_int_clamped())
     tab.resize(width, height)
     (gallery, close) = (tab.bounding_box(css("dialog")), tab.bounding_box("Close the gallery"))
     expect is_within(gallery, BoundingBox {

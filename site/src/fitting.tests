@@ -3,10 +3,11 @@ import random
 import shading { Vec2, vec2 }
 import test_tabs { BoundingBox, BrowserTab, css, wait }
 import ./life/land
-import ./looking { area_of, can_be_dragged_clear, is_within, open_in, touch, window_sizes }
+import ./looking { area_of, is_within, open_in, touch }
 import ./page/area { Area }
 import ./page/camera { Camera, opening_court }
 import ./page/steering { all_the_way_out, zoomed }
+import ./page_tests/helpers/layouts { Layout, window_sizes }
 import ./rules/trinkets { Color }
 
 with test_tabs
@@ -46,7 +47,8 @@ test "in a small window, each color can be chosen and each button pressed, with 
 // A layout is tightest in the smallest window that has it, so these are the least sizes that are
 // promised, and those where style.css changes. A few more are drawn at random.
 fn sizes_to_try(seed: Int) -> List<(Int, Int)> {
-  var sizes = window_sizes.list(), rng = random.new(seed)
+  var sizes = window_sizes.map(size => (size.x.to_int_clamped(), size.y.to_int_clamped()))
+  var rng = random.new(seed)
   for width in [320, 375, 470, 568, 600, 860] {
     for height in [320, 380, 430, 480, 550] { sizes.push((width, height)) }
   }
@@ -83,7 +85,9 @@ fn check_drags(size: Vec2, panels: [Area]) {
       (at, court) = (camera.to_window(corner), land.courts[land.nearest_court(corner)])
       marker = Area { low: at - vec2(18, 44), high: at + vec2(18, 0) }
       whole = Area { low: camera.to_window(court - vec2(4, 6)), high: camera.to_window(court + 4) }
-      expect [marker, whole].all(area => can_be_dragged_clear(camera, area, panels))
+      expect [marker, whole].all(
+        area => Layout { window: size, panels }.shows_after_a_drag(camera, area)
+      )
     }
   }
 }

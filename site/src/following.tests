@@ -4,7 +4,7 @@ import test_tabs { BrowserTab, css, wait }
 import ./life/forest { Forest }
 import ./life/land
 import ./life/story { Story, most_stolen }
-import ./looking { area_of, canvas, go_and_touch, is_clear, obstacles, open_forest, open_in }
+import ./looking { area_of, canvas, go_and_touch, layout_of, open_forest, open_in }
 import ./page/area { Area }
 import ./rules/trinkets { color_of }
 
@@ -36,10 +36,10 @@ test "three seconds after a story opens, its trinket, its rays and all its pins 
     last = stops.size - 1
     expect shown.size == stops.size >= 3
     scale = (shown[last].low - shown[0].low).length() / (stops[last] - stops[0]).length()
-    panels = obstacles(tab)
+    layout = layout_of(tab, size)
     radius = if id == trophy { max(25, scale * 1.39) } else { 6 + scale * 0.43 }
-    expect is_clear(around_trinket(shown[last], scale, radius), size, panels)
-    expect shown.all(pin => is_clear(pin, size, panels))
+    expect layout.shows(around_trinket(shown[last], scale, radius))
+    expect shown.all(pin => layout.shows(pin))
     tab.tap("Close")
   }
 }
@@ -55,8 +55,8 @@ test "the view keeps up with a story until it's dragged" {
   wait(20s)
   tab.tap("Pause")
   wait(3s)
-  (shown, panels) = (pins(tab), obstacles(tab))
-  expect shown.size > stops and shown.all(pin => is_clear(pin, size, panels))
+  (shown, layout) = (pins(tab), layout_of(tab, size))
+  expect shown.size > stops and shown.all(pin => layout.shows(pin))
 
   tab.finger_down(canvas, 100.0, 300.0)
   tab.finger_move(canvas, 100.0, 100.0)
@@ -85,6 +85,6 @@ test "a story that's opened from the gallery, or by a touch, is kept clear even 
 
   tab.resize(568, 320)
   wait(3s)
-  panels = obstacles(tab)
-  expect pins(tab).all(pin => is_clear(pin, size, panels))
+  layout = layout_of(tab, size)
+  expect pins(tab).all(pin => layout.shows(pin))
 }

@@ -2,14 +2,13 @@
 // for itself, and know where everything ought to be.
 import shading { Vec2, direction, vec2, vec3 }
 import test_tabs { BoundingBox, BrowserTab, TestColor, css, open_blank_tab, wait }
-import extra/gestures { Motion }
 import ./life/body { Body }
 import ./life/forest { Forest }
 import ./life/grounds { Piece }
 import ./life/land
 import ./page/area { Area }
 import ./page/camera { Camera, opening_court }
-import ./page/steering { after_gesture }
+import ./page_tests/helpers/layouts { Layout }
 import ./rules/trinkets { Color }
 
 pub const window = vec2(900, 600)
@@ -124,43 +123,11 @@ pub fn area_of(box: BoundingBox) -> Area {
   Area { low, high: low + vec2(F32(box.width), F32(box.height)) }
 }
 
-pub fn obstacles(tab: BrowserTab) -> List<Area> {
-  tab.bounding_boxes(css(".panel, .corner button")).map(area_of)
-}
-
-pub fn is_clear(area: Area, size: Vec2, panels: [Area]) -> Bool {
-  whole = Area { low: Vec2.zero(), high: size }
-  whole.holds(area.low) and whole.holds(area.high) and not panels.any(one => one.overlaps(area))
-}
-
-// Whether some drag brings this part of the picture into the window, and out from the panels.
-pub fn can_be_dragged_clear(camera: Camera, area: Area, panels: [Area]) -> Bool {
-  for k in 0..2500 {
-    pull = vec2(F32(k % 50), F32(k / 50)) / 50 * camera.window - area.low
-    dragged = after_gesture(camera, Motion { x: 0.0, y: 0.0, dx: F64(pull.x), dy: F64(pull.y) })
-    shift = (camera.center - dragged.center) * camera.scale
-    if is_clear(Area { low: area.low + shift, high: area.high + shift }, camera.window, panels) {
-      return true
-    }
-  }
-
-  false
+pub fn layout_of(tab: BrowserTab, size: Vec2) -> Layout {
+  Layout { window: size, panels: tab.bounding_boxes(css(".panel, .corner button")).map(area_of) }
 }
 
 pub fn is_within(inner: BoundingBox, outer: BoundingBox) -> Bool {
   outer.x <= inner.x <= inner.x + inner.width <= outer.x + outer.width
     and outer.y <= inner.y <= inner.y + inner.height <= outer.y + outer.height
 }
-
-pub const window_sizes = [
-  (320, 568),
-  (360, 640),
-  (390, 800),
-  (568, 320),
-  (667, 375),
-  (740, 500),
-  (844, 390),
-  (860, 480),
-  (932, 430),
-  (1280, 800),
-]
