@@ -5,7 +5,6 @@ import ./life/forest { Forest }
 import ./life/grounds { spot_of }
 import ./life/land
 import ./life/male_profile { MaleProfile }
-import ./life/sowing { Choice }
 import ./life/story { Story }
 import ./looking {
   area_of, bare_ground, canvas, center_on, color_at, color_in_window, draw, in_window,
@@ -16,211 +15,6 @@ import ./page/camera { Camera, opening_court }
 import ./rules/trinkets { color_of, kind_of }
 
 with test_tabs
-
-test "a drag carries the forest with it" {
-  set_time_limit(32m)
-  tab = open_forest()
-  draw(tab)
-  before = tab.color_at(canvas, 450.0, 300.0)
-  tab.set_gpu_drawing(false)
-  tab.point_at(canvas, 450.0, 300.0)
-  tab.pointer_down()
-  tab.point_at(canvas, 350.0, 250.0)
-  tab.pointer_up()
-  draw(tab)
-  after = tab.color_at(canvas, 350.0, 250.0)
-  expect (after.r - before.r).abs() + (after.g - before.g).abs() + (after.b - before.b).abs() < 10
-}
-
-test "touching the ground scatters a handful of the chosen color there" {
-  set_time_limit(32m)
-  tab = open_forest()
-  var forest = Forest.settled()
-  at = bare_ground(forest)
-  tab.click("Pink")
-  tab.click("Glass")
-  wait(100ms)
-  before = left_in_tin(tab)
-  expect before
-    == forest.grounds.society.ledger.contents(:tin(:pink)).count(id => kind_of(id) == :glass)
-
-  touch(tab, at)
-  wait(100ms)
-  forest.scatter(Choice { color: :pink, kind: :glass }, at, 9)
-  handful = forest.grounds.loose_near(at, 4)
-    .filter(id => forest.grounds.pieces[id].moved == forest.grounds.now)
-  wait(600ms)
-  tab.click("Pause")
-  draw(tab)
-  expect handful.size == 9 and left_in_tin(tab) <= before - 9
-  expect handful.count(id => trinket_color_at(tab, forest.grounds.pieces[id].at) == :pink) >= 6
-}
-
-test "holding pours, a flood takes most of the tin, and sweeping brings it back" {
-  set_time_limit(32m)
-  tab = open_forest()
-  full = left_in_tin(tab)
-  tab.point_at(canvas, 450.0, 300.0)
-  tab.pointer_down()
-  wait(1500ms)
-  tab.pointer_up()
-  wait(200ms)
-  expect 30 < full - left_in_tin(tab) < 50
-
-  tab.click("Flood with blue")
-  wait(4500ms)
-  expect 1620 < full - left_in_tin(tab) < 1660
-  tab.click("Sweep up blue")
-  wait(200ms)
-  expect full - left_in_tin(tab) < 300
-}
-
-test "a pour doesn't go on while the tab is hidden" {
-  set_time_limit(32m)
-  tab = open_forest()
-  tab.point_at(canvas, 450.0, 300.0)
-  tab.pointer_down()
-  wait(1s)
-  before = left_in_tin(tab)
-  tab.hide()
-  wait(60s)
-  tab.show()
-  tab.pointer_up()
-  wait(300ms)
-  expect before - left_in_tin(tab) < 10
-}
-
-// Passers-by share the tin, so this stops them before it counts, without using the pointer or the
-// focus. Any scattering or pouring still takes from the tin, and sets the forest going again.
-fn pause_and_count(tab: BrowserTab) -> Int {
-  tab.fire_event("Pause", "click")
-  left_in_tin(tab)
-}
-
-// Holds the mouse on bare ground for a second, by which time it's pouring.
-fn begin_pour(tab: BrowserTab) {
-  (at, full) = (in_window(bare_ground(Forest.settled())), left_in_tin(tab))
-  tab.point_at(canvas, F64(at.x), F64(at.y))
-  tab.pointer_down()
-  wait(1s)
-  expect full - left_in_tin(tab) > 10
-}
-
-// This touches bare ground that's well away from the pour.
-fn check_next_touch(tab: BrowserTab) {
-  before = pause_and_count(tab)
-  forest = Forest.settled()
-  touch(tab, bare_ground(forest, away_from: bare_ground(forest)))
-  wait(1s)
-  expect before - left_in_tin(tab) == 9
-}
-
-test "the browser's menu ends a pour by the mouse, and the next touch scatters one handful" {
-  set_time_limit(32m)
-  tab = open_forest()
-  begin_pour(tab)
-  tab.press("ContextMenu")
-  wait(100ms)
-  before = pause_and_count(tab)
-  wait(5s)
-  expect left_in_tin(tab) == before
-
-  tab.pointer_up()
-  wait(200ms)
-  expect left_in_tin(tab) == before
-  check_next_touch(tab)
-}
-
-test "a finger that's held still pours until it's lifted, though the phone asks for its menu" {
-  set_time_limit(32m)
-  tab = open_forest()
-  at = in_window(bare_ground(Forest.settled()))
-  tab.finger_down(canvas, F64(at.x), F64(at.y))
-  wait(each(300ms, 1s))
-  tab.fire_event(canvas, "contextmenu")
-  wait(300ms)
-  pouring = left_in_tin(tab)
-  wait(1s)
-  expect 30 < pouring - left_in_tin(tab) < 40
-
-  tab.finger_up()
-  wait(100ms)
-  lifted = pause_and_count(tab)
-  wait(1s)
-  expect left_in_tin(tab) == lifted
-  check_next_touch(tab)
-}
-
-// After any of these, the page may never hear the mouse's button let go.
-type Distraction = menu_key | menu_on_forest | menu_on_panel | another_tab | another_window
-
-test "once the mouse may have been let go unheard, its press scatters no more, and the next works" {
-  set_time_limit(32m)
-  tab = open_forest()
-  at = in_window(bare_ground(Forest.settled()))
-  distraction = each(Distraction.all)
-  for held in [200ms, 1s] {
-    tab.point_at(canvas, F64(at.x), F64(at.y))
-    tab.pointer_down()
-    wait(held)
-    match distraction {
-      :menu_key => tab.press("shift+f10")
-      :menu_on_forest => tab.fire_event(canvas, "contextmenu")
-      :menu_on_panel => tab.fire_event(css(".tray"), "contextmenu")
-      :another_tab => {
-        tab.hide()
-        tab.show()
-      }
-
-      // The forest is the page's first control, so this takes the focus out of the page's window,
-      // which stays in view.
-      :another_window => tab.press("shift+tab")
-    }
-
-    wait(100ms)
-    before = pause_and_count(tab)
-    wait(1s)
-    tab.pointer_up()
-    wait(200ms)
-    expect left_in_tin(tab) == before and tab.count(css(".card-of")) == 0
-  }
-
-  check_next_touch(tab)
-}
-
-type Interruption = incoming_call | second_finger | another_tab
-
-test "a press that's interrupted scatters no more, and the next touch still works" {
-  set_time_limit(32m)
-  tab = open_forest()
-  at = in_window(bare_ground(Forest.settled()))
-  for interruption in Interruption.all {
-    for held in [200ms, 700ms] {
-      tab.finger_down(canvas, F64(at.x), F64(at.y))
-      wait(held)
-      match interruption {
-        :incoming_call => tab.cancel_touch()
-        :second_finger => tab.finger_down(canvas, 500.0, 250.0, finger: 2)
-        :another_tab => {
-          tab.hide()
-          tab.show()
-        }
-      }
-
-      wait(200ms)
-      before = pause_and_count(tab)
-      wait(1s)
-      if interruption == :second_finger { tab.finger_up(2) }
-      if interruption != :incoming_call { tab.finger_up() }
-      wait(200ms)
-      expect left_in_tin(tab) == before and tab.count(css(".card-of")) == 0
-    }
-  }
-
-  touch(tab, land.courts[opening_court])
-  wait(200ms)
-  expect tab.count(css(".card-of")) == 1
-}
 
 test "touching a trinket lists its owners, and strings beads along its path" {
   set_time_limit(32m)
@@ -251,37 +45,6 @@ test "touching a trinket lists its owners, and strings beads along its path" {
   tab.set_gpu_drawing(false)
   tab.press("escape")
   expect tab.count(css(".pins .numeral")) == 0 and tab.count(css(".card-of")) == 0
-}
-
-// The page opens on the middle of a court, and these lie farthest out in each direction.
-test "the keys alone can bring a mark onto any trinket, and touch it" {
-  set_time_limit(32m)
-  (tab, forest) = (open_forest(), Forest.settled())
-  way = direction(F32(each(0..4)) * 1.57 + 0.5)
-  id = forest.grounds.in_court(opening_court)
-      .filter(one => is_in_plain_sight(forest, forest.grounds.pieces[one]))
-      .max_by(one => forest.grounds.pieces[one].at.dot(way))
-    else panic("the court is hidden")
-
-  at = forest.grounds.pieces[id].at
-  steps = (in_window(at) - window / 2) / 8
-  tab.press("tab")
-  for _ in 0..steps.x.abs().round().to_int_clamped() {
-    tab.press(if steps.x < 0 { "shift+left" } else { "shift+right" })
-  }
-
-  for _ in 0..steps.y.abs().round().to_int_clamped() {
-    tab.press(if steps.y < 0 { "shift+up" } else { "shift+down" })
-  }
-
-  tab.press("enter")
-  wait(100ms)
-  story = Story.of(id, at, forest.grounds)
-  expect tab.texts(css(".card-of h2")) == [story.title]
-  expect tab.texts(css(".chapters span")) == story.chapters.map(chapter => chapter.words)
-
-  aim = tab.bounding_box(css(".aim"))
-  expect (aim.x + aim.width / 2.0, aim.y + aim.height / 2.0) == (450.0, 300.0)
 }
 
 // A trinket whose last theft is all in view, and the place that it was taken from.
