@@ -1,26 +1,24 @@
-// The trophy on the page.
+// The trophy on the page: its button, its story and its rays.
 import shading { Vec2, direction }
 import test_tabs { BrowserTab, css, open_tab, wait }
-import extra/gestures { Motion }
-import ./life/forest { Forest }
-import ./life/story { Story }
-import ./life/trophy { Trophy }
-import ./looking {
-  canvas, center_on, color_in_window, draw, in_window, left_in_tin, nearest_color, open_forest,
-  open_on_phone, window,
-}
-import ./page/camera { Camera }
-import ./page/steering { after_gesture, all_the_way_out }
-import ./rules/trinkets { color_of }
+import ../life/forest { Forest }
+import ../page/camera { Camera }
+import ../page/steering { all_the_way_out }
+import ../rules/trinkets { color_of }
+import ./helpers/layouts { dragged }
+import ./helpers/picture { color_in_window, draw, nearest_color }
+import ./helpers/reading { is_pressed, left_in_tin, shows_story }
+import ./helpers/tabs { open_forest, open_on_phone, window }
+import ./helpers/touches { center_on, click_at, in_window }
+import ./opening
 
+// helpers/tabs.tests says why each test has a time limit.
 with test_tabs
 
-fn first_trophy(forest: Forest) -> Trophy { forest.grounds.trophy else panic("there's no trophy") }
-
 test "on a phone, a touch or the keys alone open the trophy's story, and nothing is scattered" {
-  set_time_limit(32m)
+  set_time_limit(5m)
   (tab, forest) = (open_on_phone(), Forest.settled())
-  (id, stock) = (first_trophy(forest).trinket, left_in_tin(tab))
+  (id, stock) = (opening.trophy(forest), left_in_tin(tab))
   if each(true, false) {
     tab.tap("Find the trophy")
   } else {
@@ -30,16 +28,14 @@ test "on a phone, a touch or the keys alone open the trophy's story, and nothing
   }
 
   wait(1s)
-  story = Story.of(id, forest.grounds.pieces[id].at, forest.grounds)
-  expect tab.texts(css(".card-of hgroup > *")) == [story.title, story.whereabouts]
-  expect tab.texts(css(".chapters span")) == story.chapters.map(chapter => chapter.words)
-  expect tab.texts(css(".fame")) == ["The trophy: Amos Mossbank's centerpiece on Day 1."]
+  expect shows_story(tab, id, forest)
+  expect tab.texts(css(".fame")) == ["The trophy: {opening.winner}'s centerpiece on Day 1."]
   expect tab.is_focused(css(".card-of"))
-  expect left_in_tin(tab) == stock and tab.attribute("Pause", "aria-pressed") == "true"
+  expect left_in_tin(tab) == stock and is_pressed(tab, "Pause")
 }
 
 test "as the day ends, the old trophy's story loses its fame, and the panel finds the new one" {
-  set_time_limit(32m)
+  set_time_limit(5m)
   tab = open_forest()
   tab.click("Find the trophy")
   tab.click("Hurry")
@@ -63,9 +59,9 @@ fn gold_around(tab: BrowserTab, at: Vec2, radius: F32) -> Int {
 }
 
 test "the trophy is ringed with gold, near or far, and a touch in the ring opens its story" {
-  set_time_limit(32m)
+  set_time_limit(5m)
   (tab, forest) = (open_forest(), Forest.settled())
-  id = first_trophy(forest).trinket
+  id = opening.trophy(forest)
   lies = forest.grounds.pieces[id].at
   center_on(tab, lies)
   draw(tab)
@@ -76,17 +72,11 @@ test "the trophy is ringed with gold, near or far, and a touch in the ring opens
   tab.click("Show all")
   wait(4s)
   draw(tab)
-  pull = window / 2 - in_window(lies)
-  dragged =
-    after_gesture(Camera.new(window), Motion { x: 0.0, y: 0.0, dx: F64(pull.x), dy: F64(pull.y) })
-  at = all_the_way_out(dragged).to_window(lies)
+  at = all_the_way_out(dragged(Camera.new(window), window / 2 - in_window(lies))).to_window(lies)
   expect gold_around(tab, at, 9) >= 9
 
-  // The crown lies over the ring's right side.
   tab.set_gpu_drawing(false)
-  tab.point_at(canvas, F64(at.x - 7), F64(at.y + 4))
-  tab.pointer_down()
-  tab.pointer_up()
+  click_at(tab, at + opening.uncrowned_part_of_ring)
   wait(200ms)
   expect tab.count(css(".fame")) == 1
 }
@@ -94,7 +84,7 @@ test "the trophy is ringed with gold, near or far, and a touch in the ring opens
 // With no GPU there's no forest, which is the only quick way to have no trophy. The panel is
 // hidden.
 test "with no trophy, the panel has no offer to find one" {
-  set_time_limit(32m)
+  set_time_limit(5m)
   has_trophy = each(true, false)
   tab = if has_trophy { open_forest() } else { open_tab("/") }
   wait(500ms)
