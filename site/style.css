@@ -138,59 +138,81 @@ h2 { margin: 0; font-family: var(--font-heading); font-size: 1.15rem; font-weigh
 .column, .corner { pointer-events: none; }
 .panel, .corner .segmented, .zooming > * { pointer-events: auto; }
 
-/* On a phone the panels stack at the top and the bottom. */
+/* ## Smaller windows
+
+   Every window gets just one of four layouts. The rules above are the first.
+
+     Layout      Width        Height
+     Full        860 or more  480 or more
+     Low         860 or more  380 to 479
+     Upright     under 860    480 or more
+     Sideways    under 860    under 480, or any width and under 380
+
+   Upright and Sideways are both for phones, and share most of their rules. Cramped is no layout,
+   but a few savings for any window that's short of height. A block inside another adds to it. */
+
+/* Low: the panels stay where they are, but the tray is a single column. */
+@media (width >= 860px) and (380px <= height < 480px) {
+  .premise, .gallery hgroup p, .fashion svg, .tray .segmented { display: none; }
+  .tray { grid-template-columns: minmax(0, 1fr); }
+
+  /* The lowest of these have no room for both the title and a card. */
+  @media (height < 430px) {
+    .column:has(.card-of) .masthead { display: none; }
+  }
+}
+
+/* On a phone the panels stack at the top and the bottom, and a card takes the others' place. */
 @media (width < 860px), (height < 380px) {
   :root { --edge: 8px; }
   .panel { padding: 8px 12px; }
   h1 { font-size: 1.2rem; }
   h2 { font-size: 1rem; }
   .column { width: min(100vw - 16px, 420px); max-height: 40dvh; gap: 6px; }
-  .premise, .column:has(.card-of) :is(.masthead, .fashion) { display: none; }
+  .premise, .fashion .hint, .column:has(.card-of) :is(.masthead, .fashion) { display: none; }
   .fashion { position: static; width: auto; display: grid; grid-template-columns: auto 1fr; gap: 0 12px; align-items: center; }
   .scrolling .bars { height: 32px; margin: 2px 0 6px; }
-  .fashion svg { height: 24px; margin: 0; }
-  .fashion .hint { display: none; }
   .offers { grid-column: 1 / -1; grid-auto-flow: column; margin-top: 6px; }
   .offers button { padding-inline: 4px; white-space: normal; }
-  .tray { left: 50%; grid-template-columns: minmax(0, 1fr); gap: 6px; width: min(100vw - 16px, 420px); }
-  .tray .segmented { width: 100%; }
-  .tray .segmented button { flex: 1; }
-  .corner { bottom: 168px; }
+  .tray { grid-template-columns: minmax(0, 1fr); gap: 6px; }
+
+  /* The three offers have to fit in one row. */
+  @media (width < 375px) {
+    .offers button { font-size: 12px; }
+  }
+
+  /* Upright: the tray is in the middle, with the corner's buttons just above it. */
+  @media (height >= 480px) {
+    .fashion svg { height: 24px; margin: 0; }
+    .tray { left: 50%; width: min(100vw - 16px, 420px); }
+    .tray .segmented { width: 100%; }
+    .tray .segmented button { flex: 1; }
+
+    /* The corner has to clear the tray, so this changes if the tray's rows do. On a touch screen,
+       where it's tallest, the tray is 156px high. The rest is a gap. */
+    .corner { bottom: calc(var(--edge) + var(--room-for-tray, 160px)); }
+  }
+
+  /* Sideways: the tray is on the left, with the corner's buttons beside it. */
+  @media (height < 480px) {
+    .gallery hgroup p, .fashion svg, .tray .segmented { display: none; }
+    .tray { left: var(--edge); translate: none; width: min(100vw - 162px, 420px); }
+
+    /* Beside those buttons there's room for only four colors in a row. */
+    @media (width < 470px) {
+      .tray { padding: 6px; }
+      .swatches { display: grid; grid-template-columns: repeat(4, auto); gap: 4px; justify-content: space-around; }
+      .tray .deeds { gap: 4px; }
+      .tray .deeds button { padding: 0 2px; font-size: 12px; line-height: 1.15; white-space: normal; }
+    }
+  }
 }
 
-@media (width < 375px) {
-  .offers button { font-size: 12px; }
-}
-
-/* Here the buttons in the corner are below the column, and need some of its room. */
-@media (width < 600px) and (height < 550px) {
+/* Cramped: Low, Sideways, and an Upright window so small that the corner's buttons are below the
+   column and need some of its room. */
+@media (height < 480px), (width < 600px) and (height < 550px) {
   .masthead .hint, .tray .stock { display: none; }
-  .corner { bottom: 144px; }
+  .corner { --room-for-tray: 136px; } /* Without the tin's count, an Upright tray is 130px high. */
   .card-of { gap: 4px; }
   .bars { height: 32px; }
-}
-
-@media (height < 480px) {
-  .masthead p:not([role=alert]), .gallery hgroup p, .fashion svg, .tray .segmented, .tray .stock { display: none; }
-  .tray { grid-template-columns: minmax(0, 1fr); }
-  .corner { bottom: var(--edge); }
-  .card-of { gap: 4px; }
-  .bars { height: 32px; }
-}
-
-@media (height < 430px) {
-  .column:has(.card-of) .masthead { display: none; }
-}
-
-/* On a phone that's turned sideways, the tray makes room for the buttons in the corner. */
-@media (height < 480px) and (width < 860px), (height < 380px) {
-  .tray { left: var(--edge); translate: none; width: min(100vw - 162px, 420px); }
-}
-
-/* Beside those buttons there's room for only four colors in a row. */
-@media (height < 480px) and (width < 470px) {
-  .tray { padding: 6px; }
-  .swatches { display: grid; grid-template-columns: repeat(4, auto); gap: 4px; justify-content: space-around; }
-  .tray .deeds { gap: 4px; }
-  .tray .deeds button { padding: 0 2px; font-size: 12px; line-height: 1.15; white-space: normal; }
 }
