@@ -110,6 +110,8 @@ pub fn Errand.finish(self, male: MaleId, body: Body, edit grounds: Grounds) -> E
     :spy(court, tries) => look_into(male, body.at, court, tries, edit grounds)
     :fetch(id) => {
       if not grab(id, :pick_up(male), body, edit grounds) {
+        // A grab that fails changes nothing, so his look is of the ground as it was.
+        prove identical(grounds, old grounds)
         return look_around(male, body.at, tries: 0, edit grounds)
       }
 
